@@ -1,0 +1,43 @@
+# Notes
+
+## Open questions for the owner
+The brief is silent on these, so each says what the app does today.
+
+1. **May a bid be taken back, or a sale with bids be called off?** Neither. The brief says that a cell goes whole or in parts, and that each bid beats the last. So a mistyped or mischievous bid stands, and the seller has to settle it outside the app. The bid form repeats the amount, and warns of one that's far above the going price.
+2. **May someone bid less than a part's scrap value?** Yes, since the brief uses "scrap value where that is higher". Such a bid can't win, and the bidder is told so first. A bid that equals the scrap value wins the part.
+3. **Who may sell?** Anyone with an account. A cell belongs to the one account that listed it, so a colleague can't close the sale, and nor can staff.
+4. **Is there a deadline?** No. A sale is open until its seller closes it.
+
+## Rules that must always hold
+
+### The contest
+- Each part counts for its best bid, or for its scrap value where that is higher. The parts' total is the sum of those.
+- The cell goes whole if the best whole bid is at least the parts' total, so a tie goes to the whole bid. Otherwise it goes in parts. It never goes both ways.
+- In parts, each part goes to its best bidder, or to scrap if nobody bid as much as its scrap value.
+- The seller never gets less than the scrap value of the cell, and no bid ever lowers what they get.
+- What a side is told that it needs is enough to take the lead, and a dollar less isn't.
+
+### Bids
+- Each new bid beats the current one for the same thing, however old the bidder's screen is.
+- Nobody bids after closing.
+- Nobody bids on their own cell, or in someone else's name.
+- A bid is saved once, and is never changed or removed.
+
+### Sales
+- Nobody lists a cell in someone else's name.
+- What's for sale, and its scrap values, never change while the sale exists.
+- Only the seller closes a sale, and a closed sale never changes.
+- Only the seller takes a sale down, and only while it's open and nobody has bid.
+
+### Who may see and do what
+- **A visitor** may only sign in or join.
+- **Anyone with an account** may see every sale and its bids, bid on other people's cells, and list their own.
+- **A bidder** is known to everyone but the seller only by a number, such as "Bidder 2", which is given afresh in each sale.
+- **A seller** alone sees and changes their drafts, and sees their bidders' names.
+- **A seller and a winner** see each other's email address once the sale has closed.
+- **Staff and admins** manage accounts, and so see everyone's name and address. In a sale they have no more rights than anyone else.
+
+## Other rules that a user would notice
+- Amounts are in whole US dollars, up to $100,000,000, so a bid beats another by $1 or more.
+- A cell has from 2 to 40 parts.
+- The best bidder may raise their own bid, since their side may still be behind. One person may bid on both sides.
