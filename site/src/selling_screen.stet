@@ -1,0 +1,42 @@
+// A seller's own cells.
+import icons { Icon }
+import ../../share/money { dollars }
+import ../../src/drafts { OwnDraft }
+import ./layout { Empty, Shell }
+
+view Home() at "/" in Shell { <main class="flow"><h1>"Cells for sale"</h1></main> }
+
+view SellingScreen() at "/selling" in Shell {
+  live my_drafts = await Server.drafts.mine()
+
+  <title>"Selling"</title>
+  <main class="flow">
+    <header>
+      <hgroup><h1>"Selling"</h1><p>"The cells that you have listed, and your drafts."</p></hgroup>
+      <a class="button primary" href="/selling/new"><Icon name={icons.plus}/>"List a cell"</a>
+    </header>
+    if @my_drafts.is_empty() {
+      <Empty icon={icons.tag} title="You aren't selling anything yet">
+        "List a retired cell as a set of parts, and let the bids decide how it goes."
+      </Empty>
+    } else {
+      <section>
+        <h2>"Drafts"</h2>
+        <ul class="list drafts">
+          for draft in @my_drafts { <DraftRow draft={draft}/> }
+        </ul>
+      </section>
+    }
+  </main>
+}
+
+view DraftRow(draft: OwnDraft) {
+  live listing = draft.listing
+
+  <li>
+    <div>
+      {@listing.title}
+      <small>"{@listing.parts.size} parts · {dollars(@listing.scrap_total())} as scrap"</small>
+    </div>
+  </li>
+}

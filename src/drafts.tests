@@ -1,0 +1,57 @@
+import test_tabs { BrowserTab, css }
+import server/scenarios
+import ./account { joined }
+import ./examples { welding_cell }
+import ./main { play }
+
+with scenarios, test_tabs
+
+fn describe_cell(tab: BrowserTab) {
+  tab.type("Title", "Palletizing cell")
+  tab.type("Selling group", "Packaging")
+  tab.type("Pickup location", "Dayton, OH")
+  for i, (name, scrap) in [("KR 180", "900"), ("KR C4", "150"), ("Pallet nest", "0")] {
+    tab.type("Name of part {i + 1}", name)
+    tab.type("Scrap value of part {i + 1}", scrap)
+  }
+}
+
+test "a seller describes a cell, adding and removing parts" {
+  play(() => {
+    ann = joined("ann")
+    tab = ann.open_tab("/selling/new")
+    describe_cell(tab)
+    tab.click("Add a part")
+    tab.type("Kind of part 4", "guarding")
+    tab.type("Name of part 4", "Fence")
+    tab.type("Scrap value of part 4", "75")
+    tab.click("Remove part 2")
+    expect tab.texts(css("output")) == ["$975"]
+    tab.click("Save draft")
+
+    parts = copy ann.send(Server.drafts.mine())[0].listing.parts
+    expect parts.map(part => "{part.kind.name} {part.name} {part.scrap}")
+      == ["arm KR 180 900", "fixture Pallet nest 0", "guarding Fence 75"]
+    tab.visit("/selling")
+    expect tab.texts(css(".drafts small")) == ["3 parts · $975 as scrap"]
+  })
+}
+
+test "a scrap value that makes no sense is explained, and nothing is saved" {
+  play(() => {
+    ann = joined("ann")
+    tab = ann.open_tab("/selling/new")
+    describe_cell(tab)
+    tab.type("Scrap value of part 2", each("-5", "100000001"))
+    tab.click("Save draft")
+    expect tab.is_visible("Enter whole dollars, from 0 to 100,000,000.")
+    expect tab.value("Title") == "Palletizing cell" and ann.send(Server.drafts.mine()).is_empty()
+  })
+}
+
+test "each seller's list has only their own drafts" {
+  play(() => {
+    _ = joined("ann").send(Server.drafts.add(welding_cell()))
+    expect joined("bo").open_tab("/selling").is_visible("You aren't selling anything yet")
+  })
+}
