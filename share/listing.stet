@@ -1,4 +1,5 @@
 // What a seller says about a cell. A form shows the message that follows each `where`.
+import fields
 import ./money { ScrapValue }
 
 pub const min_parts = 2
@@ -23,6 +24,8 @@ pub table Kind | label: Str {
 
 // `id` only tells the rows of the seller's form apart. A bid names a part by its position.
 pub data Part { key id: Int, kind: Kind, name: Name, condition: Condition, scrap: ScrapValue }
+
+pub Part is fields.Fields
 
 pub type Parts = List<Part>
   where min_parts <= it.size <= max_parts, "A cell has from 2 to 40 parts."

@@ -1,5 +1,6 @@
 // Who may see and do what. Queries and mutations get their rows from these functions, and don't
 // test the user themselves.
+import calls
 import server/backend { User }
 import server/private_rows { Private }
 import ./state { DraftSale, State }
@@ -22,4 +23,10 @@ pub fn own_drafts(db: State, user: User) -> List<(Text, DraftSale)> {
   }
 
   found
+}
+
+// Someone else's draft gets the same answer as one that doesn't exist.
+pub fn own_draft(db: State, user: User, id: Str) -> DraftSale {
+  if db.drafts.get(id) is some(stored) and own(user, stored) is some(draft) { return draft }
+  fail calls.not_found("There's no such draft. It may have been deleted, or opened for bids.")
 }

@@ -1,9 +1,12 @@
 import server/access_test { Customer }
 import server/scenarios { anonymous }
 import server/two_worlds
+import ../share/listing { Listing, Name }
 import ./account { joined, signed_in }
+import ./examples { welding_cell }
 import ./main { play }
 import ./people { invited }
+import ./drafts
 
 // This fails if a user can see or change what's another's, or use what's only for staff. It finds
 // each export by itself. What the app is meant to share is listed here.
@@ -30,6 +33,23 @@ test "only staff can tell what a member's email address is" with scenarios {
   })
 }
 
+test "nobody but its seller can tell what's in a draft, not even an admin" with scenarios {
+  set_time_limit(5m)
+  two_worlds.run(play, worlds => {
+    (ann, bo) = (joined("ann"), joined("bo"))
+    _ = worlds.secretly_either(
+      owner: ann,
+      outsiders: [bo, signed_in("admin"), anonymous()],
+      () => ann.post_call(Server.drafts.add(cell_of("one"))),
+      () => ann.post_call(Server.drafts.add(cell_of("two"))),
+    )
+  })
+}
+
+fn cell_of(name: Str) -> Listing {
+  Listing { ..welding_cell(), title: Name.of("Cell of {name}") else panic("that's a title") }
+}
+
 // List what a lower role may use after `except`, so that a route that's added later is refused too.
 const only_for_admins = """
   /_calls/people/* except /_calls/people/list /_calls/people/invite /_calls/people/withdraw
@@ -43,6 +63,7 @@ fn set_up_users(name: Str) -> Customer {
   expect signed_out.post("/_calls/sign_out", "").status() == 204
   ((clerk, _), (leaver, leaver_id)) =
     (invited("clerk-{name}", :staff), invited("left-{name}", :staff))
+  for seller in [copy user, copy leaver] { _ = seller.send(Server.drafts.add(cell_of(name))) }
   Customer {
     people: [user],
     staff: [copy admin, copy clerk],  // They may see every user's data.

@@ -1,4 +1,5 @@
 // Cells that a seller is still describing. Nobody else can see them.
+import calls { Edit, Seen }
 import server/backend { Tx, User }
 import server/private_rows { Private }
 import ../share/listing { Listing }
@@ -7,12 +8,31 @@ import ./state { DraftSale, State }
 
 pub data OwnDraft { key id: Text, listing: Listing }
 
+fn shown(id: Str, draft: DraftSale) -> OwnDraft { OwnDraft { id, listing: draft.listing } }
+
 export query mine(user: User, db: State) -> List<OwnDraft> {
-  access.own_drafts(db, user).map(((id, draft)) => OwnDraft { id, listing: draft.listing })
+  access.own_drafts(db, user).map(((id, draft)) => shown(id, draft))
+}
+
+export query one(user: User, db: State, id: Text) -> OwnDraft {
+  shown(id, access.own_draft(db, user, id))
 }
 
 export mutation add(edit db: State, edit tx: Tx, listing: Listing) -> Text {
   id = tx.new_id()
   db.drafts.insert(id, Private(tx.user_id, DraftSale { listing }))
   id
+}
+
+export mutation update(user: User, edit db: State, id: Text, change: Edit<Listing>) -> Listing {
+  var draft = access.own_draft(db, user, id)
+  draft.listing = change.over(draft.listing)
+  db.drafts.put(id, Private(user.id, draft))
+  draft.listing
+}
+
+export mutation delete(user: User, edit db: State, seen: Seen<OwnDraft>) {
+  id = seen.value.id
+  seen.check_unchanged(shown(id, access.own_draft(db, user, id)))
+  db.drafts.remove(id)
 }

@@ -32,6 +32,7 @@ test "a seller describes a cell, adding and removing parts" {
     parts = copy ann.send(Server.drafts.mine())[0].listing.parts
     expect parts.map(part => "{part.kind.name} {part.name} {part.scrap}")
       == ["arm KR 180 900", "fixture Pallet nest 0", "guarding Fence 75"]
+    expect tab.texts(css("tbody .number")) == ["$900", "$0", "$75"]
     tab.visit("/selling")
     expect tab.texts(css(".drafts small")) == ["3 parts · $975 as scrap"]
   })
@@ -53,5 +54,35 @@ test "each seller's list has only their own drafts" {
   play(() => {
     _ = joined("ann").send(Server.drafts.add(welding_cell()))
     expect joined("bo").open_tab("/selling").is_visible("You aren't selling anything yet")
+  })
+}
+
+test "a seller corrects a draft, and then deletes it" {
+  play(() => {
+    ann = joined("ann")
+    _ = ann.send(Server.drafts.add(welding_cell()))
+    tab = ann.open_tab("/selling")
+    tab.click("Welding cell")
+    tab.click("Edit")
+    tab.type("Scrap value of part 1", "1500")
+    tab.click("Save draft")
+    expect tab.is_visible("3 parts, worth $2,300 as scrap")
+    tab.click("Delete")
+    tab.click("Delete draft")
+    expect tab.is_visible("You aren't selling anything yet")
+  })
+}
+
+test "an old screen can't overwrite or delete a draft that has been edited since" {
+  play(() => {
+    ann = joined("ann")
+    id = ann.send(Server.drafts.add(welding_cell()))
+    seen = ann.send(Server.drafts.one(id))
+    moved = Edit.of(seen.listing, Listing { ..seen.listing, location: "Lima, OH" })
+    renamed = Edit.of(seen.listing, Listing { ..seen.listing, title: "Cell 7" })
+    _ = ann.send(Server.drafts.update(id, moved))
+    expect ann.send(Server.drafts.update(id, renamed)) fails e and e.code == "changed_elsewhere"
+    expect ann.send(Server.drafts.delete(Seen.of(seen))) fails e and e.code == "changed_elsewhere"
+    expect ann.send(Server.drafts.one(id)).listing.location == "Lima, OH"
   })
 }

@@ -22,14 +22,38 @@ view NewListing() at "/selling/new" in Shell {
       edits={edit @draft}
       key={1}
       on.submit={
-        _ = await Server.drafts.add(form)
-        router.push("/selling")
+        id = await Server.drafts.add(form)
+        router.push("/selling/drafts/{id}")
       }
     >
       <ListingFields listing={edit @draft}/>
       <footer>
         <button class="primary">"Save draft"</button>
         <button type="button" on.click={router.push("/selling")}>"Cancel"</button>
+      </footer>
+    </form>
+  </main>
+}
+
+view EditListing(id: Text) at "/selling/drafts/{id}/edit" in Shell {
+  live saved = await Server.drafts.one(id)
+  var draft = Draft.of(@saved.listing)
+
+  <title>"Edit a draft"</title>
+  <main class="flow">
+    <h1>"Edit a draft"</h1>
+    <form
+      edits={edit @draft}
+      key={id}
+      on.submit={
+        await Server.drafts.update(id, form)
+        router.push("/selling/drafts/{id}")
+      }
+    >
+      <ListingFields listing={edit @draft}/>
+      <footer>
+        <button class="primary">"Save draft"</button>
+        <button type="button" on.click={router.push("/selling/drafts/{id}")}>"Cancel"</button>
       </footer>
     </form>
   </main>

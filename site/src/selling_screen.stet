@@ -35,7 +35,7 @@ view DraftRow(draft: OwnDraft) {
 
   <li>
     <div>
-      {@listing.title}
+      <a href="/selling/drafts/{draft.id}">{@listing.title}</a>
       <small>"{@listing.parts.size} parts · {dollars(@listing.scrap_total())} as scrap"</small>
     </div>
   </li>

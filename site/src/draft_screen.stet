@@ -1,0 +1,53 @@
+// A draft, which its seller looks over before opening it for bids.
+import calls
+import router
+import extra/data_table { Query }
+import widgets/dialog
+import ../../share/listing { Part, max_parts }
+import ../../share/money { dollars }
+import ../../src/drafts
+import ./layout { Shell }
+import ./listing_views { Description, ListingHeading, PartName }
+
+view DraftScreen(id: Text) at "/selling/drafts/{id}" in Shell {
+  live draft = await Server.drafts.one(id)
+  live listing = @draft.listing
+  live decision = calls.deciding_on(@draft)
+
+  action delete() {
+    skip if running
+
+    if await dialog.confirm("Delete this draft?", accept: "Delete draft", is_destructive: true) {
+      await Server.drafts.delete(@decision.seen)
+      router.replace("/selling")
+    }
+  }
+
+  <title>"{@listing.title} (draft)"</title>
+  <main class="flow">
+    <header>
+      <ListingHeading listing={@listing}><span class="badge">"Draft"</span></ListingHeading>
+      <button class="ghost" on.click={delete()}>"Delete"</button>
+      <a class="button" href="/selling/drafts/{id}/edit">"Edit"</a>
+    </header>
+    <Description listing={@listing}/>
+    <section>
+      <h2>"{@listing.parts.size} parts, worth {dollars(@listing.scrap_total())} as scrap"</h2>
+      <DraftParts parts={@listing.parts}/>
+    </section>
+  </main>
+}
+
+view DraftParts(parts: List<Part>) {
+  live columns = [data_table.column("name", "Part"), data_table.column("scrap", "Scrap value")]
+  live table = data_table.table(parts, part => "{part.id}", @columns, Query { page_size: max_parts })
+
+  <data_table.Table table={@table} label="Parts">
+    view cell(part, field) {
+      match field {
+        "name" => <PartName part={part}/>
+        else => <span class="number">{dollars(part.scrap)}</span>
+      }
+    }
+  </data_table.Table>
+}
