@@ -1,0 +1,99 @@
+// The whole bid against the parts. The server decides a sale with this, and the page uses it to
+// show what a bid would do before it's placed.
+import ./listing { max_parts }
+import ./money { Amount, ScrapValue }
+
+// What a bid is for. A part goes by its position in the listing.
+pub type Lot = whole | part(Size)
+
+pub type Side = whole | parts
+
+pub fn Lot.side(self) -> Side {
+  if self is :whole { :whole } else { :parts }
+}
+
+pub data PartPrice { scrap: ScrapValue, best_bid: Amount? }
+
+// What a part adds to its side's total.
+pub fn PartPrice.value(self) -> ScrapValue {
+  claim result >= @scrap and result >= (@best_bid else 0)
+  claim result == @scrap or @best_bid == some(result)
+
+  max(@scrap, @best_bid else 0)
+}
+
+// Whether its best bidder would get it, and not the scrapyard, if the cell went in parts.
+pub fn PartPrice.has_buyer(self) -> Bool { @best_bid is some(bid) and bid >= @scrap }
+
+pub data Contest { whole_bid: Amount?, parts: List<PartPrice> } where parts.size <= max_parts
+
+pub fn Contest.has(self, lot: Lot) -> Bool {
+  match lot {
+    :whole => true
+    :part(position) => position < @parts.size
+  }
+}
+
+pub fn Contest.best_bid(self, lot: Lot) -> Amount? {
+  match lot {
+    :whole => @whole_bid
+    :part(position) => @parts[position].best_bid
+  }
+}
+
+pub fn Contest.parts_total(self) -> Int { @parts.sum(part => part.value()) }
+
+// The side that would win if the sale closed now. A tie goes to the whole bid.
+pub fn Contest.leader(self) -> Side {
+  if @whole_bid is some(bid) and bid >= @parts_total() { :whole } else { :parts }
+}
+
+// What the seller would get if the sale closed now, including what's scrapped.
+pub fn Contest.proceeds(self) -> Int {
+  match @leader() {
+    :whole => @whole_bid else panic("the whole side only leads with a bid")
+    :parts => @parts_total()
+  }
+}
+
+// How much a side has to add to take the lead, or 0 if it has the lead.
+pub fn Contest.needs(self, side: Side) -> Int {
+  if side == @leader() { return 0 }
+  match side {
+    // Even a cell with no scrap value takes a bid of $1.
+    :whole => max(@parts_total(), 1) - (@whole_bid else 0)
+    :parts => @proceeds() + 1 - @parts_total()
+  }
+}
+
+// Whether the best bid for this lot would get it if the sale closed now.
+pub fn Contest.is_winning(self, lot: Lot) -> Bool {
+  match lot {
+    :whole => @leader() is :whole
+    :part(position) => @leader() is :parts and @parts[position].has_buyer()
+  }
+}
+
+// The least that beats the current bid.
+pub fn Contest.least_bid(self, lot: Lot) -> Int { (@best_bid(lot) else 0) + 1 }
+
+// The least that beats the current bid and would then be winning, with no help from other bidders.
+pub fn Contest.bid_to_win(self, lot: Lot) -> Int {
+  counted = match lot {
+    :whole => @whole_bid else 0
+    :part(position) => @parts[position].value()
+  }
+
+  max(@least_bid(lot), counted + @needs(lot.side()))
+}
+
+// The contest as it would be with this as the lot's best bid.
+pub fn Contest.with_bid(self, lot: Lot, amount: Amount) -> Contest {
+  var next = copy self
+  match lot {
+    :whole => next.whole_bid = amount
+    :part(position) => next.parts[position].best_bid = amount
+  }
+
+  next
+}
