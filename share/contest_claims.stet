@@ -21,6 +21,7 @@ pub proof fn cell_never_goes_both_ways(contest: Contest, position: Size) {
 
 pub proof fn part_goes_to_a_bid_that_reaches_scrap(contest: Contest, position: Size) {
   require position < contest.parts.size
+
   spec part = contest.parts[position]
   claim contest.is_winning(:part(position))
     == (contest.leader() is :parts and part.best_bid is some(bid) and bid >= part.scrap)
@@ -38,11 +39,13 @@ pub proof fn no_bid_costs_the_seller(contest: Contest, lot: Lot, amount: Amount)
 // A side takes the lead when it adds what it's told that it needs, and not before.
 pub proof fn needs_is_exact(contest: Contest, lot: Lot, amount: Amount) {
   require contest.has(lot) and amount > (contest.best_bid(lot) else 0)
+
   spec next = contest.with_bid(lot, amount)
   spec added = match lot {
     :whole => amount - (contest.whole_bid else 0)
     :part(_) => next.parts_total() - contest.parts_total()
   }
+
   claim (next.leader() == lot.side()) == (added >= contest.needs(lot.side()))
 }
 

@@ -3,7 +3,10 @@
 import calls
 import server/backend { User }
 import server/private_rows { Private }
+import ./sale { Sale }
 import ./state { DraftSale, State }
+
+// ## Drafts
 
 // Returns none if the row is someone else's.
 pub fn own<T>(user: User, stored: Private<T>) -> read T? {
@@ -29,4 +32,31 @@ pub fn own_drafts(db: State, user: User) -> List<(Text, DraftSale)> {
 pub fn own_draft(db: State, user: User, id: Str) -> DraftSale {
   if db.drafts.get(id) is some(stored) and own(user, stored) is some(draft) { return draft }
   fail calls.not_found("There's no such draft. It may have been deleted, or opened for bids.")
+}
+
+// ## Sales
+
+pub type SaleAction = see | take_down
+
+// Why someone may not do this to a sale, or none if they may. The first row that matches wins.
+table refusals(action: SaleAction, is_seller: Bool) -> Str? {
+  :take_down | false => "Only its seller can take a sale down."
+  _          | _     => none
+}
+
+fn refusal(user_id: Str, sale: Sale, action: SaleAction) -> Str? {
+  refusals(action, is_seller: sale.seller_id == user_id)
+}
+
+// The page is sent these answers, so it offers only what the server would allow.
+pub fn may(user_id: Str, sale: Sale, action: SaleAction) -> Bool {
+  refusal(user_id, sale, action) is none
+}
+
+// Returns the sale if the user may do `action` to it. Otherwise the page shows why they may not.
+pub fn sale(db: State, user_id: Str, id: Str, action: SaleAction) -> Sale {
+  saved = db.sales.get(id)
+    else fail calls.not_found("There's no such sale. Its seller may have taken it down.")
+  if refusal(user_id, saved, action) is some(reason) { fail calls.forbidden(reason) }
+  saved
 }

@@ -3,7 +3,7 @@ import server/scenarios { anonymous }
 import server/two_worlds
 import ../share/listing { Listing, Name }
 import ./account { joined, signed_in }
-import ./examples { welding_cell }
+import ./examples { open_sale, welding_cell }
 import ./main { play }
 import ./people { invited }
 import ./drafts
@@ -15,6 +15,7 @@ test "each route keeps users apart" with scenarios {
   access_test.run(play, set_up_users, [
     :shared("/_calls/account/join"),
     :shared("/_calls/reset/*"),
+    :shared("/_calls/sales/one"),
   ])
 }
 
@@ -64,6 +65,7 @@ fn set_up_users(name: Str) -> Customer {
   ((clerk, _), (leaver, leaver_id)) =
     (invited("clerk-{name}", :staff), invited("left-{name}", :staff))
   for seller in [copy user, copy leaver] { _ = seller.send(Server.drafts.add(cell_of(name))) }
+  _ = open_sale(user)
   Customer {
     people: [user],
     staff: [copy admin, copy clerk],  // They may see every user's data.

@@ -32,7 +32,13 @@ export mutation update(user: User, edit db: State, id: Text, change: Edit<Listin
 }
 
 export mutation delete(user: User, edit db: State, seen: Seen<OwnDraft>) {
+  _ = remove_if_unchanged(edit db, user, seen)
+}
+
+pub fn remove_if_unchanged(edit db: State, user: User, seen: Seen<OwnDraft>) -> DraftSale {
   id = seen.value.id
-  seen.check_unchanged(shown(id, access.own_draft(db, user, id)))
+  draft = access.own_draft(db, user, id)
+  seen.check_unchanged(shown(id, draft))
   db.drafts.remove(id)
+  draft
 }

@@ -1,5 +1,9 @@
 // What the tests share.
+import calls { Seen }
+import server/scenarios { TestClient }
 import ../share/listing { Listing, Part }
+import ./drafts
+import ./sales
 
 // Its scrap values add up to $2,000.
 pub fn welding_cell() -> Listing {
@@ -14,4 +18,10 @@ pub fn welding_cell() -> Listing {
       Part { id: 3, kind: :fixture, name: "Turntable", condition: "", scrap: 500 },
     ],
   }
+}
+
+// Opens a sale, and returns its id.
+pub fn open_sale(seller: TestClient, listing: Listing = welding_cell()) -> Text {
+  draft = seller.send(Server.drafts.one(seller.send(Server.drafts.add(listing))))
+  seller.send(Server.sales.open(Seen.of(draft)))
 }

@@ -6,6 +6,7 @@ import server/saved_state
 import server/store
 import ../share/listing { Listing }
 import ./roles { Role }
+import ./sale { Sale }
 
 // A form shows the message that follows each `where`.
 pub type UserName = Text
@@ -23,6 +24,7 @@ pub DraftIndexes is store.Indexes<Text, Private<DraftSale>> {
 pub type State {
   pub names: store.Table<Text, UserName> = store.Table(),  // by user id
   pub drafts: store.Table<Text, Private<DraftSale>, store.InMemory, DraftIndexes> = store.Table(),
+  pub sales: store.Table<Text, Sale> = store.Table(),
 }
 
 pub State is store.Tables
@@ -48,7 +50,7 @@ pub State is saved_state.Stored {
   // This runs after every change, and if a rule is broken, nothing is saved. Each `proved require`
   // has `stet prove` show that no mutation can break its rule.
   fn rules(before: State, after: State, edit tx: saved_state.Tx) {
-    State { names, drafts } = after
+    State { names, drafts, sales } = after
 
     only_own_name = names.all_changes(before.names, (member_id, _, _) => member_id == tx.user_id)
     tx.guard_rule(
@@ -60,5 +62,26 @@ pub State is saved_state.Stored {
       and drafts.all_new_values(before.drafts, draft => draft.owner, id => id == tx.user_id)
     kept_drafts = tx.keeps_rule("only its seller can add or change a draft", only_own_drafts)
     proved require kept_drafts
+
+    listed_by_seller =
+      sales.all_new_values(before.sales, sale => sale.seller_id, id => id == tx.user_id)
+    kept_sellers = tx.keeps_rule("nobody lists a cell in someone else's name", listed_by_seller)
+    proved require kept_sellers
+
+    listing_is_fixed = sales.all_changes(before.sales, (_, old_sale, new_sale) => {
+      (some(was), some(now)) = (old_sale, new_sale) else return true
+      now.listing == was.listing and now.seller_id == was.seller_id
+    })
+
+    kept_listings = tx.keeps_rule("what's for sale, and by whom, never changes", listing_is_fixed)
+    proved require kept_listings
+
+    removed_by_seller = sales.all_changes(before.sales, (_, old_sale, new_sale) => {
+      (some(was), none) = (old_sale, new_sale) else return true
+      was.seller_id == tx.user_id
+    })
+
+    kept_removals = tx.keeps_rule("only its seller takes a sale down", removed_by_seller)
+    proved require kept_removals
   }
 }

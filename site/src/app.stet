@@ -7,6 +7,7 @@ import ./draft_screen
 import ./listing_form
 import ./people_screen
 import ./reset_screens
+import ./sale_screen
 import ./selling_screen
 import ./sign_in { SignInForm }
 

@@ -6,6 +6,7 @@ import widgets/dialog
 import ../../share/listing { Part, max_parts }
 import ../../share/money { dollars }
 import ../../src/drafts
+import ../../src/sales
 import ./layout { Shell }
 import ./listing_views { Description, ListingHeading, PartName }
 
@@ -23,12 +24,23 @@ view DraftScreen(id: Text) at "/selling/drafts/{id}" in Shell {
     }
   }
 
+  action open_for_bids() {
+    skip if running
+
+    detail = "Everyone will see it. Once someone has bid, you can't edit it or take it down."
+    if await dialog.confirm("Open this cell for bids?", detail: detail, accept: "Open the sale") {
+      sale_id = await Server.sales.open(@decision.seen)
+      router.replace("/sales/{sale_id}")
+    }
+  }
+
   <title>"{@listing.title} (draft)"</title>
   <main class="flow">
     <header>
       <ListingHeading listing={@listing}><span class="badge">"Draft"</span></ListingHeading>
       <button class="ghost" on.click={delete()}>"Delete"</button>
       <a class="button" href="/selling/drafts/{id}/edit">"Edit"</a>
+      <button class="primary" on.click={open_for_bids()}>"Open for bids"</button>
     </header>
     <Description listing={@listing}/>
     <section>
@@ -40,7 +52,8 @@ view DraftScreen(id: Text) at "/selling/drafts/{id}" in Shell {
 
 view DraftParts(parts: List<Part>) {
   live columns = [data_table.column("name", "Part"), data_table.column("scrap", "Scrap value")]
-  live table = data_table.table(parts, part => "{part.id}", @columns, Query { page_size: max_parts })
+  live table =
+    data_table.table(parts, part => "{part.id}", @columns, Query { page_size: max_parts })
 
   <data_table.Table table={@table} label="Parts">
     view cell(part, field) {

@@ -1,0 +1,47 @@
+// Opening a sale, looking at it, and taking it down again.
+import calls { Seen }
+import server/backend { Tx, User }
+import server/private_rows { Private }
+import ../share/listing { Listing }
+import ./access
+import ./account
+import ./drafts { OwnDraft }
+import ./sale { Sale }
+import ./state { DraftSale, State }
+
+pub data SaleView {
+  id: Text,
+  listing: Listing,
+  seller: Text,
+  opened_at: Moment,
+  may_take_down: Bool,
+}
+
+export query one(user: User, db: State, id: Text) -> SaleView {
+  sale = access.sale(db, user.id, id, :see)
+  SaleView {
+    id,
+    listing: sale.listing,
+    seller: account.name_of(db, sale.seller_id),
+    opened_at: sale.opened_at,
+    may_take_down: access.may(user.id, sale, :take_down),
+  }
+}
+
+// The sale gets a new id each time, so that a bid from an old screen can't land on a listing that
+// has been taken down, edited and opened again.
+export mutation open(user: User, edit db: State, edit tx: Tx, seen: Seen<OwnDraft>) -> Text {
+  draft = drafts.remove_if_unchanged(edit db, user, seen)
+  id = tx.new_id()
+  db.sales.insert(id, Sale { seller_id: tx.user_id, listing: draft.listing, opened_at: tx.now })
+  id
+}
+
+// Turns a sale back into a draft, and returns the draft's id.
+export mutation take_down(edit db: State, edit tx: Tx, id: Text) -> Text {
+  sale = access.sale(db, tx.user_id, id, :take_down)
+  db.sales.remove(id)
+  draft_id = tx.new_id()
+  db.drafts.insert(draft_id, Private(tx.user_id, DraftSale { listing: sale.listing }))
+  draft_id
+}
