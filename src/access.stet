@@ -3,7 +3,7 @@
 import calls
 import server/backend { User }
 import server/private_rows { Private }
-import ./sale { Sale }
+import ./sale { Bid, Sale }
 import ./state { DraftSale, State }
 
 // ## Drafts
@@ -36,16 +36,24 @@ pub fn own_draft(db: State, user: User, id: Str) -> DraftSale {
 
 // ## Sales
 
-pub type SaleAction = see | take_down
+pub type SaleAction = see | bid | take_down
+
+type Stage = no_bids | bidding
 
 // Why someone may not do this to a sale, or none if they may. The first row that matches wins.
-table refusals(action: SaleAction, is_seller: Bool) -> Str? {
-  :take_down | false => "Only its seller can take a sale down."
-  _          | _     => none
+table refusals(action: SaleAction, is_seller: Bool, stage: Stage) -> Str? {
+  :bid       | true  | _        => "You can't bid on your own cell."
+  :take_down | false | _        => "Only its seller can take a sale down."
+  :take_down | true  | :bidding => "Someone has bid, so this sale can't be taken down."
+  _          | _     | _        => none
 }
 
 fn refusal(user_id: Str, sale: Sale, action: SaleAction) -> Str? {
-  refusals(action, is_seller: sale.seller_id == user_id)
+  // Anyone but its seller may bid on a cell.
+  claim if action is :bid { (result is none) == (sale.seller_id != user_id) }
+
+  stage: Stage = if sale.best_bids.is_empty() { :no_bids } else { :bidding }
+  refusals(action, is_seller: sale.seller_id == user_id, stage: stage)
 }
 
 // The page is sent these answers, so it offers only what the server would allow.
@@ -59,4 +67,11 @@ pub fn sale(db: State, user_id: Str, id: Str, action: SaleAction) -> Sale {
     else fail calls.not_found("There's no such sale. Its seller may have taken it down.")
   if refusal(user_id, saved, action) is some(reason) { fail calls.forbidden(reason) }
   saved
+}
+
+// ## Bids
+
+// The user's bids in one sale, oldest first.
+pub fn own_bids_in(db: State, user_id: Str, sale_id: Str) -> List<Bid> {
+  db.bids.all_with_key(it => it.bidder_and_sale, (user_id, sale_id)).values()
 }

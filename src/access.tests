@@ -7,6 +7,7 @@ import ./examples { open_sale, welding_cell }
 import ./main { play }
 import ./people { invited }
 import ./drafts
+import ./bids
 
 // This fails if a user can see or change what's another's, or use what's only for staff. It finds
 // each export by itself. What the app is meant to share is listed here.
@@ -14,6 +15,7 @@ test "each route keeps users apart" with scenarios {
   set_time_limit(5m)
   access_test.run(play, set_up_users, [
     :shared("/_calls/account/join"),
+    :shared("/_calls/bids/place"),
     :shared("/_calls/reset/*"),
     :shared("/_calls/sales/one"),
   ])
@@ -66,6 +68,7 @@ fn set_up_users(name: Str) -> Customer {
     (invited("clerk-{name}", :staff), invited("left-{name}", :staff))
   for seller in [copy user, copy leaver] { _ = seller.send(Server.drafts.add(cell_of(name))) }
   _ = open_sale(user)
+  user.send(Server.bids.place(open_sale(leaver), :whole, 2_500))
   Customer {
     people: [user],
     staff: [copy admin, copy clerk],  // They may see every user's data.

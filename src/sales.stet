@@ -2,6 +2,7 @@
 import calls { Seen }
 import server/backend { Tx, User }
 import server/private_rows { Private }
+import ../share/contest { Contest }
 import ../share/listing { Listing }
 import ./access
 import ./account
@@ -14,6 +15,7 @@ pub data SaleView {
   listing: Listing,
   seller: Text,
   opened_at: Moment,
+  contest: Contest,
   may_take_down: Bool,
 }
 
@@ -24,6 +26,7 @@ export query one(user: User, db: State, id: Text) -> SaleView {
     listing: sale.listing,
     seller: account.name_of(db, sale.seller_id),
     opened_at: sale.opened_at,
+    contest: sale.contest(),
     may_take_down: access.may(user.id, sale, :take_down),
   }
 }

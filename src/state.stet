@@ -6,7 +6,8 @@ import server/saved_state
 import server/store
 import ../share/listing { Listing }
 import ./roles { Role }
-import ./sale { Sale }
+import ./sale { Bid, Sale }
+import ./sale_rules
 
 // A form shows the message that follows each `where`.
 pub type UserName = Text
@@ -21,10 +22,21 @@ pub DraftIndexes is store.Indexes<Text, Private<DraftSale>> {
   fn add_keys(edit self, _id: Text, draft: Private<DraftSale>) { @seller.add(draft.owner) }
 }
 
+pub data BidIndexes { bidder_and_sale: store.Index<(Text, Text)> }
+
+pub BidIndexes is store.Indexes<(Text, Int), Bid> {
+  fn add_keys(edit self, key: (Text, Int), bid: Bid) {
+    @bidder_and_sale.add((bid.bidder_id, key.0))
+  }
+}
+
 pub type State {
   pub names: store.Table<Text, UserName> = store.Table(),  // by user id
   pub drafts: store.Table<Text, Private<DraftSale>, store.InMemory, DraftIndexes> = store.Table(),
   pub sales: store.Table<Text, Sale> = store.Table(),
+
+  // Every bid that has been accepted, by its sale's id and its number.
+  pub bids: store.Table<(Text, Int), Bid, store.InMemory, BidIndexes> = store.Table(),
 }
 
 pub State is store.Tables
@@ -50,7 +62,7 @@ pub State is saved_state.Stored {
   // This runs after every change, and if a rule is broken, nothing is saved. Each `proved require`
   // has `stet prove` show that no mutation can break its rule.
   fn rules(before: State, after: State, edit tx: saved_state.Tx) {
-    State { names, drafts, sales } = after
+    State { names, drafts, sales, bids } = after
 
     only_own_name = names.all_changes(before.names, (member_id, _, _) => member_id == tx.user_id)
     tx.guard_rule(
@@ -68,20 +80,45 @@ pub State is saved_state.Stored {
     kept_sellers = tx.keeps_rule("nobody lists a cell in someone else's name", listed_by_seller)
     proved require kept_sellers
 
-    listing_is_fixed = sales.all_changes(before.sales, (_, old_sale, new_sale) => {
-      (some(was), some(now)) = (old_sale, new_sale) else return true
-      now.listing == was.listing and now.seller_id == was.seller_id
-    })
-
-    kept_listings = tx.keeps_rule("what's for sale, and by whom, never changes", listing_is_fixed)
+    kept_listings = tx.keeps_rule(
+      "what's for sale, and by whom, never changes",
+      sale_rules.listings_are_fixed(before, after),
+    )
     proved require kept_listings
 
-    removed_by_seller = sales.all_changes(before.sales, (_, old_sale, new_sale) => {
-      (some(was), none) = (old_sale, new_sale) else return true
-      was.seller_id == tx.user_id
-    })
-
-    kept_removals = tx.keeps_rule("only its seller takes a sale down", removed_by_seller)
+    kept_removals = tx.keeps_rule(
+      "only its seller takes a sale down, and only before the first bid",
+      sale_rules.removals_are_allowed(before, after, tx.user_id),
+    )
     proved require kept_removals
+
+    kept_bidders = tx.keeps_rule(
+      "nobody bids on their own cell, or in someone else's name",
+      sale_rules.bids_are_own(before, after, tx.user_id),
+    )
+    proved require kept_bidders
+
+    kept_higher = tx.keeps_rule(
+      "each new bid beats the current one for the same thing",
+      sale_rules.bids_beat_the_best(before, after)
+        and sale_rules.bids_become_the_best(before, after),
+    )
+    proved require kept_higher
+
+    kept_rising = tx.keeps_rule(
+      "a best bid only gives way to a higher one",
+      sale_rules.best_bids_only_rise(before, after),
+    )
+    proved require kept_rising
+
+    kept_placed = tx.keeps_rule(
+      "a best bid is one that was placed",
+      sale_rules.best_bids_were_placed(before, after),
+    )
+    proved require kept_placed
+
+    kept_history =
+      tx.keeps_rule("a bid is never changed or removed", bids.all_old_rows(before.bids, _ => false))
+    proved require kept_history
   }
 }

@@ -1,13 +1,17 @@
 // These tests break each rule in `State.rules` on purpose. The mutations never do, so nothing else
 // would notice if a rule were weakened or removed.
+import ../share/contest { Lot }
+import ../share/money { Amount }
 import ./examples { welding_cell }
 
 // Returns whether the rules let `user_id` make this edit, starting from a State in which Ann has a
-// draft and a sale.
+// draft and two sales. Bo has bid $900 for the arm in "cell", and nobody has bid in "quiet".
 fn is_allowed(user_id: Str, role: Int = 0, make_edit: fn(edit State)) -> Bool {
   var before = State {}
   before.drafts.insert("draft", draft_of("ann"))
   before.sales.insert("cell", sale_by("ann"))
+  before.sales.insert("quiet", sale_by("ann"))
+  force_bid(edit before, bid_of("bo", 900, number: 1))
   var after = copy before, tx = saved_state.fake_tx(user_id, Moment.epoch(), role)
   make_edit(edit after)
   saved_state.run_rules(before, after, edit tx)
@@ -24,6 +28,16 @@ fn sale_by(seller_id: Str) -> Sale {
 
 fn edit_sale(edit current: State, make_edit: fn(edit Sale)) {
   expect current.sales.update("cell", make_edit)
+}
+
+fn bid_of(bidder_id: Str, amount: Amount, lot: Lot = :part(0), number: Int = 2) -> Bid {
+  Bid { number, lot, amount, bidder_id, bidder_number: number, at: Moment.epoch() }
+}
+
+// Saves a bid with none of the mutation's checks.
+fn force_bid(edit current: State, bid: Bid) {
+  current.bids.put(("cell", bid.number), bid)
+  edit_sale(edit current, sale => { sale.best_bids[bid.lot] = bid })
 }
 
 test "only staff can set someone else's name" {
@@ -46,13 +60,50 @@ test "nobody lists a cell in someone else's name" {
 }
 
 test "what's for sale, and by whom, never changes" {
-  expect not is_allowed("bo", current => current.sales.put("cell", sale_by("bo")))
+  expect not is_allowed("bo", current => current.sales.put("quiet", sale_by("bo")))
   expect not is_allowed("ann", current => {
     edit_sale(edit current, sale => { sale.listing.parts[0].scrap = 9_000 })
   })
 }
 
-test "only its seller takes a sale down" {
-  expect is_allowed("ann", current => current.sales.remove("cell"))
-  expect not is_allowed("bo", current => current.sales.remove("cell"))
+test "only its seller takes a sale down, and only before the first bid" {
+  expect is_allowed("ann", current => current.sales.remove("quiet"))
+  expect not is_allowed("bo", current => current.sales.remove("quiet"))
+  expect not is_allowed("ann", current => current.sales.remove("cell"))
+}
+
+test "nobody bids on their own cell, or in someone else's name" {
+  expect is_allowed("cy", current => force_bid(edit current, bid_of("cy", 1_000)))
+  expect not is_allowed("ann", current => force_bid(edit current, bid_of("ann", 1_000)))
+  expect not is_allowed("bo", current => force_bid(edit current, bid_of("cy", 1_000)))
+}
+
+test "each new bid beats the current one for the same thing" {
+  expect is_allowed("cy", current => force_bid(edit current, bid_of("cy", 901)))
+  expect is_allowed("cy", current => force_bid(edit current, bid_of("cy", 1, lot: :part(1))))
+  expect not is_allowed("cy", current => force_bid(edit current, bid_of("cy", each(899, 900))))
+  expect not is_allowed("cy", current => current.bids.put(("cell", 2), bid_of("cy", 901)))
+}
+
+test "a best bid only gives way to a higher one" {
+  expect not is_allowed("ann", current => edit_sale(edit current, sale => sale.best_bids.clear()))
+}
+
+test "a best bid is one that was placed" {
+  expect not is_allowed("cy", current => {
+    edit_sale(edit current, sale => { sale.best_bids[:whole] = bid_of("cy", 5_000, lot: :whole) })
+  })
+
+  // This would put Bo's bid for the arm on the whole cell.
+  expect not is_allowed("cy", current => {
+    edit_sale(edit current, sale => { sale.best_bids[:whole] = bid_of("bo", 900, number: 1) })
+  })
+}
+
+test "a bid is never changed or removed" {
+  expect not is_allowed("bo", current => current.bids.remove(("cell", 1)))
+  expect not is_allowed(
+    "bo",
+    current => current.bids.put(("cell", 1), bid_of("bo", 950, number: 1)),
+  )
 }

@@ -1,0 +1,73 @@
+// How a sale and its bids may change. `State.rules` holds every change to these. They share no
+// code with the mutations, so that one slip can't get past both.
+import ./sale { Bid, Sale }
+import ./state { State }
+
+// Tests each sale that was edited, leaving out those that were added or removed.
+fn all_edits(before: State, after: State, rule: fn(Sale, Sale) -> Bool) -> Bool {
+  after.sales.all_changes(before.sales, (_, old_sale, new_sale) => {
+    (some(was), some(now)) = (old_sale, new_sale) else return true
+    rule(was, now)
+  })
+}
+
+// Tests each bid that was added, with its sale as it was just before.
+fn all_new_bids(before: State, after: State, rule: fn(Bid, Sale) -> Bool) -> Bool {
+  after.bids.all_changes(before.bids, ((sale_id, _), _, new_bid) => {
+    bid = new_bid else return true
+    before.sales.get(sale_id) is some(sale) and rule(bid, sale)
+  })
+}
+
+pub fn listings_are_fixed(before: State, after: State) -> Bool {
+  all_edits(
+    before,
+    after,
+    (was, now) => now.listing == was.listing and now.seller_id == was.seller_id,
+  )
+}
+
+pub fn removals_are_allowed(before: State, after: State, user_id: Str) -> Bool {
+  after.sales.all_changes(before.sales, (_, old_sale, new_sale) => {
+    (some(was), none) = (old_sale, new_sale) else return true
+    was.seller_id == user_id and was.best_bids.is_empty()
+  })
+}
+
+pub fn bids_are_own(before: State, after: State, user_id: Str) -> Bool {
+  all_new_bids(before, after, (bid, sale) => bid.bidder_id == user_id and sale.seller_id != user_id)
+}
+
+pub fn bids_beat_the_best(before: State, after: State) -> Bool {
+  all_new_bids(
+    before,
+    after,
+    (bid, sale) => bid.amount > (sale.best_bids.get(bid.lot)?.amount else 0),
+  )
+}
+
+// A bid that was saved without becoming the best would let a lower one follow it.
+pub fn bids_become_the_best(before: State, after: State) -> Bool {
+  after.bids.all_changes(before.bids, ((sale_id, _), _, new_bid) => {
+    bid = new_bid else return true
+    after.sales.get(sale_id) is some(sale) and sale.best_bids.get(bid.lot) == bid
+  })
+}
+
+pub fn best_bids_only_rise(before: State, after: State) -> Bool {
+  all_edits(before, after, (was, now) => was.best_bids.all((lot, best) => {
+    now.best_bids.get(lot) is some(next) and (next == best or next.amount > best.amount)
+  }))
+}
+
+// A sale keeps a copy of each lot's best bid. Without this, a change could get round the rules
+// about new bids by writing only the copy.
+pub fn best_bids_were_placed(before: State, after: State) -> Bool {
+  after.sales.all_changes(before.sales, (id, was, new_sale) => {
+    now = new_sale else return true
+    now.best_bids.all((lot, best) => {
+      is_new = not before.bids.has((id, best.number)) and after.bids.get((id, best.number)) == best
+      (was is some(earlier) and earlier.best_bids.get(lot) == best) or (is_new and best.lot == lot)
+    })
+  })
+}
