@@ -1,6 +1,6 @@
 // The whole bid against the parts. The server decides a sale with this, and the page uses it to
 // show what a bid would do before it's placed.
-import ./listing { max_parts }
+import ./listing { Listing, max_parts }
 import ./money { Amount, ScrapValue }
 
 // What a bid is for. A part goes by its position in the listing.
@@ -10,6 +10,13 @@ pub type Side = whole | parts
 
 pub fn Lot.side(self) -> Side {
   if self is :whole { :whole } else { :parts }
+}
+
+pub fn Lot.name_in(self, listing: Listing) -> Text {
+  match self {
+    :whole => "Whole cell"
+    :part(position) => listing.parts[position].name
+  }
 }
 
 pub data PartPrice { scrap: ScrapValue, best_bid: Amount? }

@@ -3,7 +3,18 @@
 /* The colors of a shop floor: steel and ink, with a blue for the whole cell and a robot's orange for its parts. */
 @palette { color: #1d5fb8; gray: cool; buttons: ink }
 
-:root { --radius: 6px; --font-size: 15px }
+:root {
+  --radius: 6px;
+  --font-size: 15px;
+  --whole: light-dark(#1d5fb8, #74adf5);
+  --parts: light-dark(#c2500a, #f79a52);
+  --on-side: light-dark(#fff, #10151c);
+  --scrap-stripes: repeating-linear-gradient(135deg, var(--input) 0 2px, var(--accent) 2px 6px);
+}
+
+/* Whatever belongs to one side takes that side's color from here. */
+.for-whole { --side: var(--whole) }
+.for-parts { --side: var(--parts) }
 
 .account-link { display: flex; gap: .5rem; align-items: center; color: inherit; text-decoration: none }
 

@@ -3,6 +3,7 @@
 import calls
 import server/backend { User }
 import server/private_rows { Private }
+import ./account
 import ./sale { Bid, Sale }
 import ./state { DraftSale, State }
 
@@ -74,4 +75,15 @@ pub fn sale(db: State, user_id: Str, id: Str, action: SaleAction) -> Sale {
 // The user's bids in one sale, oldest first.
 pub fn own_bids_in(db: State, user_id: Str, sale_id: Str) -> List<Bid> {
   db.bids.all_with_key(it => it.bidder_and_sale, (user_id, sale_id)).values()
+}
+
+// What the user may know a bid's bidder as.
+pub fn bidder_label(db: State, user_id: Str, sale: Sale, bid: Bid) -> Text {
+  claim if user_id != sale.seller_id and user_id != bid.bidder_id {
+    result == "Bidder {bid.bidder_number}"
+  }
+
+  if user_id == bid.bidder_id { return "You" }
+  if user_id == sale.seller_id { return account.name_of(db, bid.bidder_id) }
+  "Bidder {bid.bidder_number}"
 }

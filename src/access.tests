@@ -49,6 +49,20 @@ test "nobody but its seller can tell what's in a draft, not even an admin" with 
   })
 }
 
+test "only the seller can tell who has placed a bid" with scenarios {
+  set_time_limit(5m)
+  two_worlds.run(play, worlds => {
+    (ann, bo, cy, di) = (joined("ann"), joined("bo"), joined("cy"), joined("di"))
+    bid = Server.bids.place(open_sale(ann), :part(0), 4_000)
+    _ = worlds.secretly_either(
+      owner: ann,
+      outsiders: [di, signed_in("admin"), anonymous()],
+      () => bo.post_call(bid),
+      () => cy.post_call(bid),
+    )
+  })
+}
+
 fn cell_of(name: Str) -> Listing {
   Listing { ..welding_cell(), title: Name.of("Cell of {name}") else panic("that's a title") }
 }

@@ -2,6 +2,8 @@
 import calls { Seen }
 import server/scenarios { TestClient }
 import ../share/listing { Listing, Part }
+import ./account { joined }
+import ./bids
 import ./drafts
 import ./sales
 
@@ -24,4 +26,17 @@ pub fn welding_cell() -> Listing {
 pub fn open_sale(seller: TestClient, listing: Listing = welding_cell()) -> Text {
   draft = seller.send(Server.drafts.one(seller.send(Server.drafts.add(listing))))
   seller.send(Server.sales.open(Seen.of(draft)))
+}
+
+pub data Scene { id: Text, ann: TestClient, bo: TestClient, cy: TestClient, di: TestClient }
+
+// Ann sells the welding cell. Bo (Bidder 1) bids $4,000 for the arm, and Cy (Bidder 2) bids $250
+// for the controller, which is worth $300 as scrap. With $500 of scrap for the turntable, the
+// parts' total is $4,800. Di hasn't bid.
+pub fn parts_at_4800() -> Scene {
+  (ann, bo, cy, di) = (joined("ann"), joined("bo"), joined("cy"), joined("di"))
+  id = open_sale(ann)
+  bo.send(Server.bids.place(id, :part(0), 4_000))
+  cy.send(Server.bids.place(id, :part(1), 250))
+  Scene { id, ann, bo, cy, di }
 }

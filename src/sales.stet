@@ -2,13 +2,17 @@
 import calls { Seen }
 import server/backend { Tx, User }
 import server/private_rows { Private }
-import ../share/contest { Contest }
+import ../share/contest { Contest, Lot }
 import ../share/listing { Listing }
+import ../share/money { Amount }
 import ./access
 import ./account
 import ./drafts { OwnDraft }
-import ./sale { Sale }
+import ./sale { Bid, Sale }
 import ./state { DraftSale, State }
+
+// `my_bid` is the user's highest for this lot.
+pub data LotView { best_bidder: Text?, my_bid: Amount? }
 
 pub data SaleView {
   id: Text,
@@ -16,18 +20,39 @@ pub data SaleView {
   seller: Text,
   opened_at: Moment,
   contest: Contest,
+  whole: LotView,
+  parts: List<LotView>,
+  bid_count: Int,
+  bidder_count: Int,
+  may_bid: Bool,
   may_take_down: Bool,
 }
 
 export query one(user: User, db: State, id: Text) -> SaleView {
   sale = access.sale(db, user.id, id, :see)
+  my_bids = access.own_bids_in(db, user.id, id)
   SaleView {
     id,
     listing: sale.listing,
     seller: account.name_of(db, sale.seller_id),
     opened_at: sale.opened_at,
     contest: sale.contest(),
+    whole: lot_view(db, user, sale, my_bids, :whole),
+    parts: List.filled_by(
+      sale.listing.parts.size,
+      i => lot_view(db, user, sale, my_bids, :part(i)),
+    ),
+    bid_count: sale.bid_count,
+    bidder_count: sale.bidder_count,
+    may_bid: access.may(user.id, sale, :bid),
     may_take_down: access.may(user.id, sale, :take_down),
+  }
+}
+
+fn lot_view(db: State, user: User, sale: Sale, my_bids: [Bid], lot: Lot) -> LotView {
+  LotView {
+    best_bidder: sale.best_bids.get(lot).map(bid => access.bidder_label(db, user.id, sale, bid)),
+    my_bid: my_bids.last_where(bid => bid.lot == lot)?.amount,
   }
 }
 

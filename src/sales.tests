@@ -1,8 +1,9 @@
 import calls { Edit }
-import test_tabs
-import server/scenarios { anonymous }
+import test_tabs { BrowserTab, css }
+import server/scenarios { anonymous, becomes_true }
 import ./account { joined, signed_in }
-import ./examples { open_sale, welding_cell }
+import ./bids
+import ./examples { open_sale, parts_at_4800, welding_cell }
 import ./main { play }
 
 with scenarios, test_tabs
@@ -49,6 +50,74 @@ test "a visitor can't see a sale, and not even an admin can take it down" {
     for other in [joined("bo"), signed_in("admin")] {
       expect other.send(Server.sales.take_down(id)) fails e
         and e.message == "Only its seller can take a sale down."
+    }
+  })
+}
+
+// ## What the screen shows
+
+fn bar_widths(tab: BrowserTab, side: Str) -> List<Text> {
+  pieces: Text = ".bar.for-{side} .piece"
+  List.filled_by(tab.count(css(pieces)), i => {
+    tab.attribute(css("{pieces}:nth-child({i + 1})"), "style") else ""
+  })
+}
+
+test "with no bids, a cell would go to scrap" {
+  play(() => {
+    tab = joined("bo").open_tab("/sales/{open_sale(joined("ann"))}")
+    expect tab.is_visible("If it closed now, this cell would go to scrap for $2,000.")
+    expect tab.texts(css(".total")) == ["No bid", "$2,000"]
+    expect tab.texts(css(".side-state p")) == ["Needs $2,000 more", "In the lead"]
+  })
+}
+
+test "each part counts for its best bid or its scrap value, whichever is higher" {
+  play(() => {
+    scene = parts_at_4800()
+    tab = scene.di.open_tab("/sales/{scene.id}")
+    expect tab.texts(css(".parts td:nth-child(2)")) == ["$1,200", "$300", "$500"]
+    expect tab.texts(css(".best-bid .figure")) == ["$4,000", "$250"]
+    expect tab.texts(css(".counts-for .figure")) == ["$4,000", "$300", "$500"]
+    expect tab.texts(css(".counts-for small"))
+      == ["its best bid", "its scrap value", "its scrap value"]
+    expect tab.texts(css(".for-parts .legend span")) == ["$4,000 in bids", "$800 in scrap"]
+    expect tab.is_visible("2 bids from 2 bidders")
+  })
+}
+
+test "an open screen follows the lead as it changes, and a tie goes to the whole bid" {
+  play(() => {
+    scene = parts_at_4800()
+    tab = scene.bo.open_tab("/sales/{scene.id}")
+    for (whole_bid, outcome, states, standing) in [
+      (4_799, "in parts for $4,800", "Needs $1 more; In the lead", "Winning"),
+      (4_800, "whole for $4,800", "In the lead; Needs $1 more", "Your side is behind"),
+      (8_000, "whole for $8,000", "In the lead; Needs $3,201 more", "Your side is behind"),
+    ] {
+      scene.di.send(Server.bids.place(scene.id, :whole, Amount.of(whole_bid) else never))
+      expect becomes_true(5s, () => tab.texts(css(".side-state p")).join("; ") == states)
+      expect tab.is_visible("If it closed now, this cell would go {outcome}.")
+      expect tab.texts(css(".best-bid .badge")) == [standing]
+    }
+
+    expect tab.texts(css(".total")) == ["$8,000", "$4,800"]
+    expect tab.is_visible("5 bids from 3 bidders")
+    expect bar_widths(tab, "whole") == ["width: 100%;"]
+    expect bar_widths(tab, "parts") == ["width: 50%;", "width: 3.75%;", "width: 6.25%;"]
+    expect tab.count(css(".piece.scrap")) == 2
+  })
+}
+
+test "the seller sees bidders' names, and other bidders only their numbers" {
+  play(() => {
+    scene = parts_at_4800()
+    for (user, labels) in [
+      (scene.ann, "bo, cy"),
+      (scene.cy, "Bidder 1, You"),
+      (signed_in("admin"), "Bidder 1, Bidder 2"),
+    ] {
+      expect user.open_tab("/sales/{scene.id}").texts(css(".best-bid .bidder")).join(", ") == labels
     }
   })
 }

@@ -2,8 +2,10 @@
 import locale
 import router
 import ../../src/sales
+import ./contest_card { ContestCard }
 import ./layout { Shell }
 import ./listing_views { Description, ListingHeading }
+import ./parts_table { PartsTable }
 
 view SaleScreen(id: Text) at "/sales/{id}" in Shell {
   live sale = await Server.sales.one(id)
@@ -25,6 +27,11 @@ view SaleScreen(id: Text) at "/sales/{id}" in Shell {
         <button on.click={take_down()}>"Take back to draft"</button>
       }
     </header>
+    <ContestCard sale={@sale}/>
+    <section>
+      <h2>"The parts"</h2>
+      <PartsTable sale={@sale}/>
+    </section>
     <section>
       <h2>"About this cell"</h2>
       <Description listing={@sale.listing}/>

@@ -1,0 +1,37 @@
+// A side's total as a bar. Both sides' bars are to the same scale, so the leader's is full.
+import ../../share/contest { Contest, Side }
+import ../../share/listing { Listing }
+import ../../share/money { dollars }
+
+// The figures are always given in words too, so a screen reader skips this.
+pub view Bar(side: Side, contest: Contest, listing: Listing, is_thin: Bool = false) {
+  <div class="bar for-{side.name}" class.thin={is_thin} aria-hidden="true">
+    match side {
+      :whole => if contest.whole_bid is some(bid) {
+        <Piece name="Whole cell" amount={bid} out_of={contest.proceeds()}/>
+      }
+      :parts => for i, part in contest.parts key i {
+        if part.value() == 0 { continue }
+        <Piece
+          name={listing.parts[i].name}
+          amount={part.value()}
+          out_of={contest.proceeds()}
+          is_scrap={not part.has_buyer()}
+        />
+      }
+    }
+  </div>
+}
+
+view Piece(name: Str, amount: Int, out_of: Int, is_scrap: Bool = false) {
+  live percent = (F64(amount) * 100.0 / F64(out_of) * 100.0).round() / 100.0
+
+  <div
+    class="piece"
+    class.scrap={is_scrap}
+    style.width="{@percent}%"
+    title="{name}: {dollars(amount)}{if is_scrap { " as scrap" } else { "" }}"
+  >
+    <span>{name}</span>
+  </div>
+}
