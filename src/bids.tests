@@ -1,9 +1,10 @@
-// These call the server directly, as anyone could.
+// The first tests call the server directly, as anyone could, and the rest use the page.
 import calls { Seen }
 import tasks
-import server/scenarios { TestClient, anonymous, kill, start }
+import test_tabs { css }
+import server/scenarios { TestClient, anonymous, becomes_true, kill, start, wait }
 import ./account { joined }
-import ./examples { open_sale }
+import ./examples { open_sale, parts_at_4800 }
 import ./main { play }
 import ./sales
 import ./drafts
@@ -86,5 +87,100 @@ test "a bid outlasts a restart, and isn't refused if it's sent again" {
     start([])
     same_call.send(Server.bids.place(id, :whole, 3_000))
     expect cy.send(Server.bids.place(id, :whole, 3_000)) fails e and e.kind is :invalid
+  })
+}
+
+// ## Through the page
+
+test "a buyer is told what each amount would do for a part, and takes the lead" with test_tabs {
+  play(() => {
+    scene = parts_at_4800()
+    scene.di.send(Server.bids.place(scene.id, :whole, 6_000))
+    tab = scene.cy.open_tab("/sales/{scene.id}")
+    expect tab.texts(css(".own-bid")) == ["$250 · Below scrap value"]
+    tab.click("Bid on Controller")
+    expect tab.is_visible("The best bid is yours, at $250. Its scrap value is $300.")
+    expect tab.texts(css(".suggestions strong")) == ["$1,501", "$300"]
+    for (typed, parts_total, words) in [
+      ("250", "$4,800", "It takes at least $251 to beat the best bid."),
+      ("299", "$4,800", "That's under its scrap value, so it can't win or help your side."),
+      ("1,500", "$6,000", "You'd have the best bid, but your side would still need $1 more."),
+      ("1,501", "$6,001", "You'd win if the sale closed with this bid."),
+    ] {
+      tab.type("Your bid ($)", typed)
+      expect tab.texts(css(".forecast p")) == [words]
+      expect tab.texts(css("dialog .amount")) == ["$6,000", parts_total]
+    }
+
+    tab.click("Bid $1,501")
+    expect tab.is_visible("If it closed now, this cell would go in parts for $6,001.")
+    expect tab.texts(css(".own-bid")) == ["$1,501 · Winning"] and tab.count(css("dialog")) == 0
+  })
+}
+
+test "the suggested whole bid ties with the parts, and wins" with test_tabs {
+  play(() => {
+    scene = parts_at_4800()
+    tab = scene.di.open_tab("/sales/{scene.id}")
+    tab.click("Bid on the whole cell")
+    expect tab.is_visible("Nobody has bid yet. The parts add up to $4,800.")
+    tab.click(css(".suggestions button"))
+    tab.click("Bid $4,800")
+    expect tab.is_visible("If it closed now, this cell would go whole for $4,800.")
+    expect tab.texts(css(".own-bid")) == ["$4,800 · Winning"]
+    tab.click("Bid on the whole cell")
+    expect tab.is_visible("You're already winning. A higher bid would only widen your lead.")
+  })
+}
+
+test "a slip of the finger is pointed out, or refused" with test_tabs {
+  play(() => {
+    scene = parts_at_4800()
+    tab = scene.di.open_tab("/sales/{scene.id}")
+    tab.click("Bid on Arm")
+    tab.type("Your bid ($)", "45000")
+    expect tab.is_visible("Check the amount. It's far above the $4,001 that would win now.")
+    tab.type("Your bid ($)", each("", "0", "-5", "4500.50", "100000001"))
+    tab.click("Place bid")
+    expect tab.count(css(".field-error")) == 1 and best_bid(scene.di, scene.id, :part(0)) == 4_000
+  })
+}
+
+test "a bid from an old screen is refused if another has passed it meanwhile" with test_tabs {
+  play(() => {
+    scene = parts_at_4800()
+    tab = scene.di.open_tab("/sales/{scene.id}")
+    tab.click("Bid on Arm")
+    tab.type("Your bid ($)", "4100")
+    tab.set_network(:late_request(2s))
+    tab.click("Bid $4,100")
+    scene.cy.send(Server.bids.place(scene.id, :part(0), 4_500))
+    expect becomes_true(15s, () => {
+      tab.is_visible("The best bid is now $4,500, and yours has to be higher.")
+    })
+
+    expect tab.value("Your bid ($)") == "4100" and best_bid(scene.di, scene.id, :part(0)) == 4_500
+    expect scene.bo.open_tab("/sales/{scene.id}").texts(css(".own-bid")) == ["$4,000 · Outbid"]
+  })
+}
+
+test "a bid is placed once, whatever the network does" with test_tabs {
+  play(() => {
+    scene = parts_at_4800()
+    tab = scene.di.open_tab("/sales/{scene.id}")
+    tab.click("Bid on Turntable")
+    tab.type("Your bid ($)", "700")
+    tab.set_network(each(:lost_request(1), :lost_reply(1), :repeat(5s)))
+    tab.click("Bid $700")
+    wait(45s)
+    expect tab.is_visible("3 bids from 3 bidders") and tab.count(css("dialog")) == 0
+  })
+}
+
+test "a seller isn't offered a way to bid" with test_tabs {
+  play(() => {
+    scene = parts_at_4800()
+    tab = scene.ann.open_tab("/sales/{scene.id}")
+    expect not tab.is_visible("Bid on Arm") and not tab.is_visible("Bid on the whole cell")
   })
 }

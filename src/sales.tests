@@ -98,7 +98,7 @@ test "an open screen follows the lead as it changes, and a tie goes to the whole
       scene.di.send(Server.bids.place(scene.id, :whole, Amount.of(whole_bid) else never))
       expect becomes_true(5s, () => tab.texts(css(".side-state p")).join("; ") == states)
       expect tab.is_visible("If it closed now, this cell would go {outcome}.")
-      expect tab.texts(css(".best-bid .badge")) == [standing]
+      expect tab.texts(css(".own-bid")) == ["$4,000 · {standing}"]
     }
 
     expect tab.texts(css(".total")) == ["$8,000", "$4,800"]

@@ -23,6 +23,22 @@ pub view Bar(side: Side, contest: Contest, listing: Listing, is_thin: Bool = fal
   </div>
 }
 
+// Both sides in a small space, each with its total.
+pub view Comparison(contest: Contest, listing: Listing) {
+  <dl class="comparison">
+    <div class="for-whole" class.ahead={contest.leader() is :whole}>
+      <dt>"Whole"</dt>
+      <dd><Bar side={:whole} contest={contest} listing={listing} is_thin={true}/></dd>
+      <dd class="amount">{contest.whole_bid.map(bid => dollars(bid)) else "No bid"}</dd>
+    </div>
+    <div class="for-parts" class.ahead={contest.leader() is :parts}>
+      <dt>"Parts"</dt>
+      <dd><Bar side={:parts} contest={contest} listing={listing} is_thin={true}/></dd>
+      <dd class="amount">{dollars(contest.parts_total())}</dd>
+    </div>
+  </dl>
+}
+
 view Piece(name: Str, amount: Int, out_of: Int, is_scrap: Bool = false) {
   live percent = (F64(amount) * 100.0 / F64(out_of) * 100.0).round() / 100.0
 

@@ -4,7 +4,7 @@ import ../../share/contest { Contest, Side }
 import ../../share/money { dollars }
 import ../../src/sales { SaleView }
 import ./contest_bars { Bar }
-import ./wording { StandingBadge, verdict }
+import ./wording { OwnBid, verdict }
 
 pub view ContestCard(sale: SaleView) {
   live contest = sale.contest
@@ -18,11 +18,13 @@ pub view ContestCard(sale: SaleView) {
     </header>
     <SideRow sale={sale} side={:whole} title="Best whole bid" total={@contest.whole_bid}>
       if sale.whole.best_bidder is some(bidder) {
-        <span>{bidder}</span>
+        <span class="bidder">{bidder}</span>
       } else {
         <span>"Nobody has bid for the whole cell."</span>
       }
-      <StandingBadge sale={sale} lot={:whole} my_bid={sale.whole.my_bid}/>
+      if sale.whole.my_bid is some(amount) {
+        <span>"Your bid: " <OwnBid contest={@contest} lot={:whole} amount={amount}/></span>
+      }
     </SideRow>
     <SideRow sale={sale} side={:parts} title="Sum of the parts" total={@contest.parts_total()}>
       <span><i class="swatch"></i>"{dollars(total_in_bids(@contest))} in bids"</span>

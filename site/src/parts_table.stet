@@ -6,7 +6,7 @@ import ../../share/listing { max_parts }
 import ../../share/money { dollars }
 import ../../src/sales { SaleView }
 import ./listing_views { PartName }
-import ./wording { StandingBadge }
+import ./wording { OwnBid }
 
 // The table sorts by these.
 data PartRow { position: Size, name: Text, scrap: Int, best_bid: Int?, value: Int }
@@ -21,14 +21,24 @@ fn rows_of(sale: SaleView) -> List<PartRow> {
   })
 }
 
-pub view PartsTable(sale: SaleView) {
-  var query = Query { page_size: max_parts }
-  live columns = [
+fn columns_for(sale: SaleView) -> List<data_table.Column> {
+  var columns: List<data_table.Column> = [
     data_table.column("name", "Part", cell_class: "wrap"),
     data_table.column("scrap", "Scrap value"),
     data_table.column("best_bid", "Best bid"),
     data_table.column("value", "Counts for"),
   ]
+  if sale.parts.any(part => part.my_bid is not none) {
+    columns.push(data_table.column("mine", "Your bid", numeric: true, has_data: false))
+  }
+
+  if sale.may_bid { columns.push(data_table.actions_column("Bid", width: 84)) }
+  columns
+}
+
+pub view PartsTable(sale: SaleView, on.bid: Lot) {
+  var query = Query { page_size: max_parts }
+  live columns = columns_for(sale)
   live table = data_table.table(
     rows_of(sale),
     row => "{row.position}",
@@ -43,7 +53,13 @@ pub view PartsTable(sale: SaleView) {
         "name" => <PartName part={sale.listing.parts[row.position]}/>
         "scrap" => <Figure amount={row.scrap}/>
         "best_bid" => <BestBid sale={sale} position={row.position}/>
-        else => <CountsFor sale={sale} position={row.position}/>
+        "value" => <CountsFor sale={sale} position={row.position}/>
+        "mine" => if sale.parts[row.position].my_bid is some(amount) {
+          <OwnBid contest={sale.contest} lot={:part(row.position)} amount={amount}/>
+        }
+        else => <button aria-label="Bid on {row.name}" on.click={on.bid(:part(row.position))}>
+          "Bid"
+        </button>
       }
     }
   </data_table.Table>
@@ -52,15 +68,10 @@ pub view PartsTable(sale: SaleView) {
 view Figure(amount: Int) { <span class="figure">{dollars(amount)}</span> }
 
 view BestBid(sale: SaleView, position: Size) {
-  live seen = sale.parts[position]
-
   if sale.contest.parts[position].best_bid is some(amount) {
     <div class="best-bid">
       <Figure amount={amount}/>
-      <small>
-        <StandingBadge sale={sale} lot={Lot.part(position)} my_bid={@seen.my_bid}/>
-        <span class="bidder">{@seen.best_bidder else ""}</span>
-      </small>
+      <small class="bidder">{sale.parts[position].best_bidder else ""}</small>
     </div>
   } else {
     <span class="muted">"No bids"</span>

@@ -1,7 +1,9 @@
 // One cell's sale.
 import locale
 import router
+import ../../share/contest { Lot }
 import ../../src/sales
+import ./bid_dialog { BidDialog }
 import ./contest_card { ContestCard }
 import ./layout { Shell }
 import ./listing_views { Description, ListingHeading }
@@ -9,6 +11,7 @@ import ./parts_table { PartsTable }
 
 view SaleScreen(id: Text) at "/sales/{id}" in Shell {
   live sale = await Server.sales.one(id)
+  var bidding_on: Lot? = none
 
   action take_down() {
     skip if running
@@ -23,6 +26,9 @@ view SaleScreen(id: Text) at "/sales/{id}" in Shell {
       <ListingHeading listing={@sale.listing}>
         <span class="badge success">"Open for bids"</span>
       </ListingHeading>
+      if @sale.may_bid {
+        <button class="primary" on.click={@bidding_on = :whole}>"Bid on the whole cell"</button>
+      }
       if @sale.may_take_down {
         <button on.click={take_down()}>"Take back to draft"</button>
       }
@@ -30,7 +36,7 @@ view SaleScreen(id: Text) at "/sales/{id}" in Shell {
     <ContestCard sale={@sale}/>
     <section>
       <h2>"The parts"</h2>
-      <PartsTable sale={@sale}/>
+      <PartsTable sale={@sale} on.bid={@bidding_on = value}/>
     </section>
     <section>
       <h2>"About this cell"</h2>
@@ -38,4 +44,7 @@ view SaleScreen(id: Text) at "/sales/{id}" in Shell {
       <p class="muted">"Listed by {@sale.seller} on {locale.date_time(@sale.opened_at)}."</p>
     </section>
   </main>
+  if @bidding_on is some(lot) {
+    <BidDialog sale={@sale} lot={lot} on.close={@bidding_on = none}/>
+  }
 }

@@ -2,7 +2,6 @@
 import ../../share/contest { Contest, Lot }
 import ../../share/money { Amount, dollars }
 import ../../share/standing { Standing, standing_of }
-import ../../src/sales { SaleView }
 
 // How the cell goes, as in "whole for $5,000".
 pub fn outcome(contest: Contest) -> Text {
@@ -27,9 +26,11 @@ table tone_of(standing: Standing) -> Literal {
   else     => "warning"
 }
 
-pub view StandingBadge(sale: SaleView, lot: Lot, my_bid: Amount?) {
-  amount = my_bid else return
-  standing = standing_of(sale.contest, lot, amount)
+// The user's highest bid for a lot, and how it's doing.
+pub view OwnBid(contest: Contest, lot: Lot, amount: Amount) {
+  live standing = standing_of(contest, lot, amount)
 
-  <span class="badge {tone_of(standing)}">{standing.while_open}</span>
+  <span class="own-bid badge {tone_of(@standing)}">
+    "{dollars(amount)} · {@standing.while_open}"
+  </span>
 }

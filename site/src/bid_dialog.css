@@ -1,0 +1,11 @@
+.bid-dialog { width: 31rem }
+footer { align-items: center }
+h2 { overflow-wrap: anywhere }
+input { height: 3rem; font-size: 1.4rem; font-weight: 650; font-variant-numeric: tabular-nums }
+
+.suggestions { --gap: .5rem }
+.suggestions button { display: block; flex: 1; height: auto; padding: .5rem .75rem; font-size: .87rem; font-weight: 400; text-align: start }
+.suggestions strong { display: block; font-size: 1.05rem }
+
+/* The space is kept, so that the buttons don't move as an amount is typed. */
+.forecast { display: grid; gap: .5rem; align-content: start; min-height: 2.75rem }

@@ -1,0 +1,131 @@
+// Where a buyer places a bid, and sees what it would do first.
+import widgets/dialog
+import widgets/toasts
+import ../../share/contest { Contest, Lot }
+import ../../share/money { Amount, dollars }
+import ../../share/standing { standing_of }
+import ../../src/bids
+import ../../src/sales { SaleView }
+import ./contest_bars { Comparison }
+
+pub view BidDialog(sale: SaleView, lot: Lot, on.close) {
+  var typed: Amount? = none
+  live contest = sale.contest
+  live lot_view = if lot is :part(position) { sale.parts[position] } else { sale.whole }
+  live has_best_bid = @lot_view.my_bid is some(mine) and @contest.best_bid(lot) == mine
+  live title = if lot is :whole { "the whole cell" } else { lot.name_in(sale.listing) }
+  live would_be = if @typed is some(amount) and amount >= @contest.least_bid(lot) {
+    @contest.with_bid(lot, amount)
+  } else {
+    @contest
+  }
+
+  action place(amount: Amount) {
+    skip if running
+
+    await Server.bids.place(sale.id, lot, amount)
+    toasts.show("Your bid of {dollars(amount)} is in.", kind: :success)
+    await on.close()
+  }
+
+  <dialog.Dialog aria-label="Bid on {@title}" class="bid-dialog" on.close={on.close()}>
+    <form on.submit={place(form)}>
+      <hgroup>
+        <h2>"Bid on {@title}"</h2>
+        <p>{going_price(@contest, lot, is_mine: @has_best_bid)}</p>
+      </hgroup>
+      <div>
+        <label>
+          "Your bid ($)"
+          <input
+            name="amount"
+            inputmode="numeric"
+            autocomplete="off"
+            value={edit @typed}
+            data-never-store=""
+            autofocus
+          />
+        </label>
+      </div>
+      if @has_best_bid and @contest.is_winning(lot) {
+        <p class="muted">"You're already winning. A higher bid would only widen your lead."</p>
+      } else {
+        <Suggestions contest={@contest} lot={lot} on.pick={@typed = value}/>
+      }
+      <Comparison contest={@would_be} listing={sale.listing}/>
+      <Forecast contest={@contest} lot={lot} typed={@typed}/>
+      <footer>
+        <button class="primary">
+          if @typed is some(amount) { "Bid {dollars(amount)}" } else { "Place bid" }
+        </button>
+        <button type="button" on.click={on.close()}>"Cancel"</button>
+        <small class="muted end">"A bid can't be taken back."</small>
+      </footer>
+    </form>
+  </dialog.Dialog>
+}
+
+fn going_price(contest: Contest, lot: Lot, is_mine: Bool) -> Text {
+  whose = if is_mine { "yours, at " } else { "" }
+  best = contest.best_bid(lot).map(amount => "The best bid is {whose}{dollars(amount)}.")
+    else "Nobody has bid yet."
+  match lot {
+    :whole => "{best} The parts add up to {dollars(contest.parts_total())}."
+    :part(position) => "{best} Its scrap value is {dollars(contest.parts[position].scrap)}."
+  }
+}
+
+view Suggestions(contest: Contest, lot: Lot, on.pick: Amount) {
+  // Anything under a part's scrap value can't win, so that isn't worth suggesting.
+  live scrap = if lot is :part(position) { contest.parts[position].scrap } else { 0 }
+  live lowest = max(contest.least_bid(lot), @scrap)
+  live to_win = contest.bid_to_win(lot)
+
+  <div class="row suggestions">
+    if Amount.of(@to_win) is some(amount) {
+      <button type="button" on.click={on.pick(amount)}>
+        <strong>{dollars(amount)}</strong>
+        " wins as things stand"
+      </button>
+    }
+    if lot is :part(_) and @lowest < @to_win and Amount.of(@lowest) is some(amount) {
+      <button type="button" on.click={on.pick(amount)}>
+        <strong>{dollars(amount)}</strong>
+        " wins if others add the rest"
+      </button>
+    }
+  </div>
+}
+
+// A bid of this many times what it takes to win may have a digit too many. A first bid isn't
+// questioned, since it's often far above the scrap value.
+const suspicious_multiple = 5
+
+view Forecast(contest: Contest, lot: Lot, typed: Amount?) {
+  <div class="forecast" role="status">
+    if typed is some(amount) {
+      (tone, words) = forecast(contest, lot, amount)
+      <p class="alert {tone}">{words}</p>
+      if contest.best_bid(lot) is not none and amount >= contest.bid_to_win(lot) * suspicious_multiple {
+        <p class="alert warning">
+          "Check the amount. It's far above the {dollars(contest.bid_to_win(lot))} that would win now."
+        </p>
+      }
+    }
+  </div>
+}
+
+// What a bid would do, and the tone to say that in.
+fn forecast(contest: Contest, lot: Lot, amount: Amount) -> (Literal, Text) {
+  if amount < contest.least_bid(lot) {
+    return ("danger", "It takes at least {dollars(contest.least_bid(lot))} to beat the best bid.")
+  }
+
+  next = contest.with_bid(lot, amount)
+  needs = dollars(next.needs(lot.side()))
+  match standing_of(next, lot, amount) {
+    :winning => ("success", "You'd win if the sale closed with this bid.")
+    :below_scrap => ("warning", "That's under its scrap value, so it can't win or help your side.")
+    else => ("warning", "You'd have the best bid, but your side would still need {needs} more.")
+  }
+}
