@@ -81,6 +81,32 @@ pub fn Contest.is_winning(self, lot: Lot) -> Bool {
   }
 }
 
+pub data Award { lot: Lot, price: Int, is_scrapped: Bool }
+
+// How the cell would go if the sale closed now.
+pub fn Contest.awards(self) -> List<Award> {
+  // It goes either whole, or with each part going once.
+  claim if @leader() is :whole {
+    result == [Award { lot: :whole, price: @whole_bid else 0, is_scrapped: false }]
+  } else {
+    result.size == @parts.size and every i, award in result {
+      award.lot == :part(i)
+        and award.price == @parts[i].value()
+        and award.is_scrapped != @is_winning(:part(i))
+    }
+  }
+
+  if @leader() is :whole {
+    return [Award { lot: :whole, price: @proceeds(), is_scrapped: false }]
+  }
+
+  List.filled_by(@parts.size, i => Award {
+    lot: :part(i),
+    price: @parts[i].value(),
+    is_scrapped: not @parts[i].has_buyer(),
+  })
+}
+
 // The least that beats the current bid.
 pub fn Contest.least_bid(self, lot: Lot) -> Int { (@best_bid(lot) else 0) + 1 }
 

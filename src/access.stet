@@ -37,24 +37,34 @@ pub fn own_draft(db: State, user: User, id: Str) -> DraftSale {
 
 // ## Sales
 
-pub type SaleAction = see | bid | take_down
+pub type SaleAction = see | bid | close | take_down
 
-type Stage = no_bids | bidding
+type Stage = no_bids | bidding | closed
+
+fn stage_of(sale: Sale) -> Stage {
+  if sale.closed_at is not none { return :closed }
+  if sale.best_bids.is_empty() { :no_bids } else { :bidding }
+}
 
 // Why someone may not do this to a sale, or none if they may. The first row that matches wins.
 table refusals(action: SaleAction, is_seller: Bool, stage: Stage) -> Str? {
+  :see       | _     | _        => none
   :bid       | true  | _        => "You can't bid on your own cell."
+  :bid       | false | :closed  => "This sale has closed, so your bid wasn't placed."
+  :close     | false | _        => "Only its seller can close a sale."
   :take_down | false | _        => "Only its seller can take a sale down."
   :take_down | true  | :bidding => "Someone has bid, so this sale can't be taken down."
+  _          | _     | :closed  => "This sale has already closed."
   _          | _     | _        => none
 }
 
 fn refusal(user_id: Str, sale: Sale, action: SaleAction) -> Str? {
-  // Anyone but its seller may bid on a cell.
-  claim if action is :bid { (result is none) == (sale.seller_id != user_id) }
+  // While a sale is open, anyone but its seller may bid, and its seller may close it.
+  spec is_open = sale.closed_at is none
+  claim if action is :bid { (result is none) == (is_open and sale.seller_id != user_id) }
+  claim if action is :close { (result is none) == (is_open and sale.seller_id == user_id) }
 
-  stage: Stage = if sale.best_bids.is_empty() { :no_bids } else { :bidding }
-  refusals(action, is_seller: sale.seller_id == user_id, stage: stage)
+  refusals(action, is_seller: sale.seller_id == user_id, stage: stage_of(sale))
 }
 
 // The page is sent these answers, so it offers only what the server would allow.

@@ -21,6 +21,7 @@ pub data Sale {
   best_bids: Map<Lot, Bid> = Map(),
   bid_count: Int = 0,
   bidder_count: Int = 0,
+  closed_at: Moment? = none,
 }
 
 pub fn Sale.contest(self) -> Contest {

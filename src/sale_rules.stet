@@ -71,3 +71,15 @@ pub fn best_bids_were_placed(before: State, after: State) -> Bool {
     })
   })
 }
+
+pub fn bids_come_before_closing(before: State, after: State) -> Bool {
+  all_new_bids(before, after, (_, sale) => sale.closed_at is none)
+}
+
+pub fn closed_sales_are_final(before: State, after: State) -> Bool {
+  after.sales.all_old_rows(before.sales, sale => sale.closed_at is none)
+}
+
+pub fn closed_by_seller(before: State, after: State, user_id: Str) -> Bool {
+  all_edits(before, after, (was, now) => now.closed_at == was.closed_at or was.seller_id == user_id)
+}

@@ -19,12 +19,14 @@ pub data SaleView {
   listing: Listing,
   seller: Text,
   opened_at: Moment,
+  closed_at: Moment?,
   contest: Contest,
   whole: LotView,
   parts: List<LotView>,
   bid_count: Int,
   bidder_count: Int,
   may_bid: Bool,
+  may_close: Bool,
   may_take_down: Bool,
 }
 
@@ -36,6 +38,7 @@ export query one(user: User, db: State, id: Text) -> SaleView {
     listing: sale.listing,
     seller: account.name_of(db, sale.seller_id),
     opened_at: sale.opened_at,
+    closed_at: sale.closed_at,
     contest: sale.contest(),
     whole: lot_view(db, user, sale, my_bids, :whole),
     parts: List.filled_by(
@@ -45,6 +48,7 @@ export query one(user: User, db: State, id: Text) -> SaleView {
     bid_count: sale.bid_count,
     bidder_count: sale.bidder_count,
     may_bid: access.may(user.id, sale, :bid),
+    may_close: access.may(user.id, sale, :close),
     may_take_down: access.may(user.id, sale, :take_down),
   }
 }

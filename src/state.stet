@@ -120,5 +120,19 @@ pub State is saved_state.Stored {
     kept_history =
       tx.keeps_rule("a bid is never changed or removed", bids.all_old_rows(before.bids, _ => false))
     proved require kept_history
+
+    kept_in_time =
+      tx.keeps_rule("nobody bids after closing", sale_rules.bids_come_before_closing(before, after))
+    proved require kept_in_time
+
+    kept_final =
+      tx.keeps_rule("a closed sale never changes", sale_rules.closed_sales_are_final(before, after))
+    proved require kept_final
+
+    kept_closer = tx.keeps_rule(
+      "only its seller closes a sale",
+      sale_rules.closed_by_seller(before, after, tx.user_id),
+    )
+    proved require kept_closer
   }
 }

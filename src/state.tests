@@ -5,12 +5,14 @@ import ../share/money { Amount }
 import ./examples { welding_cell }
 
 // Returns whether the rules let `user_id` make this edit, starting from a State in which Ann has a
-// draft and two sales. Bo has bid $900 for the arm in "cell", and nobody has bid in "quiet".
+// draft and three sales. Bo has bid $900 for the arm in "cell", nobody has bid in "quiet", and
+// "over" has closed.
 fn is_allowed(user_id: Str, role: Int = 0, make_edit: fn(edit State)) -> Bool {
   var before = State {}
   before.drafts.insert("draft", draft_of("ann"))
   before.sales.insert("cell", sale_by("ann"))
   before.sales.insert("quiet", sale_by("ann"))
+  before.sales.insert("over", Sale { ..sale_by("ann"), closed_at: Moment.epoch() })
   force_bid(edit before, bid_of("bo", 900, number: 1))
   var after = copy before, tx = saved_state.fake_tx(user_id, Moment.epoch(), role)
   make_edit(edit after)
@@ -106,4 +108,23 @@ test "a bid is never changed or removed" {
     "bo",
     current => current.bids.put(("cell", 1), bid_of("bo", 950, number: 1)),
   )
+}
+
+test "nobody bids after closing" {
+  bid = bid_of("cy", 1_000)
+  expect not is_allowed("cy", current => {
+    current.bids.put(("over", bid.number), bid)
+    expect current.sales.update("over", sale => { sale.best_bids[bid.lot] = bid })
+  })
+}
+
+test "a closed sale never changes" {
+  expect not is_allowed("ann", current => current.sales.put("over", sale_by("ann")))
+  expect not is_allowed("ann", current => current.sales.remove("over"))
+}
+
+test "only its seller closes a sale" {
+  closed = Sale { ..sale_by("ann"), closed_at: Moment.epoch() }
+  expect is_allowed("ann", current => current.sales.put("quiet", closed))
+  expect not is_allowed("bo", current => current.sales.put("quiet", closed))
 }

@@ -7,12 +7,12 @@ import ../../share/standing { standing_of }
 import ../../src/bids
 import ../../src/sales { SaleView }
 import ./contest_bars { Comparison }
+import ./wording { view_of }
 
 pub view BidDialog(sale: SaleView, lot: Lot, on.close) {
   var typed: Amount? = none
   live contest = sale.contest
-  live lot_view = if lot is :part(position) { sale.parts[position] } else { sale.whole }
-  live has_best_bid = @lot_view.my_bid is some(mine) and @contest.best_bid(lot) == mine
+  live has_best_bid = view_of(sale, lot).my_bid is some(mine) and @contest.best_bid(lot) == mine
   live title = if lot is :whole { "the whole cell" } else { lot.name_in(sale.listing) }
   live would_be = if @typed is some(amount) and amount >= @contest.least_bid(lot) {
     @contest.with_bid(lot, amount)
@@ -53,9 +53,13 @@ pub view BidDialog(sale: SaleView, lot: Lot, on.close) {
         <Suggestions contest={@contest} lot={lot} on.pick={@typed = value}/>
       }
       <Comparison contest={@would_be} listing={sale.listing}/>
-      <Forecast contest={@contest} lot={lot} typed={@typed}/>
+      if sale.may_bid {
+        <Forecast contest={@contest} lot={lot} typed={@typed}/>
+      } else {
+        <p class="alert danger" role="status">"The seller has just closed this sale."</p>
+      }
       <footer>
-        <button class="primary">
+        <button class="primary" disabled={not sale.may_bid}>
           if @typed is some(amount) { "Bid {dollars(amount)}" } else { "Place bid" }
         </button>
         <button type="button" on.click={on.close()}>"Cancel"</button>
@@ -106,7 +110,8 @@ view Forecast(contest: Contest, lot: Lot, typed: Amount?) {
     if typed is some(amount) {
       (tone, words) = forecast(contest, lot, amount)
       <p class="alert {tone}">{words}</p>
-      if contest.best_bid(lot) is not none and amount >= contest.bid_to_win(lot) * suspicious_multiple {
+      if contest.best_bid(lot) is not none
+          and amount >= contest.bid_to_win(lot) * suspicious_multiple {
         <p class="alert warning">
           "Check the amount. It's far above the {dollars(contest.bid_to_win(lot))} that would win now."
         </p>

@@ -8,10 +8,11 @@ import ./wording { OwnBid, verdict }
 
 pub view ContestCard(sale: SaleView) {
   live contest = sale.contest
+  live is_closed = sale.closed_at is not none
 
   <div class="card contest">
     <header>
-      <h2 role="status">{verdict(@contest)}</h2>
+      <h2 role="status">{verdict(@contest, @is_closed)}</h2>
       <p class="muted">
         "{sale.bid_count.with_noun("bid", "bids")} from {sale.bidder_count.with_noun("bidder", "bidders")}"
       </p>
@@ -20,10 +21,13 @@ pub view ContestCard(sale: SaleView) {
       if sale.whole.best_bidder is some(bidder) {
         <span class="bidder">{bidder}</span>
       } else {
-        <span>"Nobody has bid for the whole cell."</span>
+        <span>"No bids for the whole cell"</span>
       }
       if sale.whole.my_bid is some(amount) {
-        <span>"Your bid: " <OwnBid contest={@contest} lot={:whole} amount={amount}/></span>
+        <span>
+          "Your bid: "
+          <OwnBid contest={@contest} lot={:whole} amount={amount} is_closed={@is_closed}/>
+        </span>
       }
     </SideRow>
     <SideRow sale={sale} side={:parts} title="Sum of the parts" total={@contest.parts_total()}>
@@ -57,7 +61,12 @@ view SideRow(sale: SaleView, side: Side, title: Str, total: Int?, children: view
     </div>
     <div class="side-state">
       if @needs == 0 {
-        <p class="leads"><Icon name={icons.circle_check}/>"In the lead"</p>
+        <p class="leads">
+          <Icon name={icons.circle_check}/>
+          if sale.closed_at is none { "In the lead" } else { "Won" }
+        </p>
+      } else if sale.closed_at is not none {
+        <p class="muted">"Fell {dollars(@needs)} short"</p>
       } else {
         <p class="needs">"Needs " <strong>{dollars(@needs)}</strong> " more"</p>
       }

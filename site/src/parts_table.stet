@@ -55,7 +55,12 @@ pub view PartsTable(sale: SaleView, on.bid: Lot) {
         "best_bid" => <BestBid sale={sale} position={row.position}/>
         "value" => <CountsFor sale={sale} position={row.position}/>
         "mine" => if sale.parts[row.position].my_bid is some(amount) {
-          <OwnBid contest={sale.contest} lot={:part(row.position)} amount={amount}/>
+          <OwnBid
+            contest={sale.contest}
+            lot={:part(row.position)}
+            amount={amount}
+            is_closed={sale.closed_at is not none}
+          />
         }
         else => <button aria-label="Bid on {row.name}" on.click={on.bid(:part(row.position))}>
           "Bid"

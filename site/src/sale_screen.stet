@@ -4,14 +4,17 @@ import router
 import ../../share/contest { Lot }
 import ../../src/sales
 import ./bid_dialog { BidDialog }
+import ./close_dialog { CloseDialog }
 import ./contest_card { ContestCard }
 import ./layout { Shell }
 import ./listing_views { Description, ListingHeading }
 import ./parts_table { PartsTable }
+import ./wording { StatusBadge }
 
 view SaleScreen(id: Text) at "/sales/{id}" in Shell {
   live sale = await Server.sales.one(id)
   var bidding_on: Lot? = none
+  var is_closing = false
 
   action take_down() {
     skip if running
@@ -24,13 +27,16 @@ view SaleScreen(id: Text) at "/sales/{id}" in Shell {
   <main class="flow">
     <header>
       <ListingHeading listing={@sale.listing}>
-        <span class="badge success">"Open for bids"</span>
+        <StatusBadge is_closed={@sale.closed_at is not none}/>
       </ListingHeading>
       if @sale.may_bid {
         <button class="primary" on.click={@bidding_on = :whole}>"Bid on the whole cell"</button>
       }
       if @sale.may_take_down {
         <button on.click={take_down()}>"Take back to draft"</button>
+      }
+      if @sale.may_close {
+        <button class="primary" on.click={@is_closing = true}>"Close sale…"</button>
       }
     </header>
     <ContestCard sale={@sale}/>
@@ -41,9 +47,15 @@ view SaleScreen(id: Text) at "/sales/{id}" in Shell {
     <section>
       <h2>"About this cell"</h2>
       <Description listing={@sale.listing}/>
-      <p class="muted">"Listed by {@sale.seller} on {locale.date_time(@sale.opened_at)}."</p>
+      <p class="muted">
+        "Listed by {@sale.seller} on {locale.date_time(@sale.opened_at)}."
+        if @sale.closed_at is some(closed_at) { " Closed on {locale.date_time(closed_at)}." }
+      </p>
     </section>
   </main>
+  if @is_closing and @sale.may_close {
+    <CloseDialog sale={@sale} on.close={@is_closing = false}/>
+  }
   if @bidding_on is some(lot) {
     <BidDialog sale={@sale} lot={lot} on.close={@bidding_on = none}/>
   }

@@ -2,6 +2,7 @@
 import ../../share/contest { Contest, Lot }
 import ../../share/money { Amount, dollars }
 import ../../share/standing { Standing, standing_of }
+import ../../src/sales { LotView, SaleView }
 
 // How the cell goes, as in "whole for $5,000".
 pub fn outcome(contest: Contest) -> Text {
@@ -16,8 +17,21 @@ pub fn outcome(contest: Contest) -> Text {
   "{way} for {dollars(contest.proceeds())}"
 }
 
-pub fn verdict(contest: Contest) -> Text {
+pub fn verdict(contest: Contest, is_closed: Bool) -> Text {
+  if is_closed { return "This cell went {outcome(contest)}." }
   "If it closed now, this cell would go {outcome(contest)}."
+}
+
+pub fn view_of(sale: SaleView, lot: Lot) -> LotView {
+  if lot is :part(position) { sale.parts[position] } else { sale.whole }
+}
+
+pub view StatusBadge(is_closed: Bool) {
+  if is_closed {
+    <span class="badge">"Closed"</span>
+  } else {
+    <span class="badge success">"Open for bids"</span>
+  }
 }
 
 table tone_of(standing: Standing) -> Literal {
@@ -27,10 +41,9 @@ table tone_of(standing: Standing) -> Literal {
 }
 
 // The user's highest bid for a lot, and how it's doing.
-pub view OwnBid(contest: Contest, lot: Lot, amount: Amount) {
+pub view OwnBid(contest: Contest, lot: Lot, amount: Amount, is_closed: Bool) {
   live standing = standing_of(contest, lot, amount)
+  live words = if is_closed { @standing.once_closed } else { @standing.while_open }
 
-  <span class="own-bid badge {tone_of(@standing)}">
-    "{dollars(amount)} · {@standing.while_open}"
-  </span>
+  <span class="own-bid badge {tone_of(@standing)}">"{dollars(amount)} · {@words}"</span>
 }
