@@ -97,3 +97,34 @@ pub fn bidder_label(db: State, user_id: Str, sale: Sale, bid: Bid) -> Text {
   if user_id == sale.seller_id { return account.name_of(db, bid.bidder_id) }
   "Bidder {bid.bidder_number}"
 }
+
+// ## Email addresses
+
+// Returns none unless one of the two has bought from the other in this sale.
+pub fn email_of(db: State, user_id: Str, sale_id: Str, person_id: Str) -> Text? {
+  claim if result is not none {
+    db.sales.row(sale_id) is some(sold)
+      and sold.closed_at is not none
+      and ((user_id == sold.seller_id and sold.winner_ids().has(person_id))
+        or (person_id == sold.seller_id and sold.winner_ids().has(user_id)))
+  }
+
+  saved = try db.sales.get(sale_id)
+  if user_id != saved.seller_id and person_id != saved.seller_id { return none }
+  buyer_id = if user_id == saved.seller_id { person_id } else { user_id }
+  if not saved.winner_ids().has(buyer_id) { return none }
+  stored = try db.emails.get(person_id)
+  Text(try stored.read(private_rows.read_as(person_id)))
+}
+
+// The seller deals with each winner, and a winner with the seller. Each is given as the other
+// party's id and the buyer's.
+pub fn deals(user_id: Str, sale: Sale) -> List<(Text, Text)> {
+  var found = List<(Text, Text)>()
+  for buyer_id in sale.winner_ids() {
+    if user_id == sale.seller_id { found.push((buyer_id, buyer_id)) }
+    if user_id == buyer_id { found.push((sale.seller_id, buyer_id)) }
+  }
+
+  found
+}

@@ -6,6 +6,7 @@ import ./account { joined, signed_in }
 import ./examples { open_sale, welding_cell }
 import ./main { play }
 import ./people { invited }
+import ./closing
 import ./drafts
 import ./bids
 
@@ -16,6 +17,7 @@ test "each route keeps users apart" with scenarios {
   access_test.run(play, set_up_users, [
     :shared("/_calls/account/join"),
     :shared("/_calls/bids/place"),
+    :shared("/_calls/closing/deals"),
     :shared("/_calls/reset/*"),
     :shared("/_calls/sales/one"),
   ])
@@ -63,6 +65,23 @@ test "only the seller can tell who has placed a bid" with scenarios {
   })
 }
 
+test "a losing bidder can't tell who has won" with scenarios {
+  set_time_limit(5m)
+  two_worlds.run(play, worlds => {
+    (ann, bo, cy, di) = (joined("ann"), joined("bo"), joined("cy"), joined("di"))
+    id = open_sale(ann)
+    di.send(Server.bids.place(id, :part(0), 4_000))
+    bid = Server.bids.place(id, :whole, 9_000)
+    _ = worlds.secretly_either(
+      owner: ann,
+      outsiders: [di],
+      () => bo.post_call(bid),
+      () => cy.post_call(bid),
+    )
+    ann.send(Server.closing.close_regardless(id))
+  })
+}
+
 fn cell_of(name: Str) -> Listing {
   Listing { ..welding_cell(), title: Name.of("Cell of {name}") else panic("that's a title") }
 }
@@ -83,6 +102,9 @@ fn set_up_users(name: Str) -> Customer {
   for seller in [copy user, copy leaver] { _ = seller.send(Server.drafts.add(cell_of(name))) }
   _ = open_sale(user)
   user.send(Server.bids.place(open_sale(leaver), :whole, 2_500))
+  sold = open_sale(user)
+  clerk.send(Server.bids.place(sold, :whole, 2_500))
+  user.send(Server.closing.close_regardless(sold))
   Customer {
     people: [user],
     staff: [copy admin, copy clerk],  // They may see every user's data.

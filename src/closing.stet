@@ -1,7 +1,9 @@
 // Closing a sale. Its bids then never change, so they say for good how the cell went.
 import calls { Seen }
-import server/backend { Tx }
+import server/backend { Tx, User }
+import server/private_rows { Private }
 import ./access
+import ./account
 import ./sale { Sale }
 import ./state { State }
 
@@ -20,5 +22,31 @@ export mutation close_regardless(edit db: State, edit tx: Tx, sale_id: Text) {
 }
 
 fn finish(edit db: State, edit tx: Tx, sale_id: Str, sale: Sale) {
-  db.sales.put(sale_id, Sale { ..sale, closed_at: tx.now })
+  closed = Sale { ..sale, closed_at: tx.now }
+  db.sales.put(sale_id, closed)
+  keep_email(edit db, tx, closed.seller_id)
+  for winner_id in closed.winner_ids() { keep_email(edit db, tx, winner_id) }
+}
+
+// Only a change can read an account's address, so it's saved for `deals` to show.
+fn keep_email(edit db: State, tx: Tx, person_id: Str) {
+  if tx.members.get(person_id) is some(member) {
+    db.emails.put(person_id, Private(person_id, member.name))
+  }
+}
+
+// What the user has sold to one buyer, or bought from the seller, and how to reach them.
+pub data Deal { name: Text, email: Text?, lots: List<Text>, total: Int }
+
+export query deals(user: User, db: State, sale_id: Text) -> List<Deal> {
+  sale = access.sale(db, user.id, sale_id, :see)
+  access.deals(user.id, sale).map(((party_id, buyer_id)) => {
+    bought = sale.winning_bids().filter(bid => bid.bidder_id == buyer_id)
+    Deal {
+      name: account.name_of(db, party_id),
+      email: access.email_of(db, user.id, sale_id, party_id),
+      lots: bought.map(bid => bid.lot.name_in(sale.listing)),
+      total: bought.sum(bid => bid.amount),
+    }
+  })
 }

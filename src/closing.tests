@@ -131,3 +131,36 @@ test "a buyer whose bid arrives after closing is told that it wasn't placed" wit
     expect tab.is_disabled("Bid $9,000")
   })
 }
+
+test "the seller and each winner get each other's address and what's owed, and nobody else does"
+    with test_tabs {
+  play(() => {
+    scene = parts_at_4800()
+    scene.di.send(Server.bids.place(scene.id, :part(1), 300))
+    scene.bo.send(Server.bids.place(scene.id, :part(2), 650))
+    expect scene.ann.send(Server.closing.deals(scene.id)).is_empty()
+    expect scene.bo.send(Server.closing.deals(scene.id)).is_empty()
+    scene.ann.send(Server.closing.close_regardless(scene.id))
+
+    seller = scene.ann.open_tab("/sales/{scene.id}")
+    expect seller.texts(css(".deals a")) == ["bo@example.com", "di@example.com"]
+    expect seller.texts(css(".deals .lots")) == ["Arm, Turntable", "Controller"]
+    expect seller.texts(css(".deals .owed")) == ["$4,650", "$300"]
+
+    winner = scene.di.open_tab("/sales/{scene.id}")
+    expect winner.texts(css(".deals a")) == ["ann@example.com"]
+    expect winner.texts(css(".deals .owed")) == ["$300"]
+    expect scene.cy.send(Server.closing.deals(scene.id)).is_empty()
+  })
+}
+
+test "when a cell goes whole, the best part bids buy nothing" {
+  play(() => {
+    scene = parts_at_4800()
+    scene.di.send(Server.bids.place(scene.id, :whole, 4_800))
+    scene.ann.send(Server.closing.close_regardless(scene.id))
+    expect scene.ann.send(Server.closing.deals(scene.id))
+      == [Deal { name: "di", email: "di@example.com", lots: ["Whole cell"], total: 4_800 }]
+    expect scene.bo.send(Server.closing.deals(scene.id)).is_empty()
+  })
+}

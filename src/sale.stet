@@ -40,6 +40,15 @@ pub fn Sale.contest(self) -> Contest {
   }
 }
 
+// The bids that bought something, in the listing's order. There are none while the sale is open.
+pub fn Sale.winning_bids(self) -> List<Bid> {
+  if @closed_at is none { return [] }
+  sold = @contest().awards().filter(award => not award.is_scrapped)
+  sold.map(award => @best_bids.get(award.lot) else panic("a lot that's sold has a bid"))
+}
+
+pub fn Sale.winner_ids(self) -> Set<Text> { Set.of(@winning_bids().map(bid => bid.bidder_id)) }
+
 // Makes this the best bid for its lot, or says why it can't be.
 pub fn Sale.accept(edit self, bid: Bid) {
   // The rules would all hold if every bid were refused, so this says exactly when one is accepted.

@@ -25,6 +25,7 @@ pub data SaleView {
   parts: List<LotView>,
   bid_count: Int,
   bidder_count: Int,
+  is_mine: Bool,
   may_bid: Bool,
   may_close: Bool,
   may_take_down: Bool,
@@ -47,6 +48,7 @@ export query one(user: User, db: State, id: Text) -> SaleView {
     ),
     bid_count: sale.bid_count,
     bidder_count: sale.bidder_count,
+    is_mine: sale.seller_id == user.id,
     may_bid: access.may(user.id, sale, :bid),
     may_close: access.may(user.id, sale, :close),
     may_take_down: access.may(user.id, sale, :take_down),

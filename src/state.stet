@@ -37,6 +37,9 @@ pub type State {
 
   // Every bid that has been accepted, by its sale's id and its number.
   pub bids: store.Table<(Text, Int), Bid, store.InMemory, BidIndexes> = store.Table(),
+
+  // The addresses of those who have sold or won something, by user id.
+  pub emails: store.Table<Text, Private<Text>> = store.Table(),
 }
 
 pub State is store.Tables
@@ -62,13 +65,17 @@ pub State is saved_state.Stored {
   // This runs after every change, and if a rule is broken, nothing is saved. Each `proved require`
   // has `stet prove` show that no mutation can break its rule.
   fn rules(before: State, after: State, edit tx: saved_state.Tx) {
-    State { names, drafts, sales, bids } = after
+    State { names, drafts, sales, bids, emails } = after
 
     only_own_name = names.all_changes(before.names, (member_id, _, _) => member_id == tx.user_id)
     tx.guard_rule(
       "only staff can set someone else's name",
       only_own_name or tx.role >= Role.staff.rank(),
     )
+
+    is_own_address = emails.all_changes(before.emails, (id, _, email) => email?.owner == id)
+    kept_emails = tx.keeps_rule("an address is kept under its owner's id", is_own_address)
+    proved require kept_emails
 
     only_own_drafts = drafts.all_old_rows(before.drafts, draft => draft.owner == tx.user_id)
       and drafts.all_new_values(before.drafts, draft => draft.owner, id => id == tx.user_id)

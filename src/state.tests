@@ -48,6 +48,12 @@ test "only staff can set someone else's name" {
   expect is_allowed("bo", Role.staff.rank(), current => current.names.put("ann", "Ann"))
 }
 
+test "an address is kept under its owner's id" {
+  address: Text = "bo@example.com"
+  expect is_allowed("ann", current => current.emails.put("bo", Private("bo", address)))
+  expect not is_allowed("ann", current => current.emails.put("bo", Private("ann", address)))
+}
+
 test "only its seller can add or change a draft" {
   expect is_allowed("ann", current => current.drafts.put("another", draft_of("ann")))
   expect is_allowed("ann", current => current.drafts.remove("draft"))

@@ -2,10 +2,12 @@
 import locale
 import router
 import ../../share/contest { Lot }
+import ../../src/closing
 import ../../src/sales
 import ./bid_dialog { BidDialog }
 import ./close_dialog { CloseDialog }
 import ./contest_card { ContestCard }
+import ./deals_card { DealsCard }
 import ./layout { Shell }
 import ./listing_views { Description, ListingHeading }
 import ./parts_table { PartsTable }
@@ -13,6 +15,7 @@ import ./wording { StatusBadge }
 
 view SaleScreen(id: Text) at "/sales/{id}" in Shell {
   live sale = await Server.sales.one(id)
+  live deals = await Server.closing.deals(id)
   var bidding_on: Lot? = none
   var is_closing = false
 
@@ -39,6 +42,7 @@ view SaleScreen(id: Text) at "/sales/{id}" in Shell {
         <button class="primary" on.click={@is_closing = true}>"Close sale…"</button>
       }
     </header>
+    <DealsCard deals={@deals} is_seller={@sale.is_mine}/>
     <ContestCard sale={@sale}/>
     <section>
       <h2>"The parts"</h2>
