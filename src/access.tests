@@ -17,6 +17,7 @@ test "each route keeps users apart" with scenarios {
   access_test.run(play, set_up_users, [
     :shared("/_calls/account/join"),
     :shared("/_calls/bids/place"),
+    :shared("/_calls/bids/history"),
     :shared("/_calls/closing/deals"),
     :shared("/_calls/reset/*"),
     :shared("/_calls/sales/one"),

@@ -1,5 +1,7 @@
-// Placing bids.
-import server/backend { Tx }
+// Placing bids, and looking back over them.
+import fields
+import extra/data_table { Query, ServerPage }
+import server/backend { Tx, User }
 import ../share/contest { Lot }
 import ../share/money { Amount }
 import ./access
@@ -23,4 +25,24 @@ export mutation place(edit db: State, edit tx: Tx, sale_id: Text, lot: Lot, amou
   sale.accept(bid)
   db.sales.put(sale_id, sale)
   db.bids.insert((sale_id, bid.number), bid)
+}
+
+pub data PastBid { number: Int, lot: Text, amount: Int, bidder: Text, at: Moment }
+
+pub PastBid is fields.Fields
+
+// One page of a sale's bids, newest first.
+export query history(user: User, db: State, sale_id: Text, query: Query) -> ServerPage<PastBid> {
+  sale = access.sale(db, user.id, sale_id, :see)
+  newest = max(0, sale.bid_count - query.offset())
+  newest_first = db.bids.all().under(sale_id).through((sale_id, newest)).reversed()
+  rows = newest_first.limit(query.limit()).values().map(bid => PastBid {
+    number: bid.number,
+    lot: bid.lot.name_in(sale.listing),
+    amount: bid.amount,
+    bidder: access.bidder_label(db, user.id, sale, bid),
+    at: bid.at,
+  })
+
+  ServerPage { rows, total: sale.bid_count, query }
 }

@@ -184,3 +184,18 @@ test "a seller isn't offered a way to bid" with test_tabs {
     expect not tab.is_visible("Bid on Arm") and not tab.is_visible("Bid on the whole cell")
   })
 }
+
+test "the history has each of a sale's own bids, newest first, ten to a page" with test_tabs {
+  play(() => {
+    scene = parts_at_4800()
+    scene.di.send(Server.bids.place(open_sale(scene.ann), :whole, 77))
+    for amount in 501..=510 { scene.bo.send(Server.bids.place(scene.id, :part(2), amount)) }
+    tab = scene.cy.open_tab("/sales/{scene.id}")
+    expect tab.texts(css(".history td:nth-child(2)")) == List.filled_by(10, i => "${510 - i}")
+    expect tab.texts(css(".history td:nth-child(3)")) == List<Text>.filled(10, "Bidder 1")
+    tab.click("Next page")
+    expect tab.texts(css(".history td:nth-child(1)")) == ["Controller", "Arm"]
+    expect tab.texts(css(".history td:nth-child(2)")) == ["$250", "$4,000"]
+    expect tab.texts(css(".history td:nth-child(3)")) == ["You", "Bidder 1"]
+  })
+}

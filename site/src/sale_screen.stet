@@ -5,6 +5,7 @@ import ../../share/contest { Lot }
 import ../../src/closing
 import ../../src/sales
 import ./bid_dialog { BidDialog }
+import ./bid_history { BidHistory }
 import ./close_dialog { CloseDialog }
 import ./contest_card { ContestCard }
 import ./deals_card { DealsCard }
@@ -48,14 +49,20 @@ view SaleScreen(id: Text) at "/sales/{id}" in Shell {
       <h2>"The parts"</h2>
       <PartsTable sale={@sale} on.bid={@bidding_on = value}/>
     </section>
-    <section>
-      <h2>"About this cell"</h2>
-      <Description listing={@sale.listing}/>
-      <p class="muted">
-        "Listed by {@sale.seller} on {locale.date_time(@sale.opened_at)}."
-        if @sale.closed_at is some(closed_at) { " Closed on {locale.date_time(closed_at)}." }
-      </p>
-    </section>
+    <div class="columns">
+      <section>
+        <h2>"About this cell"</h2>
+        <Description listing={@sale.listing}/>
+        <p class="muted">
+          "Listed by {@sale.seller} on {locale.date_time(@sale.opened_at)}."
+          if @sale.closed_at is some(closed_at) { " Closed on {locale.date_time(closed_at)}." }
+        </p>
+      </section>
+      <section>
+        <h2>"Bid history"</h2>
+        <BidHistory sale_id={id}/>
+      </section>
+    </div>
   </main>
   if @is_closing and @sale.may_close {
     <CloseDialog sale={@sale} on.close={@is_closing = false}/>
