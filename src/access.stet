@@ -80,6 +80,11 @@ pub fn sale(db: State, user_id: Str, id: Str, action: SaleAction) -> Sale {
   saved
 }
 
+// The user's sales and their ids, newest first.
+pub fn own_sales(db: State, user_id: Str) -> List<(Text, Sale)> {
+  db.sales.all_with_key(it => it.seller, user_id).reversed().to_list()
+}
+
 // ## Bids
 
 // The user's bids in one sale, oldest first.

@@ -18,6 +18,7 @@ test "each route keeps users apart" with scenarios {
     :shared("/_calls/account/join"),
     :shared("/_calls/bids/place"),
     :shared("/_calls/bids/history"),
+    :shared("/_calls/catalog/browse"),
     :shared("/_calls/closing/deals"),
     :shared("/_calls/reset/*"),
     :shared("/_calls/sales/one"),

@@ -4,6 +4,7 @@ import server/http
 import ./account
 import ./account_mail
 import ./bids
+import ./catalog
 import ./closing
 import ./drafts
 import ./people
@@ -22,6 +23,7 @@ pub fn config() -> http.Config {
 pub fn add(edit router: backend.Router) {
   account.add_routes(edit router)
   bids.add_routes(edit router)
+  catalog.add_routes(edit router)
   closing.add_routes(edit router)
   drafts.add_routes(edit router)
   people.add_routes(edit router)

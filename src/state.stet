@@ -22,6 +22,22 @@ pub DraftIndexes is store.Indexes<Text, Private<DraftSale>> {
   fn add_keys(edit self, _id: Text, draft: Private<DraftSale>) { @seller.add(draft.owner) }
 }
 
+pub data SaleIndexes {
+  seller: store.Index<Text>,
+  open_since: store.Index<Moment>,
+  closed_since: store.Index<Moment>,
+}
+
+pub SaleIndexes is store.Indexes<Text, Sale> {
+  fn add_keys(edit self, _id: Text, sale: Sale) {
+    @seller.add(sale.seller_id)
+    match sale.closed_at {
+      none => @open_since.add(sale.opened_at)
+      some(closed_at) => @closed_since.add(closed_at)
+    }
+  }
+}
+
 pub data BidIndexes { bidder_and_sale: store.Index<(Text, Text)> }
 
 pub BidIndexes is store.Indexes<(Text, Int), Bid> {
@@ -33,7 +49,7 @@ pub BidIndexes is store.Indexes<(Text, Int), Bid> {
 pub type State {
   pub names: store.Table<Text, UserName> = store.Table(),  // by user id
   pub drafts: store.Table<Text, Private<DraftSale>, store.InMemory, DraftIndexes> = store.Table(),
-  pub sales: store.Table<Text, Sale> = store.Table(),
+  pub sales: store.Table<Text, Sale, store.InMemory, SaleIndexes> = store.Table(),
 
   // Every bid that has been accepted, by its sale's id and its number.
   pub bids: store.Table<(Text, Int), Bid, store.InMemory, BidIndexes> = store.Table(),

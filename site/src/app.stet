@@ -3,6 +3,7 @@ import calls { CallError }
 import site
 import ./layout { Layout }
 import ./account_screen
+import ./browse_screen
 import ./draft_screen
 import ./listing_form
 import ./people_screen

@@ -35,6 +35,10 @@ pub view Shell(children: view()) in Layout {
     <header>
       <a class="brand" href="/"><Icon name={icons.scale}/>"Whole or in Parts"</a>
       <nav>
+        <a href="/" aria-current={if @section == "sales" { "page" }}>
+          <Icon name={icons.factory}/>
+          "For sale"
+        </a>
         <a href="/selling" aria-current={if @section == "selling" { "page" }}>
           <Icon name={icons.tag}/>
           "Selling"

@@ -13,8 +13,9 @@ h1 { font-size: 1.75rem; overflow-wrap: anywhere }
   display: grid;
   flex: none;
   place-items: center;
-  width: 2.25rem;
-  height: 2.25rem;
+  width: 2.75rem;
+  height: 2.75rem;
+  padding: .25rem .35rem .45rem;
   border-radius: var(--radius);
   background: var(--secondary);
 }

@@ -1,17 +1,7 @@
 // The pieces of a listing, which a draft and a sale both show.
 import icons { Icon }
-import ../../share/listing { Kind, Listing, Part }
-
-pub table icon_for(kind: Kind) -> icons.Drawing {
-  :arm        => icons.bot
-  :controller => icons.cpu
-  :fixture    => icons.anvil
-  :tooling    => icons.wrench
-  :conveyor   => icons.chevrons_right
-  :vision     => icons.scan_eye
-  :guarding   => icons.fence
-  :other      => icons.package
-}
+import ../../share/listing { Listing, Part }
+import ./drawings { Drawing }
 
 // `children` is a badge that says what state the cell is in.
 pub view ListingHeading(listing: Listing, children: view()) {
@@ -31,7 +21,7 @@ pub view Description(listing: Listing) {
 
 pub view PartName(part: Part) {
   <div class="part-name">
-    <span class="kind"><Icon name={icon_for(part.kind)}/></span>
+    <span class="kind"><Drawing kind={part.kind}/></span>
     <div>
       <strong>{part.name}</strong>
       <small class="muted">

@@ -22,6 +22,14 @@ pub fn verdict(contest: Contest, is_closed: Bool) -> Text {
   "If it closed now, this cell would go {outcome(contest)}."
 }
 
+pub fn short_verdict(contest: Contest, is_closed: Bool) -> Text {
+  if is_closed { return "Went {outcome(contest)}" }
+  match contest.leader() {
+    :whole => "Parts need {dollars(contest.needs(:parts))} more"
+    :parts => "Whole needs {dollars(contest.needs(:whole))} more"
+  }
+}
+
 pub fn view_of(sale: SaleView, lot: Lot) -> LotView {
   if lot is :part(position) { sale.parts[position] } else { sale.whole }
 }

@@ -1,0 +1,66 @@
+// Lists of sales.
+import text_search
+import server/backend { User }
+import ../share/contest { Contest }
+import ../share/listing { Listing }
+import ./access
+import ./sale { Sale }
+import ./state { State }
+
+pub data SaleSummary {
+  key id: Text,
+  listing: Listing,
+  contest: Contest,
+  bid_count: Int,
+  is_closed: Bool,
+}
+
+pub fn summary(id: Str, sale: Sale) -> SaleSummary {
+  SaleSummary {
+    id,
+    listing: Listing { ..sale.listing, description: "" },  // It's long, and no list shows it.
+    contest: sale.contest(),
+    bid_count: sale.bid_count,
+    is_closed: sale.closed_at is not none,
+  }
+}
+
+pub type Status = open | closed
+
+// `next` is what to pass as `after` for the following page, if there is one.
+pub data SalePage { sales: List<SaleSummary>, next: Text? }
+
+const page_size = 24
+
+// The sales that have every word of the search, with the latest to open or close first.
+export query browse(
+  _user: User,
+  db: State,
+  status: Status,
+  search: Text,
+  after: Text?,
+) -> SalePage {
+  words = text_search.fold(search.first_bytes(200)).words().list()
+  oldest_first = match status {
+    :open => db.sales.all_by(it => it.open_since)
+    :closed => db.sales.all_by(it => it.closed_since)
+  }
+
+  page = oldest_first.reversed().page(after else "", page_size, (id, sale) => {
+    if has_words(sale.listing, words) { summary(id, sale) } else { none }
+  })
+
+  SalePage { sales: page.items, next: page.next }
+}
+
+fn has_words(listing: Listing, words: [Str]) -> Bool {
+  parts = listing.parts.map(part => "{part.name} {part.kind.label}").join(" ")
+  text = text_search.fold("{listing.title} {listing.group} {listing.location} {parts}")
+  words.all(word => text.contains(word))
+}
+
+// The user's own sales, with the open ones first.
+export query selling(user: User, db: State) -> List<SaleSummary> {
+  summaries = access.own_sales(db, user.id).map(((id, sale)) => summary(id, sale))
+  summaries.sorted_by(it => it.is_closed)
+}

@@ -1,0 +1,73 @@
+import test_tabs { css }
+import server/scenarios { wait }
+import ../share/listing { Name }
+import ./account { joined }
+import ./bids
+import ./closing
+import ./examples { open_sale, parts_at_4800, welding_cell }
+import ./main { play }
+
+with scenarios, test_tabs
+
+fn titled(title: Str) -> Listing {
+  Listing { ..welding_cell(), title: Name.of(title) else never }
+}
+
+test "a new server says that nothing is for sale" {
+  play(() => {
+    tab = joined("ann").open_tab("/")
+    expect tab.is_visible("Nothing is for sale just now")
+    tab.click("Closed")
+    expect tab.is_visible("No sale has closed yet")
+  })
+}
+
+test "each card has both sides' totals, and a closed sale moves to its own tab" {
+  play(() => {
+    scene = parts_at_4800()
+    scene.di.send(Server.bids.place(scene.id, :whole, 4_000))
+    scene.di.send(Server.bids.place(open_sale(scene.ann, titled("Paint cell")), :whole, 2_500))
+    sold = open_sale(scene.ann, titled("Glue cell"))
+    scene.di.send(Server.bids.place(sold, :whole, 2_000))
+    scene.ann.send(Server.closing.close_regardless(sold))
+
+    tab = scene.bo.open_tab("/")
+    expect tab.texts(css(".card h3")) == ["Paint cell", "Welding cell"]
+    expect tab.texts(css(".amount")) == ["$2,500", "$2,000", "$4,000", "$4,800"]
+    expect tab.texts(css(".card footer span"))
+      == ["Parts need $501 more", "1 bid", "Whole needs $800 more", "3 bids"]
+    expect tab.count(css(".for-whole .sold")) == 3 and tab.count(css(".for-parts .sold")) == 1
+    tab.click("Closed")
+    expect tab.texts(css(".verdict")) == ["Went whole for $2,000"]
+
+    own = scene.ann.open_tab("/selling")
+    expect own.texts(css(".card h3")) == ["Paint cell", "Welding cell", "Glue cell"]
+    expect scene.bo.send(Server.catalog.selling()).is_empty()
+  })
+}
+
+test "a search finds the cells that have every word, in a title, a place or a part" {
+  play(() => {
+    ann = joined("ann")
+    for title in ["Stäubli paint cell", "KUKA glue cell"] { _ = open_sale(ann, titled(title)) }
+    tab = ann.open_tab("/")
+    for (search, found) in [("staubli", 1), ("TURNTABLE toledo", 2), ("kuka paint", 0)] {
+      tab.type("Search", search)
+      wait(1s)
+      expect tab.count(css(".card h3")) == found
+    }
+
+    expect tab.is_visible("No cell matches that")
+  })
+}
+
+test "the second page starts where the first one ends" {
+  play(() => {
+    ann = joined("ann")
+    for number in 1..=26 { _ = open_sale(ann, titled("Cell {number}")) }
+    tab = ann.open_tab("/")
+    expect tab.texts(css(".card h3")) == List.filled_by(24, i => "Cell {26 - i}")
+    tab.click("Older sales")
+    expect tab.texts(css(".card h3")) == ["Cell 2", "Cell 1"]
+  })
+}
