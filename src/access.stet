@@ -87,6 +87,11 @@ pub fn own_sales(db: State, user_id: Str) -> List<(Text, Sale)> {
 
 // ## Bids
 
+// The ids of the sales that the user has bid in, newest first.
+pub fn sales_bid_in(db: State, user_id: Str) -> Set<Text> {
+  Set.of(db.bids.all_with_key(it => it.bidder, user_id).reversed().keys().map(key => key.0))
+}
+
 // The user's bids in one sale, oldest first.
 pub fn own_bids_in(db: State, user_id: Str, sale_id: Str) -> List<Bid> {
   db.bids.all_with_key(it => it.bidder_and_sale, (user_id, sale_id)).values()

@@ -1,8 +1,9 @@
 // Lists of sales.
 import text_search
 import server/backend { User }
-import ../share/contest { Contest }
+import ../share/contest { Contest, Lot }
 import ../share/listing { Listing }
+import ../share/money { Amount }
 import ./access
 import ./sale { Sale }
 import ./state { State }
@@ -15,7 +16,7 @@ pub data SaleSummary {
   is_closed: Bool,
 }
 
-pub fn summary(id: Str, sale: Sale) -> SaleSummary {
+fn summary(id: Str, sale: Sale) -> SaleSummary {
   SaleSummary {
     id,
     listing: Listing { ..sale.listing, description: "" },  // It's long, and no list shows it.
@@ -63,4 +64,23 @@ fn has_words(listing: Listing, words: [Str]) -> Bool {
 export query selling(user: User, db: State) -> List<SaleSummary> {
   summaries = access.own_sales(db, user.id).map(((id, sale)) => summary(id, sale))
   summaries.sorted_by(it => it.is_closed)
+}
+
+pub data HighestBid { key lot: Lot, amount: Amount }
+
+// A sale, and the user's highest bid for each lot that they've bid on.
+pub data Stake { sale: SaleSummary, bids: List<HighestBid> }
+
+export query bidding(user: User, db: State) -> List<Stake> {
+  var stakes = List<Stake>()
+  for id in access.sales_bid_in(db, user.id) {
+    var highest = Map<Lot, Amount>()
+    for bid in access.own_bids_in(db, user.id, id) { highest[bid.lot] = bid.amount }
+    stakes.push(Stake {
+      sale: summary(id, access.sale(db, user.id, id, :see)),
+      bids: highest.map((lot, amount) => HighestBid { lot, amount }),
+    })
+  }
+
+  stakes
 }

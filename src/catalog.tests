@@ -71,3 +71,33 @@ test "the second page starts where the first one ends" {
     expect tab.texts(css(".card h3")) == ["Cell 2", "Cell 1"]
   })
 }
+
+test "a buyer's list has their highest bid for each lot, and what they stand to pay" {
+  play(() => {
+    scene = parts_at_4800()
+    for (lot, amount) in [(Lot.part(0), 4_200), (Lot.part(2), 600)] {
+      scene.bo.send(Server.bids.place(scene.id, lot, Amount.of(amount) else never))
+    }
+
+    scene.cy.send(Server.bids.place(scene.id, :part(2), 700))
+    behind = open_sale(scene.ann, titled("Paint cell"))
+    scene.bo.send(Server.bids.place(behind, :whole, 1_500))
+    sold = open_sale(scene.ann, titled("Glue cell"))
+    scene.bo.send(Server.bids.place(sold, :part(1), 350))
+    scene.bo.send(Server.bids.place(sold, :part(2), 100))
+    scene.ann.send(Server.closing.close_regardless(sold))
+
+    tab = scene.bo.open_tab("/bids")
+    expect tab.texts(css(".stats dd")) == ["$4,200", "2", "$350"]
+    expect tab.texts(css(".stake h3")) == ["Paint cell", "Welding cell", "Glue cell"]
+    expect tab.texts(css(".own-bid")) == [
+      "$1,500 · Your side is behind",
+      "$4,200 · Winning",
+      "$600 · Outbid",
+      "$350 · Won",
+      "$100 · Below scrap value",
+    ]
+    expect tab.texts(css(".to-win")) == ["$2,000 would win", "$701 would win"]
+    expect scene.di.open_tab("/bids").is_visible("You haven't bid yet")
+  })
+}

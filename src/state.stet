@@ -38,10 +38,11 @@ pub SaleIndexes is store.Indexes<Text, Sale> {
   }
 }
 
-pub data BidIndexes { bidder_and_sale: store.Index<(Text, Text)> }
+pub data BidIndexes { bidder: store.Index<Text>, bidder_and_sale: store.Index<(Text, Text)> }
 
 pub BidIndexes is store.Indexes<(Text, Int), Bid> {
   fn add_keys(edit self, key: (Text, Int), bid: Bid) {
+    @bidder.add(bid.bidder_id)
     @bidder_and_sale.add((bid.bidder_id, key.0))
   }
 }

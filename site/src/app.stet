@@ -6,6 +6,7 @@ import ./account_screen
 import ./browse_screen
 import ./draft_screen
 import ./listing_form
+import ./my_bids_screen
 import ./people_screen
 import ./reset_screens
 import ./sale_screen

@@ -39,6 +39,10 @@ pub view Shell(children: view()) in Layout {
           <Icon name={icons.factory}/>
           "For sale"
         </a>
+        <a href="/bids" aria-current={if @section == "bids" { "page" }}>
+          <Icon name={icons.gavel}/>
+          "Your bids"
+        </a>
         <a href="/selling" aria-current={if @section == "selling" { "page" }}>
           <Icon name={icons.tag}/>
           "Selling"

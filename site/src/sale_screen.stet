@@ -58,7 +58,7 @@ view SaleScreen(id: Text) at "/sales/{id}" in Shell {
           if @sale.closed_at is some(closed_at) { " Closed on {locale.date_time(closed_at)}." }
         </p>
       </section>
-      <section>
+      <section class="wide">
         <h2>"Bid history"</h2>
         <BidHistory sale_id={id}/>
       </section>
