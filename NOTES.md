@@ -41,3 +41,4 @@ The brief is silent on these, so each says what the app does today.
 - Amounts are in whole US dollars, up to $100,000,000, so a bid beats another by $1 or more.
 - A cell has from 2 to 40 parts.
 - The best bidder may raise their own bid, since their side may still be behind. One person may bid on both sides.
+- A bidder is mailed when someone else outbids them or their side loses the lead, but only once in a sale until they bid again. Everyone who bid is mailed when it closes.

@@ -5,26 +5,29 @@ import server/backend { Tx, User }
 import ../share/contest { Lot }
 import ../share/money { Amount }
 import ./access
+import ./bid_mail
 import ./sale { Bid }
 import ./state { State }
 
 // This takes no `Seen`. The amount is compared with the best bid as it's saved now, so a bid from
 // an old screen counts if it's still the highest, and is refused if it isn't.
 export mutation place(edit db: State, edit tx: Tx, sale_id: Text, lot: Lot, amount: Amount) {
-  var sale = access.sale(db, tx.user_id, sale_id, :bid)
-  earlier = access.own_bids_in(db, tx.user_id, sale_id)
+  earlier = access.sale(db, tx.user_id, sale_id, :bid)
+  own_bids = access.own_bids_in(db, tx.user_id, sale_id)
   bid = Bid {
-    number: sale.bid_count + 1,
+    number: earlier.bid_count + 1,
     lot,
     amount,
     bidder_id: tx.user_id,
-    bidder_number: earlier.first()?.bidder_number else (sale.bidder_count + 1),
+    bidder_number: own_bids.first()?.bidder_number else (earlier.bidder_count + 1),
     at: tx.now,
   }
 
+  var sale = earlier
   sale.accept(bid)
   db.sales.put(sale_id, sale)
   db.bids.insert((sale_id, bid.number), bid)
+  bid_mail.warn_of_bid(edit db, edit tx, sale_id, earlier, bid)
 }
 
 pub data PastBid { number: Int, lot: Text, amount: Int, bidder: Text, at: Moment }

@@ -4,6 +4,7 @@ import server/backend { Tx, User }
 import server/private_rows { Private }
 import ./access
 import ./account
+import ./bid_mail
 import ./sale { Sale }
 import ./state { State }
 
@@ -26,6 +27,7 @@ fn finish(edit db: State, edit tx: Tx, sale_id: Str, sale: Sale) {
   db.sales.put(sale_id, closed)
   keep_email(edit db, tx, closed.seller_id)
   for winner_id in closed.winner_ids() { keep_email(edit db, tx, winner_id) }
+  bid_mail.announce_result(db, edit tx, sale_id, closed)
 }
 
 // Only a change can read an account's address, so it's saved for `deals` to show.

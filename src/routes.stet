@@ -7,6 +7,7 @@ import ./bids
 import ./catalog
 import ./closing
 import ./drafts
+import ./letters
 import ./people
 import ./reset
 import ./sales
@@ -32,6 +33,7 @@ pub fn add(edit router: backend.Router) {
   backend.add_sign_out(edit router, database)
   router.background(() => account_mail.send_codes(database))
   router.background(() => account_mail.send_links(database))
+  router.background(() => letters.send_queued())
 }
 
 // Says who sent each request.

@@ -57,6 +57,9 @@ pub type State {
 
   // The addresses of those who have sold or won something, by user id.
   pub emails: store.Table<Text, Private<Text>> = store.Table(),
+
+  // Who has been mailed a warning since their last bid, by sale id and user id.
+  pub warned: store.Table<(Text, Text), Bool> = store.Table(),
 }
 
 pub State is store.Tables
@@ -82,7 +85,7 @@ pub State is saved_state.Stored {
   // This runs after every change, and if a rule is broken, nothing is saved. Each `proved require`
   // has `stet prove` show that no mutation can break its rule.
   fn rules(before: State, after: State, edit tx: saved_state.Tx) {
-    State { names, drafts, sales, bids, emails } = after
+    State { names, drafts, sales, bids, emails, warned: _ } = after
 
     only_own_name = names.all_changes(before.names, (member_id, _, _) => member_id == tx.user_id)
     tx.guard_rule(

@@ -70,7 +70,12 @@ view StakeCard(sale: SaleSummary, bids: List<HighestBid>) {
               <small class="to-win">"{dollars(sale.contest.bid_to_win(bid.lot))} would win"</small>
             }
           </div>
-          <OwnBid contest={sale.contest} lot={bid.lot} amount={bid.amount} is_closed={sale.is_closed}/>
+          <OwnBid
+            contest={sale.contest}
+            lot={bid.lot}
+            amount={bid.amount}
+            is_closed={sale.is_closed}
+          />
         </li>
       }
     </ul>

@@ -1,0 +1,67 @@
+// What bidders are told by mail. A sale can close at any time, so they can't be left to keep
+// checking.
+import server/backend { Tx }
+import ../share/contest { Contest }
+import ../share/money { dollars }
+import ../share/standing { Standing, standing_of }
+import ./letters { queue }
+import ./sale { Bid, Sale }
+import ./state { State }
+
+// Warns those whom a new bid has set back. Each gets one warning until they bid again, so that two
+// others who trade the lead don't fill their mailbox.
+pub fn warn_of_bid(edit db: State, edit tx: Tx, sale_id: Str, earlier: Sale, new_bid: Bid) {
+  db.warned.remove((sale_id, new_bid.bidder_id))
+  before = earlier.contest()
+  after = before.with_bid(new_bid.lot, new_bid.amount)
+  for _, bid in earlier.best_bids {
+    if bid.bidder_id == new_bid.bidder_id or db.warned.has((sale_id, bid.bidder_id)) { continue }
+    headline = setback(
+      standing_of(before, bid.lot, bid.amount),
+      standing_of(after, bid.lot, bid.amount),
+    ) else continue
+    db.warned.put((sale_id, bid.bidder_id), true)
+    queue(
+      edit tx,
+      bid.bidder_id,
+      sale_id,
+      "{headline}: {earlier.listing.title}",
+      warning(earlier, after, bid),
+    )
+  }
+}
+
+table setback(before: Standing, after: Standing) -> Str? {
+  _        | :outbid      => "You've been outbid"
+  :winning | :side_behind => "Your side has lost the lead"
+  _        | _            => none
+}
+
+fn warning(sale: Sale, contest: Contest, bid: Bid) -> Text {
+  """
+    {bid.lot.name_in(sale.listing)}: your bid of {dollars(bid.amount)} isn't winning. As things stand, {dollars(contest.bid_to_win(bid.lot))} would win.
+
+    We won't write about this sale again until it closes, or you place another bid.
+    """
+}
+
+// Tells everyone who bid whether they've won.
+pub fn announce_result(db: State, edit tx: Tx, sale_id: Str, sale: Sale) {
+  winning_bids = sale.winning_bids()
+  for bidder_id in Set.of(db.bids.all().under(sale_id).map(row => row.value().bidder_id)) {
+    won = winning_bids.filter(bid => bid.bidder_id == bidder_id)
+    if won.is_empty() {
+      queue(
+        edit tx,
+        bidder_id,
+        sale_id,
+        "Sale closed: {sale.listing.title}",
+        "None of your bids won.",
+      )
+    } else {
+      lines = won.map(bid => "{bid.lot.name_in(sale.listing)}: {dollars(bid.amount)}").join("\n")
+      text = "{lines}\n\nThe seller's address is on the sale's page."
+      queue(edit tx, bidder_id, sale_id, "You won: {sale.listing.title}", text)
+    }
+  }
+}

@@ -1,0 +1,59 @@
+import server/scenarios { Checkpoint, checkpoint, kill, start, wait }
+import ../share/listing { Listing }
+import ./account { joined }
+import ./bids
+import ./closing
+import ./examples { open_sale, parts_at_4800, welding_cell }
+import ./main { play }
+
+with scenarios
+
+// The first line of each mail that someone has been sent.
+fn mail_to(name: Str, since: Checkpoint) -> List<Text> {
+  wait(1m)
+  since.outgoing_calls("MAIL {name}@example.com").map(sent => Text(sent.body.lines()[0]))
+}
+
+test "a bidder is warned once that they're losing, and again only after they've bid again" {
+  play(() => {
+    (scene, since) = (parts_at_4800(), checkpoint())
+    scene.bo.send(Server.bids.place(scene.id, :part(0), 4_100))
+    scene.di.send(Server.bids.place(scene.id, :whole, 4_500))
+    expect mail_to("bo", since).is_empty()
+
+    scene.di.send(Server.bids.place(scene.id, :whole, 5_000))
+    scene.di.send(Server.bids.place(scene.id, :part(0), 4_150))
+    expect mail_to("bo", since)
+      == ["Arm: your bid of $4,100 isn't winning. As things stand, $4,201 would win."]
+
+    later = checkpoint()
+    scene.bo.send(Server.bids.place(scene.id, :part(0), 4_300))
+    scene.cy.send(Server.bids.place(scene.id, :part(0), 4_400))
+    expect mail_to("bo", later)
+      == ["Arm: your bid of $4,300 isn't winning. As things stand, $4,401 would win."]
+    expect mail_to("di", since).size == 1 and mail_to("cy", since).is_empty()
+  })
+}
+
+test "everyone who bid is told the result, even if the server stops just after closing" {
+  play(() => {
+    (scene, since) = (parts_at_4800(), checkpoint())
+    scene.ann.send(Server.closing.close_regardless(scene.id))
+    kill()
+    start([])
+    expect mail_to("bo", since).last() == "Arm: $4,000"
+    expect mail_to("cy", since).last() == "None of your bids won."
+    expect mail_to("di", since).is_empty()
+  })
+}
+
+test "a title with a line break in it doesn't stop the mail" {
+  play(() => {
+    (ann, bo) = (joined("ann"), joined("bo"))
+    id = open_sale(ann, Listing { ..welding_cell(), title: "Cell\r\nBcc: eve@example.com" })
+    since = checkpoint()
+    bo.send(Server.bids.place(id, :whole, 2_000))
+    ann.send(Server.closing.close_regardless(id))
+    expect mail_to("bo", since) == ["Whole cell: $2,000"] and mail_to("eve", since).is_empty()
+  })
+}

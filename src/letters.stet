@@ -1,0 +1,51 @@
+// Mail about a sale. Each letter is queued in the change that causes it, so a crash can't lose it.
+import error
+import json { Json }
+import smtp
+import server/backend { Tx }
+import server/jobs
+import server/mail
+import ./mail_settings { Mailer }
+import ./state { database }
+
+data Letter { to: Text, sale_id: Text, subject: Text, text: Text }
+
+Letter is Json { is_saved = true }
+
+data Letters {}
+
+Letters is jobs.Queue {
+  name = "letters"
+  Value = Letter
+}
+
+// The letter ends with a link to the sale.
+pub fn queue(edit tx: Tx, person_id: Str, sale_id: Str, subject: Str, text: Str) {
+  member = tx.members.get(person_id) else return
+  if member.disabled { return }
+
+  // A subject has to be one line, whatever a seller has put in a title.
+  one_line = subject.words().list().join(" ")
+  Letters {}.add(edit tx, person_id, Letter { to: member.name, sale_id, subject: one_line, text })
+}
+
+// Sends the letters until the server stops. account_mail logs what's wrong with the settings.
+pub fn send_queued() {
+  (mailer, site_url) = (mail_settings.mailer(), mail_settings.site_url()) catch _ { return }
+  Letters {}.run_calls(database, :one_peer, job => send(mailer, site_url, job))
+}
+
+fn send(mailer: Mailer, site_url: Href, job: jobs.Job<Letter>) {
+  letter = job.value
+  address =
+    smtp.Address.parse_international(letter.to) else fail jobs.give_up(error.other("bad address"))
+  link: Href = "{site_url}/sales/{letter.sale_id}"
+  message = smtp.Mail {
+    sender: smtp.Mailbox { name: "Whole or in Parts", address: mailer.sender },
+    to: [smtp.Mailbox { name: "", address }],
+    subject: letter.subject,
+    text: "{letter.text}\n\n{link}\n",
+  }
+
+  jobs.require_sent(mail.try_send_smtp(mailer.relay, job.idempotency_key, message))
+}
