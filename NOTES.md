@@ -42,3 +42,4 @@ The brief is silent on these, so each says what the app does today.
 - A cell has from 2 to 40 parts.
 - The best bidder may raise their own bid, since their side may still be behind. One person may bid on both sides.
 - A bidder is mailed when someone else outbids them or their side loses the lead, but only once in a sale until they bid again. Everyone who bid is mailed when it closes.
+- A cell has up to 8 photos of up to 8 MB each, which are fixed when its sale opens. One account can keep 2 GB of them.

@@ -4,6 +4,8 @@ import ./money { ScrapValue }
 
 pub const min_parts = 2
 pub const max_parts = 40
+pub const max_photos = 8
+pub const max_photo_bytes = 8_000_000
 
 pub type Name = Text
   where not it.is_blank() and it.char_count() <= 100, "Fill this in, with up to 100 characters."

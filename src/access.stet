@@ -4,7 +4,7 @@ import calls
 import server/backend { User }
 import server/private_rows { Private }
 import ./account
-import ./sale { Bid, Sale }
+import ./sale { Bid, Photo, Sale }
 import ./state { DraftSale, State }
 
 // ## Drafts
@@ -83,6 +83,11 @@ pub fn sale(db: State, user_id: Str, id: Str, action: SaleAction) -> Sale {
 // The user's sales and their ids, newest first.
 pub fn own_sales(db: State, user_id: Str) -> List<(Text, Sale)> {
   db.sales.all_with_key(it => it.seller, user_id).reversed().to_list()
+}
+
+// The photos of a sale, or of one of the user's own drafts.
+pub fn photos(db: State, user: User, cell_id: Str) -> List<Photo> {
+  db.sales.get(cell_id)?.photos else own_draft(db, user, cell_id).photos
 }
 
 // ## Bids

@@ -3,8 +3,9 @@ import server/scenarios { anonymous }
 import server/two_worlds
 import ../share/listing { Listing, Name }
 import ./account { joined, signed_in }
-import ./examples { open_sale, welding_cell }
+import ./examples { open_sale, picture, welding_cell }
 import ./main { play }
+import ./photos
 import ./people { invited }
 import ./closing
 import ./drafts
@@ -101,7 +102,10 @@ fn set_up_users(name: Str) -> Customer {
   expect signed_out.post("/_calls/sign_out", "").status() == 204
   ((clerk, _), (leaver, leaver_id)) =
     (invited("clerk-{name}", :staff), invited("left-{name}", :staff))
-  for seller in [copy user, copy leaver] { _ = seller.send(Server.drafts.add(cell_of(name))) }
+  for seller in [copy user, copy leaver] {
+    seller.send(Server.photos.add(seller.send(Server.drafts.add(cell_of(name))), picture()))
+  }
+
   _ = open_sale(user)
   user.send(Server.bids.place(open_sale(leaver), :whole, 2_500))
   sold = open_sale(user)

@@ -11,6 +11,7 @@ import ./state { State }
 pub data SaleSummary {
   key id: Text,
   listing: Listing,
+  cover_id: Text?,
   contest: Contest,
   bid_count: Int,
   is_closed: Bool,
@@ -20,6 +21,7 @@ fn summary(id: Str, sale: Sale) -> SaleSummary {
   SaleSummary {
     id,
     listing: Listing { ..sale.listing, description: "" },  // It's long, and no list shows it.
+    cover_id: sale.photos.first()?.id,
     contest: sale.contest(),
     bid_count: sale.bid_count,
     is_closed: sale.closed_at is not none,

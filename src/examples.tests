@@ -1,7 +1,8 @@
 // What the tests share.
 import calls { Seen }
+import codec
 import server/scenarios { TestClient }
-import ../share/listing { Listing, Part }
+import ../share/listing { Listing, Part, max_photo_bytes }
 import ./account { joined }
 import ./bids
 import ./drafts
@@ -20,6 +21,13 @@ pub fn welding_cell() -> Listing {
       Part { id: 3, kind: :fixture, name: "Turntable", condition: "", scrap: 500 },
     ],
   }
+}
+
+// A PNG of one pixel.
+pub fn picture() -> calls.Upload<max_photo_bytes> {
+  encoded = "iVBORw0KGgoAAAANSUhEUgAAAAEAAAABCAYAAAAfFcSJAAAADUlEQVR42mNk+M9QDwADhgGAWjR9awAAAABJRU5ErkJggg=="
+  bytes = codec.from_base64(encoded) else never
+  calls.Upload { client_file_name: "cell.png", client_content_type: "image/png", bytes }
 }
 
 // Opens a sale, and returns its id.

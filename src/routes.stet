@@ -1,6 +1,7 @@
 // The server's routes.
 import server/backend
 import server/http
+import server/verbs { Verbs }
 import ./account
 import ./account_mail
 import ./bids
@@ -9,6 +10,7 @@ import ./closing
 import ./drafts
 import ./letters
 import ./people
+import ./photos
 import ./reset
 import ./sales
 import ./state { database }
@@ -28,8 +30,10 @@ pub fn add(edit router: backend.Router) {
   closing.add_routes(edit router)
   drafts.add_routes(edit router)
   people.add_routes(edit router)
+  photos.add_routes(edit router)
   reset.add_routes(edit router)
   sales.add_routes(edit router)
+  router.stream("GET /photos/:cell_id/:photo_id", photos.send)
   backend.add_sign_out(edit router, database)
   router.background(() => account_mail.send_codes(database))
   router.background(() => account_mail.send_links(database))

@@ -1,8 +1,11 @@
 // A cell that has been opened for bids, as it's saved.
 import calls
+import server/backend_uploads { SavedFile }
 import ../share/contest { Contest, Lot, PartPrice }
 import ../share/listing { Listing }
 import ../share/money { Amount, dollars }
+
+pub data Photo { id: Text, file: SavedFile }
 
 // Both numbers count from 1 in each sale. Others know a bidder only by `bidder_number`.
 pub data Bid {
@@ -17,6 +20,7 @@ pub data Bid {
 pub data Sale {
   seller_id: Text,
   listing: Listing,
+  photos: List<Photo> = [],
   opened_at: Moment,
   best_bids: Map<Lot, Bid> = Map(),
   bid_count: Int = 0,

@@ -23,7 +23,9 @@ pub fn listings_are_fixed(before: State, after: State) -> Bool {
   all_edits(
     before,
     after,
-    (was, now) => now.listing == was.listing and now.seller_id == was.seller_id,
+    (was, now) => now.listing == was.listing
+      and now.photos == was.photos
+      and now.seller_id == was.seller_id,
   )
 }
 

@@ -17,6 +17,7 @@ pub data LotView { best_bidder: Text?, my_bid: Amount? }
 pub data SaleView {
   id: Text,
   listing: Listing,
+  photo_ids: List<Text>,
   seller: Text,
   opened_at: Moment,
   closed_at: Moment?,
@@ -37,6 +38,7 @@ export query one(user: User, db: State, id: Text) -> SaleView {
   SaleView {
     id,
     listing: sale.listing,
+    photo_ids: sale.photos.map(photo => photo.id),
     seller: account.name_of(db, sale.seller_id),
     opened_at: sale.opened_at,
     closed_at: sale.closed_at,
@@ -67,7 +69,13 @@ fn lot_view(db: State, user: User, sale: Sale, my_bids: [Bid], lot: Lot) -> LotV
 export mutation open(user: User, edit db: State, edit tx: Tx, seen: Seen<OwnDraft>) -> Text {
   draft = drafts.remove_if_unchanged(edit db, user, seen)
   id = tx.new_id()
-  db.sales.insert(id, Sale { seller_id: tx.user_id, listing: draft.listing, opened_at: tx.now })
+  db.sales.insert(id, Sale {
+    seller_id: tx.user_id,
+    listing: draft.listing,
+    photos: draft.photos,
+    opened_at: tx.now,
+  })
+
   id
 }
 
@@ -76,6 +84,10 @@ export mutation take_down(edit db: State, edit tx: Tx, id: Text) -> Text {
   sale = access.sale(db, tx.user_id, id, :take_down)
   db.sales.remove(id)
   draft_id = tx.new_id()
-  db.drafts.insert(draft_id, Private(tx.user_id, DraftSale { listing: sale.listing }))
+  db.drafts.insert(draft_id, Private(tx.user_id, DraftSale {
+    listing: sale.listing,
+    photos: sale.photos,
+  }))
+
   draft_id
 }

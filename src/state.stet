@@ -1,12 +1,13 @@
 // What the server saves, and the rules that it follows. Rows are held in memory, and each change is
 // synced to a log on disk before the reply is sent.
+import server/attachments
 import server/members
 import server/private_rows { Private }
 import server/saved_state
 import server/store
 import ../share/listing { Listing }
 import ./roles { Role }
-import ./sale { Bid, Sale }
+import ./sale { Bid, Photo, Sale }
 import ./sale_rules
 
 // A form shows the message that follows each `where`.
@@ -14,7 +15,7 @@ pub type UserName = Text
   where not it.is_blank() and it.char_count() <= 100, "Enter a name of up to 100 characters."
 
 // A cell that isn't on sale yet. Its row is private to its seller.
-pub data DraftSale { listing: Listing }
+pub data DraftSale { listing: Listing, photos: List<Photo> = [] }
 
 pub data DraftIndexes { seller: store.Index<Text> }
 
@@ -75,11 +76,14 @@ pub const store_options: saved_state.Options = saved_state.Options {
     // the rest, so say that in your README.
     top_role: Role.admin.rank(),
   },
+  // Anyone can join, so one account mustn't be able to fill the disk.
+  files: attachments.Options { max_bytes_per_owner: 2_000_000_000, max_files_per_owner: 2_000 },
 }
 
 pub State is saved_state.Stored {
   keeps_members = true
   keeps_jobs = true
+  keeps_files = true
   staff_role = Role.staff.rank()  // The lowest rank for an export that takes `Staff`.
 
   // This runs after every change, and if a rule is broken, nothing is saved. Each `proved require`

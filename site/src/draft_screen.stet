@@ -1,6 +1,7 @@
 // A draft, which its seller looks over before opening it for bids.
 import calls
 import router
+import uploads
 import extra/data_table { Query }
 import widgets/dialog
 import ../../share/listing { Part, max_parts }
@@ -9,6 +10,7 @@ import ../../src/drafts
 import ../../src/sales
 import ./layout { Shell }
 import ./listing_views { Description, ListingHeading, PartName }
+import ./photos { PhotoEditor }
 
 view DraftScreen(id: Text) at "/selling/drafts/{id}" in Shell {
   live draft = await Server.drafts.one(id)
@@ -40,12 +42,18 @@ view DraftScreen(id: Text) at "/selling/drafts/{id}" in Shell {
       <ListingHeading listing={@listing}><span class="badge">"Draft"</span></ListingHeading>
       <button class="ghost" on.click={delete()}>"Delete"</button>
       <a class="button" href="/selling/drafts/{id}/edit">"Edit"</a>
-      <button class="primary" on.click={open_for_bids()}>"Open for bids"</button>
+      <button class="primary" disabled={uploads.is_sending(id)} on.click={open_for_bids()}>
+        "Open for bids"
+      </button>
     </header>
     <Description listing={@listing}/>
     <section>
       <h2>"{@listing.parts.size} parts, worth {dollars(@listing.scrap_total())} as scrap"</h2>
       <DraftParts parts={@listing.parts}/>
+    </section>
+    <section>
+      <h2>"Photos"</h2>
+      <PhotoEditor draft_id={id} photo_ids={@draft.photo_ids}/>
     </section>
   </main>
 }

@@ -3,6 +3,7 @@
 .card { position: relative; display: grid; grid-template: auto 1fr auto auto / minmax(0, 1fr); gap: .9rem; padding: 0; overflow: hidden }
 .card:hover, .card:focus-within { border-color: var(--input); box-shadow: 0 2px 10px #0001 }
 .cover { height: 10rem }
+.cover img { width: 100%; height: 100%; object-fit: cover }
 hgroup, .figures { padding-inline: 1rem }
 hgroup { align-self: start; overflow-wrap: anywhere }
 hgroup p { font-size: .9rem }

@@ -14,7 +14,13 @@ view SaleCard(sale: SaleSummary) {
   live listing = sale.listing
 
   <li class="card">
-    <div class="cover"><CellDrawing listing={@listing} contest={sale.contest}/></div>
+    <div class="cover">
+      if sale.cover_id is some(photo_id) {
+        <img src="/photos/{sale.id}/{photo_id}" alt="" loading="lazy"/>
+      } else {
+        <CellDrawing listing={@listing} contest={sale.contest}/>
+      }
+    </div>
     <hgroup>
       <h3><a href="/sales/{sale.id}">{@listing.title}</a></h3>
       <p>"{@listing.group} · {@listing.location}"</p>

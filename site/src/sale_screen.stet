@@ -12,6 +12,7 @@ import ./deals_card { DealsCard }
 import ./layout { Shell }
 import ./listing_views { Description, ListingHeading }
 import ./parts_table { PartsTable }
+import ./photos { Gallery }
 import ./wording { StatusBadge }
 
 view SaleScreen(id: Text) at "/sales/{id}" in Shell {
@@ -52,6 +53,7 @@ view SaleScreen(id: Text) at "/sales/{id}" in Shell {
     <div class="columns">
       <section>
         <h2>"About this cell"</h2>
+        <Gallery cell_id={id} photo_ids={@sale.photo_ids}/>
         <Description listing={@sale.listing}/>
         <p class="muted">
           "Listed by {@sale.seller} on {locale.date_time(@sale.opened_at)}."
