@@ -33,6 +33,7 @@ The brief is silent on these, so each says what the app does today.
 - **A visitor** may only sign in or join.
 - **Anyone with an account** may see every sale and its bids, bid on other people's cells, and list their own.
 - **A bidder** is known to everyone but the seller only by a number, such as "Bidder 2", which is given afresh in each sale.
+- **A question** is seen only by its asker and the seller until it's answered. Then everyone sees it, without the asker's name. Only the seller answers, and an answer never changes.
 - **A seller** alone sees and changes their drafts, and sees their bidders' names.
 - **A seller and a winner** see each other's email address once the sale has closed.
 - **Staff and admins** manage accounts, and so see everyone's name and address. In a sale they have no more rights than anyone else.
@@ -43,3 +44,4 @@ The brief is silent on these, so each says what the app does today.
 - The best bidder may raise their own bid, since their side may still be behind. One person may bid on both sides.
 - A bidder is mailed when someone else outbids them or their side loses the lead, but only once in a sale until they bid again. Everyone who bid is mailed when it closes.
 - A cell has up to 8 photos of up to 8 MB each, which are fixed when its sale opens. One account can keep 2 GB of them.
+- A buyer can have 3 unanswered questions in a sale. A question is mailed to the seller, and its answer to the asker. Questions end at closing, and are deleted if the sale is taken down.

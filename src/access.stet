@@ -5,7 +5,7 @@ import server/backend { User }
 import server/private_rows { Private }
 import ./account
 import ./sale { Bid, Photo, Sale }
-import ./state { DraftSale, State }
+import ./state { DraftSale, Question, State }
 
 // ## Drafts
 
@@ -37,7 +37,7 @@ pub fn own_draft(db: State, user: User, id: Str) -> DraftSale {
 
 // ## Sales
 
-pub type SaleAction = see | bid | close | take_down
+pub type SaleAction = see | bid | ask | answer | close | take_down
 
 type Stage = no_bids | bidding | closed
 
@@ -51,6 +51,8 @@ table refusals(action: SaleAction, is_seller: Bool, stage: Stage) -> Str? {
   :see       | _     | _        => none
   :bid       | true  | _        => "You can't bid on your own cell."
   :bid       | false | :closed  => "This sale has closed, so your bid wasn't placed."
+  :ask       | true  | _        => "You can't ask about your own cell."
+  :answer    | false | _        => "Only its seller can answer a question about a cell."
   :close     | false | _        => "Only its seller can close a sale."
   :take_down | false | _        => "Only its seller can take a sale down."
   :take_down | true  | :bidding => "Someone has bid, so this sale can't be taken down."
@@ -111,6 +113,26 @@ pub fn bidder_label(db: State, user_id: Str, sale: Sale, bid: Bid) -> Text {
   if user_id == bid.bidder_id { return "You" }
   if user_id == sale.seller_id { return account.name_of(db, bid.bidder_id) }
   "Bidder {bid.bidder_number}"
+}
+
+// ## Questions
+
+// A sale's questions and their ids. One that isn't answered is only for its asker and the seller.
+pub fn questions(db: State, user_id: Str, sale_id: Str, sale: Sale) -> List<(Text, Question)> {
+  var visible = List<(Text, Question)>()
+  for row in db.questions.all().under(sale_id) {
+    question = row.value()
+    if question.answer is not none or user_id == question.asker_id or user_id == sale.seller_id {
+      visible.push((row.key().1, question))
+    }
+  }
+
+  visible
+}
+
+pub fn asker_label(db: State, user_id: Str, sale: Sale, question: Question) -> Text {
+  if user_id == question.asker_id { return "You" }
+  if user_id == sale.seller_id { account.name_of(db, question.asker_id) } else { "A buyer" }
 }
 
 // ## Email addresses

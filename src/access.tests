@@ -6,6 +6,7 @@ import ./account { joined, signed_in }
 import ./examples { open_sale, picture, welding_cell }
 import ./main { play }
 import ./photos
+import ./questions
 import ./people { invited }
 import ./closing
 import ./drafts
@@ -21,6 +22,8 @@ test "each route keeps users apart" with scenarios {
     :shared("/_calls/bids/history"),
     :shared("/_calls/catalog/browse"),
     :shared("/_calls/closing/deals"),
+    :shared("/_calls/questions/ask"),
+    :shared("/_calls/questions/list"),
     :shared("/_calls/reset/*"),
     :shared("/_calls/sales/one"),
   ])
@@ -85,6 +88,15 @@ test "a losing bidder can't tell who has won" with scenarios {
   })
 }
 
+test "other buyers can't tell that a question is waiting for an answer" with scenarios {
+  set_time_limit(5m)
+  two_worlds.run(play, worlds => {
+    (ann, bo, cy) = (joined("ann"), joined("bo"), joined("cy"))
+    asking = Server.questions.ask(open_sale(ann), "Does it still run?")
+    _ = worlds.secretly(owner: ann, outsiders: [cy], () => bo.post_call(asking))
+  })
+}
+
 fn cell_of(name: Str) -> Listing {
   Listing { ..welding_cell(), title: Name.of("Cell of {name}") else panic("that's a title") }
 }
@@ -106,7 +118,7 @@ fn set_up_users(name: Str) -> Customer {
     seller.send(Server.photos.add(seller.send(Server.drafts.add(cell_of(name))), picture()))
   }
 
-  _ = open_sale(user)
+  clerk.send(Server.questions.ask(open_sale(user), "Does it still run?"))
   user.send(Server.bids.place(open_sale(leaver), :whole, 2_500))
   sold = open_sale(user)
   clerk.send(Server.bids.place(sold, :whole, 2_500))

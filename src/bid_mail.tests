@@ -9,7 +9,7 @@ import ./main { play }
 with scenarios
 
 // The first line of each mail that someone has been sent.
-fn mail_to(name: Str, since: Checkpoint) -> List<Text> {
+pub fn mail_to(name: Str, since: Checkpoint) -> List<Text> {
   wait(1m)
   since.outgoing_calls("MAIL {name}@example.com").map(sent => Text(sent.body.lines()[0]))
 }

@@ -11,6 +11,7 @@ import ./drafts
 import ./letters
 import ./people
 import ./photos
+import ./questions
 import ./reset
 import ./sales
 import ./state { database }
@@ -31,6 +32,7 @@ pub fn add(edit router: backend.Router) {
   drafts.add_routes(edit router)
   people.add_routes(edit router)
   photos.add_routes(edit router)
+  questions.add_routes(edit router)
   reset.add_routes(edit router)
   sales.add_routes(edit router)
   router.stream("GET /photos/:cell_id/:photo_id", photos.send)

@@ -1,7 +1,7 @@
 // How a sale and its bids may change. `State.rules` holds every change to these. They share no
 // code with the mutations, so that one slip can't get past both.
 import ./sale { Bid, Sale }
-import ./state { State }
+import ./state { Question, State }
 
 // Tests each sale that was edited, leaving out those that were added or removed.
 fn all_edits(before: State, after: State, rule: fn(Sale, Sale) -> Bool) -> Bool {
@@ -84,4 +84,16 @@ pub fn closed_sales_are_final(before: State, after: State) -> Bool {
 
 pub fn closed_by_seller(before: State, after: State, user_id: Str) -> Bool {
   all_edits(before, after, (was, now) => now.closed_at == was.closed_at or was.seller_id == user_id)
+}
+
+// A question can only go when its sale does.
+pub fn answers_are_the_sellers(before: State, after: State, user_id: Str) -> Bool {
+  after.questions.all_changes(before.questions, ((sale_id, _), was, now) => {
+    is_seller = before.sales.get(sale_id)?.seller_id == user_id
+    match (was, now) {
+      (none, some(added)) => added.asker_id == user_id and added.answer is none
+      (some(asked), some(edited)) => is_seller and asked == Question { ..edited, answer: none }
+      (_, none) => not after.sales.has(sale_id)
+    }
+  })
 }

@@ -28,6 +28,8 @@ pub data SaleView {
   bidder_count: Int,
   is_mine: Bool,
   may_bid: Bool,
+  may_ask: Bool,
+  may_answer: Bool,
   may_close: Bool,
   may_take_down: Bool,
 }
@@ -52,6 +54,8 @@ export query one(user: User, db: State, id: Text) -> SaleView {
     bidder_count: sale.bidder_count,
     is_mine: sale.seller_id == user.id,
     may_bid: access.may(user.id, sale, :bid),
+    may_ask: access.may(user.id, sale, :ask),
+    may_answer: access.may(user.id, sale, :answer),
     may_close: access.may(user.id, sale, :close),
     may_take_down: access.may(user.id, sale, :take_down),
   }
@@ -83,6 +87,7 @@ export mutation open(user: User, edit db: State, edit tx: Tx, seen: Seen<OwnDraf
 export mutation take_down(edit db: State, edit tx: Tx, id: Text) -> Text {
   sale = access.sale(db, tx.user_id, id, :take_down)
   db.sales.remove(id)
+  _ = db.questions.remove_range(:under(id))
   draft_id = tx.new_id()
   db.drafts.insert(draft_id, Private(tx.user_id, DraftSale {
     listing: sale.listing,

@@ -21,6 +21,7 @@ test "a seller opens a draft for bids, and takes it back" {
     expect not buyer.is_visible("Take back to draft")
 
     tab.click("Take back to draft")
+    tab.click("Take it down")
     expect ann.send(Server.drafts.mine()).map(draft => draft.listing) == [welding_cell()]
     buyer.reload()
     expect buyer.is_visible("There's no such sale. Its seller may have taken it down.")

@@ -23,6 +23,11 @@ pub DraftIndexes is store.Indexes<Text, Private<DraftSale>> {
   fn add_keys(edit self, _id: Text, draft: Private<DraftSale>) { @seller.add(draft.owner) }
 }
 
+pub type Message = Text
+  where not it.is_blank() and it.char_count() <= 1_000, "Write from 1 to 1,000 characters."
+
+pub data Question { asker_id: Text, text: Message, asked_at: Moment, answer: Message? = none }
+
 pub data SaleIndexes {
   seller: store.Index<Text>,
   open_since: store.Index<Moment>,
@@ -55,6 +60,9 @@ pub type State {
 
   // Every bid that has been accepted, by its sale's id and its number.
   pub bids: store.Table<(Text, Int), Bid, store.InMemory, BidIndexes> = store.Table(),
+
+  // By their sale's id and their own.
+  pub questions: store.Table<(Text, Text), Question> = store.Table(),
 
   // The addresses of those who have sold or won something, by user id.
   pub emails: store.Table<Text, Private<Text>> = store.Table(),
@@ -89,7 +97,7 @@ pub State is saved_state.Stored {
   // This runs after every change, and if a rule is broken, nothing is saved. Each `proved require`
   // has `stet prove` show that no mutation can break its rule.
   fn rules(before: State, after: State, edit tx: saved_state.Tx) {
-    State { names, drafts, sales, bids, emails, warned: _ } = after
+    State { names, drafts, sales, bids, questions: _, emails, warned: _ } = after
 
     only_own_name = names.all_changes(before.names, (member_id, _, _) => member_id == tx.user_id)
     tx.guard_rule(
@@ -165,5 +173,11 @@ pub State is saved_state.Stored {
       sale_rules.closed_by_seller(before, after, tx.user_id),
     )
     proved require kept_closer
+
+    kept_answers = tx.keeps_rule(
+      "only the seller answers a question, and the answer stands",
+      sale_rules.answers_are_the_sellers(before, after, tx.user_id),
+    )
+    proved require kept_answers
   }
 }

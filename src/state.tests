@@ -13,6 +13,8 @@ fn is_allowed(user_id: Str, role: Int = 0, make_edit: fn(edit State)) -> Bool {
   before.sales.insert("cell", sale_by("ann"))
   before.sales.insert("quiet", sale_by("ann"))
   before.sales.insert("over", Sale { ..sale_by("ann"), closed_at: Moment.epoch() })
+  before.questions.insert(("quiet", "waiting"), question_by("bo"))
+  before.questions.insert(("quiet", "answered"), question_by("bo", answer: "Yes"))
   force_bid(edit before, bid_of("bo", 900, number: 1))
   var after = copy before, tx = saved_state.fake_tx(user_id, Moment.epoch(), role)
   make_edit(edit after)
@@ -30,6 +32,10 @@ fn sale_by(seller_id: Str) -> Sale {
 
 fn edit_sale(edit current: State, make_edit: fn(edit Sale)) {
   expect current.sales.update("cell", make_edit)
+}
+
+fn question_by(asker_id: Str, answer: Message? = none) -> Question {
+  Question { asker_id, text: "Does it run?", asked_at: Moment.epoch(), answer }
 }
 
 fn bid_of(bidder_id: Str, amount: Amount, lot: Lot = :part(0), number: Int = 2) -> Bid {
@@ -133,4 +139,16 @@ test "only its seller closes a sale" {
   closed = Sale { ..sale_by("ann"), closed_at: Moment.epoch() }
   expect is_allowed("ann", current => current.sales.put("quiet", closed))
   expect not is_allowed("bo", current => current.sales.put("quiet", closed))
+}
+
+test "only the seller answers a question, and the answer stands" {
+  no = question_by("bo", answer: "No")
+  expect is_allowed("ann", current => current.questions.put(("quiet", "waiting"), no))
+  expect not is_allowed(
+    "bo",
+    current => current.questions.put(("quiet", each("waiting", "new")), no),
+  )
+  expect not is_allowed("ann", current => current.questions.put(("quiet", "answered"), no))
+  expect not is_allowed("ann", current => current.questions.remove(("quiet", "answered")))
+  expect not is_allowed("cy", current => current.questions.put(("quiet", "new"), question_by("bo")))
 }

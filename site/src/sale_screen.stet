@@ -1,9 +1,11 @@
 // One cell's sale.
 import locale
 import router
+import widgets/dialog
 import ../../share/contest { Lot }
 import ../../src/closing
-import ../../src/sales
+import ../../src/questions
+import ../../src/sales { SaleView }
 import ./bid_dialog { BidDialog }
 import ./bid_history { BidHistory }
 import ./close_dialog { CloseDialog }
@@ -13,16 +15,23 @@ import ./layout { Shell }
 import ./listing_views { Description, ListingHeading }
 import ./parts_table { PartsTable }
 import ./photos { Gallery }
+import ./question_list { Questions }
 import ./wording { StatusBadge }
 
 view SaleScreen(id: Text) at "/sales/{id}" in Shell {
   live sale = await Server.sales.one(id)
   live deals = await Server.closing.deals(id)
+  live asked = await Server.questions.list(id)
   var bidding_on: Lot? = none
   var is_closing = false
 
   action take_down() {
     skip if running
+
+    detail = "Buyers will no longer see it, and its questions will be deleted."
+    if not await dialog.confirm("Take this sale down?", detail: detail, accept: "Take it down") {
+      return
+    }
 
     draft_id = await Server.sales.take_down(id)
     router.replace("/selling/drafts/{draft_id}")
@@ -50,17 +59,13 @@ view SaleScreen(id: Text) at "/sales/{id}" in Shell {
       <h2>"The parts"</h2>
       <PartsTable sale={@sale} on.bid={@bidding_on = value}/>
     </section>
+    <About sale={@sale}/>
     <div class="columns">
       <section>
-        <h2>"About this cell"</h2>
-        <Gallery cell_id={id} photo_ids={@sale.photo_ids}/>
-        <Description listing={@sale.listing}/>
-        <p class="muted">
-          "Listed by {@sale.seller} on {locale.date_time(@sale.opened_at)}."
-          if @sale.closed_at is some(closed_at) { " Closed on {locale.date_time(closed_at)}." }
-        </p>
+        <h2>"Questions"</h2>
+        <Questions sale={@sale} asked={@asked}/>
       </section>
-      <section class="wide">
+      <section>
         <h2>"Bid history"</h2>
         <BidHistory sale_id={id}/>
       </section>
@@ -72,4 +77,16 @@ view SaleScreen(id: Text) at "/sales/{id}" in Shell {
   if @bidding_on is some(lot) {
     <BidDialog sale={@sale} lot={lot} on.close={@bidding_on = none}/>
   }
+}
+
+view About(sale: SaleView) {
+  <section>
+    <h2>"About this cell"</h2>
+    <Gallery cell_id={sale.id} photo_ids={sale.photo_ids}/>
+    <Description listing={sale.listing}/>
+    <p class="muted">
+      "Listed by {sale.seller} on {locale.date_time(sale.opened_at)}."
+      if sale.closed_at is some(closed_at) { " Closed on {locale.date_time(closed_at)}." }
+    </p>
+  </section>
 }

@@ -1,0 +1,62 @@
+import test_tabs { css }
+import server/scenarios { checkpoint, wait }
+import ./account { joined }
+import ./bid_mail { mail_to }
+import ./closing
+import ./examples { open_sale }
+import ./main { play }
+import ./sales
+
+with scenarios
+
+test "a question is shown to other buyers once it's answered, without its asker" with test_tabs {
+  play(() => {
+    (ann, bo, cy) = (joined("ann"), joined("bo"), joined("cy"))
+    (address, since) = ("/sales/{open_sale(ann)}", checkpoint())
+    (seller, asker, other) = (ann.open_tab(address), bo.open_tab(address), cy.open_tab(address))
+    asker.type("Ask the seller", "Does it run?")
+    asker.click("Send question")
+    expect mail_to("ann", since) == ["Does it run?"]
+    expect asker.texts(css(".answer")) == ["Not answered."] and other.count(css(".question")) == 0
+    expect not asker.is_visible("Answer Does it run?") and not seller.is_visible("Send question")
+
+    seller.type("Your answer to Does it run?", "Yes, on Tuesdays.")
+    seller.click("Answer Does it run?")
+    expect mail_to("bo", since) == ["Yes, on Tuesdays."]
+    expect other.texts(css(".answer")) == ["Yes, on Tuesdays."]
+    expect [seller, asker, other].flat_map(tab => tab.texts(css(".asker")))
+      == ["bo", "You", "A buyer"]
+  })
+}
+
+test "only the seller answers, once, and only buyers ask, until closing" {
+  play(() => {
+    (ann, bo) = (joined("ann"), joined("bo"))
+    id = open_sale(ann)
+    asking = Server.questions.ask(id, "Does it run?")
+    expect ann.send(asking) fails e and e.message == "You can't ask about your own cell."
+    bo.send(asking)
+    answering = Server.questions.answer(id, bo.send(Server.questions.list(id))[0].id, "Yes")
+    expect bo.send(answering) fails e and e.kind is :forbidden
+    ann.send(answering)
+    expect ann.send(answering) fails e and e.message == "That question has already been answered."
+    ann.send(Server.closing.close_regardless(id))
+    expect bo.send(asking) fails e and e.message == "This sale has already closed."
+  })
+}
+
+test "each buyer can have three questions waiting" {
+  play(() => {
+    (ann, bo) = (joined("ann"), joined("bo"))
+    id = open_sale(ann)
+    asking = Server.questions.ask(id, "Does it run?")
+    for _ in 0..3 { bo.send(asking) }
+    expect bo.send(asking) fails e and e.message.contains("3 questions waiting")
+    joined("cy").send(asking)
+    ann.send(Server.questions.answer(id, bo.send(Server.questions.list(id))[0].id, "Yes"))
+    bo.send(asking)
+
+    // Questions don't keep a sale up, as a bid does.
+    _ = ann.send(Server.sales.take_down(id))
+  })
+}
