@@ -1,7 +1,7 @@
 import calls { Edit }
-import test_tabs { BrowserTab, css }
+import test_tabs { BrowserTab, css, open_tab }
 import server/scenarios { anonymous, becomes_true }
-import ./account { joined, signed_in }
+import ./account { join_by_form, joined, signed_in }
 import ./bids
 import ./examples { open_sale, parts_at_4800, welding_cell }
 import ./main { play }
@@ -120,5 +120,15 @@ test "the seller sees bidders' names, and other bidders only their numbers" {
     ] {
       expect user.open_tab("/sales/{scene.id}").texts(css(".best-bid .bidder")).join(", ") == labels
     }
+  })
+}
+
+test "a visitor who follows a link to a sale joins, and then sees it" {
+  play(() => {
+    tab = open_tab("/sales/{open_sale(joined("ann"))}")
+    expect tab.is_visible("For example: Whole needs $2,500 more")
+      and not tab.is_visible("Welding cell")
+    join_by_form(tab, "bo")
+    expect tab.is_visible("Bid on the whole cell")
   })
 }
