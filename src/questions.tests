@@ -17,7 +17,8 @@ test "a question is shown to other buyers once it's answered, without its asker"
     asker.type("Ask the seller", "Does it run?")
     asker.click("Send question")
     expect mail_to("ann", since) == ["Does it run?"]
-    expect asker.texts(css(".answer")) == ["Not answered."] and other.count(css(".question")) == 0
+    expect asker.texts(css(".answer")) == ["Waiting for an answer."]
+      and other.count(css(".question")) == 0
     expect not asker.is_visible("Answer Does it run?") and not seller.is_visible("Send question")
 
     seller.type("Your answer to Does it run?", "Yes, on Tuesdays.")

@@ -23,6 +23,7 @@ test "a seller opens a draft for bids, and takes it back" {
     tab.click("Take back to draft")
     tab.click("Take it down")
     expect ann.send(Server.drafts.mine()).map(draft => draft.listing) == [welding_cell()]
+    expect tab.is_visible("Draft") and tab.is_enabled("Open for bids")
     buyer.reload()
     expect buyer.is_visible("There's no such sale. Its seller may have taken it down.")
   })

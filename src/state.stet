@@ -99,6 +99,8 @@ pub State is saved_state.Stored {
   fn rules(before: State, after: State, edit tx: saved_state.Tx) {
     State { names, drafts, sales, bids, questions: _, emails, warned: _ } = after
 
+    // ## People
+
     only_own_name = names.all_changes(before.names, (member_id, _, _) => member_id == tx.user_id)
     tx.guard_rule(
       "only staff can set someone else's name",
@@ -108,6 +110,8 @@ pub State is saved_state.Stored {
     is_own_address = emails.all_changes(before.emails, (id, _, email) => email?.owner == id)
     kept_emails = tx.keeps_rule("an address is kept under its owner's id", is_own_address)
     proved require kept_emails
+
+    // ## Listing
 
     only_own_drafts = drafts.all_old_rows(before.drafts, draft => draft.owner == tx.user_id)
       and drafts.all_new_values(before.drafts, draft => draft.owner, id => id == tx.user_id)
@@ -130,6 +134,8 @@ pub State is saved_state.Stored {
       sale_rules.removals_are_allowed(before, after, tx.user_id),
     )
     proved require kept_removals
+
+    // ## Bidding
 
     kept_bidders = tx.keeps_rule(
       "nobody bids on their own cell, or in someone else's name",
@@ -160,6 +166,8 @@ pub State is saved_state.Stored {
       tx.keeps_rule("a bid is never changed or removed", bids.all_old_rows(before.bids, _ => false))
     proved require kept_history
 
+    // ## Closing
+
     kept_in_time =
       tx.keeps_rule("nobody bids after closing", sale_rules.bids_come_before_closing(before, after))
     proved require kept_in_time
@@ -173,6 +181,8 @@ pub State is saved_state.Stored {
       sale_rules.closed_by_seller(before, after, tx.user_id),
     )
     proved require kept_closer
+
+    // ## Questions
 
     kept_answers = tx.keeps_rule(
       "only the seller answers a question, and the answer stands",

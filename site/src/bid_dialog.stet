@@ -39,12 +39,14 @@ pub view BidDialog(sale: SaleView, lot: Lot, on.close) {
           "Your bid ($)"
           <input
             name="amount"
+            aria-label="Your bid ($)"
             inputmode="numeric"
             autocomplete="off"
             value={edit @typed}
             data-never-store=""
             autofocus
           />
+          <small>"In whole dollars. A bid can't be taken back."</small>
         </label>
       </div>
       if @has_best_bid and @contest.is_winning(lot) {
@@ -63,7 +65,6 @@ pub view BidDialog(sale: SaleView, lot: Lot, on.close) {
           if @typed is some(amount) { "Bid {dollars(amount)}" } else { "Place bid" }
         </button>
         <button type="button" on.click={on.close()}>"Cancel"</button>
-        <small class="muted end">"A bid can't be taken back."</small>
       </footer>
     </form>
   </dialog.Dialog>

@@ -75,9 +75,10 @@ pub view PhotoEditor(draft_id: Str, photo_ids: List<Text>) {
         <Icon name={icons.camera}/>
         "Add photos"
       </uploads.FileButton>
-      <p>
-        "Or drop up to {max_photos} here. The first is the cover. Buyers get each file as it is, with any location that the camera put in it."
-      </p>
+      <p>"Or drop up to {max_photos} here. The first is the cover."</p>
+      <small class="muted">
+        "Buyers get each file as it is, with any location that's saved in it."
+      </small>
     </uploads.DropZone>
   }
   <uploads.UploadList group={draft_id}/>

@@ -4,7 +4,7 @@ import ../../src/questions { QuestionView }
 import ../../src/sales { SaleView }
 
 pub view Questions(sale: SaleView, asked: List<QuestionView>) {
-  if asked.is_empty() { <p class="muted">"No questions to show."</p> }
+  if asked.is_empty() { <p class="muted">"No questions yet."</p> }
   <ul class="list questions">
     for question in asked { <QuestionRow sale={sale} question={question}/> }
   </ul>
@@ -51,7 +51,9 @@ view QuestionRow(sale: SaleView, question: QuestionView) {
           <div><button aria-label="Answer {question.text}">"Answer"</button></div>
         </form>
       } else {
-        <p class="answer muted">"Not answered."</p>
+        <p class="answer muted">
+          if sale.may_ask { "Waiting for an answer." } else { "Not answered." }
+        </p>
       }
     </div>
   </li>

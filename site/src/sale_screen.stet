@@ -54,6 +54,7 @@ view SaleScreen(id: Text) at "/sales/{id}" in Shell {
       }
     </header>
     <DealsCard deals={@deals} is_seller={@sale.is_mine}/>
+    <Gallery cell_id={id} photo_ids={@sale.photo_ids}/>
     <ContestCard sale={@sale}/>
     <section>
       <h2>"The parts"</h2>
@@ -65,7 +66,7 @@ view SaleScreen(id: Text) at "/sales/{id}" in Shell {
         <h2>"Questions"</h2>
         <Questions sale={@sale} asked={@asked}/>
       </section>
-      <section>
+      <section class="past-bids">
         <h2>"Bid history"</h2>
         <BidHistory sale_id={id}/>
       </section>
@@ -82,7 +83,6 @@ view SaleScreen(id: Text) at "/sales/{id}" in Shell {
 view About(sale: SaleView) {
   <section>
     <h2>"About this cell"</h2>
-    <Gallery cell_id={sale.id} photo_ids={sale.photo_ids}/>
     <Description listing={sale.listing}/>
     <p class="muted">
       "Listed by {sale.seller} on {locale.date_time(sale.opened_at)}."

@@ -12,7 +12,7 @@
 .pitch { display: grid; gap: 1rem }
 .pitch .muted { font-size: 1.1rem }
 .name { display: flex; gap: .5rem; align-items: center; font-size: 1.1rem; font-weight: 700 }
-h2 { font-size: clamp(1.75rem, 4vw, 2.6rem); line-height: 1.1; letter-spacing: -.03em }
+h2 { margin: 0; font-size: clamp(1.75rem, 4vw, 2.6rem); line-height: 1.1; letter-spacing: -.03em }
 
 figure { margin: 0; padding: 0; overflow: hidden }
 figcaption { --gap: .5rem; margin: 0; padding: 1rem }

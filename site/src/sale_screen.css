@@ -1,0 +1,1 @@
+.columns > .past-bids { flex-basis: 30rem }
