@@ -6,11 +6,9 @@ import ../share/listing { Listing }
 import ./access
 import ./state { DraftSale, State }
 
-pub data OwnDraft { key id: Text, listing: Listing, photo_ids: List<Text> }
+pub data OwnDraft { key id: Text, listing: Listing }
 
-fn shown(id: Str, draft: DraftSale) -> OwnDraft {
-  OwnDraft { id, listing: draft.listing, photo_ids: draft.photos.map(photo => photo.id) }
-}
+fn shown(id: Str, draft: DraftSale) -> OwnDraft { OwnDraft { id, listing: draft.listing } }
 
 export query mine(user: User, db: State) -> List<OwnDraft> {
   access.own_drafts(db, user).map(((id, draft)) => shown(id, draft))

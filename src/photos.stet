@@ -9,6 +9,12 @@ import ./access
 import ./sale { Photo }
 import ./state { database, State }
 
+// These are kept out of `drafts.one`, whose result the seller decides on. Otherwise their own
+// upload would count as a change that they hadn't seen, and stop them from opening the sale.
+export query in_draft(user: User, db: State, draft_id: Text) -> List<Text> {
+  access.own_draft(db, user, draft_id).photos.map(photo => photo.id)
+}
+
 data NewPhoto { draft_id: Text, upload: calls.Upload<max_photo_bytes> }
 
 NewPhoto is backend_uploads.Change {

@@ -11,12 +11,13 @@ with scenarios
 test "a seller adds and removes photos, and a buyer looks through the rest" with test_tabs {
   play(() => {
     ann = joined("ann")
-    tab = ann.open_tab("/selling/drafts/{ann.send(Server.drafts.add(welding_cell()))}")
+    draft_id = ann.send(Server.drafts.add(welding_cell()))
+    tab = ann.open_tab("/selling/drafts/{draft_id}")
     for name in ["a.png", "b.png", "c.png"] { tab.add_file(name, "image/png", picture().bytes) }
     tab.drop_files(css(".drop-zone p"), ["a.png", "b.png", "c.png"])
     wait(5s)
     tab.click("Remove photo 1")
-    kept = copy ann.send(Server.drafts.mine())[0].photo_ids
+    kept = ann.send(Server.photos.in_draft(draft_id))
     tab.click("Open for bids")
     tab.click("Open the sale")
 
@@ -30,13 +31,27 @@ test "a seller adds and removes photos, and a buyer looks through the rest" with
   })
 }
 
+test "a photo that arrives while a draft is shown doesn't stop its seller from opening it"
+    with test_tabs {
+  play(() => {
+    ann = joined("ann")
+    draft_id = ann.send(Server.drafts.add(welding_cell()))
+    tab = ann.open_tab("/selling/drafts/{draft_id}")
+    ann.send(Server.photos.add(draft_id, picture()))
+    wait(5s)
+    tab.click("Open for bids")
+    tab.click("Open the sale")
+    expect tab.is_visible("Enlarge photo 1")
+  })
+}
+
 test "a photo is its seller's alone until the sale opens, and again if it's taken down" {
   play(() => {
     (ann, bo) = (joined("ann"), joined("bo"))
     draft_id = ann.send(Server.drafts.add(welding_cell()))
     ann.send(Server.photos.add(draft_id, picture()))
     draft = ann.send(Server.drafts.one(draft_id))
-    photo_id = draft.photo_ids[0]
+    photo_id = ann.send(Server.photos.in_draft(draft_id))[0]
     expect ann.get("/photos/{draft_id}/{photo_id}").status() == 200
     expect bo.get("/photos/{draft_id}/{photo_id}").status() == 404
     expect bo.send(Server.photos.add(draft_id, picture())) fails e and e.kind is :not_found

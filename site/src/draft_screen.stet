@@ -7,13 +7,15 @@ import widgets/dialog
 import ../../share/listing { Part, max_parts }
 import ../../share/money { dollars }
 import ../../src/drafts
+import ../../src/photos
 import ../../src/sales
 import ./layout { Shell }
 import ./listing_views { Description, ListingHeading, PartName }
-import ./photos { PhotoEditor }
+import ./photo_views { PhotoEditor }
 
 view DraftScreen(id: Text) at "/selling/drafts/{id}" in Shell {
   live draft = await Server.drafts.one(id)
+  live photo_ids = await Server.photos.in_draft(id)
   live listing = @draft.listing
   live decision = calls.deciding_on(@draft)
 
@@ -40,11 +42,13 @@ view DraftScreen(id: Text) at "/selling/drafts/{id}" in Shell {
   <main class="flow">
     <header>
       <ListingHeading listing={@listing}><span class="badge">"Draft"</span></ListingHeading>
-      <button class="ghost" on.click={delete()}>"Delete"</button>
-      <a class="button" href="/selling/drafts/{id}/edit">"Edit"</a>
-      <button class="primary" disabled={uploads.is_sending(id)} on.click={open_for_bids()}>
-        "Open for bids"
-      </button>
+      <div class="row">
+        <button class="ghost" on.click={delete()}>"Delete"</button>
+        <a class="button" href="/selling/drafts/{id}/edit">"Edit"</a>
+        <button class="primary" disabled={uploads.is_sending(id)} on.click={open_for_bids()}>
+          "Open for bids"
+        </button>
+      </div>
     </header>
     <Description listing={@listing}/>
     <section>
@@ -53,13 +57,13 @@ view DraftScreen(id: Text) at "/selling/drafts/{id}" in Shell {
     </section>
     <section>
       <h2>"Photos"</h2>
-      <PhotoEditor draft_id={id} photo_ids={@draft.photo_ids}/>
+      <PhotoEditor draft_id={id} photo_ids={@photo_ids}/>
     </section>
   </main>
 }
 
 view DraftParts(parts: List<Part>) {
-  live columns = [data_table.column("name", "Part"), data_table.column("scrap", "Scrap value")]
+  live columns = [data_table.column("name", "Part", sortable: false, cell_class: "wrap"), data_table.column("scrap", "Scrap value", sortable: false)]
   live table =
     data_table.table(parts, part => "{part.id}", @columns, Query { page_size: max_parts })
 

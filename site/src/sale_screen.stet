@@ -14,7 +14,7 @@ import ./deals_card { DealsCard }
 import ./layout { Shell }
 import ./listing_views { Description, ListingHeading }
 import ./parts_table { PartsTable }
-import ./photos { Gallery }
+import ./photo_views { Gallery }
 import ./question_list { Questions }
 import ./wording { StatusBadge }
 
@@ -43,15 +43,17 @@ view SaleScreen(id: Text) at "/sales/{id}" in Shell {
       <ListingHeading listing={@sale.listing}>
         <StatusBadge is_closed={@sale.closed_at is not none}/>
       </ListingHeading>
-      if @sale.may_bid {
-        <button class="primary" on.click={@bidding_on = :whole}>"Bid on the whole cell"</button>
-      }
-      if @sale.may_take_down {
-        <button on.click={take_down()}>"Take back to draft"</button>
-      }
-      if @sale.may_close {
-        <button class="primary" on.click={@is_closing = true}>"Close sale…"</button>
-      }
+      <div class="row">
+        if @sale.may_bid {
+          <button class="primary" on.click={@bidding_on = :whole}>"Bid on the whole cell"</button>
+        }
+        if @sale.may_take_down {
+          <button on.click={take_down()}>"Take back to draft"</button>
+        }
+        if @sale.may_close {
+          <button class="primary" on.click={@is_closing = true}>"Close sale…"</button>
+        }
+      </div>
     </header>
     <DealsCard deals={@deals} is_seller={@sale.is_mine}/>
     <Gallery cell_id={id} photo_ids={@sale.photo_ids}/>
