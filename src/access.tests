@@ -1,7 +1,8 @@
+import calls { Edit, Seen }
 import server/access_test { Customer }
 import server/scenarios { anonymous }
 import server/two_worlds
-import ../share/listing { Listing, Name }
+import ../share/listing { Kind, Listing, Name, Part, Parts }
 import ./account { joined, signed_in }
 import ./examples { open_sale, picture, welding_cell }
 import ./main { play }
@@ -9,7 +10,8 @@ import ./photos
 import ./questions
 import ./people { invited }
 import ./closing
-import ./drafts
+import ./drafts { OwnDraft }
+import ./sales
 import ./bids
 
 // This fails if a user can see or change what's another's, or use what's only for staff. It finds
@@ -48,12 +50,19 @@ test "nobody but its seller can tell what's in a draft, not even an admin" with 
   set_time_limit(5m)
   two_worlds.run(play, worlds => {
     (ann, bo) = (joined("ann"), joined("bo"))
-    _ = worlds.secretly_either(
+    id = ann.send(Server.drafts.add(welding_cell()))
+    rename = Server.drafts.update(id, Edit.of(welding_cell(), cell_of("two")))
+    _ = worlds.secretly(
       owner: ann,
       outsiders: [bo, signed_in("admin"), anonymous()],
-      () => ann.post_call(Server.drafts.add(cell_of("one"))),
-      () => ann.post_call(Server.drafts.add(cell_of("two"))),
+      () => ann.post_call(rename),
     )
+
+    // Each of these guesses at the draft, and is right in only one of the two worlds.
+    guess = OwnDraft { id, listing: welding_cell() }
+    expect bo.send(rename) fails e and e.kind is :not_found
+    expect bo.send(Server.drafts.delete(Seen.of(guess))) fails e and e.kind is :not_found
+    expect bo.send(Server.sales.open(Seen.of(guess))) fails e and e.kind is :not_found
   })
 }
 
@@ -98,7 +107,9 @@ test "other buyers can't tell that a question is waiting for an answer" with sce
 }
 
 fn cell_of(name: Str) -> Listing {
-  Listing { ..welding_cell(), title: Name.of("Cell of {name}") else panic("that's a title") }
+  title = Name.of("Cell of {name}") else never
+  parts = Kind.all.map(kind => Part { id: Int(kind), kind, name: title, condition: "", scrap: 100 })
+  Listing { ..welding_cell(), title, parts: Parts.of(parts) else never }
 }
 
 // List what a lower role may use after `except`, so that a route that's added later is refused too.

@@ -90,6 +90,17 @@ test "a bid outlasts a restart, and isn't refused if it's sent again" {
   })
 }
 
+test "a bid is saved once, even if the server crashes or its disk fails" {
+  set_time_limit(2m)
+  play(() => {
+    (id, bo) = (open_sale(joined("ann")), joined("bo"))
+    same_call = bo.with_header("idempotency-key", "first-bid")
+    _ = simulate(() => same_call.post_call(Server.bids.place(id, :whole, 3_000)))
+    same_call.send(Server.bids.place(id, :whole, 3_000))
+    expect bo.send(Server.sales.one(id)).bid_count == 1 and best_bid(bo, id, :whole) == 3_000
+  })
+}
+
 // ## Through the page
 
 test "a buyer is told what each amount would do for a part, and takes the lead" with test_tabs {

@@ -1,8 +1,10 @@
 import calls { Edit }
 import test_tabs { BrowserTab, css, open_tab }
 import server/scenarios { anonymous, becomes_true }
+import ../share/listing { Part, Parts }
 import ./account { join_by_form, joined, signed_in }
 import ./bids
+import ./catalog
 import ./examples { open_sale, parts_at_4800, welding_cell }
 import ./main { play }
 
@@ -26,6 +28,18 @@ test "a seller opens a draft for bids, and takes it back" {
     expect tab.is_visible("Draft") and tab.is_enabled("Open for bids")
     buyer.reload()
     expect buyer.is_visible("There's no such sale. Its seller may have taken it down.")
+  })
+}
+
+test "a seller lands on their sale even if the reply is lost" {
+  play(() => {
+    ann = joined("ann")
+    tab = ann.open_tab("/selling/drafts/{ann.send(Server.drafts.add(welding_cell()))}")
+    tab.click("Open for bids")
+    tab.set_network(:lost_reply(1), only: "sales/open")
+    tab.click("Open the sale")
+    expect becomes_true(45s, () => tab.is_visible("Close sale…"))
+    expect ann.send(Server.catalog.selling()).size == 1
   })
 }
 
@@ -131,5 +145,15 @@ test "a visitor who follows a link to a sale joins, and then sees it" {
       and not tab.is_visible("Welding cell")
     join_by_form(tab, "bo")
     expect tab.is_visible("Bid on the whole cell")
+  })
+}
+
+test "all forty parts of the largest cell are shown, and add up to more than any one bid can" {
+  play(() => {
+    parts = List.filled_by(40, id => Part { ..welding_cell().parts[0], id, scrap: 100_000_000 })
+    id = open_sale(joined("ann"), Listing { ..welding_cell(), parts: Parts.of(parts) else never })
+    tab = joined("bo").open_tab("/sales/{id}")
+    expect tab.count(css(".counts-for")) == 40
+    expect tab.texts(css(".total")) == ["No bid", "$4,000,000,000"]
   })
 }

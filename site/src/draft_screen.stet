@@ -63,7 +63,10 @@ view DraftScreen(id: Text) at "/selling/drafts/{id}" in Shell {
 }
 
 view DraftParts(parts: List<Part>) {
-  live columns = [data_table.column("name", "Part", sortable: false, cell_class: "wrap"), data_table.column("scrap", "Scrap value", sortable: false)]
+  live columns = [
+    data_table.column("name", "Part", sortable: false, cell_class: "wrap"),
+    data_table.column("scrap", "Scrap value", sortable: false),
+  ]
   live table =
     data_table.table(parts, part => "{part.id}", @columns, Query { page_size: max_parts })
 
