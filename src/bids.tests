@@ -109,6 +109,9 @@ test "a buyer is told what each amount would do for a part, and takes the lead" 
     scene.di.send(Server.bids.place(scene.id, :whole, 6_000))
     tab = scene.cy.open_tab("/sales/{scene.id}")
     expect tab.texts(css(".own-bid")) == ["$250 · Below scrap value"]
+    tab.click("Bid on Arm")
+    expect tab.texts(css(".suggestions strong")) == ["$5,201", "$4,001"]
+    tab.click("Cancel")
     tab.click("Bid on Controller")
     expect tab.is_visible("The best bid is yours, at $250. Its scrap value is $300.")
     expect tab.texts(css(".suggestions strong")) == ["$1,501", "$300"]

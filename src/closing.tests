@@ -144,11 +144,13 @@ test "the seller and each winner get each other's address and what's owed, and n
     scene.ann.send(Server.closing.close_regardless(scene.id))
 
     seller = scene.ann.open_tab("/sales/{scene.id}")
+    expect seller.texts(css(".deals h2")) == ["Your buyers"]
     expect seller.texts(css(".deals a")) == ["bo@example.com", "di@example.com"]
     expect seller.texts(css(".deals .lots")) == ["Arm, Turntable", "Controller"]
     expect seller.texts(css(".deals .owed")) == ["$4,650", "$300"]
 
     winner = scene.di.open_tab("/sales/{scene.id}")
+    expect winner.texts(css(".deals h2")) == ["You won"]
     expect winner.texts(css(".deals a")) == ["ann@example.com"]
     expect winner.texts(css(".deals .owed")) == ["$300"]
     expect scene.cy.send(Server.closing.deals(scene.id)).is_empty()

@@ -102,6 +102,18 @@ test "each part counts for its best bid or its scrap value, whichever is higher"
   })
 }
 
+test "the parts can be sorted by what they count for" {
+  play(() => {
+    scene = parts_at_4800()
+    scene.di.send(Server.bids.place(scene.id, :part(1), 900))
+    tab = scene.di.open_tab("/sales/{scene.id}")
+    tab.click(css("th button", text: "Counts for"))
+    expect tab.texts(css(".part-name strong")) == ["Turntable", "Controller", "Arm"]
+    tab.click("Bid on Turntable")
+    expect tab.is_visible("Nobody has bid yet. Its scrap value is $500.")
+  })
+}
+
 test "an open screen follows the lead as it changes, and a tie goes to the whole bid" {
   play(() => {
     scene = parts_at_4800()
@@ -122,6 +134,7 @@ test "an open screen follows the lead as it changes, and a tie goes to the whole
     expect bar_widths(tab, "whole") == ["width: 100%;"]
     expect bar_widths(tab, "parts") == ["width: 50%;", "width: 3.75%;", "width: 6.25%;"]
     expect tab.count(css(".piece.scrap")) == 2
+    expect tab.attribute(css(".piece:nth-child(2)"), "data-tip") == "Controller: $300 as scrap"
   })
 }
 

@@ -97,7 +97,7 @@ pub State is saved_state.Stored {
   // This runs after every change, and if a rule is broken, nothing is saved. Each `proved require`
   // has `stet prove` show that no mutation can break its rule.
   fn rules(before: State, after: State, edit tx: saved_state.Tx) {
-    State { names, drafts, sales, bids, questions: _, emails, warned: _ } = after
+    State { names, drafts, sales, bids, questions, emails, warned: _ } = after
 
     // ## People
 
@@ -189,5 +189,11 @@ pub State is saved_state.Stored {
       sale_rules.answers_are_the_sellers(before, after, tx.user_id),
     )
     proved require kept_answers
+
+    none_left = sales.all_changes(
+      before.sales,
+      (id, _, sale) => sale is not none or questions.count_under(id) == 0,
+    )
+    tx.guard_rule("a sale's questions go when it's taken down", none_left)
   }
 }

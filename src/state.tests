@@ -5,16 +5,17 @@ import ../share/money { Amount }
 import ./examples { welding_cell }
 
 // Returns whether the rules let `user_id` make this edit, starting from a State in which Ann has a
-// draft and three sales. Bo has bid $900 for the arm in "cell", nobody has bid in "quiet", and
-// "over" has closed.
+// draft and four sales. Bo has bid $900 for the arm in "cell" and has two questions in "asked".
+// Nothing has happened in "quiet", and "over" has closed.
 fn is_allowed(user_id: Str, role: Int = 0, make_edit: fn(edit State)) -> Bool {
   var before = State {}
   before.drafts.insert("draft", draft_of("ann"))
   before.sales.insert("cell", sale_by("ann"))
   before.sales.insert("quiet", sale_by("ann"))
   before.sales.insert("over", Sale { ..sale_by("ann"), closed_at: Moment.epoch() })
-  before.questions.insert(("quiet", "waiting"), question_by("bo"))
-  before.questions.insert(("quiet", "answered"), question_by("bo", answer: "Yes"))
+  before.sales.insert("asked", sale_by("ann"))
+  before.questions.insert(("asked", "waiting"), question_by("bo"))
+  before.questions.insert(("asked", "answered"), question_by("bo", answer: "Yes"))
   force_bid(edit before, bid_of("bo", 900, number: 1))
   var after = copy before, tx = saved_state.fake_tx(user_id, Moment.epoch(), role)
   make_edit(edit after)
@@ -143,12 +144,20 @@ test "only its seller closes a sale" {
 
 test "only the seller answers a question, and the answer stands" {
   no = question_by("bo", answer: "No")
-  expect is_allowed("ann", current => current.questions.put(("quiet", "waiting"), no))
+  expect is_allowed("ann", current => current.questions.put(("asked", "waiting"), no))
   expect not is_allowed(
     "bo",
-    current => current.questions.put(("quiet", each("waiting", "new")), no),
+    current => current.questions.put(("asked", each("waiting", "new")), no),
   )
-  expect not is_allowed("ann", current => current.questions.put(("quiet", "answered"), no))
-  expect not is_allowed("ann", current => current.questions.remove(("quiet", "answered")))
-  expect not is_allowed("cy", current => current.questions.put(("quiet", "new"), question_by("bo")))
+  expect not is_allowed("ann", current => current.questions.put(("asked", "answered"), no))
+  expect not is_allowed("ann", current => current.questions.remove(("asked", "answered")))
+  expect not is_allowed("cy", current => current.questions.put(("asked", "new"), question_by("bo")))
+}
+
+test "a sale's questions go when it's taken down" {
+  expect not is_allowed("ann", current => current.sales.remove("asked"))
+  expect is_allowed("ann", current => {
+    current.sales.remove("asked")
+    for id in ["waiting", "answered"] { current.questions.remove(("asked", id)) }
+  })
 }

@@ -46,7 +46,7 @@ view Piece(name: Str, amount: Int, out_of: Int, is_scrap: Bool = false) {
     class="piece"
     class.scrap={is_scrap}
     style.width="{@percent}%"
-    title="{name}: {dollars(amount)}{if is_scrap { " as scrap" } else { "" }}"
+    data-tip="{name}: {dollars(amount)}{if is_scrap { " as scrap" } else { "" }}"
   >
     <span>{name}</span>
   </div>
