@@ -21,13 +21,8 @@ pub fn warn_of_bid(edit db: State, edit tx: Tx, sale_id: Str, earlier: Sale, new
       standing_of(after, bid.lot, bid.amount),
     ) else continue
     db.warned.put((sale_id, bid.bidder_id), true)
-    queue(
-      edit tx,
-      bid.bidder_id,
-      sale_id,
-      "{headline}: {earlier.listing.title}",
-      warning(earlier, after, bid),
-    )
+    subject: Text = "{headline}: {earlier.listing.title}"
+    queue(edit tx, bid.bidder_id, sale_id, subject, warning(earlier, after, bid))
   }
 }
 
@@ -49,19 +44,14 @@ fn warning(sale: Sale, contest: Contest, bid: Bid) -> Text {
 pub fn announce_result(db: State, edit tx: Tx, sale_id: Str, sale: Sale) {
   winning_bids = sale.winning_bids()
   for bidder_id in Set.of(db.bids.all().under(sale_id).map(row => row.value().bidder_id)) {
-    won = winning_bids.filter(bid => bid.bidder_id == bidder_id)
-    if won.is_empty() {
-      queue(
-        edit tx,
-        bidder_id,
-        sale_id,
-        "Sale closed: {sale.listing.title}",
-        "None of your bids won.",
-      )
-    } else {
-      lines = won.map(bid => "{bid.lot.name_in(sale.listing)}: {dollars(bid.amount)}").join("\n")
-      text = "{lines}\n\nThe seller's address is on the sale's page."
-      queue(edit tx, bidder_id, sale_id, "You won: {sale.listing.title}", text)
-    }
+    (headline, text) = result_for(sale, winning_bids.filter(bid => bid.bidder_id == bidder_id))
+    queue(edit tx, bidder_id, sale_id, "{headline}: {sale.listing.title}", text)
   }
+}
+
+// A headline and a text, for someone who has won with these bids.
+fn result_for(sale: Sale, won: [Bid]) -> (Text, Text) {
+  if won.is_empty() { return ("Sale closed", "None of your bids won.") }
+  lines = won.map(bid => "{bid.lot.name_in(sale.listing)}: {dollars(bid.amount)}").join("\n")
+  ("You won", "{lines}\n\nThe seller's address is on the sale's page.")
 }
