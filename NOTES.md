@@ -3,9 +3,9 @@
 ## Open questions for the owner
 The brief is silent on these, so each says what the app does today.
 
-1. **May a bid be taken back, or a sale with bids be called off?** Neither. The brief says that a cell goes whole or in parts, and that each bid beats the last. So a mistyped or mischievous bid stands, and the seller has to settle it outside the app. The bid form repeats the amount, and warns of one that's far above the going price.
+1. **May a bid be taken back, or a sale with bids be called off?** Neither. The brief says that a cell goes whole or in parts, and that each bid beats the last. So a mistyped or mischievous bid stands, and the seller has to settle it outside the app. The bid form repeats the amount, and warns of a raise that's five times what would win.
 2. **May someone bid less than a part's scrap value?** Yes, since the brief uses "scrap value where that is higher". Such a bid can't win, and the bidder is told so first. A bid that equals the scrap value wins the part.
-3. **Who may sell?** Anyone with an account. A cell belongs to the one account that listed it, so a colleague can't close the sale, and nor can staff.
+3. **Who may sell?** Anyone with an account. A cell belongs to the one account that listed it, so a colleague can't close the sale, and nor can staff. Disabling an account leaves its sales open and its bids standing.
 4. **Is there a deadline?** No. A sale is open until its seller closes it.
 
 ## Rules that must always hold
@@ -41,6 +41,8 @@ The brief is silent on these, so each says what the app does today.
 ## Other rules that a user would notice
 - Amounts are in whole US dollars, up to $100,000,000, so a bid beats another by $1 or more.
 - A cell has from 2 to 40 parts.
+- If a bid arrives as the seller is closing, they're shown the new result and asked again, unless they've ticked the box to close regardless.
+- A sale that's taken down and opened again has a new address.
 - The best bidder may raise their own bid, since their side may still be behind. One person may bid on both sides.
 - A bidder is mailed when someone else outbids them or their side loses the lead, but only once in a sale until they bid again. Everyone who bid is mailed when it closes.
 - A cell has up to 8 photos of up to 8 MB each, which are fixed when its sale opens. One account can keep 2 GB of them.
