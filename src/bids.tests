@@ -68,10 +68,10 @@ test "a bid from before a sale was taken down doesn't land on the one that's ope
 
 test "of four people who bid the same amount at once, exactly one succeeds" {
   play(() => {
+    id = open_sale(joined("ann"))
+    bidders = ["bo", "cy", "di", "ed"].map(name => joined(name))
+    bid = Server.bids.place(id, :part(0), 4_000)
     simulate(only: [], () => {
-      id = open_sale(joined("ann"))
-      bidders = ["bo", "cy", "di", "ed"].map(name => joined(name))
-      bid = Server.bids.place(id, :part(0), 4_000)
       replies = tasks.map_index(bidders.size, i => bidders[i].post_call(bid))
       expect replies.count(reply => reply.status() == 200) == 1
     })

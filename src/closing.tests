@@ -41,8 +41,8 @@ test "a sale that closed with no bids can't be taken down" {
 
 test "of a bid and a close that race, exactly one succeeds" {
   play(() => {
+    scene = parts_at_4800()
     simulate(only: [], () => {
-      scene = parts_at_4800()
       replies = tasks.map_index(2, i => match i {
         0 => scene.di.post_call(Server.bids.place(scene.id, :whole, 9_000))
         else => scene.ann.post_call(Server.closing.close(scene.id, Seen.of(2)))
