@@ -132,6 +132,16 @@ test "a buyer is told what each amount would do for a part, and takes the lead" 
   })
 }
 
+test "the best bidder for a part is only offered the raise that would win" with test_tabs {
+  play(() => {
+    scene = parts_at_4800()
+    scene.di.send(Server.bids.place(scene.id, :whole, 6_000))
+    tab = scene.bo.open_tab("/sales/{scene.id}")
+    tab.click("Bid on Arm")
+    expect tab.texts(css(".suggestions strong")) == ["$5,201"]
+  })
+}
+
 test "the suggested whole bid ties with the parts, and wins" with test_tabs {
   play(() => {
     scene = parts_at_4800()

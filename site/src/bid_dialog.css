@@ -6,5 +6,4 @@ input { height: 3rem; font-size: 1.4rem; font-weight: 650; font-variant-numeric:
 .suggestions button { display: block; flex: 1; height: auto; padding: .5rem .75rem; font-size: .87rem; font-weight: 400; text-align: start }
 .suggestions strong { display: block; font-size: 1.05rem }
 
-/* The space is kept, so that the buttons don't move as an amount is typed. */
-.forecast { display: grid; gap: .5rem; align-content: start; min-height: 2.75rem }
+.forecast { display: grid; gap: .5rem }

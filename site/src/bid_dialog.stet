@@ -52,7 +52,7 @@ pub view BidDialog(sale: SaleView, lot: Lot, on.close) {
       if @has_best_bid and @contest.is_winning(lot) {
         <p class="muted">"You're already winning. A higher bid would only widen your lead."</p>
       } else {
-        <Suggestions contest={@contest} lot={lot} on.pick={@typed = value}/>
+        <Suggestions contest={@contest} lot={lot} has_best_bid={@has_best_bid} on.pick={@typed = value}/>
       }
       <Comparison contest={@would_be} listing={sale.listing}/>
       if sale.may_bid {
@@ -80,11 +80,14 @@ fn going_price(contest: Contest, lot: Lot, is_mine: Bool) -> Text {
   }
 }
 
-view Suggestions(contest: Contest, lot: Lot, on.pick: Amount) {
+view Suggestions(contest: Contest, lot: Lot, has_best_bid: Bool, on.pick: Amount) {
   // Anything under a part's scrap value can't win, so that isn't worth suggesting.
   live scrap = if lot is :part(position) { contest.parts[position].scrap } else { 0 }
   live lowest = max(contest.least_bid(lot), @scrap)
   live to_win = contest.bid_to_win(lot)
+
+  // Someone whose bid is already waiting on the others gains nothing by adding $1 to it.
+  live is_waiting = has_best_bid and contest.least_bid(lot) > @scrap
 
   <div class="row suggestions">
     if Amount.of(@to_win) is some(amount) {
@@ -93,7 +96,7 @@ view Suggestions(contest: Contest, lot: Lot, on.pick: Amount) {
         " wins as things stand"
       </button>
     }
-    if lot is :part(_) and @lowest < @to_win and Amount.of(@lowest) is some(amount) {
+    if lot is :part(_) and not @is_waiting and @lowest < @to_win and Amount.of(@lowest) is some(amount) {
       <button type="button" on.click={on.pick(amount)}>
         <strong>{dollars(amount)}</strong>
         " wins if others add the rest"
