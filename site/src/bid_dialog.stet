@@ -52,7 +52,12 @@ pub view BidDialog(sale: SaleView, lot: Lot, on.close) {
       if @has_best_bid and @contest.is_winning(lot) {
         <p class="muted">"You're already winning. A higher bid would only widen your lead."</p>
       } else {
-        <Suggestions contest={@contest} lot={lot} has_best_bid={@has_best_bid} on.pick={@typed = value}/>
+        <Suggestions
+          contest={@contest}
+          lot={lot}
+          has_best_bid={@has_best_bid}
+          on.pick={@typed = value}
+        />
       }
       <Comparison contest={@would_be} listing={sale.listing}/>
       if sale.may_bid {
@@ -96,7 +101,10 @@ view Suggestions(contest: Contest, lot: Lot, has_best_bid: Bool, on.pick: Amount
         " wins as things stand"
       </button>
     }
-    if lot is :part(_) and not @is_waiting and @lowest < @to_win and Amount.of(@lowest) is some(amount) {
+    if lot is :part(_)
+        and not @is_waiting
+        and @lowest < @to_win
+        and Amount.of(@lowest) is some(amount) {
       <button type="button" on.click={on.pick(amount)}>
         <strong>{dollars(amount)}</strong>
         " wins if others add the rest"
