@@ -42,6 +42,8 @@ pub fn Contest.has(self, lot: Lot) -> Bool {
 }
 
 pub fn Contest.best_bid(self, lot: Lot) -> Amount? {
+  claim if lot is :part(i) { result == @parts[i].best_bid } else { result == @whole_bid }
+
   match lot {
     :whole => @whole_bid
     :part(position) => @parts[position].best_bid
@@ -122,6 +124,13 @@ pub fn Contest.bid_to_win(self, lot: Lot) -> Int {
 
 // The contest as it would be with this as the lot's best bid.
 pub fn Contest.with_bid(self, lot: Lot, amount: Amount) -> Contest {
+  // The claims about what a bid would do are put in terms of this, so they'd miss a slip here.
+  claim result.whole_bid == if lot is :whole { some(amount) } else { @whole_bid }
+  claim result.parts.size == @parts.size and every i, part in result.parts {
+    part.scrap == @parts[i].scrap
+      and part.best_bid == if lot == :part(i) { some(amount) } else { @parts[i].best_bid }
+  }
+
   var next = copy self
   match lot {
     :whole => next.whole_bid = amount

@@ -12,7 +12,14 @@ pub table Standing | while_open: Str       | once_closed: Str {
 // No two bids for a lot are equal, so the amount is enough to tell whether it's the best.
 pub fn standing_of(contest: Contest, lot: Lot, amount: Amount) -> Standing {
   require contest.has(lot)
-  claim (result is :winning) == (contest.best_bid(lot) == some(amount) and contest.is_winning(lot))
+
+  spec is_best = contest.best_bid(lot) == some(amount)
+  spec is_under_scrap = lot is :part(position) and amount < contest.parts[position].scrap
+  spec side_leads = (lot is :whole) == (contest.leader() is :whole)
+  claim (result is :winning) == (is_best and contest.is_winning(lot))
+  claim (result is :side_behind) == (is_best and not is_under_scrap and not side_leads)
+  claim (result is :below_scrap) == (is_best and is_under_scrap)
+  claim (result is :outbid) == (not is_best)
 
   if contest.best_bid(lot) != some(amount) { return :outbid }
   if lot is :part(position) and not contest.parts[position].has_buyer() { return :below_scrap }

@@ -1,8 +1,8 @@
 // What bidders are told by mail. A sale can close at any time, so they can't be left to keep
 // checking.
 import server/backend { Tx }
-import ../share/contest { Contest }
-import ../share/money { dollars }
+import ../share/contest { Contest, Lot }
+import ../share/money { Amount, dollars }
 import ../share/standing { Standing, standing_of }
 import ./letters { queue }
 import ./sale { Bid, Sale }
@@ -30,6 +30,19 @@ table setback(before: Standing, after: Standing) -> Str? {
   _        | :outbid      => "You've been outbid"
   :winning | :side_behind => "Your side has lost the lead"
   _        | _            => none
+}
+
+// The holder of a best bid is due a warning just when a new bid passes theirs, or stops it from
+// winning. So nobody stops winning unawares, and nobody who's still winning is alarmed.
+pub proof fn setback_is_exact(before: Contest, held: Lot, best: Amount, lot: Lot, amount: Amount) {
+  require before.has(held) and before.best_bid(held) == some(best)
+  require before.has(lot) and amount > (before.best_bid(lot) else 0)
+
+  spec after = before.with_bid(lot, amount)
+  spec headline = setback(standing_of(before, held, best), standing_of(after, held, best))
+  claim (headline == "You've been outbid") == (lot == held)
+  claim (headline is not none)
+    == (lot == held or (before.is_winning(held) and not after.is_winning(held)))
 }
 
 fn warning(sale: Sale, contest: Contest, bid: Bid) -> Text {
