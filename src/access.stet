@@ -4,6 +4,7 @@ import calls
 import server/backend { User }
 import server/private_rows { Private }
 import ./account
+import ./outcome
 import ./sale { Bid, Photo, Sale }
 import ./state { DraftSale, Question, State }
 
@@ -139,12 +140,11 @@ pub fn asker_label(db: State, user_id: Str, sale: Sale, question: Question) -> T
 
 // Returns none unless one of the two has bought from the other in this sale.
 pub fn email_of(db: State, user_id: Str, sale_id: Str, person_id: Str) -> Text? {
-  claim if result is not none {
-    db.sales.row(sale_id) is some(sold)
-      and sold.closed_at is not none
-      and ((user_id == sold.seller_id and sold.winner_ids().has(person_id))
-        or (person_id == sold.seller_id and sold.winner_ids().has(user_id)))
-  }
+  spec is_allowed = db.sales.row(sale_id) is some(sold)
+    and sold.closed_at is not none
+    and outcome.have_a_deal(sold, user_id, person_id)
+  claim (result is not none) == (is_allowed and db.emails.row(person_id)?.owner == person_id)
+  claim if result is some(address) { db.emails.row(person_id) == Private(person_id, address) }
 
   saved = try db.sales.get(sale_id)
   if user_id != saved.seller_id and person_id != saved.seller_id { return none }
@@ -157,11 +157,7 @@ pub fn email_of(db: State, user_id: Str, sale_id: Str, person_id: Str) -> Text? 
 // The seller deals with each winner, and a winner with the seller. Each is given as the other
 // party's id and the buyer's.
 pub fn deals(user_id: Str, sale: Sale) -> List<(Text, Text)> {
-  var found = List<(Text, Text)>()
-  for buyer_id in sale.winner_ids() {
-    if user_id == sale.seller_id { found.push((buyer_id, buyer_id)) }
-    if user_id == buyer_id { found.push((sale.seller_id, buyer_id)) }
-  }
-
-  found
+  winner_ids = sale.winner_ids()
+  if user_id == sale.seller_id { return winner_ids.map(id => (id, id)) }
+  if winner_ids.has(user_id) { [(sale.seller_id, user_id)] } else { [] }
 }

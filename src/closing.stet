@@ -5,6 +5,7 @@ import server/private_rows { Private }
 import ./access
 import ./account
 import ./bid_mail
+import ./outcome
 import ./sale { Sale }
 import ./state { State }
 
@@ -41,14 +42,38 @@ fn keep_email(edit db: State, tx: Tx, person_id: Str) {
 pub data Deal { name: Text, email: Text?, lots: List<Text>, total: Int }
 
 export query deals(user: User, db: State, sale_id: Text) -> List<Deal> {
-  sale = access.sale(db, user.id, sale_id, :see)
-  access.deals(user.id, sale).map(((party_id, buyer_id)) => {
-    bought = sale.winning_bids().filter(bid => bid.bidder_id == buyer_id)
-    Deal {
-      name: account.name_of(db, party_id),
-      email: access.email_of(db, user.id, sale_id, party_id),
-      lots: bought.map(bid => bid.lot.name_in(sale.listing)),
-      total: bought.sum(bid => bid.amount),
+  // The seller gets one deal for each winner, a winner gets their own, and nobody else gets any.
+  claim succeeds == (db.sales.row(sale_id) is not none)
+  claim if succeeds and db.sales.row(sale_id) is some(sold) {
+    if user.id == sold.seller_id {
+      result.size == sold.winner_ids().size and every i, id in sold.winner_ids().keys() {
+        result[i] == deal(db, user.id, sale_id, sold, party_id: id, buyer_id: id)
+      }
+    } else if outcome.has_won(sold, user.id) {
+      result == [deal(db, user.id, sale_id, sold, party_id: sold.seller_id, buyer_id: user.id)]
+    } else {
+      result.is_empty()
     }
-  })
+  }
+
+  sale = access.sale(db, user.id, sale_id, :see)
+  access.deals(user.id, sale)
+    .map(((party_id, buyer_id)) => { deal(db, user.id, sale_id, sale, party_id, buyer_id) })
+}
+
+fn deal(db: State, user_id: Str, sale_id: Str, sale: Sale, party_id: Str, buyer_id: Str) -> Deal {
+  // A buyer owes the sum of their own winning bids, for just those lots.
+  spec won = outcome.won_by(sale, buyer_id)
+  claim result.total == won.sum(bid => bid.amount)
+  claim result.lots == won.map(bid => bid.lot.name_in(sale.listing))
+  claim result.name == (db.names.row(party_id) else "")
+  claim result.email == access.email_of(db, user_id, sale_id, party_id)
+
+  bought = sale.winning_bids().filter(bid => bid.bidder_id == buyer_id)
+  Deal {
+    name: account.name_of(db, party_id),
+    email: access.email_of(db, user_id, sale_id, party_id),
+    lots: bought.map(bid => bid.lot.name_in(sale.listing)),
+    total: bought.sum(bid => bid.amount),
+  }
 }

@@ -1,9 +1,10 @@
 // A cell that has been opened for bids, as it's saved.
 import calls
 import server/backend_uploads { SavedFile }
-import ../share/contest { Contest, Lot, PartPrice }
+import ../share/contest { Award, Contest, Lot, PartPrice }
 import ../share/listing { Listing }
 import ../share/money { Amount, dollars }
+import ./outcome
 
 pub data Photo { id: Text, file: SavedFile }
 
@@ -46,12 +47,24 @@ pub fn Sale.contest(self) -> Contest {
 
 // The bids that bought something, in the listing's order. There are none while the sale is open.
 pub fn Sale.winning_bids(self) -> List<Bid> {
+  claim result == outcome.winning_bids(self)
+  claim never panics
+
   if @closed_at is none { return [] }
-  sold = @contest().awards().filter(award => not award.is_scrapped)
-  sold.map(award => @best_bids.get(award.lot) else panic("a lot that's sold has a bid"))
+  proof parts_go_as_the_brief_says(self)
+  @contest().awards().filter_map(award => @bid_that_buys(award))
 }
 
-pub fn Sale.winner_ids(self) -> Set<Text> { Set.of(@winning_bids().map(bid => bid.bidder_id)) }
+fn Sale.bid_that_buys(self, award: Award) -> Bid? {
+  if award.is_scrapped { return none }
+  some(@best_bids.get(award.lot) else panic("a lot that's sold has a bid"))
+}
+
+pub fn Sale.winner_ids(self) -> Set<Text> {
+  claim every id: Text { result.has(id) == outcome.has_won(self, id) }
+
+  Set.of(@winning_bids().map(bid => bid.bidder_id))
+}
 
 // Makes this the best bid for its lot, or says why it can't be.
 pub fn Sale.accept(edit self, bid: Bid) {
@@ -72,4 +85,30 @@ pub fn Sale.accept(edit self, bid: Bid) {
   @best_bids[bid.lot] = bid
   @bid_count = bid.number
   @bidder_count = max(@bidder_count, bid.bidder_number)
+}
+
+// ## Lemmas for `winning_bids`
+
+proof fn parts_go_as_the_brief_says(sale: Sale) {
+  spec awards = sale.contest().awards()
+  claim sale.contest().parts_total() == outcome.parts_total(sale)
+  claim if sale.contest().leader() is :parts {
+    awards.filter_map(award => sale.bid_that_buys(award)) == outcome.part_bids(sale)
+  }
+
+  if sale.contest().leader() is :parts {
+    filter_map_same(
+      awards,
+      award => sale.bid_that_buys(award),
+      outcome.positions(sale),
+      i => outcome.bid_over_scrap(sale, i),
+    )
+  }
+}
+
+proof fn filter_map_same<A: Exact, B: Exact>(a: [A], f: fn(A) -> Bid?, b: [B], g: fn(B) -> Bid?) {
+  require a.size == b.size and every i in 0..a.size { identical(f(a[i]), g(b[i])) }
+  claim identical(a.filter_map(f), b.filter_map(g))
+
+  if a.size > 0 { filter_map_same(a[..a.size - 1], f, b[..b.size - 1], g) }
 }

@@ -1,0 +1,49 @@
+// The harm that closing a sale must never do, whatever the rule for choosing winners is. None of
+// this runs.
+import ../share/contest { Award }
+import ./outcome
+import ./sale { Bid, Sale }
+
+pub proof fn nobody_buys_a_part_of_a_cell_that_went_whole(sale: Sale) {
+  require every lot, best in sale.best_bids { best.lot == lot }
+
+  spec won = sale.winning_bids()
+  claim if won.any(bid => bid.lot is :whole) { won.size == 1 }
+}
+
+pub proof fn no_outbid_bid_wins(sale: Sale) {
+  require every lot, best in sale.best_bids { best.lot == lot }
+  claim every bid in sale.winning_bids() { sale.best_bids.get(bid.lot) == bid }
+}
+
+// What the winners owe, with the scrap, is the price that the seller was shown.
+pub proof fn the_money_adds_up(sale: Sale) {
+  require sale.closed_at is not none
+
+  spec contest = sale.contest()
+  spec awards = contest.awards()
+  claim sale.winning_bids().sum(bid => bid.amount) + awards.sum(scrap_price) == contest.proceeds()
+
+  prove contest.parts_total() == outcome.parts_total(sale)
+  if contest.leader() is :parts {
+    paid_and_scrapped(outcome.positions(sale), i => outcome.bid_over_scrap(sale, i), awards)
+    prove awards.sum(award => award.price) == contest.parts_total()
+  }
+}
+
+spec fn scrap_price(award: Award) -> Int {
+  if award.is_scrapped { award.price } else { 0 }
+}
+
+proof fn paid_and_scrapped(positions: [Int], bid_at: fn(Int) -> Bid?, awards: [Award]) {
+  require positions.size == awards.size
+  require every i, award in awards {
+    (bid_at(positions[i])?.amount else 0) + scrap_price(award) == award.price
+  }
+
+  claim positions.filter_map(bid_at).sum(bid => bid.amount) + awards.sum(scrap_price)
+    == awards.sum(award => award.price)
+
+  last = awards.size - 1
+  if last >= 0 { paid_and_scrapped(positions[..last], bid_at, awards[..last]) }
+}
