@@ -4,10 +4,19 @@ import ../share/contest { Lot }
 import ../share/money { Amount }
 import ./examples { welding_cell }
 
-// Returns whether the rules let `user_id` make this edit, starting from a State in which Ann has a
+fn is_allowed(user_id: Str, role: Int = 0, make_edit: fn(edit State)) -> Bool {
+  first_broken(user_id, role, make_edit) is none
+}
+
+// This names the rule, since another that refused the same edit would hide a weakness in it.
+fn breaks(rule: Str, user_id: Str, make_edit: fn(edit State)) -> Bool {
+  first_broken(user_id, 0, make_edit) == rule
+}
+
+// The first rule that `user_id` would break by this edit, starting from a State in which Ann has a
 // draft and four sales. Bo has bid $900 for the arm in "cell" and has two questions in "asked".
 // Nothing has happened in "quiet", and "over" has closed.
-fn is_allowed(user_id: Str, role: Int = 0, make_edit: fn(edit State)) -> Bool {
+fn first_broken(user_id: Str, role: Int, make_edit: fn(edit State)) -> Text? {
   var before = State {}
   before.drafts.insert("draft", draft_of("ann"))
   before.sales.insert("cell", sale_by("ann"))
@@ -20,7 +29,7 @@ fn is_allowed(user_id: Str, role: Int = 0, make_edit: fn(edit State)) -> Bool {
   var after = copy before, tx = saved_state.fake_tx(user_id, Moment.epoch(), role)
   make_edit(edit after)
   saved_state.run_rules(before, after, edit tx)
-  tx.broken_rule is none
+  tx.broken_rule.map(broken => Text(broken.text()))
 }
 
 fn draft_of(seller_id: Str) -> Private<DraftSale> {
@@ -46,77 +55,102 @@ fn bid_of(bidder_id: Str, amount: Amount, lot: Lot = :part(0), number: Int = 2) 
 // Saves a bid with none of the mutation's checks.
 fn force_bid(edit current: State, bid: Bid) {
   current.bids.put(("cell", bid.number), bid)
-  edit_sale(edit current, sale => { sale.best_bids[bid.lot] = bid })
+  edit_sale(edit current, sale => {
+    sale.best_bids[bid.lot] = bid
+    sale.bid_count = bid.number
+    sale.bidder_count = bid.bidder_number
+  })
 }
 
 test "only staff can set someone else's name" {
+  rule = "only staff can set someone else's name"
   expect is_allowed("ann", current => current.names.put("ann", "Ann"))
-  expect not is_allowed("bo", current => current.names.put("ann", "Ann"))
+  expect breaks(rule, "bo", current => current.names.put("ann", "Ann"))
   expect is_allowed("bo", Role.staff.rank(), current => current.names.put("ann", "Ann"))
 }
 
 test "an address is kept under its owner's id" {
+  rule = "an address is kept under its owner's id"
   address: Text = "bo@example.com"
   expect is_allowed("ann", current => current.emails.put("bo", Private("bo", address)))
-  expect not is_allowed("ann", current => current.emails.put("bo", Private("ann", address)))
+  expect breaks(rule, "ann", current => current.emails.put("bo", Private("ann", address)))
 }
 
 test "only its seller can add or change a draft" {
+  rule = "only its seller can add or change a draft"
   expect is_allowed("ann", current => current.drafts.put("another", draft_of("ann")))
   expect is_allowed("ann", current => current.drafts.remove("draft"))
-  expect not is_allowed("bo", current => current.drafts.put("another", draft_of("ann")))
-  expect not is_allowed("bo", current => current.drafts.put("draft", draft_of("bo")))
-  expect not is_allowed("bo", current => current.drafts.remove("draft"))
+  expect breaks(rule, "bo", current => current.drafts.put("another", draft_of("ann")))
+  expect breaks(rule, "bo", current => current.drafts.put("draft", draft_of("bo")))
+  expect breaks(rule, "bo", current => current.drafts.remove("draft"))
 }
 
 test "nobody lists a cell in someone else's name" {
+  rule = "nobody lists a cell in someone else's name"
   expect is_allowed("bo", current => current.sales.put("another", sale_by("bo")))
-  expect not is_allowed("bo", current => current.sales.put("another", sale_by("ann")))
+  expect breaks(rule, "bo", current => current.sales.put("another", sale_by("ann")))
 }
 
 test "what's for sale, and by whom, never changes" {
-  expect not is_allowed("bo", current => current.sales.put("quiet", sale_by("bo")))
-  expect not is_allowed("ann", current => {
+  rule = "what's for sale, and by whom, never changes"
+  expect breaks(rule, "bo", current => current.sales.put("quiet", sale_by("bo")))
+  expect breaks(rule, "ann", current => {
     edit_sale(edit current, sale => { sale.listing.parts[0].scrap = 9_000 })
   })
 }
 
 test "only its seller takes a sale down, and only before the first bid" {
+  rule = "only its seller takes a sale down, and only before the first bid"
   expect is_allowed("ann", current => current.sales.remove("quiet"))
-  expect not is_allowed("bo", current => current.sales.remove("quiet"))
-  expect not is_allowed("ann", current => current.sales.remove("cell"))
+  expect breaks(rule, "bo", current => current.sales.remove("quiet"))
+  expect breaks(rule, "ann", current => current.sales.remove("cell"))
 }
 
 test "nobody bids on their own cell, or in someone else's name" {
+  rule = "nobody bids on their own cell, or in someone else's name"
   expect is_allowed("cy", current => force_bid(edit current, bid_of("cy", 1_000)))
-  expect not is_allowed("ann", current => force_bid(edit current, bid_of("ann", 1_000)))
-  expect not is_allowed("bo", current => force_bid(edit current, bid_of("cy", 1_000)))
+  expect breaks(rule, "ann", current => force_bid(edit current, bid_of("ann", 1_000)))
+  expect breaks(rule, "bo", current => force_bid(edit current, bid_of("cy", 1_000)))
 }
 
 test "each new bid beats the current one for the same thing" {
+  rule = "each new bid beats the current one for the same thing"
   expect is_allowed("cy", current => force_bid(edit current, bid_of("cy", 901)))
   expect is_allowed("cy", current => force_bid(edit current, bid_of("cy", 1, lot: :part(1))))
-  expect not is_allowed("cy", current => force_bid(edit current, bid_of("cy", each(899, 900))))
-  expect not is_allowed("cy", current => current.bids.put(("cell", 2), bid_of("cy", 901)))
+  expect breaks(rule, "cy", current => force_bid(edit current, bid_of("cy", each(899, 900))))
+  expect breaks(rule, "cy", current => current.bids.put(("cell", 2), bid_of("cy", 901)))
 }
 
 test "a best bid only gives way to a higher one" {
-  expect not is_allowed("ann", current => edit_sale(edit current, sale => sale.best_bids.clear()))
+  rule = "a best bid only gives way to a higher one"
+  expect breaks(rule, "ann", current => edit_sale(edit current, sale => sale.best_bids.clear()))
+  expect breaks(rule, "cy", current => {
+    edit_sale(edit current, sale => { sale.best_bids[:part(0)] = bid_of("cy", each(899, 900)) })
+  })
 }
 
 test "a best bid is one that was placed" {
-  expect not is_allowed("cy", current => {
+  rule = "a best bid is one that was placed"
+  expect breaks(rule, "cy", current => {
     edit_sale(edit current, sale => { sale.best_bids[:whole] = bid_of("cy", 5_000, lot: :whole) })
   })
 
   // This would put Bo's bid for the arm on the whole cell.
-  expect not is_allowed("cy", current => {
+  expect breaks(rule, "cy", current => {
     edit_sale(edit current, sale => { sale.best_bids[:whole] = bid_of("bo", 900, number: 1) })
   })
 }
 
 test "a bid is never changed or removed" {
-  expect not is_allowed("bo", current => current.bids.remove(("cell", 1)))
+  rule = "a bid is never changed or removed"
+  expect breaks(rule, "bo", current => current.bids.remove(("cell", 1)))
+
+  // The rules about new bids come first, and they refuse any edit too.
+  expect breaks(
+    "a best bid is one that was placed",
+    "bo",
+    current => force_bid(edit current, bid_of("bo", 950, number: 1)),
+  )
   expect not is_allowed(
     "bo",
     current => current.bids.put(("cell", 1), bid_of("bo", 950, number: 1)),
@@ -124,38 +158,42 @@ test "a bid is never changed or removed" {
 }
 
 test "nobody bids after closing" {
+  rule = "nobody bids after closing"
   bid = bid_of("cy", 1_000)
-  expect not is_allowed("cy", current => {
+  expect breaks(rule, "cy", current => {
     current.bids.put(("over", bid.number), bid)
     expect current.sales.update("over", sale => { sale.best_bids[bid.lot] = bid })
   })
 }
 
 test "a closed sale never changes" {
-  expect not is_allowed("ann", current => current.sales.put("over", sale_by("ann")))
-  expect not is_allowed("ann", current => current.sales.remove("over"))
+  rule = "a closed sale never changes"
+  expect breaks(rule, "ann", current => current.sales.put("over", sale_by("ann")))
+  expect breaks(rule, "ann", current => current.sales.remove("over"))
 }
 
 test "only its seller closes a sale" {
+  rule = "only its seller closes a sale"
   closed = Sale { ..sale_by("ann"), closed_at: Moment.epoch() }
   expect is_allowed("ann", current => current.sales.put("quiet", closed))
-  expect not is_allowed("bo", current => current.sales.put("quiet", closed))
+  expect breaks(rule, "bo", current => current.sales.put("quiet", closed))
 }
 
 test "only the seller answers a question, and the answer stands" {
+  rule = "only the seller answers a question, and the answer stands"
   no = question_by("bo", answer: "No")
   expect is_allowed("ann", current => current.questions.put(("asked", "waiting"), no))
-  expect not is_allowed(
-    "bo",
-    current => current.questions.put(("asked", each("waiting", "new")), no),
-  )
-  expect not is_allowed("ann", current => current.questions.put(("asked", "answered"), no))
-  expect not is_allowed("ann", current => current.questions.remove(("asked", "answered")))
-  expect not is_allowed("cy", current => current.questions.put(("asked", "new"), question_by("bo")))
+  expect breaks(rule, "bo", current => current.questions.put(("asked", each("waiting", "new")), no))
+  expect breaks(rule, "ann", current => current.questions.put(("asked", "answered"), no))
+  reworded = Question { ..no, text: "Is it broken?" }
+  expect breaks(rule, "ann", current => current.questions.put(("asked", "waiting"), reworded))
+  expect breaks(rule, "ann", current => current.questions.remove(("asked", "answered")))
+  expect breaks(rule, "cy", current => current.questions.put(("asked", "new"), question_by("bo")))
 }
 
 test "a sale's questions go when it's taken down" {
-  expect not is_allowed("ann", current => current.sales.remove("asked"))
+  rule = "a sale's questions go when it's taken down"
+  expect breaks(rule, "ann", current => current.sales.remove("asked"))
   expect is_allowed("ann", current => {
     current.sales.remove("asked")
     for id in ["waiting", "answered"] { current.questions.remove(("asked", id)) }
