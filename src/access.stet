@@ -102,6 +102,14 @@ pub fn sales_bid_in(db: State, user_id: Str) -> Set<Text> {
 
 // The user's bids in one sale, oldest first.
 pub fn own_bids_in(db: State, user_id: Str, sale_id: Str) -> List<Bid> {
+  claim every bid in result {
+    bid.bidder_id == user_id and any number: Int { db.bids.row((sale_id, number)) == bid }
+  }
+
+  claim every number: Int {
+    if db.bids.row((sale_id, number)) is some(bid) and bid.bidder_id == user_id { result.has(bid) }
+  }
+
   db.bids.all_with_key(it => it.bidder_and_sale, (user_id, sale_id)).values()
 }
 

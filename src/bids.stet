@@ -6,12 +6,16 @@ import ../share/contest { Lot }
 import ../share/money { Amount }
 import ./access
 import ./bid_mail
+import ./ledger
 import ./sale { Bid }
 import ./state { State }
 
 // This takes no `Seen`. The amount is compared with the best bid as it's saved now, so a bid from
 // an old screen counts if it's still the highest, and is refused if it isn't.
 export mutation place(edit db: State, edit tx: Tx, sale_id: Text, lot: Lot, amount: Amount) {
+  claim if succeeds and ledger.is_sound(old db) { ledger.is_sound(db) }
+
+  spec before = db
   earlier = access.sale(db, tx.user_id, sale_id, :bid)
   own_bids = access.own_bids_in(db, tx.user_id, sale_id)
   bid = Bid {
@@ -25,9 +29,13 @@ export mutation place(edit db: State, edit tx: Tx, sale_id: Text, lot: Lot, amou
 
   var sale = earlier
   sale.accept(bid)
+  spec later = sale
   db.sales.put(sale_id, sale)
   db.bids.insert((sale_id, bid.number), bid)
   bid_mail.warn_of_bid(edit db, edit tx, sale_id, earlier, bid)
+  prove if ledger.is_sound(before) { ledger.is_sound(db) } by {
+    ledger.adding_a_bid(before, db, sale_id, earlier, later, bid)
+  }
 }
 
 pub data PastBid { number: Int, lot: Text, amount: Int, bidder: Text, at: Moment }

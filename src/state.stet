@@ -6,6 +6,7 @@ import server/private_rows { Private }
 import server/saved_state
 import server/store
 import ../share/listing { Listing }
+import ./ledger
 import ./roles { Role }
 import ./sale { Bid, Photo, Sale }
 import ./sale_rules
@@ -195,5 +196,15 @@ pub State is saved_state.Stored {
       (id, _, sale) => sale is not none or questions.count_under(id) == 0,
     )
     tx.guard_rule("a sale's questions go when it's taken down", none_left)
+  }
+
+  // A start runs this with an empty `before`, and only then are all the rows read. That each change
+  // keeps the ledger sound is proved, so a bid takes no longer for it.
+  fn invariants(before: State, after: State, edit checks: saved_state.Checks) {
+    passes = before.sales.size() > 0 or ledger.passes_audit(after)
+    checks.guard_rule("a sale's counts, best bids and bidder numbers agree with its bids", passes)
+    if passes and checks.have_passed() {
+      proved require if ledger.is_sound(before) { ledger.is_sound(after) }
+    }
   }
 }

@@ -1,0 +1,169 @@
+// How a sale's counts and best bids agree with its saved bids. `State.invariants` proves that this
+// is true after every change, and tests it of the rows that another release has saved.
+import ../share/contest { Lot }
+import ./sale { Bid, Sale }
+import ./state { State }
+
+pub spec fn is_sound(db: State) -> Bool {
+  bids_are_counted(db)
+    and counts_skip_nothing(db)
+    and best_bids_are_saved(db)
+    and bidders_keep_their_numbers(db)
+}
+
+pub proof fn new_server_is_sound() { claim is_sound(State {}) }
+
+spec fn bids_are_counted(db: State) -> Bool {
+  every id: Text, number: Int {
+    if db.bids.row((id, number)) is some(bid) {
+      bid.number == number and db.sales.row(id) is some(sale) and is_counted(bid, sale)
+    }
+  }
+}
+
+// It's within its sale's counts, it's for something that's on sale, and it doesn't beat the best.
+fn is_counted(bid: Bid, sale: Sale) -> Bool {
+  if bid.lot is :part(position) and position >= sale.listing.parts.size { return false }
+  1 <= bid.number <= sale.bid_count
+    and 1 <= bid.bidder_number <= sale.bidder_count
+    and sale.best_bids.get(bid.lot) is some(best)
+    and best.amount >= bid.amount
+}
+
+// Every number up to a count belongs to a bid or a bidder, so neither count is too high.
+spec fn counts_skip_nothing(db: State) -> Bool {
+  every id: Text {
+    if db.sales.row(id) is some(sale) {
+      sale.bid_count >= 0
+        and sale.bidder_count >= 0
+        and every number in 1..=sale.bid_count { db.bids.row((id, number)) is not none }
+        and every bidder in 1..=sale.bidder_count { has_bidder(db, id, bidder) }
+    }
+  }
+}
+
+spec fn has_bidder(db: State, id: Text, bidder: Int) -> Bool {
+  any number: Int { db.bids.row((id, number))?.bidder_number == bidder }
+}
+
+spec fn best_bids_are_saved(db: State) -> Bool {
+  every id: Text, lot: Lot {
+    if db.sales.row(id) is some(sale) and sale.best_bids.get(lot) is some(best) {
+      best.lot == lot and db.bids.row((id, best.number)) == best
+    }
+  }
+}
+
+// "Bidder 2" is one person throughout a sale, and that person has no other number in it.
+spec fn bidders_keep_their_numbers(db: State) -> Bool {
+  every id: Text, m: Int, n: Int {
+    if db.bids.row((id, m)) is some(one) and db.bids.row((id, n)) is some(other) {
+      (one.bidder_id == other.bidder_id) == (one.bidder_number == other.bidder_number)
+    }
+  }
+}
+
+// ## Testing the rows that are already saved
+
+pub fn passes_audit(db: State) -> Bool {
+  claim if result { is_sound(db) }
+
+  audit_bids(db) and audit_counts(db) and audit_best_bids(db) and audit_bidders(db)
+}
+
+fn audit_bids(db: State) -> Bool {
+  claim result == bids_are_counted(db)
+
+  db.bids.all().keys().all(((id, number)) => {
+    (some(bid), some(sale)) = (db.bids.get((id, number)), db.sales.get(id)) else return false
+    bid.number == number and is_counted(bid, sale)
+  })
+}
+
+fn audit_counts(db: State) -> Bool {
+  claim if result { counts_skip_nothing(db) }
+
+  db.sales.all().keys().all(id => {
+    db.sales.get(id) is some(sale)
+      and has_bids(db, id, sale.bid_count)
+      and has_bidders(db, id, sale.bidder_count)
+  })
+}
+
+fn has_bids(db: State, id: Text, count: Int) -> Bool {
+  count >= 0 and every number in 1..=count { db.bids.has((id, number)) }
+}
+
+fn has_bidders(db: State, id: Text, count: Int) -> Bool {
+  claim if result {
+    count >= 0 and every bidder in 1..=count { has_bidder(db, id, bidder) }
+  }
+
+  a_bid_by = Map.of(db.bids.all().under(id).values(), bid => (bid.bidder_number, bid.number))
+  for bidder in 1..=count {
+    invariant every earlier in 1..bidder { has_bidder(db, id, earlier) }
+
+    number = a_bid_by.get(bidder) else return false
+    if db.bids.get((id, number))?.bidder_number != bidder { return false }
+  }
+
+  count >= 0
+}
+
+fn audit_best_bids(db: State) -> Bool {
+  claim result == best_bids_are_saved(db)
+
+  db.sales.all().keys().all(id => {
+    db.sales.get(id) is some(sale)
+      and sale.best_bids.all(
+        (lot, best) => best.lot == lot and db.bids.get((id, best.number)) == best
+      )
+  })
+}
+
+fn audit_bidders(db: State) -> Bool {
+  claim if result { bidders_keep_their_numbers(db) }
+
+  bids = db.bids.all().to_list()
+  number_of = Map.of(bids, (((id, _), bid)) => ((id, bid.bidder_id), bid.bidder_number))
+  holder_of = Map.of(bids, (((id, _), bid)) => ((id, bid.bidder_number), bid.bidder_id))
+  bids.all((((id, _), bid)) => {
+    number_of.get((id, bid.bidder_id)) == bid.bidder_number
+      and holder_of.get((id, bid.bidder_number)) == bid.bidder_id
+  })
+}
+
+// ## Lemmas
+
+// The bidder keeps the number that they have in this sale, or else gets the next one.
+pub spec fn is_rightly_numbered(db: State, id: Str, sale: Sale, bid: Bid) -> Bool {
+  (any n: Int {
+    db.bids.row((id, n)) is some(own)
+      and own.bidder_id == bid.bidder_id
+      and own.bidder_number == bid.bidder_number
+  })
+    or (bid.bidder_number == sale.bidder_count + 1
+      and every n: Int { db.bids.row((id, n))?.bidder_id != bid.bidder_id })
+}
+
+pub proof fn adding_a_bid(before: State, after: State, id: Text, was: Sale, now: Sale, bid: Bid) {
+  require is_sound(before)
+  require identical(before.sales.row(id), some(was)) and identical(after.sales.row(id), some(now))
+  require after.sales.differs_only_at(before.sales, id)
+  require after.bids.differs_only_at(before.bids, (id, bid.number))
+    and after.bids.row((id, bid.number)) == bid
+  require bid.number == was.bid_count + 1 and is_rightly_numbered(before, id, was, bid)
+  require now.bid_count == bid.number
+    and now.bidder_count == max(was.bidder_count, bid.bidder_number)
+  require now.listing.parts.size == was.listing.parts.size
+  require every lot: Lot {
+    now.best_bids.get(lot) == if lot == bid.lot { some(bid) } else { was.best_bids.get(lot) }
+  }
+
+  require bid.amount > (was.best_bids.get(bid.lot)?.amount else 0)
+  require if bid.lot is :part(position) { position < was.listing.parts.size }
+  claim bids_are_counted(after)
+  claim counts_skip_nothing(after)
+  claim best_bids_are_saved(after)
+  claim bidders_keep_their_numbers(after)
+}
