@@ -7,12 +7,25 @@ import ../share/money { Amount }
 import ./access
 import ./bid_mail
 import ./ledger
-import ./sale { Bid }
+import ./sale { Bid, Sale }
 import ./state { State }
 
 // This takes no `Seen`. The amount is compared with the best bid as it's saved now, so a bid from
 // an old screen counts if it's still the highest, and is refused if it isn't.
 export mutation place(edit db: State, edit tx: Tx, sale_id: Text, lot: Lot, amount: Amount) {
+  // The rules would all hold if every bid were refused, or saved with some other amount.
+  spec sale_before = (old db).sales.row(sale_id)
+  claim succeeds == (sale_before is some(was) and is_valid(was, (old tx).user_id, lot, amount))
+  claim if succeeds and sale_before is some(was) {
+    db.bids.row((sale_id, was.bid_count + 1)) is some(saved)
+      and (saved.lot, saved.amount, saved.bidder_id) == (lot, amount, (old tx).user_id)
+      and db.bids.differs_only_at((old db).bids, (sale_id, was.bid_count + 1))
+      and db.sales.differs_only_at((old db).sales, sale_id)
+      and db.sales.row(sale_id) is some(now)
+      and now.best_bids.get(lot) == saved
+      and now.closed_at is none
+  }
+
   claim if succeeds and ledger.is_sound(old db) { ledger.is_sound(db) }
 
   spec before = db
@@ -36,6 +49,13 @@ export mutation place(edit db: State, edit tx: Tx, sale_id: Text, lot: Lot, amou
   prove if ledger.is_sound(before) { ledger.is_sound(db) } by {
     ledger.adding_a_bid(before, db, sale_id, earlier, later, bid)
   }
+}
+
+spec fn is_valid(sale: Sale, bidder_id: Str, lot: Lot, amount: Amount) -> Bool {
+  sale.closed_at is none
+    and sale.seller_id != bidder_id
+    and (if lot is :part(position) { position < sale.listing.parts.size })
+    and amount > (sale.best_bids.get(lot)?.amount else 0)
 }
 
 pub data PastBid { number: Int, lot: Text, amount: Int, bidder: Text, at: Moment }

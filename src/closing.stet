@@ -11,6 +11,12 @@ import ./state { State }
 
 // Closes on the result that the seller was shown.
 export mutation close(edit db: State, edit tx: Tx, sale_id: Text, seen_bid_count: Seen<Int>) {
+  // The rules would all hold if no sale ever closed.
+  claim succeeds
+    == (may_close(old db, (old tx).user_id, sale_id)
+      and (old db).sales.row(sale_id)?.bid_count == seen_bid_count.value)
+  claim if succeeds { has_closed(old db, db, sale_id, (old tx).now) }
+
   sale = access.sale(db, tx.user_id, sale_id, :close)
   news = "Another bid has just come in. Check the result, and close again."
   seen_bid_count.check_unchanged(sale.bid_count, message: news)
@@ -20,7 +26,22 @@ export mutation close(edit db: State, edit tx: Tx, sale_id: Text, seen_bid_count
 // Closes on whatever bids there are by now. Without this, someone who kept bidding $1 more could
 // hold a sale open for ever.
 export mutation close_regardless(edit db: State, edit tx: Tx, sale_id: Text) {
+  claim succeeds == may_close(old db, (old tx).user_id, sale_id)
+  claim if succeeds { has_closed(old db, db, sale_id, (old tx).now) }
+
   finish(edit db, edit tx, sale_id, access.sale(db, tx.user_id, sale_id, :close))
+}
+
+spec fn may_close(db: State, user_id: Str, sale_id: Str) -> Bool {
+  db.sales.row(sale_id) is some(sale) and sale.seller_id == user_id and sale.closed_at is none
+}
+
+// That sale has closed on just the bids that it had, and no other has changed.
+spec fn has_closed(before: State, after: State, sale_id: Text, now: Moment) -> Bool {
+  before.sales.row(sale_id) is some(sale)
+    and after.sales.row(sale_id) == Sale { ..sale, closed_at: now }
+    and after.sales.differs_only_at(before.sales, sale_id)
+    and identical(after.bids, before.bids)
 }
 
 fn finish(edit db: State, edit tx: Tx, sale_id: Str, sale: Sale) {

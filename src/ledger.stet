@@ -63,6 +63,18 @@ spec fn bidders_keep_their_numbers(db: State) -> Bool {
   }
 }
 
+// A seller closes on the count that they were shown. Bids are never changed or removed, so if the
+// count is the same, then none has come in.
+pub proof fn same_count_means_same_bids(shown: State, now: State, id: Text) {
+  require is_sound(shown) and is_sound(now)
+  require every n: Int {
+    if shown.bids.row((id, n)) is some(bid) { now.bids.row((id, n)) == bid }
+  }
+
+  require shown.sales.row(id)?.bid_count == now.sales.row(id)?.bid_count
+  claim every n: Int { now.bids.row((id, n)) == shown.bids.row((id, n)) }
+}
+
 // ## Testing the rows that are already saved
 
 pub fn passes_audit(db: State) -> Bool {

@@ -35,6 +35,15 @@ pub data SaleView {
 }
 
 export query one(user: User, db: State, id: Text) -> SaleView {
+  // The page works out each side's total from `contest`, and the seller closes on `bid_count`.
+  claim succeeds == (db.sales.row(id) is not none)
+  claim if succeeds and db.sales.row(id) is some(saved) {
+    result.contest == saved.contest()
+      and result.closed_at == saved.closed_at
+      and result.bid_count == saved.bid_count
+      and result.bidder_count == saved.bidder_count
+  }
+
   sale = access.sale(db, user.id, id, :see)
   my_bids = access.own_bids_in(db, user.id, id)
   SaleView {
@@ -71,6 +80,13 @@ fn lot_view(db: State, user: User, sale: Sale, my_bids: [Bid], lot: Lot) -> LotV
 // The sale gets a new id each time, so that a bid from an old screen can't land on a listing that
 // has been taken down, edited and opened again.
 export mutation open(user: User, edit db: State, edit tx: Tx, seen: Seen<OwnDraft>) -> Text {
+  // What goes on sale is what the seller saw, scrap values and all.
+  claim if succeeds {
+    db.sales.row(result) is some(opened)
+      and opened.listing == seen.value.listing
+      and opened.closed_at is none
+  }
+
   draft = drafts.remove_if_unchanged(edit db, user, seen)
   id = tx.new_id()
   db.sales.insert(id, Sale {
