@@ -128,6 +128,11 @@ pub fn bidder_label(db: State, user_id: Str, sale: Sale, bid: Bid) -> Text {
 
 // A sale's questions and their ids. One that isn't answered is only for its asker and the seller.
 pub fn questions(db: State, user_id: Str, sale_id: Str, sale: Sale) -> List<(Text, Question)> {
+  claim every (id, question) in result {
+    db.questions.row((sale_id, id)) == question
+      and (question.answer is not none or user_id == question.asker_id or user_id == sale.seller_id)
+  }
+
   var visible = List<(Text, Question)>()
   for row in db.questions.all().under(sale_id) {
     question = row.value()
@@ -140,6 +145,8 @@ pub fn questions(db: State, user_id: Str, sale_id: Str, sale: Sale) -> List<(Tex
 }
 
 pub fn asker_label(db: State, user_id: Str, sale: Sale, question: Question) -> Text {
+  claim if user_id != sale.seller_id and user_id != question.asker_id { result == "A buyer" }
+
   if user_id == question.asker_id { return "You" }
   if user_id == sale.seller_id { account.name_of(db, question.asker_id) } else { "A buyer" }
 }

@@ -1,4 +1,4 @@
-import calls { Edit, Seen }
+import calls { CallErrorKind, Edit, Seen }
 import server/access_test { Customer }
 import server/scenarios { anonymous }
 import server/two_worlds
@@ -49,20 +49,27 @@ test "only staff can tell what a member's email address is" with scenarios {
 test "nobody but its seller can tell what's in a draft, not even an admin" with scenarios {
   set_time_limit(5m)
   two_worlds.run(play, worlds => {
-    (ann, bo) = (joined("ann"), joined("bo"))
+    (ann, bo, admin) = (joined("ann"), joined("bo"), signed_in("admin"))
     id = ann.send(Server.drafts.add(welding_cell()))
     rename = Server.drafts.update(id, Edit.of(welding_cell(), cell_of("two")))
     _ = worlds.secretly(
       owner: ann,
-      outsiders: [bo, signed_in("admin"), anonymous()],
+      outsiders: [bo, admin, anonymous()],
       () => ann.post_call(rename),
     )
 
     // Each of these guesses at the draft, and is right in only one of the two worlds.
     guess = OwnDraft { id, listing: welding_cell() }
-    expect bo.send(rename) fails e and e.kind is :not_found
-    expect bo.send(Server.drafts.delete(Seen.of(guess))) fails e and e.kind is :not_found
-    expect bo.send(Server.sales.open(Seen.of(guess))) fails e and e.kind is :not_found
+    for (outsider, refusal) in [
+      (bo, CallErrorKind.not_found),
+      (admin, CallErrorKind.not_found),
+      (anonymous(), CallErrorKind.signed_out),
+    ] {
+      expect outsider.send(rename) fails e and e.kind == refusal
+      expect outsider.send(Server.drafts.delete(Seen.of(guess))) fails e and e.kind == refusal
+      expect outsider.send(Server.sales.open(Seen.of(guess))) fails e and e.kind == refusal
+      expect outsider.send(Server.photos.add(id, picture())) fails e and e.kind == refusal
+    }
   })
 }
 
@@ -103,6 +110,26 @@ test "other buyers can't tell that a question is waiting for an answer" with sce
     (ann, bo, cy) = (joined("ann"), joined("bo"), joined("cy"))
     asking = Server.questions.ask(open_sale(ann), "Does it still run?")
     _ = worlds.secretly(owner: ann, outsiders: [cy], () => bo.post_call(asking))
+  })
+}
+
+test "only the seller can tell who asked a question, even once it's answered" with scenarios {
+  set_time_limit(5m)
+  two_worlds.run(play, worlds => {
+    (ann, bo, cy, di) = (joined("ann"), joined("bo"), joined("cy"), joined("di"))
+    id = open_sale(ann)
+
+    // Bo has a bidder's number and Cy hasn't, so naming an asker by that would be noticed too.
+    bo.send(Server.bids.place(id, :part(0), 4_000))
+    asking = Server.questions.ask(id, "Does it still run?")
+    _ = worlds.secretly_either(
+      owner: ann,
+      outsiders: [copy di, signed_in("admin"), anonymous()],
+      () => bo.post_call(asking),
+      () => cy.post_call(asking),
+    )
+    ann.send(Server.questions.answer(id, ann.send(Server.questions.list(id))[0].id, "Yes"))
+    expect di.send(Server.questions.list(id)).map(question => question.answer) == [some("Yes")]
   })
 }
 

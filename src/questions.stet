@@ -14,6 +14,15 @@ pub data QuestionView { key id: Text, asker: Text, text: Text, answer: Text?, as
 const max_unanswered = 3
 
 export query list(user: User, db: State, sale_id: Text) -> List<QuestionView> {
+  // A buyer gets only their own questions, and answered ones that don't say who asked.
+  claim if succeeds and db.sales.row(sale_id)?.seller_id != user.id {
+    every shown in result {
+      db.questions.row((sale_id, shown.id)) is some(saved)
+        and shown.text == saved.text
+        and (saved.asker_id == user.id or (saved.answer is not none and shown.asker == "A buyer"))
+    }
+  }
+
   sale = access.sale(db, user.id, sale_id, :see)
   access.questions(db, user.id, sale_id, sale).map(((id, question)) => QuestionView {
     id,
