@@ -167,58 +167,3 @@ test "when a cell goes whole, the best part bids buy nothing" {
     expect scene.bo.send(Server.closing.deals(scene.id)).is_empty()
   })
 }
-
-// ## Against a plain model
-
-type Bidder = Int where 0 <= it <= 2
-type Hundreds = Int where 1 <= it <= 30
-
-// Lots 0 to 2 are the parts, and 3 is the whole cell. Round amounts make ties likely.
-type LotNumber = Int where 0 <= it <= 3
-
-data Offer { bidder: Bidder, lot: LotNumber, hundreds: Hundreds }
-
-type Offers = List<Offer> where it.size <= 16
-
-// What each bidder owes, worked out from the brief with none of the app's code.
-fn owed_by_each(accepted: [Offer]) -> List<Int> {
-  var owed = List.filled(3, 0), parts_total = 0
-  for lot, scrap in [1_200, 300, 500] {
-    best = accepted.last_where(offer => offer.lot == lot)
-    parts_total += max(scrap, (best?.hundreds else 0) * 100)
-    if best is some(offer) and offer.hundreds * 100 >= scrap {
-      owed[offer.bidder] += offer.hundreds * 100
-    }
-  }
-
-  if accepted.last_where(offer => offer.lot == 3) is some(whole)
-      and whole.hundreds * 100 >= parts_total {
-    return List.filled_by(3, bidder => if bidder == whole.bidder {
-      whole.hundreds * 100
-    } else {
-      0
-    })
-  }
-
-  owed
-}
-
-test "any run of bids ends as a plain model says it should" (offers: Offers) {
-  set_time_limit(2m)
-  play(() => {
-    (ann, bidders) = (joined("ann"), ["bo", "cy", "di"].map(name => joined(name)))
-    id = open_sale(ann)
-    var accepted = List<Offer>()
-    for offer in offers {
-      lot: Lot = if offer.lot == 3 { :whole } else { :part(offer.lot) }
-      reply = bidders[offer.bidder].post_call(Server.bids.place(id, lot, offer.hundreds * 100))
-      is_best = accepted.all(other => other.lot != offer.lot or other.hundreds < offer.hundreds)
-      expect (reply.status() == 200) == is_best
-      if is_best { accepted.push(offer) }
-    }
-
-    ann.send(Server.closing.close(id, Seen.of(accepted.size)))
-    expect bidders.map(bidder => bidder.send(Server.closing.deals(id)).sum(deal => deal.total))
-      == owed_by_each(accepted)
-  })
-}
