@@ -56,6 +56,28 @@ test "of a bid and a close that race, exactly one succeeds" {
   })
 }
 
+test "a bid that races a close regardless either counts in the result, or is refused" {
+  play(() => {
+    scene = parts_at_4800()
+    simulate(only: [], () => {
+      replies = tasks.map_index(3, i => match i {
+        0 => scene.di.post_call(Server.bids.place(scene.id, :whole, 9_000))
+        1 => scene.ann.post_call(Server.closing.close_regardless(scene.id))
+        else => scene.cy.post_call(Server.bids.place(scene.id, :part(0), 5_000))
+      })
+
+      expect replies[1].status() == 200 and replies.all(reply => reply.status() is 200 | 403)
+      winner = match (replies[0].status(), replies[2].status()) {
+        (200, _) => Deal { name: "di", email: "di@example.com", lots: ["Whole cell"], total: 9_000 }
+        (_, 200) => Deal { name: "cy", email: "cy@example.com", lots: ["Arm"], total: 5_000 }
+        else => Deal { name: "bo", email: "bo@example.com", lots: ["Arm"], total: 4_000 }
+      }
+
+      expect scene.ann.send(Server.closing.deals(scene.id)) == [winner]
+    })
+  })
+}
+
 // ## Through the page
 
 test "a cell goes in parts, and a part with only a low bid is scrapped" with test_tabs {
