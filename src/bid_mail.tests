@@ -35,6 +35,18 @@ test "a bidder is warned once that they're losing, and again only after they've 
   })
 }
 
+test "a warning says whether its reader was outbid or their side lost the lead, and names nobody" {
+  play(() => {
+    (scene, since) = (parts_at_4800(), checkpoint())
+    (lot, subject) =
+      each((Lot.part(0), "You've been outbid"), (Lot.whole, "Your side has lost the lead"))
+    joined("dorothea").send(Server.bids.place(scene.id, lot, 5_000))
+    wait(1m)
+    [sent] = since.outgoing_calls("MAIL bo@example.com") else panic("Bo is due one mail")
+    expect sent.header("subject") == "{subject}: Welding cell" and not sent.contains("dorothea")
+  })
+}
+
 test "everyone who bid is told the result, even if the server stops just after closing" {
   play(() => {
     (scene, since) = (parts_at_4800(), checkpoint())

@@ -1,7 +1,6 @@
 import tasks
 import test_tabs { css }
 import server/scenarios { becomes_true, kill, start }
-import ../share/contest { Lot }
 import ./account { joined, signed_in }
 import ./bids
 import ./examples { open_sale, parts_at_4800 }
