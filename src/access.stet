@@ -62,10 +62,14 @@ table refusals(action: SaleAction, is_seller: Bool, stage: Stage) -> Str? {
 }
 
 fn refusal(user_id: Str, sale: Sale, action: SaleAction) -> Str? {
-  // While a sale is open, anyone but its seller may bid, and its seller may close it.
+  // While a sale is open, anyone but its seller may bid or ask, and its seller may do the rest.
   spec is_open = sale.closed_at is none
-  claim if action is :bid { (result is none) == (is_open and sale.seller_id != user_id) }
-  claim if action is :close { (result is none) == (is_open and sale.seller_id == user_id) }
+  claim (result is none) == match action {
+    :see => true
+    :bid | :ask => is_open and sale.seller_id != user_id
+    :answer | :close => is_open and sale.seller_id == user_id
+    :take_down => is_open and sale.seller_id == user_id and sale.best_bids.is_empty()
+  }
 
   refusals(action, is_seller: sale.seller_id == user_id, stage: stage_of(sale))
 }

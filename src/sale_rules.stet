@@ -97,3 +97,11 @@ pub fn answers_are_the_sellers(before: State, after: State, user_id: Str) -> Boo
     }
   })
 }
+
+pub fn questions_come_before_closing(before: State, after: State) -> Bool {
+  after.questions.all_changes(before.questions, ((sale_id, _), was, now) => {
+    question = now else return true
+    sale = before.sales.get(sale_id) else return false
+    sale.closed_at is none and (was is not none or question.asker_id != sale.seller_id)
+  })
+}

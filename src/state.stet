@@ -103,10 +103,11 @@ pub State is saved_state.Stored {
     // ## People
 
     only_own_name = names.all_changes(before.names, (member_id, _, _) => member_id == tx.user_id)
-    tx.guard_rule(
+    kept_names = tx.keeps_rule(
       "only staff can set someone else's name",
       only_own_name or tx.role >= Role.staff.rank(),
     )
+    proved require kept_names
 
     is_own_address = emails.all_changes(before.emails, (id, _, email) => email?.owner == id)
     kept_emails = tx.keeps_rule("an address is kept under its owner's id", is_own_address)
@@ -191,11 +192,18 @@ pub State is saved_state.Stored {
     )
     proved require kept_answers
 
+    kept_asking = tx.keeps_rule(
+      "only a buyer asks a question, and none is asked or answered after closing",
+      sale_rules.questions_come_before_closing(before, after),
+    )
+    proved require kept_asking
+
     none_left = sales.all_changes(
       before.sales,
       (id, _, sale) => sale is not none or questions.count_under(id) == 0,
     )
-    tx.guard_rule("a sale's questions go when it's taken down", none_left)
+    kept_tidy = tx.keeps_rule("a sale's questions go when it's taken down", none_left)
+    proved require kept_tidy
   }
 
   // A start runs this with an empty `before`, and only then are all the rows read. That each change

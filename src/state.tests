@@ -15,7 +15,7 @@ fn breaks(rule: Str, user_id: Str, make_edit: fn(edit State)) -> Bool {
 
 // The first rule that `user_id` would break by this edit, starting from a State in which Ann has a
 // draft and four sales. Bo has bid $900 for the arm in "cell" and has two questions in "asked".
-// Nothing has happened in "quiet", and "over" has closed.
+// Nothing has happened in "quiet", and "over" has closed with a question of his waiting.
 fn first_broken(user_id: Str, role: Int, make_edit: fn(edit State)) -> Text? {
   var before = State {}
   before.drafts.insert("draft", draft_of("ann"))
@@ -23,6 +23,7 @@ fn first_broken(user_id: Str, role: Int, make_edit: fn(edit State)) -> Text? {
   before.sales.insert("quiet", sale_by("ann"))
   before.sales.insert("over", Sale { ..sale_by("ann"), closed_at: Moment.epoch() })
   before.sales.insert("asked", sale_by("ann"))
+  before.questions.insert(("over", "waiting"), question_by("bo"))
   before.questions.insert(("asked", "waiting"), question_by("bo"))
   before.questions.insert(("asked", "answered"), question_by("bo", answer: "Yes"))
   force_bid(edit before, bid_of("bo", 900, number: 1))
@@ -189,6 +190,22 @@ test "only the seller answers a question, and the answer stands" {
   expect breaks(rule, "ann", current => current.questions.put(("asked", "waiting"), reworded))
   expect breaks(rule, "ann", current => current.questions.remove(("asked", "answered")))
   expect breaks(rule, "cy", current => current.questions.put(("asked", "new"), question_by("bo")))
+}
+
+test "only a buyer asks a question, and none is asked or answered after closing" {
+  rule = "only a buyer asks a question, and none is asked or answered after closing"
+  expect is_allowed("cy", current => current.questions.put(("quiet", "new"), question_by("cy")))
+  expect breaks(rule, "ann", current => current.questions.put(("quiet", "new"), question_by("ann")))
+  expect breaks(
+    rule,
+    "cy",
+    current => current.questions.put((each("over", "gone"), "new"), question_by("cy")),
+  )
+  expect breaks(
+    rule,
+    "ann",
+    current => current.questions.put(("over", "waiting"), question_by("bo", answer: "No")),
+  )
 }
 
 test "a sale's questions go when it's taken down" {
