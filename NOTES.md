@@ -14,6 +14,7 @@ The brief is silent on these, so each says what the app does today.
 - Each part counts for its best bid, or for its scrap value where that is higher. The parts' total is the sum of those.
 - The cell goes whole if the best whole bid is at least the parts' total, so a tie goes to the whole bid. Otherwise it goes in parts. It never goes both ways.
 - In parts, each part goes to its best bidder, or to scrap if nobody bid as much as its scrap value.
+- A winner owes the sum of their own winning bids, and nobody else owes anything.
 - The seller never gets less than the scrap value of the cell, and no bid ever lowers what they get.
 - What a side is told that it needs is enough to take the lead, and a dollar less isn't.
 
@@ -21,7 +22,9 @@ The brief is silent on these, so each says what the app does today.
 - Each new bid beats the current one for the same thing, however old the bidder's screen is.
 - Nobody bids after closing.
 - Nobody bids on their own cell, or in someone else's name.
+- A bid that breaks none of those is accepted, with the lot and amount that were sent.
 - A bid is saved once, and is never changed or removed.
+- A sale's counts of bids and bidders, and its best bids, agree with its saved bids.
 
 ### Sales
 - Nobody lists a cell in someone else's name.
@@ -32,7 +35,7 @@ The brief is silent on these, so each says what the app does today.
 ### Who may see and do what
 - **A visitor** may only sign in or join.
 - **Anyone with an account** may see every sale and its bids, bid on other people's cells, and list their own.
-- **A bidder** is known to everyone but the seller only by a number, such as "Bidder 2", which is given afresh in each sale.
+- **A bidder** is known to everyone but the seller only by a number, such as "Bidder 2", which is given afresh in each sale, and is theirs alone throughout it.
 - **A question** is seen only by its asker and the seller until it's answered. Then everyone sees it, without the asker's name. Only the seller answers, and an answer never changes.
 - **A seller** alone sees and changes their drafts, and sees their bidders' names.
 - **A seller and a winner** see each other's email address once the sale has closed.
@@ -44,6 +47,6 @@ The brief is silent on these, so each says what the app does today.
 - If a bid arrives as the seller is closing, they're shown the new result and asked again, unless they've ticked the box to close regardless.
 - A sale that's taken down and opened again has a new address.
 - The best bidder may raise their own bid, since their side may still be behind. One person may bid on both sides.
-- A bidder is mailed when someone else outbids them or their side loses the lead, but only once in a sale until they bid again. Everyone who bid is mailed when it closes.
+- A bidder is mailed when someone else outbids them, or takes the lead from a bid of theirs that was winning, but only once in a sale until they bid again. A bid under scrap value was never winning, so its side losing the lead sends no mail. Everyone who bid is mailed when it closes.
 - A cell has up to 8 photos of up to 8 MB each, which are fixed when its sale opens. One account can keep 2 GB of them.
 - A buyer can have 3 unanswered questions in a sale. A question is mailed to the seller, and its answer to the asker. Questions end at closing, and are deleted if the sale is taken down.

@@ -1,5 +1,5 @@
 // The harm that closing a sale must never do, whatever the rule for choosing winners is. None of
-// this runs.
+// this runs. That a best bid is kept under its own lot is proved in ledger.stet.
 import ../share/contest { Award }
 import ./outcome
 import ./sale { Bid, Sale }

@@ -211,6 +211,8 @@ pub State is saved_state.Stored {
   fn invariants(before: State, after: State, edit checks: saved_state.Checks) {
     passes = before.sales.size() > 0 or ledger.passes_audit(after)
     checks.guard_rule("a sale's counts, best bids and bidder numbers agree with its bids", passes)
+
+    // The prover doesn't see here that `have_passed` implies `passes`, so both are tested.
     if passes and checks.have_passed() {
       proved require if ledger.is_sound(before) { ledger.is_sound(after) }
     }
