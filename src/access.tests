@@ -1,4 +1,5 @@
 import calls { CallErrorKind, Edit, Seen }
+import extra/data_table { Query }
 import server/access_test { Customer }
 import server/scenarios { anonymous }
 import server/two_worlds
@@ -9,6 +10,7 @@ import ./main { play }
 import ./photos
 import ./questions
 import ./people { invited }
+import ./catalog
 import ./closing
 import ./drafts { OwnDraft }
 import ./sales
@@ -31,7 +33,24 @@ test "each route keeps users apart" with scenarios {
   ])
 }
 
-// The test above lets a `:shared` route send anything. This one plays a scene twice, changing only
+// The test above would let a `:shared` route answer a visitor too.
+test "a visitor can't use what members share" with scenarios {
+  play(() => {
+    (id, visitor) = (open_sale(joined("ann")), anonymous())
+    replies = [
+      visitor.post_call(Server.bids.place(id, :whole, 5_000)),
+      visitor.post_call(Server.bids.history(id, Query {})),
+      visitor.post_call(Server.catalog.browse(each(:open, :closed), "", none)),
+      visitor.post_call(Server.closing.deals(id)),
+      visitor.post_call(Server.questions.ask(id, "Does it still run?")),
+      visitor.post_call(Server.questions.list(id)),
+      visitor.post_call(Server.sales.one(id)),
+    ]
+    for reply in replies { expect reply.status() == 401 }
+  })
+}
+
+// The first test lets a `:shared` route send anything. This one plays a scene twice, changing only
 // a secret, and fails if any route then sends an outsider something different.
 test "only staff can tell what a member's email address is" with scenarios {
   set_time_limit(5m)
