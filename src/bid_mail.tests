@@ -1,4 +1,4 @@
-import server/scenarios { Checkpoint, checkpoint, kill, start, wait }
+import server/scenarios { Checkpoint, checkpoint, kill, set_peer, start, wait }
 import ../share/listing { Listing }
 import ./account { joined }
 import ./bids
@@ -56,6 +56,20 @@ test "everyone who bid is told the result, even if the server stops just after c
     expect mail_to("bo", since).last() == "Arm: $4,000"
     expect mail_to("cy", since).last() == "None of your bids won."
     expect mail_to("di", since).is_empty()
+  })
+}
+
+test "a winner isn't told afterward that they've been outbid, though the relay was down" {
+  play(() => {
+    (scene, since) = (parts_at_4800(), checkpoint())
+    set_peer("smtp", :down)
+    scene.cy.send(Server.bids.place(scene.id, :part(0), 4_100))
+    wait(20s)
+    scene.bo.send(Server.bids.place(scene.id, :part(0), 4_200))
+    scene.ann.send(Server.closing.close_regardless(scene.id))
+    set_peer("smtp", :ok)
+    expect mail_to("bo", since) == ["Arm: $4,200"]
+    expect mail_to("cy", since) == ["None of your bids won."]
   })
 }
 
