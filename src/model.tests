@@ -2,7 +2,7 @@
 // NOTES.md with none of the app's code. Two sales run side by side, and one closes partway.
 import calls { Seen }
 import extra/data_table { Query }
-import server/scenarios { TestClient, checkpoint, kill, start, wait }
+import server/scenarios { TestClient, checkpoint, kill, set_peer, start, wait }
 import ../share/contest { Lot }
 import ../share/listing { Listing, Name, Part, Parts }
 import ../share/money { Amount, ScrapValue }
@@ -32,6 +32,9 @@ data Model {
   is_closed: Bool = false,
   warned: Set<Int> = Set(),
   mail: List<(Int, Text)> = [],
+
+  // Whose warnings are waiting for the relay. One is only true until they bid or the sale closes.
+  held_up: Set<Int> = Set(),
 }
 
 fn Model.best(self, lot: Int) -> Int {
@@ -61,19 +64,26 @@ fn Model.place(edit self, bid: ModelBid) -> Bool {
   before = copy self
   @bids.push(bid)
   @warned.swap_remove(bid.person)
+  @held_up.swap_remove(bid.person)
   for held in before.bids {
     is_outbid = held.lot == bid.lot and held.amount == before.best(held.lot)
     is_set_back = is_outbid or (before.wins(held) and not @wins(held))
     if is_set_back and held.person != bid.person and @warned.add(held.person) {
-      @mail.push((held.person, "A warning"))
+      @held_up.add(held.person)
     }
   }
 
   true
 }
 
+fn Model.send_warnings(edit self) {
+  for person in @held_up { @mail.push((person, "A warning")) }
+  @held_up.clear()
+}
+
 fn Model.close(edit self) {
   @is_closed = true
+  @held_up.clear()
   for person in @bidders() {
     @mail.push((person, if @owed_by(person) > 0 { "You won" } else { "Sale closed" }))
   }
@@ -107,7 +117,15 @@ type Nudge = Int where -1 <= it <= 2
 // Amounts are aimed at the places where a dollar changes the answer.
 type Aim = best_bid | scrap_value | a_tie
 
-data Offer { in_second: Bool, person: Person, lot: u8, aim: Aim, nudge: Nudge }
+// After an offer `in_outage`, the mail relay stays down until one that isn't.
+data Offer {
+  in_second: Bool,
+  person: Person,
+  lot: u8,
+  aim: Aim,
+  nudge: Nudge,
+  in_outage: Bool = false,
+}
 
 type Offers = List<Offer> where it.size <= 12
 
@@ -150,6 +168,7 @@ fn open(people: [TestClient], seller: Int, scraps: [Scrap]) -> Pair {
 
 fn place_all(edit pairs: List<Pair>, people: [TestClient], offers: [Offer]) {
   for offer in offers {
+    if offer.in_outage { set_peer("smtp", :down) }
     edit pair = pairs[if offer.in_second { 1 } else { 0 }]
     bid = pair.model.bid_for(offer)
     lot: Lot = if bid.lot == 0 { :whole } else { :part(bid.lot - 1) }
@@ -158,7 +177,14 @@ fn place_all(edit pairs: List<Pair>, people: [TestClient], offers: [Offer]) {
     )
     expect reply.status() < 500
     expect (reply.status() == 200) == pair.model.place(bid)
+    if not offer.in_outage { deliver_mail(edit pairs) }
   }
+}
+
+fn deliver_mail(edit pairs: List<Pair>) {
+  set_peer("smtp", :ok)
+  wait(11m)  // A letter is tried again at least every ten minutes.
+  for edit pair in pairs { pair.model.send_warnings() }
 }
 
 fn expect_same(pair: Pair, people: [TestClient]) {
@@ -203,7 +229,7 @@ fn run(cells: (Scraps, Scraps), early: [Offer], unseen: [Offer], late: [Offer], 
     expect_same(pairs[1], people)
     people[1].send(Server.closing.close(pairs[1].id, Seen.of(pairs[1].model.bids.size)))
     pairs[1].model.close()
-    wait(1m)
+    deliver_mail(edit pairs)
     for pair in pairs {
       expect_same(pair, people)
       for person, name in names {
