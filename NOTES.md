@@ -47,6 +47,6 @@ The brief is silent on these, so each says what the app does today.
 - If a bid arrives as the seller is closing, they're shown the new result and asked again, unless they've ticked the box to close regardless.
 - A sale that's taken down and opened again has a new address.
 - The best bidder may raise their own bid, since their side may still be behind. One person may bid on both sides.
-- A bidder is mailed when someone else outbids them, or takes the lead from a bid of theirs that was winning, but only once in a sale until they bid again. A bid under scrap value was never winning, so its side losing the lead sends no mail. Everyone who bid is mailed when it closes.
+- A bidder is mailed when someone else outbids them, or takes the lead from a bid of theirs that was winning, but only once in a sale until they bid again. A bid under scrap value was never winning, so its side losing the lead sends no mail. Everyone who bid is mailed when it closes. A warning that's still waiting to be sent is dropped once its reader bids again or the sale closes.
 - A cell has up to 8 photos of up to 8 MB each, which are fixed when its sale opens. One account can keep 2 GB of them.
 - A buyer can have 3 unanswered questions in a sale. A question is mailed to the seller, and its answer to the asker. Questions end at closing, and are deleted if the sale is taken down.

@@ -4,7 +4,7 @@ import server/backend { Tx }
 import ../share/contest { Contest, Lot }
 import ../share/money { Amount, dollars }
 import ../share/standing { Standing, standing_of }
-import ./letters { queue }
+import ./letters { queue, queue_warning, withdraw_warning }
 import ./sale { Bid, Sale }
 import ./state { State }
 
@@ -12,6 +12,7 @@ import ./state { State }
 // others who trade the lead don't fill their mailbox.
 pub fn warn_of_bid(edit db: State, edit tx: Tx, sale_id: Str, earlier: Sale, new_bid: Bid) {
   db.warned.remove((sale_id, new_bid.bidder_id))
+  withdraw_warning(edit tx, new_bid.bidder_id, sale_id)
   before = earlier.contest()
   after = before.with_bid(new_bid.lot, new_bid.amount)
   for _, bid in earlier.best_bids {
@@ -22,7 +23,7 @@ pub fn warn_of_bid(edit db: State, edit tx: Tx, sale_id: Str, earlier: Sale, new
     ) else continue
     db.warned.put((sale_id, bid.bidder_id), true)
     subject: Text = "{headline}: {earlier.listing.title}"
-    queue(edit tx, bid.bidder_id, sale_id, subject, warning(earlier, after, bid))
+    queue_warning(edit tx, bid.bidder_id, sale_id, subject, warning(earlier, after, bid))
   }
 }
 
@@ -57,6 +58,7 @@ fn warning(sale: Sale, contest: Contest, bid: Bid) -> Text {
 pub fn announce_result(db: State, edit tx: Tx, sale_id: Str, sale: Sale) {
   winning_bids = sale.winning_bids()
   for bidder_id in Set.of(db.bids.all().under(sale_id).map(row => row.value().bidder_id)) {
+    withdraw_warning(edit tx, bidder_id, sale_id)
     (headline, text) = result_for(sale, winning_bids.filter(bid => bid.bidder_id == bidder_id))
     queue(edit tx, bidder_id, sale_id, "{headline}: {sale.listing.title}", text)
   }
