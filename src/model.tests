@@ -183,7 +183,10 @@ fn place_all(edit pairs: List<Pair>, people: [TestClient], offers: [Offer]) {
 
 fn deliver_mail(edit pairs: List<Pair>) {
   set_peer("smtp", :ok)
-  wait(11m)  // A letter is tried again at least every ten minutes.
+
+  // A letter's next try comes about as long after its last as the outage has lasted.
+  is_due = pairs.any(pair => not pair.model.held_up.is_empty())
+  wait(if is_due { 3m } else { 1s })
   for edit pair in pairs { pair.model.send_warnings() }
 }
 
@@ -229,7 +232,8 @@ fn run(cells: (Scraps, Scraps), early: [Offer], unseen: [Offer], late: [Offer], 
     expect_same(pairs[1], people)
     people[1].send(Server.closing.close(pairs[1].id, Seen.of(pairs[1].model.bids.size)))
     pairs[1].model.close()
-    deliver_mail(edit pairs)
+    set_peer("smtp", :ok)
+    wait(3m)
     for pair in pairs {
       expect_same(pair, people)
       for person, name in names {
