@@ -38,6 +38,17 @@ test "a seller describes a cell, adding and removing parts" {
   })
 }
 
+test "a reload doesn't clear a cell that has had a part added" {
+  play(() => {
+    tab = joined("ann").open_tab("/selling/new")
+    describe_cell(tab)
+    tab.click("Add a part")
+    tab.type("Name of part 4", "Fence")
+    tab.reload()
+    expect tab.value("Title") == "Palletizing cell" and tab.value("Name of part 4") == "Fence"
+  })
+}
+
 test "a scrap value that makes no sense is explained, and nothing is saved" {
   play(() => {
     ann = joined("ann")
