@@ -1,5 +1,5 @@
 import test_tabs { BrowserTab, css }
-import server/scenarios
+import server/scenarios { TestClient }
 import ./account { joined }
 import ./examples { welding_cell }
 import ./main { play }
@@ -95,5 +95,70 @@ test "an old screen can't overwrite or delete a draft that has been edited since
     expect ann.send(Server.drafts.update(id, renamed)) fails e and e.code == "changed_elsewhere"
     expect ann.send(Server.drafts.delete(Seen.of(seen))) fails e and e.code == "changed_elsewhere"
     expect ann.send(Server.drafts.one(id)).listing.location == "Lima, OH"
+  })
+}
+
+// ## Work that isn't saved yet
+
+type FormEdit = add_part | remove_part(u8) | rename_part(u8) | change_kind(u8) | set_scrap(u8)
+type FormEdits = List<FormEdit> where it.size <= 5
+type Interruption = reload | link_and_back | closed_tab
+
+fn part_count(tab: BrowserTab) -> Int { tab.count(css(".part-rows li")) }
+
+fn make_edit(tab: BrowserTab, form_edit: FormEdit) {
+  count = part_count(tab)
+  match form_edit {
+    :add_part => tab.click("Add a part")
+    :remove_part(n) => if count > 2 { tab.click("Remove part {Int(n) % count + 1}") }
+    :rename_part(n) => tab.type("Name of part {Int(n) % count + 1}", "Part {n}")
+    :change_kind(n) => tab.type("Kind of part {Int(n) % count + 1}", "vision")
+    :set_scrap(n) => tab.type("Scrap value of part {Int(n) % count + 1}", "{n}")
+  }
+}
+
+fn form_contents(tab: BrowserTab) -> List<Text> {
+  var labels: List<Text> = ["Title", "Selling group", "Pickup location"]
+  for number in 1..=part_count(tab) {
+    for field in ["Kind", "Name", "Condition", "Scrap value"] {
+      labels.push("{field} of part {number}")
+    }
+  }
+
+  labels.map(label => tab.value(label))
+}
+
+// The form for a new cell, or the one for a saved draft.
+fn form_address(seller: TestClient, is_new: Bool) -> Text {
+  if is_new { return "/selling/new" }
+  "/selling/drafts/{seller.send(Server.drafts.add(welding_cell()))}/edit"
+}
+
+test "whatever a seller has done in a cell's form is there when they come back" (
+  is_new: Bool,
+  edits: FormEdits,
+  interruption: Interruption,
+) {
+  set_time_limit(3m)
+  play(() => {
+    ann = joined("ann")
+    address = form_address(ann, is_new)
+    var tab = ann.open_tab(address)
+    describe_cell(tab)
+    for form_edit in edits { make_edit(tab, form_edit) }
+    left = form_contents(tab)
+    match interruption {
+      :reload => tab.reload()
+      :link_and_back => {
+        tab.click("Your bids")
+        tab.back()
+      }
+      :closed_tab => {
+        tab.close()
+        tab = ann.open_tab(address)
+      }
+    }
+
+    expect form_contents(tab) == left
   })
 }
