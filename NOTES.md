@@ -44,6 +44,7 @@ The brief is silent on these, so each says what the app does today.
 ## Other rules that a user would notice
 - Amounts are in whole US dollars, up to $100,000,000, so a bid beats another by $1 or more.
 - A cell has from 2 to 40 parts.
+- What a seller has typed about a cell stays on their device until they save it, cancel or sign out.
 - If a bid arrives as the seller is closing, they're shown the new result and asked again, unless they've ticked the box to close regardless.
 - A sale that's taken down and opened again has a new address.
 - The best bidder may raise their own bid, since their side may still be behind. One person may bid on both sides.

@@ -18,6 +18,9 @@
 
 .account-link { display: flex; gap: .5rem; align-items: center; color: inherit; text-decoration: none }
 
+/* Unsaved work whose form has gone, which is drawn under the screen. */
+.shell > .draft { width: min(100% - 2rem, 51rem); margin: 0 auto 2rem }
+
 .sign-in { width: 100%; max-width: 24rem; margin-inline: auto }
 .signed-out { visibility: hidden }
 .sign-in-again { width: 26rem; border: 0; background: none; box-shadow: none }

@@ -1,8 +1,9 @@
 import test_tabs { BrowserTab, css }
 import server/scenarios { TestClient }
-import ./account { joined }
+import ./account { joined, sign_in_by_form }
 import ./examples { welding_cell }
 import ./main { play }
+import ./sales
 
 with scenarios, test_tabs
 
@@ -160,5 +161,49 @@ test "whatever a seller has done in a cell's form is there when they come back" 
     }
 
     expect form_contents(tab) == left
+  })
+}
+
+test "what was typed doesn't come back after a cancel or a sign-out" {
+  play(() => {
+    ann = joined("ann")
+    address = form_address(ann, is_new: each(true, false))
+    tab = ann.open_tab(address)
+    at_first = form_contents(tab)
+    describe_cell(tab)
+    tab.click("Add a part")
+    way_out = each("Cancel", "Sign out")
+    tab.click(way_out)
+    if way_out == "Sign out" { sign_in_by_form(tab, "ann", "a-password") }
+    tab.visit(address)
+    expect form_contents(tab) == at_first and not tab.screen().contains("Palletizing")
+  })
+}
+
+test "a cell that comes back after a reload is saved once, and the next starts blank" {
+  play(() => {
+    ann = joined("ann")
+    tab = ann.open_tab("/selling/new")
+    describe_cell(tab)
+    tab.click("Add a part")
+    tab.type("Name of part 4", "Fence")
+    tab.type("Scrap value of part 4", "75")
+    tab.reload()
+    tab.click("Save draft")
+    expect tab.is_visible("4 parts, worth $1,125 as scrap")
+    tab.visit("/selling/new")
+    expect tab.value("Title") == "" and ann.send(Server.drafts.mine()).size == 1
+  })
+}
+
+test "changes to a draft that has been opened elsewhere can still be read" {
+  play(() => {
+    ann = joined("ann")
+    id = ann.send(Server.drafts.add(welding_cell()))
+    tab = ann.open_tab("/selling/drafts/{id}/edit")
+    tab.type("Title", "Palletizing cell")
+    _ = ann.send(Server.sales.open(Seen.of(ann.send(Server.drafts.one(id)))))
+    tab.reload()
+    expect tab.screen().contains("Palletizing cell")
   })
 }

@@ -13,7 +13,8 @@ import ./sale_screen
 import ./selling_screen
 import ./welcome { Welcome }
 
-const config = site.Config {}
+// A cell that isn't saved yet is private, and a workshop's computer may be shared.
+const config = site.Config { erase_unsent_at_sign_out: true }
 
 // This takes a screen's place if there's no such address, or if a query that the screen awaits is
 // refused.

@@ -1,4 +1,5 @@
 // Where a seller describes a cell and its parts.
+import drafts as unsaved
 import editing { Draft }
 import icons { Icon }
 import router
@@ -27,9 +28,10 @@ view NewListing() at "/selling/new" in Shell {
       }
     >
       <ListingFields listing={edit @draft}/>
+      <unsaved.Autosave name="new cell"/>
       <footer>
         <button class="primary">"Save draft"</button>
-        <button type="button" on.click={router.push("/selling")}>"Cancel"</button>
+        <button type="button" on.click={form.reset(); router.push("/selling")}>"Cancel"</button>
       </footer>
     </form>
   </main>
@@ -51,9 +53,10 @@ view EditListing(id: Text) at "/selling/drafts/{id}/edit" in Shell {
       }
     >
       <ListingFields listing={edit @draft}/>
+      <unsaved.Autosave name="cell {id}"/>
       <footer>
         <button class="primary">"Save draft"</button>
-        <button type="button" on.click={router.push("/selling/drafts/{id}")}>"Cancel"</button>
+        <button type="button" on.click={form.reset(); router.push("/selling/drafts/{id}")}>"Cancel"</button>
       </footer>
     </form>
   </main>
