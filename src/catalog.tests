@@ -72,6 +72,21 @@ test "the second page starts where the first one ends" {
   })
 }
 
+test "a later page that has emptied doesn't say that there are no sales" {
+  play(() => {
+    ann = joined("ann")
+    oldest = open_sale(ann)
+    for _ in 0..24 { _ = open_sale(ann) }
+    tab = joined("bo").open_tab("/")
+    tab.click("Older sales")
+    ann.send(Server.closing.close_regardless(oldest))
+    wait(5s)
+    expect tab.texts(css(".empty h3")) == ["There are no older sales"]
+    tab.click("Newest sales")
+    expect tab.count(css(".card h3")) == 24
+  })
+}
+
 test "a buyer's list has their highest bid for each lot, and what they stand to pay" {
   play(() => {
     scene = parts_at_4800()
