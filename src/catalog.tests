@@ -6,6 +6,7 @@ import ./bids
 import ./closing
 import ./examples { open_sale, parts_at_4800, welding_cell }
 import ./main { play }
+import ./sales
 
 with scenarios, test_tabs
 
@@ -77,9 +78,14 @@ test "a later page that has emptied doesn't say that there are no sales" {
     ann = joined("ann")
     oldest = open_sale(ann)
     for _ in 0..24 { _ = open_sale(ann) }
-    tab = joined("bo").open_tab("/")
+    tab = joined("bo").open_tab(each("/", "/?search=welding"))
     tab.click("Older sales")
-    ann.send(Server.closing.close_regardless(oldest))
+    if each(true, false) {
+      ann.send(Server.closing.close_regardless(oldest))
+    } else {
+      _ = ann.send(Server.sales.take_down(oldest))
+    }
+
     wait(5s)
     expect tab.texts(css(".empty h3")) == ["There are no older sales"]
     tab.click("Newest sales")
