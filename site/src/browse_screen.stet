@@ -45,6 +45,10 @@ view BrowseScreen(
     <tabs.Panel id="status">
       if not @page.sales.is_empty() {
         <SaleCards sales={@page.sales}/>
+      } else if @after is not none {
+        <Empty icon={icons.factory} title="There are no older sales">
+          "They may have closed, or been taken down."
+        </Empty>
       } else if not @search.is_blank() {
         <Empty icon={icons.search} title="No cell matches that">"Try fewer words."</Empty>
       } else if @status is :open {
