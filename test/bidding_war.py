@@ -4,60 +4,17 @@
 In a second sale, the seller closes while they're still bidding.
 """
 import itertools
-import json
-import os
 import random
-import re
-import subprocess
 import threading
 import time
 import urllib.error
-import urllib.request
-import uuid
 from collections import Counter
 from concurrent.futures import ThreadPoolExecutor
-from pathlib import Path
+
+from built_server import Person, start_server, wait_for
 
 PART_COUNT = 40
 SCRAP = 5_000
-LOG = Path("server.log")
-
-
-def wait_for(pattern):
-    for _ in range(600):
-        if found := re.search(pattern, LOG.read_text(errors="replace")):
-            return found
-        time.sleep(0.05)
-    raise TimeoutError(f"the log never had {pattern}")
-
-
-def start_server():
-    with LOG.open("w") as log:
-        settings = {**os.environ, "SMTP": "log"}
-        return subprocess.Popen([os.environ["PROGRAM"]], env=settings, stdout=log, stderr=log)
-
-
-class Person:
-    def __init__(self, name):
-        self.browser = urllib.request.build_opener(
-            urllib.request.ProxyHandler({}), urllib.request.HTTPCookieProcessor()
-        )
-        self.name = name
-        details = {"name": name, "email": f"{name}@example.com", "password": "a-long-password"}
-        self.call("account/join", **details)
-        code = wait_for(rf'to "{name}@example.com".*\n.*mail: +(\S+)\n')[1]
-        self.call("account/join", **details, code=code)
-
-    def call(self, export, **arguments):
-        url = os.environ["URL"]
-        headers = {
-            "content-type": "application/json",
-            "idempotency-key": str(uuid.uuid4()),
-            "origin": url,
-        }
-        request = urllib.request.Request(f"{url}/_calls/{export}", json.dumps(arguments).encode(), headers)
-        with self.browser.open(request, timeout=30) as reply:
-            return json.loads(reply.read() or "null")
 
 
 def open_largest_sale(seller):
