@@ -26,11 +26,11 @@ def start_server(**more_settings):
 
 
 class Person:
-    def __init__(self, name):
+    def __init__(self, name, sends_keys=True):
         self.browser = urllib.request.build_opener(
             urllib.request.ProxyHandler({}), urllib.request.HTTPCookieProcessor()
         )
-        self.name = name
+        self.name, self.sends_keys = name, sends_keys
         details = {"name": name, "email": f"{name}@example.com", "password": "a-long-password"}
         self.call("account/join", **details)
         code = wait_for(rf'to "{name}@example.com".*\n.*mail: +(\S+)\n')[1]
@@ -38,11 +38,9 @@ class Person:
 
     def call(self, export, **arguments):
         url = os.environ["URL"]
-        headers = {
-            "content-type": "application/json",
-            "idempotency-key": str(uuid.uuid4()),
-            "origin": url,
-        }
+        headers = {"content-type": "application/json", "origin": url}
+        if self.sends_keys:
+            headers["idempotency-key"] = str(uuid.uuid4())
         request = urllib.request.Request(f"{url}/_calls/{export}", json.dumps(arguments).encode(), headers)
         with self.browser.open(request, timeout=30) as reply:
             return json.loads(reply.read() or "null")
