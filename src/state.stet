@@ -1,11 +1,14 @@
 // What the server saves, and the rules that it follows. Rows are held in memory, and each change is
 // synced to a log on disk before the reply is sent.
+import time
 import server/attachments
 import server/members
 import server/private_rows { Private }
 import server/saved_state
 import server/store
 import ../share/listing { Listing }
+import ./allowance_rules
+import ./allowances { Tally }
 import ./ledger
 import ./roles { Role }
 import ./sale { Bid, Photo, Sale }
@@ -70,6 +73,9 @@ pub type State {
 
   // Who has been mailed a warning since their last bid, by sale id and user id.
   pub warned: store.Table<(Text, Text), Bool> = store.Table(),
+
+  // How much each account has added lately, by user id and the name of an `Addition`.
+  pub tallies: store.Table<(Text, Text), Tally> = store.Table(),
 }
 
 pub State is store.Tables
@@ -98,7 +104,8 @@ pub State is saved_state.Stored {
   // This runs after every change, and if a rule is broken, nothing is saved. Each `proved require`
   // has `stet prove` show that no mutation can break its rule.
   fn rules(before: State, after: State, edit tx: saved_state.Tx) {
-    State { names, drafts, sales, bids, questions, emails, warned: _ } = after
+    // A new table that users can fill needs a line in `Addition`.
+    State { names, drafts, sales, bids, questions, emails, warned: _, tallies: _ } = after
 
     // ## People
 
@@ -204,6 +211,14 @@ pub State is saved_state.Stored {
     )
     kept_tidy = tx.keeps_rule("a sale's questions go when it's taken down", none_left)
     proved require kept_tidy
+
+    // ## Room for everyone
+
+    kept_room = tx.keeps_rule(
+      "nobody adds more cells, bids or questions in a day than one account may",
+      allowance_rules.growth_is_allowed(before, after, tx.user_id, time.date(tx.now)),
+    )
+    proved require kept_room
   }
 
   // A start runs this with an empty `before`, and only then are all the rows read. That each change

@@ -2,10 +2,23 @@
 // would notice if a rule were weakened or removed.
 import ../share/contest { Lot }
 import ../share/money { Amount }
+import ./allowances { Addition }
 import ./examples { welding_cell }
 
 fn is_allowed(user_id: Str, role: Int = 0, make_edit: fn(edit State)) -> Bool {
   first_broken(user_id, role, make_edit) is none
+}
+
+// For an edit that adds one row, which has to be counted too.
+fn may_add(kind: Addition, user_id: Str, make_edit: fn(edit State)) -> Bool {
+  is_allowed(user_id, current => {
+    make_edit(edit current)
+    set_tally(edit current, user_id, kind, 1)
+  })
+}
+
+fn set_tally(edit current: State, user_id: Str, kind: Addition, count: Int) {
+  current.tallies.put((user_id, kind.name), Tally { day: time.date(Moment.epoch()), count })
 }
 
 // This names the rule, since another that refused the same edit would hide a weakness in it.
@@ -16,6 +29,7 @@ fn breaks(rule: Str, user_id: Str, make_edit: fn(edit State)) -> Bool {
 // The first rule that `user_id` would break by this edit, starting from a State in which Ann has a
 // draft and four sales. Bo has bid $900 for the arm in "cell" and has two questions in "asked".
 // Nothing has happened in "quiet", and "over" has closed with a question of his waiting.
+// Di has one cell, one bid and one question left today, and Ed has none.
 fn first_broken(user_id: Str, role: Int, make_edit: fn(edit State)) -> Text? {
   var before = State {}
   before.drafts.insert("draft", draft_of("ann"))
@@ -26,6 +40,11 @@ fn first_broken(user_id: Str, role: Int, make_edit: fn(edit State)) -> Text? {
   before.questions.insert(("over", "waiting"), question_by("bo"))
   before.questions.insert(("asked", "waiting"), question_by("bo"))
   before.questions.insert(("asked", "answered"), question_by("bo", answer: "Yes"))
+  for (kind, most) in [(Addition.cells, 200), (Addition.bids, 5_000), (Addition.questions, 100)] {
+    set_tally(edit before, "di", kind, most - 1)
+    set_tally(edit before, "ed", kind, most)
+  }
+
   force_bid(edit before, bid_of("bo", 900, number: 1))
   var after = copy before, tx = saved_state.fake_tx(user_id, Moment.epoch(), role)
   make_edit(edit after)
@@ -79,7 +98,7 @@ test "an address is kept under its owner's id" {
 
 test "only its seller can add or change a draft" {
   rule = "only its seller can add or change a draft"
-  expect is_allowed("ann", current => current.drafts.put("another", draft_of("ann")))
+  expect may_add(:cells, "ann", current => current.drafts.put("another", draft_of("ann")))
   expect is_allowed("ann", current => current.drafts.remove("draft"))
   expect breaks(rule, "bo", current => current.drafts.put("another", draft_of("ann")))
   expect breaks(rule, "bo", current => current.drafts.put("draft", draft_of("bo")))
@@ -88,7 +107,7 @@ test "only its seller can add or change a draft" {
 
 test "nobody lists a cell in someone else's name" {
   rule = "nobody lists a cell in someone else's name"
-  expect is_allowed("bo", current => current.sales.put("another", sale_by("bo")))
+  expect may_add(:cells, "bo", current => current.sales.put("another", sale_by("bo")))
   expect breaks(rule, "bo", current => current.sales.put("another", sale_by("ann")))
 }
 
@@ -109,15 +128,15 @@ test "only its seller takes a sale down, and only before the first bid" {
 
 test "nobody bids on their own cell, or in someone else's name" {
   rule = "nobody bids on their own cell, or in someone else's name"
-  expect is_allowed("cy", current => force_bid(edit current, bid_of("cy", 1_000)))
+  expect may_add(:bids, "cy", current => force_bid(edit current, bid_of("cy", 1_000)))
   expect breaks(rule, "ann", current => force_bid(edit current, bid_of("ann", 1_000)))
   expect breaks(rule, "bo", current => force_bid(edit current, bid_of("cy", 1_000)))
 }
 
 test "each new bid beats the current one for the same thing" {
   rule = "each new bid beats the current one for the same thing"
-  expect is_allowed("cy", current => force_bid(edit current, bid_of("cy", 901)))
-  expect is_allowed("cy", current => force_bid(edit current, bid_of("cy", 1, lot: :part(1))))
+  expect may_add(:bids, "cy", current => force_bid(edit current, bid_of("cy", 901)))
+  expect may_add(:bids, "cy", current => force_bid(edit current, bid_of("cy", 1, lot: :part(1))))
   expect breaks(rule, "cy", current => force_bid(edit current, bid_of("cy", each(899, 900))))
   expect breaks(rule, "cy", current => current.bids.put(("cell", 2), bid_of("cy", 901)))
 }
@@ -194,7 +213,11 @@ test "only the seller answers a question, and the answer stands" {
 
 test "only a buyer asks a question, and none is asked or answered after closing" {
   rule = "only a buyer asks a question, and none is asked or answered after closing"
-  expect is_allowed("cy", current => current.questions.put(("quiet", "new"), question_by("cy")))
+  expect may_add(
+    :questions,
+    "cy",
+    current => current.questions.put(("quiet", "new"), question_by("cy")),
+  )
   expect breaks(rule, "ann", current => current.questions.put(("quiet", "new"), question_by("ann")))
   expect breaks(
     rule,
@@ -215,4 +238,28 @@ test "a sale's questions go when it's taken down" {
     current.sales.remove("asked")
     for id in ["waiting", "answered"] { current.questions.remove(("asked", id)) }
   })
+}
+
+fn add_row(edit current: State, user_id: Str, kind: Addition) {
+  match kind {
+    :cells => current.drafts.put("another", draft_of(user_id))
+    :bids => force_bid(edit current, bid_of(user_id, 1_000))
+    :questions => current.questions.put(("quiet", "new"), question_by(user_id))
+  }
+}
+
+fn add_counted_row(edit current: State, user_id: Str, kind: Addition) {
+  add_row(edit current, user_id, kind)
+  expect current.tallies.update((user_id, kind.name), tally => { tally.count += 1 })
+}
+
+test "nobody adds more cells, bids or questions in a day than one account may" {
+  rule = "nobody adds more cells, bids or questions in a day than one account may"
+  kind = each(Addition.cells, Addition.bids, Addition.questions)
+  expect is_allowed("di", current => add_counted_row(edit current, "di", kind))
+  expect breaks(rule, "ed", current => add_counted_row(edit current, "ed", kind))
+  expect breaks(rule, "di", current => add_row(edit current, "di", kind))
+  expect breaks(rule, "di", current => current.sales.put("another", sale_by("di")))
+  expect breaks(rule, "ed", current => set_tally(edit current, "ed", kind, 0))
+  expect breaks(rule, "ed", current => set_tally(edit current, "di", kind, 0))
 }

@@ -31,7 +31,15 @@ view NewListing() at "/selling/new" in Shell {
       <unsaved.Autosave name="new cell"/>
       <footer>
         <button class="primary">"Save draft"</button>
-        <button type="button" on.click={form.reset(); router.push("/selling")}>"Cancel"</button>
+        <button
+          type="button"
+          on.click={
+            form.reset()
+            router.push("/selling")
+          }
+        >
+          "Cancel"
+        </button>
       </footer>
     </form>
   </main>
@@ -56,7 +64,15 @@ view EditListing(id: Text) at "/selling/drafts/{id}/edit" in Shell {
       <unsaved.Autosave name="cell {id}"/>
       <footer>
         <button class="primary">"Save draft"</button>
-        <button type="button" on.click={form.reset(); router.push("/selling/drafts/{id}")}>"Cancel"</button>
+        <button
+          type="button"
+          on.click={
+            form.reset()
+            router.push("/selling/drafts/{id}")
+          }
+        >
+          "Cancel"
+        </button>
       </footer>
     </form>
   </main>

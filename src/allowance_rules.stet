@@ -1,0 +1,35 @@
+// How the tables may grow. `State.rules` holds every change to this.
+import time
+import ./allowances { Addition }
+import ./state { State }
+
+// Each row that a change adds is counted against its user's day, and that count never goes down.
+pub fn growth_is_allowed(before: State, after: State, user_id: Str, today: time.Date) -> Bool {
+  after.tallies.all_changes(before.tallies, ((id, _), _, _) => id == user_id)
+    and is_counted(before, after, user_id, today, :cells)
+    and is_counted(before, after, user_id, today, :bids)
+    and is_counted(before, after, user_id, today, :questions)
+}
+
+fn is_counted(before: State, after: State, user_id: Str, today: time.Date, kind: Addition) -> Bool {
+  was = tally(before, user_id, today, kind)
+  now = tally(after, user_id, today, kind)
+  added = row_count(after, kind) - row_count(before, kind)
+  if added <= 0 { now == was } else { now <= kind.per_day and i128(now) - i128(was) == i128(added) }
+}
+
+fn tally(db: State, user_id: Str, today: time.Date, kind: Addition) -> Int {
+  if db.tallies.get((user_id, kind.name)) is some(saved) and saved.day == today {
+    saved.count
+  } else {
+    0
+  }
+}
+
+fn row_count(db: State, kind: Addition) -> Int {
+  match kind {
+    :cells => db.drafts.size() + db.sales.size()
+    :bids => db.bids.size()
+    :questions => db.questions.size()
+  }
+}
