@@ -7,6 +7,7 @@ The brief is silent on these, so each says what the app does today.
 2. **May someone bid less than a part's scrap value?** Yes, since the brief uses "scrap value where that is higher". Such a bid can't win, and the bidder is told so first. A bid that equals the scrap value wins the part.
 3. **Who may sell?** Anyone with an account. A cell belongs to the one account that listed it, so a colleague can't close the sale, and nor can staff. Disabling an account leaves its sales open and its bids standing.
 4. **Is there a deadline?** No. A sale is open until its seller closes it.
+5. **How much may one account add?** 200 cells, 5,000 bids and 100 questions a day, which is at most about 20 MB of the server's memory. Someone with many accounts can still fill it, and then nobody can bid or close. Letting people in only by invitation would stop that (share/joining.stet).
 
 ## Rules that must always hold
 
@@ -22,7 +23,7 @@ The brief is silent on these, so each says what the app does today.
 - Each new bid beats the current one for the same thing, however old the bidder's screen is.
 - Nobody bids after closing.
 - Nobody bids on their own cell, or in someone else's name.
-- A bid that breaks none of those is accepted, with the lot and amount that were sent.
+- A bid that breaks none of those, and is within its bidder's allowance for the day, is accepted, with the lot and amount that were sent.
 - A bid is saved once, and is never changed or removed.
 - A sale's counts of bids and bidders, and its best bids, agree with its saved bids.
 
@@ -31,6 +32,9 @@ The brief is silent on these, so each says what the app does today.
 - What's for sale, and its scrap values, never change while the sale exists.
 - Only the seller closes a sale, and a closed sale never changes.
 - Only the seller takes a sale down, and only while it's open and nobody has bid.
+
+### Room for everyone
+- In a day (UTC), one account adds at most 200 cells, 5,000 bids and 100 questions. A cell counts when its draft is first saved. A refused call doesn't count, and a removal gives nothing back.
 
 ### Who may see and do what
 - **A visitor** may only sign in or join.

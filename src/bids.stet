@@ -1,10 +1,12 @@
 // Placing bids, and looking back over them.
 import fields
+import time
 import extra/data_table { Query, ServerPage }
 import server/backend { Tx, User }
 import ../share/contest { Lot }
 import ../share/money { Amount }
 import ./access
+import ./allowances
 import ./bid_mail
 import ./ledger
 import ./sale { Bid, Sale }
@@ -15,7 +17,9 @@ import ./state { State }
 export mutation place(edit db: State, edit tx: Tx, sale_id: Text, lot: Lot, amount: Amount) {
   // The rules would all hold if every bid were refused, or saved with some other amount.
   spec sale_before = (old db).sales.row(sale_id)
-  claim succeeds == (sale_before is some(was) and is_valid(was, (old tx).user_id, lot, amount))
+  claim succeeds == (sale_before is some(was)
+    and is_valid(was, (old tx).user_id, lot, amount)
+    and not has_bid_enough(old db, (old tx).user_id, (old tx).now))
   claim if succeeds and sale_before is some(was) {
     db.bids.row((sale_id, was.bid_count + 1)) is some(saved)
       and (saved.lot, saved.amount, saved.bidder_id) == (lot, amount, (old tx).user_id)
@@ -43,6 +47,7 @@ export mutation place(edit db: State, edit tx: Tx, sale_id: Text, lot: Lot, amou
   var sale = earlier
   sale.accept(bid)
   spec later = sale
+  allowances.spend(edit db, tx, :bids)
   db.sales.put(sale_id, sale)
   db.bids.insert((sale_id, bid.number), bid)
   bid_mail.warn_of_bid(edit db, edit tx, sale_id, earlier, bid)
@@ -56,6 +61,12 @@ spec fn is_valid(sale: Sale, bidder_id: Str, lot: Lot, amount: Amount) -> Bool {
     and sale.seller_id != bidder_id
     and (if lot is :part(position) { position < sale.listing.parts.size })
     and amount > (sale.best_bids.get(lot)?.amount else 0)
+}
+
+spec fn has_bid_enough(db: State, bidder_id: Text, now: Moment) -> Bool {
+  db.tallies.row((bidder_id, "bids")) is some(tally)
+    and tally.day == time.date(now)
+    and tally.count >= 5_000
 }
 
 pub data PastBid { number: Int, lot: Text, amount: Int, bidder: Text, at: Moment }

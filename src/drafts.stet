@@ -4,6 +4,7 @@ import server/backend { Tx, User }
 import server/private_rows { Private }
 import ../share/listing { Listing }
 import ./access
+import ./allowances
 import ./state { DraftSale, State }
 
 pub data OwnDraft { key id: Text, listing: Listing }
@@ -19,6 +20,7 @@ export query one(user: User, db: State, id: Text) -> OwnDraft {
 }
 
 export mutation add(edit db: State, edit tx: Tx, listing: Listing) -> Text {
+  allowances.spend(edit db, tx, :cells)
   id = tx.new_id()
   db.drafts.insert(id, Private(tx.user_id, DraftSale { listing }))
   id

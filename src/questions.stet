@@ -3,6 +3,7 @@
 import calls
 import server/backend { Tx, User }
 import ./access
+import ./allowances
 import ./letters
 import ./state { Question, State }
 
@@ -42,6 +43,7 @@ export mutation ask(edit db: State, edit tx: Tx, sale_id: Text, text: Message) {
     )
   }
 
+  allowances.spend(edit db, tx, :questions)
   db.questions.insert((sale_id, tx.new_id()), Question {
     asker_id: tx.user_id,
     text,

@@ -1,5 +1,6 @@
 #!/usr/bin/env python3
 """Runs the built server with little memory. Eve saves all that she can, and others then carry on."""
+import time
 import urllib.error
 
 from built_server import Person, start_server, wait_for
@@ -34,6 +35,21 @@ def until_refused(attempt):
     raise AssertionError("it was never refused")
 
 
+def use_up(allowance, kind, attempt):
+    """All of a day's allowance can be used, and no more. A run that crosses midnight gets two."""
+    first_day = time.time() // 86_400
+    count, reply = until_refused(attempt)
+    days = 1 + time.time() // 86_400 - first_day
+    assert f"One account can add {allowance:,} {kind} a day" in reply, reply
+    assert allowance <= count <= allowance * days, count
+
+
+def ask_and_answer(asker, seller, sale_id):
+    asker.call("questions/ask", sale_id=sale_id, text=WIDE * 1_000)
+    question_id = seller.call("questions/list", sale_id=sale_id)[-1]["id"]
+    seller.call("questions/answer", sale_id=sale_id, question_id=question_id, text=WIDE * 1_000)
+
+
 server = start_server(STET_MEMORY="256M")
 try:
     wait_for("ready")
@@ -41,9 +57,13 @@ try:
     eve = Person("eve", sends_keys=False)  # The store has limits of its own on idempotency keys.
     sale_id = open_sale(ann, SMALLEST)
 
-    until_refused(lambda _: open_sale(eve, LARGEST))
+    use_up(200, "cells", lambda _: open_sale(eve, LARGEST))
     for listing in (LARGEST, SMALLEST) * 3:
         until_refused(lambda _: eve.call("drafts/add", listing=listing))
+
+    others = [open_sale(bo, SMALLEST) for _ in range(50)]
+    use_up(100, "questions", lambda n: ask_and_answer(eve, bo, others[n % 50]))
+    use_up(5_000, "bids", lambda n: eve.call("bids/place", sale_id=others[n % 50], lot="whole", amount=n + 1))
 
     bo.call("bids/place", sale_id=sale_id, lot="whole", amount=50)
     ann.call("closing/close", sale_id=sale_id, seen_bid_count=1)
