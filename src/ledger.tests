@@ -1,5 +1,6 @@
 // These spoil the saved rows on purpose. No mutation can, so nothing else would notice if what
 // counts as sound were weakened.
+import tasks
 import ../share/money { Amount }
 import ./examples { welding_cell }
 
@@ -82,4 +83,17 @@ test "a best bid that isn't its lot's highest saved bid fails the audit" {
   })
 
   expect not passes_with_sale(sale => sale.best_bids.clear())
+}
+
+test "the audit of 40,000 bids in 400 sales needs under 1 MB beside them" {
+  var db = State {}
+  for sale in 0..400 {
+    bids = List.filled_by(100, i => {
+      bid_of(i + 1, "bidder {i}", i + 1, :whole, Amount.of(i + 1) else never)
+    })
+
+    add_sale(edit db, "sale {sale}", bids, bidder_count: 100)
+  }
+
+  expect tasks.isolated(limits: tasks.Limits { memory: 1 << 20 }, () => passes_audit(db))
 }
