@@ -76,6 +76,7 @@ pub proof fn same_count_means_same_bids(shown: State, now: State, id: Text) {
 }
 
 // ## Testing the rows that are already saved
+// The bids may take up half of the memory, so these copy only one sale's at a time.
 
 pub fn passes_audit(db: State) -> Bool {
   claim if result { is_sound(db) }
@@ -86,10 +87,19 @@ pub fn passes_audit(db: State) -> Bool {
 fn audit_bids(db: State) -> Bool {
   claim result == bids_are_counted(db)
 
-  db.bids.all().keys().all(((id, number)) => {
-    (some(bid), some(sale)) = (db.bids.get((id, number)), db.sales.get(id)) else return false
-    bid.number == number and is_counted(bid, sale)
-  })
+  for row in db.bids.all() {
+    invariant every id: Text, number: Int {
+      if db.bids.row((id, number)) is some(bid) and not _rest.rows_left().has((id, number)) {
+        bid.number == number and db.sales.row(id) is some(sale) and is_counted(bid, sale)
+      }
+    }
+
+    ((id, number), bid) = (row.key(), row.value())
+    sale = db.sales.get(id) else return false
+    if bid.number != number or not is_counted(bid, sale) { return false }
+  }
+
+  true
 }
 
 fn audit_counts(db: State) -> Bool {
@@ -134,14 +144,26 @@ fn audit_best_bids(db: State) -> Bool {
 }
 
 fn audit_bidders(db: State) -> Bool {
-  claim if result { bidders_keep_their_numbers(db) }
+  claim if result and bids_are_counted(db) { bidders_keep_their_numbers(db) }
 
-  bids = db.bids.all().to_list()
-  number_of = Map.of(bids, (((id, _), bid)) => ((id, bid.bidder_id), bid.bidder_number))
-  holder_of = Map.of(bids, (((id, _), bid)) => ((id, bid.bidder_number), bid.bidder_id))
-  bids.all((((id, _), bid)) => {
-    number_of.get((id, bid.bidder_id)) == bid.bidder_number
-      and holder_of.get((id, bid.bidder_number)) == bid.bidder_id
+  db.sales.all().keys().all(id => has_one_number_each(db, id))
+}
+
+fn has_one_number_each(db: State, id: Text) -> Bool {
+  claim if result {
+    every m: Int, n: Int {
+      if db.bids.row((id, m)) is some(one) and db.bids.row((id, n)) is some(other) {
+        (one.bidder_id == other.bidder_id) == (one.bidder_number == other.bidder_number)
+      }
+    }
+  }
+
+  bids = db.bids.all().under(id).values()
+  number_of = Map.of(bids, bid => (bid.bidder_id, bid.bidder_number))
+  holder_of = Map.of(bids, bid => (bid.bidder_number, bid.bidder_id))
+  bids.all(bid => {
+    number_of.get(bid.bidder_id) == bid.bidder_number
+      and holder_of.get(bid.bidder_number) == bid.bidder_id
   })
 }
 
