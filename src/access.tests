@@ -1,7 +1,7 @@
 import calls { CallErrorKind, Edit, Seen }
 import extra/data_table { Query }
 import server/access_test { Customer }
-import server/scenarios { anonymous }
+import server/scenarios { TestClient, anonymous }
 import server/two_worlds
 import ../share/listing { Kind, Listing, Name, Part, Parts }
 import ./account { joined, signed_in }
@@ -99,10 +99,11 @@ test "only the seller can tell who has placed a bid" with scenarios {
     bid = Server.bids.place(open_sale(ann), :part(0), 4_000)
     _ = worlds.secretly_either(
       owner: ann,
-      outsiders: [di, signed_in("admin"), anonymous()],
+      outsiders: [copy di, signed_in("admin"), anonymous()],
       () => bo.post_call(bid),
       () => cy.post_call(bid),
     )
+    work_on_a_draft(di)
   })
 }
 
@@ -115,11 +116,12 @@ test "a losing bidder can't tell who has won" with scenarios {
     bid = Server.bids.place(id, :whole, 9_000)
     _ = worlds.secretly_either(
       owner: ann,
-      outsiders: [di],
+      outsiders: [copy di],
       () => bo.post_call(bid),
       () => cy.post_call(bid),
     )
     ann.send(Server.closing.close_regardless(id))
+    work_on_a_draft(di)
   })
 }
 
@@ -128,7 +130,8 @@ test "other buyers can't tell that a question is waiting for an answer" with sce
   two_worlds.run(play, worlds => {
     (ann, bo, cy) = (joined("ann"), joined("bo"), joined("cy"))
     asking = Server.questions.ask(open_sale(ann), "Does it still run?")
-    _ = worlds.secretly(owner: ann, outsiders: [cy], () => bo.post_call(asking))
+    _ = worlds.secretly(owner: ann, outsiders: [copy cy], () => bo.post_call(asking))
+    work_on_a_draft(cy)
   })
 }
 
@@ -149,6 +152,7 @@ test "only the seller can tell who asked a question, even once it's answered" wi
     )
     ann.send(Server.questions.answer(id, ann.send(Server.questions.list(id))[0].id, "Yes"))
     expect di.send(Server.questions.list(id)).map(question => question.answer) == [some("Yes")]
+    work_on_a_draft(di)
   })
 }
 
@@ -187,4 +191,12 @@ fn set_up_users(name: Str) -> Customer {
     refused: [(signed_out, "/_calls/account/my_name"), (clerk, only_for_admins)],
     leavers: [(leaver, admin.new_call(Server.people.set_disabled(leaver_id, true)))],
   }
+}
+
+// two_worlds can't make up these calls, so an outsider makes them in the scene.
+fn work_on_a_draft(user: TestClient) {
+  id = user.send(Server.drafts.add(welding_cell()))
+  _ = user.send(Server.drafts.update(id, Edit.of(welding_cell(), welding_cell())))
+  user.send(Server.photos.add(id, picture()))
+  user.send(Server.drafts.delete(Seen.of(OwnDraft { id, listing: welding_cell() })))
 }
