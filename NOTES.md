@@ -3,11 +3,14 @@
 ## Open questions for the owner
 The brief is silent on these, so each says what the app does today.
 
-1. **May a bid be taken back, or a sale with bids be called off?** Neither. The brief says that a cell goes whole or in parts, and that each bid beats the last. So a mistyped or mischievous bid stands, and the seller has to settle it outside the app. The bid form repeats the amount, and warns of a raise that's five times what would win.
+1. **May a bid be taken back, or a sale with bids be called off?** Neither. The brief says that a cell goes whole or in parts, and that each bid beats the last. So a mistyped or mischievous bid stands, and the seller has to settle it outside the app. The bid form repeats the amount, and warns of a raise that's five times what would win. But any stranger can wreck a sale with one bid of $100,000,000: nobody can beat it, the other side may be told that it needs more than a bid can be, and the seller can only close on it and list the cell again. The alternative is to let the seller strike out a bid.
 2. **May someone bid less than a part's scrap value?** Yes, since the brief uses "scrap value where that is higher". Such a bid can't win, and the bidder is told so first. A bid that equals the scrap value wins the part.
-3. **Who may sell?** Anyone with an account. A cell belongs to the one account that listed it, so a colleague can't close the sale, and nor can staff. Disabling an account leaves its sales open and its bids standing.
+3. **Who may sell?** Anyone with an account. A cell belongs to the one account that listed it, so a colleague can't close the sale, and nor can staff. Disabling an account leaves its bids standing, and its sales open to bids that nobody can close. Nobody can remove a sale that's spam.
 4. **Is there a deadline?** No. A sale is open until its seller closes it.
 5. **How much may one account add?** 200 cells, 5,000 bids and 100 questions a day, which is at most about 20 MB of the server's memory. Someone with many accounts can still fill it, and then nobody can bid or close. Letting people in only by invitation would stop that (share/joining.stet).
+6. **May staff bid?** Yes. So one of them can bid $1 more and then disable their rival, who can't answer and isn't mailed. The alternative is to bar staff and admins from bidding.
+7. **Should a photo's location be removed?** It isn't. Every member gets the file as it was uploaded, and the seller is told so. This copy of Stet has no library to strip it, or to make a smaller cover for the list of sales.
+8. **May two parts of a cell have the same name?** Yes, and one may be called "Whole cell". The mail, the bid history and what's owed go by name alone, so only the sale's table of parts tells them apart. The alternative is to refuse such a listing.
 
 ## Rules that must always hold
 
@@ -43,7 +46,7 @@ The brief is silent on these, so each says what the app does today.
 - **A question** is seen only by its asker and the seller until it's answered. Then everyone sees it, without the asker's name. Only the seller answers, and an answer never changes.
 - **A seller** alone sees and changes their drafts, and sees their bidders' names.
 - **A seller and a winner** see each other's email address once the sale has closed.
-- **Staff and admins** manage accounts, and so see everyone's name and address. In a sale they have no more rights than anyone else.
+- **Staff and admins** manage accounts, and so see everyone's name and address. In a sale they have no more rights than anyone else, apart from disabling those who take part in it.
 
 ## Other rules that a user would notice
 - Amounts are in whole US dollars, up to $100,000,000, so a bid beats another by $1 or more.
@@ -52,6 +55,6 @@ The brief is silent on these, so each says what the app does today.
 - If a bid arrives as the seller is closing, they're shown the new result and asked again, unless they've ticked the box to close regardless.
 - A sale that's taken down and opened again has a new address.
 - The best bidder may raise their own bid, since their side may still be behind. One person may bid on both sides.
-- A bidder is mailed when someone else outbids them, or takes the lead from a bid of theirs that was winning, but only once in a sale until they bid again. A bid under scrap value was never winning, so its side losing the lead sends no mail. Everyone who bid is mailed when it closes. A warning that's still waiting to be sent is dropped once its reader bids again or the sale closes.
-- A cell has up to 8 photos of up to 8 MB each, which are fixed when its sale opens. One account can keep 2 GB of them.
+- A bidder is mailed when someone else outbids them, or takes the lead from a bid of theirs that was winning, but only once in a sale until they bid again. A bid under scrap value was never winning, so its side losing the lead sends no mail. Everyone who bid is mailed when it closes, unless their account is disabled. A warning that's still waiting to be sent is dropped once its reader bids again or the sale closes. Any mail is given up if the relay refuses it, or is down for three days.
+- A cell has up to 8 photos of up to 8 MB each, which are fixed when its sale opens, including any that has just arrived from the seller's other device. One account can keep 2,000 of them, or 2 GB.
 - A buyer can have 3 unanswered questions in a sale. A question is mailed to the seller, and its answer to the asker. Questions end at closing, and are deleted if the sale is taken down.

@@ -34,7 +34,7 @@ table setback(before: Standing, after: Standing) -> Str? {
 }
 
 // The holder of a best bid is due a warning just when a new bid passes theirs, or stops it from
-// winning. So nobody stops winning unawares, and nobody who's still winning is alarmed.
+// winning. `warn_of_bid` still sends none for their own bid, or if they've been warned already.
 pub proof fn setback_is_exact(before: Contest, held: Lot, best: Amount, lot: Lot, amount: Amount) {
   require before.has(held) and before.best_bid(held) == some(best)
   require before.has(lot) and amount > (before.best_bid(lot) else 0)

@@ -17,9 +17,10 @@ import ./state { State }
 export mutation place(edit db: State, edit tx: Tx, sale_id: Text, lot: Lot, amount: Amount) {
   // The rules would all hold if every bid were refused, or saved with some other amount.
   spec sale_before = (old db).sales.row(sale_id)
-  claim succeeds == (sale_before is some(was)
-    and is_valid(was, (old tx).user_id, lot, amount)
-    and not has_bid_enough(old db, (old tx).user_id, (old tx).now))
+  claim succeeds
+    == (sale_before is some(was)
+      and is_valid(was, (old tx).user_id, lot, amount)
+      and not has_bid_enough(old db, (old tx).user_id, (old tx).now))
   claim if succeeds and sale_before is some(was) {
     db.bids.row((sale_id, was.bid_count + 1)) is some(saved)
       and (saved.lot, saved.amount, saved.bidder_id) == (lot, amount, (old tx).user_id)

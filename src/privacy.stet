@@ -1,4 +1,4 @@
-// Proves that the replies about a sale give away no name or address that their reader may not know.
+// Proves that the replies about a sale give away no name that their reader may not know.
 // Each function makes a reply, changes the secret, and makes the reply again. Nothing calls them.
 import extra/data_table { Query, ServerPage }
 import server/backend { User }
