@@ -7,7 +7,7 @@ The brief is silent on these, so each says what the app does today.
 2. **May someone bid less than a part's scrap value?** Yes, since the brief uses "scrap value where that is higher". Such a bid can't win, and the bidder is told so first. A bid that equals the scrap value wins the part.
 3. **Who may sell?** Anyone with an account. A cell belongs to the one account that listed it, so a colleague can't close the sale, and nor can staff. Disabling an account leaves its bids standing, and its sales open to bids that nobody can close. Nobody can remove a sale that's spam.
 4. **Is there a deadline?** No. A sale is open until its seller closes it.
-5. **How much may one account add?** 200 cells, 5,000 bids and 100 questions a day, which is at most about 20 MB of the server's memory. Someone with many accounts can still fill it, and then nobody can bid or close. Letting people in only by invitation would stop that (share/joining.stet).
+5. **How much may one account add?** 200 cells, 5,000 bids and 100 questions a day, which is about 20 MB of rows at most. Someone with many accounts can still fill the server's memory, and then nobody can bid or close. Letting people in only by invitation would stop that (share/joining.stet).
 6. **May staff bid?** Yes. So one of them can bid $1 more and then disable their rival, who can't answer and isn't mailed. The alternative is to bar staff and admins from bidding.
 7. **Should a photo's location be removed?** It isn't. Every member gets the file as it was uploaded, and the seller is told so. This copy of Stet has no library to strip it, or to make a smaller cover for the list of sales.
 8. **May two parts of a cell have the same name?** Yes, and one may be called "Whole cell". The mail, the bid history and what's owed go by name alone, so only the sale's table of parts tells them apart. The alternative is to refuse such a listing.
