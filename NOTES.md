@@ -3,14 +3,7 @@
 ## Open questions for the owner
 The brief is silent on these, so each says what the app does today.
 
-1. **May a bid be taken back, or a sale with bids be called off?** Neither. The brief says that a cell goes whole or in parts, and that each bid beats the last. So a mistyped or mischievous bid stands, and the seller has to settle it outside the app. The bid form repeats the amount, and warns of a raise that's five times what would win. But any stranger can wreck a sale with one bid of $100,000,000: nobody can beat it, the other side may be told that it needs more than a bid can be, and the seller can only close on it and list the cell again. The alternative is to let the seller strike out a bid.
-2. **May someone bid less than a part's scrap value?** Yes, since the brief uses "scrap value where that is higher". Such a bid can't win, and the bidder is told so first. A bid that equals the scrap value wins the part.
-3. **Who may sell?** Anyone with an account. A cell belongs to the one account that listed it, so a colleague can't close the sale, and nor can staff. Disabling an account leaves its bids standing, and its sales open to bids that nobody can close. Nobody can remove a sale that's spam.
-4. **Is there a deadline?** No. A sale is open until its seller closes it.
-5. **How much may one account add?** 200 cells, 5,000 bids and 100 questions a day, which is about 20 MB of rows at most. Someone with many accounts can still fill the server's memory, and then nobody can bid or close. Letting people in only by invitation would stop that (share/joining.stet).
-6. **May staff bid?** Yes. So one of them can bid $1 more and then disable their rival, who can't answer and isn't mailed. The alternative is to bar staff and admins from bidding.
-7. **Should a photo's location be removed?** It isn't. Every member gets the file as it was uploaded, and the seller is told so. This copy of Stet has no library to strip it, or to make a smaller cover for the list of sales.
-8. **May two parts of a cell have the same name?** Yes, and one may be called "Whole cell". The mail, the bid history and what's owed go by name alone, so only the sale's table of parts tells them apart. The alternative is to refuse such a listing.
+1. **Is there a deadline?** No. A sale is open until its seller closes it.
 
 ## Rules that must always hold
 
@@ -26,15 +19,23 @@ The brief is silent on these, so each says what the app does today.
 - Each new bid beats the current one for the same thing, however old the bidder's screen is.
 - Nobody bids after closing.
 - Nobody bids on their own cell, or in someone else's name.
+- Nobody who is barred from a sale bids in it.
 - A bid that breaks none of those, and is within its bidder's allowance for the day, is accepted, with the lot and amount that were sent.
-- A bid is saved once, and is never changed or removed.
+- A bid is saved once, and is never removed. Its lot, amount and bidder never change.
 - A sale's counts of bids and bidders, and its best bids, agree with its saved bids.
+
+### Striking out
+- Only the seller strikes out a bid or bars a bidder, and only while the sale is open. Neither can be undone.
+- A bar strikes out all of that bidder's bids in that sale.
+- A struck bid never wins or costs its bidder anything. Each lot's best bid is its highest that isn't struck, and a new bid need only beat that.
+- Nobody is shown a struck bid as one that they still hold.
+- A strike or a bar changes no bidder's number, no allowance, and neither the count of bids nor of bidders.
 
 ### Sales
 - Nobody lists a cell in someone else's name.
 - What's for sale, and its scrap values, never change while the sale exists.
 - Only the seller closes a sale, and a closed sale never changes.
-- Only the seller takes a sale down, and only while it's open and nobody has bid.
+- Only the seller takes a sale down, and only while it's open and nobody has bid. A struck bid counts as a bid here.
 
 ### Room for everyone
 - In a day (UTC), one account adds at most 200 cells, 5,000 bids and 100 questions. A cell counts when its draft is first saved. A refused call doesn't count, and a removal gives nothing back.
@@ -52,9 +53,18 @@ The brief is silent on these, so each says what the app does today.
 - Amounts are in whole US dollars, up to $100,000,000, so a bid beats another by $1 or more.
 - A cell has from 2 to 40 parts.
 - What a seller has typed about a cell stays on their device until they save it, cancel or sign out.
-- If a bid arrives as the seller is closing, they're shown the new result and asked again, unless they've ticked the box to close regardless.
+- If a bid arrives or is struck out as the seller is closing, they're shown the new result and asked again, unless they've ticked the box to close regardless.
 - A sale that's taken down and opened again has a new address.
 - The best bidder may raise their own bid, since their side may still be behind. One person may bid on both sides.
-- A bidder is mailed when someone else outbids them, or takes the lead from a bid of theirs that was winning, but only once in a sale until they bid again. A bid under scrap value was never winning, so its side losing the lead sends no mail. Everyone who bid is mailed when it closes, unless their account is disabled. A warning that's still waiting to be sent is dropped once its reader bids again or the sale closes. Any mail is given up if the relay refuses it, or is down for three days.
+- A bidder is mailed when someone else outbids them, or takes the lead from a bid of theirs that was winning, but only once in a sale until they bid again. Everyone who bid is mailed when it closes, unless their account is disabled. A warning that's still waiting to be sent is dropped once its reader bids again or the sale closes. Any mail is given up if the relay refuses it, or is down for three days.
+- The seller confirms each strike and each bar. A struck bid stays in the history, marked "Struck out" for everyone. Someone who is barred may still ask questions, and bid in other sales.
+- A strike or a bar sends one mail to its bidder, and one to anyone else who starts or stops winning a lot because of it. That replaces any warning that's still waiting for them in that sale, and they can then be warned afresh. It's never dropped for a later mail, so it says how things stood just after the strike.
 - A cell has up to 8 photos of up to 8 MB each, which are fixed when its sale opens, including any that has just arrived from the seller's other device. One account can keep 2,000 of them, or 2 GB.
 - A buyer can have 3 unanswered questions in a sale. A question is mailed to the seller, and its answer to the asker. Questions end at closing, and are deleted if the sale is taken down.
+
+### Decided by the owner
+- **A buyer can't take back a bid.** The bid form repeats the amount, and warns of a raise that's five times what would win.
+- **A bid may be less than a part's scrap value.** It can't win, and the bidder is told so first. They get no mail when their side loses the lead. A bid that equals the scrap value wins the part.
+- **Anyone with an account may sell.** A cell belongs to the one account that listed it, so a colleague can't close the sale, and nor can staff. Disabling an account leaves its bids standing.
+- **The daily allowances stay as they are,** at about 20 MB of rows at most. Someone with many accounts can still fill the server's memory, and then nobody can bid or close. Letting people in only by invitation would stop that (share/joining.stet).
+- **A photo keeps its location.** Every member gets the file as it was uploaded, and the seller is told so.
