@@ -47,6 +47,23 @@ test "a warning says whether its reader was outbid or their side lost the lead, 
   })
 }
 
+test "a warning doesn't ask for more than a bid can be" {
+  play(() => {
+    (scene, since) = (parts_at_4800(), checkpoint())
+    scene.di.send(Server.bids.place(scene.id, :whole, 16_000))
+
+    // The other two parts add $800 as scrap.
+    (arm_bid, advice) = each(
+      (99_999_200, "$100,000,000 would win"),
+      (99_999_201, "no single bid can win"),
+      (100_000_000, "no single bid can win"),
+    )
+    scene.cy.send(Server.bids.place(scene.id, :part(0), Amount.of(arm_bid) else never))
+    expect mail_to("di", since)
+      == ["Whole cell: your bid of $16,000 isn't winning. As things stand, {advice}."]
+  })
+}
+
 test "everyone who bid is told the result, even if the server stops just after closing" {
   play(() => {
     (scene, since) = (parts_at_4800(), checkpoint())

@@ -157,6 +157,25 @@ test "the suggested whole bid ties with the parts, and wins" with test_tabs {
   })
 }
 
+test "no screen asks for more than a bid can be, and what a side needs stays exact" with test_tabs {
+  play(() => {
+    scene = parts_at_4800()
+    scene.di.send(Server.bids.place(scene.id, :whole, 16_000))
+    scene.cy.send(Server.bids.place(scene.id, :part(0), 100_000_000))
+    tab = scene.di.open_tab("/bids")
+    expect tab.texts(css(".to-win")) == ["No single bid can win"]
+    tab.click("Welding cell")
+    expect tab.texts(css(".needs")) == ["Needs $99,984,800 more"]
+    tab.click("Bid on the whole cell")
+    expect tab.texts(css(".suggestions")) == ["No single bid can win as things stand."]
+    tab.click("Cancel")
+    tab.click("Bid on Arm")
+    tab.type("Your bid ($)", "100000000")
+    expect tab.texts(css(".suggestions")) == ["No single bid can win as things stand."]
+    expect tab.texts(css(".forecast p")) == ["The best bid is already the most that a bid can be."]
+  })
+}
+
 test "a slip of the finger is pointed out, or refused" with test_tabs {
   play(() => {
     scene = parts_at_4800()
