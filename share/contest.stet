@@ -110,10 +110,10 @@ pub fn Contest.awards(self) -> List<Award> {
 }
 
 // The least that beats the current bid.
-pub fn Contest.least_bid(self, lot: Lot) -> Int { (@best_bid(lot) else 0) + 1 }
+pub fn Contest.least_bid(self, lot: Lot) -> Amount { (@best_bid(lot) else 0) + 1 }
 
 // The least that beats the current bid and would then be winning, with no help from other bidders.
-pub fn Contest.bid_to_win(self, lot: Lot) -> Int {
+pub fn Contest.bid_to_win(self, lot: Lot) -> Amount {
   counted = match lot {
     :whole => @whole_bid else 0
     :part(position) => @parts[position].value()
