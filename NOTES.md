@@ -50,7 +50,7 @@ The brief is silent on these, so each says what the app does today.
 - **Staff and admins** manage accounts, and so see everyone's name and address. In a sale they have no more rights than anyone else, apart from disabling those who take part in it.
 
 ## Other rules that a user would notice
-- Amounts are in whole US dollars, up to $100,000,000, so a bid beats another by $1 or more.
+- Amounts are in whole US dollars, up to $100,000,000, so a bid beats another by $1 or more. Where it would take more than that to win, a bidder is told that no single bid can win.
 - A cell has from 2 to 40 parts.
 - What a seller has typed about a cell stays on their device until they save it, cancel or sign out.
 - If a bid arrives or is struck out as the seller is closing, they're shown the new result and asked again, unless they've ticked the box to close regardless.

@@ -109,17 +109,19 @@ pub fn Contest.awards(self) -> List<Award> {
   })
 }
 
-// The least that beats the current bid.
-pub fn Contest.least_bid(self, lot: Lot) -> Amount { (@best_bid(lot) else 0) + 1 }
+// The least that beats the current bid, or none if that's already the most that a bid can be.
+pub fn Contest.least_bid(self, lot: Lot) -> Amount? { Amount.of((@best_bid(lot) else 0) + 1) }
 
 // The least that beats the current bid and would then be winning, with no help from other bidders.
-pub fn Contest.bid_to_win(self, lot: Lot) -> Amount {
+// It's none if no single bid can win.
+pub fn Contest.bid_to_win(self, lot: Lot) -> Amount? {
   counted = match lot {
     :whole => @whole_bid else 0
     :part(position) => @parts[position].value()
   }
 
-  max(@least_bid(lot), counted + @needs(lot.side()))
+  least = try @least_bid(lot)
+  Amount.of(max(least, counted + @needs(lot.side())))
 }
 
 // The contest as it would be with this as the lot's best bid.

@@ -49,9 +49,10 @@ pub proof fn needs_is_exact(contest: Contest, lot: Lot, amount: Amount) {
   claim (next.leader() == lot.side()) == (added >= contest.needs(lot.side()))
 }
 
-// The suggested bid is accepted and wins, and no lower one does both.
+// The suggested bid is accepted and wins, and no lower one does both. If none is suggested, no bid
+// does both.
 pub proof fn bid_to_win_is_exact(contest: Contest, lot: Lot, amount: Amount) {
   require contest.has(lot)
   claim (amount > (contest.best_bid(lot) else 0) and contest.with_bid(lot, amount).is_winning(lot))
-    == (amount >= contest.bid_to_win(lot))
+    == (contest.bid_to_win(lot) is some(suggested) and amount >= suggested)
 }

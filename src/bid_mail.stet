@@ -48,10 +48,14 @@ pub proof fn setback_is_exact(before: Contest, held: Lot, best: Amount, lot: Lot
 
 fn warning(sale: Sale, contest: Contest, bid: Bid) -> Text {
   """
-    {bid.lot.name_in(sale.listing)}: your bid of {dollars(bid.amount)} isn't winning. As things stand, {dollars(contest.bid_to_win(bid.lot))} would win.
+    {bid.lot.name_in(sale.listing)}: your bid of {dollars(bid.amount)} isn't winning. As things stand, {advice(contest, bid.lot)}.
 
     We won't write about this sale again until it closes, or you place another bid.
     """
+}
+
+fn advice(contest: Contest, lot: Lot) -> Text {
+  contest.bid_to_win(lot).map(amount => "{dollars(amount)} would win") else "no single bid can win"
 }
 
 // Tells everyone who bid whether they've won.

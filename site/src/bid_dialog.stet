@@ -14,7 +14,7 @@ pub view BidDialog(sale: SaleView, lot: Lot, on.close) {
   live contest = sale.contest
   live has_best_bid = view_of(sale, lot).my_bid is some(mine) and @contest.best_bid(lot) == mine
   live title = if lot is :whole { "the whole cell" } else { lot.name_in(sale.listing) }
-  live would_be = if @typed is some(amount) and amount >= @contest.least_bid(lot) {
+  live would_be = if @typed is some(amount) and amount > (@contest.best_bid(lot) else 0) {
     @contest.with_bid(lot, amount)
   } else {
     @contest
@@ -88,23 +88,22 @@ fn going_price(contest: Contest, lot: Lot, is_mine: Bool) -> Text {
 view Suggestions(contest: Contest, lot: Lot, has_best_bid: Bool, on.pick: Amount) {
   // Anything under a part's scrap value can't win, so that isn't worth suggesting.
   live scrap = if lot is :part(position) { contest.parts[position].scrap } else { 0 }
-  live lowest = max(contest.least_bid(lot), @scrap)
+  live lowest = contest.least_bid(lot).map(least => Amount(max(least, @scrap)))
   live to_win = contest.bid_to_win(lot)
 
   // Someone whose bid is already waiting on the others gains nothing by adding $1 to it.
-  live is_waiting = has_best_bid and contest.least_bid(lot) > @scrap
+  live is_waiting = has_best_bid and (contest.best_bid(lot) else 0) >= @scrap
 
   <div class="row suggestions">
-    if Amount.of(@to_win) is some(amount) {
+    if @to_win is some(amount) {
       <button type="button" on.click={on.pick(amount)}>
         <strong>{dollars(amount)}</strong>
         " wins as things stand"
       </button>
+    } else {
+      <p class="muted">"No single bid can win as things stand."</p>
     }
-    if lot is :part(_)
-        and not @is_waiting
-        and @lowest < @to_win
-        and Amount.of(@lowest) is some(amount) {
+    if lot is :part(_) and not @is_waiting and @lowest != @to_win and @lowest is some(amount) {
       <button type="button" on.click={on.pick(amount)}>
         <strong>{dollars(amount)}</strong>
         " wins if others add the rest"
@@ -123,9 +122,10 @@ view Forecast(contest: Contest, lot: Lot, typed: Amount?) {
       (tone, words) = forecast(contest, lot, amount)
       <p class="alert {tone}">{words}</p>
       if contest.best_bid(lot) is not none
-          and amount >= contest.bid_to_win(lot) * suspicious_multiple {
+          and contest.bid_to_win(lot) is some(to_win)
+          and amount >= to_win * suspicious_multiple {
         <p class="alert warning">
-          "Check the amount. It's far above the {dollars(contest.bid_to_win(lot))} that would win now."
+          "Check the amount. It's far above the {dollars(to_win)} that would win now."
         </p>
       }
     }
@@ -134,8 +134,10 @@ view Forecast(contest: Contest, lot: Lot, typed: Amount?) {
 
 // What a bid would do, and the tone to say that in.
 fn forecast(contest: Contest, lot: Lot, amount: Amount) -> (Literal, Text) {
-  if amount < contest.least_bid(lot) {
-    return ("danger", "It takes at least {dollars(contest.least_bid(lot))} to beat the best bid.")
+  least = contest.least_bid(lot)
+    else return ("danger", "The best bid is already the most that a bid can be.")
+  if amount < least {
+    return ("danger", "It takes at least {dollars(least)} to beat the best bid.")
   }
 
   next = contest.with_bid(lot, amount)

@@ -67,7 +67,13 @@ view StakeCard(sale: SaleSummary, bids: List<HighestBid>) {
           <div>
             {bid.lot.name_in(sale.listing)}
             if not sale.is_closed and not is_winning(sale, bid) {
-              <small class="to-win">"{dollars(sale.contest.bid_to_win(bid.lot))} would win"</small>
+              <small class="to-win">
+                if sale.contest.bid_to_win(bid.lot) is some(amount) {
+                  "{dollars(amount)} would win"
+                } else {
+                  "No single bid can win"
+                }
+              </small>
             }
           </div>
           <OwnBid
