@@ -3,9 +3,11 @@ import calls { Seen }
 import tasks
 import test_tabs { css }
 import server/scenarios { TestClient, anonymous, becomes_true, kill, start, wait }
-import ./account { joined }
+import ./account { joined, signed_in }
+import ./closing
 import ./examples { open_sale, parts_at_4800 }
 import ./main { play }
+import ./people { id_of, invited }
 import ./sales
 import ./drafts
 
@@ -41,6 +43,25 @@ test "a seller, a visitor and a bid for nothing are all refused" {
     expect anonymous().send(Server.bids.place(id, :whole, 5_000)) fails e and e.kind is :signed_out
     expect bo.send(Server.bids.place(id, :part(3), 5_000)) fails e
       and e.message == "This cell has no such part."
+  })
+}
+
+const staff_refusal = "Staff and admins can't bid, since they can disable other bidders."
+
+test "staff and admins can't bid, but a bid from before someone got the role stands" {
+  play(() => {
+    (ann, bo, admin) = (joined("ann"), joined("bo"), signed_in("admin"))
+    id = open_sale(ann)
+    bo.send(Server.bids.place(id, :whole, 5_000))
+    raise = Server.bids.place(id, :whole, 5_001)
+    for rival in [invited("clerk", :staff).0, copy admin] {
+      expect rival.send(raise) fails e and e.message == staff_refusal
+    }
+
+    admin.send(Server.people.set_role(id_of(admin, "bo"), :staff))
+    expect bo.send(raise) fails e and e.message == staff_refusal
+    ann.send(Server.closing.close(id, Seen.of(1)))
+    expect ann.send(Server.closing.deals(id)).map(deal => "{deal.name} {deal.total}") == ["bo 5000"]
   })
 }
 
@@ -225,6 +246,21 @@ test "a seller isn't offered a way to bid" with test_tabs {
     scene = parts_at_4800()
     tab = scene.ann.open_tab("/sales/{scene.id}")
     expect not tab.is_visible("Bid on Arm") and not tab.is_visible("Bid on the whole cell")
+  })
+}
+
+test "staff are told why they can't bid, even if they've begun to" with test_tabs {
+  play(() => {
+    (scene, admin) = (parts_at_4800(), signed_in("admin"))
+    tab = scene.di.open_tab("/sales/{scene.id}")
+    tab.click("Bid on Arm")
+    admin.send(Server.people.set_role(id_of(admin, "di"), :staff))
+    expect becomes_true(45s, () => tab.texts(css("dialog .alert")) == [staff_refusal])
+    expect tab.is_disabled("Place bid")
+
+    office = admin.open_tab("/sales/{scene.id}")
+    expect office.is_visible(staff_refusal) and office.is_visible("Send question")
+    expect not office.is_visible("Bid on Arm") and not office.is_visible("Bid on the whole cell")
   })
 }
 
