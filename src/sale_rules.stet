@@ -1,5 +1,6 @@
 // How a sale and its bids may change. `State.rules` holds every change to these. They share no
 // code with the mutations, so that one slip can't get past both.
+import ./roles { Role }
 import ./sale { Bid, Sale }
 import ./state { Question, State }
 
@@ -38,6 +39,10 @@ pub fn removals_are_allowed(before: State, after: State, user_id: Str) -> Bool {
 
 pub fn bids_are_own(before: State, after: State, user_id: Str) -> Bool {
   all_new_bids(before, after, (bid, sale) => bid.bidder_id == user_id and sale.seller_id != user_id)
+}
+
+pub fn staff_place_no_bids(before: State, after: State, rank: Int) -> Bool {
+  all_new_bids(before, after, (_, _) => rank < Role.staff.rank())
 }
 
 pub fn bids_beat_the_best(before: State, after: State) -> Bool {

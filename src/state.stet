@@ -152,6 +152,12 @@ pub State is saved_state.Stored {
     )
     proved require kept_bidders
 
+    kept_fair = tx.keeps_rule(
+      "nobody who can disable a rival bids",
+      sale_rules.staff_place_no_bids(before, after, tx.role),
+    )
+    proved require kept_fair
+
     kept_higher = tx.keeps_rule(
       "each new bid beats the current one for the same thing",
       sale_rules.bids_beat_the_best(before, after)

@@ -133,6 +133,12 @@ test "nobody bids on their own cell, or in someone else's name" {
   expect breaks(rule, "bo", current => force_bid(edit current, bid_of("cy", 1_000)))
 }
 
+test "nobody who can disable a rival bids" {
+  rank = each(Role.staff, Role.admin).rank()
+  expect first_broken("cy", rank, current => force_bid(edit current, bid_of("cy", 1_000)))
+    == "nobody who can disable a rival bids"
+}
+
 test "each new bid beats the current one for the same thing" {
   rule = "each new bid beats the current one for the same thing"
   expect may_add(:bids, "cy", current => force_bid(edit current, bid_of("cy", 901)))
