@@ -20,6 +20,7 @@ The brief is silent on these, so each says what the app does today.
 - Nobody bids after closing.
 - Nobody bids on their own cell, or in someone else's name.
 - Nobody who is barred from a sale bids in it.
+- Staff and admins don't bid. Bids from before they got the role stand.
 - A bid that breaks none of those, and is within its bidder's allowance for the day, is accepted, with the lot and amount that were sent.
 - A bid is saved once, and is never removed. Its lot, amount and bidder never change.
 - A sale's counts of bids and bidders, and its best bids, agree with its saved bids.
@@ -42,12 +43,12 @@ The brief is silent on these, so each says what the app does today.
 
 ### Who may see and do what
 - **A visitor** may only sign in or join.
-- **Anyone with an account** may see every sale and its bids, bid on other people's cells, and list their own.
+- **Anyone with an account** may see every sale and its bids, and list their own cells. A member may bid on other people's.
 - **A bidder** is known to everyone but the seller only by a number, such as "Bidder 2", which is given afresh in each sale, and is theirs alone throughout it.
 - **A question** is seen only by its asker and the seller until it's answered. Then everyone sees it, without the asker's name. Only the seller answers, and an answer never changes.
 - **A seller** alone sees and changes their drafts, and sees their bidders' names.
 - **A seller and a winner** see each other's email address once the sale has closed.
-- **Staff and admins** manage accounts, and so see everyone's name and address. In a sale they have no more rights than anyone else, apart from disabling those who take part in it.
+- **Staff and admins** manage accounts, and so see everyone's name and address. They can't bid, and a sale's page tells them why. Otherwise they have no more rights in a sale than anyone else, apart from disabling those who take part in it.
 
 ## Other rules that a user would notice
 - Amounts are in whole US dollars, up to $100,000,000, so a bid beats another by $1 or more. Where it would take more than that to win, a bidder is told that no single bid can win.

@@ -5,6 +5,7 @@ import server/backend { User }
 import server/private_rows { Private }
 import ./account
 import ./outcome
+import ./roles { Role }
 import ./sale { Bid, Photo, Sale }
 import ./state { DraftSale, Question, State }
 
@@ -38,7 +39,8 @@ pub fn own_draft(db: State, user: User, id: Str) -> DraftSale {
 
 // ## Sales
 
-pub type SaleAction = see | bid | ask | answer | close | take_down
+// A bid is the only action in which a person's role counts.
+pub type SaleAction = see | bid(Role) | ask | answer | close | take_down
 
 type Stage = no_bids | bidding | closed
 
@@ -47,26 +49,32 @@ fn stage_of(sale: Sale) -> Stage {
   if sale.best_bids.is_empty() { :no_bids } else { :bidding }
 }
 
+const not_for_staff = "Staff and admins can't bid, since they can disable other bidders."
+
 // Why someone may not do this to a sale, or none if they may. The first row that matches wins.
 table refusals(action: SaleAction, is_seller: Bool, stage: Stage) -> Str? {
-  :see       | _     | _        => none
-  :bid       | true  | _        => "You can't bid on your own cell."
-  :bid       | false | :closed  => "This sale has closed, so your bid wasn't placed."
-  :ask       | true  | _        => "You can't ask about your own cell."
-  :answer    | false | _        => "Only its seller can answer a question about a cell."
-  :close     | false | _        => "Only its seller can close a sale."
-  :take_down | false | _        => "Only its seller can take a sale down."
-  :take_down | true  | :bidding => "Someone has bid, so this sale can't be taken down."
-  _          | _     | :closed  => "This sale has already closed."
-  _          | _     | _        => none
+  :see                         | _     | _        => none
+  :bid(_)                      | true  | _        => "You can't bid on your own cell."
+  :bid(_)                      | false | :closed  => "This sale has closed, so your bid wasn't placed."
+  :bid(:staff) | _     | _        => not_for_staff
+  :bid(:admin) | _ | _ => not_for_staff
+  :ask                         | true  | _        => "You can't ask about your own cell."
+  :answer                      | false | _        => "Only its seller can answer a question about a cell."
+  :close                       | false | _        => "Only its seller can close a sale."
+  :take_down                   | false | _        => "Only its seller can take a sale down."
+  :take_down                   | true  | :bidding => "Someone has bid, so this sale can't be taken down."
+  _                            | _     | :closed  => "This sale has already closed."
+  _                            | _     | _        => none
 }
 
-fn refusal(user_id: Str, sale: Sale, action: SaleAction) -> Str? {
-  // While a sale is open, anyone but its seller may bid or ask, and its seller may do the rest.
+pub fn refusal(user_id: Str, sale: Sale, action: SaleAction) -> Str? {
+  // While a sale is open, anyone but its seller may ask, and may bid unless they're staff or an
+  // admin. Its seller may do the rest.
   spec is_open = sale.closed_at is none
   claim (result is none) == match action {
     :see => true
-    :bid | :ask => is_open and sale.seller_id != user_id
+    :bid(role) => is_open and sale.seller_id != user_id and role is :member
+    :ask => is_open and sale.seller_id != user_id
     :answer | :close => is_open and sale.seller_id == user_id
     :take_down => is_open and sale.seller_id == user_id and sale.best_bids.is_empty()
   }

@@ -182,7 +182,7 @@ fn set_up_users(name: Str) -> Customer {
   clerk.send(Server.questions.ask(open_sale(user), "Does it still run?"))
   user.send(Server.bids.place(open_sale(leaver), :whole, 2_500))
   sold = open_sale(user)
-  clerk.send(Server.bids.place(sold, :whole, 2_500))
+  joined("buyer-{name}").send(Server.bids.place(sold, :whole, 2_500))
   user.send(Server.closing.close_regardless(sold))
   Customer {
     people: [user],

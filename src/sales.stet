@@ -8,6 +8,7 @@ import ../share/money { Amount }
 import ./access
 import ./account
 import ./drafts { OwnDraft }
+import ./roles
 import ./sale { Bid, Sale }
 import ./state { DraftSale, State }
 
@@ -28,6 +29,7 @@ pub data SaleView {
   bidder_count: Int,
   is_mine: Bool,
   may_bid: Bool,
+  bid_refusal: Text?,
   may_ask: Bool,
   may_answer: Bool,
   may_close: Bool,
@@ -46,6 +48,7 @@ export query one(user: User, db: State, id: Text) -> SaleView {
 
   sale = access.sale(db, user.id, id, :see)
   my_bids = access.own_bids_in(db, user.id, id)
+  bid_refusal = access.refusal(user.id, sale, :bid(roles.with_rank(user.role)))
   SaleView {
     id,
     listing: sale.listing,
@@ -62,7 +65,8 @@ export query one(user: User, db: State, id: Text) -> SaleView {
     bid_count: sale.bid_count,
     bidder_count: sale.bidder_count,
     is_mine: sale.seller_id == user.id,
-    may_bid: access.may(user.id, sale, :bid),
+    may_bid: bid_refusal is none,
+    bid_refusal: bid_refusal.map(reason => Text(reason)),
     may_ask: access.may(user.id, sale, :ask),
     may_answer: access.may(user.id, sale, :answer),
     may_close: access.may(user.id, sale, :close),

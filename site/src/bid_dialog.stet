@@ -60,10 +60,12 @@ pub view BidDialog(sale: SaleView, lot: Lot, on.close) {
         />
       }
       <Comparison contest={@would_be} listing={sale.listing}/>
-      if sale.may_bid {
-        <Forecast contest={@contest} lot={lot} typed={@typed}/>
-      } else {
+      if sale.closed_at is not none {
         <p class="alert danger" role="status">"The seller has just closed this sale."</p>
+      } else if sale.bid_refusal is some(reason) {
+        <p class="alert danger" role="status">{reason}</p>
+      } else {
+        <Forecast contest={@contest} lot={lot} typed={@typed}/>
       }
       <footer>
         <button class="primary" disabled={not sale.may_bid}>

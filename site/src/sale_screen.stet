@@ -55,6 +55,9 @@ view SaleScreen(id: Text) at "/sales/{id}" in Shell {
         }
       </div>
     </header>
+    if @sale.closed_at is none and not @sale.is_mine and @sale.bid_refusal is some(reason) {
+      <p class="alert">{reason}</p>
+    }
     <DealsCard deals={@deals} is_seller={@sale.is_mine}/>
     <Gallery cell_id={id} photo_ids={@sale.photo_ids}/>
     <ContestCard sale={@sale}/>
