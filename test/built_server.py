@@ -26,15 +26,18 @@ def start_server(**more_settings):
 
 
 class Person:
-    def __init__(self, name, sends_keys=True):
+    def __init__(self, name, sends_keys=True, has_joined=False):
         self.browser = urllib.request.build_opener(
             urllib.request.ProxyHandler({}), urllib.request.HTTPCookieProcessor()
         )
         self.name, self.sends_keys = name, sends_keys
-        details = {"name": name, "email": f"{name}@example.com", "password": "a-long-password"}
-        self.call("account/join", **details)
+        details = {"email": f"{name}@example.com", "password": "a-long-password"}
+        if has_joined:
+            self.call("account/sign_in", **details)
+            return
+        self.call("account/join", name=name, **details)
         code = wait_for(rf'to "{name}@example.com".*\n.*mail: +(\S+)\n')[1]
-        self.call("account/join", **details, code=code)
+        self.call("account/join", name=name, **details, code=code)
 
     def call(self, export, **arguments):
         url = os.environ["URL"]

@@ -1,0 +1,105 @@
+// A disabled seller can't close a sale, so their open sales are paused.
+import tasks
+import test_tabs { css }
+import server/scenarios { TestClient, becomes_true, kill, start }
+import ./account { joined, signed_in }
+import ./bids
+import ./catalog { Status }
+import ./closing
+import ./examples { open_sale }
+import ./main { play }
+import ./people { id_of }
+import ./questions
+import ./sales
+
+with scenarios
+
+const paused = "This sale is paused, so it isn't taking bids or questions."
+
+fn set_disabled(name: Str, is_disabled: Bool) {
+  admin = signed_in("admin")
+  admin.send(Server.people.set_disabled(id_of(admin, name), is_disabled))
+}
+
+fn listed(reader: TestClient, status: Status, search: Str = "") -> List<Text> {
+  reader.send(Server.catalog.browse(status, search, none)).sales.map(sale => sale.id)
+}
+
+test "a disabled seller's sale is unlisted and takes nothing, until they're enabled" {
+  play(() => {
+    (ann, bo, cy) = (joined("ann"), joined("bo"), joined("cy"))
+    (id, other_id) = (open_sale(ann), open_sale(bo))
+    bo.send(Server.bids.place(id, :whole, 2_500))
+    as_it_was = bo.send(Server.sales.one(id))
+    set_disabled("ann", true)
+    if each(false, true) {
+      kill()
+      start([])
+    }
+
+    (bid, question) = (Server.bids.place(id, :whole, 3_000), Server.questions.ask(id, "Running?"))
+    expect cy.send(bid) fails e and e.message == paused
+    expect cy.send(question) fails e and e.message == paused
+    expect listed(cy, :open) == [other_id] and listed(cy, :open, "welding") == [other_id]
+    expect signed_in("admin").send(Server.closing.close_regardless(id)) fails e
+      and e.message == "Only its seller can close a sale."
+    cy.send(Server.bids.place(other_id, :whole, 3_000))
+
+    set_disabled("ann", false)
+    expect listed(cy, :open) == [other_id, id] and bo.send(Server.sales.one(id)) == as_it_was
+    cy.send(bid)
+    cy.send(question)
+  })
+}
+
+test "disabling a seller leaves their closed sales as they were" with test_tabs {
+  play(() => {
+    (ann, bo) = (joined("ann"), joined("bo"))
+    id = open_sale(ann)
+    bo.send(Server.bids.place(id, :whole, 2_500))
+    ann.send(Server.closing.close_regardless(id))
+    as_it_was = (bo.send(Server.sales.one(id)), bo.send(Server.closing.deals(id)))
+    set_disabled("ann", true)
+    expect (bo.send(Server.sales.one(id)), bo.send(Server.closing.deals(id))) == as_it_was
+    expect listed(bo, :closed) == [id] and not bo.open_tab("/bids").is_visible("Paused")
+  })
+}
+
+test "a bid that races its seller's disabling is either saved, or refused as paused" {
+  play(() => {
+    (id, bo, admin) = (open_sale(joined("ann")), joined("bo"), signed_in("admin"))
+    disabling = Server.people.set_disabled(id_of(admin, "ann"), true)
+    simulate(only: [], () => {
+      replies = tasks.map_index(2, i => match i {
+        0 => bo.post_call(Server.bids.place(id, :whole, 3_000))
+        else => admin.post_call(disabling)
+      })
+
+      is_saved = bo.send(Server.sales.one(id)).bid_count == 1
+      expect replies[1].status() == 200
+      expect if is_saved { replies[0].status() == 200 } else { replies[0].contains(paused) }
+    })
+  })
+}
+
+test "open screens say that a sale is paused, and a bid from an old one is refused" with test_tabs {
+  play(() => {
+    (id, bo, cy) = (open_sale(joined("ann")), joined("bo"), joined("cy"))
+    bo.send(Server.bids.place(id, :whole, 2_500))
+    (page, own_bids, late) =
+      (bo.open_tab("/sales/{id}"), bo.open_tab("/bids"), cy.open_tab("/sales/{id}"))
+    late.click("Bid on the whole cell")
+    late.type("Your bid ($)", "3000")
+    late.set_network(:late_request(2s))
+    late.click("Bid $3,000")
+    set_disabled("ann", true)
+    expect becomes_true(15s, () => late.texts(css(".form-error")) == [paused])
+    expect late.is_disabled("Bid $3,000")
+    expect page.texts(css(".facts .badge")) == ["Paused"] and own_bids.is_visible("Paused")
+    expect not page.is_visible("Bid on Arm") and not page.is_visible("Send question")
+
+    set_disabled("ann", false)
+    expect becomes_true(5s, () => page.texts(css(".facts .badge")) == ["Open for bids"])
+    expect page.texts(css(".own-bid")) == ["$2,500 · Winning"] and not own_bids.is_visible("Paused")
+  })
+}

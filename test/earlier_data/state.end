@@ -1,0 +1,2 @@
+
+648608968 17389 35 2 5713

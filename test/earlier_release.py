@@ -1,0 +1,50 @@
+#!/usr/bin/env python3
+"""Starts the built server on data that this release can't make, and an earlier one did.
+
+The release at commit ee1f381 wrote earlier_data/. In it:
+- Ann sells "Twins" and "Quiet twins", whose parts are Fixture, Fixture and Whole cell. For the
+  first part of "Twins", Bo has bid $900 and Cy $100,000,000.
+- Ann's draft "Draft twins" has two parts named Fixture.
+- Di sells "Abandoned", where Bo has bid $2,500 for the whole. The admin has disabled Di.
+"""
+import shutil
+import urllib.error
+from pathlib import Path
+
+from built_server import Person, start_server, wait_for
+
+
+def refusal(person, export, **arguments):
+    try:
+        person.call(export, **arguments)
+    except urllib.error.HTTPError as error:
+        return error.read().decode()
+    raise AssertionError(f"{export} wasn't refused")
+
+
+def open_sales(reader):
+    page = reader.call("catalog/browse", status="open", search="")
+    return {sale["listing"]["title"]: sale["id"] for sale in page["sales"]}
+
+
+def a_disabled_sellers_sale_is_paused(bo, admin):
+    assert "Abandoned" not in open_sales(bo)
+    [sale] = [stake["sale"] for stake in bo.call("catalog/bidding") if stake["sale"]["is_paused"]]
+    bid = {"sale_id": sale["id"], "lot": "whole", "amount": 3_000}
+    assert "This sale is paused" in refusal(bo, "bids/place", **bid)
+
+    [di] = [person for person in admin.call("people/list") if person["name"] == "di"]
+    admin.call("people/set_disabled", id=di["id"], is_disabled=False)
+    assert open_sales(bo)["Abandoned"] == sale["id"]
+    assert bo.call("sales/one", id=sale["id"])["contest"]["whole_bid"] == 2_500
+    bo.call("bids/place", **bid)
+
+
+shutil.copytree(Path(__file__).parent / "earlier_data", "data")
+server = start_server()
+try:
+    wait_for("ready")
+    bo, admin = (Person(name, has_joined=True) for name in ("bo", "admin"))
+    a_disabled_sellers_sale_is_paused(bo, admin)
+finally:
+    server.kill()
