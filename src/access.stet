@@ -53,18 +53,18 @@ const not_for_staff = "Staff and admins can't bid, since they can disable other 
 
 // Why someone may not do this to a sale, or none if they may. The first row that matches wins.
 table refusals(action: SaleAction, is_seller: Bool, stage: Stage) -> Str? {
-  :see                         | _     | _        => none
-  :bid(_)                      | true  | _        => "You can't bid on your own cell."
-  :bid(_)                      | false | :closed  => "This sale has closed, so your bid wasn't placed."
+  :see         | _     | _        => none
+  :bid(_)      | true  | _        => "You can't bid on your own cell."
+  :bid(_)      | false | :closed  => "This sale has closed, so your bid wasn't placed."
   :bid(:staff) | _     | _        => not_for_staff
-  :bid(:admin) | _ | _ => not_for_staff
-  :ask                         | true  | _        => "You can't ask about your own cell."
-  :answer                      | false | _        => "Only its seller can answer a question about a cell."
-  :close                       | false | _        => "Only its seller can close a sale."
-  :take_down                   | false | _        => "Only its seller can take a sale down."
-  :take_down                   | true  | :bidding => "Someone has bid, so this sale can't be taken down."
-  _                            | _     | :closed  => "This sale has already closed."
-  _                            | _     | _        => none
+  :bid(:admin) | _     | _        => not_for_staff
+  :ask         | true  | _        => "You can't ask about your own cell."
+  :answer      | false | _        => "Only its seller can answer a question about a cell."
+  :close       | false | _        => "Only its seller can close a sale."
+  :take_down   | false | _        => "Only its seller can take a sale down."
+  :take_down   | true  | :bidding => "Someone has bid, so this sale can't be taken down."
+  _            | _     | :closed  => "This sale has already closed."
+  _            | _     | _        => none
 }
 
 pub fn refusal(user_id: Str, sale: Sale, action: SaleAction) -> Str? {

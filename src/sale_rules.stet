@@ -1,5 +1,6 @@
 // How a sale and its bids may change. `State.rules` holds every change to these. They share no
 // code with the mutations, so that one slip can't get past both.
+import server/members { Members }
 import ./roles { Role }
 import ./sale { Bid, Sale }
 import ./state { Question, State }
@@ -81,6 +82,15 @@ pub fn best_bids_were_placed(before: State, after: State) -> Bool {
 
 pub fn bids_come_before_closing(before: State, after: State) -> Bool {
   all_new_bids(before, after, (_, sale) => sale.closed_at is none)
+}
+
+// This goes by the account itself, and not by anything that the app keeps about it.
+pub fn paused_sales_take_nothing(before: State, after: State, accounts: Members) -> Bool {
+  all_new_bids(before, after, (_, sale) => accounts.get(sale.seller_id)?.disabled != true)
+    and after.questions.all_changes(before.questions, ((sale_id, _), was, _) => {
+      (none, some(sale)) = (was, before.sales.get(sale_id)) else return true
+      accounts.get(sale.seller_id)?.disabled != true
+    })
 }
 
 pub fn closed_sales_are_final(before: State, after: State) -> Bool {

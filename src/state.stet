@@ -197,6 +197,12 @@ pub State is saved_state.Stored {
     )
     proved require kept_closer
 
+    kept_paused = tx.keeps_rule(
+      "nobody bids or asks while a sale's seller is disabled",
+      sale_rules.paused_sales_take_nothing(before, after, tx.members),
+    )
+    proved require kept_paused
+
     // ## Questions
 
     kept_answers = tx.keeps_rule(
