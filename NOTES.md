@@ -20,6 +20,7 @@ The brief is silent on these, so each says what the app does today.
 - Nobody bids after closing.
 - Nobody bids on their own cell, or in someone else's name.
 - Nobody who is barred from a sale bids in it.
+- Nobody bids or asks in a paused sale. An open sale is paused just while its seller is disabled.
 - Staff and admins don't bid. Bids from before they got the role stand.
 - A bid that breaks none of those, and is within its bidder's allowance for the day, is accepted, with the lot and amount that were sent.
 - A bid is saved once, and is never removed. Its lot, amount and bidder never change.
@@ -55,6 +56,7 @@ The brief is silent on these, so each says what the app does today.
 - A cell has from 2 to 40 parts.
 - What a seller has typed about a cell stays on their device until they save it, cancel or sign out.
 - If a bid arrives or is struck out as the seller is closing, they're shown the new result and asked again, unless they've ticked the box to close regardless.
+- A paused sale is left out of the list of open sales and its search. Its page and "Your bids" say "Paused", and don't say why. Enabling its seller resumes it as it was, and nobody is mailed about either.
 - A sale that's taken down and opened again has a new address.
 - The best bidder may raise their own bid, since their side may still be behind. One person may bid on both sides.
 - A bidder is mailed when someone else outbids them, or takes the lead from a bid of theirs that was winning, but only once in a sale until they bid again. Everyone who bid is mailed when it closes, unless their account is disabled. A warning that's still waiting to be sent is dropped once its reader bids again or the sale closes. Any mail is given up if the relay refuses it, or is down for three days.

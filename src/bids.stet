@@ -9,6 +9,7 @@ import ./access
 import ./allowances
 import ./bid_mail
 import ./ledger
+import ./pausing
 import ./roles { Role }
 import ./sale { Bid, Sale }
 import ./state { State }
@@ -22,6 +23,7 @@ export mutation place(edit db: State, edit tx: Tx, sale_id: Text, lot: Lot, amou
     == (sale_before is some(was)
       and is_valid(was, (old tx).user_id, lot, amount)
       and (old tx).role < Role.staff.rank()
+      and (old tx).members.get(was.seller_id)?.disabled != true
       and not has_bid_enough(old db, (old tx).user_id, (old tx).now))
   claim if succeeds and sale_before is some(was) {
     db.bids.row((sale_id, was.bid_count + 1)) is some(saved)
@@ -37,6 +39,7 @@ export mutation place(edit db: State, edit tx: Tx, sale_id: Text, lot: Lot, amou
 
   spec before = db
   earlier = access.sale(db, tx.user_id, sale_id, :bid(roles.with_rank(tx.role)))
+  pausing.check_not_paused(tx, earlier)
   own_bids = access.own_bids_in(db, tx.user_id, sale_id)
   bid = Bid {
     number: earlier.bid_count + 1,

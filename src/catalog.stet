@@ -5,6 +5,7 @@ import ../share/contest { Contest, Lot }
 import ../share/listing { Listing }
 import ../share/money { Amount }
 import ./access
+import ./pausing
 import ./sale { Sale }
 import ./state { State }
 
@@ -15,9 +16,10 @@ pub data SaleSummary {
   contest: Contest,
   bid_count: Int,
   is_closed: Bool,
+  is_paused: Bool,
 }
 
-fn summary(id: Str, sale: Sale) -> SaleSummary {
+fn summary(db: State, id: Str, sale: Sale) -> SaleSummary {
   SaleSummary {
     id,
     listing: Listing { ..sale.listing, description: "" },  // It's long, and no list shows it.
@@ -25,6 +27,7 @@ fn summary(id: Str, sale: Sale) -> SaleSummary {
     contest: sale.contest(),
     bid_count: sale.bid_count,
     is_closed: sale.closed_at is not none,
+    is_paused: pausing.is_paused(db, sale),
   }
 }
 
@@ -35,7 +38,8 @@ pub data SalePage { sales: List<SaleSummary>, next: Text? }
 
 const page_size = 24
 
-// The sales that have every word of the search, with the latest to open or close first.
+// The sales that have every word of the search, with the latest to open or close first. Paused
+// ones are left out.
 export query browse(
   _user: User,
   db: State,
@@ -50,7 +54,8 @@ export query browse(
   }
 
   page = oldest_first.reversed().page(after else "", page_size, (id, sale) => {
-    if has_words(sale.listing, words) { summary(id, sale) } else { none }
+    if pausing.is_paused(db, sale) { return none }
+    if has_words(sale.listing, words) { summary(db, id, sale) } else { none }
   })
 
   SalePage { sales: page.items, next: page.next }
@@ -64,7 +69,7 @@ fn has_words(listing: Listing, words: [Str]) -> Bool {
 
 // The user's own sales, with the open ones first.
 export query selling(user: User, db: State) -> List<SaleSummary> {
-  summaries = access.own_sales(db, user.id).map(((id, sale)) => summary(id, sale))
+  summaries = access.own_sales(db, user.id).map(((id, sale)) => summary(db, id, sale))
   summaries.sorted_by(it => it.is_closed)
 }
 
@@ -79,7 +84,7 @@ export query bidding(user: User, db: State) -> List<Stake> {
     var highest = Map<Lot, Amount>()
     for bid in access.own_bids_in(db, user.id, id) { highest[bid.lot] = bid.amount }
     stakes.push(Stake {
-      sale: summary(id, access.sale(db, user.id, id, :see)),
+      sale: summary(db, id, access.sale(db, user.id, id, :see)),
       bids: highest.map((lot, amount) => HighestBid { lot, amount }),
     })
   }

@@ -10,9 +10,11 @@ import server/compression
 import server/config
 import server/earlier_pages
 import server/http
+import server/members
 import server/private_rows
 import server/saved_state
 import ./access
+import ./pausing
 import ./people
 import ./privacy  // so that a release proves it
 import ./routes
@@ -20,6 +22,10 @@ import ./state { database }
 
 // Only these can look inside a private row, and each has a claim about whom it does that for.
 claim never uses private_rows.read_as except [access.own, access.email_of]
+
+// Anything else that did this would leave a sale showing as paused when it isn't, or the reverse.
+claim never uses members.disable except [people.set_disabled]
+claim never uses members.enable except [people.set_disabled]
 
 fn main() {
   system.private_file_modes()  // so that this machine's other users can't read what it saves
@@ -31,6 +37,7 @@ fn main() {
     // After a deploy, a returning visitor then downloads only what has changed in the scripts.
     earlier_pages.remember(edit page, database.upload_folder().path)
     people.add_first_admin()
+    pausing.copy_all_accounts()
 
     // Up to four cores serve requests. They share what's provided above, and each has its own
     // copy of anything that's created inside this call (stet doc SERVICE.cores).

@@ -1,4 +1,4 @@
-// A disabled seller can't close a sale, so their open sales are paused.
+// test/earlier_release.py has a seller whom an earlier release disabled.
 import tasks
 import test_tabs { css }
 import server/scenarios { TestClient, becomes_true, kill, start }

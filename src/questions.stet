@@ -5,6 +5,7 @@ import server/backend { Tx, User }
 import ./access
 import ./allowances
 import ./letters
+import ./pausing
 import ./state { Question, State }
 
 pub type Message = state.Message
@@ -36,6 +37,7 @@ export query list(user: User, db: State, sale_id: Text) -> List<QuestionView> {
 
 export mutation ask(edit db: State, edit tx: Tx, sale_id: Text, text: Message) {
   sale = access.sale(db, tx.user_id, sale_id, :ask)
+  pausing.check_not_paused(tx, sale)
   visible = access.questions(db, tx.user_id, sale_id, sale)
   if visible.count(((_, question)) => question.answer is none) >= max_unanswered {
     fail calls.invalid(

@@ -8,6 +8,7 @@ import ../share/money { Amount }
 import ./access
 import ./account
 import ./drafts { OwnDraft }
+import ./pausing
 import ./roles
 import ./sale { Bid, Sale }
 import ./state { DraftSale, State }
@@ -27,6 +28,7 @@ pub data SaleView {
   parts: List<LotView>,
   bid_count: Int,
   bidder_count: Int,
+  is_paused: Bool,
   is_mine: Bool,
   may_bid: Bool,
   bid_refusal: Text?,
@@ -48,7 +50,13 @@ export query one(user: User, db: State, id: Text) -> SaleView {
 
   sale = access.sale(db, user.id, id, :see)
   my_bids = access.own_bids_in(db, user.id, id)
-  bid_refusal = access.refusal(user.id, sale, :bid(roles.with_rank(user.role)))
+  is_paused = pausing.is_paused(db, sale)
+  bid_refusal = if is_paused {
+    some(pausing.refusal)
+  } else {
+    access.refusal(user.id, sale, :bid(roles.with_rank(user.role)))
+  }
+
   SaleView {
     id,
     listing: sale.listing,
@@ -64,10 +72,11 @@ export query one(user: User, db: State, id: Text) -> SaleView {
     ),
     bid_count: sale.bid_count,
     bidder_count: sale.bidder_count,
+    is_paused,
     is_mine: sale.seller_id == user.id,
     may_bid: bid_refusal is none,
     bid_refusal: bid_refusal.map(reason => Text(reason)),
-    may_ask: access.may(user.id, sale, :ask),
+    may_ask: access.may(user.id, sale, :ask) and not is_paused,
     may_answer: access.may(user.id, sale, :answer),
     may_close: access.may(user.id, sale, :close),
     may_take_down: access.may(user.id, sale, :take_down),

@@ -76,6 +76,9 @@ pub type State {
 
   // How much each account has added lately, by user id and the name of an `Addition`.
   pub tallies: store.Table<(Text, Text), Tally> = store.Table(),
+
+  // Whose accounts are disabled, by user id. pausing.stet keeps this copy for the queries.
+  pub disabled: store.Table<Text, Bool> = store.Table(),
 }
 
 pub State is store.Tables
@@ -105,7 +108,8 @@ pub State is saved_state.Stored {
   // has `stet prove` show that no mutation can break its rule.
   fn rules(before: State, after: State, edit tx: saved_state.Tx) {
     // A new table that users can fill needs a line in `Addition`.
-    State { names, drafts, sales, bids, questions, emails, warned: _, tallies: _ } = after
+    State { names, drafts, sales, bids, questions, emails, warned: _, tallies: _, disabled: _ } =
+      after
 
     // ## People
 

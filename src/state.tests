@@ -205,6 +205,22 @@ test "only its seller closes a sale" {
   expect breaks(rule, "bo", current => current.sales.put("quiet", closed))
 }
 
+test "nobody bids or asks while a sale's seller is disabled" {
+  var before = State {}, tx = saved_state.fake_tx("cy", Moment.epoch())
+  seller = members.add_account(edit tx, "ann@example.com", members.no_password(), database)
+  members.disable(edit tx, seller.id, members.allowed_by_app(), database)
+  before.sales.insert("cell", sale_by(seller.id))
+  var after = copy before
+  if each(true, false) {
+    force_bid(edit after, bid_of("cy", 1_000, number: 1))
+  } else {
+    after.questions.put(("cell", "new"), question_by("cy"))
+  }
+
+  saved_state.run_rules(before, after, edit tx)
+  expect tx.broken_rule?.text() == "nobody bids or asks while a sale's seller is disabled"
+}
+
 test "only the seller answers a question, and the answer stands" {
   rule = "only the seller answers a question, and the answer stands"
   no = question_by("bo", answer: "No")

@@ -47,7 +47,7 @@ view BrowseScreen(
         <SaleCards sales={@page.sales}/>
       } else if @after is not none {
         <Empty icon={icons.factory} title="There are no older sales">
-          "They may have closed, or been taken down."
+          "They may have closed, or been paused or taken down."
         </Empty>
       } else if not @search.is_blank() {
         <Empty icon={icons.search} title="No cell matches that">"Try fewer words."</Empty>

@@ -57,7 +57,10 @@ view StakeCard(sale: SaleSummary, bids: List<HighestBid>) {
     <div class="stack">
       <hgroup>
         <h3><a href="/sales/{sale.id}">{sale.listing.title}</a></h3>
-        <p>{short_verdict(sale.contest, sale.is_closed)}</p>
+        <p>
+          if sale.is_paused { <span class="badge warning">"Paused"</span> " " }
+          {short_verdict(sale.contest, sale.is_closed)}
+        </p>
       </hgroup>
       <Comparison contest={sale.contest} listing={sale.listing}/>
     </div>

@@ -52,7 +52,7 @@ view QuestionRow(sale: SaleView, question: QuestionView) {
         </form>
       } else {
         <p class="answer muted">
-          if sale.may_ask { "Waiting for an answer." } else { "Not answered." }
+          if sale.closed_at is none { "Waiting for an answer." } else { "Not answered." }
         </p>
       }
     </div>

@@ -41,7 +41,7 @@ view SaleScreen(id: Text) at "/sales/{id}" in Shell {
   <main class="flow">
     <header>
       <ListingHeading listing={@sale.listing}>
-        <StatusBadge is_closed={@sale.closed_at is not none}/>
+        <StatusBadge is_closed={@sale.closed_at is not none} is_paused={@sale.is_paused}/>
       </ListingHeading>
       <div class="row">
         if @sale.may_bid {

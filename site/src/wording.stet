@@ -34,9 +34,11 @@ pub fn view_of(sale: SaleView, lot: Lot) -> LotView {
   if lot is :part(position) { sale.parts[position] } else { sale.whole }
 }
 
-pub view StatusBadge(is_closed: Bool) {
+pub view StatusBadge(is_closed: Bool, is_paused: Bool) {
   if is_closed {
     <span class="badge">"Closed"</span>
+  } else if is_paused {
+    <span class="badge warning">"Paused"</span>
   } else {
     <span class="badge success">"Open for bids"</span>
   }
