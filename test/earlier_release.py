@@ -40,11 +40,33 @@ def a_disabled_sellers_sale_is_paused(bo, admin):
     bo.call("bids/place", **bid)
 
 
+def a_sale_with_twin_parts_carries_on(ann, bo):
+    sale_id = open_sales(bo)["Twins"]
+    bo.call("bids/place", sale_id=sale_id, lot={"part": 1}, amount=150)
+    ann.call("closing/close", sale_id=sale_id, seen_bid_count=3)
+    deals = ann.call("closing/deals", sale_id=sale_id)
+    assert [(deal["name"], deal["total"]) for deal in deals] == [("cy", 100_000_000), ("bo", 150)]
+
+
+def a_draft_with_twin_parts_opens_once_it_is_put_right(ann):
+    ann.call("sales/take_down", id=open_sales(ann)["Quiet twins"])
+    drafts = ann.call("drafts/mine")
+    assert [draft["listing"]["title"] for draft in drafts] == ["Quiet twins", "Draft twins"]
+    for draft in drafts:
+        assert "Part 2 has the same name as part 1" in refusal(ann, "sales/open", seen=draft)
+        was = draft["listing"]
+        parts = [{**part, "name": f"Fixture {i + 1}"} for i, part in enumerate(was["parts"])]
+        ann.call("drafts/update", id=draft["id"], change={"was": was, "now": {**was, "parts": parts}})
+        ann.call("sales/open", seen=ann.call("drafts/one", id=draft["id"]))
+
+
 shutil.copytree(Path(__file__).parent / "earlier_data", "data")
 server = start_server()
 try:
     wait_for("ready")
-    bo, admin = (Person(name, has_joined=True) for name in ("bo", "admin"))
+    ann, bo, admin = (Person(name, has_joined=True) for name in ("ann", "bo", "admin"))
     a_disabled_sellers_sale_is_paused(bo, admin)
+    a_sale_with_twin_parts_carries_on(ann, bo)
+    a_draft_with_twin_parts_opens_once_it_is_put_right(ann)
 finally:
     server.kill()
