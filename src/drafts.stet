@@ -5,6 +5,7 @@ import server/private_rows { Private }
 import ../share/listing { Listing }
 import ./access
 import ./allowances
+import ./part_names
 import ./state { DraftSale, State }
 
 pub data OwnDraft { key id: Text, listing: Listing }
@@ -20,6 +21,8 @@ export query one(user: User, db: State, id: Text) -> OwnDraft {
 }
 
 export mutation add(edit db: State, edit tx: Tx, listing: Listing) -> Text {
+  claim if succeeds { part_names.are_distinct(listing) }
+
   allowances.spend(edit db, tx, :cells)
   id = tx.new_id()
   db.drafts.insert(id, Private(tx.user_id, DraftSale { listing }))
@@ -27,6 +30,8 @@ export mutation add(edit db: State, edit tx: Tx, listing: Listing) -> Text {
 }
 
 export mutation update(user: User, edit db: State, id: Text, change: Edit<Listing>) -> Listing {
+  claim if succeeds { part_names.are_distinct(result) }
+
   var draft = access.own_draft(db, user, id)
   draft.listing = change.over(draft.listing)
   db.drafts.put(id, Private(user.id, draft))

@@ -1,6 +1,7 @@
 // How a sale and its bids may change. `State.rules` holds every change to these. They share no
 // code with the mutations, so that one slip can't get past both.
 import server/members { Members }
+import ./part_names
 import ./roles { Role }
 import ./sale { Bid, Sale }
 import ./state { Question, State }
@@ -29,6 +30,13 @@ pub fn listings_are_fixed(before: State, after: State) -> Bool {
       and now.photos == was.photos
       and now.seller_id == was.seller_id,
   )
+}
+
+pub fn new_sales_name_lots_apart(before: State, after: State) -> Bool {
+  after.sales.all_changes(before.sales, (_, old_sale, new_sale) => {
+    (none, some(opened)) = (old_sale, new_sale) else return true
+    part_names.are_distinct(opened.listing)
+  })
 }
 
 pub fn removals_are_allowed(before: State, after: State, user_id: Str) -> Bool {

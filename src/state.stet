@@ -142,6 +142,12 @@ pub State is saved_state.Stored {
     )
     proved require kept_listings
 
+    kept_names_apart = tx.keeps_rule(
+      "no sale opens with two lots of the same name",
+      sale_rules.new_sales_name_lots_apart(before, after),
+    )
+    proved require kept_names_apart
+
     kept_removals = tx.keeps_rule(
       "only its seller takes a sale down, and only before the first bid",
       sale_rules.removals_are_allowed(before, after, tx.user_id),

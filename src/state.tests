@@ -119,6 +119,13 @@ test "what's for sale, and by whom, never changes" {
   })
 }
 
+test "no sale opens with two lots of the same name" {
+  var sale = sale_by("bo")
+  sale.listing.parts[1].name = each("arm", "Whole cell")
+  rule = "no sale opens with two lots of the same name"
+  expect breaks(rule, "bo", current => current.sales.put("another", sale))
+}
+
 test "only its seller takes a sale down, and only before the first bid" {
   rule = "only its seller takes a sale down, and only before the first bid"
   expect is_allowed("ann", current => current.sales.remove("quiet"))
