@@ -36,6 +36,7 @@ The brief is silent on these, so each says what the app does today.
 ### Sales
 - Nobody lists a cell in someone else's name.
 - What's for sale, and its scrap values, never change while the sale exists.
+- No listing is saved or opened in which two parts share a name, or one is named "Whole cell", ignoring capitals and extra spaces.
 - Only the seller closes a sale, and a closed sale never changes.
 - Only the seller takes a sale down, and only while it's open and nobody has bid. A struck bid counts as a bid here.
 
@@ -53,7 +54,7 @@ The brief is silent on these, so each says what the app does today.
 
 ## Other rules that a user would notice
 - Amounts are in whole US dollars, up to $100,000,000, so a bid beats another by $1 or more. Where it would take more than that to win, a bidder is told that no single bid can win.
-- A cell has from 2 to 40 parts.
+- A cell has from 2 to 40 parts. A listing that's refused for its parts' names is told the first part at fault. A sale that already has such names carries on, and a draft that has them opens once they've been put right.
 - What a seller has typed about a cell stays on their device until they save it, cancel or sign out.
 - If a bid arrives or is struck out as the seller is closing, they're shown the new result and asked again, unless they've ticked the box to close regardless.
 - A paused sale is left out of the list of open sales and its search. Its page and "Your bids" say "Paused", and don't say why. Enabling its seller resumes it as it was, and nobody is mailed about either.

@@ -158,7 +158,14 @@ test "only the seller can tell who asked a question, even once it's answered" wi
 
 fn cell_of(name: Str) -> Listing {
   title = Name.of("Cell of {name}") else never
-  parts = Kind.all.map(kind => Part { id: Int(kind), kind, name: title, condition: "", scrap: 100 })
+  parts = Kind.all.map(kind => Part {
+    id: Int(kind),
+    kind,
+    name: Name.of("{kind.label} of {name}") else never,
+    condition: "",
+    scrap: 100,
+  })
+
   Listing { ..welding_cell(), title, parts: Parts.of(parts) else never }
 }
 

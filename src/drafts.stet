@@ -23,6 +23,7 @@ export query one(user: User, db: State, id: Text) -> OwnDraft {
 export mutation add(edit db: State, edit tx: Tx, listing: Listing) -> Text {
   claim if succeeds { part_names.are_distinct(listing) }
 
+  part_names.check(listing)
   allowances.spend(edit db, tx, :cells)
   id = tx.new_id()
   db.drafts.insert(id, Private(tx.user_id, DraftSale { listing }))
@@ -34,6 +35,7 @@ export mutation update(user: User, edit db: State, id: Text, change: Edit<Listin
 
   var draft = access.own_draft(db, user, id)
   draft.listing = change.over(draft.listing)
+  part_names.check(draft.listing)
   db.drafts.put(id, Private(user.id, draft))
   draft.listing
 }

@@ -149,7 +149,7 @@ fn open(people: [TestClient], seller: Int, scraps: [Scrap]) -> Pair {
   parts = List.filled_by(scraps.size, i => Part {
     id: i,
     kind: :other,
-    name: "Part",
+    name: Name.of("Part {i + 1}") else never,
     condition: "",
     scrap: scraps[i],
   })

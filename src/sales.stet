@@ -8,6 +8,7 @@ import ../share/money { Amount }
 import ./access
 import ./account
 import ./drafts { OwnDraft }
+import ./part_names
 import ./pausing
 import ./roles
 import ./sale { Bid, Sale }
@@ -101,6 +102,7 @@ export mutation open(user: User, edit db: State, edit tx: Tx, seen: Seen<OwnDraf
   }
 
   draft = drafts.remove_if_unchanged(edit db, user, seen)
+  part_names.check(draft.listing)
   id = tx.new_id()
   db.sales.insert(id, Sale {
     seller_id: tx.user_id,

@@ -1,7 +1,7 @@
 import calls { Edit }
 import test_tabs { BrowserTab, css, open_tab }
 import server/scenarios { anonymous, becomes_true }
-import ../share/listing { Part, Parts }
+import ../share/listing { Name, Part, Parts }
 import ./account { join_by_form, joined, signed_in }
 import ./bids
 import ./catalog
@@ -163,7 +163,13 @@ test "a visitor who follows a link to a sale joins, and then sees it" {
 
 test "all forty parts of the largest cell are shown, and add up to more than any one bid can" {
   play(() => {
-    parts = List.filled_by(40, id => Part { ..welding_cell().parts[0], id, scrap: 100_000_000 })
+    parts = List.filled_by(40, id => Part {
+      ..welding_cell().parts[0],
+      id,
+      name: Name.of("Arm {id}") else never,
+      scrap: 100_000_000,
+    })
+
     id = open_sale(joined("ann"), Listing { ..welding_cell(), parts: Parts.of(parts) else never })
     tab = joined("bo").open_tab("/sales/{id}")
     expect tab.count(css(".counts-for")) == 40

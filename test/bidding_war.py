@@ -19,7 +19,7 @@ SCRAP = 5_000
 
 def open_largest_sale(seller):
     parts = [
-        {"id": i, "kind": "other", "name": "é" * 100, "condition": "é" * 300, "scrap": SCRAP}
+        {"id": i, "kind": "other", "name": "é" * 99 + chr(0x4E00 + i), "condition": "é" * 300, "scrap": SCRAP}
         for i in range(PART_COUNT)
     ]
     names = {field: "é" * 100 for field in ("title", "group", "location")}

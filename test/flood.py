@@ -10,8 +10,8 @@ WIDE = "𝐀"  # The limits on text count characters, and this one takes four by
 
 def cell(part_count, letter, scale):
     parts = [
-        {"id": i, "kind": "other", "name": letter * scale, "condition": letter * 3 * scale, "scrap": 0}
-        for i in range(part_count)
+        {"id": i, "kind": "other", "name": name, "condition": letter * 3 * scale, "scrap": 0}
+        for i, name in enumerate(chr(ord(letter) + i) * scale for i in range(part_count))
     ]
     names = {field: letter * scale for field in ("title", "group", "location")}
     return {**names, "description": letter * 40 * scale, "parts": parts}
