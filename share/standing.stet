@@ -9,7 +9,8 @@ pub table Standing | while_open: Str       | once_closed: Str {
   outbid           | "Outbid"              | "Outbid"
 }
 
-// No two bids for a lot are equal, so the amount is enough to tell whether it's the best.
+// This is for a bid that isn't struck out. No two of those for a lot are equal, so the amount is
+// enough to tell whether it's the best.
 pub fn standing_of(contest: Contest, lot: Lot, amount: Amount) -> Standing {
   require contest.has(lot)
 

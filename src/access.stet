@@ -40,13 +40,13 @@ pub fn own_draft(db: State, user: User, id: Str) -> DraftSale {
 // ## Sales
 
 // A bid is the only action in which a person's role counts.
-pub type SaleAction = see | bid(Role) | ask | answer | close | take_down
+pub type SaleAction = see | bid(Role) | ask | answer | strike | close | take_down
 
 type Stage = no_bids | bidding | closed
 
 fn stage_of(sale: Sale) -> Stage {
   if sale.closed_at is not none { return :closed }
-  if sale.best_bids.is_empty() { :no_bids } else { :bidding }
+  if sale.bid_count == 0 { :no_bids } else { :bidding }
 }
 
 const not_for_staff = "Staff and admins can't bid, since they can disable other bidders."
@@ -60,6 +60,7 @@ table refusals(action: SaleAction, is_seller: Bool, stage: Stage) -> Str? {
   :bid(:admin) | _     | _        => not_for_staff
   :ask         | true  | _        => "You can't ask about your own cell."
   :answer      | false | _        => "Only its seller can answer a question about a cell."
+  :strike      | false | _        => "Only its seller can strike out a sale's bids."
   :close       | false | _        => "Only its seller can close a sale."
   :take_down   | false | _        => "Only its seller can take a sale down."
   :take_down   | true  | :bidding => "Someone has bid, so this sale can't be taken down."
@@ -75,8 +76,8 @@ pub fn refusal(user_id: Str, sale: Sale, action: SaleAction) -> Str? {
     :see => true
     :bid(role) => is_open and sale.seller_id != user_id and role is :member
     :ask => is_open and sale.seller_id != user_id
-    :answer | :close => is_open and sale.seller_id == user_id
-    :take_down => is_open and sale.seller_id == user_id and sale.best_bids.is_empty()
+    :answer | :strike | :close => is_open and sale.seller_id == user_id
+    :take_down => is_open and sale.seller_id == user_id and sale.bid_count == 0
   }
 
   refusals(action, is_seller: sale.seller_id == user_id, stage: stage_of(sale))
@@ -112,7 +113,7 @@ pub fn sales_bid_in(db: State, user_id: Str) -> Set<Text> {
   Set.of(db.bids.all_with_key(it => it.bidder, user_id).reversed().keys().map(key => key.0))
 }
 
-// The user's bids in one sale, oldest first.
+// The user's bids in one sale, oldest first, including any that are struck out.
 pub fn own_bids_in(db: State, user_id: Str, sale_id: Str) -> List<Bid> {
   claim every bid in result {
     bid.bidder_id == user_id and any number: Int { db.bids.row((sale_id, number)) == bid }
@@ -123,6 +124,15 @@ pub fn own_bids_in(db: State, user_id: Str, sale_id: Str) -> List<Bid> {
   }
 
   db.bids.all_with_key(it => it.bidder_and_sale, (user_id, sale_id)).values()
+}
+
+// The bids that the user still holds in one sale, oldest first.
+pub fn held_bids_in(db: State, user_id: Str, sale_id: Str) -> List<Bid> {
+  claim every bid in result { bid.bidder_id == user_id and not bid.is_struck }
+
+  var bids = own_bids_in(db, user_id, sale_id)
+  bids.retain(bid => not bid.is_struck)
+  bids
 }
 
 // What the user may know a bid's bidder as.

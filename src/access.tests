@@ -15,6 +15,7 @@ import ./closing
 import ./drafts { OwnDraft }
 import ./sales
 import ./bids
+import ./strikes
 
 // This fails if a user can see or change what's another's, or use what's only for staff. It finds
 // each export by itself. What the app is meant to share is listed here.
@@ -189,8 +190,12 @@ fn set_up_users(name: Str) -> Customer {
   clerk.send(Server.questions.ask(open_sale(user), "Does it still run?"))
   user.send(Server.bids.place(open_sale(leaver), :whole, 2_500))
   sold = open_sale(user)
-  joined("buyer-{name}").send(Server.bids.place(sold, :whole, 2_500))
+  buyer = joined("buyer-{name}")
+  buyer.send(Server.bids.place(sold, :whole, 2_500))
   user.send(Server.closing.close_regardless(sold))
+  disputed = open_sale(user)
+  for amount in 1..=3 { buyer.send(Server.bids.place(disputed, :whole, amount)) }
+  user.send(Server.strikes.strike(disputed, 1))
   Customer {
     people: [user],
     staff: [copy admin, copy clerk],  // They may see every user's data.

@@ -48,6 +48,7 @@ export mutation place(edit db: State, edit tx: Tx, sale_id: Text, lot: Lot, amou
     bidder_id: tx.user_id,
     bidder_number: own_bids.first()?.bidder_number else (earlier.bidder_count + 1),
     at: tx.now,
+    is_struck: false,
   }
 
   var sale = earlier
@@ -75,7 +76,7 @@ spec fn has_bid_enough(db: State, bidder_id: Text, now: Moment) -> Bool {
     and tally.count >= 5_000
 }
 
-pub data PastBid { number: Int, lot: Text, amount: Int, bidder: Text, at: Moment }
+pub data PastBid { number: Int, lot: Text, amount: Int, bidder: Text, at: Moment, is_struck: Bool }
 
 pub PastBid is fields.Fields
 
@@ -90,6 +91,7 @@ export query history(user: User, db: State, sale_id: Text, query: Query) -> Serv
     amount: bid.amount,
     bidder: access.bidder_label(db, user.id, sale, bid),
     at: bid.at,
+    is_struck: bid.is_struck,
   })
 
   ServerPage { rows, total: sale.bid_count, query }

@@ -75,14 +75,14 @@ export query selling(user: User, db: State) -> List<SaleSummary> {
 
 pub data HighestBid { key lot: Lot, amount: Amount }
 
-// A sale, and the user's highest bid for each lot that they've bid on.
+// A sale, and the user's highest bid for each lot that they've bid on. Struck ones are left out.
 pub data Stake { sale: SaleSummary, bids: List<HighestBid> }
 
 export query bidding(user: User, db: State) -> List<Stake> {
   var stakes = List<Stake>()
   for id in access.sales_bid_in(db, user.id) {
     var highest = Map<Lot, Amount>()
-    for bid in access.own_bids_in(db, user.id, id) { highest[bid.lot] = bid.amount }
+    for bid in access.held_bids_in(db, user.id, id) { highest[bid.lot] = bid.amount }
     stakes.push(Stake {
       sale: summary(db, id, access.sale(db, user.id, id, :see)),
       bids: highest.map((lot, amount) => HighestBid { lot, amount }),

@@ -21,13 +21,13 @@ spec fn bids_are_counted(db: State) -> Bool {
   }
 }
 
-// It's within its sale's counts, it's for something that's on sale, and it doesn't beat the best.
+// It's within its sale's counts, it's for something that's on sale, and it doesn't beat the best
+// unless it's struck out.
 fn is_counted(bid: Bid, sale: Sale) -> Bool {
   if bid.lot is :part(position) and position >= sale.listing.parts.size { return false }
   1 <= bid.number <= sale.bid_count
     and 1 <= bid.bidder_number <= sale.bidder_count
-    and sale.best_bids.get(bid.lot) is some(best)
-    and best.amount >= bid.amount
+    and (bid.is_struck or bid.amount <= (sale.best_bids.get(bid.lot)?.amount else 0))
 }
 
 // Every number up to a count belongs to a bid or a bidder, so neither count is too high.
@@ -49,7 +49,7 @@ spec fn has_bidder(db: State, id: Text, bidder: Int) -> Bool {
 spec fn best_bids_are_saved(db: State) -> Bool {
   every id: Text, lot: Lot {
     if db.sales.row(id) is some(sale) and sale.best_bids.get(lot) is some(best) {
-      best.lot == lot and db.bids.row((id, best.number)) == best
+      best.lot == lot and db.bids.row((id, best.number)) == best and not best.is_struck
     }
   }
 }
@@ -136,10 +136,9 @@ fn audit_best_bids(db: State) -> Bool {
   claim result == best_bids_are_saved(db)
 
   db.sales.all().keys().all(id => {
-    db.sales.get(id) is some(sale)
-      and sale.best_bids.all(
-        (lot, best) => best.lot == lot and db.bids.get((id, best.number)) == best
-      )
+    db.sales.get(id) is some(sale) and sale.best_bids.all((lot, best) => {
+      best.lot == lot and db.bids.get((id, best.number)) == best and not best.is_struck
+    })
   })
 }
 
@@ -194,7 +193,7 @@ pub proof fn adding_a_bid(before: State, after: State, id: Text, was: Sale, now:
     now.best_bids.get(lot) == if lot == bid.lot { some(bid) } else { was.best_bids.get(lot) }
   }
 
-  require bid.amount > (was.best_bids.get(bid.lot)?.amount else 0)
+  require not bid.is_struck and bid.amount > (was.best_bids.get(bid.lot)?.amount else 0)
   require if bid.lot is :part(position) { position < was.listing.parts.size }
   claim bids_are_counted(after)
   claim counts_skip_nothing(after)

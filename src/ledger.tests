@@ -85,6 +85,16 @@ test "a best bid that isn't its lot's highest saved bid fails the audit" {
   expect not passes_with_sale(sale => sale.best_bids.clear())
 }
 
+test "a struck bid may be above the best, but fails the audit if it is the best" {
+  expect passes_with_bid(bid => { (bid.amount, bid.is_struck) = (951, true) })
+  struck = Bid { ..bid_of(3, "bo", 1, :whole, 5_000), is_struck: true }
+  expect not passes_after(db => db.bids.put(("cell", 3), struck))
+  expect not passes_after(db => {
+    db.bids.put(("cell", 3), struck)
+    expect db.sales.update("cell", sale => { sale.best_bids[:whole] = struck })
+  })
+}
+
 test "the audit of 40,000 bids in 400 sales needs under 1 MB beside them" {
   var db = State {}
   for sale in 0..400 {

@@ -15,6 +15,7 @@ import ./questions
 import ./reset
 import ./sales
 import ./state { database }
+import ./strikes
 
 // To keep one user from filling the server, add `calls_per_tenant` (`stet doc OVERLOAD`).
 pub fn config() -> http.Config {
@@ -35,6 +36,7 @@ pub fn add(edit router: backend.Router) {
   questions.add_routes(edit router)
   reset.add_routes(edit router)
   sales.add_routes(edit router)
+  strikes.add_routes(edit router)
   router.stream("GET /photos/:cell_id/:photo_id", photos.send)
   backend.add_sign_out(edit router, database)
   router.background(() => account_mail.send_codes(database))

@@ -16,6 +16,7 @@ pub data Bid {
   bidder_id: Text,
   bidder_number: Int,
   at: Moment,
+  is_struck: Bool = false,
 }
 
 pub data Sale {
@@ -23,7 +24,7 @@ pub data Sale {
   listing: Listing,
   photos: List<Photo> = [],
   opened_at: Moment,
-  best_bids: Map<Lot, Bid> = Map(),
+  best_bids: Map<Lot, Bid> = Map(),  // each lot's highest that isn't struck out
   bid_count: Int = 0,
   bidder_count: Int = 0,
   closed_at: Moment? = none,

@@ -16,8 +16,8 @@ fn all_edits(before: State, after: State, rule: fn(Sale, Sale) -> Bool) -> Bool 
 
 // Tests each bid that was added, with its sale as it was just before.
 fn all_new_bids(before: State, after: State, rule: fn(Bid, Sale) -> Bool) -> Bool {
-  after.bids.all_changes(before.bids, ((sale_id, _), _, new_bid) => {
-    bid = new_bid else return true
+  after.bids.all_changes(before.bids, ((sale_id, _), old_bid, new_bid) => {
+    (none, some(bid)) = (old_bid, new_bid) else return true
     before.sales.get(sale_id) is some(sale) and rule(bid, sale)
   })
 }
@@ -42,7 +42,7 @@ pub fn new_sales_name_lots_apart(before: State, after: State) -> Bool {
 pub fn removals_are_allowed(before: State, after: State, user_id: Str) -> Bool {
   after.sales.all_changes(before.sales, (_, old_sale, new_sale) => {
     (some(was), none) = (old_sale, new_sale) else return true
-    was.seller_id == user_id and was.best_bids.is_empty()
+    was.seller_id == user_id and was.bid_count == 0
   })
 }
 
@@ -64,27 +64,44 @@ pub fn bids_beat_the_best(before: State, after: State) -> Bool {
 
 // A bid that was saved without becoming the best would let a lower one follow it.
 pub fn bids_become_the_best(before: State, after: State) -> Bool {
-  after.bids.all_changes(before.bids, ((sale_id, _), _, new_bid) => {
-    bid = new_bid else return true
+  after.bids.all_changes(before.bids, ((sale_id, _), old_bid, new_bid) => {
+    (none, some(bid)) = (old_bid, new_bid) else return true
     after.sales.get(sale_id) is some(sale) and sale.best_bids.get(bid.lot) == bid
   })
 }
 
 pub fn best_bids_only_rise(before: State, after: State) -> Bool {
-  all_edits(before, after, (was, now) => was.best_bids.all((lot, best) => {
-    now.best_bids.get(lot) is some(next) and (next == best or next.amount > best.amount)
-  }))
+  after.sales.all_changes(before.sales, (id, old_sale, new_sale) => {
+    (some(was), some(now)) = (old_sale, new_sale) else return true
+    was.best_bids.all((lot, best) => {
+      if after.bids.get((id, best.number))?.is_struck == true { return true }
+      now.best_bids.get(lot) is some(next) and (next == best or next.amount > best.amount)
+    })
+  })
 }
 
 // A sale keeps a copy of each lot's best bid. Without this, a change could get round the rules
 // about new bids by writing only the copy.
 pub fn best_bids_were_placed(before: State, after: State) -> Bool {
-  after.sales.all_changes(before.sales, (id, was, new_sale) => {
+  after.sales.all_changes(before.sales, (id, _, new_sale) => {
     now = new_sale else return true
     now.best_bids.all((lot, best) => {
-      is_new = not before.bids.has((id, best.number)) and after.bids.get((id, best.number)) == best
-      (was is some(earlier) and earlier.best_bids.get(lot) == best) or (is_new and best.lot == lot)
+      after.bids.get((id, best.number)) == best and best.lot == lot and not best.is_struck
     })
+  })
+}
+
+pub fn bids_are_only_struck(before: State, after: State) -> Bool {
+  after.bids.all_changes(before.bids, (_, old_bid, new_bid) => {
+    was = old_bid else return true
+    new_bid == Bid { ..was, is_struck: true }
+  })
+}
+
+pub fn strikes_are_the_sellers(before: State, after: State, user_id: Str) -> Bool {
+  after.bids.all_changes(before.bids, ((sale_id, _), old_bid, _) => {
+    if old_bid is none { return true }
+    before.sales.read(sale_id, sale => sale.seller_id == user_id and sale.closed_at is none) == true
   })
 }
 

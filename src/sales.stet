@@ -14,7 +14,7 @@ import ./roles
 import ./sale { Bid, Sale }
 import ./state { DraftSale, State }
 
-// `my_bid` is the user's highest for this lot.
+// `my_bid` is the user's highest for this lot that isn't struck out.
 pub data LotView { best_bidder: Text?, my_bid: Amount? }
 
 pub data SaleView {
@@ -50,7 +50,7 @@ export query one(user: User, db: State, id: Text) -> SaleView {
   }
 
   sale = access.sale(db, user.id, id, :see)
-  my_bids = access.own_bids_in(db, user.id, id)
+  my_bids = access.held_bids_in(db, user.id, id)
   is_paused = pausing.is_paused(db, sale)
   bid_refusal = if is_paused {
     some(pausing.refusal)

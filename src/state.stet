@@ -108,7 +108,7 @@ pub State is saved_state.Stored {
   // has `stet prove` show that no mutation can break its rule.
   fn rules(before: State, after: State, edit tx: saved_state.Tx) {
     // A new table that users can fill needs a line in `Addition`.
-    State { names, drafts, sales, bids, questions, emails, warned: _, tallies: _, disabled: _ } =
+    State { names, drafts, sales, bids: _, questions, emails, warned: _, tallies: _, disabled: _ } =
       after
 
     // ## People
@@ -176,20 +176,30 @@ pub State is saved_state.Stored {
     proved require kept_higher
 
     kept_rising = tx.keeps_rule(
-      "a best bid only gives way to a higher one",
+      "a best bid only gives way to a higher one, unless it's struck out",
       sale_rules.best_bids_only_rise(before, after),
     )
     proved require kept_rising
 
     kept_placed = tx.keeps_rule(
-      "a best bid is one that was placed",
+      "a best bid is one that was placed, and isn't struck out",
       sale_rules.best_bids_were_placed(before, after),
     )
     proved require kept_placed
 
-    kept_history =
-      tx.keeps_rule("a bid is never changed or removed", bids.all_old_rows(before.bids, _ => false))
+    // ## Striking out
+
+    kept_history = tx.keeps_rule(
+      "a bid is never removed, and only changes by being struck out",
+      sale_rules.bids_are_only_struck(before, after),
+    )
     proved require kept_history
+
+    kept_strikers = tx.keeps_rule(
+      "only the seller strikes out a bid, and only while the sale is open",
+      sale_rules.strikes_are_the_sellers(before, after, tx.user_id),
+    )
+    proved require kept_strikers
 
     // ## Closing
 

@@ -27,8 +27,9 @@ fn breaks(rule: Str, user_id: Str, make_edit: fn(edit State)) -> Bool {
 }
 
 // The first rule that `user_id` would break by this edit, starting from a State in which Ann has a
-// draft and four sales. Bo has bid $900 for the arm in "cell" and has two questions in "asked".
+// draft and six sales. Bo has bid $900 for the arm in "cell" and has two questions in "asked".
 // Nothing has happened in "quiet", and "over" has closed with a question of his waiting.
+// He made the same bid in "sold", which has closed, and in "struck", where it's struck out.
 // Di has one cell, one bid and one question left today, and Ed has none.
 fn first_broken(user_id: Str, role: Int, make_edit: fn(edit State)) -> Text? {
   var before = State {}
@@ -46,6 +47,13 @@ fn first_broken(user_id: Str, role: Int, make_edit: fn(edit State)) -> Text? {
   }
 
   force_bid(edit before, bid_of("bo", 900, number: 1))
+  for id in ["sold", "struck"] {
+    before.sales.insert(id, before.sales.get("cell") else never)
+    before.bids.insert((id, 1), bid_of("bo", 900, number: 1))
+  }
+
+  expect before.sales.update("sold", sale => { sale.closed_at = Moment.epoch() })
+  force_strike(edit before, "struck", bid_of("bo", 900, number: 1))
   var after = copy before, tx = saved_state.fake_tx(user_id, Moment.epoch(), role)
   make_edit(edit after)
   saved_state.run_rules(before, after, edit tx)
@@ -80,6 +88,12 @@ fn force_bid(edit current: State, bid: Bid) {
     sale.bid_count = bid.number
     sale.bidder_count = bid.bidder_number
   })
+}
+
+// Strikes out a sale's only bid with none of the mutation's checks.
+fn force_strike(edit current: State, sale_id: Str, bid: Bid) {
+  current.bids.put((sale_id, bid.number), Bid { ..bid, is_struck: true })
+  expect current.sales.update(sale_id, sale => sale.best_bids.clear())
 }
 
 test "only staff can set someone else's name" {
@@ -130,7 +144,7 @@ test "only its seller takes a sale down, and only before the first bid" {
   rule = "only its seller takes a sale down, and only before the first bid"
   expect is_allowed("ann", current => current.sales.remove("quiet"))
   expect breaks(rule, "bo", current => current.sales.remove("quiet"))
-  expect breaks(rule, "ann", current => current.sales.remove("cell"))
+  expect breaks(rule, "ann", current => current.sales.remove(each("cell", "struck")))
 }
 
 test "nobody bids on their own cell, or in someone else's name" {
@@ -154,16 +168,16 @@ test "each new bid beats the current one for the same thing" {
   expect breaks(rule, "cy", current => current.bids.put(("cell", 2), bid_of("cy", 901)))
 }
 
-test "a best bid only gives way to a higher one" {
-  rule = "a best bid only gives way to a higher one"
+test "a best bid only gives way to a higher one, unless it's struck out" {
+  rule = "a best bid only gives way to a higher one, unless it's struck out"
   expect breaks(rule, "ann", current => edit_sale(edit current, sale => sale.best_bids.clear()))
   expect breaks(rule, "cy", current => {
     edit_sale(edit current, sale => { sale.best_bids[:part(0)] = bid_of("cy", each(899, 900)) })
   })
 }
 
-test "a best bid is one that was placed" {
-  rule = "a best bid is one that was placed"
+test "a best bid is one that was placed, and isn't struck out" {
+  rule = "a best bid is one that was placed, and isn't struck out"
   expect breaks(rule, "cy", current => {
     edit_sale(edit current, sale => { sale.best_bids[:whole] = bid_of("cy", 5_000, lot: :whole) })
   })
@@ -172,22 +186,35 @@ test "a best bid is one that was placed" {
   expect breaks(rule, "cy", current => {
     edit_sale(edit current, sale => { sale.best_bids[:whole] = bid_of("bo", 900, number: 1) })
   })
+
+  expect breaks(rule, "ann", current => {
+    bid = bid_of("bo", 900, number: 1)
+    best = each(bid, Bid { ..bid, is_struck: true })
+    expect current.sales.update("struck", sale => { sale.best_bids[:part(0)] = best })
+  })
 }
 
-test "a bid is never changed or removed" {
-  rule = "a bid is never changed or removed"
+test "a bid is never removed, and only changes by being struck out" {
+  rule = "a bid is never removed, and only changes by being struck out"
+  was = bid_of("bo", 900, number: 1)
   expect breaks(rule, "bo", current => current.bids.remove(("cell", 1)))
+  expect breaks(rule, "bo", current => force_bid(edit current, bid_of("bo", 950, number: 1)))
+  expect breaks(rule, "ann", current => {
+    changed =
+      each(Bid { ..was, amount: 950 }, Bid { ..was, lot: :whole }, Bid { ..was, bidder_id: "cy" })
+    force_strike(edit current, "cell", changed)
+  })
 
-  // The rules about new bids come first, and they refuse any edit too.
-  expect breaks(
-    "a best bid is one that was placed",
-    "bo",
-    current => force_bid(edit current, bid_of("bo", 950, number: 1)),
-  )
-  expect not is_allowed(
-    "bo",
-    current => current.bids.put(("cell", 1), bid_of("bo", 950, number: 1)),
-  )
+  // A strike can't be undone.
+  expect breaks(rule, "ann", current => current.bids.put(("struck", 1), was))
+}
+
+test "only the seller strikes out a bid, and only while the sale is open" {
+  rule = "only the seller strikes out a bid, and only while the sale is open"
+  bid = bid_of("bo", 900, number: 1)
+  expect is_allowed("ann", current => force_strike(edit current, "cell", bid))
+  expect breaks(rule, each("bo", "cy"), current => force_strike(edit current, "cell", bid))
+  expect breaks(rule, "ann", current => force_strike(edit current, "sold", bid))
 }
 
 test "nobody bids after closing" {
