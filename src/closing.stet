@@ -10,16 +10,19 @@ import ./sale { Sale }
 import ./state { State }
 
 // Closes on the result that the seller was shown.
-export mutation close(edit db: State, edit tx: Tx, sale_id: Text, seen_bid_count: Seen<Int>) {
+export mutation close(edit db: State, edit tx: Tx, sale_id: Text, seen_bid_count: Seen<Int>, seen_strike_count: Seen<Int> = Seen.of(0)) {
   // The rules would all hold if no sale ever closed.
   claim succeeds
     == (may_close(old db, (old tx).user_id, sale_id)
-      and (old db).sales.row(sale_id)?.bid_count == seen_bid_count.value)
+      and (old db).sales.row(sale_id)?.bid_count == seen_bid_count.value
+      and (old db).sales.row(sale_id)?.strike_count == seen_strike_count.value)
   claim if succeeds { has_closed(old db, db, sale_id, (old tx).now) }
 
   sale = access.sale(db, tx.user_id, sale_id, :close)
   news = "Another bid has just come in. Check the result, and close again."
   seen_bid_count.check_unchanged(sale.bid_count, message: news)
+  strike_news = "A bid has just been struck out. Check the result, and close again."
+  seen_strike_count.check_unchanged(sale.strike_count, message: strike_news)
   finish(edit db, edit tx, sale_id, sale)
 }
 

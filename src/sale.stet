@@ -28,6 +28,7 @@ pub data Sale {
   bid_count: Int = 0,
   bidder_count: Int = 0,
   closed_at: Moment? = none,
+  strike_count: Int = 0,  // how many times the seller has struck bids out
 }
 
 pub fn Sale.contest(self) -> Contest {

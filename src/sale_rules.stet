@@ -105,6 +105,18 @@ pub fn strikes_are_the_sellers(before: State, after: State, user_id: Str) -> Boo
   })
 }
 
+// A seller closes on the count that they were shown, so it has to rise with each strike.
+pub fn strikes_are_counted(before: State, after: State) -> Bool {
+  all_edits(before, after, (was, now) => now.strike_count >= was.strike_count)
+    and after.bids.all_changes(before.bids, ((sale_id, _), old_bid, _) => {
+      old_bid is none or strike_count(after, sale_id) > strike_count(before, sale_id)
+    })
+}
+
+fn strike_count(db: State, sale_id: Text) -> Int {
+  db.sales.read(sale_id, sale => sale.strike_count) else 0
+}
+
 pub fn bids_come_before_closing(before: State, after: State) -> Bool {
   all_new_bids(before, after, (_, sale) => sale.closed_at is none)
 }

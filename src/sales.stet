@@ -29,6 +29,7 @@ pub data SaleView {
   parts: List<LotView>,
   bid_count: Int,
   bidder_count: Int,
+  strike_count: Int,
   is_paused: Bool,
   is_mine: Bool,
   may_bid: Bool,
@@ -40,13 +41,14 @@ pub data SaleView {
 }
 
 export query one(user: User, db: State, id: Text) -> SaleView {
-  // The page works out each side's total from `contest`, and the seller closes on `bid_count`.
+  // The page works out each side's total from `contest`, and the seller closes on the counts.
   claim succeeds == (db.sales.row(id) is not none)
   claim if succeeds and db.sales.row(id) is some(saved) {
     result.contest == saved.contest()
       and result.closed_at == saved.closed_at
       and result.bid_count == saved.bid_count
       and result.bidder_count == saved.bidder_count
+      and result.strike_count == saved.strike_count
   }
 
   sale = access.sale(db, user.id, id, :see)
@@ -73,6 +75,7 @@ export query one(user: User, db: State, id: Text) -> SaleView {
     ),
     bid_count: sale.bid_count,
     bidder_count: sale.bidder_count,
+    strike_count: sale.strike_count,
     is_paused,
     is_mine: sale.seller_id == user.id,
     may_bid: bid_refusal is none,

@@ -201,6 +201,10 @@ pub State is saved_state.Stored {
     )
     proved require kept_strikers
 
+    kept_count =
+      tx.keeps_rule("each strike is counted", sale_rules.strikes_are_counted(before, after))
+    proved require kept_count
+
     // ## Closing
 
     kept_in_time =

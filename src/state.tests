@@ -93,7 +93,10 @@ fn force_bid(edit current: State, bid: Bid) {
 // Strikes out a sale's only bid with none of the mutation's checks.
 fn force_strike(edit current: State, sale_id: Str, bid: Bid) {
   current.bids.put((sale_id, bid.number), Bid { ..bid, is_struck: true })
-  expect current.sales.update(sale_id, sale => sale.best_bids.clear())
+  expect current.sales.update(sale_id, sale => {
+    sale.best_bids.clear()
+    sale.strike_count += 1
+  })
 }
 
 test "only staff can set someone else's name" {
@@ -215,6 +218,13 @@ test "only the seller strikes out a bid, and only while the sale is open" {
   expect is_allowed("ann", current => force_strike(edit current, "cell", bid))
   expect breaks(rule, each("bo", "cy"), current => force_strike(edit current, "cell", bid))
   expect breaks(rule, "ann", current => force_strike(edit current, "sold", bid))
+}
+
+test "each strike is counted" {
+  expect breaks("each strike is counted", "ann", current => {
+    force_strike(edit current, "cell", bid_of("bo", 900, number: 1))
+    expect current.sales.update(each("cell", "struck"), sale => { sale.strike_count = 0 })
+  })
 }
 
 test "nobody bids after closing" {

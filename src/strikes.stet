@@ -12,7 +12,11 @@ export mutation strike(edit db: State, edit tx: Tx, sale_id: Text, bid_number: I
   bid = saved_bid(db, sale_id, bid_number)
   if bid.is_struck { fail calls.invalid("That bid has already been struck out.") }
   db.bids.put((sale_id, bid_number), Bid { ..bid, is_struck: true })
-  db.sales.put(sale_id, Sale { ..sale, best_bids: best_bids(db, sale_id) })
+  db.sales.put(sale_id, Sale {
+    ..sale,
+    best_bids: best_bids(db, sale_id),
+    strike_count: sale.strike_count + 1,
+  })
 }
 
 fn saved_bid(db: State, sale_id: Str, number: Int) -> Bid {

@@ -1,5 +1,8 @@
+import calls { Seen }
+import tasks
+import test_tabs { css }
 import extra/data_table { Query }
-import server/scenarios { TestClient, kill, start }
+import server/scenarios { TestClient, becomes_true, kill, start, wait }
 import ../share/money { Amount }
 import ./account { joined, signed_in }
 import ./bids
@@ -120,5 +123,61 @@ test "only the seller strikes out a bid, once, and the sale still can't be taken
     scene.ann.send(Server.closing.close_regardless(scene.id))
     expect scene.totals() == (0, 2_000) and scene.owed().is_empty()
     expect scene.bo.send(Server.closing.deals(scene.id)).is_empty()
+  })
+}
+
+// ## Closing
+
+test "of a strike and a close that race, exactly one succeeds" {
+  play(() => {
+    scene = three_bids_for_the_arm()
+    simulate(only: [], () => {
+      replies = tasks.map_index(2, i => match i {
+        0 => scene.ann.post_call(Server.strikes.strike(scene.id, 3))
+        else => scene.ann.post_call(Server.closing.close(scene.id, Seen.of(3), Seen.of(0)))
+      })
+
+      expect replies.count(reply => reply.status() == 200) == 1
+      if replies[0].status() == 200 {
+        scene.ann.send(Server.closing.close(scene.id, Seen.of(3), Seen.of(1)))
+      }
+
+      expect scene.owed() == [if replies[0].status() == 200 { "cy 1600" } else { "di 1700" }]
+    })
+  })
+}
+
+test "a seller who is closing is asked again after a strike on another device" with test_tabs {
+  play(() => {
+    scene = sale_with([("bo", :whole, 3_000)])
+    tab = scene.ann.open_tab("/sales/{scene.id}")
+    tab.click("Close sale…")
+    tab.set_network(:late_request(2s))
+    tab.click("Close the sale")
+    scene.strike(1)
+    tab.set_network(:ok)
+    expect becomes_true(15s, () => {
+      tab.is_visible("A bid has just been struck out. Check the result, and close again.")
+    })
+
+    expect tab.texts(css(".awards small")) == ["Scrap", "Scrap", "Scrap"]
+    tab.click("Close the sale")
+    expect tab.is_visible("This cell went to scrap for $2,000.")
+  })
+}
+
+test "a seller is stopped just once by what has changed while the dialog was open" with test_tabs {
+  play(() => {
+    scene = sale_with([("bo", :whole, 3_000)])
+    tab = scene.ann.open_tab("/sales/{scene.id}")
+    tab.click("Close sale…")
+    if each(false, true) { scene.cy.send(Server.bids.place(scene.id, arm, 5)) }
+    scene.strike(1)
+    wait(5s)
+    tab.click("Close the sale")
+    expect tab.is_visible("If it closed now, this cell would go to scrap for $2,000.")
+    wait(1s)
+    tab.click("Close the sale")
+    expect tab.is_visible("This cell went to scrap for $2,000.")
   })
 }

@@ -7,9 +7,10 @@ import ../../src/closing
 import ../../src/sales { SaleView }
 import ./wording { outcome, view_of }
 
-// The dialog shows the whole result, so only a bid that comes after it opens is news.
+// The dialog shows the whole result, so only a bid or a strike that comes after it opens is news.
 pub view CloseDialog(sale: SaleView, on.close) {
-  live decision = calls.deciding_on(sale.bid_count)
+  live on_bids = calls.deciding_on(sale.bid_count)
+  live on_strikes = calls.deciding_on(sale.strike_count)
   var takes_late_bids = false
 
   action close_sale() {
@@ -18,7 +19,7 @@ pub view CloseDialog(sale: SaleView, on.close) {
     if @takes_late_bids {
       await Server.closing.close_regardless(sale.id)
     } else {
-      await Server.closing.close(sale.id, @decision.seen)
+      await Server.closing.close(sale.id, @on_bids.seen, @on_strikes.seen)
     }
 
     await on.close()
