@@ -11,8 +11,7 @@ import ./state { State }
 // Warns those whom a new bid has set back. Each gets one warning until they bid again, so that two
 // others who trade the lead don't fill their mailbox.
 pub fn warn_of_bid(edit db: State, edit tx: Tx, sale_id: Str, earlier: Sale, new_bid: Bid) {
-  db.warned.remove((sale_id, new_bid.bidder_id))
-  withdraw_warning(edit tx, new_bid.bidder_id, sale_id)
+  clear_warning(edit db, edit tx, sale_id, new_bid.bidder_id)
   before = earlier.contest()
   after = before.with_bid(new_bid.lot, new_bid.amount)
   for _, bid in earlier.best_bids {
@@ -25,6 +24,12 @@ pub fn warn_of_bid(edit db: State, edit tx: Tx, sale_id: Str, earlier: Sale, new
     subject: Text = "{headline}: {earlier.listing.title}"
     queue_warning(edit tx, bid.bidder_id, sale_id, subject, warning(earlier, after, bid))
   }
+}
+
+// Drops any warning that's still waiting for this person, who can then be warned afresh.
+fn clear_warning(edit db: State, edit tx: Tx, sale_id: Str, person_id: Str) {
+  db.warned.remove((sale_id, person_id))
+  withdraw_warning(edit tx, person_id, sale_id)
 }
 
 table setback(before: Standing, after: Standing) -> Str? {
@@ -48,14 +53,70 @@ pub proof fn setback_is_exact(before: Contest, held: Lot, best: Amount, lot: Lot
 
 fn warning(sale: Sale, contest: Contest, bid: Bid) -> Text {
   """
-    {bid.lot.name_in(sale.listing)}: your bid of {dollars(bid.amount)} isn't winning. As things stand, {advice(contest, bid.lot)}.
+    {your_bid(sale, bid)} isn't winning. As things stand, {advice(contest, bid.lot)}.
 
-    We won't write about this sale again until it closes, or you place another bid.
+    We won't write about this sale again until it closes, you place another bid, or a bid is struck out.
     """
 }
 
 fn advice(contest: Contest, lot: Lot) -> Text {
   contest.bid_to_win(lot).map(amount => "{dollars(amount)} would win") else "no single bid can win"
+}
+
+// What a bidder is told when the seller strikes out their bids.
+pub data Notice { bidder_id: Text, headline: Text, text: Text }
+
+pub fn strike_notice(sale: Sale, bid: Bid) -> Notice {
+  Notice {
+    bidder_id: bid.bidder_id,
+    headline: "Your bid was struck out",
+    text: "{your_bid(sale, bid)} has been struck out by the seller, and counts for nothing.",
+  }
+}
+
+// Sends one mail to that bidder, and one to anyone else who has started or stopped winning a lot.
+// Nothing withdraws these, and they may be held up, so they only say what happened.
+pub fn announce_strike(
+  edit db: State,
+  edit tx: Tx,
+  sale_id: Str,
+  earlier: Sale,
+  later: Sale,
+  notice: Notice,
+) {
+  var changes = Map<Text, List<Text>>()
+  changes[notice.bidder_id] = []
+  (before, after) = (leading_bids(earlier), leading_bids(later))
+  for bid in before.filter(bid => not after.has(bid)) {
+    changes.get_or_insert(bid.bidder_id, []).push("{your_bid(later, bid)} stopped winning.")
+  }
+
+  for bid in after.filter(bid => not before.has(bid)) {
+    changes.get_or_insert(bid.bidder_id, []).push("{your_bid(later, bid)} started winning.")
+  }
+
+  for person_id, lines in changes {
+    (headline, opening): (Str, Str) = if person_id == notice.bidder_id {
+      (notice.headline, notice.text)
+    } else {
+      ("A bid was struck out", "The seller has struck out another buyer's bid.")
+    }
+
+    effect: Text = if lines.is_empty() { "" } else { "\n\nAt that moment:\n{lines.join("\n")}" }
+    text: Text = "{opening}{effect}\n\nThe sale's page shows how things stand now."
+    clear_warning(edit db, edit tx, sale_id, person_id)
+    queue(edit tx, person_id, sale_id, "{headline}: {later.listing.title}", text)
+  }
+}
+
+// The bids that would win if the sale closed now.
+fn leading_bids(sale: Sale) -> List<Bid> {
+  contest = sale.contest()
+  sale.best_bids.values().filter(bid => contest.is_winning(bid.lot))
+}
+
+fn your_bid(sale: Sale, bid: Bid) -> Text {
+  "{bid.lot.name_in(sale.listing)}: your bid of {dollars(bid.amount)}"
 }
 
 // Tells everyone who bid whether they've won.

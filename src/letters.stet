@@ -24,8 +24,9 @@ pub fn queue(edit tx: Tx, person_id: Str, sale_id: Str, subject: Str, text: Str)
   add(edit tx, owner: person_id, person_id, sale_id, subject, text)
 }
 
-// A warning is only true until its reader bids again or the sale closes. Letters can be held up and
-// then sent in any order, so one that's still waiting then has to be withdrawn.
+// A warning is only true until its reader bids again, a strike changes what they're winning, or the
+// sale closes. Letters can be held up and then sent in any order, so one that's still waiting then
+// has to be withdrawn.
 pub fn queue_warning(edit tx: Tx, person_id: Str, sale_id: Str, subject: Str, text: Str) {
   add(edit tx, owner: warning_owner(person_id, sale_id), person_id, sale_id, subject, text)
 }

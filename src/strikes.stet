@@ -3,6 +3,7 @@ import calls
 import server/backend { Tx }
 import ../share/contest { Lot }
 import ./access
+import ./bid_mail
 import ./sale { Bid, Sale }
 import ./state { State }
 
@@ -12,11 +13,16 @@ export mutation strike(edit db: State, edit tx: Tx, sale_id: Text, bid_number: I
   bid = saved_bid(db, sale_id, bid_number)
   if bid.is_struck { fail calls.invalid("That bid has already been struck out.") }
   db.bids.put((sale_id, bid_number), Bid { ..bid, is_struck: true })
-  db.sales.put(sale_id, Sale {
-    ..sale,
-    best_bids: best_bids(db, sale_id),
-    strike_count: sale.strike_count + 1,
-  })
+  later = Sale { ..sale, best_bids: best_bids(db, sale_id), strike_count: sale.strike_count + 1 }
+  db.sales.put(sale_id, later)
+  bid_mail.announce_strike(
+    edit db,
+    edit tx,
+    sale_id,
+    sale,
+    later,
+    bid_mail.strike_notice(sale, bid),
+  )
 }
 
 fn saved_bid(db: State, sale_id: Str, number: Int) -> Bid {

@@ -2,7 +2,9 @@ import calls { Seen }
 import tasks
 import test_tabs { css }
 import extra/data_table { Query }
-import server/scenarios { TestClient, becomes_true, kill, start, wait }
+import server/scenarios {
+  Checkpoint, TestClient, becomes_true, checkpoint, kill, set_peer, start, wait,
+}
 import ../share/money { Amount }
 import ./account { joined, signed_in }
 import ./bids
@@ -123,6 +125,98 @@ test "only the seller strikes out a bid, once, and the sale still can't be taken
     scene.ann.send(Server.closing.close_regardless(scene.id))
     expect scene.totals() == (0, 2_000) and scene.owed().is_empty()
     expect scene.bo.send(Server.closing.deals(scene.id)).is_empty()
+  })
+}
+
+// ## Mail
+
+// Each mail's reader and headline, for Bo, Cy and then Di.
+fn mailed(since: Checkpoint) -> List<Text> {
+  wait(3m)
+  ["bo", "cy", "di"].flat_map(name => {
+    since.outgoing_calls("MAIL {name}@example.com")
+      .map(sent => "{name}: {sent.header("subject").cut(':').0}")
+  })
+}
+
+fn quiet_moment() -> Checkpoint {
+  wait(1m)
+  checkpoint()
+}
+
+fn last_mail(name: Str, since: Checkpoint) -> List<Text> {
+  sent = scenarios.last_as_reply(since.outgoing_calls("MAIL {name}@example.com"))
+  sent.body.lines()
+    .filter(line => not line.is_blank() and not line.contains("/sales/"))
+    .map(line => Text(line))
+}
+
+test "a strike mails its bidder and whoever starts winning, who can then be warned afresh" {
+  play(() => {
+    (scene, since) = (wrecked_sale(), quiet_moment())
+    scene.strike(3)
+    expect mailed(since) == ["cy: A bid was struck out", "di: Your bid was struck out"]
+    expect last_mail("cy", since) == [
+      "The seller has struck out another buyer's bid.",
+      "At that moment:",
+      "Whole cell: your bid of $16,000 started winning.",
+      "The sale's page shows how things stand now.",
+    ]
+    expect last_mail("di", since)[0]
+      == "Arm: your bid of $100,000,000 has been struck out by the seller, and counts for nothing."
+
+    // Bo has been warned, and hasn't bid or been written to since.
+    later = checkpoint()
+    scene.di.send(Server.bids.place(scene.id, arm, 15_201))
+    expect mailed(later) == ["cy: Your side has lost the lead"]
+  })
+}
+
+test "striking out a bid that wasn't winning mails only its bidder" {
+  play(() => {
+    (scene, since) = (three_bids_for_the_arm(), quiet_moment())
+    scene.strike(2)
+    expect mailed(since) == ["cy: Your bid was struck out"]
+    later = checkpoint()
+    scene.strike(3)
+    expect mailed(later) == ["bo: A bid was struck out", "di: Your bid was struck out"]
+  })
+}
+
+test "one mail has each lot that its reader has started or stopped winning" {
+  play(() => {
+    scene = sale_with([
+      ("bo", :part(1), 400),
+      ("bo", :part(2), 600),
+      ("bo", :whole, 3_000),
+      ("cy", arm, 9_000),
+    ])
+    since = quiet_moment()
+    scene.strike(4)
+    expect mailed(since) == ["bo: A bid was struck out", "cy: Your bid was struck out"]
+    expect last_mail("bo", since)[2..5] == [
+      "Controller: your bid of $400 stopped winning.",
+      "Turntable: your bid of $600 stopped winning.",
+      "Whole cell: your bid of $3,000 started winning.",
+    ]
+  })
+}
+
+test "a strike's mail replaces its readers' waiting warnings, and nobody else's" {
+  play(() => {
+    (scene, since) = (sale_with([("bo", arm, 14_000)]), quiet_moment())
+    set_peer("smtp", :down)
+    scene.cy.send(Server.bids.place(scene.id, :whole, 16_000))
+    scene.di.send(Server.bids.place(scene.id, arm, 100_000_000))
+    wait(20s)
+    scene.strike(3)
+    scene.di.send(Server.bids.place(scene.id, :part(1), 1))
+    set_peer("smtp", :ok)
+    expect mailed(since) == [
+      "bo: Your side has lost the lead",
+      "cy: A bid was struck out",
+      "di: Your bid was struck out",
+    ]
   })
 }
 
