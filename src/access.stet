@@ -39,7 +39,7 @@ pub fn own_draft(db: State, user: User, id: Str) -> DraftSale {
 
 // ## Sales
 
-// A bid is the only action in which a person's role counts.
+// A bid is the only action in which a person's role counts. `strike` includes barring a bidder.
 pub type SaleAction = see | bid(Role) | ask | answer | strike | close | take_down
 
 type Stage = no_bids | bidding | closed
@@ -49,38 +49,49 @@ fn stage_of(sale: Sale) -> Stage {
   if sale.bid_count == 0 { :no_bids } else { :bidding }
 }
 
+type Party = seller | buyer | barred
+
+fn party_in(sale: Sale, user_id: Str) -> Party {
+  if sale.seller_id == user_id { return :seller }
+  if sale.barred_ids.has(user_id) { :barred } else { :buyer }
+}
+
 const not_for_staff = "Staff and admins can't bid, since they can disable other bidders."
 
 // Why someone may not do this to a sale, or none if they may. The first row that matches wins.
-table refusals(action: SaleAction, is_seller: Bool, stage: Stage) -> Str? {
-  :see         | _     | _        => none
-  :bid(_)      | true  | _        => "You can't bid on your own cell."
-  :bid(_)      | false | :closed  => "This sale has closed, so your bid wasn't placed."
-  :bid(:staff) | _     | _        => not_for_staff
-  :bid(:admin) | _     | _        => not_for_staff
-  :ask         | true  | _        => "You can't ask about your own cell."
-  :answer      | false | _        => "Only its seller can answer a question about a cell."
-  :strike      | false | _        => "Only its seller can strike out a sale's bids."
-  :close       | false | _        => "Only its seller can close a sale."
-  :take_down   | false | _        => "Only its seller can take a sale down."
-  :take_down   | true  | :bidding => "Someone has bid, so this sale can't be taken down."
-  _            | _     | :closed  => "This sale has already closed."
-  _            | _     | _        => none
+table refusals(action: SaleAction, party: Party, stage: Stage) -> Str? {
+  :see         | _       | _        => none
+  :bid(_)      | :seller | _        => "You can't bid on your own cell."
+  :bid(_)      | _       | :closed  => "This sale has closed, so your bid wasn't placed."
+  :bid(_)      | :barred | _        => "The seller has barred you from bidding in this sale."
+  :bid(:staff) | _       | _        => not_for_staff
+  :bid(:admin) | _       | _        => not_for_staff
+  :ask         | :seller | _        => "You can't ask about your own cell."
+  :take_down   | :seller | :bidding => "Someone has bid, so this sale can't be taken down."
+  _            | :seller | :closed  => "This sale has already closed."
+  _            | :seller | _        => none
+  :answer      | _       | _        => "Only its seller can answer a question about a cell."
+  :strike      | _       | _        => "Only its seller can strike out a sale's bids."
+  :close       | _       | _        => "Only its seller can close a sale."
+  :take_down   | _       | _        => "Only its seller can take a sale down."
+  _            | _       | :closed  => "This sale has already closed."
+  _            | _       | _        => none
 }
 
 pub fn refusal(user_id: Str, sale: Sale, action: SaleAction) -> Str? {
-  // While a sale is open, anyone but its seller may ask, and may bid unless they're staff or an
-  // admin. Its seller may do the rest.
+  // While a sale is open, anyone but its seller may ask, and may bid unless they're barred, staff
+  // or an admin. Its seller may do the rest.
   spec is_open = sale.closed_at is none
+  spec is_barred = sale.barred_ids.has(user_id)
   claim (result is none) == match action {
     :see => true
-    :bid(role) => is_open and sale.seller_id != user_id and role is :member
+    :bid(role) => is_open and sale.seller_id != user_id and not is_barred and role is :member
     :ask => is_open and sale.seller_id != user_id
     :answer | :strike | :close => is_open and sale.seller_id == user_id
     :take_down => is_open and sale.seller_id == user_id and sale.bid_count == 0
   }
 
-  refusals(action, is_seller: sale.seller_id == user_id, stage: stage_of(sale))
+  refusals(action, party_in(sale, user_id), stage_of(sale))
 }
 
 // The page is sent these answers, so it offers only what the server would allow.

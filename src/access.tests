@@ -196,6 +196,8 @@ fn set_up_users(name: Str) -> Customer {
   disputed = open_sale(user)
   for amount in 1..=3 { buyer.send(Server.bids.place(disputed, :whole, amount)) }
   user.send(Server.strikes.strike(disputed, 1))
+  joined("pest-{name}").send(Server.bids.place(disputed, :whole, 4))
+  user.send(Server.strikes.bar(disputed, 4))
   Customer {
     people: [user],
     staff: [copy admin, copy clerk],  // They may see every user's data.

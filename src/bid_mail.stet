@@ -74,6 +74,14 @@ pub fn strike_notice(sale: Sale, bid: Bid) -> Notice {
   }
 }
 
+pub fn bar_notice(bidder_id: Str) -> Notice {
+  Notice {
+    bidder_id,
+    headline: "You've been barred from a sale",
+    text: "The seller has struck out all of your bids in this sale, and you can't place any more.",
+  }
+}
+
 // Sends one mail to that bidder, and one to anyone else who has started or stopped winning a lot.
 // Nothing withdraws these, and they may be held up, so they only say what happened.
 pub fn announce_strike(

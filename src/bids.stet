@@ -66,6 +66,7 @@ export mutation place(edit db: State, edit tx: Tx, sale_id: Text, lot: Lot, amou
 spec fn is_valid(sale: Sale, bidder_id: Str, lot: Lot, amount: Amount) -> Bool {
   sale.closed_at is none
     and sale.seller_id != bidder_id
+    and not sale.barred_ids.has(bidder_id)
     and (if lot is :part(position) { position < sale.listing.parts.size })
     and amount > (sale.best_bids.get(lot)?.amount else 0)
 }

@@ -10,7 +10,13 @@ import ./sale { Sale }
 import ./state { State }
 
 // Closes on the result that the seller was shown.
-export mutation close(edit db: State, edit tx: Tx, sale_id: Text, seen_bid_count: Seen<Int>, seen_strike_count: Seen<Int> = Seen.of(0)) {
+export mutation close(
+  edit db: State,
+  edit tx: Tx,
+  sale_id: Text,
+  seen_bid_count: Seen<Int>,
+  seen_strike_count: Seen<Int> = Seen.of(0),
+) {
   // The rules would all hold if no sale ever closed.
   claim succeeds
     == (may_close(old db, (old tx).user_id, sale_id)

@@ -21,13 +21,14 @@ spec fn bids_are_counted(db: State) -> Bool {
   }
 }
 
-// It's within its sale's counts, it's for something that's on sale, and it doesn't beat the best
-// unless it's struck out.
+// It's within its sale's counts, it's for something that's on sale, and unless it's struck out, it
+// doesn't beat the best and its bidder isn't barred.
 fn is_counted(bid: Bid, sale: Sale) -> Bool {
   if bid.lot is :part(position) and position >= sale.listing.parts.size { return false }
   1 <= bid.number <= sale.bid_count
     and 1 <= bid.bidder_number <= sale.bidder_count
     and (bid.is_struck or bid.amount <= (sale.best_bids.get(bid.lot)?.amount else 0))
+    and (bid.is_struck or not sale.barred_ids.has(bid.bidder_id))
 }
 
 // Every number up to a count belongs to a bid or a bidder, so neither count is too high.
@@ -189,6 +190,7 @@ pub proof fn adding_a_bid(before: State, after: State, id: Text, was: Sale, now:
   require now.bid_count == bid.number
     and now.bidder_count == max(was.bidder_count, bid.bidder_number)
   require now.listing.parts.size == was.listing.parts.size
+  require identical(now.barred_ids, was.barred_ids) and not was.barred_ids.has(bid.bidder_id)
   require every lot: Lot {
     now.best_bids.get(lot) == if lot == bid.lot { some(bid) } else { was.best_bids.get(lot) }
   }

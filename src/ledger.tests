@@ -95,6 +95,10 @@ test "a struck bid may be above the best, but fails the audit if it is the best"
   })
 }
 
+test "a barred bidder's bid that isn't struck out fails the audit" {
+  expect not passes_with_sale(sale => { expect sale.barred_ids.add("cy") })
+}
+
 test "the audit of 40,000 bids in 400 sales needs under 1 MB beside them" {
   var db = State {}
   for sale in 0..400 {

@@ -28,7 +28,8 @@ pub data Sale {
   bid_count: Int = 0,
   bidder_count: Int = 0,
   closed_at: Moment? = none,
-  strike_count: Int = 0,  // how many times the seller has struck bids out
+  strike_count: Int = 0,  // how many times the seller has struck out a bid or barred a bidder
+  barred_ids: Set<Text> = Set(),
 }
 
 pub fn Sale.contest(self) -> Contest {

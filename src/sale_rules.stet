@@ -105,6 +105,18 @@ pub fn strikes_are_the_sellers(before: State, after: State, user_id: Str) -> Boo
   })
 }
 
+// That the sale is open follows from `closed_sales_are_final`.
+pub fn bars_are_the_sellers(before: State, after: State, user_id: Str) -> Bool {
+  all_edits(before, after, (was, now) => {
+    was.barred_ids.all(id => now.barred_ids.has(id))
+      and (was.seller_id == user_id or now.barred_ids == was.barred_ids)
+  })
+}
+
+pub fn the_barred_place_no_bids(before: State, after: State) -> Bool {
+  all_new_bids(before, after, (bid, sale) => not sale.barred_ids.has(bid.bidder_id))
+}
+
 // A seller closes on the count that they were shown, so it has to rise with each strike.
 pub fn strikes_are_counted(before: State, after: State) -> Bool {
   all_edits(before, after, (was, now) => now.strike_count >= was.strike_count)

@@ -201,6 +201,18 @@ pub State is saved_state.Stored {
     )
     proved require kept_strikers
 
+    kept_bars = tx.keeps_rule(
+      "only the seller bars a bidder, and a bar is never lifted",
+      sale_rules.bars_are_the_sellers(before, after, tx.user_id),
+    )
+    proved require kept_bars
+
+    kept_out = tx.keeps_rule(
+      "nobody who is barred from a sale bids in it",
+      sale_rules.the_barred_place_no_bids(before, after),
+    )
+    proved require kept_out
+
     kept_count =
       tx.keeps_rule("each strike is counted", sale_rules.strikes_are_counted(before, after))
     proved require kept_count

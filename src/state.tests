@@ -30,6 +30,7 @@ fn breaks(rule: Str, user_id: Str, make_edit: fn(edit State)) -> Bool {
 // draft and six sales. Bo has bid $900 for the arm in "cell" and has two questions in "asked".
 // Nothing has happened in "quiet", and "over" has closed with a question of his waiting.
 // He made the same bid in "sold", which has closed, and in "struck", where it's struck out.
+// Eve is barred from those three.
 // Di has one cell, one bid and one question left today, and Ed has none.
 fn first_broken(user_id: Str, role: Int, make_edit: fn(edit State)) -> Text? {
   var before = State {}
@@ -47,6 +48,7 @@ fn first_broken(user_id: Str, role: Int, make_edit: fn(edit State)) -> Text? {
   }
 
   force_bid(edit before, bid_of("bo", 900, number: 1))
+  edit_sale(edit before, sale => { expect sale.barred_ids.add("eve") })
   for id in ["sold", "struck"] {
     before.sales.insert(id, before.sales.get("cell") else never)
     before.bids.insert((id, 1), bid_of("bo", 900, number: 1))
@@ -218,6 +220,23 @@ test "only the seller strikes out a bid, and only while the sale is open" {
   expect is_allowed("ann", current => force_strike(edit current, "cell", bid))
   expect breaks(rule, each("bo", "cy"), current => force_strike(edit current, "cell", bid))
   expect breaks(rule, "ann", current => force_strike(edit current, "sold", bid))
+}
+
+test "only the seller bars a bidder, and a bar is never lifted" {
+  rule = "only the seller bars a bidder, and a bar is never lifted"
+  expect is_allowed("ann", current => force_bar(edit current, "struck"))
+  expect breaks(rule, "cy", current => force_bar(edit current, "struck"))
+  expect breaks("a closed sale never changes", "ann", current => force_bar(edit current, "sold"))
+  expect breaks(rule, "ann", current => edit_sale(edit current, sale => sale.barred_ids.clear()))
+}
+
+fn force_bar(edit current: State, sale_id: Str) {
+  expect current.sales.update(sale_id, sale => { expect sale.barred_ids.add("bo") })
+}
+
+test "nobody who is barred from a sale bids in it" {
+  rule = "nobody who is barred from a sale bids in it"
+  expect breaks(rule, "eve", current => force_bid(edit current, bid_of("eve", 1_000)))
 }
 
 test "each strike is counted" {

@@ -46,6 +46,8 @@ fn three_bids_for_the_arm() -> Scene {
 
 fn Scene.strike(self, number: Int) { @ann.send(Server.strikes.strike(@id, number)) }
 
+fn Scene.bar(self, number: Int) { @ann.send(Server.strikes.bar(@id, number)) }
+
 // The best whole bid, and the parts' total.
 fn Scene.totals(self) -> (Int, Int) {
   contest = copy @bo.send(Server.sales.one(@id)).contest
@@ -80,6 +82,7 @@ test "a struck bid counts for nothing, and its bidder need only beat the next be
     scene.ann.send(Server.closing.close_regardless(scene.id))
     expect scene.owed() == ["di 15201"]
     expect scene.strike(4) fails e and e.message == "This sale has already closed."
+    expect scene.bar(4) fails e and e.message == "This sale has already closed."
   })
 }
 
@@ -108,12 +111,14 @@ test "nobody is shown a struck bid as theirs, even if it equals the best" {
   })
 }
 
-test "only the seller strikes out a bid, once, and the sale still can't be taken down" {
+test "only the seller strikes or bars, once, and the sale still can't be taken down" {
   play(() => {
     scene = sale_with([("bo", :whole, 3_000)])
     for other in [copy scene.bo, copy scene.cy, signed_in("admin")] {
-      expect other.send(Server.strikes.strike(scene.id, 1)) fails e
-        and e.message == "Only its seller can strike out a sale's bids."
+      for call in [Server.strikes.strike(scene.id, 1), Server.strikes.bar(scene.id, 1)] {
+        expect other.send(call) fails e
+          and e.message == "Only its seller can strike out a sale's bids."
+      }
     }
 
     for number in [-1, 0, 2] { expect scene.strike(number) fails e and e.kind is :not_found }
@@ -217,6 +222,70 @@ test "a strike's mail replaces its readers' waiting warnings, and nobody else's"
       "cy: A bid was struck out",
       "di: Your bid was struck out",
     ]
+  })
+}
+
+// ## Barring
+
+const barred = "The seller has barred you from bidding in this sale."
+
+test "a bar strikes out all of a bidder's bids in one sale, and refuses any more" {
+  play(() => {
+    scene = sale_with([
+      ("bo", arm, 5_000),
+      ("di", arm, 6_000),
+      ("di", :part(1), 900),
+      ("cy", :whole, 6_000),
+    ])
+    other_id = open_sale(scene.ann)
+    scene.di.send(Server.bids.place(other_id, arm, 50))
+    since = quiet_moment()
+    expect scene.totals() == (6_000, 7_400)
+    scene.bar(each(2, 3))
+    expect scene.bar(2) fails e and e.message == "That bidder has already been barred."
+    expect mailed(since) == ["cy: A bid was struck out", "di: You've been barred from a sale"]
+
+    kill()
+    start([])
+    expect scene.totals() == (6_000, 5_800)
+    expect scene.history(scene.ann) == ["bo 5000", "di 6000 struck", "di 900 struck", "cy 6000"]
+    expect scene.di.send(Server.bids.place(scene.id, arm, 9_000)) fails e and e.message == barred
+    expect scene.di.send(Server.sales.one(other_id)).parts[0].my_bid == 50
+    scene.di.send(Server.bids.place(other_id, arm, 9_000))
+    expect scene.ann.send(Server.closing.close(scene.id, Seen.of(4), Seen.of(0))) fails e
+      and e.code == "changed_elsewhere"
+  })
+}
+
+test "a bid that races a bar is struck out or refused, and a rival's is kept" {
+  play(() => {
+    scene = three_bids_for_the_arm()
+    simulate(only: [], () => {
+      replies = tasks.map_index(3, i => match i {
+        0 => scene.di.post_call(Server.bids.place(scene.id, :whole, 9_000))
+        1 => scene.ann.post_call(Server.strikes.bar(scene.id, 3))
+        else => scene.bo.post_call(Server.bids.place(scene.id, arm, 1_800))
+      })
+
+      expect replies[1].status() == 200 and replies[2].status() == 200
+      expect scene.totals() == (0, 2_600)
+      is_saved = scene.history(scene.ann).has("di 9000 struck")
+      expect if is_saved { replies[0].status() == 200 } else { replies[0].contains(barred) }
+    })
+  })
+}
+
+test "a bar is saved and mailed once, even if the server crashes or its disk fails" {
+  set_time_limit(2m)
+  play(() => {
+    (scene, since) = (sale_with([("di", arm, 5_000), ("di", :whole, 9_000)]), quiet_moment())
+    set_peer("smtp", :down)  // A mail that's being sent when the server dies may be sent again.
+    same_call = scene.ann.with_header("idempotency-key", "first-bar")
+    _ = simulate(() => same_call.post_call(Server.strikes.bar(scene.id, 1)))
+    same_call.send(Server.strikes.bar(scene.id, 1))
+    set_peer("smtp", :ok)
+    expect scene.history(scene.ann) == ["di 5000 struck", "di 9000 struck"]
+    expect scene.totals() == (0, 2_000) and mailed(since) == ["di: You've been barred from a sale"]
   })
 }
 
