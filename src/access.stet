@@ -146,6 +146,11 @@ pub fn held_bids_in(db: State, user_id: Str, sale_id: Str) -> List<Bid> {
   bids
 }
 
+// Nobody but the seller is told whether someone else has been barred.
+pub fn may_bar(user_id: Str, sale: Sale, bid: Bid) -> Bool {
+  may(user_id, sale, :strike) and not sale.barred_ids.has(bid.bidder_id)
+}
+
 // What the user may know a bid's bidder as.
 pub fn bidder_label(db: State, user_id: Str, sale: Sale, bid: Bid) -> Text {
   claim if user_id != sale.seller_id and user_id != bid.bidder_id {

@@ -77,7 +77,15 @@ spec fn has_bid_enough(db: State, bidder_id: Text, now: Moment) -> Bool {
     and tally.count >= 5_000
 }
 
-pub data PastBid { number: Int, lot: Text, amount: Int, bidder: Text, at: Moment, is_struck: Bool }
+pub data PastBid {
+  number: Int,
+  lot: Text,
+  amount: Int,
+  bidder: Text,
+  at: Moment,
+  is_struck: Bool,
+  may_bar: Bool,
+}
 
 pub PastBid is fields.Fields
 
@@ -93,6 +101,7 @@ export query history(user: User, db: State, sale_id: Text, query: Query) -> Serv
     bidder: access.bidder_label(db, user.id, sale, bid),
     at: bid.at,
     is_struck: bid.is_struck,
+    may_bar: access.may_bar(user.id, sale, bid),
   })
 
   ServerPage { rows, total: sale.bid_count, query }

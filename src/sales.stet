@@ -36,6 +36,7 @@ pub data SaleView {
   bid_refusal: Text?,
   may_ask: Bool,
   may_answer: Bool,
+  may_strike: Bool,
   may_close: Bool,
   may_take_down: Bool,
 }
@@ -82,6 +83,7 @@ export query one(user: User, db: State, id: Text) -> SaleView {
     bid_refusal: bid_refusal.map(reason => Text(reason)),
     may_ask: access.may(user.id, sale, :ask) and not is_paused,
     may_answer: access.may(user.id, sale, :answer),
+    may_strike: access.may(user.id, sale, :strike),
     may_close: access.may(user.id, sale, :close),
     may_take_down: access.may(user.id, sale, :take_down),
   }

@@ -289,6 +289,61 @@ test "a bar is saved and mailed once, even if the server crashes or its disk fai
   })
 }
 
+// ## Through the page
+
+test "a seller confirms a strike, and every screen follows" with test_tabs {
+  play(() => {
+    scene = wrecked_sale()
+    address: Text = "/sales/{scene.id}"
+    (seller, rival, struck) =
+      (scene.ann.open_tab(address), scene.cy.open_tab(address), scene.di.open_tab(address))
+    seller.click("Strike out bid 3")
+    expect seller.is_visible("Strike out di's bid of $100,000,000 for Arm?")
+    seller.click("Cancel")
+    expect scene.totals() == (16_000, 100_000_800)
+    seller.click("Strike out bid 3")
+    seller.click("Strike it out")
+    wait(5s)
+    for tab in [copy seller, copy rival, copy struck] {
+      expect tab.is_visible("If it closed now, this cell would go whole for $16,000.")
+      expect tab.texts(css(".total")) == ["$16,000", "$14,800"]
+      expect tab.texts(css(".needs")) == ["Needs $1,201 more"]
+      expect tab.is_visible("3 bids from 3 bidders")
+      expect tab.texts(css(".struck > *")) == ["$100,000,000", "Struck out"]
+    }
+
+    expect seller.texts(css(".history button")) == ["Bar", "Strike out", "Bar", "Strike out", "Bar"]
+    expect rival.count(css(".history button")) == 0 and struck.count(css(".own-bid")) == 0
+    struck.click("Your bids")
+    expect struck.is_visible("The seller has struck out all of your bids.")
+    expect struck.texts(css(".stats dd")) == ["$0", "0", "$0"]
+
+    scene.ann.send(Server.closing.close_regardless(scene.id))
+    expect becomes_true(5s, () => seller.count(css(".history button")) == 0)
+  })
+}
+
+test "a seller confirms a bar, and a bid from the bidder's old screen is refused" with test_tabs {
+  play(() => {
+    scene = sale_with([("di", arm, 6_000), ("di", :part(1), 900)])
+    address: Text = "/sales/{scene.id}"
+    (seller, bidder) = (scene.ann.open_tab(address), scene.di.open_tab(address))
+    seller.click("Bar the bidder of bid 1")
+    expect seller.is_visible("Bar di from this sale?")
+    bidder.click("Bid on Arm")
+    bidder.type("Your bid ($)", "7000")
+    bidder.set_network(:late_request(2s))
+    bidder.click("Bid $7,000")
+    seller.click("Bar them")
+    expect becomes_true(15s, () => bidder.texts(css(".form-error")) == [barred])
+    expect bidder.is_visible("There's no bid to beat. Its scrap value is $1,200.")
+    expect seller.count(css(".struck")) == 2 and seller.count(css(".history button")) == 0
+
+    bidder.click("Cancel")
+    expect bidder.is_visible(barred) and not bidder.is_visible("Bid on Arm")
+  })
+}
+
 // ## Closing
 
 test "of a strike and a close that race, exactly one succeeds" {

@@ -32,7 +32,7 @@ pub view BidDialog(sale: SaleView, lot: Lot, on.close) {
     <form on.submit={place(form)}>
       <hgroup>
         <h2>"Bid on {@title}"</h2>
-        <p>{going_price(@contest, lot, is_mine: @has_best_bid)}</p>
+        <p>{going_price(sale, lot, is_mine: @has_best_bid)}</p>
       </hgroup>
       <div>
         <label>
@@ -77,10 +77,11 @@ pub view BidDialog(sale: SaleView, lot: Lot, on.close) {
   </dialog.Dialog>
 }
 
-fn going_price(contest: Contest, lot: Lot, is_mine: Bool) -> Text {
+fn going_price(sale: SaleView, lot: Lot, is_mine: Bool) -> Text {
+  contest = sale.contest
   whose = if is_mine { "yours, at " } else { "" }
   best = contest.best_bid(lot).map(amount => "The best bid is {whose}{dollars(amount)}.")
-    else "Nobody has bid yet."
+    else if sale.strike_count == 0 { "Nobody has bid yet." } else { "There's no bid to beat." }
   match lot {
     :whole => "{best} The parts add up to {dollars(contest.parts_total())}."
     :part(position) => "{best} Its scrap value is {dollars(contest.parts[position].scrap)}."

@@ -1,22 +1,30 @@
-// Every bid in a sale, newest first.
+// Every bid in a sale, newest first, where its seller can strike one out.
 import calls
 import extra/data_table { Query }
+import widgets/dialog
 import widgets/relative_time { RelativeTime }
 import ../../share/money { dollars }
-import ../../src/bids
+import ../../src/bids { PastBid }
+import ../../src/strikes
 
 const page_size = 10
 
-pub view BidHistory(sale_id: Str) {
-  var query = Query { page_size }
-  live latest = Server.bids.history(sale_id, @query)
-  live found = calls.keep_previous(@latest)
-  live columns = [
+fn columns_for(may_strike: Bool) -> List<data_table.Column> {
+  var columns: List<data_table.Column> = [
     data_table.column("lot", "For", sortable: false, cell_class: "wrap"),
     data_table.column("amount", "Bid", sortable: false),
     data_table.column("bidder", "By", sortable: false, cell_class: "wrap"),
     data_table.column("at", "When", sortable: false),
   ]
+  if may_strike { columns.push(data_table.actions_column("Strike out or bar", width: 150)) }
+  columns
+}
+
+pub view BidHistory(sale_id: Str, may_strike: Bool) {
+  var query = Query { page_size }
+  live latest = Server.bids.history(sale_id, @query)
+  live found = calls.keep_previous(@latest)
+  live columns = columns_for(may_strike)
   live total = @found.value?.total else 0
   live table = data_table.table(
     @found.value?.rows,
@@ -28,11 +36,47 @@ pub view BidHistory(sale_id: Str) {
     on.query: @query = value,
   )
 
+  action strike(bid: PastBid) {
+    skip if running
+
+    title = "Strike out {bid.bidder}'s bid of {dollars(bid.amount)} for {bid.lot}?"
+    detail = "It will stay in the history, and count for nothing. This can't be undone."
+    if await dialog.confirm(title, detail: detail, accept: "Strike it out", is_destructive: true) {
+      await Server.strikes.strike(sale_id, bid.number)
+    }
+  }
+
+  action bar(bid: PastBid) {
+    skip if running
+
+    title = "Bar {bid.bidder} from this sale?"
+    detail = "All their bids in it will be struck out, and they can't bid again. This can't be undone."
+    if await dialog.confirm(title, detail: detail, accept: "Bar them", is_destructive: true) {
+      await Server.strikes.bar(sale_id, bid.number)
+    }
+  }
+
   <data_table.Table table={@table} label="Bid history" empty="No bids yet." class="history">
     view cell(bid, field) {
       match field {
-        "amount" => "{dollars(bid.amount)}"
+        "amount" => if bid.is_struck {
+          <div class="struck"><s>{dollars(bid.amount)}</s> <small>"Struck out"</small></div>
+        } else {
+          "{dollars(bid.amount)}"
+        }
         "at" => <RelativeTime at={bid.at} is_past={true} class="muted"/>
+        "actions" => <div class="row remedies">
+          if not bid.is_struck {
+            <button class="small" aria-label="Strike out bid {bid.number}" on.click={strike(bid)}>
+              "Strike out"
+            </button>
+          }
+          if bid.may_bar {
+            <button class="small" aria-label="Bar the bidder of bid {bid.number}" on.click={bar(bid)}>
+              "Bar"
+            </button>
+          }
+        </div>
         else => "{@table.cell_text(bid, field)}"
       }
     }

@@ -73,7 +73,7 @@ view SaleScreen(id: Text) at "/sales/{id}" in Shell {
       </section>
       <section class="past-bids">
         <h2>"Bid history"</h2>
-        <BidHistory sale_id={id}/>
+        <BidHistory sale_id={id} may_strike={@sale.may_strike}/>
       </section>
     </div>
   </main>

@@ -1,0 +1,3 @@
+.struck s { color: var(--muted-foreground) }
+.struck small { display: block; color: var(--destructive) }
+.remedies { --gap: .35rem; flex-wrap: nowrap; justify-content: end }
