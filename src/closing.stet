@@ -15,6 +15,7 @@ export mutation close(
   edit tx: Tx,
   sale_id: Text,
   seen_bid_count: Seen<Int>,
+  // allow(unchecked-edit): a caller that knows nothing of strikes is stopped by any.
   seen_strike_count: Seen<Int> = Seen.of(0),
 ) {
   // The rules would all hold if no sale ever closed.

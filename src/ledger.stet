@@ -9,6 +9,7 @@ pub spec fn is_sound(db: State) -> Bool {
     and counts_skip_nothing(db)
     and best_bids_are_saved(db)
     and bidders_keep_their_numbers(db)
+    and no_bids_tie(db)
 }
 
 pub proof fn new_server_is_sound() { claim is_sound(State {}) }
@@ -64,15 +65,35 @@ spec fn bidders_keep_their_numbers(db: State) -> Bool {
   }
 }
 
-// A seller closes on the count that they were shown. Bids are never changed or removed, so if the
-// count is the same, then none has come in.
-pub proof fn same_count_means_same_bids(shown: State, now: State, id: Text) {
+// So a lot has just one highest bid, and its amount is enough to tell it from the others.
+spec fn no_bids_tie(db: State) -> Bool {
+  every id: Text { has_no_ties(db, id) }
+}
+
+spec fn has_no_ties(db: State, id: Text) -> Bool {
+  every m: Int, n: Int {
+    if db.bids.row((id, m)) is some(one) and db.bids.row((id, n)) is some(other) {
+      one.is_struck
+        or other.is_struck
+        or one.number == other.number
+        or (one.lot, one.amount) != (other.lot, other.amount)
+    }
+  }
+}
+
+// A seller closes on the counts that they were shown. No bid is removed, and one only changes by a
+// strike that's counted. So if both counts are the same, none has come in or been struck out.
+pub proof fn same_counts_mean_same_bids(shown: State, now: State, id: Text) {
   require is_sound(shown) and is_sound(now)
+
+  spec same_strikes = shown.sales.row(id)?.strike_count == now.sales.row(id)?.strike_count
+
   require every n: Int {
-    if shown.bids.row((id, n)) is some(bid) { now.bids.row((id, n)) == bid }
+    if shown.bids.row((id, n)) is some(bid) { now.bids.row((id, n)) == bid or not same_strikes }
   }
 
-  require shown.sales.row(id)?.bid_count == now.sales.row(id)?.bid_count
+  require same_strikes and shown.sales.row(id)?.bid_count == now.sales.row(id)?.bid_count
+
   claim every n: Int { now.bids.row((id, n)) == shown.bids.row((id, n)) }
 }
 
@@ -82,7 +103,11 @@ pub proof fn same_count_means_same_bids(shown: State, now: State, id: Text) {
 pub fn passes_audit(db: State) -> Bool {
   claim if result { is_sound(db) }
 
-  audit_bids(db) and audit_counts(db) and audit_best_bids(db) and audit_bidders(db)
+  audit_bids(db)
+    and audit_counts(db)
+    and audit_best_bids(db)
+    and audit_bidders(db)
+    and audit_ties(db)
 }
 
 fn audit_bids(db: State) -> Bool {
@@ -167,6 +192,21 @@ fn has_one_number_each(db: State, id: Text) -> Bool {
   })
 }
 
+fn audit_ties(db: State) -> Bool {
+  claim if result and bids_are_counted(db) { no_bids_tie(db) }
+
+  db.sales.all().keys().all(id => has_distinct_amounts(db, id))
+}
+
+fn has_distinct_amounts(db: State, id: Text) -> Bool {
+  claim if result { has_no_ties(db, id) }
+
+  var bids = db.bids.all().under(id).values()
+  bids.retain(bid => not bid.is_struck)
+  number_of = Map.of(bids, bid => ((bid.lot, bid.amount), bid.number))
+  bids.all(bid => number_of.get((bid.lot, bid.amount)) == bid.number)
+}
+
 // ## Lemmas
 
 // The bidder keeps the number that they have in this sale, or else gets the next one.
@@ -201,4 +241,51 @@ pub proof fn adding_a_bid(before: State, after: State, id: Text, was: Sale, now:
   claim counts_skip_nothing(after)
   claim best_bids_are_saved(after)
   claim bidders_keep_their_numbers(after)
+  claim no_bids_tie(after)
+}
+
+// Each is one of the sale's bids for that lot, and isn't struck out.
+pub spec fn are_among(db: State, id: Text, best_bids: Map<Lot, Bid>) -> Bool {
+  every lot: Lot {
+    if best_bids.get(lot) is some(best) {
+      best.lot == lot and not best.is_struck and any n: Int { db.bids.row((id, n)) == best }
+    }
+  }
+}
+
+pub spec fn are_unbeaten(db: State, id: Text, best_bids: Map<Lot, Bid>) -> Bool {
+  every n: Int {
+    if db.bids.row((id, n)) is some(bid) and not bid.is_struck {
+      bid.amount <= (best_bids.get(bid.lot)?.amount else 0)
+    }
+  }
+}
+
+pub proof fn striking_bids(before: State, after: State, id: Text) {
+  require is_sound(before)
+  require after.sales.differs_only_at(before.sales, id)
+  require every sale_id: Text, n: Int {
+    after.bids.row((sale_id, n)) == before.bids.row((sale_id, n))
+      or (sale_id == id
+        and before.bids.row((id, n)) is some(bid)
+        and after.bids.row((id, n)) == Bid { ..bid, is_struck: true })
+  }
+
+  require before.sales.row(id) is some(was)
+    and after.sales.row(id) is some(now)
+    and (now.bid_count, now.bidder_count) == (was.bid_count, was.bidder_count)
+    and now.listing.parts.size == was.listing.parts.size
+    and are_among(after, id, now.best_bids)
+    and are_unbeaten(after, id, now.best_bids)
+    and every n: Int {
+      if after.bids.row((id, n)) is some(bid) and now.barred_ids.has(bid.bidder_id) {
+        bid.is_struck
+      }
+    }
+
+  claim bids_are_counted(after)
+  claim counts_skip_nothing(after)
+  claim best_bids_are_saved(after)
+  claim bidders_keep_their_numbers(after)
+  claim no_bids_tie(after)
 }

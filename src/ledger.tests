@@ -95,6 +95,11 @@ test "a struck bid may be above the best, but fails the audit if it is the best"
   })
 }
 
+test "two equal bids for a lot fail the audit, unless one is struck out" {
+  expect not passes_with_bid(bid => { bid.amount = 950 })
+  expect passes_with_bid(bid => { (bid.amount, bid.is_struck) = (950, true) })
+}
+
 test "a barred bidder's bid that isn't struck out fails the audit" {
   expect not passes_with_sale(sale => { expect sale.barred_ids.add("cy") })
 }

@@ -1,8 +1,10 @@
 // The harm that closing a sale must never do, whatever the rule for choosing winners is. None of
 // this runs. That a best bid is kept under its own lot is proved in ledger.stet.
 import ../share/contest { Award }
+import ./ledger
 import ./outcome
 import ./sale { Bid, Sale }
+import ./state { State }
 
 pub proof fn nobody_buys_a_part_of_a_cell_that_went_whole(sale: Sale) {
   require every lot, best in sale.best_bids { best.lot == lot }
@@ -14,6 +16,16 @@ pub proof fn nobody_buys_a_part_of_a_cell_that_went_whole(sale: Sale) {
 pub proof fn no_outbid_bid_wins(sale: Sale) {
   require every lot, best in sale.best_bids { best.lot == lot }
   claim every bid in sale.winning_bids() { sale.best_bids.get(bid.lot) == bid }
+}
+
+// This goes by the bids as they're saved, and not by the sale's copies of them.
+pub proof fn no_struck_bid_or_barred_bidder_wins(db: State, id: Text, sale: Sale) {
+  require ledger.is_sound(db) and identical(db.sales.row(id), some(sale))
+  claim every bid in sale.winning_bids() {
+    db.bids.row((id, bid.number)) == bid
+      and not bid.is_struck
+      and not sale.barred_ids.has(bid.bidder_id)
+  }
 }
 
 // What the winners owe, with the scrap, is the price that the seller was shown.

@@ -175,17 +175,16 @@ pub State is saved_state.Stored {
     )
     proved require kept_higher
 
-    kept_rising = tx.keeps_rule(
-      "a best bid only gives way to a higher one, unless it's struck out",
-      sale_rules.best_bids_only_rise(before, after),
-    )
-    proved require kept_rising
+    only_rise = sale_rules.best_bids_only_rise(before, after)
+    tx.guard_rule("a best bid only gives way to a higher one, unless it's struck out", only_rise)
+    were_placed = sale_rules.best_bids_were_placed(before, after)
+    tx.guard_rule("a best bid is one that was placed, and isn't struck out", were_placed)
 
-    kept_placed = tx.keeps_rule(
-      "a best bid is one that was placed, and isn't struck out",
-      sale_rules.best_bids_were_placed(before, after),
-    )
-    proved require kept_placed
+    // A strike finds the best bids afresh, so these two rest on what `invariants` keeps true.
+    if not tx.skips_proof {
+      proved require if ledger.is_sound(before) { only_rise }
+      proved require if ledger.is_sound(before) { were_placed }
+    }
 
     // ## Striking out
 

@@ -16,7 +16,10 @@ fn columns_for(may_strike: Bool) -> List<data_table.Column> {
     data_table.column("bidder", "By", sortable: false, cell_class: "wrap"),
     data_table.column("at", "When", sortable: false),
   ]
-  if may_strike { columns.push(data_table.actions_column("Strike out or bar", width: 150)) }
+  if may_strike {
+    columns.push(data_table.actions_column("Strike out or bar", width: 150))
+  }
+
   columns
 }
 
@@ -50,7 +53,8 @@ pub view BidHistory(sale_id: Str, may_strike: Bool) {
     skip if running
 
     title = "Bar {bid.bidder} from this sale?"
-    detail = "All their bids in it will be struck out, and they can't bid again. This can't be undone."
+    detail =
+      "All their bids in it will be struck out, and they can't bid again. This can't be undone."
     if await dialog.confirm(title, detail: detail, accept: "Bar them", is_destructive: true) {
       await Server.strikes.bar(sale_id, bid.number)
     }
@@ -72,7 +76,11 @@ pub view BidHistory(sale_id: Str, may_strike: Bool) {
             </button>
           }
           if bid.may_bar {
-            <button class="small" aria-label="Bar the bidder of bid {bid.number}" on.click={bar(bid)}>
+            <button
+              class="small"
+              aria-label="Bar the bidder of bid {bid.number}"
+              on.click={bar(bid)}
+            >
               "Bar"
             </button>
           }

@@ -65,7 +65,9 @@ view StakeCard(sale: SaleSummary, bids: List<HighestBid>) {
       <Comparison contest={sale.contest} listing={sale.listing}/>
     </div>
     <ul class="list">
-      if bids.is_empty() { <li class="muted">"The seller has struck out all of your bids."</li> }
+      if bids.is_empty() {
+        <li class="muted">"The seller has struck out all of your bids."</li>
+      }
       for bid in bids {
         <li>
           <div>
