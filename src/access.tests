@@ -126,6 +126,24 @@ test "a losing bidder can't tell who has won" with scenarios {
   })
 }
 
+test "only the seller can tell who was barred" with scenarios {
+  set_time_limit(5m)
+  two_worlds.run(play, worlds => {
+    (ann, bo, cy, di) = (joined("ann"), joined("bo"), joined("cy"), joined("di"))
+    id = open_sale(ann)
+    di.send(Server.bids.place(id, :part(0), 4_000))
+    bid = Server.bids.place(id, :part(0), 9_000)
+    _ = worlds.secretly_either(
+      owner: ann,
+      outsiders: [copy di],
+      () => bo.post_call(bid),
+      () => cy.post_call(bid),
+    )
+    ann.send(Server.strikes.bar(id, 2))
+    work_on_a_draft(di)
+  })
+}
+
 test "other buyers can't tell that a question is waiting for an answer" with scenarios {
   set_time_limit(5m)
   two_worlds.run(play, worlds => {

@@ -43,9 +43,10 @@ def a_disabled_sellers_sale_is_paused(bo, admin):
 def a_sale_with_twin_parts_carries_on(ann, bo):
     sale_id = open_sales(bo)["Twins"]
     bo.call("bids/place", sale_id=sale_id, lot={"part": 1}, amount=150)
-    ann.call("closing/close", sale_id=sale_id, seen_bid_count=3)
+    ann.call("strikes/strike", sale_id=sale_id, bid_number=2)
+    ann.call("closing/close", sale_id=sale_id, seen_bid_count=3, seen_strike_count=1)
     deals = ann.call("closing/deals", sale_id=sale_id)
-    assert [(deal["name"], deal["total"]) for deal in deals] == [("cy", 100_000_000), ("bo", 150)]
+    assert [(deal["name"], deal["total"]) for deal in deals] == [("bo", 900 + 150)]
 
 
 def a_draft_with_twin_parts_opens_once_it_is_put_right(ann):

@@ -50,6 +50,21 @@ def ask_and_answer(asker, seller, sale_id):
     seller.call("questions/answer", sale_id=sale_id, question_id=question_id, text=WIDE * 1_000)
 
 
+def bar_a_days_bids(seller, buyer, pest):
+    """One bar undoes all that an account can bid in a day, and gives none of its allowance back."""
+    sale_id, bid = open_sale(seller, LARGEST), "bids/place"
+    buyer.call(bid, sale_id=sale_id, lot={"part": 39}, amount=1)
+    use_up(5_000, "bids", lambda n: pest.call(bid, sale_id=sale_id, lot={"part": n % 40}, amount=n + 2))
+    day = time.time() // 86_400
+    seller.call("strikes/bar", sale_id=sale_id, bid_number=2)
+    parts = seller.call("sales/one", id=sale_id)["contest"]["parts"]
+    assert [part.get("best_bid") for part in parts] == [None] * 39 + [1]
+
+    other_id = open_sale(seller, SMALLEST)
+    count, _ = until_refused(lambda n: pest.call(bid, sale_id=other_id, lot="whole", amount=n + 1))
+    assert count == 0 or time.time() // 86_400 > day, count
+
+
 server = start_server(STET_MEMORY="256M")
 try:
     wait_for("ready")
@@ -67,6 +82,6 @@ try:
 
     bo.call("bids/place", sale_id=sale_id, lot="whole", amount=50)
     ann.call("closing/close", sale_id=sale_id, seen_bid_count=1)
-    open_sale(ann, LARGEST)
+    bar_a_days_bids(ann, bo, Person("mal", sends_keys=False))
 finally:
     server.kill()
