@@ -61,8 +61,8 @@ The brief is silent on these, so each says what the app does today.
 - A sale that's taken down and opened again has a new address.
 - The best bidder may raise their own bid, since their side may still be behind. One person may bid on both sides.
 - A bidder is mailed when someone else outbids them, or takes the lead from a bid of theirs that was winning, but only once in a sale until they bid again or are mailed about a strike. Everyone who bid is mailed when it closes, unless their account is disabled. A warning that's still waiting to be sent is dropped once its reader bids again or the sale closes. Any mail is given up if the relay refuses it, or is down for three days.
-- The seller confirms each strike and each bar. A struck bid stays in the history, marked "Struck out" for everyone. Someone who is barred may still ask questions, and bid in other sales.
-- A strike or a bar sends one mail to its bidder, and one to anyone else who starts or stops winning a lot because of it. That replaces any warning that's still waiting for them in that sale, and they can then be warned afresh. It's never dropped for a later mail, so it says how things stood just after the strike.
+- The seller confirms each strike and each bar. A struck bid stays in the history, marked "Struck out" for everyone. A bar is on one account, which may still ask questions, and bid in other sales. Only the seller and that bidder are told of it.
+- A strike or a bar sends one mail to its bidder, and one to anyone else who starts or stops winning a lot because of it, unless their account is disabled. That replaces any warning that's still waiting for them in that sale, and they can then be warned afresh. It's never dropped for a later mail, so it says how things stood just after the strike.
 - A cell has up to 8 photos of up to 8 MB each, which are fixed when its sale opens, including any that has just arrived from the seller's other device. One account can keep 2,000 of them, or 2 GB.
 - A buyer can have 3 unanswered questions in a sale. A question is mailed to the seller, and its answer to the asker. Questions end at closing, and are deleted if the sale is taken down.
 
