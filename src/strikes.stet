@@ -18,6 +18,8 @@ export mutation strike(edit db: State, edit tx: Tx, sale_id: Text, bid_number: I
   claim if succeeds and (old db).bids.row(key) is some(was) {
     db.bids.row(key) == Bid { ..was, is_struck: true }
       and db.bids.differs_only_at((old db).bids, key)
+      and may_strike(db, (old tx).user_id, sale_id)
+      and every id: Text { is_barred(db, sale_id, id) == is_barred(old db, sale_id, id) }
   }
 
   claim if succeeds and ledger.is_sound(old db) { ledger.is_sound(db) }
@@ -41,9 +43,11 @@ export mutation bar(edit db: State, edit tx: Tx, sale_id: Text, bid_number: Int)
       and target is some(bid)
       and not is_barred(old db, sale_id, bid.bidder_id))
   claim if succeeds and target is some(bid) {
-    has_struck_all(old db, db, sale_id, bid.bidder_id) and every id: Text {
-      is_barred(db, sale_id, id) == (id == bid.bidder_id or is_barred(old db, sale_id, id))
-    }
+    has_struck_all(old db, db, sale_id, bid.bidder_id)
+      and may_strike(db, (old tx).user_id, sale_id)
+      and every id: Text {
+        is_barred(db, sale_id, id) == (id == bid.bidder_id or is_barred(old db, sale_id, id))
+      }
   }
 
   claim if succeeds and ledger.is_sound(old db) { ledger.is_sound(db) }
