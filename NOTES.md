@@ -1,9 +1,11 @@
 # Notes
 
 ## Open questions for the owner
-The brief is silent on these, so each says what the app does today.
+The brief and the tickets are silent on these, so each says what the app does today.
 
-1. **Is there a deadline?** No. A sale is open until its seller closes it.
+1. **Should anything limit the bids that follow a strike?** Nothing does. A strike changes no allowance, so the bids that maximums place afresh use nobody's. A seller with a second account can add some 40 bids with each strike, and so far more than 5,000 in a day.
+2. **May a maximum equal the bid that's sent with it?** No. That bid becomes the lot's best, and a maximum has to beat the best.
+3. **Does a maximum end once it has been reached or passed?** No, since a strike can give it room again. So it's still shown, and its buyer has to remove it before setting one on the other side.
 
 ## Rules that must always hold
 
@@ -18,7 +20,7 @@ The brief is silent on these, so each says what the app does today.
 ### Bids
 - Each new bid beats the current one for the same thing, however old the bidder's screen is.
 - Nobody bids after closing.
-- Nobody bids on their own cell, or in someone else's name.
+- Nobody bids on their own cell, or in someone else's name. Only a buyer's own maximum bids for them.
 - Nobody who is barred from a sale bids in it.
 - Nobody bids or asks in a paused sale. An open sale is paused just while its seller is disabled.
 - Staff and admins don't bid. Bids from before they got the role stand.
@@ -26,12 +28,25 @@ The brief is silent on these, so each says what the app does today.
 - A bid is saved once, and is never removed. Its lot, amount and bidder never change.
 - A sale's counts of bids and bidders, and its best bids, agree with its saved bids.
 
+### Maximums
+- Only a buyer who may bid sets a maximum, with a bid or while they have an unstruck one on that lot. It has to beat the lot's best bid and reach its scrap value. If it's refused, so is the bid that was sent with it.
+- A buyer's maximums in a sale are all on one side, whole or parts.
+- No automatic bid is above its buyer's maximum, and each beats the current bid for its lot.
+- The same buyers win as if every maximum were bid in full, with a tie on a lot going to the bid already placed, and then to the earlier maximum.
+- Nobody else, not even the seller after closing, learns anything of a maximum except from the bids that it places. "Needs" and "would win" go by bids alone.
+- Changing or removing a maximum leaves its bids standing, and a later bid leaves the maximum alone. It ends if its buyer is disabled, or made staff or an admin.
+- Maximums answer at once after each bid, new maximum, strike or bar. Each places one bid at most, at its final amount, and none if it can't beat its lot's best bid.
+  1. On each lot, lower maximums are bid in full, lowest first. The highest then takes or keeps the best bid as cheaply as it can, at scrap value or more. Where the highest are equal, the one set earliest is bid in full, and the others not at all.
+  2. Find the side that would win if each lot's highest maximum were bid in full. The other side's are bid in full.
+  3. The winning side adds only what it then needs. Parts share that equally, as if a dollar at a time, in turn from the first listed, passing over any with no maximum left.
+
 ### Striking out
 - Only the seller strikes out a bid or bars a bidder, and only while the sale is open. Neither can be undone.
-- A bar strikes out all of that bidder's bids in that sale.
+- A strike ends its bidder's maximum on that lot. A bar strikes out all of that bidder's bids in that sale, and ends all of their maximums in it.
+- Either also strikes out every automatic bid that was placed along with or after the first bid that it strikes. The remaining maximums then bid afresh.
 - A struck bid never wins or costs its bidder anything. Each lot's best bid is its highest that isn't struck, and a new bid need only beat that.
 - Nobody is shown a struck bid as one that they still hold.
-- A strike or a bar changes no bidder's number, no allowance, and neither the count of bids nor of bidders.
+- A strike or a bar changes no bidder's number, no allowance and no count of bidders. The count of bids only rises by those that are placed afresh.
 
 ### Sales
 - Nobody lists a cell in someone else's name.
@@ -42,6 +57,7 @@ The brief is silent on these, so each says what the app does today.
 
 ### Room for everyone
 - In a day (UTC), one account adds at most 200 cells, 5,000 bids and 100 questions. A cell counts when its draft is first saved. A refused call doesn't count, and a removal gives nothing back.
+- Automatic bids use the allowance of the buyer whose bid or maximum set them off, but are placed even past it. A buyer with none left can't set a maximum.
 
 ### Who may see and do what
 - **A visitor** may only sign in or join.
@@ -54,19 +70,25 @@ The brief is silent on these, so each says what the app does today.
 
 ## Other rules that a user would notice
 - Amounts are in whole US dollars, up to $100,000,000, so a bid beats another by $1 or more. Where it would take more than that to win, a bidder is told that no single bid can win.
+- The boxes for a bid and a maximum accept "$2,500" and "2500.00".
+- The whole cell's scrap value, which a maximum for it has to reach, is the sum of its parts'. A maximum that's changed counts as set at that moment.
+- A buyer sees their maximums on the sale's page and in "Your bids". They can remove one until the sale closes, even while it's paused or they have no bids left for the day.
+- An automatic bid is marked "Automatic" in the history, and is in the sale's count of bids. The losing side's come first, with the parts in the listing's order. A maximum also answers its own buyer's bid on the other side.
+- The bid form says that a maximum may answer. If one has just beaten the buyer, on their lot or from the other side, the form stays open and says so.
 - A cell has from 2 to 40 parts. A listing that's refused for its parts' names is told the first part at fault. A sale that already has such names carries on, and a draft that has them opens once they've been put right.
 - What a seller has typed about a cell stays on their device until they save it, cancel or sign out.
 - If a bid arrives or is struck out as the seller is closing, they're shown the new result and asked again, unless they've ticked the box to close regardless.
 - A paused sale is left out of the list of open sales and its search. Its page and "Your bids" say "Paused", and don't say why. Enabling its seller resumes it as it was, and nobody is mailed about either.
 - A sale that's taken down and opened again has a new address.
 - The best bidder may raise their own bid, since their side may still be behind. One person may bid on both sides.
-- A bidder is mailed when someone else outbids them, or takes the lead from a bid of theirs that was winning, but only once in a sale until they bid again or are mailed about a strike. Everyone who bid is mailed when it closes, unless their account is disabled. A warning that's still waiting to be sent is dropped once its reader bids again or the sale closes. Any mail is given up if the relay refuses it, or is down for three days.
-- The seller confirms each strike and each bar. A struck bid stays in the history, marked "Struck out" for everyone. A bar is on one account, which may still ask questions, and bid in other sales. Only the seller and that bidder are told of it.
-- A strike or a bar sends one mail to its bidder, and one to anyone else who starts or stops winning a lot because of it, unless their account is disabled. That replaces any warning that's still waiting for them in that sale, and they can then be warned afresh. It's never dropped for a later mail, so it says how things stood just after the strike.
+- A bidder is mailed when someone else outbids them, or takes the lead from a bid of theirs that was winning, but only once in a sale until they bid again or are mailed about a strike. That goes by the result once maximums have answered, and the buyer who has just acted is never warned. Setting a maximum counts as bidding again, and an automatic bid doesn't. Everyone who bid is mailed when it closes, unless their account is disabled. A warning that's still waiting to be sent is dropped once its reader bids again or the sale closes. Any mail is given up if the relay refuses it, or is down for three days.
+- The seller confirms each strike and each bar, and is told what it does to maximums and automatic bids, whether or not there are any. A struck bid stays in the history, marked "Struck out" for everyone. A bar is on one account, which may still ask questions, and bid in other sales. Only the seller and that bidder are told of it.
+- A strike or a bar sends one mail to its bidder, and one to anyone else who starts or stops winning a lot because of it, once maximums have bid afresh, unless their account is disabled. That replaces any warning that's still waiting for them in that sale, and they can then be warned afresh. It's never dropped for a later mail, so it says how things stood just after the strike.
 - A cell has up to 8 photos of up to 8 MB each, which are fixed when its sale opens, including any that has just arrived from the seller's other device. One account can keep 2,000 of them, or 2 GB.
 - A buyer can have 3 unanswered questions in a sale. A question is mailed to the seller, and its answer to the asker. Questions end at closing, and are deleted if the sale is taken down.
 
 ### Decided by the owner
+- **There is no deadline.** A sale is open until its seller closes it, and a buyer can leave a maximum.
 - **A buyer can't take back a bid.** The bid form repeats the amount, and warns of a raise that's five times what would win.
 - **A bid may be less than a part's scrap value.** It can't win, and the bidder is told so first. They get no mail when their side loses the lead. A bid that equals the scrap value wins the part.
 - **Anyone with an account may sell.** A cell belongs to the one account that listed it, so a colleague can't close the sale, and nor can staff. Disabling an account leaves its bids standing.
