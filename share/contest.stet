@@ -19,6 +19,13 @@ pub fn Lot.name_in(self, listing: Listing) -> Text {
   }
 }
 
+pub fn Lot.scrap_in(self, listing: Listing) -> Int {
+  match self {
+    :whole => listing.scrap_total()
+    :part(position) => listing.parts[position].scrap
+  }
+}
+
 pub data PartPrice { scrap: ScrapValue, best_bid: Amount? }
 
 // What a part adds to its side's total.

@@ -32,6 +32,9 @@ pub data Sale {
   barred_ids: Set<Text> = Set(),
 }
 
+// What a new bid for this lot has to beat.
+pub fn Sale.best_amount(self, lot: Lot) -> Int { @best_bids.get(lot)?.amount else 0 }
+
 pub fn Sale.contest(self) -> Contest {
   claim result.whole_bid == @best_bids.get(:whole)?.amount
   claim result.parts.size == @listing.parts.size

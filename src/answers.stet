@@ -1,0 +1,105 @@
+// What a sale's maximums bid, by the three steps in NOTES.md. Every list of maximums here is in the
+// order in which they were set.
+import ../share/contest { Contest, Lot, PartPrice }
+import ../share/money { Amount }
+import ./sale { Sale }
+import ./sharing { Room }
+
+// A buyer's amount for a lot, which is either a maximum or a bid to be placed.
+pub data Offer { buyer_id: Text, lot: Lot, amount: Amount }
+
+// The automatic bids to place, in order. The losing side's come first.
+pub fn bids(sale: Sale, maximums: [Offer]) -> List<Offer> {
+  prices = settle(
+    least: priced(sale, maximums, race => race.least),
+    most: priced(sale, maximums, race => race.highest.amount),
+  )
+
+  var lots = List.filled_by(prices.parts.size, i => Lot.part(i))
+  lots.insert(if prices.leader() is :whole { lots.size } else { 0 }, :whole)
+  var offers = List<Offer>()
+  for lot in lots {
+    price = prices.best_bid(lot) else continue
+    offers.append(bids_for(sale, maximums, lot, price))
+  }
+
+  offers
+}
+
+// The bids that take a lot to its final price.
+fn bids_for(sale: Sale, maximums: [Offer], lot: Lot, price: Amount) -> List<Offer> {
+  race = race_for(sale, maximums, lot) else return []
+  if price == sale.best_amount(lot) { return [] }
+  race.lower + [Offer { ..race.highest, amount: price }]
+}
+
+// ## Step 1: each lot by itself
+
+// `lower` are bid in full, in that order, and `highest` then has the best bid for `least`.
+data Race { lower: List<Offer>, highest: Offer, least: Amount }
+
+// This is none if no maximum can beat the lot's best bid.
+fn race_for(sale: Sale, maximums: [Offer], lot: Lot) -> Race? {
+  best = sale.best_amount(lot)
+  able = maximums.filter(maximum => maximum.lot == lot and maximum.amount > best)
+  highest = try able.max_by(maximum => maximum.amount)
+  lower = rising(able.filter(maximum => maximum.amount < highest.amount))
+  enough = if able.count(maximum => maximum.amount == highest.amount) > 1 {
+    Int(highest.amount)
+  } else if lower.last() is some(runner_up) {
+    runner_up.amount + 1
+  } else if sale.best_bids.get(lot)?.bidder_id == highest.buyer_id {
+    best
+  } else {
+    best + 1
+  }
+
+  least = max(enough, min(lot.scrap_in(sale.listing), highest.amount))
+  Race { lower, highest, least: Amount(least) }
+}
+
+// Lowest first. Of any that are equal, only the earliest can be bid.
+fn rising(maximums: [Offer]) -> List<Offer> {
+  var kept = List<Offer>()
+  for maximum in maximums.sorted_by(it => it.amount) {
+    if maximum.amount > (kept.last()?.amount else 0) { kept.push(maximum) }
+  }
+
+  kept
+}
+
+// The contest as it would be with each lot that has a race at this price.
+fn priced(sale: Sale, maximums: [Offer], price: fn(Race) -> Amount) -> Contest {
+  Contest {
+    whole_bid: price_of(sale, maximums, :whole, price),
+    parts: List.filled_by(sale.listing.parts.size, i => PartPrice {
+      scrap: sale.listing.parts[i].scrap,
+      best_bid: price_of(sale, maximums, :part(i), price),
+    }),
+  }
+}
+
+fn price_of(sale: Sale, maximums: [Offer], lot: Lot, price: fn(Race) -> Amount) -> Amount? {
+  race = race_for(sale, maximums, lot) else return sale.best_bids.get(lot)?.amount
+  price(race)
+}
+
+// ## Steps 2 and 3: the whole against the parts
+
+// Takes the contest as step 1 leaves it, and as it would be with every maximum bid in full.
+fn settle(least: Contest, most: Contest) -> Contest {
+  if most.leader() is :whole {
+    enough = max(least.whole_bid else 0, most.parts_total())
+    return Contest { ..most, whole_bid: Amount(enough) }
+  }
+
+  behind = Contest { ..least, whole_bid: most.whole_bid }
+  rooms =
+    List.filled_by(least.parts.size, i => Room(most.parts[i].value() - least.parts[i].value()))
+  shares = sharing.shares(behind.needs(:parts), rooms)
+  Contest { ..behind, parts: List.filled_by(shares.size, i => raised(least.parts[i], shares[i])) }
+}
+
+fn raised(part: PartPrice, share: Room) -> PartPrice {
+  if share == 0 { part } else { PartPrice { ..part, best_bid: Amount(part.value() + share) } }
+}
