@@ -1,12 +1,12 @@
 // Who may see and do what. Queries and mutations get their rows from these functions, and don't
 // test the user themselves.
 import calls
-import server/backend { User }
+import server/backend { Tx, User }
 import server/private_rows { Private }
 import ./account
 import ./outcome
 import ./roles { Role }
-import ./sale { Bid, Photo, Sale }
+import ./sale { Bid, Maximums, Photo, Sale }
 import ./state { DraftSale, Question, State }
 
 // ## Drafts
@@ -39,8 +39,9 @@ pub fn own_draft(db: State, user: User, id: Str) -> DraftSale {
 
 // ## Sales
 
-// A bid is the only action in which a person's role counts. `strike` includes barring a bidder.
-pub type SaleAction = see | bid(Role) | ask | answer | strike | close | take_down
+// A bid is the only action in which a person's role counts. `bid` includes setting a maximum, and
+// `strike` includes barring a bidder.
+pub type SaleAction = see | bid(Role) | remove_maximum | ask | answer | strike | close | take_down
 
 type Stage = no_bids | bidding | closed
 
@@ -86,6 +87,7 @@ pub fn refusal(user_id: Str, sale: Sale, action: SaleAction) -> Str? {
   claim (result is none) == match action {
     :see => true
     :bid(role) => is_open and sale.seller_id != user_id and not is_barred and role is :member
+    :remove_maximum => is_open
     :ask => is_open and sale.seller_id != user_id
     :answer | :strike | :close => is_open and sale.seller_id == user_id
     :take_down => is_open and sale.seller_id == user_id and sale.bid_count == 0
@@ -160,6 +162,19 @@ pub fn bidder_label(db: State, user_id: Str, sale: Sale, bid: Bid) -> Text {
   if user_id == bid.bidder_id { return "You" }
   if user_id == sale.seller_id { return account.name_of(db, bid.bidder_id) }
   "Bidder {bid.bidder_number}"
+}
+
+// ## Maximums
+
+pub fn own_maximums_in(db: State, user_id: Str, sale_id: Str) -> Maximums {
+  db.maximums.get((sale_id, user_id)) else Map()
+}
+
+// A maximum bids in other people's changes, so this goes by its buyer's account.
+pub fn account_may_bid(tx: Tx, person_id: Str) -> Bool {
+  tx.members.get(person_id) is some(member)
+    and not member.disabled
+    and member.role < Role.staff.rank()
 }
 
 // ## Questions

@@ -16,6 +16,7 @@ import ./drafts { OwnDraft }
 import ./sales
 import ./bids
 import ./strikes
+import ./maximums
 
 // This fails if a user can see or change what's another's, or use what's only for staff. It finds
 // each export by itself. What the app is meant to share is listed here.
@@ -27,6 +28,7 @@ test "each route keeps users apart" with scenarios {
     :shared("/_calls/bids/history"),
     :shared("/_calls/catalog/browse"),
     :shared("/_calls/closing/deals"),
+    :shared_input("POST /_calls/maximums/remove", "sale_id"),
     :shared("/_calls/questions/ask"),
     :shared("/_calls/questions/list"),
     :shared("/_calls/reset/*"),
@@ -206,7 +208,10 @@ fn set_up_users(name: Str) -> Customer {
   }
 
   clerk.send(Server.questions.ask(open_sale(user), "Does it still run?"))
-  user.send(Server.bids.place(open_sale(leaver), :whole, 2_500))
+  user.send(Server.bids.place(open_sale(leaver), :whole, 2_500, 3_000))
+  wanted = open_sale(leaver)
+  user.send(Server.bids.place(wanted, :part(0), 2_500))
+  user.send(Server.maximums.set(wanted, :part(0), 3_000))
   sold = open_sale(user)
   buyer = joined("buyer-{name}")
   buyer.send(Server.bids.place(sold, :whole, 2_500))

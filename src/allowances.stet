@@ -17,13 +17,19 @@ pub data Tally { day: time.Date, count: Int }
 
 // Call this in any change that adds one of these rows.
 pub fn spend(edit db: State, tx: Tx, kind: Addition) {
-  key: (Text, Text) = (tx.user_id, kind.name)
-  today = time.date(tx.now)
-  used = if db.tallies.get(key) is some(tally) and tally.day == today { tally.count } else { 0 }
-  if used >= kind.per_day {
+  check_some_left(db, tx, kind)
+  count = used_today(db, tx, kind) + 1
+  db.tallies.put((tx.user_id, kind.name), Tally { day: time.date(tx.now), count })
+}
+
+pub fn check_some_left(db: State, tx: Tx, kind: Addition) {
+  if used_today(db, tx, kind) >= kind.per_day {
     most: Text = "{kind.per_day.with_commas()} {kind.name}"
     fail calls.invalid("One account can add {most} a day. Try again after midnight UTC.")
   }
+}
 
-  db.tallies.put(key, Tally { day: today, count: used + 1 })
+fn used_today(db: State, tx: Tx, kind: Addition) -> Int {
+  tally = db.tallies.get((tx.user_id, kind.name)) else return 0
+  if tally.day == time.date(tx.now) { tally.count } else { 0 }
 }

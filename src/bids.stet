@@ -9,6 +9,7 @@ import ./access
 import ./allowances
 import ./bid_mail
 import ./ledger
+import ./maximums
 import ./pausing
 import ./roles { Role }
 import ./sale { Bid, Sale }
@@ -16,7 +17,14 @@ import ./state { State }
 
 // This takes no `Seen`. The amount is compared with the best bid as it's saved now, so a bid from
 // an old screen counts if it's still the highest, and is refused if it isn't.
-export mutation place(edit db: State, edit tx: Tx, sale_id: Text, lot: Lot, amount: Amount) {
+export mutation place(
+  edit db: State,
+  edit tx: Tx,
+  sale_id: Text,
+  lot: Lot,
+  amount: Amount,
+  maximum: Amount? = none,
+) {
   // The rules would all hold if every bid were refused, or saved with some other amount.
   spec sale_before = (old db).sales.row(sale_id)
   claim succeeds
@@ -55,6 +63,7 @@ export mutation place(edit db: State, edit tx: Tx, sale_id: Text, lot: Lot, amou
   sale.accept(bid)
   spec later = sale
   allowances.spend(edit db, tx, :bids)
+  if maximum is some(most) { maximums.save(edit db, tx.user_id, sale_id, sale, lot, most) }
   db.sales.put(sale_id, sale)
   db.bids.insert((sale_id, bid.number), bid)
   bid_mail.warn_of_bid(edit db, edit tx, sale_id, earlier, bid)

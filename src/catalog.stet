@@ -73,7 +73,7 @@ export query selling(user: User, db: State) -> List<SaleSummary> {
   summaries.sorted_by(it => it.is_closed)
 }
 
-pub data HighestBid { key lot: Lot, amount: Amount }
+pub data HighestBid { key lot: Lot, amount: Amount, maximum: Amount? }
 
 // A sale, and the user's highest bid for each lot that they've bid on. Struck ones are left out.
 pub data Stake { sale: SaleSummary, bids: List<HighestBid> }
@@ -83,9 +83,14 @@ export query bidding(user: User, db: State) -> List<Stake> {
   for id in access.sales_bid_in(db, user.id) {
     var highest = Map<Lot, Amount>()
     for bid in access.held_bids_in(db, user.id, id) { highest[bid.lot] = bid.amount }
+    maximums = access.own_maximums_in(db, user.id, id)
     stakes.push(Stake {
       sale: summary(db, id, access.sale(db, user.id, id, :see)),
-      bids: highest.map((lot, amount) => HighestBid { lot, amount }),
+      bids: highest.map((lot, amount) => HighestBid {
+        lot,
+        amount,
+        maximum: maximums.get(lot)?.amount,
+      }),
     })
   }
 

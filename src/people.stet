@@ -10,6 +10,7 @@ import server/password_reset
 import ./account
 import ./account { UserName }
 import ./account_mail
+import ./maximums
 import ./pausing
 import ./roles
 import ./roles { Role }
@@ -75,13 +76,14 @@ export mutation withdraw(staff: Staff, edit db: State, edit tx: Tx, id: Text) {
   db.names.remove(id)
 }
 
-export mutation set_role(staff: Staff, edit _db: State, edit tx: Tx, id: Text, role: Role) {
+export mutation set_role(staff: Staff, edit db: State, edit tx: Tx, id: Text, role: Role) {
   roles.check_at_least(staff.role, :admin)
   members.set_role(edit tx, id, role.rank(), members.as_staff(staff), database)
+  maximums.end_if_unable_to_bid(edit db, tx, id)
 }
 
 // For someone who has left. They're signed out and can't sign in, and their rows stay. Their open
-// sales are paused.
+// sales are paused, and their maximums end.
 export mutation set_disabled(
   staff: Staff,
   edit db: State,
@@ -96,4 +98,5 @@ export mutation set_disabled(
   }
 
   pausing.copy_account(edit db, tx, id)
+  maximums.end_if_unable_to_bid(edit db, tx, id)
 }

@@ -9,6 +9,7 @@ import ./catalog
 import ./closing
 import ./drafts
 import ./letters
+import ./maximums
 import ./people
 import ./photos
 import ./questions
@@ -31,6 +32,7 @@ pub fn add(edit router: backend.Router) {
   catalog.add_routes(edit router)
   closing.add_routes(edit router)
   drafts.add_routes(edit router)
+  maximums.add_routes(edit router)
   people.add_routes(edit router)
   photos.add_routes(edit router)
   questions.add_routes(edit router)

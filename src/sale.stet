@@ -19,6 +19,13 @@ pub data Bid {
   is_struck: Bool = false,
 }
 
+// The most that a buyer will have bid for them on a lot. Of a sale's maximums, one that was set
+// later has a higher `turn`. That tells of other buyers' maximums, so it's never sent to anyone.
+pub data Maximum { amount: Amount, turn: Int }
+
+// One buyer's maximums in one sale.
+pub type Maximums = Map<Lot, Maximum>
+
 pub data Sale {
   seller_id: Text,
   listing: Listing,

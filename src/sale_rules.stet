@@ -1,9 +1,10 @@
 // How a sale and its bids may change. `State.rules` holds every change to these. They share no
 // code with the mutations, so that one slip can't get past both.
 import server/members { Members }
+import ../share/contest { Lot }
 import ./part_names
 import ./roles { Role }
-import ./sale { Bid, Sale }
+import ./sale { Bid, Maximums, Sale }
 import ./state { Question, State }
 
 // Tests each sale that was edited, leaving out those that were added or removed.
@@ -89,6 +90,44 @@ pub fn best_bids_were_placed(before: State, after: State) -> Bool {
       after.bids.get((id, best.number)) == best and best.lot == lot and not best.is_struck
     })
   })
+}
+
+// Tests each maximum that was set or changed, with its row and that row's key.
+fn all_new_maximums(
+  before: State,
+  after: State,
+  rule: fn((Text, Text), Maximums, Lot) -> Bool,
+) -> Bool {
+  after.maximums.all_changes(before.maximums, (key, old_row, new_row) => {
+    now = new_row else return true
+    now.all((lot, maximum) => old_row?.get(lot) == maximum or rule(key, now, lot))
+  })
+}
+
+pub fn maximums_are_set_by_bidders(
+  before: State,
+  after: State,
+  user_id: Str,
+  rank: Int,
+  accounts: Members,
+) -> Bool {
+  all_new_maximums(before, after, ((sale_id, buyer_id), _, _) => {
+    buyer_id == user_id
+      and rank < Role.staff.rank()
+      and before.sales.get(sale_id) is some(sale)
+      and sale.closed_at is none
+      and sale.seller_id != buyer_id
+      and not sale.barred_ids.has(buyer_id)
+      and accounts.get(sale.seller_id)?.disabled != true
+  })
+}
+
+pub fn maximums_take_one_side(before: State, after: State) -> Bool {
+  all_new_maximums(
+    before,
+    after,
+    (_, own, lot) => own.all((other, _) => (other is :whole) == (lot is :whole)),
+  )
 }
 
 pub fn bids_are_only_struck(before: State, after: State) -> Bool {

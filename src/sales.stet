@@ -11,11 +11,11 @@ import ./drafts { OwnDraft }
 import ./part_names
 import ./pausing
 import ./roles
-import ./sale { Bid, Sale }
+import ./sale { Bid, Maximums, Sale }
 import ./state { DraftSale, State }
 
 // `my_bid` is the user's highest for this lot that isn't struck out.
-pub data LotView { best_bidder: Text?, my_bid: Amount? }
+pub data LotView { best_bidder: Text?, my_bid: Amount?, my_maximum: Amount? }
 
 pub data SaleView {
   id: Text,
@@ -54,6 +54,7 @@ export query one(user: User, db: State, id: Text) -> SaleView {
 
   sale = access.sale(db, user.id, id, :see)
   my_bids = access.held_bids_in(db, user.id, id)
+  my_maximums = access.own_maximums_in(db, user.id, id)
   is_paused = pausing.is_paused(db, sale)
   bid_refusal = if is_paused {
     some(pausing.refusal)
@@ -69,10 +70,10 @@ export query one(user: User, db: State, id: Text) -> SaleView {
     opened_at: sale.opened_at,
     closed_at: sale.closed_at,
     contest: sale.contest(),
-    whole: lot_view(db, user, sale, my_bids, :whole),
+    whole: lot_view(db, user, sale, my_bids, my_maximums, :whole),
     parts: List.filled_by(
       sale.listing.parts.size,
-      i => lot_view(db, user, sale, my_bids, :part(i)),
+      i => lot_view(db, user, sale, my_bids, my_maximums, :part(i)),
     ),
     bid_count: sale.bid_count,
     bidder_count: sale.bidder_count,
@@ -89,10 +90,18 @@ export query one(user: User, db: State, id: Text) -> SaleView {
   }
 }
 
-fn lot_view(db: State, user: User, sale: Sale, my_bids: [Bid], lot: Lot) -> LotView {
+fn lot_view(
+  db: State,
+  user: User,
+  sale: Sale,
+  my_bids: [Bid],
+  my_maximums: Maximums,
+  lot: Lot,
+) -> LotView {
   LotView {
     best_bidder: sale.best_bids.get(lot).map(bid => access.bidder_label(db, user.id, sale, bid)),
     my_bid: my_bids.last_where(bid => bid.lot == lot)?.amount,
+    my_maximum: my_maximums.get(lot)?.amount,
   }
 }
 

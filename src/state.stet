@@ -11,7 +11,7 @@ import ./allowance_rules
 import ./allowances { Tally }
 import ./ledger
 import ./roles { Role }
-import ./sale { Bid, Photo, Sale }
+import ./sale { Bid, Maximums, Photo, Sale }
 import ./sale_rules
 
 // A form shows the message that follows each `where`.
@@ -57,6 +57,12 @@ pub BidIndexes is store.Indexes<(Text, Int), Bid> {
   }
 }
 
+pub data MaximumIndexes { buyer: store.Index<Text> }
+
+pub MaximumIndexes is store.Indexes<(Text, Text), Maximums> {
+  fn add_keys(edit self, key: (Text, Text), _maximums: Maximums) { @buyer.add(key.1) }
+}
+
 pub type State {
   pub names: store.Table<Text, UserName> = store.Table(),  // by user id
   pub drafts: store.Table<Text, Private<DraftSale>, store.InMemory, DraftIndexes> = store.Table(),
@@ -64,6 +70,9 @@ pub type State {
 
   // Every bid that has been accepted, by its sale's id and its number.
   pub bids: store.Table<(Text, Int), Bid, store.InMemory, BidIndexes> = store.Table(),
+
+  // By sale id and buyer id. A query may only read its own user's, by `access.own_maximums_in`.
+  pub maximums: store.Table<(Text, Text), Maximums, store.InMemory, MaximumIndexes> = store.Table(),
 
   // By their sale's id and their own.
   pub questions: store.Table<(Text, Text), Question> = store.Table(),
@@ -108,8 +117,18 @@ pub State is saved_state.Stored {
   // has `stet prove` show that no mutation can break its rule.
   fn rules(before: State, after: State, edit tx: saved_state.Tx) {
     // A new table that users can fill needs a line in `Addition`.
-    State { names, drafts, sales, bids: _, questions, emails, warned: _, tallies: _, disabled: _ } =
-      after
+    State {
+      names,
+      drafts,
+      sales,
+      bids: _,
+      maximums: _,
+      questions,
+      emails,
+      warned: _,
+      tallies: _,
+      disabled: _,
+    } = after
 
     // ## People
 
@@ -185,6 +204,20 @@ pub State is saved_state.Stored {
       proved require if ledger.is_sound(before) { only_rise }
       proved require if ledger.is_sound(before) { were_placed }
     }
+
+    // ## Maximums
+
+    kept_setters = tx.keeps_rule(
+      "only a buyer who may bid sets a maximum, and only their own",
+      sale_rules.maximums_are_set_by_bidders(before, after, tx.user_id, tx.role, tx.members),
+    )
+    proved require kept_setters
+
+    kept_sides = tx.keeps_rule(
+      "a buyer's maximums in a sale are all on one side",
+      sale_rules.maximums_take_one_side(before, after),
+    )
+    proved require kept_sides
 
     // ## Striking out
 

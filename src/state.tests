@@ -4,6 +4,7 @@ import ../share/contest { Lot }
 import ../share/money { Amount }
 import ./allowances { Addition }
 import ./examples { welding_cell }
+import ./sale { Maximum }
 
 fn is_allowed(user_id: Str, role: Int = 0, make_edit: fn(edit State)) -> Bool {
   first_broken(user_id, role, make_edit) is none
@@ -197,6 +198,34 @@ test "a best bid is one that was placed, and isn't struck out" {
     best = each(bid, Bid { ..bid, is_struck: true })
     expect current.sales.update("struck", sale => { sale.best_bids[:part(0)] = best })
   })
+}
+
+fn force_maximum(edit current: State, sale_id: Str, buyer_id: Str, lots: [Lot] = [:part(0)]) {
+  current.maximums.put(
+    (sale_id, buyer_id),
+    Map.of(lots, lot => (lot, Maximum { amount: 2_000, turn: 1 })),
+  )
+}
+
+test "only a buyer who may bid sets a maximum, and only their own" {
+  rule = "only a buyer who may bid sets a maximum, and only their own"
+  expect is_allowed("cy", current => force_maximum(edit current, "cell", "cy"))
+  expect breaks(rule, each("ann", "bo"), current => force_maximum(edit current, "cell", "cy"))
+  expect breaks(rule, "ann", current => force_maximum(edit current, "cell", "ann"))
+  expect breaks(rule, "eve", current => force_maximum(edit current, "cell", "eve"))
+  expect breaks(rule, "cy", current => force_maximum(edit current, each("sold", "gone"), "cy"))
+  expect first_broken("cy", Role.staff.rank(), current => force_maximum(edit current, "cell", "cy"))
+    == rule
+}
+
+test "a buyer's maximums in a sale are all on one side" {
+  rule = "a buyer's maximums in a sale are all on one side"
+  expect is_allowed("cy", current => force_maximum(edit current, "cell", "cy", [
+    :part(0), :part(1),
+  ]))
+  expect breaks(rule, "cy", current => force_maximum(edit current, "cell", "cy", [
+    :part(0), :whole,
+  ]))
 }
 
 test "a bid is never removed, and only changes by being struck out" {

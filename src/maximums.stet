@@ -1,0 +1,80 @@
+// Setting a maximum, and the ways in which one ends.
+import calls
+import server/backend { Tx }
+import ../share/contest { Lot }
+import ../share/money { Amount, dollars }
+import ./access
+import ./allowances
+import ./pausing
+import ./roles
+import ./sale { Maximum, Sale }
+import ./state { State }
+
+// Sets or changes a maximum with no new bid. Like a bid, it's judged by the sale as it's saved now.
+export mutation set(edit db: State, edit tx: Tx, sale_id: Text, lot: Lot, maximum: Amount) {
+  sale = access.sale(db, tx.user_id, sale_id, :bid(roles.with_rank(tx.role)))
+  pausing.check_not_paused(tx, sale)
+  if not access.held_bids_in(db, tx.user_id, sale_id).any(bid => bid.lot == lot) {
+    refuse("Place a bid along with your maximum.")
+  }
+
+  allowances.check_some_left(db, tx, :bids)
+  save(edit db, tx.user_id, sale_id, sale, lot, maximum)
+}
+
+// Saves a maximum for someone who may bid and has a bid on this lot, or says why it can't be.
+pub fn save(edit db: State, buyer_id: Str, sale_id: Str, sale: Sale, lot: Lot, amount: Amount) {
+  (best, scrap) = (sale.best_amount(lot), lot.scrap_in(sale.listing))
+  if amount <= best {
+    refuse("Your maximum has to be higher than the bid of {dollars(best)}.")
+  }
+
+  if amount < scrap {
+    refuse("Your maximum has to reach the scrap value of {dollars(scrap)}.")
+  }
+
+  var own = access.own_maximums_in(db, buyer_id, sale_id)
+  if own.any((other, _) => other.side() != lot.side()) {
+    others = if lot is :whole { "those for the parts" } else { "the one for the whole cell" }
+    refuse("Your maximums in a sale have to be on one side, so first remove {others}.")
+  }
+
+  own[lot] = Maximum { amount, turn: latest_turn(db, sale_id) + 1 }
+  db.maximums.put((sale_id, buyer_id), own)
+}
+
+fn refuse(reason: Str) { fail calls.invalid(reason, field: "maximum") }
+
+fn latest_turn(db: State, sale_id: Str) -> Int {
+  var latest = 0
+  for row in db.maximums.all().under(sale_id) {
+    for _, maximum in row.value() { latest = max(latest, maximum.turn) }
+  }
+
+  latest
+}
+
+// Its bids stand, so the other maximums have nothing to answer.
+export mutation remove(edit db: State, edit tx: Tx, sale_id: Text, lot: Lot) {
+  _ = access.sale(db, tx.user_id, sale_id, :remove_maximum)
+  end(edit db, tx.user_id, sale_id, lot)
+}
+
+// Returns whether there was one.
+pub fn end(edit db: State, buyer_id: Str, sale_id: Str, lot: Lot) -> ignorable Bool {
+  var own = access.own_maximums_in(db, buyer_id, sale_id)
+  if own.swap_remove(lot) is none { return false }
+  if own.is_empty() {
+    db.maximums.remove((sale_id, buyer_id))
+  } else {
+    db.maximums.put((sale_id, buyer_id), own)
+  }
+
+  true
+}
+
+// Call this after disabling someone, or changing their role.
+pub fn end_if_unable_to_bid(edit db: State, tx: Tx, person_id: Str) {
+  if access.account_may_bid(tx, person_id) { return }
+  for key in db.maximums.all_with_key(it => it.buyer, person_id).keys() { db.maximums.remove(key) }
+}
