@@ -177,6 +177,10 @@ pub fn account_may_bid(tx: Tx, person_id: Str) -> Bool {
     and member.role < Role.staff.rank()
 }
 
+pub fn may_bid_automatically(tx: Tx, buyer_id: Str, sale: Sale) -> Bool {
+  account_may_bid(tx, buyer_id) and may(buyer_id, sale, :bid(:member))
+}
+
 // ## Questions
 
 // A sale's questions and their ids. One that isn't answered is only for its asker and the seller.

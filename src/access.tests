@@ -115,7 +115,7 @@ test "a losing bidder can't tell who has won" with scenarios {
   two_worlds.run(play, worlds => {
     (ann, bo, cy, di) = (joined("ann"), joined("bo"), joined("cy"), joined("di"))
     id = open_sale(ann)
-    di.send(Server.bids.place(id, :part(0), 4_000))
+    _ = di.send(Server.bids.place(id, :part(0), 4_000))
     bid = Server.bids.place(id, :whole, 9_000)
     _ = worlds.secretly_either(
       owner: ann,
@@ -133,7 +133,7 @@ test "only the seller can tell who was barred" with scenarios {
   two_worlds.run(play, worlds => {
     (ann, bo, cy, di) = (joined("ann"), joined("bo"), joined("cy"), joined("di"))
     id = open_sale(ann)
-    di.send(Server.bids.place(id, :part(0), 4_000))
+    _ = di.send(Server.bids.place(id, :part(0), 4_000))
     bid = Server.bids.place(id, :part(0), 9_000)
     _ = worlds.secretly_either(
       owner: ann,
@@ -163,7 +163,7 @@ test "only the seller can tell who asked a question, even once it's answered" wi
     id = open_sale(ann)
 
     // Bo has a bidder's number and Cy hasn't, so naming an asker by that would be noticed too.
-    bo.send(Server.bids.place(id, :part(0), 4_000))
+    _ = bo.send(Server.bids.place(id, :part(0), 4_000))
     asking = Server.questions.ask(id, "Does it still run?")
     _ = worlds.secretly_either(
       owner: ann,
@@ -208,18 +208,18 @@ fn set_up_users(name: Str) -> Customer {
   }
 
   clerk.send(Server.questions.ask(open_sale(user), "Does it still run?"))
-  user.send(Server.bids.place(open_sale(leaver), :whole, 2_500, 3_000))
+  _ = user.send(Server.bids.place(open_sale(leaver), :whole, 2_500, 3_000))
   wanted = open_sale(leaver)
-  user.send(Server.bids.place(wanted, :part(0), 2_500))
-  user.send(Server.maximums.set(wanted, :part(0), 3_000))
+  _ = user.send(Server.bids.place(wanted, :part(0), 2_500))
+  _ = user.send(Server.maximums.set(wanted, :part(0), 3_000))
   sold = open_sale(user)
   buyer = joined("buyer-{name}")
-  buyer.send(Server.bids.place(sold, :whole, 2_500))
+  _ = buyer.send(Server.bids.place(sold, :whole, 2_500))
   user.send(Server.closing.close_regardless(sold))
   disputed = open_sale(user)
-  for amount in 1..=3 { buyer.send(Server.bids.place(disputed, :whole, amount)) }
+  for amount in 1..=3 { _ = buyer.send(Server.bids.place(disputed, :whole, amount)) }
   user.send(Server.strikes.strike(disputed, 1))
-  joined("pest-{name}").send(Server.bids.place(disputed, :whole, 4))
+  _ = joined("pest-{name}").send(Server.bids.place(disputed, :whole, 4))
   user.send(Server.strikes.bar(disputed, 4))
   Customer {
     people: [user],

@@ -1,6 +1,7 @@
 // How the tables may grow. `State.rules` holds every change to this.
 import time
 import ./allowances { Addition }
+import ./sale { Bid }
 import ./state { State }
 
 // Each row that a change adds is counted against its user's day, and that count never goes down.
@@ -15,7 +16,20 @@ fn is_counted(before: State, after: State, user_id: Str, today: time.Date, kind:
   was = tally(before, user_id, today, kind)
   now = tally(after, user_id, today, kind)
   added = row_count(after, kind) - row_count(before, kind)
-  if added <= 0 { now == was } else { now <= kind.per_day and i128(now) - i128(was) == i128(added) }
+  if added <= 0 { return now == was }
+  i128(now) - i128(was) == i128(added)
+    and was < kind.per_day
+    and i128(was) + added_by_hand(before, after, kind) <= i128(kind.per_day)
+}
+
+// Only automatic bids go past an allowance.
+fn added_by_hand(before: State, after: State, kind: Addition) -> i128 {
+  if kind is :bids { return after.bids.total_change(before.bids, one_if_by_hand) }
+  i128(row_count(after, kind) - row_count(before, kind))
+}
+
+pub fn one_if_by_hand(bid: Bid) -> Int {
+  if bid.origin is :by_hand { 1 } else { 0 }
 }
 
 fn tally(db: State, user_id: Str, today: time.Date, kind: Addition) -> Int {

@@ -18,7 +18,13 @@ pub data Tally { day: time.Date, count: Int }
 // Call this in any change that adds one of these rows.
 pub fn spend(edit db: State, tx: Tx, kind: Addition) {
   check_some_left(db, tx, kind)
-  count = used_today(db, tx, kind) + 1
+  charge(edit db, tx, kind, 1)
+}
+
+// This goes past the allowance if need be, so it's only for automatic bids.
+pub fn charge(edit db: State, tx: Tx, kind: Addition, added: Int) {
+  if added == 0 { return }
+  count = used_today(db, tx, kind) + added
   db.tallies.put((tx.user_id, kind.name), Tally { day: time.date(tx.now), count })
 }
 

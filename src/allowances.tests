@@ -33,7 +33,7 @@ test "a seller who has listed 200 cells can do all else, and can list more the n
 
     _ = ann.send(Server.sales.open(calls.Seen.of(ann.send(Server.drafts.mine())[0])))
     other_id = open_sale(bo)
-    ann.send(Server.bids.place(other_id, :whole, 2_000))
+    _ = ann.send(Server.bids.place(other_id, :whole, 2_000))
     ann.send(Server.questions.ask(other_id, "Does it run?"))
 
     // A scene starts just after 09:00 UTC.

@@ -8,22 +8,29 @@ import ./letters { queue, queue_warning, withdraw_warning }
 import ./sale { Bid, Sale }
 import ./state { State }
 
-// Warns those whom a new bid has set back. Each gets one warning until they bid again, so that two
-// others who trade the lead don't fill their mailbox.
-pub fn warn_of_bid(edit db: State, edit tx: Tx, sale_id: Str, earlier: Sale, new_bid: Bid) {
-  clear_warning(edit db, edit tx, sale_id, new_bid.bidder_id)
-  before = earlier.contest()
-  after = before.with_bid(new_bid.lot, new_bid.amount)
-  for _, bid in earlier.best_bids {
-    if bid.bidder_id == new_bid.bidder_id or db.warned.has((sale_id, bid.bidder_id)) { continue }
+// Warns those whom the user's bid or maximum has set back, once maximums have answered it. Each
+// gets one warning until they bid again, so that two others who trade the lead don't fill their
+// mailbox.
+pub fn warn_of_bids(edit db: State, edit tx: Tx, sale_id: Str, earlier: Sale, later: Sale) {
+  user_id = copy tx.user_id
+  clear_warning(edit db, edit tx, sale_id, user_id)
+  (before, after) = (earlier.contest(), later.contest())
+  new_bids = db.bids.all().under(sale_id).after((sale_id, earlier.bid_count)).values()
+  for _, held in earlier.best_bids {
+    if held.bidder_id == user_id or db.warned.has((sale_id, held.bidder_id)) { continue }
+    bid = new_bids.last_where(it => is_same_stake(it, held)) else held
     headline = setback(
-      standing_of(before, bid.lot, bid.amount),
-      standing_of(after, bid.lot, bid.amount),
+      standing_of(before, held.lot, held.amount),
+      standing_of(after, held.lot, bid.amount),
     ) else continue
     db.warned.put((sale_id, bid.bidder_id), true)
     subject: Text = "{headline}: {earlier.listing.title}"
     queue_warning(edit tx, bid.bidder_id, sale_id, subject, warning(earlier, after, bid))
   }
+}
+
+fn is_same_stake(one: Bid, other: Bid) -> Bool {
+  one.lot == other.lot and one.bidder_id == other.bidder_id
 }
 
 // Drops any warning that's still waiting for this person, who can then be warned afresh.
@@ -55,7 +62,7 @@ fn warning(sale: Sale, contest: Contest, bid: Bid) -> Text {
   """
     {your_bid(sale, bid)} isn't winning. As things stand, {advice(contest, bid.lot)}.
 
-    We won't write about this sale again until it closes, you place another bid, or a bid is struck out.
+    We won't write about this sale again until it closes, you bid again or set a maximum, or a bid is struck out.
     """
 }
 

@@ -17,18 +17,18 @@ pub fn mail_to(name: Str, since: Checkpoint) -> List<Text> {
 test "a bidder is warned once that they're losing, and again only after they've bid again" {
   play(() => {
     (scene, since) = (parts_at_4800(), checkpoint())
-    scene.bo.send(Server.bids.place(scene.id, :part(0), 4_100))
-    scene.di.send(Server.bids.place(scene.id, :whole, 4_500))
+    _ = scene.bo.send(Server.bids.place(scene.id, :part(0), 4_100))
+    _ = scene.di.send(Server.bids.place(scene.id, :whole, 4_500))
     expect mail_to("bo", since).is_empty()
 
-    scene.di.send(Server.bids.place(scene.id, :whole, 5_000))
-    scene.di.send(Server.bids.place(scene.id, :part(0), 4_150))
+    _ = scene.di.send(Server.bids.place(scene.id, :whole, 5_000))
+    _ = scene.di.send(Server.bids.place(scene.id, :part(0), 4_150))
     expect mail_to("bo", since)
       == ["Arm: your bid of $4,100 isn't winning. As things stand, $4,201 would win."]
 
     later = checkpoint()
-    scene.bo.send(Server.bids.place(scene.id, :part(0), 4_300))
-    scene.cy.send(Server.bids.place(scene.id, :part(0), 4_400))
+    _ = scene.bo.send(Server.bids.place(scene.id, :part(0), 4_300))
+    _ = scene.cy.send(Server.bids.place(scene.id, :part(0), 4_400))
     expect mail_to("bo", later)
       == ["Arm: your bid of $4,300 isn't winning. As things stand, $4,401 would win."]
     expect mail_to("di", since).size == 1 and mail_to("cy", since).is_empty()
@@ -40,7 +40,7 @@ test "a warning says whether its reader was outbid or their side lost the lead, 
     (scene, since) = (parts_at_4800(), checkpoint())
     (lot, subject) =
       each((Lot.part(0), "You've been outbid"), (Lot.whole, "Your side has lost the lead"))
-    joined("dorothea").send(Server.bids.place(scene.id, lot, 5_000))
+    _ = joined("dorothea").send(Server.bids.place(scene.id, lot, 5_000))
     wait(1m)
     [sent] = since.outgoing_calls("MAIL bo@example.com") else panic("Bo is due one mail")
     expect sent.header("subject") == "{subject}: Welding cell" and not sent.contains("dorothea")
@@ -50,7 +50,7 @@ test "a warning says whether its reader was outbid or their side lost the lead, 
 test "a warning doesn't ask for more than a bid can be" {
   play(() => {
     (scene, since) = (parts_at_4800(), checkpoint())
-    scene.di.send(Server.bids.place(scene.id, :whole, 16_000))
+    _ = scene.di.send(Server.bids.place(scene.id, :whole, 16_000))
 
     // The other two parts add $800 as scrap.
     (arm_bid, advice) = each(
@@ -58,7 +58,7 @@ test "a warning doesn't ask for more than a bid can be" {
       (99_999_201, "no single bid can win"),
       (100_000_000, "no single bid can win"),
     )
-    scene.cy.send(Server.bids.place(scene.id, :part(0), Amount.of(arm_bid) else never))
+    _ = scene.cy.send(Server.bids.place(scene.id, :part(0), Amount.of(arm_bid) else never))
     expect mail_to("di", since)
       == ["Whole cell: your bid of $16,000 isn't winning. As things stand, {advice}."]
   })
@@ -80,9 +80,9 @@ test "a winner isn't told afterward that they've been outbid, though the relay w
   play(() => {
     (scene, since) = (parts_at_4800(), checkpoint())
     set_peer("smtp", :down)
-    scene.cy.send(Server.bids.place(scene.id, :part(0), 4_100))
+    _ = scene.cy.send(Server.bids.place(scene.id, :part(0), 4_100))
     wait(20s)
-    scene.bo.send(Server.bids.place(scene.id, :part(0), 4_200))
+    _ = scene.bo.send(Server.bids.place(scene.id, :part(0), 4_200))
     scene.ann.send(Server.closing.close_regardless(scene.id))
     set_peer("smtp", :ok)
     expect mail_to("bo", since) == ["Arm: $4,200"]
@@ -95,7 +95,7 @@ test "a title with a line break in it doesn't stop the mail" {
     (ann, bo) = (joined("ann"), joined("bo"))
     id = open_sale(ann, Listing { ..welding_cell(), title: "Cell\r\nBcc: eve@example.com" })
     since = checkpoint()
-    bo.send(Server.bids.place(id, :whole, 2_000))
+    _ = bo.send(Server.bids.place(id, :whole, 2_000))
     ann.send(Server.closing.close_regardless(id))
     expect mail_to("bo", since) == ["Whole cell: $2,000"] and mail_to("eve", since).is_empty()
   })

@@ -7,7 +7,8 @@ import ../share/contest { Lot }
 import ../share/money { Amount }
 import ./access
 import ./allowances
-import ./bid_mail
+import ./answers { Offer }
+import ./bidding { Defeat }
 import ./ledger
 import ./maximums
 import ./pausing
@@ -24,7 +25,7 @@ export mutation place(
   lot: Lot,
   amount: Amount,
   maximum: Amount? = none,
-) {
+) -> Defeat? {
   // The rules would all hold if every bid were refused, or saved with some other amount.
   spec sale_before = (old db).sales.row(sale_id)
   claim succeeds
@@ -45,31 +46,12 @@ export mutation place(
 
   claim if succeeds and ledger.is_sound(old db) { ledger.is_sound(db) }
 
-  spec before = db
   earlier = access.sale(db, tx.user_id, sale_id, :bid(roles.with_rank(tx.role)))
   pausing.check_not_paused(tx, earlier)
-  own_bids = access.own_bids_in(db, tx.user_id, sale_id)
-  bid = Bid {
-    number: earlier.bid_count + 1,
-    lot,
-    amount,
-    bidder_id: tx.user_id,
-    bidder_number: own_bids.first()?.bidder_number else (earlier.bidder_count + 1),
-    at: tx.now,
-    is_struck: false,
-  }
-
-  var sale = earlier
-  sale.accept(bid)
-  spec later = sale
+  bidding.add_bid(edit db, sale_id, Offer { buyer_id: tx.user_id, lot, amount }, :by_hand, tx.now)
   allowances.spend(edit db, tx, :bids)
-  if maximum is some(most) { maximums.save(edit db, tx.user_id, sale_id, sale, lot, most) }
-  db.sales.put(sale_id, sale)
-  db.bids.insert((sale_id, bid.number), bid)
-  bid_mail.warn_of_bid(edit db, edit tx, sale_id, earlier, bid)
-  prove if ledger.is_sound(before) { ledger.is_sound(db) } by {
-    ledger.adding_a_bid(before, db, sale_id, earlier, later, bid)
-  }
+  if maximum is some(most) { maximums.save(edit db, tx.user_id, sale_id, lot, most) }
+  bidding.finish_turn(edit db, edit tx, sale_id, earlier, lot)
 }
 
 spec fn is_valid(sale: Sale, bidder_id: Str, lot: Lot, amount: Amount) -> Bool {
@@ -93,6 +75,7 @@ pub data PastBid {
   bidder: Text,
   at: Moment,
   is_struck: Bool,
+  is_automatic: Bool,
   may_bar: Bool,
 }
 
@@ -110,6 +93,7 @@ export query history(user: User, db: State, sale_id: Text, query: Query) -> Serv
     bidder: access.bidder_label(db, user.id, sale, bid),
     at: bid.at,
     is_struck: bid.is_struck,
+    is_automatic: bid.origin is :automatic(_),
     may_bar: access.may_bar(user.id, sale, bid),
   })
 

@@ -21,15 +21,15 @@ test "a bid has to beat the best one for the same thing, and no other" {
   play(() => {
     (id, bo, cy) = (open_sale(joined("ann")), joined("bo"), joined("cy"))
     lot: Lot = each(:whole, :part(0))
-    bo.send(Server.bids.place(id, lot, 3_000))
+    _ = bo.send(Server.bids.place(id, lot, 3_000))
     for amount in [2_999, 3_000] {
       expect cy.send(Server.bids.place(id, lot, amount)) fails e
         and e.message == "The best bid is now $3,000, and yours has to be higher."
     }
 
-    cy.send(Server.bids.place(id, :part(1), 1))
-    cy.send(Server.bids.place(id, lot, 3_001))
-    cy.send(Server.bids.place(id, lot, 3_002))
+    _ = cy.send(Server.bids.place(id, :part(1), 1))
+    _ = cy.send(Server.bids.place(id, lot, 3_001))
+    _ = cy.send(Server.bids.place(id, lot, 3_002))
     expect best_bid(bo, id, lot) == 3_002 and best_bid(bo, id, :part(1)) == 1
   })
 }
@@ -52,7 +52,7 @@ test "staff and admins can't bid, but a bid from before someone got the role sta
   play(() => {
     (ann, bo, admin) = (joined("ann"), joined("bo"), signed_in("admin"))
     id = open_sale(ann)
-    bo.send(Server.bids.place(id, :whole, 5_000))
+    _ = bo.send(Server.bids.place(id, :whole, 5_000))
     raise = Server.bids.place(id, :whole, 5_001)
     for rival in [invited("clerk", :staff).0, copy admin] {
       expect rival.send(raise) fails e and e.message == staff_refusal
@@ -69,7 +69,7 @@ test "a sale can't be taken down once it has a bid" {
   play(() => {
     ann = joined("ann")
     id = open_sale(ann)
-    joined("bo").send(Server.bids.place(id, :part(2), 10))
+    _ = joined("bo").send(Server.bids.place(id, :part(2), 10))
     expect not ann.send(Server.sales.one(id)).may_take_down
     expect ann.send(Server.sales.take_down(id)) fails e
       and e.message == "Someone has bid, so this sale can't be taken down."
@@ -103,10 +103,10 @@ test "a bid outlasts a restart, and isn't refused if it's sent again" {
   play(() => {
     (id, bo, cy) = (open_sale(joined("ann")), joined("bo"), joined("cy"))
     same_call = bo.with_header("idempotency-key", "first-bid")
-    same_call.send(Server.bids.place(id, :whole, 3_000))
+    _ = same_call.send(Server.bids.place(id, :whole, 3_000))
     kill()
     start([])
-    same_call.send(Server.bids.place(id, :whole, 3_000))
+    _ = same_call.send(Server.bids.place(id, :whole, 3_000))
     expect cy.send(Server.bids.place(id, :whole, 3_000)) fails e and e.kind is :invalid
   })
 }
@@ -117,7 +117,7 @@ test "a bid is saved once, even if the server crashes or its disk fails" {
     (id, bo) = (open_sale(joined("ann")), joined("bo"))
     same_call = bo.with_header("idempotency-key", "first-bid")
     _ = simulate(() => same_call.post_call(Server.bids.place(id, :whole, 3_000)))
-    same_call.send(Server.bids.place(id, :whole, 3_000))
+    _ = same_call.send(Server.bids.place(id, :whole, 3_000))
     expect bo.send(Server.sales.one(id)).bid_count == 1 and best_bid(bo, id, :whole) == 3_000
   })
 }
@@ -127,7 +127,7 @@ test "a bid is saved once, even if the server crashes or its disk fails" {
 test "a buyer is told what each amount would do for a part, and takes the lead" with test_tabs {
   play(() => {
     scene = parts_at_4800()
-    scene.di.send(Server.bids.place(scene.id, :whole, 6_000))
+    _ = scene.di.send(Server.bids.place(scene.id, :whole, 6_000))
     tab = scene.cy.open_tab("/sales/{scene.id}")
     expect tab.texts(css(".own-bid")) == ["$250 · Below scrap value"]
     tab.click("Bid on Arm")
@@ -156,7 +156,7 @@ test "a buyer is told what each amount would do for a part, and takes the lead" 
 test "the best bidder for a part is only offered the raise that would win" with test_tabs {
   play(() => {
     scene = parts_at_4800()
-    scene.di.send(Server.bids.place(scene.id, :whole, 6_000))
+    _ = scene.di.send(Server.bids.place(scene.id, :whole, 6_000))
     tab = scene.bo.open_tab("/sales/{scene.id}")
     tab.click("Bid on Arm")
     expect tab.texts(css(".suggestions strong")) == ["$5,201"]
@@ -181,8 +181,8 @@ test "the suggested whole bid ties with the parts, and wins" with test_tabs {
 test "no screen asks for more than a bid can be, and what a side needs stays exact" with test_tabs {
   play(() => {
     scene = parts_at_4800()
-    scene.di.send(Server.bids.place(scene.id, :whole, 16_000))
-    scene.cy.send(Server.bids.place(scene.id, :part(0), 100_000_000))
+    _ = scene.di.send(Server.bids.place(scene.id, :whole, 16_000))
+    _ = scene.cy.send(Server.bids.place(scene.id, :part(0), 100_000_000))
     tab = scene.di.open_tab("/bids")
     expect tab.texts(css(".to-win")) == ["No single bid can win"]
     tab.click("Welding cell")
@@ -218,7 +218,7 @@ test "a bid from an old screen is refused if another has passed it meanwhile" wi
     tab.type("Your bid ($)", "4100")
     tab.set_network(:late_request(2s))
     tab.click("Bid $4,100")
-    scene.cy.send(Server.bids.place(scene.id, :part(0), 4_500))
+    _ = scene.cy.send(Server.bids.place(scene.id, :part(0), 4_500))
     expect becomes_true(15s, () => {
       tab.is_visible("The best bid is now $4,500, and yours has to be higher.")
     })
@@ -267,8 +267,11 @@ test "staff are told why they can't bid, even if they've begun to" with test_tab
 test "the history has each of a sale's own bids, newest first, ten to a page" with test_tabs {
   play(() => {
     scene = parts_at_4800()
-    scene.di.send(Server.bids.place(open_sale(scene.ann), :whole, 77))
-    for amount in 501..=510 { scene.bo.send(Server.bids.place(scene.id, :part(2), amount)) }
+    _ = scene.di.send(Server.bids.place(open_sale(scene.ann), :whole, 77))
+    for amount in 501..=510 {
+      _ = scene.bo.send(Server.bids.place(scene.id, :part(2), amount))
+    }
+
     tab = scene.cy.open_tab("/sales/{scene.id}")
     expect tab.texts(css(".history td:nth-child(2)")) == List.filled_by(10, i => "${510 - i}")
     expect tab.texts(css(".history td:nth-child(3)")) == List<Text>.filled(10, "Bidder 1")

@@ -26,10 +26,10 @@ test "a new server says that nothing is for sale" {
 test "each card has both sides' totals, and a closed sale moves to its own tab" {
   play(() => {
     scene = parts_at_4800()
-    scene.di.send(Server.bids.place(scene.id, :whole, 4_000))
-    scene.di.send(Server.bids.place(open_sale(scene.ann, titled("Paint cell")), :whole, 2_500))
+    _ = scene.di.send(Server.bids.place(scene.id, :whole, 4_000))
+    _ = scene.di.send(Server.bids.place(open_sale(scene.ann, titled("Paint cell")), :whole, 2_500))
     sold = open_sale(scene.ann, titled("Glue cell"))
-    scene.di.send(Server.bids.place(sold, :whole, 2_000))
+    _ = scene.di.send(Server.bids.place(sold, :whole, 2_000))
     scene.ann.send(Server.closing.close_regardless(sold))
 
     tab = scene.bo.open_tab("/")
@@ -97,15 +97,15 @@ test "a buyer's list has their highest bid for each lot, and what they stand to 
   play(() => {
     scene = parts_at_4800()
     for (lot, amount) in [(Lot.part(0), 4_200), (Lot.part(2), 600)] {
-      scene.bo.send(Server.bids.place(scene.id, lot, Amount.of(amount) else never))
+      _ = scene.bo.send(Server.bids.place(scene.id, lot, Amount.of(amount) else never))
     }
 
-    scene.cy.send(Server.bids.place(scene.id, :part(2), 700))
+    _ = scene.cy.send(Server.bids.place(scene.id, :part(2), 700))
     behind = open_sale(scene.ann, titled("Paint cell"))
-    scene.bo.send(Server.bids.place(behind, :whole, 1_500))
+    _ = scene.bo.send(Server.bids.place(behind, :whole, 1_500))
     sold = open_sale(scene.ann, titled("Glue cell"))
-    scene.bo.send(Server.bids.place(sold, :part(1), 350))
-    scene.bo.send(Server.bids.place(sold, :part(2), 100))
+    _ = scene.bo.send(Server.bids.place(sold, :part(1), 350))
+    _ = scene.bo.send(Server.bids.place(sold, :part(2), 100))
     scene.ann.send(Server.closing.close_regardless(sold))
 
     tab = scene.bo.open_tab("/bids")

@@ -82,7 +82,7 @@ test "a bid that races a close regardless either counts in the result, or is ref
 test "a cell goes in parts, and a part with only a low bid is scrapped" with test_tabs {
   play(() => {
     scene = parts_at_4800()
-    scene.di.send(Server.bids.place(scene.id, :whole, 4_700))
+    _ = scene.di.send(Server.bids.place(scene.id, :whole, 4_700))
     tab = scene.ann.open_tab("/sales/{scene.id}")
     tab.click("Close sale…")
     expect tab.texts(css(".awards small")) == ["bo", "Scrap", "Scrap"]
@@ -111,7 +111,7 @@ test "a seller is stopped once if a bid changes the result as they close" with t
     tab.click("Close sale…")
     tab.set_network(:late_request(2s))
     tab.click("Close the sale")
-    scene.di.send(Server.bids.place(scene.id, :whole, 4_800))
+    _ = scene.di.send(Server.bids.place(scene.id, :whole, 4_800))
     tab.set_network(:ok)
     expect becomes_true(15s, () => {
       tab.is_visible("Another bid has just come in. Check the result, and close again.")
@@ -132,7 +132,7 @@ test "a seller can choose to close whatever comes in" with test_tabs {
     tab.click("Close even if a last-moment bid changes this")
     tab.set_network(:late_request(2s))
     tab.click("Close the sale")
-    scene.di.send(Server.bids.place(scene.id, :whole, 5_000))
+    _ = scene.di.send(Server.bids.place(scene.id, :whole, 5_000))
     expect becomes_true(15s, () => tab.is_visible("This cell went whole for $5,000."))
   })
 }
@@ -158,8 +158,8 @@ test "the seller and each winner get each other's address and what's owed, and n
     with test_tabs {
   play(() => {
     scene = parts_at_4800()
-    scene.di.send(Server.bids.place(scene.id, :part(1), 300))
-    scene.bo.send(Server.bids.place(scene.id, :part(2), 650))
+    _ = scene.di.send(Server.bids.place(scene.id, :part(1), 300))
+    _ = scene.bo.send(Server.bids.place(scene.id, :part(2), 650))
     expect scene.ann.send(Server.closing.deals(scene.id)).is_empty()
     expect scene.bo.send(Server.closing.deals(scene.id)).is_empty()
     scene.ann.send(Server.closing.close_regardless(scene.id))
@@ -181,7 +181,7 @@ test "the seller and each winner get each other's address and what's owed, and n
 test "when a cell goes whole, the best part bids buy nothing" {
   play(() => {
     scene = parts_at_4800()
-    scene.di.send(Server.bids.place(scene.id, :whole, 4_800))
+    _ = scene.di.send(Server.bids.place(scene.id, :whole, 4_800))
     scene.ann.send(Server.closing.close_regardless(scene.id))
     expect scene.ann.send(Server.closing.deals(scene.id))
       == [Deal { name: "di", email: "di@example.com", lots: ["Whole cell"], total: 4_800 }]

@@ -44,7 +44,7 @@ pub data Scene { id: Text, ann: TestClient, bo: TestClient, cy: TestClient, di: 
 pub fn parts_at_4800() -> Scene {
   (ann, bo, cy, di) = (joined("ann"), joined("bo"), joined("cy"), joined("di"))
   id = open_sale(ann)
-  bo.send(Server.bids.place(id, :part(0), 4_000))
-  cy.send(Server.bids.place(id, :part(1), 250))
+  _ = bo.send(Server.bids.place(id, :part(0), 4_000))
+  _ = cy.send(Server.bids.place(id, :part(1), 250))
   Scene { id, ann, bo, cy, di }
 }

@@ -5,13 +5,20 @@ import ../share/contest { Lot }
 import ../share/money { Amount, dollars }
 import ./access
 import ./allowances
+import ./bidding { Defeat }
 import ./pausing
 import ./roles
-import ./sale { Maximum, Sale }
+import ./sale { Maximum }
 import ./state { State }
 
 // Sets or changes a maximum with no new bid. Like a bid, it's judged by the sale as it's saved now.
-export mutation set(edit db: State, edit tx: Tx, sale_id: Text, lot: Lot, maximum: Amount) {
+export mutation set(
+  edit db: State,
+  edit tx: Tx,
+  sale_id: Text,
+  lot: Lot,
+  maximum: Amount,
+) -> Defeat? {
   sale = access.sale(db, tx.user_id, sale_id, :bid(roles.with_rank(tx.role)))
   pausing.check_not_paused(tx, sale)
   if not access.held_bids_in(db, tx.user_id, sale_id).any(bid => bid.lot == lot) {
@@ -19,11 +26,13 @@ export mutation set(edit db: State, edit tx: Tx, sale_id: Text, lot: Lot, maximu
   }
 
   allowances.check_some_left(db, tx, :bids)
-  save(edit db, tx.user_id, sale_id, sale, lot, maximum)
+  save(edit db, tx.user_id, sale_id, lot, maximum)
+  bidding.finish_turn(edit db, edit tx, sale_id, sale, lot)
 }
 
 // Saves a maximum for someone who may bid and has a bid on this lot, or says why it can't be.
-pub fn save(edit db: State, buyer_id: Str, sale_id: Str, sale: Sale, lot: Lot, amount: Amount) {
+pub fn save(edit db: State, buyer_id: Str, sale_id: Str, lot: Lot, amount: Amount) {
+  sale = bidding.saved_sale(db, sale_id)
   (best, scrap) = (sale.best_amount(lot), lot.scrap_in(sale.listing))
   if amount <= best {
     refuse("Your maximum has to be higher than the bid of {dollars(best)}.")

@@ -19,11 +19,11 @@ pub const controller = Lot.part(1)
 // One person in one sale.
 pub data Buyer { client: TestClient, sale_id: Text }
 
-pub fn Buyer.bid(self, lot: Lot, amount: Amount, maximum: Amount? = none) {
+pub fn Buyer.bid(self, lot: Lot, amount: Amount, maximum: Amount? = none) -> ignorable Defeat? {
   @client.send(Server.bids.place(@sale_id, lot, amount, maximum))
 }
 
-pub fn Buyer.set(self, lot: Lot, maximum: Amount) {
+pub fn Buyer.set(self, lot: Lot, maximum: Amount) -> ignorable Defeat? {
   @client.send(Server.maximums.set(@sale_id, lot, maximum))
 }
 
@@ -107,7 +107,7 @@ test "a buyer's maximums end in every sale if they're disabled, or made staff or
     ((scene, a, b, _), admin) = (new_sale(), signed_in("admin"))
     (other_id, id) = (open_sale(scene.ann), id_of(admin, "bo"))
     a.bid(arm, 1_500, 5_000)
-    a.client.send(Server.bids.place(other_id, :whole, 2_500, 5_000))
+    _ = a.client.send(Server.bids.place(other_id, :whole, 2_500, 5_000))
     b.bid(controller, 400, 900)
     undoing = [Server.people.set_disabled(id, false), Server.people.set_role(id, :member)]
     for call in undoing { admin.send(call) }

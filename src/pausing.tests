@@ -29,7 +29,7 @@ test "a disabled seller's sale is unlisted and takes nothing, until they're enab
   play(() => {
     (ann, bo, cy) = (joined("ann"), joined("bo"), joined("cy"))
     (id, other_id) = (open_sale(ann), open_sale(bo))
-    bo.send(Server.bids.place(id, :whole, 2_500))
+    _ = bo.send(Server.bids.place(id, :whole, 2_500))
     as_it_was = bo.send(Server.sales.one(id))
     set_disabled("ann", true)
     if each(false, true) {
@@ -43,11 +43,11 @@ test "a disabled seller's sale is unlisted and takes nothing, until they're enab
     expect listed(cy, :open) == [other_id] and listed(cy, :open, "welding") == [other_id]
     expect signed_in("admin").send(Server.closing.close_regardless(id)) fails e
       and e.message == "Only its seller can close a sale."
-    cy.send(Server.bids.place(other_id, :whole, 3_000))
+    _ = cy.send(Server.bids.place(other_id, :whole, 3_000))
 
     set_disabled("ann", false)
     expect listed(cy, :open) == [other_id, id] and bo.send(Server.sales.one(id)) == as_it_was
-    cy.send(bid)
+    _ = cy.send(bid)
     cy.send(question)
   })
 }
@@ -56,7 +56,7 @@ test "disabling a seller leaves their closed sales as they were" with test_tabs 
   play(() => {
     (ann, bo) = (joined("ann"), joined("bo"))
     id = open_sale(ann)
-    bo.send(Server.bids.place(id, :whole, 2_500))
+    _ = bo.send(Server.bids.place(id, :whole, 2_500))
     ann.send(Server.closing.close_regardless(id))
     as_it_was = (bo.send(Server.sales.one(id)), bo.send(Server.closing.deals(id)))
     set_disabled("ann", true)
@@ -85,7 +85,7 @@ test "a bid that races its seller's disabling is either saved, or refused as pau
 test "open screens say that a sale is paused, and a bid from an old one is refused" with test_tabs {
   play(() => {
     (id, bo, cy) = (open_sale(joined("ann")), joined("bo"), joined("cy"))
-    bo.send(Server.bids.place(id, :whole, 2_500))
+    _ = bo.send(Server.bids.place(id, :whole, 2_500))
     (page, own_bids, late) =
       (bo.open_tab("/sales/{id}"), bo.open_tab("/bids"), cy.open_tab("/sales/{id}"))
     late.click("Bid on the whole cell")

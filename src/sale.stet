@@ -8,6 +8,9 @@ import ./outcome
 
 pub data Photo { id: Text, file: SavedFile }
 
+// `first` is the number of the first of the automatic bids that were placed together.
+pub type Origin = by_hand | automatic(first: Int)
+
 // Both numbers count from 1 in each sale. Others know a bidder only by `bidder_number`.
 pub data Bid {
   number: Int,
@@ -17,6 +20,7 @@ pub data Bid {
   bidder_number: Int,
   at: Moment,
   is_struck: Bool = false,
+  origin: Origin = :by_hand,
 }
 
 // The most that a buyer will have bid for them on a lot. Of a sale's maximums, one that was set

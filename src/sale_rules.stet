@@ -48,11 +48,24 @@ pub fn removals_are_allowed(before: State, after: State, user_id: Str) -> Bool {
 }
 
 pub fn bids_are_own(before: State, after: State, user_id: Str) -> Bool {
-  all_new_bids(before, after, (bid, sale) => bid.bidder_id == user_id and sale.seller_id != user_id)
+  all_new_bids(before, after, (bid, sale) => {
+    bid.bidder_id != sale.seller_id and (bid.bidder_id == user_id or bid.origin is :automatic(_))
+  })
 }
 
-pub fn staff_place_no_bids(before: State, after: State, rank: Int) -> Bool {
-  all_new_bids(before, after, (_, _) => rank < Role.staff.rank())
+pub fn automatic_bids_are_within_maximums(before: State, after: State) -> Bool {
+  after.bids.all_changes(before.bids, ((sale_id, _), old_bid, new_bid) => {
+    (none, some(bid)) = (old_bid, new_bid) else return true
+    bid.origin is :by_hand
+      or bid.amount <= (after.maximums.get((sale_id, bid.bidder_id))?.get(bid.lot)?.amount else 0)
+  })
+}
+
+pub fn staff_place_no_bids(before: State, after: State, rank: Int, accounts: Members) -> Bool {
+  all_new_bids(before, after, (bid, _) => {
+    if bid.origin is :by_hand { return rank < Role.staff.rank() }
+    accounts.get(bid.bidder_id) is some(buyer) and buyer.role < Role.staff.rank()
+  })
 }
 
 pub fn bids_beat_the_best(before: State, after: State) -> Bool {
@@ -63,11 +76,15 @@ pub fn bids_beat_the_best(before: State, after: State) -> Bool {
   )
 }
 
-// A bid that was saved without becoming the best would let a lower one follow it.
+// A bid that was saved without becoming the best would let a lower one follow it. It can only have
+// given way to a later and higher one in the same change.
 pub fn bids_become_the_best(before: State, after: State) -> Bool {
   after.bids.all_changes(before.bids, ((sale_id, _), old_bid, new_bid) => {
     (none, some(bid)) = (old_bid, new_bid) else return true
-    after.sales.get(sale_id) is some(sale) and sale.best_bids.get(bid.lot) == bid
+    after.sales.get(sale_id) is some(sale)
+      and sale.best_bids.get(bid.lot) is some(best)
+      and (best == bid or (best.number > bid.number and best.amount > bid.amount))
+      and not bid.is_struck
   })
 }
 

@@ -105,7 +105,7 @@ test "each part counts for its best bid or its scrap value, whichever is higher"
 test "the parts can be sorted by what they count for" {
   play(() => {
     scene = parts_at_4800()
-    scene.di.send(Server.bids.place(scene.id, :part(1), 900))
+    _ = scene.di.send(Server.bids.place(scene.id, :part(1), 900))
     tab = scene.di.open_tab("/sales/{scene.id}")
     tab.click(css("th button", text: "Counts for"))
     expect tab.texts(css(".part-name strong")) == ["Turntable", "Controller", "Arm"]
@@ -123,7 +123,7 @@ test "an open screen follows the lead as it changes, and a tie goes to the whole
       (4_800, "whole for $4,800", "In the lead; Needs $1 more", "Your side is behind"),
       (8_000, "whole for $8,000", "In the lead; Needs $3,201 more", "Your side is behind"),
     ] {
-      scene.di.send(Server.bids.place(scene.id, :whole, Amount.of(whole_bid) else never))
+      _ = scene.di.send(Server.bids.place(scene.id, :whole, Amount.of(whole_bid) else never))
       expect becomes_true(5s, () => tab.texts(css(".side-state p")).join("; ") == states)
       expect tab.is_visible("If it closed now, this cell would go {outcome}.")
       expect tab.texts(css(".own-bid")) == ["$4,000 · {standing}"]

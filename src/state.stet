@@ -183,7 +183,7 @@ pub State is saved_state.Stored {
 
     kept_fair = tx.keeps_rule(
       "nobody who can disable a rival bids",
-      sale_rules.staff_place_no_bids(before, after, tx.role),
+      sale_rules.staff_place_no_bids(before, after, tx.role, tx.members),
     )
     proved require kept_fair
 
@@ -218,6 +218,12 @@ pub State is saved_state.Stored {
       sale_rules.maximums_take_one_side(before, after),
     )
     proved require kept_sides
+
+    kept_within = tx.keeps_rule(
+      "no automatic bid is above its buyer's maximum",
+      sale_rules.automatic_bids_are_within_maximums(before, after),
+    )
+    proved require kept_within
 
     // ## Striking out
 

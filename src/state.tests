@@ -228,6 +228,52 @@ test "a buyer's maximums in a sale are all on one side" {
   ]))
 }
 
+// Bo has bid $900 for the arm with a maximum of $2,000. Cy, who has used this much of the day's
+// allowance, then makes a change that adds these bids, each of which is Bo's if it's automatic.
+fn first_broken_by(bids: [Bid], used: Int = 0, bo_role: Role = :member) -> Text? {
+  var before = State {}, tx = saved_state.fake_tx("cy", Moment.epoch())
+  bo = members.add_account(edit tx, "bo@example.com", members.no_password(), database)
+  members.set_role(edit tx, bo.id, bo_role.rank(), members.allowed_by_app(), database)
+  before.sales.insert("cell", sale_by("ann"))
+  force_bid(edit before, bid_of(bo.id, 900, number: 1))
+  force_maximum(edit before, "cell", bo.id)
+  set_tally(edit before, "cy", :bids, used)
+  var after = copy before
+  for i, bid in bids {
+    bidder_id: Text = if bid.origin is :by_hand { bid.bidder_id } else { bo.id }
+    force_bid(edit after, Bid { ..bid, number: i + 2, bidder_id })
+  }
+
+  set_tally(edit after, "cy", :bids, used + bids.size)
+  saved_state.run_rules(before, after, edit tx)
+  tx.broken_rule.map(broken => Text(broken.text()))
+}
+
+fn automatic(amount: Amount, lot: Lot = :part(0)) -> Bid {
+  Bid { ..bid_of("bo", amount, lot), origin: :automatic(2) }
+}
+
+test "no automatic bid is above its buyer's maximum" {
+  rule = "no automatic bid is above its buyer's maximum"
+  expect first_broken_by([bid_of("cy", 1_999), automatic(2_000)]) is none
+  expect first_broken_by([bid_of("cy", 2_000), automatic(2_001)]) == rule
+  expect first_broken_by([automatic(1, :whole)]) == rule
+}
+
+test "an automatic bid is held to the rules for any bid" {
+  expect first_broken_by([automatic(1_000)], bo_role: :staff)
+    == "nobody who can disable a rival bids"
+  expect first_broken_by([bid_of("cy", 1_000), automatic(each(999, 1_000))])
+    == "each new bid beats the current one for the same thing"
+}
+
+test "only automatic bids go past an allowance, and only if some of it was left" {
+  rule = "nobody adds more cells, bids or questions in a day than one account may"
+  expect first_broken_by([bid_of("cy", 1_000), automatic(1_001)], used: 4_999) is none
+  expect first_broken_by([bid_of("cy", 1_000), bid_of("cy", 1_001)], used: 4_999) == rule
+  expect first_broken_by([automatic(1_001)], used: 5_000) == rule
+}
+
 test "a bid is never removed, and only changes by being struck out" {
   rule = "a bid is never removed, and only changes by being struck out"
   was = bid_of("bo", 900, number: 1)

@@ -28,7 +28,7 @@ fn sale_with(offers: [(Str, Lot, Amount)]) -> Scene {
       else => copy di
     }
 
-    bidder.send(Server.bids.place(id, lot, amount))
+    _ = bidder.send(Server.bids.place(id, lot, amount))
   }
 
   Scene { id, ann, bo, cy, di }
@@ -74,7 +74,7 @@ test "a struck bid counts for nothing, and its bidder need only beat the next be
 
     expect scene.di.send(Server.bids.place(scene.id, arm, 14_000)) fails e
       and e.message == "The best bid is now $14,000, and yours has to be higher."
-    scene.di.send(Server.bids.place(scene.id, arm, 15_201))
+    _ = scene.di.send(Server.bids.place(scene.id, arm, 15_201))
     expect scene.totals() == (16_000, 16_001)
     expect scene.history(scene.bo)
       == ["You 14000", "Bidder 2 16000", "Bidder 3 100000000 struck", "Bidder 3 15201"]
@@ -103,7 +103,7 @@ test "nobody is shown a struck bid as theirs, even if it equals the best" {
   play(() => {
     scene = sale_with([("bo", arm, 1_500), ("bo", arm, 1_600), ("cy", :whole, 900)])
     for number in [2, 3] { scene.strike(number) }
-    scene.di.send(Server.bids.place(scene.id, arm, 1_600))
+    _ = scene.di.send(Server.bids.place(scene.id, arm, 1_600))
     expect scene.bo.send(Server.sales.one(scene.id)).parts[0].my_bid == 1_500
     expect scene.bo.send(Server.catalog.bidding())[0].bids.map(bid => bid.amount) == [1_500]
     expect scene.cy.send(Server.sales.one(scene.id)).whole.my_bid is none
@@ -136,7 +136,7 @@ test "only the seller strikes or bars, once, and the sale still can't be taken d
 // ## Mail
 
 // Each mail's reader and headline, for Bo, Cy and then Di.
-fn mailed(since: Checkpoint) -> List<Text> {
+pub fn mailed(since: Checkpoint) -> List<Text> {
   wait(3m)
   ["bo", "cy", "di"].flat_map(name => {
     since.outgoing_calls("MAIL {name}@example.com")
@@ -144,12 +144,12 @@ fn mailed(since: Checkpoint) -> List<Text> {
   })
 }
 
-fn quiet_moment() -> Checkpoint {
+pub fn quiet_moment() -> Checkpoint {
   wait(1m)
   checkpoint()
 }
 
-fn last_mail(name: Str, since: Checkpoint) -> List<Text> {
+pub fn last_mail(name: Str, since: Checkpoint) -> List<Text> {
   sent = scenarios.last_as_reply(since.outgoing_calls("MAIL {name}@example.com"))
   sent.body.lines()
     .filter(line => not line.is_blank() and not line.contains("/sales/"))
@@ -172,7 +172,7 @@ test "a strike mails its bidder and whoever starts winning, who can then be warn
 
     // Bo has been warned, and hasn't bid or been written to since.
     later = checkpoint()
-    scene.di.send(Server.bids.place(scene.id, arm, 15_201))
+    _ = scene.di.send(Server.bids.place(scene.id, arm, 15_201))
     expect mailed(later) == ["cy: Your side has lost the lead"]
   })
 }
@@ -211,11 +211,11 @@ test "a strike's mail replaces its readers' waiting warnings, and nobody else's"
   play(() => {
     (scene, since) = (sale_with([("bo", arm, 14_000)]), quiet_moment())
     set_peer("smtp", :down)
-    scene.cy.send(Server.bids.place(scene.id, :whole, 16_000))
-    scene.di.send(Server.bids.place(scene.id, arm, 100_000_000))
+    _ = scene.cy.send(Server.bids.place(scene.id, :whole, 16_000))
+    _ = scene.di.send(Server.bids.place(scene.id, arm, 100_000_000))
     wait(20s)
     scene.strike(3)
-    scene.di.send(Server.bids.place(scene.id, :part(1), 1))
+    _ = scene.di.send(Server.bids.place(scene.id, :part(1), 1))
     set_peer("smtp", :ok)
     expect mailed(since) == [
       "bo: Your side has lost the lead",
@@ -238,7 +238,7 @@ test "a bar strikes out all of a bidder's bids in one sale, and refuses any more
       ("cy", :whole, 6_000),
     ])
     other_id = open_sale(scene.ann)
-    scene.di.send(Server.bids.place(other_id, arm, 50))
+    _ = scene.di.send(Server.bids.place(other_id, arm, 50))
     since = quiet_moment()
     expect scene.totals() == (6_000, 7_400)
     scene.bar(each(2, 3))
@@ -251,7 +251,7 @@ test "a bar strikes out all of a bidder's bids in one sale, and refuses any more
     expect scene.history(scene.ann) == ["bo 5000", "di 6000 struck", "di 900 struck", "cy 6000"]
     expect scene.di.send(Server.bids.place(scene.id, arm, 9_000)) fails e and e.message == barred
     expect scene.di.send(Server.sales.one(other_id)).parts[0].my_bid == 50
-    scene.di.send(Server.bids.place(other_id, arm, 9_000))
+    _ = scene.di.send(Server.bids.place(other_id, arm, 9_000))
     expect scene.ann.send(Server.closing.close(scene.id, Seen.of(4), Seen.of(0))) fails e
       and e.code == "changed_elsewhere"
   })
@@ -389,7 +389,7 @@ test "a seller is stopped just once by what has changed while the dialog was ope
     scene = sale_with([("bo", :whole, 3_000)])
     tab = scene.ann.open_tab("/sales/{scene.id}")
     tab.click("Close sale…")
-    if each(false, true) { scene.cy.send(Server.bids.place(scene.id, arm, 5)) }
+    if each(false, true) { _ = scene.cy.send(Server.bids.place(scene.id, arm, 5)) }
     scene.strike(1)
     wait(5s)
     tab.click("Close the sale")

@@ -23,7 +23,7 @@ pub view BidDialog(sale: SaleView, lot: Lot, on.close) {
   action place(amount: Amount) {
     skip if running
 
-    await Server.bids.place(sale.id, lot, amount)
+    _ = await Server.bids.place(sale.id, lot, amount)
     toasts.show("Your bid of {dollars(amount)} is in.", kind: :success)
     await on.close()
   }
