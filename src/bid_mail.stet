@@ -73,11 +73,12 @@ fn advice(contest: Contest, lot: Lot) -> Text {
 // What a bidder is told when the seller strikes out their bids.
 pub data Notice { bidder_id: Text, headline: Text, text: Text }
 
-pub fn strike_notice(sale: Sale, bid: Bid) -> Notice {
+pub fn strike_notice(sale: Sale, bid: Bid, had_maximum: Bool) -> Notice {
+  ending = if had_maximum { " Your maximum for this lot has ended." } else { "" }
   Notice {
     bidder_id: bid.bidder_id,
     headline: "Your bid was struck out",
-    text: "{your_bid(sale, bid)} has been struck out by the seller, and counts for nothing.",
+    text: "{your_bid(sale, bid)} has been struck out by the seller, and counts for nothing.{ending}",
   }
 }
 
@@ -102,11 +103,11 @@ pub fn announce_strike(
   var changes = Map<Text, List<Text>>()
   changes[notice.bidder_id] = []
   (before, after) = (leading_bids(earlier), leading_bids(later))
-  for bid in before.filter(bid => not after.has(bid)) {
+  for bid in before.filter(bid => not after.any(it => is_same_stake(it, bid))) {
     changes.get_or_insert(bid.bidder_id, []).push("{your_bid(later, bid)} stopped winning.")
   }
 
-  for bid in after.filter(bid => not before.has(bid)) {
+  for bid in after.filter(bid => not before.any(it => is_same_stake(it, bid))) {
     changes.get_or_insert(bid.bidder_id, []).push("{your_bid(later, bid)} started winning.")
   }
 

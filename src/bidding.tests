@@ -219,3 +219,89 @@ test "a bid, its maximum and their answers are saved once, even if the server cr
     expect history(scene, from: 2) == ["cy 2000", "cy 4000 auto", "bo 4001 auto"]
   })
 }
+
+// ## Strikes and bars
+
+test "a strike takes the automatic bids that came after it, and leaves those placed by hand" {
+  play(() => {
+    (scene, a, b, c) = new_sale()
+    b.bid(:whole, 3_000, 25_000)
+    a.bid(arm, 21_000)
+    c.bid(controller, 400)
+    since = quiet_moment()
+    scene.ann.send(Server.strikes.strike(scene.id, 2))
+    expect history(scene)
+      == ["cy 3000", "bo 21000 struck", "cy 21800 auto struck", "di 400", "cy 21900 auto struck"]
+    expect mailed(since) == ["bo: Your bid was struck out"]
+    c.bid(controller, 2_000)
+    expect history(scene, from: 6) == ["di 2000", "cy 3700 auto"]
+  })
+}
+
+test "after a bar, a maximum that was spent bids afresh" {
+  play(() => {
+    ((scene, a, b, c), since) = (new_sale(), quiet_moment())
+    a.bid(arm, 1_500, 14_000)
+    c.bid(arm, 1_600, 100_000_000)
+    b.bid(:whole, 2_500)
+    expect mailed(since) == ["bo: You've been outbid"]
+
+    later = checkpoint()
+    scene.ann.send(Server.strikes.bar(scene.id, each(2, 4)))
+    expect history(scene) == [
+      "bo 1500",
+      "di 1600 struck",
+      "bo 14000 auto struck",
+      "di 14001 auto struck",
+      "cy 2500",
+      "bo 1701 auto",
+    ]
+    expect mailed(later) == ["bo: A bid was struck out", "di: You've been barred from a sale"]
+    expect c.maximums() == [0, 0, 0, 0]
+  })
+}
+
+test "striking out an automatic bid takes those placed along with it, and ends just its maximum" {
+  play(() => {
+    (scene, a, b, _) = new_sale()
+    a.bid(arm, 100, 3_000)
+    b.bid(controller, 400, 900)
+    b.bid(arm, 2_000, 9_000)
+    since = quiet_moment()
+    scene.ann.send(Server.strikes.strike(scene.id, 6))
+    expect history(scene, from: 2) == [
+      "bo 1200 auto",
+      "cy 400",
+      "cy 2000",
+      "bo 3000 auto struck",
+      "cy 3001 auto struck",
+      "bo 2001 auto",
+    ]
+    expect b.maximums() == [0, 0, 900, 0]
+    expect mailed(since) == ["bo: A bid was struck out", "cy: Your bid was struck out"]
+    expect last_mail("cy", since)[0].ends_with("for nothing. Your maximum for this lot has ended.")
+  })
+}
+
+test "automatic bids from an earlier answer stand, even with no other bid in between" {
+  play(() => {
+    (scene, a, b, _) = new_sale()
+    a.bid(arm, 100)
+    b.bid(controller, 100, 900)
+    a.set(arm, 3_000)
+    scene.ann.send(Server.strikes.strike(scene.id, 4))
+    expect history(scene, from: 3) == ["cy 300 auto", "bo 1200 auto struck"]
+  })
+}
+
+test "a bar goes back only to the first bid that it strikes" {
+  play(() => {
+    (scene, a, b, c) = new_sale()
+    a.bid(arm, 1_500, 5_000)
+    b.bid(controller, 400)
+    scene.ann.send(Server.strikes.strike(scene.id, 2))
+    c.bid(arm, 2_000)
+    scene.ann.send(Server.strikes.bar(scene.id, 2))
+    expect history(scene, from: 3) == ["di 2000", "bo 2001 auto"]
+  })
+}

@@ -9,7 +9,7 @@ pub spec fn is_sound(db: State) -> Bool {
     and counts_skip_nothing(db)
     and best_bids_are_saved(db)
     and bidders_keep_their_numbers(db)
-    and no_bids_tie(db)
+    and bids_rise(db)
 }
 
 pub proof fn new_server_is_sound() { claim is_sound(State {}) }
@@ -65,20 +65,22 @@ spec fn bidders_keep_their_numbers(db: State) -> Bool {
   }
 }
 
-// So a lot has just one highest bid, and its amount is enough to tell it from the others.
-spec fn no_bids_tie(db: State) -> Bool {
-  every id: Text { has_no_ties(db, id) }
+// Of a lot's bids that aren't struck out, each beats those before it. So it has just one highest,
+// and its amount is enough to tell that from the others.
+spec fn bids_rise(db: State) -> Bool {
+  every id: Text { bids_rise_in(db, id) }
 }
 
-spec fn has_no_ties(db: State, id: Text) -> Bool {
+spec fn bids_rise_in(db: State, id: Text) -> Bool {
   every m: Int, n: Int {
-    if db.bids.row((id, m)) is some(one) and db.bids.row((id, n)) is some(other) {
-      one.is_struck
-        or other.is_struck
-        or one.number == other.number
-        or (one.lot, one.amount) != (other.lot, other.amount)
+    if m < n and db.bids.row((id, m)) is some(first) and db.bids.row((id, n)) is some(second) {
+      may_follow(first, second)
     }
   }
+}
+
+spec fn may_follow(first: Bid, second: Bid) -> Bool {
+  first.is_struck or second.is_struck or first.lot != second.lot or first.amount < second.amount
 }
 
 // A seller closes on the counts that they were shown. No bid is removed, and one only changes by a
@@ -107,7 +109,7 @@ pub fn passes_audit(db: State) -> Bool {
     and audit_counts(db)
     and audit_best_bids(db)
     and audit_bidders(db)
-    and audit_ties(db)
+    and audit_rises(db)
 }
 
 fn audit_bids(db: State) -> Bool {
@@ -192,19 +194,34 @@ fn has_one_number_each(db: State, id: Text) -> Bool {
   })
 }
 
-fn audit_ties(db: State) -> Bool {
-  claim if result and bids_are_counted(db) { no_bids_tie(db) }
+fn audit_rises(db: State) -> Bool {
+  claim if result and bids_are_counted(db) { bids_rise(db) }
 
-  db.sales.all().keys().all(id => has_distinct_amounts(db, id))
+  db.sales.all().keys().all(id => has_rising_bids(db, id))
 }
 
-fn has_distinct_amounts(db: State, id: Text) -> Bool {
-  claim if result { has_no_ties(db, id) }
+fn has_rising_bids(db: State, id: Text) -> Bool {
+  claim if result and bids_are_counted(db) { bids_rise_in(db, id) }
 
-  var bids = db.bids.all().under(id).values()
-  bids.retain(bid => not bid.is_struck)
-  number_of = Map.of(bids, bid => ((bid.lot, bid.amount), bid.number))
-  bids.all(bid => number_of.get((bid.lot, bid.amount)) == bid.number)
+  count = db.sales.read(id, sale => sale.bid_count) else return false
+  var highest = Map<Lot, Int>()
+  for number in 1..=count {
+    invariant every n in 1..number {
+      if db.bids.row((id, n)) is some(second) {
+        (second.is_struck or second.amount <= (highest.get(second.lot) else 0))
+          and every m in 1..n {
+            if db.bids.row((id, m)) is some(first) { may_follow(first, second) }
+          }
+      }
+    }
+
+    bid = db.bids.get((id, number)) else return false
+    if bid.is_struck { continue }
+    if bid.amount <= (highest.get(bid.lot) else 0) { return false }
+    highest[bid.lot] = bid.amount
+  }
+
+  true
 }
 
 // ## Lemmas
@@ -241,7 +258,7 @@ pub proof fn adding_a_bid(before: State, after: State, id: Text, was: Sale, now:
   claim counts_skip_nothing(after)
   claim best_bids_are_saved(after)
   claim bidders_keep_their_numbers(after)
-  claim no_bids_tie(after)
+  claim bids_rise(after)
 }
 
 // Each is one of the sale's bids for that lot, and isn't struck out.
@@ -287,5 +304,5 @@ pub proof fn striking_bids(before: State, after: State, id: Text) {
   claim counts_skip_nothing(after)
   claim best_bids_are_saved(after)
   claim bidders_keep_their_numbers(after)
-  claim no_bids_tie(after)
+  claim bids_rise(after)
 }

@@ -100,6 +100,18 @@ test "two equal bids for a lot fail the audit, unless one is struck out" {
   expect passes_with_bid(bid => { (bid.amount, bid.is_struck) = (950, true) })
 }
 
+test "a bid that's lower than an earlier one for its lot fails the audit" {
+  expect not passes_after(db => {
+    amounts: List<Amount> = [900, 899, 950]
+    add_sale(
+      edit db,
+      "odd",
+      List.filled_by(3, i => bid_of(i + 1, "bo", 1, :whole, amounts[i])),
+      bidder_count: 1,
+    )
+  })
+}
+
 test "a barred bidder's bid that isn't struck out fails the audit" {
   expect not passes_with_sale(sale => { expect sale.barred_ids.add("cy") })
 }

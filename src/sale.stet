@@ -23,6 +23,11 @@ pub data Bid {
   origin: Origin = :by_hand,
 }
 
+// Automatic bids from this number on were placed along with this bid, or after it.
+pub fn Bid.round_start(self) -> Int {
+  if @origin is :automatic(first) { first } else { @number }
+}
+
 // The most that a buyer will have bid for them on a lot. Of a sale's maximums, one that was set
 // later has a higher `turn`. That tells of other buyers' maximums, so it's never sent to anyone.
 pub data Maximum { amount: Amount, turn: Int }

@@ -68,12 +68,15 @@ pub fn staff_place_no_bids(before: State, after: State, rank: Int, accounts: Mem
   })
 }
 
+// A change can strike out the best bid, or add several for a lot. That each new one then beats all
+// the others before it is part of `ledger.is_sound`.
 pub fn bids_beat_the_best(before: State, after: State) -> Bool {
-  all_new_bids(
-    before,
-    after,
-    (bid, sale) => bid.amount > (sale.best_bids.get(bid.lot)?.amount else 0),
-  )
+  after.bids.all_changes(before.bids, ((sale_id, _), old_bid, new_bid) => {
+    (none, some(bid)) = (old_bid, new_bid) else return true
+    sale = before.sales.get(sale_id) else return false
+    best = sale.best_bids.get(bid.lot) else return true
+    bid.amount > best.amount or after.bids.get((sale_id, best.number))?.is_struck == true
+  })
 }
 
 // A bid that was saved without becoming the best would let a lower one follow it. It can only have

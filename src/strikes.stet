@@ -4,7 +4,9 @@ import server/backend { Tx }
 import ../share/contest { Lot }
 import ./access
 import ./bid_mail { Notice }
+import ./bidding
 import ./ledger
+import ./maximums
 import ./sale { Bid, Sale }
 import ./state { State }
 
@@ -29,7 +31,9 @@ export mutation strike(edit db: State, edit tx: Tx, sale_id: Text, bid_number: I
   bid = saved_bid(db, sale_id, bid_number)
   if bid.is_struck { fail calls.invalid("That bid has already been struck out.") }
   db.bids.put((sale_id, bid_number), Bid { ..bid, is_struck: true })
-  finish(edit db, edit tx, sale_id, sale, bid_mail.strike_notice(sale, bid))
+  strike_answers(edit db, sale_id, bid.round_start())
+  had_maximum = maximums.end(edit db, bid.bidder_id, sale_id, bid.lot)
+  finish(edit db, edit tx, sale_id, sale, bid_mail.strike_notice(sale, bid, had_maximum))
   prove if ledger.is_sound(before) { ledger.is_sound(db) } by {
     ledger.striking_bids(before, db, sale_id)
   }
@@ -59,7 +63,13 @@ export mutation bar(edit db: State, edit tx: Tx, sale_id: Text, bid_number: Int)
     fail calls.invalid("That bidder has already been barred.")
   }
 
-  strike_all(edit db, sale_id, bidder_id)
+  held = access.held_bids_in(db, bidder_id, sale_id)
+  strike_all(edit db, db.bids.all_with_key(it => it.bidder_and_sale, (bidder_id, sale_id)).keys())
+  if held.map(bid => bid.round_start()).min() is some(start) {
+    strike_answers(edit db, sale_id, start)
+  }
+
+  db.maximums.remove((sale_id, bidder_id))
   finish(edit db, edit tx, sale_id, sale, bid_mail.bar_notice(bidder_id))
   prove if ledger.is_sound(before) { ledger.is_sound(db) } by {
     ledger.striking_bids(before, db, sale_id)
@@ -85,10 +95,15 @@ spec fn has_struck_all(before: State, after: State, sale_id: Text, bidder_id: Te
   }
 }
 
-fn strike_all(edit db: State, sale_id: Text, bidder_id: Text) {
-  claim has_struck_all(old db, db, sale_id, bidder_id)
+// Strikes out the automatic bids from this number on, since any may have answered a struck bid.
+fn strike_answers(edit db: State, sale_id: Text, start: Int) {
+  keys = db.bids.all().under(sale_id).from((sale_id, start)).keys()
+  strike_all(edit db, keys.filter(key => {
+    db.bids.get(key) is some(bid) and bid.origin is :automatic(_) and not bid.is_struck
+  }))
+}
 
-  keys = db.bids.all_with_key(it => it.bidder_and_sale, (bidder_id, sale_id)).keys()
+fn strike_all(edit db: State, keys: [(Text, Int)]) {
   for done, key in keys {
     invariant every id: Text, number: Int {
       if (old db).bids.row((id, number)) is some(bid) and keys[..done].has((id, number)) {
@@ -102,10 +117,13 @@ fn strike_all(edit db: State, sale_id: Text, bidder_id: Text) {
   }
 }
 
-// Brings a sale up to date with the bids that have just been struck out.
+// Brings a sale up to date with the bids that have just been struck out, and has its maximums bid
+// afresh.
 fn finish(edit db: State, edit tx: Tx, sale_id: Text, sale: Sale, notice: Notice) {
-  later = Sale { ..sale, best_bids: best_bids(db, sale_id), strike_count: sale.strike_count + 1 }
-  db.sales.put(sale_id, later)
+  struck = Sale { ..sale, best_bids: best_bids(db, sale_id), strike_count: sale.strike_count + 1 }
+  db.sales.put(sale_id, struck)
+  bidding.answer(edit db, tx, sale_id)
+  later = bidding.saved_sale(db, sale_id)
   bid_mail.announce_strike(edit db, edit tx, sale_id, sale, later, notice)
 }
 
