@@ -1,6 +1,6 @@
-// Runs generated bids and strikes on the server and on a plain model, which is written from the
-// brief and NOTES.md with none of the app's code. Two sales run side by side, and one closes
-// partway.
+// Runs generated bids, maximums and strikes on the server and on a plain model, which is written
+// from the brief and NOTES.md with none of the app's code. Two sales run side by side, and one
+// closes partway.
 import calls { Seen }
 import extra/data_table { Query }
 import server/scenarios { TestClient, checkpoint, kill, set_peer, start, wait }
@@ -8,11 +8,14 @@ import ../share/contest { Lot }
 import ../share/listing { Listing, Name, Part, Parts }
 import ../share/money { Amount, ScrapValue }
 import ./account { joined, signed_in }
+import ./answers
 import ./bids
 import ./closing
 import ./examples { open_sale, welding_cell }
 import ./main { play }
+import ./maximums
 import ./people { id_of }
+import ./sale { Bid, Sale }
 import ./sales
 import ./strikes
 
@@ -25,13 +28,23 @@ type Person = Int where 0 <= it <= 3
 
 // ## The model
 
-// Lot 0 is the whole cell, and the parts count from 1.
-data ModelBid { person: Int, lot: Int, amount: Int, is_struck: Bool = false }
+// Lot 0 is the whole cell, and the parts count from 1. Bids that were placed together have the same
+// `step`. A maximum is kept as the bid that it would place in full.
+data ModelBid {
+  person: Int,
+  lot: Int,
+  amount: Int,
+  is_struck: Bool = false,
+  is_automatic: Bool = false,
+  step: Int = 0,
+}
 
 data Model {
   seller: Int,
   scraps: List<Int>,
   bids: List<ModelBid> = [],
+  maximums: List<ModelBid> = [],  // the earliest first
+  step: Int = 0,
   is_closed: Bool = false,
   barred: Set<Int> = Set(),
   strike_count: Int = 0,
@@ -50,10 +63,23 @@ fn Model.counts_for(self, lot: Int) -> Int { max(@scraps[lot - 1], @best(lot)) }
 
 fn Model.parts_total(self) -> Int { List.filled_by(@scraps.size, i => @counts_for(i + 1)).sum() }
 
+fn Model.goes_whole(self) -> Bool { @best(0) > 0 and @best(0) >= @parts_total() }
+
+fn Model.scrap(self, lot: Int) -> Int {
+  if lot == 0 { @scraps.sum() } else { @scraps[lot - 1] }
+}
+
+fn Model.best_bidder(self, lot: Int) -> Int? {
+  @bids.filter(bid => bid.lot == lot and not bid.is_struck).max_by(bid => bid.amount)?.person
+}
+
 fn Model.wins(self, bid: ModelBid) -> Bool {
   if bid.is_struck or bid.amount < @best(bid.lot) { return false }
-  goes_whole = @best(0) > 0 and @best(0) >= @parts_total()
-  if bid.lot == 0 { goes_whole } else { not goes_whole and bid.amount >= @scraps[bid.lot - 1] }
+  if bid.lot == 0 {
+    @goes_whole()
+  } else {
+    not @goes_whole() and bid.amount >= @scraps[bid.lot - 1]
+  }
 }
 
 // In the order of their first bids.
@@ -63,23 +89,115 @@ fn Model.owed_by(self, person: Int) -> Int {
   @bids.filter(bid => bid.person == person and @wins(bid)).sum(bid => bid.amount)
 }
 
-// Returns whether the bid is accepted.
-fn Model.place(edit self, bid: ModelBid) -> Bool {
-  if @is_closed or bid.person == @seller or bid.amount <= @best(bid.lot) { return false }
-  if @barred.has(bid.person) { return false }
+// Each of these returns whether the call is accepted.
+fn Model.place(edit self, bid: ModelBid, maximum: Int?) -> Bool {
+  if not @may_bid(bid.person) or bid.amount <= @best(bid.lot) { return false }
   before = copy self
+  @bids.push(ModelBid { ..bid, step: @step })
+  if maximum is some(amount) and not @keep_maximum(ModelBid { ..bid, amount }) {
+    @bids.pop()
+    return false
+  }
+
+  @answer()
+  @warn(before, bid.person)
+  true
+}
+
+fn Model.set_maximum(edit self, maximum: ModelBid) -> Bool {
+  before = copy self
+  if not @may_bid(maximum.person) or not @keep_maximum(maximum) { return false }
+  @answer()
+  @warn(before, maximum.person)
+  true
+}
+
+fn Model.remove_maximum(edit self, person: Int, lot: Int) -> Bool {
+  if not @is_closed { @maximums.retain(it => (it.person, it.lot) != (person, lot)) }
+  not @is_closed
+}
+
+fn Model.may_bid(self, person: Int) -> Bool {
+  not @is_closed and person != @seller and not @barred.has(person)
+}
+
+fn Model.keep_maximum(edit self, maximum: ModelBid) -> Bool {
+  ModelBid { person, lot, amount, .. } = maximum
+  if not @bids.any(bid => bid.person == person and bid.lot == lot and not bid.is_struck) {
+    return false
+  }
+
+  if amount <= @best(lot) or amount < @scrap(lot) { return false }
+  if @maximums.any(it => it.person == person and (it.lot == 0) != (lot == 0)) { return false }
+  _ = @remove_maximum(person, lot)
+  @maximums.push(maximum)
+  true
+}
+
+// A maximum that bids again in one step only raises the bid that it has just placed.
+fn Model.bid_automatically(edit self, maximum: ModelBid, amount: Int) {
+  if amount <= @best(maximum.lot) { return }
+  bid = ModelBid { ..maximum, amount, is_automatic: true, step: @step }
+  @bids.retain(other => ModelBid { ..other, amount } != bid)
   @bids.push(bid)
-  @warned.swap_remove(bid.person)
-  @held_up.swap_remove(bid.person)
-  for held in before.bids {
-    is_outbid = not held.is_struck and held.lot == bid.lot and held.amount == before.best(held.lot)
-    is_set_back = is_outbid or (before.wins(held) and not @wins(held))
-    if is_set_back and held.person != bid.person and @warned.add(held.person) {
-      @held_up.add(held.person)
+}
+
+fn Model.with_all_bid_in_full(self) -> Model {
+  var full = copy self
+  for maximum in @maximums { full.bid_automatically(maximum, maximum.amount) }
+  full
+}
+
+// Step 1. Returns the lot's highest maximum, if any can beat its best bid.
+fn Model.answer_on(edit self, lot: Int) -> ModelBid? {
+  able = @maximums.filter(it => it.lot == lot and it.amount > @best(lot))
+  most = try able.map(it => it.amount).max()
+  for lower in able.filter(it => it.amount < most).sorted_by(it => it.amount) {
+    @bid_automatically(lower, lower.amount)
+  }
+
+  highest = able.filter(it => it.amount == most)
+  if highest.size > 1 { @bid_automatically(highest[0], most) }
+  while @best_bidder(lot) != highest[0].person or @best(lot) < @scrap(lot) {
+    @bid_automatically(highest[0], @best(lot) + 1)
+  }
+
+  highest[0]
+}
+
+fn Model.answer(edit self) {
+  (full, first) = (@with_all_bid_in_full(), @bids.size)
+  var highest = List<ModelBid>()
+  for lot in 0..=@scraps.size {
+    if @answer_on(lot) is some(maximum) { highest.push(maximum) }
+  }
+
+  for maximum in highest {
+    if (maximum.lot == 0) != full.goes_whole() { @bid_automatically(maximum, maximum.amount) }
+  }
+
+  while @goes_whole() != full.goes_whole() {
+    for maximum in highest {
+      if @goes_whole() != full.goes_whole() and @best(maximum.lot) < maximum.amount {
+        @bid_automatically(maximum, @best(maximum.lot) + 1)
+      }
     }
   }
 
-  true
+  @bids[first..].sort_by(bid => ((bid.lot == 0) == full.goes_whole(), bid.lot, bid.amount))
+  @step += 1
+  for person in @bidders() { expect @lots_won_by(person) == full.lots_won_by(person) }
+}
+
+fn Model.warn(edit self, before: Model, actor: Int) {
+  @warned.swap_remove(actor)
+  @held_up.swap_remove(actor)
+  for lot in 0..=@scraps.size {
+    person = before.best_bidder(lot) else continue
+    has_stopped_winning = before.lots_won_by(person).has(lot) and not @lots_won_by(person).has(lot)
+    is_set_back = @best_bidder(lot) != person or has_stopped_winning
+    if is_set_back and person != actor and @warned.add(person) { @held_up.add(person) }
+  }
 }
 
 fn Model.lots_won_by(self, person: Int) -> List<Int> {
@@ -96,6 +214,14 @@ fn Model.strike(edit self, position: Int, bars: Bool) -> Bool {
     if i == position or (bars and bid.person == target.person) { @bids[i].is_struck = true }
   }
 
+  if before.bids.find_where(bid => not bid.is_struck and not @bids.has(bid)) is some(first) {
+    for edit bid in @bids {
+      if bid.is_automatic and bid.step >= before.bids[first].step { bid.is_struck = true }
+    }
+  }
+
+  @maximums.retain(it => it.person != target.person or not (bars or it.lot == target.lot))
+  @answer()
   @strike_count += 1
   own_headline = if bars { "You've been barred from a sale" } else { "Your bid was struck out" }
   for person in before.bidders() {
@@ -154,6 +280,10 @@ type Aim = best_bid | scrap_value | a_tie
 // What else happens around an offer. A strike or a bar follows it, and picks any bid so far.
 type Twist = nothing | strike(u8) | bar(u8) | seller_disabled | made_staff
 
+// A maximum is this far above the amount that's aimed at.
+type Headroom = Int where 0 <= it <= 6
+type Call = bid | bid_with_maximum(Headroom) | set_maximum(Headroom) | remove_maximum
+
 // After an offer `in_outage`, the mail relay stays down until one that isn't, or a strike or a bar.
 data Offer {
   in_second: Bool,
@@ -161,6 +291,7 @@ data Offer {
   lot: u8,
   aim: Aim,
   nudge: Nudge,
+  call: Call = :bid,
   in_outage: Bool = false,
   twist: Twist = :nothing,
 }
@@ -183,7 +314,7 @@ fn Model.bid_for(self, offer: Offer) -> ModelBid {
 
 data Pair { id: Text, model: Model }
 
-fn open(people: [TestClient], seller: Int, scraps: [Scrap]) -> Pair {
+fn listing_of(seller: Int, scraps: [Scrap]) -> Listing {
   parts = List.filled_by(scraps.size, i => Part {
     id: i,
     kind: :other,
@@ -192,14 +323,16 @@ fn open(people: [TestClient], seller: Int, scraps: [Scrap]) -> Pair {
     scrap: scraps[i],
   })
 
-  listing = Listing {
+  Listing {
     ..welding_cell(),
     title: Name.of("Cell {seller}") else never,
     parts: Parts.of(parts) else never,
   }
+}
 
+fn open(people: [TestClient], seller: Int, scraps: [Scrap]) -> Pair {
   Pair {
-    id: open_sale(people[seller], listing),
+    id: open_sale(people[seller], listing_of(seller, scraps)),
     model: Model { seller, scraps: scraps.map(scrap => Int(scrap)) },
   }
 }
@@ -208,6 +341,16 @@ fn place_all(edit pairs: List<Pair>, edit people: List<TestClient>, offers: [Off
   for offer in offers {
     if offer.in_outage { set_peer("smtp", :down) }
     which = if offer.in_second { 1 } else { 0 }
+    if offer.twist is :seller_disabled | :made_staff {
+      person = if offer.twist is :made_staff {
+        Int(offer.person)
+      } else {
+        pairs[which].model.seller
+      }
+
+      for edit pair in pairs { pair.model.maximums.retain(it => it.person != person) }
+    }
+
     place(edit pairs[which], edit people, offer)
     if not offer.in_outage { deliver_mail(edit pairs) }
     if offer.twist is :strike(pick) | :bar(pick) {
@@ -221,8 +364,13 @@ fn place_all(edit pairs: List<Pair>, edit people: List<TestClient>, offers: [Off
 
 fn place(edit pair: Pair, edit people: List<TestClient>, offer: Offer) {
   bid = pair.model.bid_for(offer)
-  lot: Lot = if bid.lot == 0 { :whole } else { :part(bid.lot - 1) }
-  call = Server.bids.place(pair.id, lot, Amount.of(bid.amount) else never)
+  (lot, amount) = (lot_of(bid), Amount(bid.amount))
+  call = match offer.call {
+    :bid | :remove_maximum => Server.bids.place(pair.id, lot, amount)
+    :bid_with_maximum(more) => Server.bids.place(pair.id, lot, amount, Amount(amount + more))
+    :set_maximum(more) => Server.maximums.set(pair.id, lot, Amount(amount + more))
+  }
+
   if offer.twist is :seller_disabled {
     (admin, seller) = (signed_in("admin"), names[pair.model.seller])
     admin.send(Server.people.set_disabled(id_of(admin, seller), true))
@@ -237,9 +385,25 @@ fn place(edit pair: Pair, edit people: List<TestClient>, offer: Offer) {
     admin.send(Server.people.set_role(id_of(admin, names[bid.person]), :member))
   }
 
-  reply = people[bid.person].post_call(call)
+  reply = if offer.call is :remove_maximum {
+    people[bid.person].post_call(Server.maximums.remove(pair.id, lot))
+  } else {
+    people[bid.person].post_call(call)
+  }
+
+  is_accepted = match offer.call {
+    :bid => pair.model.place(bid, none)
+    :bid_with_maximum(more) => pair.model.place(bid, bid.amount + more)
+    :set_maximum(more) => pair.model.set_maximum(ModelBid { ..bid, amount: bid.amount + more })
+    :remove_maximum => pair.model.remove_maximum(bid.person, bid.lot)
+  }
+
   expect reply.status() < 500
-  expect (reply.status() == 200) == pair.model.place(bid)
+  expect (reply.status() == 200) == is_accepted
+}
+
+fn lot_of(bid: ModelBid) -> Lot {
+  if bid.lot == 0 { :whole } else { :part(bid.lot - 1) }
 }
 
 // The picks count back from the newest bid, which is the likeliest to be winning.
@@ -278,11 +442,15 @@ fn expect_same(pair: Pair, people: [TestClient]) {
     for lot, shown in [sale.whole] + sale.parts {
       held = model.bids.filter(bid => bid.person == reader and bid.lot == lot and not bid.is_struck)
       expect (shown.my_bid else 0) == (held.map(bid => bid.amount).max() else 0)
+      maximum = model.maximums.first_where(it => it.person == reader and it.lot == lot)
+      expect (shown.my_maximum else 0) == (maximum?.amount else 0)
     }
 
     history = client.send(Server.bids.history(id, Query { page_size: 50 })).rows.reversed()
-    expect history.map(row => (row.bidder, row.amount, row.is_struck))
-      == model.bids.map(bid => (model.label(reader, bid), bid.amount, bid.is_struck))
+    expect history.map(row => (row.bidder, row.amount, row.is_struck, row.is_automatic))
+      == model.bids.map(
+        bid => (model.label(reader, bid), bid.amount, bid.is_struck, bid.is_automatic)
+      )
 
     deals = client.send(Server.closing.deals(id))
     expect deals.map(deal => (Text(deal.email else ""), deal.total)).sorted() == model.deals(reader)
@@ -363,4 +531,82 @@ test "cells with no scrap value at all end as the model says" {
 
   // With no bids it's scrapped for $0. Then $1 buys a part, ties for the whole, and breaks the tie.
   run(([0, 0], [0, 0]), offers[..each(0..=3)], [], offers, restarts: false)
+}
+
+// Offers of every kind seldom bring several maximums together, so these are all in the first sale,
+// and by its buyers.
+data Raise { buyer: u8, lot: u8, aim: Aim, more: Headroom, strike: (u8, Bool)? }
+
+type Raises = List<Raise> where it.size <= 12
+
+test "a run of bids that all have maximums ends as the model says" (
+  scraps: Scraps,
+  raises: Raises,
+) {
+  set_time_limit(3m)
+  offers = raises.map(raise => Offer {
+    in_second: false,
+    person: Person(1 + raise.buyer % 3),
+    lot: raise.lot % 3,
+    aim: raise.aim,
+    nudge: 0,
+    call: :bid_with_maximum(raise.more),
+    twist: match raise.strike {
+      some((pick, true)) if pick % 4 == 0 => :bar(pick / 4)
+      some((pick, false)) => :strike(pick)
+      else => :nothing
+    },
+  })
+
+  run((scraps, scraps), offers, [], [], restarts: false)
+}
+
+// ## With no server, for many more runs
+
+type Wishes = List<(Person, u8, u8)> where it.size <= 16
+
+fn Model.wish(self, wish: (Person, u8, u8)) -> ModelBid {
+  lot = Int(wish.1) % (@scraps.size + 1)
+  ModelBid {
+    person: wish.0,
+    lot,
+    amount: 1 + Int(wish.2) % if lot == 0 { 8 * @scraps.size } else { 8 },
+  }
+}
+
+test "any maximums answer any bids as the model says" (
+  scraps: Scraps,
+  placed: Wishes,
+  most: Wishes,
+) {
+  var model = Model { seller: -1, scraps: scraps.map(scrap => Int(scrap)) }
+  var sale = Sale { seller_id: "", listing: listing_of(0, scraps), opened_at: Moment.epoch() }
+  for bid in placed.map(wish => model.wish(wish)) {
+    if model.best(bid.lot) > 0 { continue }
+    model.bids.push(bid)
+    sale.accept(Bid {
+      number: model.bids.size,
+      lot: lot_of(bid),
+      amount: Amount(bid.amount),
+      bidder_id: names[bid.person],
+      bidder_number: 1,
+      at: Moment.epoch(),
+    })
+  }
+
+  for maximum in most.map(wish => model.wish(wish)) {
+    _ = model.remove_maximum(maximum.person, maximum.lot)
+    model.maximums.push(ModelBid {
+      ..maximum,
+      amount: max(maximum.amount, model.scrap(maximum.lot)),
+    })
+  }
+
+  model.answer()
+  expect answers.bids(sale, model.maximums.map(offer_of))
+    == model.bids.filter(bid => bid.is_automatic).map(offer_of)
+}
+
+fn offer_of(bid: ModelBid) -> answers.Offer {
+  answers.Offer { buyer_id: names[bid.person], lot: lot_of(bid), amount: Amount(bid.amount) }
 }
