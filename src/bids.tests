@@ -210,6 +210,17 @@ test "a slip of the finger is pointed out, or refused" with test_tabs {
   })
 }
 
+test "a bid may be typed with a dollar sign, commas or no cents" with test_tabs {
+  play(() => {
+    scene = parts_at_4800()
+    tab = scene.di.open_tab("/sales/{scene.id}")
+    tab.click("Bid on Turntable")
+    tab.type("Your bid ($)", each("$2,500", "2500.00"))
+    tab.click("Bid $2,500")
+    expect best_bid(scene.di, scene.id, :part(2)) == 2_500
+  })
+}
+
 test "a bid from an old screen is refused if another has passed it meanwhile" with test_tabs {
   play(() => {
     scene = parts_at_4800()

@@ -7,10 +7,12 @@ import ../../share/standing { standing_of }
 import ../../src/bids
 import ../../src/sales { SaleView }
 import ./contest_bars { Comparison }
+import ./typed_amount
 import ./wording { view_of }
 
 pub view BidDialog(sale: SaleView, lot: Lot, on.close) {
-  var typed: Amount? = none
+  var bid_text = ""
+  live typed = typed_amount.read(@bid_text)
   live contest = sale.contest
   live has_best_bid = view_of(sale, lot).my_bid is some(mine) and @contest.best_bid(lot) == mine
   live title = if lot is :whole { "the whole cell" } else { lot.name_in(sale.listing) }
@@ -20,11 +22,12 @@ pub view BidDialog(sale: SaleView, lot: Lot, on.close) {
     @contest
   }
 
-  action place(amount: Amount) {
+  action place(amount: Text) {
     skip if running
 
-    _ = await Server.bids.place(sale.id, lot, amount)
-    toasts.show("Your bid of {dollars(amount)} is in.", kind: :success)
+    bid = typed_amount.require_in("amount", amount)
+    _ = await Server.bids.place(sale.id, lot, bid)
+    toasts.show("Your bid of {dollars(bid)} is in.", kind: :success)
     await on.close()
   }
 
@@ -42,7 +45,7 @@ pub view BidDialog(sale: SaleView, lot: Lot, on.close) {
             aria-label="Your bid ($)"
             inputmode="numeric"
             autocomplete="off"
-            value={edit @typed}
+            value={edit @bid_text}
             data-never-store=""
             autofocus
           />
@@ -56,7 +59,7 @@ pub view BidDialog(sale: SaleView, lot: Lot, on.close) {
           contest={@contest}
           lot={lot}
           has_best_bid={@has_best_bid}
-          on.pick={@typed = value}
+          on.pick={@bid_text = "{value}"}
         />
       }
       <Comparison contest={@would_be} listing={sale.listing}/>
