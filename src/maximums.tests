@@ -1,6 +1,7 @@
 // Ann sells the welding cell, whose parts are worth $1,200, $300 and $500 as scrap. Bo, Cy and Di
 // are the ticket's A, B and C.
-import server/scenarios { TestClient }
+import test_tabs { css }
+import server/scenarios { TestClient, wait }
 import ./account { joined, signed_in }
 import ./bids
 import ./catalog
@@ -144,5 +145,98 @@ test "in a paused sale a maximum can only be removed, and in a closed one not ev
     expect a.set(arm, 6_000) fails e and e.kind is :forbidden
     expect a.remove(arm) fails e and e.message == "This sale has already closed."
     expect a.maximums() == [0, 5_000, 0, 0]
+  })
+}
+
+// ## Through the page
+
+test "a buyer sets a maximum with a bid, sees it, changes it and removes it" with test_tabs {
+  play(() => {
+    (scene, a, b, _) = new_sale()
+    tab = a.client.open_tab("/sales/{scene.id}")
+    tab.click("Bid on Arm")
+    tab.type("Your bid ($)", "1500")
+    tab.type("Your maximum ($)", "$5,000")
+    tab.click("Bid $1,500, and up to $5,000")
+    expect tab.texts(css(".maximums strong")) == ["$5,000"] and tab.count(css("dialog")) == 0
+    expect not b.client.open_tab("/sales/{scene.id}").is_visible("Your maximums")
+
+    tab.click("Change your maximum for Arm")
+    expect tab.has_text(css(".maximum-hint"), "It's $5,000 now")
+    tab.type("Your maximum ($)", "2500.00")
+    tab.click("Set a maximum of $2,500")
+    tab.click("Bid on Arm")
+    tab.type("Your bid ($)", "1600")
+    tab.click("Bid $1,600")
+    expect tab.is_visible("2 bids from 1 bidder")
+      and not tab.is_visible("The bidding has reached it.")
+
+    b.bid(arm, 2_500)
+    tab.click("Your bids")
+    expect tab.texts(css(".maximum")) == ["Your maximum: $2,500"]
+    tab.click("Welding cell")
+    expect tab.is_visible("The bidding has reached it.")
+    tab.click("Remove your maximum for Arm")
+    expect not tab.is_visible("Your maximums") and a.maximums() == [0, 0, 0, 0]
+  })
+}
+
+test "a maximum that's mistyped or refused stops its bid too" with test_tabs {
+  play(() => {
+    (scene, a, _, _) = new_sale()
+    tab = a.client.open_tab("/sales/{scene.id}")
+    tab.click("Bid on Arm")
+    for (bid, maximum, field, words) in [
+      ("100", "1199", "Your maximum ($)", "Your maximum has to reach the scrap value of $1,200."),
+      ("100", "2500.50", "Your maximum ($)", "Enter whole dollars, from 1 to 100,000,000."),
+      ("100", "100000001", "Your maximum ($)", "Enter whole dollars, from 1 to 100,000,000."),
+      ("", "5000", "Your bid ($)", "Enter whole dollars, from 1 to 100,000,000."),
+    ] {
+      tab.type("Your bid ($)", bid)
+      tab.type("Your maximum ($)", maximum)
+      tab.click(css("dialog .primary"))
+      expect tab.texts(css(".field-error")) == [words] and tab.is_focused(field)
+    }
+
+    expect a.client.send(Server.sales.one(scene.id)).bid_count == 0
+  })
+}
+
+test "the bid form says that a maximum may answer, and then that one has" with test_tabs {
+  play(() => {
+    (scene, a, b, _) = new_sale()
+    a.bid(arm, 1_500, 5_000)
+    tab = b.client.open_tab("/sales/{scene.id}")
+    tab.click("Bid on Arm")
+    expect tab.has_text(css("dialog"), "a maximum may answer it at once")
+    expect tab.texts(css(".suggestions strong")) == ["$1,501"]
+    tab.type("Your bid ($)", "2000")
+    tab.set_network(each(:ok, :lost_reply(1)))
+    tab.click("Bid $2,000")
+    wait(45s)
+    expect tab.texts(css(".defeat"))
+      == ["Another buyer's maximum has just beaten you, with an automatic bid of $2,001."]
+    expect tab.texts(css(".suggestions strong")) == ["$2,002"]
+    tab.click("Cancel")
+    expect tab.is_visible("3 bids from 2 bidders") and tab.count(css(".automatic")) == 1
+    expect tab.texts(css(".history tr:first-child .automatic")) == ["Automatic"]
+
+    tab.click("Bid on the whole cell")
+    tab.type("Your bid ($)", "3000")
+    tab.click("Bid $3,000")
+    expect tab.texts(css(".defeat"))
+      == ["A maximum has just beaten you, by taking the parts to $3,001."]
+  })
+}
+
+test "a seller is told what a strike or a bar does to maximums, even with none" with test_tabs {
+  play(() => {
+    (scene, a, _, _) = new_sale()
+    a.bid(arm, 1_500)
+    tab = scene.ann.open_tab("/sales/{scene.id}")
+    tab.click(each("Strike out bid 1", "Bar the bidder of bid 1"))
+    for words in ["will end", "Every automatic bid placed along with or after", "will bid afresh"] {
+      expect tab.has_text(css("dialog"), words)
+    }
   })
 }

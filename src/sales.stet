@@ -34,6 +34,7 @@ pub data SaleView {
   is_mine: Bool,
   may_bid: Bool,
   bid_refusal: Text?,
+  may_remove_maximum: Bool,
   may_ask: Bool,
   may_answer: Bool,
   may_strike: Bool,
@@ -82,6 +83,7 @@ export query one(user: User, db: State, id: Text) -> SaleView {
     is_mine: sale.seller_id == user.id,
     may_bid: bid_refusal is none,
     bid_refusal: bid_refusal.map(reason => Text(reason)),
+    may_remove_maximum: access.may(user.id, sale, :remove_maximum),
     may_ask: access.may(user.id, sale, :ask) and not is_paused,
     may_answer: access.may(user.id, sale, :answer),
     may_strike: access.may(user.id, sale, :strike),

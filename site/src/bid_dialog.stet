@@ -4,17 +4,24 @@ import widgets/toasts
 import ../../share/contest { Contest, Lot }
 import ../../share/money { Amount, dollars }
 import ../../share/standing { standing_of }
+import ../../src/bidding { Defeat }
 import ../../src/bids
-import ../../src/sales { SaleView }
+import ../../src/maximums
+import ../../src/sales { LotView, SaleView }
 import ./contest_bars { Comparison }
 import ./typed_amount
 import ./wording { view_of }
 
 pub view BidDialog(sale: SaleView, lot: Lot, on.close) {
   var bid_text = ""
+  var maximum_text = ""
+  var defeat: Defeat? = none
+  live own = view_of(sale, lot)
+  live is_maximum_alone =
+    @bid_text.is_blank() and not @maximum_text.is_blank() and @own.my_bid is not none
   live typed = typed_amount.read(@bid_text)
   live contest = sale.contest
-  live has_best_bid = view_of(sale, lot).my_bid is some(mine) and @contest.best_bid(lot) == mine
+  live has_best_bid = @own.my_bid is some(mine) and @contest.best_bid(lot) == mine
   live title = if lot is :whole { "the whole cell" } else { lot.name_in(sale.listing) }
   live would_be = if @typed is some(amount) and amount > (@contest.best_bid(lot) else 0) {
     @contest.with_bid(lot, amount)
@@ -22,13 +29,35 @@ pub view BidDialog(sale: SaleView, lot: Lot, on.close) {
     @contest
   }
 
-  action place(amount: Text) {
+  action place(amount: Text, maximum: Text) {
     skip if running
 
-    bid = typed_amount.require_in("amount", amount)
-    _ = await Server.bids.place(sale.id, lot, bid)
-    toasts.show("Your bid of {dollars(bid)} is in.", kind: :success)
-    await on.close()
+    @defeat = none
+    if @is_maximum_alone {
+      most = typed_amount.require_in("maximum", maximum)
+      reply = await Server.maximums.set(sale.id, lot, most)
+      await finish(reply, "Your maximum of {dollars(most)} is set.")
+    } else {
+      bid = typed_amount.require_in("amount", amount)
+      most = if maximum.is_blank() {
+        none
+      } else {
+        some(typed_amount.require_in("maximum", maximum))
+      }
+
+      reply = await Server.bids.place(sale.id, lot, bid, most)
+      await finish(reply, "Your bid of {dollars(bid)} is in.")
+    }
+  }
+
+  // A buyer who has been beaten stays here, to read that and try again.
+  fn finish(reply: Defeat?, success: Text) {
+    if reply is none {
+      toasts.show(success, kind: :success)
+      await on.close()
+    } else {
+      (@defeat, @bid_text, @maximum_text) = (reply, "", "")
+    }
   }
 
   <dialog.Dialog aria-label="Bid on {@title}" class="bid-dialog" on.close={on.close()}>
@@ -37,6 +66,9 @@ pub view BidDialog(sale: SaleView, lot: Lot, on.close) {
         <h2>"Bid on {@title}"</h2>
         <p>{going_price(sale, lot, is_mine: @has_best_bid)}</p>
       </hgroup>
+      if @defeat is some(defeat) {
+        <p class="alert warning defeat" role="alert">{defeat_words(defeat, lot)}</p>
+      }
       <div>
         <label>
           "Your bid ($)"
@@ -49,7 +81,9 @@ pub view BidDialog(sale: SaleView, lot: Lot, on.close) {
             data-never-store=""
             autofocus
           />
-          <small>"In whole dollars. A bid can't be taken back."</small>
+          <small>
+            "In whole dollars. A bid can't be taken back, and a maximum may answer it at once."
+          </small>
         </label>
       </div>
       if @has_best_bid and @contest.is_winning(lot) {
@@ -62,6 +96,7 @@ pub view BidDialog(sale: SaleView, lot: Lot, on.close) {
           on.pick={@bid_text = "{value}"}
         />
       }
+      <MaximumField text={edit @maximum_text} own={@own}/>
       <Comparison contest={@would_be} listing={sale.listing}/>
       if sale.closed_at is not none {
         <p class="alert danger" role="status">"The seller has just closed this sale."</p>
@@ -72,12 +107,56 @@ pub view BidDialog(sale: SaleView, lot: Lot, on.close) {
       }
       <footer>
         <button class="primary" disabled={not sale.may_bid}>
-          if @typed is some(amount) { "Bid {dollars(amount)}" } else { "Place bid" }
+          {button_words(@typed, typed_amount.read(@maximum_text), @is_maximum_alone)}
         </button>
         <button type="button" on.click={on.close()}>"Cancel"</button>
       </footer>
     </form>
   </dialog.Dialog>
+}
+
+fn defeat_words(defeat: Defeat, lot: Lot) -> Text {
+  match defeat {
+    :outbid(amount) =>
+      "Another buyer's maximum has just beaten you, with an automatic bid of {dollars(amount)}."
+    :overtaken(total) => {
+      side = if lot is :whole { "the parts" } else { "the whole bid" }
+      "A maximum has just beaten you, by taking {side} to {dollars(total)}."
+    }
+  }
+}
+
+fn button_words(bid: Amount?, maximum: Amount?, is_maximum_alone: Bool) -> Text {
+  match (bid, maximum) {
+    (some(amount), some(most)) => "Bid {dollars(amount)}, and up to {dollars(most)}"
+    (some(amount), none) => "Bid {dollars(amount)}"
+    (none, some(most)) if is_maximum_alone => "Set a maximum of {dollars(most)}"
+    else => "Place bid"
+  }
+}
+
+view MaximumField(edit text: Text, own: LotView) {
+  <div>
+    <label>
+      "Your maximum ($), if you want one"
+      <input
+        name="maximum"
+        aria-label="Your maximum ($)"
+        inputmode="numeric"
+        autocomplete="off"
+        value={edit @text}
+        data-never-store=""
+      />
+      <small class="maximum-hint">
+        if own.my_maximum is some(most) {
+          "It's {dollars(most)} now, and stays so if you leave this blank."
+        } else {
+          "We bid for you up to this, and show it to nobody. If you lose, it's bid in full."
+        }
+        if own.my_bid is not none { " You can set one with no new bid." }
+      </small>
+    </label>
+  </div>
 }
 
 fn going_price(sale: SaleView, lot: Lot, is_mine: Bool) -> Text {

@@ -23,6 +23,11 @@ fn columns_for(may_strike: Bool) -> List<data_table.Column> {
   columns
 }
 
+// This is said whether or not there are any maximums, since the seller may not know.
+fn knock_on(struck: Str) -> Text {
+  "Every automatic bid placed along with or after {struck} will be struck out too, and the remaining maximums will bid afresh. This can't be undone."
+}
+
 pub view BidHistory(sale_id: Str, may_strike: Bool) {
   var query = Query { page_size }
   live latest = Server.bids.history(sale_id, @query)
@@ -43,7 +48,7 @@ pub view BidHistory(sale_id: Str, may_strike: Bool) {
     skip if running
 
     title = "Strike out {bid.bidder}'s bid of {dollars(bid.amount)} for {bid.lot}?"
-    detail = "It will stay in the history, and count for nothing. This can't be undone."
+    detail = "It will stay in the history, and count for nothing. Any maximum of theirs for that lot will end. {knock_on("it")}"
     if await dialog.confirm(title, detail: detail, accept: "Strike it out", is_destructive: true) {
       await Server.strikes.strike(sale_id, bid.number)
     }
@@ -53,8 +58,7 @@ pub view BidHistory(sale_id: Str, may_strike: Bool) {
     skip if running
 
     title = "Bar {bid.bidder} from this sale?"
-    detail =
-      "All their bids in it will be struck out, and they can't bid again. This can't be undone."
+    detail = "All their bids in it will be struck out, any maximums of theirs in it will end, and they can't bid again. {knock_on("the first of those bids")}"
     if await dialog.confirm(title, detail: detail, accept: "Bar them", is_destructive: true) {
       await Server.strikes.bar(sale_id, bid.number)
     }
@@ -63,11 +67,7 @@ pub view BidHistory(sale_id: Str, may_strike: Bool) {
   <data_table.Table table={@table} label="Bid history" empty="No bids yet." class="history">
     view cell(bid, field) {
       match field {
-        "amount" => if bid.is_struck {
-          <div class="struck"><s>{dollars(bid.amount)}</s> <small>"Struck out"</small></div>
-        } else {
-          "{dollars(bid.amount)}"
-        }
+        "amount" => <BidAmount bid={bid}/>
         "at" => <RelativeTime at={bid.at} is_past={true} class="muted"/>
         "actions" => <div class="row remedies">
           if not bid.is_struck {
@@ -90,4 +90,15 @@ pub view BidHistory(sale_id: Str, may_strike: Bool) {
     }
   </data_table.Table>
   if @total > page_size { <data_table.Footer table={@table} label="Pages of bids"/> }
+}
+
+view BidAmount(bid: PastBid) {
+  <div>
+    if bid.is_struck {
+      <div class="struck"><s>{dollars(bid.amount)}</s> <small>"Struck out"</small></div>
+    } else {
+      "{dollars(bid.amount)}"
+    }
+    if bid.is_automatic { <small class="automatic muted">"Automatic"</small> }
+  </div>
 }

@@ -72,6 +72,9 @@ view StakeCard(sale: SaleSummary, bids: List<HighestBid>) {
         <li>
           <div>
             {bid.lot.name_in(sale.listing)}
+            if bid.maximum is some(most) {
+              <small class="maximum">"Your maximum: {dollars(most)}"</small>
+            }
             if not sale.is_closed and not is_winning(sale, bid) {
               <small class="to-win">
                 if sale.contest.bid_to_win(bid.lot) is some(amount) {

@@ -13,6 +13,7 @@ import ./contest_card { ContestCard }
 import ./deals_card { DealsCard }
 import ./layout { Shell }
 import ./listing_views { Description, ListingHeading }
+import ./own_maximums { OwnMaximums }
 import ./parts_table { PartsTable }
 import ./photo_views { Gallery }
 import ./question_list { Questions }
@@ -65,6 +66,7 @@ view SaleScreen(id: Text) at "/sales/{id}" in Shell {
       <h2>"The parts"</h2>
       <PartsTable sale={@sale} on.bid={@bidding_on = value}/>
     </section>
+    <OwnMaximums sale={@sale} on.change={@bidding_on = value}/>
     <About sale={@sale}/>
     <div class="columns">
       <section>

@@ -1,0 +1,1 @@
+li > div { flex: 1; overflow-wrap: anywhere }

@@ -1,0 +1,65 @@
+// The user's maximums in a sale.
+import widgets/toasts
+import ../../share/contest { Lot }
+import ../../share/money { dollars }
+import ../../src/maximums
+import ../../src/sales { SaleView }
+import ./wording { view_of }
+
+fn lots_with_maximums(sale: SaleView) -> List<Lot> {
+  lots = [Lot.whole] + List.filled_by(sale.parts.size, position => Lot.part(position))
+  lots.filter(lot => view_of(sale, lot).my_maximum is not none)
+}
+
+pub view OwnMaximums(sale: SaleView, on.change: Lot) {
+  live lots = lots_with_maximums(sale)
+
+  action remove(lot: Lot) {
+    queue if running
+
+    await Server.maximums.remove(sale.id, lot)
+    toasts.show("Your maximum is removed. The bids that it placed stand.")
+  }
+
+  if @lots.is_empty() { return }
+
+  <section class="maximums">
+    <hgroup>
+      <h2>"Your maximums"</h2>
+      <p>"Only you can see these."</p>
+    </hgroup>
+    <ul class="list">
+      for lot in @lots key lot {
+        name = lot.name_in(sale.listing)
+        maximum = view_of(sale, lot).my_maximum else continue
+        <li>
+          <div>
+            <span>{name}</span>
+            if maximum <= (sale.contest.best_bid(lot) else 0) {
+              <small>"The bidding has reached it."</small>
+            }
+          </div>
+          <strong class="number">{dollars(maximum)}</strong>
+          if sale.may_bid {
+            <button
+              class="small"
+              aria-label="Change your maximum for {name}"
+              on.click={on.change(lot)}
+            >
+              "Change"
+            </button>
+          }
+          if sale.may_remove_maximum {
+            <button
+              class="small"
+              aria-label="Remove your maximum for {name}"
+              on.click={remove(lot)}
+            >
+              "Remove"
+            </button>
+          }
+        </li>
+      }
+    </ul>
+  </section>
+}
