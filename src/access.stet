@@ -141,7 +141,19 @@ pub fn own_bids_in(db: State, user_id: Str, sale_id: Str) -> List<Bid> {
 
 // The bids that the user still holds in one sale, oldest first.
 pub fn held_bids_in(db: State, user_id: Str, sale_id: Str) -> List<Bid> {
-  claim every bid in result { bid.bidder_id == user_id and not bid.is_struck }
+  claim every bid in result {
+    bid.bidder_id == user_id
+      and not bid.is_struck
+      and any number: Int { db.bids.row((sale_id, number)) == bid }
+  }
+
+  claim every number: Int {
+    if db.bids.row((sale_id, number)) is some(bid)
+        and bid.bidder_id == user_id
+        and not bid.is_struck {
+      result.has(bid)
+    }
+  }
 
   var bids = own_bids_in(db, user_id, sale_id)
   bids.retain(bid => not bid.is_struck)

@@ -16,17 +16,15 @@ fn is_counted(before: State, after: State, user_id: Str, today: time.Date, kind:
   was = tally(before, user_id, today, kind)
   now = tally(after, user_id, today, kind)
   added = row_count(after, kind) - row_count(before, kind)
-  if added <= 0 or (kind is :bids and are_all_in_own_sales(before, after, user_id)) {
-    return now == was
-  }
-
+  if added <= 0 { return now == was }
+  if kind is :bids and now == was { return are_all_in_own_sales(before, after, user_id) }
   i128(now) - i128(was) == i128(added)
     and was < kind.per_day
     and i128(was) + added_by_hand(before, after, kind) <= i128(kind.per_day)
 }
 
 // The only bids that a seller's change adds are those that follow a strike, which use no allowance.
-fn are_all_in_own_sales(before: State, after: State, user_id: Str) -> Bool {
+pub fn are_all_in_own_sales(before: State, after: State, user_id: Str) -> Bool {
   after.bids.all_changes(before.bids, ((sale_id, _), _, _) => {
     before.sales.read(sale_id, sale => sale.seller_id == user_id) == true
   })

@@ -10,6 +10,8 @@ pub data Offer { buyer_id: Text, lot: Lot, amount: Amount }
 
 // The automatic bids to place, in order. The losing side's come first.
 pub fn bids(sale: Sale, maximums: [Offer]) -> List<Offer> {
+  claim every bid in result { is_within(bid, maximums) }
+
   prices = settle(
     least: priced(sale, maximums, race => race.least),
     most: priced(sale, maximums, race => race.highest.amount),
@@ -26,6 +28,12 @@ pub fn bids(sale: Sale, maximums: [Offer]) -> List<Offer> {
   offers
 }
 
+pub spec fn is_within(bid: Offer, maximums: [Offer]) -> Bool {
+  any maximum in maximums {
+    maximum.buyer_id == bid.buyer_id and maximum.lot == bid.lot and bid.amount <= maximum.amount
+  }
+}
+
 // The bids that take a lot to its final price.
 fn bids_for(sale: Sale, maximums: [Offer], lot: Lot, price: Amount) -> List<Offer> {
   race = race_for(sale, maximums, lot) else return []
@@ -40,6 +48,17 @@ data Race { lower: List<Offer>, highest: Offer, least: Amount }
 
 // This is none if no maximum can beat the lot's best bid.
 fn race_for(sale: Sale, maximums: [Offer], lot: Lot) -> Race? {
+  claim (result is none) == every maximum in maximums {
+    maximum.lot != lot or maximum.amount <= sale.best_amount(lot)
+  }
+
+  claim if result is some(race) {
+    maximums.has(race.highest)
+      and race.highest.lot == lot
+      and sale.best_amount(lot) <= race.least <= race.highest.amount
+      and every bid in race.lower { maximums.has(bid) and bid.lot == lot }
+  }
+
   best = sale.best_amount(lot)
   able = maximums.filter(maximum => maximum.lot == lot and maximum.amount > best)
   highest = try able.max_by(maximum => maximum.amount)
@@ -60,6 +79,8 @@ fn race_for(sale: Sale, maximums: [Offer], lot: Lot) -> Race? {
 
 // Lowest first. Of any that are equal, only the earliest can be bid.
 fn rising(maximums: [Offer]) -> List<Offer> {
+  claim every maximum in result { maximums.has(maximum) }
+
   var kept = List<Offer>()
   for maximum in maximums.sorted_by(it => it.amount) {
     if maximum.amount > (kept.last()?.amount else 0) { kept.push(maximum) }
@@ -88,6 +109,9 @@ fn price_of(sale: Sale, maximums: [Offer], lot: Lot, price: fn(Race) -> Amount) 
 
 // Takes the contest as step 1 leaves it, and as it would be with every maximum bid in full.
 fn settle(least: Contest, most: Contest) -> Contest {
+  proved require is_at_most(least, most)
+  claim is_at_most(least, result) and is_at_most(result, most)
+
   if most.leader() is :whole {
     enough = max(least.whole_bid else 0, most.parts_total())
     return Contest { ..most, whole_bid: Amount(enough) }
@@ -98,6 +122,15 @@ fn settle(least: Contest, most: Contest) -> Contest {
     List.filled_by(least.parts.size, i => Room(most.parts[i].value() - least.parts[i].value()))
   shares = sharing.shares(behind.needs(:parts), rooms)
   Contest { ..behind, parts: List.filled_by(shares.size, i => raised(least.parts[i], shares[i])) }
+}
+
+spec fn is_at_most(low: Contest, high: Contest) -> Bool {
+  (low.whole_bid else 0) <= (high.whole_bid else 0)
+    and low.parts.size == high.parts.size
+    and every i, part in low.parts {
+      part.scrap == high.parts[i].scrap
+        and (part.best_bid else 0) <= (high.parts[i].best_bid else 0)
+    }
 }
 
 fn raised(part: PartPrice, share: Room) -> PartPrice {

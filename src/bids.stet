@@ -6,6 +6,7 @@ import server/backend { Tx, User }
 import ../share/contest { Lot }
 import ../share/money { Amount }
 import ./access
+import ./allowance_rules { one_if_by_hand }
 import ./allowances
 import ./answers { Offer }
 import ./bidding { Defeat }
@@ -13,6 +14,7 @@ import ./ledger
 import ./maximums
 import ./pausing
 import ./roles { Role }
+import ./rule_lemmas
 import ./sale { Bid, Sale }
 import ./state { State }
 
@@ -33,15 +35,31 @@ export mutation place(
       and is_valid(was, (old tx).user_id, lot, amount)
       and (old tx).role < Role.staff.rank()
       and (old tx).members.get(was.seller_id)?.disabled != true
-      and not has_bid_enough(old db, (old tx).user_id, (old tx).now))
+      and not has_bid_enough(old db, (old tx).user_id, (old tx).now)
+      and if maximum is some(most) {
+        most > amount and maximums.is_valid(old db, (old tx).user_id, sale_id, was, lot, most)
+      })
+
   claim if succeeds and sale_before is some(was) {
     db.bids.row((sale_id, was.bid_count + 1)) is some(saved)
       and (saved.lot, saved.amount, saved.bidder_id) == (lot, amount, (old tx).user_id)
-      and db.bids.differs_only_at((old db).bids, (sale_id, was.bid_count + 1))
+      and saved.origin is :by_hand
+      and (every id: Text, n: Int {
+        (id == sale_id and n == was.bid_count + 1)
+          or bidding.is_same_or_answer(old db, db, sale_id, (id, n))
+      })
       and db.sales.differs_only_at((old db).sales, sale_id)
       and db.sales.row(sale_id) is some(now)
-      and now.best_bids.get(lot) == saved
+      and now.best_bids.get(lot) is some(best)
+      and (best == saved or (best.number > saved.number and best.amount > amount))
       and now.closed_at is none
+  }
+
+  claim if succeeds {
+    match maximum {
+      some(most) => maximums.has_set(old db, db, (old tx).user_id, sale_id, lot, most)
+      none => identical(db.maximums, (old db).maximums)
+    }
   }
 
   claim if succeeds and ledger.is_sound(old db) { ledger.is_sound(db) }
@@ -51,7 +69,10 @@ export mutation place(
   bidding.add_bid(edit db, sale_id, Offer { buyer_id: tx.user_id, lot, amount }, :by_hand, tx.now)
   allowances.spend(edit db, tx, :bids)
   if maximum is some(most) { maximums.save(edit db, tx.user_id, sale_id, lot, most) }
-  bidding.finish_turn(edit db, edit tx, sale_id, earlier, lot)
+  defeat = bidding.finish_turn(edit db, edit tx, sale_id, earlier, lot)
+  proof rule_lemmas.allowed_bids_keep_the_rules(old db, db, tx, sale_id)
+  prove db.bids.sum_change((old db).bids, one_if_by_hand) == 1
+  defeat
 }
 
 spec fn is_valid(sale: Sale, bidder_id: Str, lot: Lot, amount: Amount) -> Bool {

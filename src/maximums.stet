@@ -8,7 +8,7 @@ import ./allowances
 import ./bidding { Defeat }
 import ./pausing
 import ./roles
-import ./sale { Maximum }
+import ./sale { Maximum, Sale }
 import ./state { State }
 
 // Sets or changes a maximum with no new bid. Like a bid, it's judged by the sale as it's saved now.
@@ -19,6 +19,8 @@ export mutation set(
   lot: Lot,
   maximum: Amount,
 ) -> Defeat? {
+  claim if succeeds { has_set(old db, db, (old tx).user_id, sale_id, lot, maximum) }
+
   sale = access.sale(db, tx.user_id, sale_id, :bid(roles.with_rank(tx.role)))
   pausing.check_not_paused(tx, sale)
   if not access.held_bids_in(db, tx.user_id, sale_id).any(bid => bid.lot == lot) {
@@ -28,6 +30,42 @@ export mutation set(
   allowances.check_some_left(db, tx, :bids)
   save(edit db, tx.user_id, sale_id, lot, maximum)
   bidding.finish_turn(edit db, edit tx, sale_id, sale, lot)
+}
+
+pub spec fn is_valid(
+  db: State,
+  buyer_id: Text,
+  sale_id: Text,
+  sale: Sale,
+  lot: Lot,
+  amount: Amount,
+) -> Bool {
+  amount > (sale.best_bids.get(lot)?.amount else 0)
+    and amount >= lot.scrap_in(sale.listing)
+    and every other: Lot {
+      if amount_of(db, buyer_id, sale_id, other) is not none {
+        (other is :whole) == (lot is :whole)
+      }
+    }
+}
+
+// That buyer's maximum for that lot is now this, and no other has changed.
+pub spec fn has_set(
+  before: State,
+  after: State,
+  buyer_id: Text,
+  sale_id: Text,
+  lot: Lot,
+  amount: Amount?,
+) -> Bool {
+  after.maximums.differs_only_at(before.maximums, (sale_id, buyer_id)) and every other: Lot {
+    amount_of(after, buyer_id, sale_id, other)
+      == if other == lot { amount } else { amount_of(before, buyer_id, sale_id, other) }
+  }
+}
+
+spec fn amount_of(db: State, buyer_id: Text, sale_id: Text, lot: Lot) -> Amount? {
+  db.maximums.row((sale_id, buyer_id))?.get(lot)?.amount
 }
 
 // Saves a maximum for someone who may bid and has a bid on this lot, or says why it can't be.
@@ -65,6 +103,10 @@ fn latest_turn(db: State, sale_id: Str) -> Int {
 
 // Its bids stand, so the other maximums have nothing to answer.
 export mutation remove(edit db: State, edit tx: Tx, sale_id: Text, lot: Lot) {
+  claim succeeds == ((old db).sales.row(sale_id) is some(sale) and sale.closed_at is none)
+  claim if succeeds { has_set(old db, db, (old tx).user_id, sale_id, lot, none) }
+  claim identical(db.bids, (old db).bids)
+
   _ = access.sale(db, tx.user_id, sale_id, :remove_maximum)
   end(edit db, tx.user_id, sale_id, lot)
 }
@@ -84,6 +126,25 @@ pub fn end(edit db: State, buyer_id: Str, sale_id: Str, lot: Lot) -> ignorable B
 
 // Call this after disabling someone, or changing their role.
 pub fn end_if_unable_to_bid(edit db: State, tx: Tx, person_id: Str) {
+  claim every sale_id: Text, id: Text {
+    if id == person_id and not access.account_may_bid(tx, person_id) {
+      db.maximums.row((sale_id, id)) is none
+    } else {
+      identical(db.maximums.row((sale_id, id)), (old db).maximums.row((sale_id, id)))
+    }
+  }
+
   if access.account_may_bid(tx, person_id) { return }
-  for key in db.maximums.all_with_key(it => it.buyer, person_id).keys() { db.maximums.remove(key) }
+  keys = db.maximums.all_with_key(it => it.buyer, person_id).keys()
+  for done, key in keys {
+    invariant every sale_id: Text, id: Text {
+      if keys[..done].has((sale_id, id)) {
+        db.maximums.row((sale_id, id)) is none
+      } else {
+        identical(db.maximums.row((sale_id, id)), (old db).maximums.row((sale_id, id)))
+      }
+    }
+
+    db.maximums.remove(key)
+  }
 }

@@ -9,6 +9,7 @@ pub type Room = Int where 0 <= it <= max_amount
 // be millions of dollars, so this works out the full rounds at once, and then plays the last.
 pub fn shares(need: Int, rooms: [Room]) -> List<Room> {
   require rooms.size <= max_parts and 0 <= need <= rooms.sum()
+  claim result.size == rooms.size and every i, share in result { share <= rooms[i] }
 
   rounds = full_rounds(need, rooms)
   var left = need - raised_in(rounds, rooms)

@@ -11,6 +11,7 @@ import ./allowance_rules
 import ./allowances { Tally }
 import ./ledger
 import ./roles { Role }
+import ./rule_lemmas
 import ./sale { Bid, Maximums, Photo, Sale }
 import ./sale_rules
 
@@ -187,23 +188,16 @@ pub State is saved_state.Stored {
     )
     proved require kept_fair
 
-    kept_higher = tx.keeps_rule(
+    are_higher = sale_rules.bids_beat_the_best(before, after)
+    become_best = sale_rules.bids_become_the_best(before, after)
+    tx.guard_rule(
       "each new bid beats the current one for the same thing",
-      sale_rules.bids_beat_the_best(before, after)
-        and sale_rules.bids_become_the_best(before, after),
+      are_higher and become_best,
     )
-    proved require kept_higher
-
     only_rise = sale_rules.best_bids_only_rise(before, after)
     tx.guard_rule("a best bid only gives way to a higher one, unless it's struck out", only_rise)
     were_placed = sale_rules.best_bids_were_placed(before, after)
     tx.guard_rule("a best bid is one that was placed, and isn't struck out", were_placed)
-
-    // A strike finds the best bids afresh, so these two rest on what `invariants` keeps true.
-    if not tx.skips_proof {
-      proved require if ledger.is_sound(before) { only_rise }
-      proved require if ledger.is_sound(before) { were_placed }
-    }
 
     // ## Maximums
 
@@ -254,6 +248,18 @@ pub State is saved_state.Stored {
     kept_count =
       tx.keeps_rule("each strike is counted", sale_rules.strikes_are_counted(before, after))
     proved require kept_count
+
+    // A strike finds the best bids afresh, so the rules above about best bids rest on what
+    // `invariants` keeps true.
+    if not tx.skips_proof {
+      proved require rule_lemmas.only_strikes_and_adds(before, after)
+      proved require if ledger.is_sound(before) { ledger.is_sound(after) }
+      prove if ledger.is_sound(before) {
+        are_higher and become_best and only_rise and were_placed
+      } by {
+        rule_lemmas.sound_ledgers_keep_best_bids(before, after)
+      }
+    }
 
     // ## Closing
 

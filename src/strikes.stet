@@ -3,10 +3,13 @@ import calls
 import server/backend { Tx }
 import ../share/contest { Lot }
 import ./access
+import ./allowance_rules
 import ./bid_mail { Notice }
 import ./bidding
 import ./ledger
 import ./maximums
+import ./pausing
+import ./rule_lemmas
 import ./sale { Bid, Sale }
 import ./state { State }
 
@@ -15,40 +18,52 @@ export mutation strike(edit db: State, edit tx: Tx, sale_id: Text, bid_number: I
   // The rules would all hold if nothing were struck out, or the wrong bid.
   spec key = (sale_id, bid_number)
   claim succeeds
-    == (may_strike(old db, (old tx).user_id, sale_id)
-      and (old db).bids.row(key)?.is_struck == false)
+    == (may_strike(old db, old tx, sale_id) and (old db).bids.row(key)?.is_struck == false)
   claim if succeeds and (old db).bids.row(key) is some(was) {
-    db.bids.row(key) == Bid { ..was, is_struck: true }
-      and db.bids.differs_only_at((old db).bids, key)
-      and may_strike(db, (old tx).user_id, sale_id)
+    has_struck(
+      old db,
+      db,
+      sale_id,
+      (number, bid) => number == bid_number or falls_with(was, number, bid),
+    )
+      and maximums.has_set(old db, db, was.bidder_id, sale_id, was.lot, none)
+      and may_strike(db, old tx, sale_id)
       and every id: Text { is_barred(db, sale_id, id) == is_barred(old db, sale_id, id) }
   }
 
   claim if succeeds and ledger.is_sound(old db) { ledger.is_sound(db) }
 
-  spec before = db
   sale = access.sale(db, tx.user_id, sale_id, :strike)
+  pausing.check_not_paused(tx, sale)
   bid = saved_bid(db, sale_id, bid_number)
   if bid.is_struck { fail calls.invalid("That bid has already been struck out.") }
-  db.bids.put((sale_id, bid_number), Bid { ..bid, is_struck: true })
-  strike_answers(edit db, sale_id, bid.round_start())
   had_maximum = maximums.end(edit db, bid.bidder_id, sale_id, bid.lot)
-  finish(edit db, edit tx, sale_id, sale, bid_mail.strike_notice(sale, bid, had_maximum))
-  prove if ledger.is_sound(before) { ledger.is_sound(db) } by {
-    ledger.striking_bids(before, db, sale_id)
-  }
+  strike_out(edit db, tx, sale_id, sale, Sweep {
+    target: :bid(bid_number),
+    answers_from: bid.round_start(),
+  })
+
+  announce(edit db, edit tx, sale_id, sale, bid_mail.strike_notice(sale, bid, had_maximum))
+  proof rule_lemmas.allowed_bids_keep_the_rules(old db, db, tx, sale_id)
 }
 
 // Bars whoever placed this bid from the sale, and strikes out all of their bids in it.
 export mutation bar(edit db: State, edit tx: Tx, sale_id: Text, bid_number: Int) {
   spec target = (old db).bids.row((sale_id, bid_number))
   claim succeeds
-    == (may_strike(old db, (old tx).user_id, sale_id)
+    == (may_strike(old db, old tx, sale_id)
       and target is some(bid)
       and not is_barred(old db, sale_id, bid.bidder_id))
   claim if succeeds and target is some(bid) {
-    has_struck_all(old db, db, sale_id, bid.bidder_id)
-      and may_strike(db, (old tx).user_id, sale_id)
+    has_struck(
+      old db,
+      db,
+      sale_id,
+      (number, other) => falls_in_bar(old db, sale_id, bid.bidder_id, number, other),
+    )
+      and db.maximums.row((sale_id, bid.bidder_id)) is none
+      and db.maximums.differs_only_at((old db).maximums, (sale_id, bid.bidder_id))
+      and may_strike(db, old tx, sale_id)
       and every id: Text {
         is_barred(db, sale_id, id) == (id == bid.bidder_id or is_barred(old db, sale_id, id))
       }
@@ -56,75 +71,156 @@ export mutation bar(edit db: State, edit tx: Tx, sale_id: Text, bid_number: Int)
 
   claim if succeeds and ledger.is_sound(old db) { ledger.is_sound(db) }
 
-  spec before = db
   var sale = access.sale(db, tx.user_id, sale_id, :strike)
+  pausing.check_not_paused(tx, sale)
   bidder_id = copy saved_bid(db, sale_id, bid_number).bidder_id
   if not sale.barred_ids.add(bidder_id) {
     fail calls.invalid("That bidder has already been barred.")
   }
 
-  held = access.held_bids_in(db, bidder_id, sale_id)
-  strike_all(edit db, db.bids.all_with_key(it => it.bidder_and_sale, (bidder_id, sale_id)).keys())
-  if held.map(bid => bid.round_start()).min() is some(start) {
-    strike_answers(edit db, sale_id, start)
-  }
-
+  answers_from = first_round(db, sale_id, bidder_id)
   db.maximums.remove((sale_id, bidder_id))
-  finish(edit db, edit tx, sale_id, sale, bid_mail.bar_notice(bidder_id))
-  prove if ledger.is_sound(before) { ledger.is_sound(db) } by {
-    ledger.striking_bids(before, db, sale_id)
-  }
+  strike_out(edit db, tx, sale_id, sale, Sweep { target: :bidder(bidder_id), answers_from })
+  announce(edit db, edit tx, sale_id, sale, bid_mail.bar_notice(bidder_id))
+  proof rule_lemmas.allowed_bids_keep_the_rules(old db, db, tx, sale_id)
+  prove allowance_rules.are_all_in_own_sales(old db, db, tx.user_id)
 }
 
-spec fn may_strike(db: State, user_id: Str, sale_id: Str) -> Bool {
-  db.sales.row(sale_id) is some(sale) and sale.seller_id == user_id and sale.closed_at is none
+// A seller who is disabled is signed out, but a call of theirs may already be on its way.
+spec fn may_strike(db: State, tx: Tx, sale_id: Str) -> Bool {
+  db.sales.row(sale_id) is some(sale)
+    and sale.seller_id == tx.user_id
+    and sale.closed_at is none
+    and tx.members.get(sale.seller_id)?.disabled != true
 }
 
 spec fn is_barred(db: State, sale_id: Str, person_id: Text) -> Bool {
   db.sales.row(sale_id) is some(sale) and sale.barred_ids.has(person_id)
 }
 
-// That bidder's bids in that sale are struck out, and no other bid has changed.
-spec fn has_struck_all(before: State, after: State, sale_id: Text, bidder_id: Text) -> Bool {
+// The sale's bids that `falls` picks are struck out. No other has changed, and any new ones are
+// automatic.
+spec fn has_struck(
+  before: State,
+  after: State,
+  sale_id: Text,
+  falls: fn(Int, Bid) -> Bool,
+) -> Bool {
   every id: Text, number: Int {
-    if before.bids.row((id, number)) is some(bid) and id == sale_id and bid.bidder_id == bidder_id {
+    if before.bids.row((id, number)) is some(bid) and id == sale_id and falls(number, bid) {
       after.bids.row((id, number)) == Bid { ..bid, is_struck: true }
     } else {
-      after.bids.row((id, number)) == before.bids.row((id, number))
+      bidding.is_same_or_answer(before, after, sale_id, (id, number))
     }
   }
 }
 
-// Strikes out the automatic bids from this number on, since any may have answered a struck bid.
-fn strike_answers(edit db: State, sale_id: Text, start: Int) {
-  keys = db.bids.all().under(sale_id).from((sale_id, start)).keys()
-  strike_all(edit db, keys.filter(key => {
-    db.bids.get(key) is some(bid) and bid.origin is :automatic(_) and not bid.is_struck
-  }))
+spec fn falls_with(struck: Bid, number: Int, bid: Bid) -> Bool {
+  bid.origin is :automatic(_) and number >= struck.round_start()
 }
 
-fn strike_all(edit db: State, keys: [(Text, Int)]) {
+spec fn falls_in_bar(db: State, sale_id: Text, bidder_id: Text, number: Int, bid: Bid) -> Bool {
+  bid.bidder_id == bidder_id
+    or (bid.origin is :automatic(_) and follows_a_held_bid(db, sale_id, bidder_id, number))
+}
+
+spec fn follows_a_held_bid(db: State, sale_id: Text, bidder_id: Text, number: Int) -> Bool {
+  any n: Int {
+    db.bids.row((sale_id, n)) is some(held)
+      and held.bidder_id == bidder_id
+      and not held.is_struck
+      and number >= held.round_start()
+  }
+}
+
+// Where the round of this bidder's first unstruck bid starts.
+fn first_round(db: State, sale_id: Text, bidder_id: Text) -> Int? {
+  claim every number: Int {
+    (result is some(start) and number >= start)
+      == follows_a_held_bid(db, sale_id, bidder_id, number)
+  }
+
+  access.held_bids_in(db, bidder_id, sale_id).map(bid => bid.round_start()).min()
+}
+
+type Target = bid(Int) | bidder(Text)
+
+// What's struck out. The automatic bids from a number on go too, since any may be an answer to it.
+data Sweep { target: Target, answers_from: Int? }
+
+fn Sweep.takes(self, number: Int, bid: Bid) -> Bool {
+  if bid.origin is :automatic(_) and @answers_from is some(start) and number >= start {
+    return true
+  }
+
+  match @target {
+    :bid(struck) => number == struck
+    :bidder(barred_id) => bid.bidder_id == barred_id
+  }
+}
+
+// Strikes out those bids, brings the sale up to date, and has its remaining maximums bid afresh.
+fn strike_out(edit db: State, tx: Tx, sale_id: Text, sale: Sale, sweep: Sweep) {
+  proved require db.sales.row(sale_id) is some(saved)
+    and identical(sale, Sale { ..saved, barred_ids: sale.barred_ids })
+    and (every id in saved.barred_ids { sale.barred_ids.has(id) })
+    and every id in sale.barred_ids { saved.barred_ids.has(id) or sweep.target == :bidder(id) }
+  claim has_struck(old db, db, sale_id, (number, bid) => sweep.takes(number, bid))
+  claim db.sales.differs_only_at((old db).sales, sale_id)
+  claim db.sales.row(sale_id) is some(now)
+    and identical(now, Sale {
+      ..sale,
+      best_bids: now.best_bids,
+      bid_count: now.bid_count,
+      bidder_count: now.bidder_count,
+      strike_count: now.strike_count,
+    })
+    and now.strike_count > sale.strike_count
+  claim rule_lemmas.adds_allowed_bids(old db, db, tx, sale_id)
+  claim rule_lemmas.only_strikes_and_adds(old db, db)
+  claim if ledger.is_sound(old db) { ledger.is_sound(db) }
+
+  spec before = db
+  mark_struck(edit db, sale_id, sweep)
+  struck = Sale { ..sale, best_bids: best_bids(db, sale_id), strike_count: sale.strike_count + 1 }
+  db.sales.put(sale_id, struck)
+  prove if ledger.is_sound(before) { ledger.is_sound(db) } by {
+    ledger.striking_bids(before, db, sale_id)
+  }
+
+  bidding.answer(edit db, tx, sale_id)
+}
+
+fn mark_struck(edit db: State, sale_id: Text, sweep: Sweep) {
+  claim every id: Text, number: Int {
+    if (old db).bids.row((id, number)) is some(bid) and id == sale_id and sweep.takes(number, bid) {
+      db.bids.row((id, number)) == Bid { ..bid, is_struck: true }
+    } else {
+      db.bids.row((id, number)) == (old db).bids.row((id, number))
+    }
+  }
+
+  keys = db.bids.all().under(sale_id).keys()
   for done, key in keys {
     invariant every id: Text, number: Int {
-      if (old db).bids.row((id, number)) is some(bid) and keys[..done].has((id, number)) {
+      if (old db).bids.row((id, number)) is some(bid)
+          and keys[..done].has((id, number))
+          and sweep.takes(number, bid) {
         db.bids.row((id, number)) == Bid { ..bid, is_struck: true }
       } else {
         db.bids.row((id, number)) == (old db).bids.row((id, number))
       }
     }
 
-    _ = db.bids.update(key, bid => { bid.is_struck = true })
+    if db.bids.get(key) is some(bid) and not bid.is_struck and sweep.takes(key.1, bid) {
+      db.bids.put(key, Bid { ..bid, is_struck: true })
+    }
   }
 }
 
-// Brings a sale up to date with the bids that have just been struck out, and has its maximums bid
-// afresh.
-fn finish(edit db: State, edit tx: Tx, sale_id: Text, sale: Sale, notice: Notice) {
-  struck = Sale { ..sale, best_bids: best_bids(db, sale_id), strike_count: sale.strike_count + 1 }
-  db.sales.put(sale_id, struck)
-  bidding.answer(edit db, tx, sale_id)
+fn announce(edit db: State, edit tx: Tx, sale_id: Text, earlier: Sale, notice: Notice) {
   later = bidding.saved_sale(db, sale_id)
-  bid_mail.announce_strike(edit db, edit tx, sale_id, sale, later, notice)
+  bid_mail.announce_strike(edit db, edit tx, sale_id, earlier, later, notice)
 }
 
 fn saved_bid(db: State, sale_id: Str, number: Int) -> Bid {
