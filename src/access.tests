@@ -146,6 +146,41 @@ test "only the seller can tell who was barred" with scenarios {
   })
 }
 
+test "nobody else can tell that a maximum has been set, until it bids" with scenarios {
+  set_time_limit(5m)
+  two_worlds.run(play, worlds => {
+    (ann, bo, cy) = (joined("ann"), joined("bo"), joined("cy"))
+    id = open_sale(ann)
+    _ = cy.send(Server.bids.place(id, :part(0), 1_300))
+    _ = bo.send(Server.bids.place(id, :whole, 3_000))
+    setting = Server.maximums.set(id, :whole, 7_777)
+    _ = worlds.secretly(owner: bo, outsiders: [copy ann, copy cy], () => bo.post_call(setting))
+    _ = cy.send(Server.maximums.set(id, :part(0), 1_400))
+    ann.send(Server.closing.close(id, Seen.of(3)))
+    for outsider in [ann, cy] { work_on_a_draft(outsider) }
+  })
+}
+
+test "nobody else can tell how high a maximum is, not even the seller after closing"
+    with scenarios {
+  set_time_limit(5m)
+  two_worlds.run(play, worlds => {
+    (ann, bo, cy) = (joined("ann"), joined("bo"), joined("cy"))
+    id = open_sale(ann)
+    _ = worlds.secretly_either(
+      owner: bo,
+      outsiders: [copy ann, copy cy, signed_in("admin")],
+      () => bo.post_call(Server.bids.place(id, :whole, 3_000, 7_777)),
+      () => bo.post_call(Server.bids.place(id, :whole, 3_000, 8_888)),
+    )
+    _ = cy.send(Server.bids.place(id, :whole, 4_000))
+    _ = cy.send(Server.bids.place(id, :whole, 5_000))
+    ann.send(Server.strikes.strike(id, 4))
+    ann.send(Server.closing.close_regardless(id))
+    for outsider in [ann, cy] { work_on_a_draft(outsider) }
+  })
+}
+
 test "other buyers can't tell that a question is waiting for an answer" with scenarios {
   set_time_limit(5m)
   two_worlds.run(play, worlds => {

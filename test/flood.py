@@ -65,6 +65,21 @@ def bar_a_days_bids(seller, buyer, pest):
     assert count == 0 or time.time() // 86_400 > day, count
 
 
+def strike_a_days_answers(seller, buyer, pest):
+    """Each of the pest's bids sets off 40 maximums, which use up the pest's day and not the buyer's."""
+    sale_id, bid, day = open_sale(seller, LARGEST), "bids/place", time.time() // 86_400
+    for part in range(40):
+        buyer.call(bid, sale_id=sale_id, lot={"part": part}, amount=1, maximum=100_000_000)
+    count, reply = until_refused(lambda n: pest.call(bid, sale_id=sale_id, lot="whole", amount=400_000 * (n + 1)))
+    assert "One account can add 5,000 bids a day" in reply, reply
+    assert count == 122 or time.time() // 86_400 > day, count
+
+    seller.call("strikes/strike", sale_id=sale_id, bid_number=41)
+    sale = seller.call("sales/one", id=sale_id)
+    assert sale["bid_count"] == 40 + 41 * count + 40
+    assert [part["best_bid"] - 10_000 * count for part in sale["contest"]["parts"]] == [1] + [0] * 39
+
+
 server = start_server(STET_MEMORY="256M")
 try:
     wait_for("ready")
@@ -83,5 +98,6 @@ try:
     bo.call("bids/place", sale_id=sale_id, lot="whole", amount=50)
     ann.call("closing/close", sale_id=sale_id, seen_bid_count=1)
     bar_a_days_bids(ann, bo, Person("mal", sends_keys=False))
+    strike_a_days_answers(ann, bo, Person("pat", sends_keys=False))
 finally:
     server.kill()
