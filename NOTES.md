@@ -22,7 +22,7 @@ The brief and the tickets are silent on these, so each says what the app does to
 - Nobody bids after closing.
 - Nobody bids on their own cell, or in someone else's name. Only a buyer's own maximum bids for them.
 - Nobody who is barred from a sale bids in it.
-- Nobody bids or asks in a paused sale. An open sale is paused just while its seller is disabled.
+- Nobody bids, sets a maximum, strikes or asks in a paused sale. An open sale is paused just while its seller is disabled.
 - Staff and admins don't bid. Bids from before they got the role stand.
 - A bid that breaks none of those, and is within its bidder's allowance for the day, is accepted, with the lot and amount that were sent.
 - A bid is saved once, and is never removed. Its lot, amount and bidder never change.
