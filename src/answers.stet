@@ -55,6 +55,9 @@ fn race_for(sale: Sale, maximums: [Offer], lot: Lot) -> Race? {
   claim if result is some(race) {
     maximums.has(race.highest)
       and race.highest.lot == lot
+      and (every maximum in maximums {
+        maximum.lot != lot or maximum.amount <= race.highest.amount
+      })
       and sale.best_amount(lot) <= race.least <= race.highest.amount
       and every bid in race.lower { maximums.has(bid) and bid.lot == lot }
   }
@@ -111,6 +114,17 @@ fn price_of(sale: Sale, maximums: [Offer], lot: Lot, price: fn(Race) -> Amount) 
 fn settle(least: Contest, most: Contest) -> Contest {
   proved require is_at_most(least, most)
   claim is_at_most(least, result) and is_at_most(result, most)
+  claim result.leader() == most.leader()
+
+  // The losing side is bid in full, and the winning side adds nothing or wins by the least it can.
+  claim if most.leader() is :whole {
+    result.parts == most.parts
+      and (result.whole_bid == least.whole_bid or result.needs(:parts) == 1)
+  } else {
+    result.whole_bid == most.whole_bid
+      and result.parts_total()
+        == max(least.parts_total(), if most.whole_bid is some(bid) { bid + 1 } else { 0 })
+  }
 
   if most.leader() is :whole {
     enough = max(least.whole_bid else 0, most.parts_total())

@@ -70,6 +70,10 @@ spec fn amount_of(db: State, buyer_id: Text, sale_id: Text, lot: Lot) -> Amount?
 
 // Saves a maximum for someone who may bid and has a bid on this lot, or says why it can't be.
 pub fn save(edit db: State, buyer_id: Str, sale_id: Str, lot: Lot, amount: Amount) {
+  claim if (old db).sales.row(sale_id) is some(saved) {
+    succeeds == is_valid(old db, buyer_id, sale_id, saved, lot, amount)
+  }
+
   sale = bidding.saved_sale(db, sale_id)
   (best, scrap) = (sale.best_amount(lot), lot.scrap_in(sale.listing))
   if amount <= best {

@@ -1,10 +1,11 @@
-// Proves that the replies about a sale give away no name that their reader may not know.
+// Proves that the replies about a sale give away no name or maximum that their reader may not know.
 // Each function makes a reply, changes the secret, and makes the reply again. Nothing calls them.
 import extra/data_table { Query, ServerPage }
 import server/backend { User }
 import ./bids { PastBid }
 import ./closing { Deal }
 import ./questions { QuestionView }
+import ./sale { Maximums }
 import ./sales { SaleView }
 import ./state { State, UserName }
 
@@ -81,6 +82,60 @@ pub fn deals_hide_names(
   if may_know_name(db, user, id, person_id) { return proof_only(true) }
   before = outcome_of(() => closing.deals(user, db, id))
   db.names.put(person_id, name)
+  after = outcome_of(() => closing.deals(user, db, id))
+  proof_only(identical(before, after))
+}
+
+// Sets, changes or removes a buyer's maximums in a sale.
+fn replace_maximums(edit db: State, key: (Text, Text), maximums: Maximums?) {
+  if maximums is some(row) { db.maximums.put(key, row) } else { db.maximums.remove(key) }
+}
+
+pub fn sale_hides_maximums(
+  edit db: State,
+  user: User,
+  id: Text,
+  key: (Text, Text),
+  maximums: Maximums?,
+) -> ProofOnly<Bool> fails nothing {
+  claim result
+
+  if key.1 == user.id { return proof_only(true) }
+  before = outcome_of(() => sales.one(user, db, id))
+  replace_maximums(edit db, key, maximums)
+  after = outcome_of(() => sales.one(user, db, id))
+  proof_only(identical(before, after))
+}
+
+pub fn history_hides_maximums(
+  edit db: State,
+  user: User,
+  id: Text,
+  query: Query,
+  key: (Text, Text),
+  maximums: Maximums?,
+) -> ProofOnly<Bool> fails nothing {
+  claim result
+
+  if key.1 == user.id { return proof_only(true) }
+  before = outcome_of(() => bids.history(user, db, id, query))
+  replace_maximums(edit db, key, maximums)
+  after = outcome_of(() => bids.history(user, db, id, query))
+  proof_only(identical(before, after))
+}
+
+pub fn deals_hide_maximums(
+  edit db: State,
+  user: User,
+  id: Text,
+  key: (Text, Text),
+  maximums: Maximums?,
+) -> ProofOnly<Bool> fails nothing {
+  claim result
+
+  if key.1 == user.id { return proof_only(true) }
+  before = outcome_of(() => closing.deals(user, db, id))
+  replace_maximums(edit db, key, maximums)
   after = outcome_of(() => closing.deals(user, db, id))
   proof_only(identical(before, after))
 }

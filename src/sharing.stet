@@ -10,11 +10,30 @@ pub type Room = Int where 0 <= it <= max_amount
 pub fn shares(need: Int, rooms: [Room]) -> List<Room> {
   require rooms.size <= max_parts and 0 <= need <= rooms.sum()
   claim result.size == rooms.size and every i, share in result { share <= rooms[i] }
+  claim result.sum() == need
+
+  // Nobody adds more than one who still has room, apart from a dollar for being listed earlier.
+  claim every i, share in result {
+    every j, other in result {
+      other == rooms[j] or share <= other + if i < j { 1 } else { 0 }
+    }
+  }
 
   rounds = full_rounds(need, rooms)
   var left = need - raised_in(rounds, rooms)
   var added = List<Room>()
-  for room in rooms {
+  for at, room in rooms {
+    invariant added.size == at and left >= 0
+    invariant added.sum() + left + raised_in(rounds, rooms[at..]) == need
+    invariant left + raised_in(rounds, rooms[at..]) <= raised_in(rounds + 1, rooms[at..])
+    invariant every i, share in added {
+      share == min(rooms[i], rounds + 1)
+        or (share == rounds
+          and share < rooms[i]
+          and left == 0
+          and every j in i..at { added[j] <= rounds })
+    }
+
     if room > rounds and left > 0 {
       added.push(rounds + 1)
       left -= 1
@@ -26,12 +45,24 @@ pub fn shares(need: Int, rooms: [Room]) -> List<Room> {
   added
 }
 
-fn raised_in(rounds: Int, rooms: [Room]) -> Int { rooms.sum(room => min(room, rounds)) }
+fn raised_in(rounds: Int, rooms: [Room]) -> Int {
+  proved require rounds >= 0 and rooms.size <= max_parts
+  claim never panics
+
+  rooms.sum(room => min(room, rounds))
+}
 
 // A number of rounds that doesn't raise too much, where one more would raise enough.
 fn full_rounds(need: Int, rooms: [Room]) -> Int {
+  proved require rooms.size <= max_parts and 0 <= need <= rooms.sum()
+  claim 0 <= result < max_amount
+  claim raised_in(result, rooms) <= need <= raised_in(result + 1, rooms)
+
   var low = 0, high = max_amount
   while high - low > 1 {
+    invariant 0 <= low < high <= max_amount
+    invariant raised_in(low, rooms) <= need <= raised_in(high, rooms)
+
     middle = (low + high) / 2
     if raised_in(middle, rooms) <= need { low = middle } else { high = middle }
   }
