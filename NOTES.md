@@ -3,9 +3,9 @@
 ## Open questions for the owner
 The brief and the tickets are silent on these, so each says what the app does today.
 
-1. **Should anything limit the bids that follow a strike?** Nothing does. A strike changes no allowance, so the bids that maximums place afresh use nobody's. A seller with a second account can add some 40 bids with each strike, and so far more than 5,000 in a day.
-2. **May a maximum equal the bid that's sent with it?** No. That bid becomes the lot's best, and a maximum has to beat the best.
-3. **Does a maximum end once it has been reached or passed?** No, since a strike can give it room again. So it's still shown, and its buyer has to remove it before setting one on the other side.
+1. **Should a buyer's download name the other bidders, or have a winner's address?** It doesn't. The ticket offers the file to anyone who can see the sale, but only the seller may know who bid, and those rules come first. So the seller's file is as the ticket shows. Anyone else's has "Bidder 2" and no address on other people's bids.
+2. **What does a buyer's download call their own bids?** It has their name, and their address where they won, since the history's "You" would tell their purchasing office nothing.
+3. **Should more fields get an apostrophe?** Only one that begins with =, +, - or @ does, as the ticket says. A spreadsheet that's set to split at semicolons could still run the end of a name such as `x;=1+1`.
 
 ## Rules that must always hold
 
@@ -46,7 +46,7 @@ The brief and the tickets are silent on these, so each says what the app does to
 - Either also strikes out every automatic bid that was placed along with or after the first bid that it strikes. The remaining maximums then bid afresh.
 - A struck bid never wins or costs its bidder anything. Each lot's best bid is its highest that isn't struck, and a new bid need only beat that.
 - Nobody is shown a struck bid as one that they still hold.
-- A strike or a bar changes no bidder's number, no allowance and no count of bidders. The count of bids only rises by those that are placed afresh.
+- A strike or a bar changes no bidder's number, no bidder's allowance and no count of bidders. The count of bids only rises by those that are placed afresh.
 
 ### Sales
 - Nobody lists a cell in someone else's name.
@@ -55,9 +55,17 @@ The brief and the tickets are silent on these, so each says what the app does to
 - Only the seller closes a sale, and a closed sale never changes.
 - Only the seller takes a sale down, and only while it's open and nobody has bid. A struck bid counts as a bid here.
 
+### Downloading the bids
+- Anyone who can see a closed sale can download its bids. An open or paused sale has no download.
+- The file has each of the sale's bids once, oldest first, with the lot and amount that were saved.
+- The rows marked "Won" are just the winning bids, and add up to what the winners owe.
+- A row has an address only if its bid won. The file gives its reader no name or address of anyone else's that the sale's page doesn't.
+- Downloading changes nothing, and mails nobody.
+
 ### Room for everyone
 - In a day (UTC), one account adds at most 200 cells, 5,000 bids and 100 questions. A cell counts when its draft is first saved. A refused call doesn't count, and a removal gives nothing back.
 - Automatic bids use the allowance of the buyer whose bid or maximum set them off, but are placed even past it. A buyer with none left can't set a maximum.
+- No strike or bar adds a bid without using the seller's allowance. Those bids are placed even past it. A seller with none left can't strike or bar until the next day, even where no bid would follow, and is told so. They can still close.
 
 ### Who may see and do what
 - **A visitor** may only sign in or join.
@@ -71,8 +79,7 @@ The brief and the tickets are silent on these, so each says what the app does to
 ## Other rules that a user would notice
 - Amounts are in whole US dollars, up to $100,000,000, so a bid beats another by $1 or more. Where it would take more than that to win, a bidder is told that no single bid can win.
 - The boxes for a bid and a maximum accept "$2,500" and "2500.00".
-- The whole cell's scrap value, which a maximum for it has to reach, is the sum of its parts'. A maximum that's changed counts as set at that moment.
-- A buyer sees their maximums on the sale's page and in "Your bids". They can remove one until the sale closes, even while it's paused or they have no bids left for the day.
+- A buyer sees their maximums on the sale's page and in "Your bids".
 - An automatic bid is marked "Automatic" in the history, and is in the sale's count of bids. The losing side's come first, with the parts in the listing's order. A maximum also answers its own buyer's bid on the other side.
 - The bid form says that a maximum may answer. If one has just beaten the buyer, on their lot or from the other side, the form stays open and says so.
 - A cell has from 2 to 40 parts. A listing that's refused for its parts' names is told the first part at fault. A sale that already has such names carries on, and a draft that has them opens once they've been put right.
@@ -84,11 +91,18 @@ The brief and the tickets are silent on these, so each says what the app does to
 - A bidder is mailed when someone else outbids them, or takes the lead from a bid of theirs that was winning, but only once in a sale until they bid again or are mailed about a strike. That goes by the result once maximums have answered, and the buyer who has just acted is never warned. Setting a maximum counts as bidding again, and an automatic bid doesn't. Everyone who bid is mailed when it closes, unless their account is disabled. A warning that's still waiting to be sent is dropped once its reader bids again or the sale closes. Any mail is given up if the relay refuses it, or is down for three days.
 - The seller confirms each strike and each bar, and is told what it does to maximums and automatic bids, whether or not there are any. A struck bid stays in the history, marked "Struck out" for everyone. A bar is on one account, which may still ask questions, and bid in other sales. Only the seller and that bidder are told of it.
 - A strike or a bar sends one mail to its bidder, and one to anyone else who starts or stops winning a lot because of it, once maximums have bid afresh, unless their account is disabled. That replaces any warning that's still waiting for them in that sale, and they can then be warned afresh. It's never dropped for a later mail, so it says how things stood just after the strike.
+- "Download the bids" gives a CSV file that's named after the cell, in UTF-8 with a byte-order mark and CR LF. Its columns are Bid, Time, Lot, Amount, Bidder, Email, Automatic and Result. Time is in UTC, as 2027-03-01 09:00:00, Amount has only digits, Automatic is "yes" or "no", and Result is "Won", "Struck out" or blank. A field that begins with =, +, - or @ gets an apostrophe in front, even if it's a number, and one with a comma, a quote or a line break is quoted.
 - A cell has up to 8 photos of up to 8 MB each, which are fixed when its sale opens, including any that has just arrived from the seller's other device. One account can keep 2,000 of them, or 2 GB.
 - A buyer can have 3 unanswered questions in a sale. A question is mailed to the seller, and its answer to the asker. Questions end at closing, and are deleted if the sale is taken down.
 
 ### Decided by the owner
 - **There is no deadline.** A sale is open until its seller closes it, and a buyer can leave a maximum.
+- **The bids that follow a strike or a bar are limited** by the seller's daily allowance, as "Room for everyone" says.
+- **A maximum can't equal the bid that's sent with it.** That bid becomes the lot's best, and a maximum has to beat the best.
+- **A maximum that has been reached or passed stays,** since a strike can give it room again. So it's still shown, and its buyer has to remove it before setting one on the other side.
+- **The whole cell's scrap value is the sum of its parts'.** A maximum for the whole has to reach it.
+- **A maximum that's changed counts as set at that moment.**
+- **A buyer can remove a maximum until the sale closes,** even while it's paused or they have no bids left for the day.
 - **A buyer can't take back a bid.** The bid form repeats the amount, and warns of a raise that's five times what would win.
 - **A bid may be less than a part's scrap value.** It can't win, and the bidder is told so first. They get no mail when their side loses the lead. A bid that equals the scrap value wins the part.
 - **Anyone with an account may sell.** A cell belongs to the one account that listed it, so a colleague can't close the sale, and nor can staff. Disabling an account leaves its bids standing.
