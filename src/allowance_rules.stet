@@ -17,17 +17,16 @@ fn is_counted(before: State, after: State, user_id: Str, today: time.Date, kind:
   now = tally(after, user_id, today, kind)
   added = row_count(after, kind) - row_count(before, kind)
   if added <= 0 { return now == was }
-  if kind is :bids and now == was { return are_all_in_own_sales(before, after, user_id) }
   i128(now) - i128(was) == i128(added)
     and was < kind.per_day
     and i128(was) + added_by_hand(before, after, kind) <= i128(kind.per_day)
 }
 
-// The only bids that a seller's change adds are those that follow a strike, which use no allowance.
-pub fn are_all_in_own_sales(before: State, after: State, user_id: Str) -> Bool {
-  after.bids.all_changes(before.bids, ((sale_id, _), _, _) => {
-    before.sales.read(sale_id, sale => sale.seller_id == user_id) == true
-  })
+// The user has used all of that day's bids. Claims are held to this, so it has the limit again.
+pub spec fn has_bid_enough(db: State, user_id: Text, now: Moment) -> Bool {
+  db.tallies.row((user_id, "bids")) is some(saved)
+    and saved.day == time.date(now)
+    and saved.count >= 5_000
 }
 
 // Only automatic bids go past an allowance.

@@ -30,9 +30,20 @@ pub fn charge(edit db: State, tx: Tx, kind: Addition, added: Int) {
 
 pub fn check_some_left(db: State, tx: Tx, kind: Addition) {
   if used_today(db, tx, kind) >= kind.per_day {
-    most: Text = "{kind.per_day.with_commas()} {kind.name}"
-    fail calls.invalid("One account can add {most} a day. Try again after midnight UTC.")
+    fail calls.invalid("{limit_on(kind)}. Try again after midnight UTC.")
   }
+}
+
+// This doesn't ask whether any bids would follow, since the answer would tell of a maximum.
+pub fn check_may_strike(db: State, tx: Tx) {
+  if used_today(db, tx, :bids) >= Addition.bids.per_day {
+    until = "You can't strike out a bid or bar a bidder until midnight UTC."
+    fail calls.invalid("{limit_on(:bids)}, and you have none left. {until}")
+  }
+}
+
+fn limit_on(kind: Addition) -> Text {
+  "One account can add {kind.per_day.with_commas()} {kind.name} a day"
 }
 
 fn used_today(db: State, tx: Tx, kind: Addition) -> Int {

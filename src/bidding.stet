@@ -63,8 +63,15 @@ fn bidder_number(db: State, sale_id: Text, bidder_id: Text) -> Int? {
   none
 }
 
-// Places the automatic bids that are due. Call this after each bid, new maximum, strike or bar.
+// Places the automatic bids that are due, and counts them against the user's day. Call this after
+// each bid, new maximum, strike or bar.
 pub fn answer(edit db: State, tx: Tx, sale_id: Text) {
+  unanswered = saved_sale(db, sale_id).bid_count
+  place_answers(edit db, tx, sale_id)
+  allowances.charge(edit db, tx, :bids, saved_sale(db, sale_id).bid_count - unanswered)
+}
+
+fn place_answers(edit db: State, tx: Tx, sale_id: Text) {
   claim has_only_answered(old db, db, tx, sale_id)
   claim if ledger.is_sound(old db) { ledger.is_sound(db) }
 
@@ -167,7 +174,6 @@ pub fn finish_turn(edit db: State, edit tx: Tx, sale_id: Text, earlier: Sale, lo
   unanswered = saved_sale(db, sale_id).bid_count
   answer(edit db, tx, sale_id)
   later = saved_sale(db, sale_id)
-  allowances.charge(edit db, tx, :bids, later.bid_count - unanswered)
   bid_mail.warn_of_bids(edit db, edit tx, sale_id, earlier, later)
   defeat(later, tx.user_id, lot, unanswered)
 }

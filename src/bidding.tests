@@ -2,8 +2,9 @@
 // are the ticket's A, B and C.
 import calls { Seen }
 import tasks
+import test_tabs
 import extra/data_table { Query }
-import server/scenarios { TestClient, checkpoint, kill, set_peer, start }
+import server/scenarios { TestClient, checkpoint, kill, move_clock, set_peer, start }
 import ../share/listing { Listing, Name, Part, Parts }
 import ./account { joined, signed_in }
 import ./bids
@@ -55,7 +56,8 @@ fn use_bids(scene: Scene, buyer: TestClient, count: Int) {
     scrap: 0,
   })
 
-  sale_id = open_sale(scene.ann, Listing { ..welding_cell(), parts: Parts.of(parts) else never })
+  seller = joined("seller-{count}")
+  sale_id = open_sale(seller, Listing { ..welding_cell(), parts: Parts.of(parts) else never })
   for i in 0..40 {
     _ = scene.di.send(Server.bids.place(sale_id, :part(i), 1, 1_000))
   }
@@ -303,5 +305,87 @@ test "a bar goes back only to the first bid that it strikes" {
     c.bid(arm, 2_000)
     scene.ann.send(Server.strikes.bar(scene.id, 2))
     expect history(scene, from: 3) == ["di 2000", "bo 2001 auto"]
+  })
+}
+
+// ## The seller's allowance
+
+// Ann has used this many of the day's bids. Striking out bid 1 also strikes out the automatic bids
+// 5 and 6, which are then placed afresh.
+pub fn sale_whose_seller_has_used(count: Int) -> Scene {
+  (scene, a, b, c) = new_sale()
+  use_bids(scene, scene.ann, count)
+  b.bid(:part(2), 100)
+  a.bid(arm, 10_000, 16_000)
+  c.bid(controller, 2_000, 3_000)
+  b.bid(:whole, 13_500)
+  expect history(scene, from: 5) == ["bo 10501 auto", "di 2500 auto"]
+  scene
+}
+
+const no_strikes_left = "One account can add 5,000 bids a day, and you have none left. "
+  + "You can't strike out a bid or bar a bidder until midnight UTC."
+
+test "bids that follow a strike go past the seller's allowance, who then waits a day to strike"
+    with test_tabs {
+  set_time_limit(3m)
+  play(() => {
+    scene = sale_whose_seller_has_used(4_999)
+    scene.ann.send(Server.strikes.strike(scene.id, 1))
+    afresh = history(scene)
+    expect afresh[4..]
+      == ["bo 10501 auto struck", "di 2500 auto struck", "bo 10501 auto", "di 2500 auto"]
+
+    since = quiet_moment()
+    kill()
+    start([])
+    for call in [Server.strikes.strike(scene.id, 4), Server.strikes.bar(scene.id, 4)] {
+      expect scene.ann.send(call) fails e and e.message == no_strikes_left
+    }
+
+    tab = scene.ann.open_tab("/sales/{scene.id}")
+    tab.click("Strike out bid 4")
+    tab.click("Strike it out")
+    expect tab.screen().contains(no_strikes_left)
+    tab.close()
+    expect history(scene) == afresh and mailed(since) == []
+
+    // A scene starts just after 09:00 UTC.
+    move_clock(15h)
+    scene.ann.send(Server.strikes.strike(scene.id, 4))
+  })
+}
+
+test "a strike or a bar uses one of the seller's bids for each that's placed afresh" {
+  set_time_limit(3m)
+  play(() => {
+    scene = sale_whose_seller_has_used(4_996)
+    scene.ann.send(Server.strikes.strike(scene.id, 1))
+    scene.ann.send(Server.strikes.bar(scene.id, 3))
+    expect history(scene, from: 9) == ["bo 12701 auto"]
+    scene.ann.send(Server.strikes.strike(scene.id, 4))
+    expect history(scene, from: 9) == ["bo 12701 auto struck"]
+
+    other_id = open_sale(scene.bo)
+    _ = scene.ann.send(Server.bids.place(other_id, arm, 1))
+    expect scene.ann.send(Server.bids.place(other_id, arm, 2)) fails e and e.message == none_left
+    expect scene.ann.send(Server.strikes.strike(scene.id, 2)) fails e
+      and e.message == no_strikes_left
+  })
+}
+
+test "of a strike, a bar and a bid that race for the seller's last bid, exactly one succeeds" {
+  set_time_limit(3m)
+  play(() => {
+    scene = sale_whose_seller_has_used(4_999)
+    other_id = open_sale(scene.bo)
+    replies = tasks.map_index(3, i => match i {
+      0 => scene.ann.post_call(Server.strikes.strike(scene.id, 1))
+      1 => scene.ann.post_call(Server.strikes.bar(scene.id, 3))
+      else => scene.ann.post_call(Server.bids.place(other_id, arm, 1))
+    })
+
+    expect replies.count(reply => reply.status() == 200) == 1
+    expect replies.count(reply => reply.contains("One account can add 5,000 bids a day")) == 2
   })
 }

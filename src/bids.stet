@@ -1,12 +1,11 @@
 // Placing bids, and looking back over them.
 import fields
-import time
 import extra/data_table { Query, ServerPage }
 import server/backend { Tx, User }
 import ../share/contest { Lot }
 import ../share/money { Amount }
 import ./access
-import ./allowance_rules { one_if_by_hand }
+import ./allowance_rules { has_bid_enough, one_if_by_hand }
 import ./allowances
 import ./answers { Offer }
 import ./bidding { Defeat }
@@ -81,12 +80,6 @@ spec fn is_valid(sale: Sale, bidder_id: Str, lot: Lot, amount: Amount) -> Bool {
     and not sale.barred_ids.has(bidder_id)
     and (if lot is :part(position) { position < sale.listing.parts.size })
     and amount > (sale.best_bids.get(lot)?.amount else 0)
-}
-
-spec fn has_bid_enough(db: State, bidder_id: Text, now: Moment) -> Bool {
-  db.tallies.row((bidder_id, "bids")) is some(tally)
-    and tally.day == time.date(now)
-    and tally.count >= 5_000
 }
 
 pub data PastBid {

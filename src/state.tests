@@ -228,23 +228,30 @@ test "a buyer's maximums in a sale are all on one side" {
   ]))
 }
 
-// Bo has bid $900 for the arm with a maximum of $2,000. Cy, who has used this much of the day's
-// allowance, then makes a change that adds these bids, each of which is Bo's if it's automatic.
-fn first_broken_by(bids: [Bid], used: Int = 0, bo_role: Role = :member) -> Text? {
-  var before = State {}, tx = saved_state.fake_tx("cy", Moment.epoch())
+// Bo has bid $900 for the arm with a maximum of $2,000. The user, who has used this much of the
+// day's allowance, then makes a change that adds these bids, each of which is Bo's if it's
+// automatic. All but `uncounted` of them are added to the user's tally.
+fn first_broken_by(
+  bids: [Bid],
+  used: Int = 0,
+  bo_role: Role = :member,
+  user_id: Str = "cy",
+  uncounted: Int = 0,
+) -> Text? {
+  var before = State {}, tx = saved_state.fake_tx(user_id, Moment.epoch())
   bo = members.add_account(edit tx, "bo@example.com", members.no_password(), database)
   members.set_role(edit tx, bo.id, bo_role.rank(), members.allowed_by_app(), database)
   before.sales.insert("cell", sale_by("ann"))
   force_bid(edit before, bid_of(bo.id, 900, number: 1))
   force_maximum(edit before, "cell", bo.id)
-  set_tally(edit before, "cy", :bids, used)
+  set_tally(edit before, user_id, :bids, used)
   var after = copy before
   for i, bid in bids {
     bidder_id: Text = if bid.origin is :by_hand { bid.bidder_id } else { bo.id }
     force_bid(edit after, Bid { ..bid, number: i + 2, bidder_id })
   }
 
-  set_tally(edit after, "cy", :bids, used + bids.size)
+  set_tally(edit after, user_id, :bids, used + bids.size - uncounted)
   saved_state.run_rules(before, after, edit tx)
   tx.broken_rule.map(broken => Text(broken.text()))
 }
@@ -272,6 +279,14 @@ test "only automatic bids go past an allowance, and only if some of it was left"
   expect first_broken_by([bid_of("cy", 1_000), automatic(1_001)], used: 4_999) is none
   expect first_broken_by([bid_of("cy", 1_000), bid_of("cy", 1_001)], used: 4_999) == rule
   expect first_broken_by([automatic(1_001)], used: 5_000) == rule
+}
+
+test "the automatic bids that a seller's change adds are counted against the seller" {
+  rule = "nobody adds more cells, bids or questions in a day than one account may"
+  afresh = [automatic(1_001), automatic(1_002)]
+  expect first_broken_by(afresh, used: 4_999, user_id: "ann") is none
+  expect first_broken_by(afresh, used: 5_000, user_id: "ann") == rule
+  expect first_broken_by(afresh, user_id: "ann", uncounted: each(1, 2)) == rule
 }
 
 test "a bid is never removed, and only changes by being struck out" {

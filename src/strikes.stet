@@ -3,7 +3,8 @@ import calls
 import server/backend { Tx }
 import ../share/contest { Lot }
 import ./access
-import ./allowance_rules
+import ./allowance_rules { has_bid_enough }
+import ./allowances
 import ./bid_mail { Notice }
 import ./bidding
 import ./ledger
@@ -18,7 +19,9 @@ export mutation strike(edit db: State, edit tx: Tx, sale_id: Text, bid_number: I
   // The rules would all hold if nothing were struck out, or the wrong bid.
   spec key = (sale_id, bid_number)
   claim succeeds
-    == (may_strike(old db, old tx, sale_id) and (old db).bids.row(key)?.is_struck == false)
+    == (may_strike(old db, old tx, sale_id)
+      and (old db).bids.row(key)?.is_struck == false
+      and not has_bid_enough(old db, (old tx).user_id, (old tx).now))
   claim if succeeds and (old db).bids.row(key) is some(was) {
     has_struck(
       old db,
@@ -37,6 +40,7 @@ export mutation strike(edit db: State, edit tx: Tx, sale_id: Text, bid_number: I
   pausing.check_not_paused(tx, sale)
   bid = saved_bid(db, sale_id, bid_number)
   if bid.is_struck { fail calls.invalid("That bid has already been struck out.") }
+  allowances.check_may_strike(db, tx)
   had_maximum = maximums.end(edit db, bid.bidder_id, sale_id, bid.lot)
   strike_out(edit db, tx, sale_id, sale, Sweep {
     target: :bid(bid_number),
@@ -53,7 +57,8 @@ export mutation bar(edit db: State, edit tx: Tx, sale_id: Text, bid_number: Int)
   claim succeeds
     == (may_strike(old db, old tx, sale_id)
       and target is some(bid)
-      and not is_barred(old db, sale_id, bid.bidder_id))
+      and not is_barred(old db, sale_id, bid.bidder_id)
+      and not has_bid_enough(old db, (old tx).user_id, (old tx).now))
   claim if succeeds and target is some(bid) {
     has_struck(
       old db,
@@ -78,12 +83,12 @@ export mutation bar(edit db: State, edit tx: Tx, sale_id: Text, bid_number: Int)
     fail calls.invalid("That bidder has already been barred.")
   }
 
+  allowances.check_may_strike(db, tx)
   answers_from = first_round(db, sale_id, bidder_id)
   db.maximums.remove((sale_id, bidder_id))
   strike_out(edit db, tx, sale_id, sale, Sweep { target: :bidder(bidder_id), answers_from })
   announce(edit db, edit tx, sale_id, sale, bid_mail.bar_notice(bidder_id))
   proof rule_lemmas.allowed_bids_keep_the_rules(old db, db, tx, sale_id)
-  prove allowance_rules.are_all_in_own_sales(old db, db, tx.user_id)
 }
 
 // A seller who is disabled is signed out, but a call of theirs may already be on its way.

@@ -80,6 +80,22 @@ def strike_a_days_answers(seller, buyer, pest):
     assert [part["best_bid"] - 10_000 * count for part in sale["contest"]["parts"]] == [1] + [0] * 39
 
 
+def strike_until_refused(seller, buyer, pest):
+    """Each strike has 40 maximums bid afresh, which uses up the seller's day. They can still close."""
+    sale_id, bid, day = open_sale(seller, LARGEST), "bids/place", time.time() // 86_400
+    for part in range(40):
+        buyer.call(bid, sale_id=sale_id, lot={"part": part}, amount=100, maximum=100_000_000)
+    for amount in [*range(1, 301), 400_000]:
+        pest.call(bid, sale_id=sale_id, lot="whole", amount=amount)
+    bid_count = seller.call("sales/one", id=sale_id)["bid_count"]
+
+    count, reply = until_refused(lambda n: seller.call("strikes/strike", sale_id=sale_id, bid_number=n + 41))
+    assert "You can't strike out a bid or bar a bidder until midnight UTC" in reply, reply
+    assert count == 125 or time.time() // 86_400 > day, count
+    assert seller.call("sales/one", id=sale_id)["bid_count"] == bid_count + 40 * count
+    seller.call("closing/close_regardless", sale_id=sale_id)
+
+
 server = start_server(STET_MEMORY="256M")
 try:
     wait_for("ready")
@@ -99,5 +115,6 @@ try:
     ann.call("closing/close", sale_id=sale_id, seen_bid_count=1)
     bar_a_days_bids(ann, bo, Person("mal", sends_keys=False))
     strike_a_days_answers(ann, bo, Person("pat", sends_keys=False))
+    strike_until_refused(Person("sal"), bo, Person("sam"))
 finally:
     server.kill()
