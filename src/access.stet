@@ -41,7 +41,16 @@ pub fn own_draft(db: State, user: User, id: Str) -> DraftSale {
 
 // A bid is the only action in which a person's role counts. `bid` includes setting a maximum, and
 // `strike` includes barring a bidder.
-pub type SaleAction = see | bid(Role) | remove_maximum | ask | answer | strike | close | take_down
+pub type SaleAction =
+  | see
+  | download
+  | bid(Role)
+  | remove_maximum
+  | ask
+  | answer
+  | strike
+  | close
+  | take_down
 
 type Stage = no_bids | bidding | closed
 
@@ -62,6 +71,8 @@ const not_for_staff = "Staff and admins can't bid, since they can disable other 
 // Why someone may not do this to a sale, or none if they may. The first row that matches wins.
 table refusals(action: SaleAction, party: Party, stage: Stage) -> Str? {
   :see         | _       | _        => none
+  :download    | _       | :closed  => none
+  :download    | _       | _        => "This sale hasn't closed, so it has no download."
   :bid(_)      | :seller | _        => "You can't bid on your own cell."
   :bid(_)      | _       | :closed  => "This sale has closed, so your bid wasn't placed."
   :bid(_)      | :barred | _        => "The seller has barred you from bidding in this sale."
@@ -81,11 +92,12 @@ table refusals(action: SaleAction, party: Party, stage: Stage) -> Str? {
 
 pub fn refusal(user_id: Str, sale: Sale, action: SaleAction) -> Str? {
   // While a sale is open, anyone but its seller may ask, and may bid unless they're barred, staff
-  // or an admin. Its seller may do the rest.
+  // or an admin. Its seller may do the rest. Once it has closed, anyone may download its bids.
   spec is_open = sale.closed_at is none
   spec is_barred = sale.barred_ids.has(user_id)
   claim (result is none) == match action {
     :see => true
+    :download => not is_open
     :bid(role) => is_open and sale.seller_id != user_id and not is_barred and role is :member
     :remove_maximum => is_open
     :ask => is_open and sale.seller_id != user_id
@@ -176,6 +188,12 @@ pub fn bidder_label(db: State, user_id: Str, sale: Sale, bid: Bid) -> Text {
   "Bidder {bid.bidder_number}"
 }
 
+// A file gets passed on, and "You" would tell its next reader nothing.
+pub fn bidder_in_file(db: State, user_id: Str, sale: Sale, bid: Bid) -> Text {
+  if user_id == bid.bidder_id { return account.name_of(db, user_id) }
+  bidder_label(db, user_id, sale, bid)
+}
+
 // ## Maximums
 
 pub fn own_maximums_in(db: State, user_id: Str, sale_id: Str) -> Maximums {
@@ -236,6 +254,13 @@ pub fn email_of(db: State, user_id: Str, sale_id: Str, person_id: Str) -> Text? 
   if not saved.winner_ids().has(buyer_id) { return none }
   stored = try db.emails.get(person_id)
   Text(try stored.read(private_rows.read_as(person_id)))
+}
+
+// A winner's address is for the seller, and for that winner.
+pub fn winners_email(db: State, user: User, sale_id: Str, winner_id: Str) -> Text? {
+  if user.id != winner_id { return email_of(db, user.id, sale_id, winner_id) }
+  stored = try db.emails.get(winner_id)
+  Text(try own(user, stored))
 }
 
 // The seller deals with each winner, and a winner with the seller. Each is given as the other

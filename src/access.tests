@@ -33,6 +33,7 @@ test "each route keeps users apart" with scenarios {
     :shared("/_calls/questions/list"),
     :shared("/_calls/reset/*"),
     :shared("/_calls/sales/one"),
+    :shared("/sales/:sale_id/bids.csv"),
   ])
 }
 
@@ -48,6 +49,7 @@ test "a visitor can't use what members share" with scenarios {
       visitor.post_call(Server.questions.ask(id, "Does it still run?")),
       visitor.post_call(Server.questions.list(id)),
       visitor.post_call(Server.sales.one(id)),
+      visitor.get("/sales/{id}/bids.csv"),
     ]
     for reply in replies { expect reply.status() == 401 }
   })

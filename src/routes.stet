@@ -7,6 +7,7 @@ import ./account_mail
 import ./bids
 import ./catalog
 import ./closing
+import ./download
 import ./drafts
 import ./letters
 import ./maximums
@@ -40,6 +41,7 @@ pub fn add(edit router: backend.Router) {
   sales.add_routes(edit router)
   strikes.add_routes(edit router)
   router.stream("GET /photos/:cell_id/:photo_id", photos.send)
+  router.stream("GET /sales/:sale_id/bids.csv", download.send)
   backend.add_sign_out(edit router, database)
   router.background(() => account_mail.send_codes(database))
   router.background(() => account_mail.send_links(database))

@@ -1,0 +1,228 @@
+// Ann sells the ticket's cell, whose parts are worth $1,200, $300 and $500 as scrap.
+import server/scenarios { TestClient, checkpoint, move_clock, wait }
+import ../share/listing { Listing, Name }
+import ./account { joined, joined_as, signed_in }
+import ./bidding { sale_whose_seller_has_used }
+import ./bids
+import ./closing
+import ./examples { open_sale, welding_cell }
+import ./main { play }
+import ./maximums { Buyer, arm, controller }
+import ./people { id_of }
+import ./strikes
+import ../share/contest { Lot }
+
+with scenarios
+
+const fixture = Lot.part(2)
+
+data Seller { client: TestClient, sale_id: Text }
+
+fn Seller.close(self) { @client.send(Server.closing.close_regardless(@sale_id)) }
+
+fn Seller.rows(self) -> List<Text> { rows_for(@client, @sale_id) }
+
+fn new_sale(
+  arm_name: Name = "Arm",
+  fixture_name: Name = "Fixture",
+  a_name: Str = "A",
+) -> (Seller, Buyer, Buyer, Buyer) {
+  var listing = welding_cell()
+  listing.parts[0].name = arm_name
+  listing.parts[2].name = fixture_name
+  ann = joined("ann")
+  sale_id = open_sale(ann, listing)
+  (
+    Seller { client: ann, sale_id },
+    Buyer { client: joined_as("a", a_name), sale_id },
+    Buyer { client: joined_as("b", "B"), sale_id },
+    Buyer { client: joined_as("c", "C"), sale_id },
+  )
+}
+
+const first_line = "\u{feff}Bid,Time,Lot,Amount,Bidder,Email,Automatic,Result\r\n"
+
+// The file's lines after the header, with T for each time.
+fn rows_for(reader: TestClient, sale_id: Str) -> List<Text> {
+  reply = reader.get("/sales/{sale_id}/bids.csv")
+  expect reply.status() == 200 and reply.body.ends_with("\r\n")
+  body = reply.body.strip_prefix(first_line) else panic("the file starts with its header")
+  body.split_text("\r\n").list().filter(line => not line.is_empty()).map(line => {
+    (number, some(rest)) = line.cut_text(",2027-03-01 09:") else panic("each row has a time")
+    "{number},T,{rest.cut(',').1 else never}"
+  })
+}
+
+// The ticket's first case.
+fn won_by_a_maximum() -> (Seller, Buyer, Buyer, Buyer) {
+  (seller, a, b, c) = new_sale()
+  a.bid(arm, 14_000, 18_000)
+  b.bid(:whole, 14_800)
+  c.bid(controller, 200)
+  seller.close()
+  (seller, a, b, c)
+}
+
+test "the seller's file has each bid, and an address on just the one that won" {
+  play(() => {
+    expect won_by_a_maximum().0.rows() == [
+      "1,T,Arm,14000,A,,no,",
+      "2,T,Whole cell,14800,B,,no,",
+      "3,T,Arm,14001,A,a@example.com,yes,Won",
+      "4,T,Controller,200,C,,no,",
+    ]
+  })
+}
+
+test "anyone else's file has no name or address but their own" {
+  play(() => {
+    (seller, a, b, _) = won_by_a_maximum()
+    expect rows_for(a.client, seller.sale_id) == [
+      "1,T,Arm,14000,A,,no,",
+      "2,T,Whole cell,14800,Bidder 2,,no,",
+      "3,T,Arm,14001,A,a@example.com,yes,Won",
+      "4,T,Controller,200,Bidder 3,,no,",
+    ]
+    for (reader, second) in [
+      (b.client, "B"),
+      (joined("di"), "Bidder 2"),
+      (signed_in("admin"), "Bidder 2"),
+    ] {
+      expect rows_for(reader, seller.sale_id) == [
+        "1,T,Arm,14000,Bidder 1,,no,",
+        "2,T,Whole cell,14800,{second},,no,",
+        "3,T,Arm,14001,Bidder 1,,yes,Won",
+        "4,T,Controller,200,Bidder 3,,no,",
+      ]
+    }
+  })
+}
+
+test "a struck bid is marked, and a whole bid that takes the tie is the only winner" {
+  play(() => {
+    (seller, a, b, c) = new_sale()
+    b.bid(arm, 21_000)
+    a.bid(:whole, 2_000)
+    c.bid(controller, 300)
+    seller.client.send(Server.strikes.strike(seller.sale_id, 1))
+    seller.close()
+    expect seller.rows() == [
+      "1,T,Arm,21000,B,,no,Struck out",
+      "2,T,Whole cell,2000,A,a@example.com,no,Won",
+      "3,T,Controller,300,C,,no,",
+    ]
+  })
+}
+
+test "names are quoted, and marked so that a spreadsheet won't run them" {
+  play(() => {
+    (seller, a, _, _) = new_sale(`Bras "géant", 6 axes`, "-40 °C fixture", a_name: "=1+1")
+    a.bid(arm, 1_200)
+    a.bid(fixture, 499)
+    seller.close()
+    expect seller.rows() == [
+      `1,T,"Bras ""géant"", 6 axes",1200,'=1+1,a@example.com,no,Won`,
+      "2,T,'-40 °C fixture,499,'=1+1,,no,",
+    ]
+  })
+}
+
+test "an open or paused sale has no file, and one that closes with no bids has only the header" {
+  play(() => {
+    (ann, bo, admin) = (joined("ann"), joined("bo"), signed_in("admin"))
+    (id, other_id) = (open_sale(ann), open_sale(ann))
+    for reader in [copy ann, copy bo] {
+      refusal = reader.get("/sales/{id}/bids.csv")
+      expect refusal.status() == 403
+      expect refusal.text_at("error") == "This sale hasn't closed, so it has no download."
+    }
+
+    expect bo.get("/sales/no-such-sale/bids.csv").status() == 404
+    ann.send(Server.closing.close_regardless(id))
+    reply = ann.get("/sales/{id}/bids.csv")
+    expect reply.body == first_line and reply.bytes().starts_with([0xef, 0xbb, 0xbf])
+    expect reply.header("content-type") == "text/csv; charset=utf-8"
+    expect reply.header("content-disposition")
+      == `attachment; filename="Welding cell bids.csv"; filename*=UTF-8''Welding%20cell%20bids.csv`
+
+    // Disabling its seller pauses only the sale that's still open.
+    admin.send(Server.people.set_disabled(id_of(admin, "ann"), true))
+    expect bo.get("/sales/{other_id}/bids.csv").status() == 403
+    expect bo.get("/sales/{id}/bids.csv").body == first_line
+  })
+}
+
+test "a seller with no bids left can close, and only the bids that were placed afresh win" {
+  set_time_limit(3m)
+  play(() => {
+    scene = sale_whose_seller_has_used(4_999)
+    scene.ann.send(Server.strikes.strike(scene.id, 1))
+    expect scene.ann.send(Server.strikes.bar(scene.id, 1)) fails e and e.kind is :invalid
+    scene.ann.send(Server.closing.close(scene.id, calls.Seen.of(8), calls.Seen.of(1)))
+    expect rows_for(scene.ann, scene.id) == [
+      "1,T,Turntable,100,cy,,no,Struck out",
+      "2,T,Arm,10000,bo,,no,",
+      "3,T,Controller,2000,di,,no,",
+      "4,T,Whole cell,13500,cy,,no,",
+      "5,T,Arm,10501,bo,,yes,Struck out",
+      "6,T,Controller,2500,di,,yes,Struck out",
+      "7,T,Arm,10501,bo,bo@example.com,yes,Won",
+      "8,T,Controller,2500,di,di@example.com,yes,Won",
+    ]
+  })
+}
+
+test "downloading mails nobody, and gives the same file a day later" {
+  play(() => {
+    (seller, a, _, _) = won_by_a_maximum()
+    wait(1m)
+    (since, first) = (checkpoint(), seller.rows())
+    _ = rows_for(a.client, seller.sale_id)
+    wait(3m)
+    move_clock(24h)
+    expect seller.rows() == first and since.outgoing_calls("MAIL").is_empty()
+  })
+}
+
+// ## With no server
+
+fn line_with(text: Str, at: Str = "2027-03-01T09:00:00Z") -> Text {
+  row = Row {
+    number: 1_000,
+    at: time.parse(at) else never,
+    lot: text,
+    amount: 100_000_000,
+    bidder: text,
+    email: text,
+    is_automatic: false,
+    result: :won,
+  }
+
+  row.line()
+}
+
+test "a time is in UTC, and its fraction of a second is dropped" {
+  expect line_with("x") == "1000,2027-03-01 09:00:00,x,100000000,x,x,no,Won\r\n"
+  expect line_with("x", at: "2028-01-01T01:04:05.999+02:00").contains(",2027-12-31 23:04:05,")
+}
+
+test "each field is written just as the ticket says" {
+  (text, field) = each(
+    ("+1 555 0100", "'+1 555 0100"),
+    ("-40", "'-40"),
+    ("@home", "'@home"),
+    ("=A1,B1", `"'=A1,B1"`),
+    ("a-b=c", "a-b=c"),
+    ("007", "007"),
+    ("two\nlines", "\"two\nlines\""),
+    ("two\rlines", "\"two\rlines\""),
+  )
+  expect line_with(text) == "1000,2027-03-01 09:00:00,{field},100000000,{field},{field},no,Won\r\n"
+}
+
+test "any text reads back as one field, with no more than an apostrophe added" (text: Text) {
+  rows = csv.rows(line_with(text), ',')
+  is_formula = ["=", "+", "-", "@"].any(sign => text.starts_with(sign))
+  field: Text = if is_formula { "'{text}" } else { text }
+  expect rows == [["1000", "2027-03-01 09:00:00", field, "100000000", field, field, "no", "Won"]]
+}
