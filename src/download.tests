@@ -1,5 +1,6 @@
 // Ann sells the ticket's cell, whose parts are worth $1,200, $300 and $500 as scrap.
-import server/scenarios { TestClient, checkpoint, move_clock, wait }
+import test_tabs
+import server/scenarios { TestClient, becomes_true, checkpoint, move_clock, wait }
 import ../share/listing { Listing, Name }
 import ./account { joined, joined_as, signed_in }
 import ./bidding { sale_whose_seller_has_used }
@@ -181,6 +182,32 @@ test "downloading mails nobody, and gives the same file a day later" {
     wait(3m)
     move_clock(24h)
     expect seller.rows() == first and since.outgoing_calls("MAIL").is_empty()
+  })
+}
+
+// ## Through the page
+
+const link = "Download the bids"
+
+test "a sale's page offers the file to everyone once it closes, and not before" with test_tabs {
+  play(() => {
+    (ann, bo, admin) = (joined("ann"), joined("bo"), signed_in("admin"))
+    (id, paused_id) = (open_sale(ann), open_sale(joined("cy")))
+    admin.send(Server.people.set_disabled(id_of(admin, "cy"), true))
+    paused = bo.open_tab("/sales/{paused_id}")
+    expect paused.is_visible("Paused") and not paused.is_visible(link)
+
+    tabs = [ann.open_tab("/sales/{id}"), bo.open_tab("/sales/{id}")]
+    for tab in tabs {
+      expect tab.is_visible("Open for bids") and not tab.is_visible(link)
+    }
+
+    ann.send(Server.closing.close_regardless(id))
+    for tab in tabs {
+      expect becomes_true(5s, () => tab.is_visible(link))
+      expect tab.attribute(link, "download") is not none
+      expect bo.get(tab.attribute(link, "href") else "").body == first_line
+    }
   })
 }
 

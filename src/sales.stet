@@ -40,6 +40,7 @@ pub data SaleView {
   may_strike: Bool,
   may_close: Bool,
   may_take_down: Bool,
+  may_download: Bool,
 }
 
 export query one(user: User, db: State, id: Text) -> SaleView {
@@ -89,6 +90,7 @@ export query one(user: User, db: State, id: Text) -> SaleView {
     may_strike: access.may(user.id, sale, :strike),
     may_close: access.may(user.id, sale, :close),
     may_take_down: access.may(user.id, sale, :take_down),
+    may_download: access.may(user.id, sale, :download),
   }
 }
 

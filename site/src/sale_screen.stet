@@ -1,4 +1,5 @@
 // One cell's sale.
+import icons { Icon }
 import locale
 import router
 import widgets/dialog
@@ -53,6 +54,12 @@ view SaleScreen(id: Text) at "/sales/{id}" in Shell {
         }
         if @sale.may_close {
           <button class="primary" on.click={@is_closing = true}>"Close sale…"</button>
+        }
+        if @sale.may_download {
+          <a class="button" href="/sales/{id}/bids.csv" download="">
+            <Icon name={icons.download}/>
+            "Download the bids"
+          </a>
         }
       </div>
     </header>
