@@ -2,6 +2,7 @@
 // from the brief and NOTES.md with none of the app's code. Two sales run side by side, and one
 // closes partway.
 import calls { Seen }
+import csv
 import extra/data_table { Query }
 import server/scenarios { TestClient, checkpoint, kill, set_peer, start, wait }
 import ../share/contest { Lot }
@@ -255,6 +256,25 @@ fn Model.label(self, reader: Int, bid: ModelBid) -> Text {
   "Bidder {(@bidders().find(bid.person) else never) + 1}"
 }
 
+// The rows of the reader's download, without their times.
+fn Model.file(self, reader: Int) -> List<List<Text>> {
+  var rows = List<List<Text>>()
+  for i, bid in @bids {
+    (name, knows_bidder) = (names[bid.person], reader == @seller or reader == bid.person)
+    rows.push([
+      "{i + 1}",
+      if bid.lot == 0 { "Whole cell" } else { "Part {bid.lot}" },
+      "{bid.amount}",
+      if knows_bidder { name } else { @label(reader, bid) },
+      if knows_bidder and @wins(bid) { "{name}@example.com" } else { "" },
+      if bid.is_automatic { "yes" } else { "no" },
+      if bid.is_struck { "Struck out" } else if @wins(bid) { "Won" } else { "" },
+    ])
+  }
+
+  rows
+}
+
 // The address of each person that the reader has to settle with, and the sum.
 fn Model.deals(self, reader: Int) -> List<(Text, Int)> {
   if not @is_closed { return [] }
@@ -454,6 +474,12 @@ fn expect_same(pair: Pair, people: [TestClient]) {
 
     deals = client.send(Server.closing.deals(id))
     expect deals.map(deal => (Text(deal.email else ""), deal.total)).sorted() == model.deals(reader)
+
+    file = client.get("/sales/{id}/bids.csv")
+    expect file.status() == if model.is_closed { 200 } else { 403 }
+    if model.is_closed {
+      expect csv.rows(file.body, ',')[1..].map(row => row[..1] + row[2..]) == model.file(reader)
+    }
   }
 }
 

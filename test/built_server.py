@@ -1,4 +1,6 @@
 """What the scripts share: the built server, and people who call it."""
+import csv
+import io
 import json
 import os
 import re
@@ -25,6 +27,13 @@ def start_server(**more_settings):
         return subprocess.Popen([os.environ["PROGRAM"]], env=settings, stdout=log, stderr=log)
 
 
+def rows_of(file):
+    """The rows of a sale's CSV file, without its header."""
+    header, *rows = csv.reader(io.StringIO(file.decode(), newline=""))
+    assert ",".join(header) == "\ufeffBid,Time,Lot,Amount,Bidder,Email,Automatic,Result", header
+    return rows
+
+
 class Person:
     def __init__(self, name, sends_keys=True, has_joined=False):
         self.browser = urllib.request.build_opener(
@@ -47,3 +56,7 @@ class Person:
         request = urllib.request.Request(f"{url}/_calls/{export}", json.dumps(arguments).encode(), headers)
         with self.browser.open(request, timeout=30) as reply:
             return json.loads(reply.read() or "null")
+
+    def download(self, sale_id):
+        with self.browser.open(f"{os.environ['URL']}/sales/{sale_id}/bids.csv", timeout=30) as reply:
+            return reply.read()

@@ -3,7 +3,7 @@
 import time
 import urllib.error
 
-from built_server import Person, start_server, wait_for
+from built_server import Person, rows_of, start_server, wait_for
 
 WIDE = "𝐀"  # The limits on text count characters, and this one takes four bytes.
 
@@ -81,7 +81,8 @@ def strike_a_days_answers(seller, buyer, pest):
 
 
 def strike_until_refused(seller, buyer, pest):
-    """Each strike has 40 maximums bid afresh, which uses up the seller's day. They can still close."""
+    """Each strike has 40 maximums bid afresh, which uses up the seller's day. They can still close,
+    and download it all."""
     sale_id, bid, day = open_sale(seller, LARGEST), "bids/place", time.time() // 86_400
     for part in range(40):
         buyer.call(bid, sale_id=sale_id, lot={"part": part}, amount=100, maximum=100_000_000)
@@ -94,6 +95,10 @@ def strike_until_refused(seller, buyer, pest):
     assert count == 125 or time.time() // 86_400 > day, count
     assert seller.call("sales/one", id=sale_id)["bid_count"] == bid_count + 40 * count
     seller.call("closing/close_regardless", sale_id=sale_id)
+
+    rows = rows_of(seller.download(sale_id))
+    assert [int(row[0]) for row in rows] == list(range(1, bid_count + 40 * count + 1))
+    assert [row[2] for row in rows if row[7] == "Won"] == [part["name"] for part in LARGEST["parts"]]
 
 
 server = start_server(STET_MEMORY="256M")
