@@ -258,7 +258,16 @@ pub fn email_of(db: State, user_id: Str, sale_id: Str, person_id: Str) -> Text? 
 
 // A winner's address is for the seller, and for that winner.
 pub fn winners_email(db: State, user: User, sale_id: Str, winner_id: Str) -> Text? {
-  if user.id != winner_id { return email_of(db, user.id, sale_id, winner_id) }
+  claim if result is some(address) {
+    db.emails.row(winner_id) == Private(winner_id, address)
+      and (user.id == winner_id or db.sales.row(sale_id)?.seller_id == user.id)
+  }
+
+  if db.sales.read(sale_id, sale => sale.seller_id == user.id) == true {
+    return email_of(db, user.id, sale_id, winner_id)
+  }
+
+  if user.id != winner_id { return none }
   stored = try db.emails.get(winner_id)
   Text(try own(user, stored))
 }

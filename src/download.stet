@@ -7,6 +7,8 @@ import server/backend { Request, User }
 import server/http
 import server/sheets
 import ./access
+import ./outcome
+import ./sale { Sale }
 import ./state { database, State }
 
 const header = "Bid,Time,Lot,Amount,Bidder,Email,Automatic,Result"
@@ -55,8 +57,24 @@ pub data Row {
   result: Result,
 }
 
-// The rows for the next bids after this number, or none if it's the last.
+// The rows for the bids that come next after this number. It's empty once there are no more.
 pub fn batch(user: User, db: State, sale_id: Text, after: Size) -> List<Row> {
+  spec saved = db.sales.row(sale_id)
+  claim succeeds == (saved is some(sold) and sold.closed_at is not none)
+  claim if succeeds and saved is some(sold) {
+    result.size == min(batch_size, max(0, sold.bid_count - after))
+      and every i, row in result { shows(row, db, sale_id, sold, after + i + 1) }
+  }
+
+  // Only the seller learns who placed someone else's bid, or how to reach them.
+  claim if succeeds and saved is some(sold) and user.id != sold.seller_id {
+    every i, row in result {
+      if db.bids.row((sale_id, after + i + 1)) is some(bid) and bid.bidder_id != user.id {
+        row.bidder == "Bidder {bid.bidder_number}" and row.email is none
+      }
+    }
+  }
+
   sale = access.sale(db, user.id, sale_id, :download)
   winners = sale.winning_bids()
   List.filled_by(min(batch_size, max(0, sale.bid_count - after)), i => {
@@ -73,6 +91,16 @@ pub fn batch(user: User, db: State, sale_id: Text, after: Size) -> List<Row> {
       result: if is_won { :won } else if bid.is_struck { :struck_out } else { :neither },
     }
   })
+}
+
+// The row says what was saved of the bid with this number, and has an address only if that won.
+pub spec fn shows(row: Row, db: State, sale_id: Text, sale: Sale, number: Int) -> Bool {
+  db.bids.row((sale_id, number)) is some(bid)
+    and (row.number, row.at, row.amount) == (bid.number, bid.at, bid.amount)
+    and row.lot == bid.lot.name_in(sale.listing)
+    and row.is_automatic == (bid.origin is not :by_hand)
+    and (row.result is :won) == outcome.winning_bids(sale).has(bid)
+    and (row.result is :won or (row.email is none and (row.result is :struck_out) == bid.is_struck))
 }
 
 fn Row.line(self) -> Text {

@@ -4,7 +4,6 @@ import server/scenarios { TestClient, becomes_true, checkpoint, move_clock, wait
 import ../share/listing { Listing, Name }
 import ./account { joined, joined_as, signed_in }
 import ./bidding { sale_whose_seller_has_used }
-import ./bids
 import ./closing
 import ./examples { open_sale, welding_cell }
 import ./main { play }

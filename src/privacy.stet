@@ -4,6 +4,7 @@ import extra/data_table { Query, ServerPage }
 import server/backend { User }
 import ./bids { PastBid }
 import ./closing { Deal }
+import ./download { Row }
 import ./questions { QuestionView }
 import ./sale { Maximums }
 import ./sales { SaleView }
@@ -86,6 +87,24 @@ pub fn deals_hide_names(
   proof_only(identical(before, after))
 }
 
+// A reader's own name is in their file.
+pub fn download_hides_names(
+  edit db: State,
+  user: User,
+  id: Text,
+  offset: Size,
+  person_id: Text,
+  name: UserName,
+) -> ProofOnly<Bool> fails nothing {
+  claim result
+
+  if may_know_name(db, user, id, person_id) or person_id == user.id { return proof_only(true) }
+  before = outcome_of(() => download.batch(user, db, id, offset))
+  db.names.put(person_id, name)
+  after = outcome_of(() => download.batch(user, db, id, offset))
+  proof_only(identical(before, after))
+}
+
 // Sets, changes or removes a buyer's maximums in a sale.
 fn replace_maximums(edit db: State, key: (Text, Text), maximums: Maximums?) {
   if maximums is some(row) { db.maximums.put(key, row) } else { db.maximums.remove(key) }
@@ -137,5 +156,21 @@ pub fn deals_hide_maximums(
   before = outcome_of(() => closing.deals(user, db, id))
   replace_maximums(edit db, key, maximums)
   after = outcome_of(() => closing.deals(user, db, id))
+  proof_only(identical(before, after))
+}
+
+pub fn download_hides_maximums(
+  edit db: State,
+  user: User,
+  id: Text,
+  offset: Size,
+  key: (Text, Text),
+  maximums: Maximums?,
+) -> ProofOnly<Bool> fails nothing {
+  claim result
+
+  before = outcome_of(() => download.batch(user, db, id, offset))
+  replace_maximums(edit db, key, maximums)
+  after = outcome_of(() => download.batch(user, db, id, offset))
   proof_only(identical(before, after))
 }

@@ -3,7 +3,7 @@ import calls
 import server/backend { Tx }
 import ../share/contest { Lot }
 import ./access
-import ./allowance_rules { has_bid_enough }
+import ./allowance_rules { has_bid_enough, one_if_by_hand }
 import ./allowances
 import ./bid_mail { Notice }
 import ./bidding
@@ -183,6 +183,7 @@ fn strike_out(edit db: State, tx: Tx, sale_id: Text, sale: Sale, sweep: Sweep) {
     and now.strike_count > sale.strike_count
   claim rule_lemmas.adds_allowed_bids(old db, db, tx, sale_id)
   claim rule_lemmas.only_strikes_and_adds(old db, db)
+  claim db.bids.sum_change((old db).bids, one_if_by_hand) == 0
   claim if ledger.is_sound(old db) { ledger.is_sound(db) }
 
   spec before = db
@@ -205,8 +206,11 @@ fn mark_struck(edit db: State, sale_id: Text, sweep: Sweep) {
     }
   }
 
+  claim adds_no_bid(old db, db)
+
   keys = db.bids.all().under(sale_id).keys()
   for done, key in keys {
+    invariant adds_no_bid(old db, db)
     invariant every id: Text, number: Int {
       if (old db).bids.row((id, number)) is some(bid)
           and keys[..done].has((id, number))
@@ -221,6 +225,11 @@ fn mark_struck(edit db: State, sale_id: Text, sweep: Sweep) {
       db.bids.put(key, Bid { ..bid, is_struck: true })
     }
   }
+}
+
+spec fn adds_no_bid(before: State, after: State) -> Bool {
+  after.bids.size() == before.bids.size()
+    and after.bids.sum_change(before.bids, one_if_by_hand) == 0
 }
 
 fn announce(edit db: State, edit tx: Tx, sale_id: Text, earlier: Sale, notice: Notice) {
