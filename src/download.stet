@@ -27,7 +27,7 @@ pub fn send(user: User, edit out: http.Stream, request: Request, sale_id: Str) {
 
 fn write_file(user: User, edit out: http.Stream, request: Request, sale_id: Str) {
   title = database.read(request, db => access.sale(db, user.id, sale_id, :download).listing.title)
-  response = http.bytes(200, sheets.content_type, []).as_attachment("{title} bids.csv")
+  response = http.bytes(200, sheets.content_type, []).as_attachment(file_name(title))
   out.send_with(response, to => {
     to.add("\u{feff}{header}\r\n")
     var sent = 0
@@ -39,6 +39,9 @@ fn write_file(user: User, edit out: http.Stream, request: Request, sale_id: Str)
     }
   })
 }
+
+// A title can take 400 bytes, and a browser saves nothing under a name of over 255.
+fn file_name(title: Str) -> Text { "{title.first_bytes(200)} bids.csv" }
 
 pub table Result | label: Str {
   won            | "Won"

@@ -252,3 +252,8 @@ test "any text reads back as one field, with no more than an apostrophe added" (
   field: Text = if is_formula { "'{text}" } else { text }
   expect rows == [["1000", "2027-03-01 09:00:00", field, "100000000", field, field, "no", "Won"]]
 }
+
+test "a long title is cut between characters, so that a disk can hold the file's name" {
+  expect file_name("溶".repeat(100)) == "{"溶".repeat(66)} bids.csv"
+  expect file_name("a".repeat(100)) == "{"a".repeat(100)} bids.csv"
+}
