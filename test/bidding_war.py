@@ -11,7 +11,7 @@ import urllib.error
 from collections import Counter
 from concurrent.futures import ThreadPoolExecutor
 
-from built_server import Person, start_server, wait_for
+from built_server import Person, start_server, wait_until_ready
 
 PART_COUNT = 40
 SCRAP = 5_000
@@ -117,7 +117,7 @@ def close_during_bidding(seller, bidders, onlooker):
 
 server = start_server()
 try:
-    wait_for("ready")
+    wait_until_ready()
     seller, bidders = Person("seller"), [Person(f"bidder{i}") for i in range(8)]
     onlooker = Person("onlooker")
     sale_id = open_largest_sale(seller)
@@ -128,7 +128,7 @@ try:
     server.kill()
     server.wait()
     server = start_server()
-    wait_for("ready")
+    wait_until_ready()
 
     best = [max(amount for at, amount in bids if at == position) for position in range(PART_COUNT)]
     sale = seller.call("sales/one", id=sale_id)

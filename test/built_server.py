@@ -21,6 +21,11 @@ def wait_for(pattern):
     raise TimeoutError(f"the log never had {pattern}")
 
 
+def wait_until_ready():
+    """This needs the whole line, since "already" can be logged before the server listens."""
+    wait_for(r"(?m)^ready \d+$")
+
+
 def start_server(**more_settings):
     with LOG.open("w") as log:
         settings = {**os.environ, "SMTP": "log", **more_settings}

@@ -11,7 +11,7 @@ import shutil
 import urllib.error
 from pathlib import Path
 
-from built_server import Person, start_server, wait_for
+from built_server import Person, start_server, wait_until_ready
 
 
 def refusal(person, export, **arguments):
@@ -64,7 +64,7 @@ def a_draft_with_twin_parts_opens_once_it_is_put_right(ann):
 shutil.copytree(Path(__file__).parent / "earlier_data", "data")
 server = start_server()
 try:
-    wait_for("ready")
+    wait_until_ready()
     ann, bo, admin = (Person(name, has_joined=True) for name in ("ann", "bo", "admin"))
     a_disabled_sellers_sale_is_paused(bo, admin)
     a_sale_with_twin_parts_carries_on(ann, bo)

@@ -3,7 +3,7 @@
 import time
 import urllib.error
 
-from built_server import Person, rows_of, start_server, wait_for
+from built_server import Person, rows_of, start_server, wait_until_ready
 
 WIDE = "𝐀"  # The limits on text count characters, and this one takes four bytes.
 
@@ -103,7 +103,7 @@ def strike_until_refused(seller, buyer, pest):
 
 server = start_server(STET_MEMORY="256M")
 try:
-    wait_for("ready")
+    wait_until_ready()
     ann, bo = Person("ann"), Person("bo")
     eve = Person("eve", sends_keys=False)  # The store has limits of its own on idempotency keys.
     sale_id = open_sale(ann, SMALLEST)

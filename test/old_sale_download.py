@@ -9,7 +9,7 @@ from concurrent.futures import ThreadPoolExecutor
 from datetime import datetime
 from pathlib import Path
 
-from built_server import Person, rows_of, start_server, wait_for
+from built_server import Person, rows_of, start_server, wait_until_ready
 
 
 def saved_bids():
@@ -29,7 +29,7 @@ def download_at_once():
     """Returns the seller's file and a losing bidder's, who each ask for it four times."""
     server = start_server()
     try:
-        wait_for("ready")
+        wait_until_ready()
         ann, cy = Person("ann", has_joined=True), Person("cy", has_joined=True)
         sale_id = ann.call("catalog/selling")[0]["id"]
         assert [deal["total"] for deal in ann.call("closing/deals", sale_id=sale_id)] == [4_800_001]

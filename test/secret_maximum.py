@@ -10,7 +10,7 @@ import shutil
 import urllib.error
 from pathlib import Path
 
-from built_server import LOG, Person, start_server, wait_for
+from built_server import LOG, Person, start_server, wait_for, wait_until_ready
 
 QUERY = {"search": "", "filter": "", "sort": "", "page": 1, "page_size": 10}
 
@@ -41,7 +41,7 @@ def play(maximum):
     shutil.copytree(Path(__file__).parent / "data_before_maximums", "data")
     server = start_server()
     try:
-        wait_for("ready")
+        wait_until_ready()
         ann, bo, cy, admin = (Person(name, has_joined=True) for name in ("ann", "bo", "cy", "admin"))
         others, sale_id = [ann, cy, admin], ann.call("catalog/selling")[0]["id"]
         whole = {"sale_id": sale_id, "lot": "whole"}
