@@ -1,5 +1,34 @@
 # Reviews
 
+## 2027-01-09, a second review, at commit 0c1afee
+**One bug was found.** It only affects a buyer whose account has been disabled and enabled again.
+
+Unless it says otherwise, the cell has an Arm, a Controller and a Fixture, with scrap values of $1,200, $300 and $500.
+
+### The bug: a buyer who was outbid while disabled isn't warned after they're enabled
+- **Input:** A bids $5,000 on the arm and $400 on the controller. An admin disables A, and B bids $500 on the controller. The admin enables A, who is still winning the arm. B then bids $5,001 on the arm.
+- **Right answer:** A is mailed "You've been outbid" for the arm. NOTES.md says that a bidder is mailed when someone else outbids them, "but only once in a sale until they bid again", and A hasn't been mailed at all.
+- **What it did:** it sent A no warning, in five minutes with a working relay. A's only mail about the sale came at closing: "None of your bids won." If B's $500 is left out, A is warned at once.
+
+### What was tried
+This review looked where the first didn't, on the built server, with Chromium and a mail relay on the same machine.
+- **Accounts:** inviting an address that's taken, staff acting on an admin, a reused link, a reset or a demotion during a session, and odd addresses followed into the mail, the deals and the file.
+- **Browsers:** nine tabs at once, a restart under an open page, Back after signing out, another person signing in on the same browser, a session that ends under the bid form, bids sent offline or slowly, and a 40-part cell on a phone.
+- **Forms and lists:** 16 ways of writing an amount in four locales, one draft edited on two devices, half-typed answers as questions come and go, searches with accents and symbols, and paging through the history as bids arrive.
+- **Photos:** 8,000,000 bytes and one more, an empty file, an SVG, and who can fetch one after its sale is taken down and the server restarts.
+- **Mail:** a refused address and a deferred one didn't hold up a third. The deferred mail came five minutes later.
+- **Size and damage:** the largest listing was edited and opened, and "Your bids" showed 400 such sales in under 2 s. The server refused to start on a data file that was cut short, altered or missing, and started on a linked folder.
+
+Backups weren't tried, since this copy of Stet lacks the tool that `stet deploy docker` needs.
+
+### For the owner to decide
+Each of these was seen, and breaks no written rule, but could hurt someone. The worst is first.
+
+1. **Should "Change" on a maximum start in the maximum's box?** A is winning the arm at $1,500, with a maximum of $2,500. A presses "Change" under "Your maximums", types 7000 and presses Enter. The cursor was in "Your bid", so A has bid $7,000 in public and can't take it back, and the maximum is still $2,500. The button did say "Bid $7,000".
+2. **Should a new bid be able to cancel the seller's "Bar B from this sale?"** That question, or the one for a strike, goes away when its bid moves off the history's current page. In a cell of ten parts with scrap values of $100, A bids $100 on each with a maximum of $50,000, and B $2,000 on the whole. The seller pressed "Bar" three times, and each time a raise of $10 from B set off ten automatic bids and left only "This page changed before you could answer". For a page's last row, any one bid does it.
+3. **Should the form question a maximum that looks mistyped?** It takes $1,800,000 with a bid of $1,500 and gives no warning, apart from repeating the amount on its button. It also reads "2500,000" as $2,500,000, which the box for a scrap value doesn't accept.
+4. **Should photos keep the order in which they were chosen?** They're kept in the order in which they finish uploading. An 8 MB photo that was chosen first, with two small ones, came last, and so wasn't the cover. The seller can only mend that by removing the others and adding them again.
+
 ## 2027-01-09, at commit 5021179
 **No bug was found.**
 
