@@ -20,7 +20,7 @@ import ./strikes { last_mail, mailed, quiet_moment }
 with scenarios
 
 // The bids from this number on, as the seller sees them.
-fn history(scene: Scene, from: Int = 1) -> List<Text> {
+pub fn history(scene: Scene, from: Int = 1) -> List<Text> {
   rows = scene.ann.send(Server.bids.history(scene.id, Query { page_size: 50 })).rows.reversed()
   rows[from - 1..].map(row => {
     (origin, state) =
