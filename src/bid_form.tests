@@ -2,9 +2,13 @@
 // $1,200, $300 and $500 as scrap. Bo, Cy and Di are the ticket's A, B and C.
 import test_tabs { BrowserTab, css }
 import server/scenarios { wait }
+import ../share/money { Amount }
 import ./bidding { history }
 import ./main { play }
-import ./maximums { arm, new_sale }
+import ./maximums { Buyer, arm, new_sale }
+import ./sales
+import ./strikes
+import ../share/contest { Lot }
 
 with scenarios, test_tabs
 
@@ -80,5 +84,68 @@ test "a buyer who goes from Change to the bid's box can still bid" {
     tab.click("Your bid ($)")
     enter_blindly(tab, "1600")
     expect history(scene) == ["bo 1500", "bo 1600"] and a.maximums() == [0, 2_500, 0, 0]
+  })
+}
+
+type Thousands = Int where 1 <= it <= 9
+
+// What a buyer does in the form, without going to the bid's box.
+type Entry = amount(Thousands) | blank | suggestion
+
+// What others do while it's open.
+type Meanwhile = nothing | rival_on_lot(Thousands) | rival_on_whole(Thousands) | own_bid_struck
+
+data Try { meanwhile: Meanwhile, entry: Entry, clicks: Bool }
+
+type Tries = List<Try> where it.size <= 6
+
+// The rival bids as little as they can, with a maximum that's this much higher.
+fn Buyer.compete(self, lot: Lot, more: Thousands) {
+  least = @client.send(Server.sales.one(@sale_id)).contest.bid_to_win(lot) else never
+  @remove(if lot is :whole { arm } else { :whole })
+  @bid(lot, least, Amount(least + more * 1_000))
+}
+
+// Returns the amount that was entered, or 0.
+fn send_entry(tab: BrowserTab, entry: Entry, clicks: Bool) -> Int {
+  if entry is :suggestion and tab.texts(css(".suggestions strong")).first() is some(amount) {
+    tab.click(css(".suggestions button:first-child"))
+    tab.click(css("dialog .primary"))
+    return amount.replace("$", "").replace(",", "").to_int() else never
+  }
+
+  digits: Text = if entry is :amount(thousands) { "{thousands}000" } else { "" }
+  type_blindly(tab, digits)
+  if clicks { tab.click(css("dialog .primary")) } else { tab.press("enter") }
+  digits.to_int() else 0
+}
+
+test "after Change, each try sets the maximum if it may be set, and none bids" (tries: Tries) {
+  set_time_limit(2m)
+  play(() => {
+    (scene, a, b, _) = new_sale()
+    a.bid(arm, 1_500, 2_500)
+    tab = a.client.open_tab("/sales/{scene.id}")
+    var is_struck = false
+    for attempt in tries {
+      if tab.count(css("dialog")) == 0 { tab.click("Change your maximum for Arm") }
+      match attempt.meanwhile {
+        :rival_on_lot(more) => b.compete(arm, more)
+        :rival_on_whole(more) => b.compete(:whole, more)
+        :own_bid_struck if not is_struck => {
+          scene.ann.send(Server.strikes.strike(scene.id, 1))
+          is_struck = true
+        }
+        else => {}
+      }
+
+      wait(2s)
+      before = a.client.send(Server.sales.one(scene.id))
+      entered = send_entry(tab, attempt.entry, attempt.clicks)
+      wait(1s)
+      expect history(scene).count(bid => bid.starts_with("bo") and not bid.contains("auto")) == 1
+      may_be_set = not is_struck and entered > (before.contest.best_bid(arm) else 0)
+      expect a.maximums()[1] == if may_be_set { entered } else { before.parts[0].my_maximum else 0 }
+    }
   })
 }
