@@ -34,6 +34,7 @@ The brief and the tickets are silent on these, so each says what the app does to
 - No automatic bid is above its buyer's maximum, and each beats the current bid for its lot.
 - The same buyers win as if every maximum were bid in full, with a tie on a lot going to the bid already placed, and then to the earlier maximum.
 - Nobody else, not even the seller after closing, learns anything of a maximum except from the bids that it places. "Needs" and "would win" go by bids alone.
+- Changing a maximum places no bid by hand, unless the buyer goes to the bid's box and enters one.
 - Changing or removing a maximum leaves its bids standing, and a later bid leaves the maximum alone. It ends if its buyer is disabled, or made staff or an admin.
 - Maximums answer at once after each bid, new maximum, strike or bar. Each places one bid at most, at its final amount, and none if it can't beat its lot's best bid.
   1. On each lot, lower maximums are bid in full, lowest first. The highest then takes or keeps the best bid as cheaply as it can, at scrap value or more. Where the highest are equal, the one set earliest is bid in full, and the others not at all.
@@ -81,6 +82,7 @@ The brief and the tickets are silent on these, so each says what the app does to
 - The boxes for a bid and a maximum accept "$2,500" and "2500.00".
 - A buyer sees their maximums on the sale's page and in "Your bids".
 - An automatic bid is marked "Automatic" in the history, and is in the sale's count of bids. The losing side's come first, with the parts in the listing's order. A maximum also answers its own buyer's bid on the other side.
+- "Bid" opens the bid form in the bid's box, and "Change" in the maximum's. After "Change", a suggested amount goes in the maximum's box, and the cursor goes back there if the maximum is refused or the buyer is beaten.
 - The bid form says that a maximum may answer. If one has just beaten the buyer, on their lot or from the other side, the form stays open and says so.
 - A cell has from 2 to 40 parts. A listing that's refused for its parts' names is told the first part at fault. A sale that already has such names carries on, and a draft that has them opens once they've been put right.
 - What a seller has typed about a cell stays on their device until they save it, cancel or sign out.

@@ -12,13 +12,18 @@ import ./contest_bars { Comparison }
 import ./typed_amount
 import ./wording { view_of }
 
-pub view BidDialog(sale: SaleView, lot: Lot, on.close) {
+// What the form was opened for. A bid can't be taken back, so a form for changing a maximum never
+// puts the cursor or an amount in the bid's box.
+pub type Purpose = bid | change_maximum
+
+pub view BidDialog(sale: SaleView, lot: Lot, purpose: Purpose, on.close) {
   var bid_text = ""
   var maximum_text = ""
   var defeat: Defeat? = none
   live own = view_of(sale, lot)
-  live is_maximum_alone =
-    @bid_text.is_blank() and not @maximum_text.is_blank() and @own.my_bid is not none
+  live is_change = purpose is :change_maximum
+  live is_maximum_alone = @bid_text.is_blank()
+    and (@is_change or (not @maximum_text.is_blank() and @own.my_bid is not none))
   live typed = typed_amount.read(@bid_text)
   live contest = sale.contest
   live has_best_bid = @own.my_bid is some(mine) and @contest.best_bid(lot) == mine
@@ -57,6 +62,7 @@ pub view BidDialog(sale: SaleView, lot: Lot, on.close) {
       await on.close()
     } else {
       (@defeat, @bid_text, @maximum_text) = (reply, "", "")
+      if @is_change { Window.focus("maximum") }
     }
   }
 
@@ -79,7 +85,7 @@ pub view BidDialog(sale: SaleView, lot: Lot, on.close) {
             autocomplete="off"
             value={edit @bid_text}
             data-never-store=""
-            autofocus
+            autofocus={not @is_change}
           />
           <small>
             "In whole dollars. A bid can't be taken back, and a maximum may answer it at once."
@@ -93,10 +99,10 @@ pub view BidDialog(sale: SaleView, lot: Lot, on.close) {
           contest={@contest}
           lot={lot}
           has_best_bid={@has_best_bid}
-          on.pick={@bid_text = "{value}"}
+          on.pick={if @is_change { @maximum_text = "{value}" } else { @bid_text = "{value}" }}
         />
       }
-      <MaximumField text={edit @maximum_text} own={@own}/>
+      <MaximumField text={edit @maximum_text} own={@own} has_autofocus={@is_change}/>
       <Comparison contest={@would_be} listing={sale.listing}/>
       if sale.closed_at is not none {
         <p class="alert danger" role="status">"The seller has just closed this sale."</p>
@@ -131,21 +137,24 @@ fn button_words(bid: Amount?, maximum: Amount?, is_maximum_alone: Bool) -> Text 
     (some(amount), some(most)) => "Bid {dollars(amount)}, and up to {dollars(most)}"
     (some(amount), none) => "Bid {dollars(amount)}"
     (none, some(most)) if is_maximum_alone => "Set a maximum of {dollars(most)}"
+    (none, none) if is_maximum_alone => "Set maximum"
     else => "Place bid"
   }
 }
 
-view MaximumField(edit text: Text, own: LotView) {
+view MaximumField(edit text: Text, own: LotView, has_autofocus: Bool) {
   <div>
     <label>
       "Your maximum ($), if you want one"
       <input
+        id="maximum"
         name="maximum"
         aria-label="Your maximum ($)"
         inputmode="numeric"
         autocomplete="off"
         value={edit @text}
         data-never-store=""
+        autofocus={has_autofocus}
       />
       <small class="maximum-hint">
         if own.my_maximum is some(most) {

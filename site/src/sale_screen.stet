@@ -7,7 +7,7 @@ import ../../share/contest { Lot }
 import ../../src/closing
 import ../../src/questions
 import ../../src/sales { SaleView }
-import ./bid_dialog { BidDialog }
+import ./bid_dialog { BidDialog, Purpose }
 import ./bid_history { BidHistory }
 import ./close_dialog { CloseDialog }
 import ./contest_card { ContestCard }
@@ -24,7 +24,7 @@ view SaleScreen(id: Text) at "/sales/{id}" in Shell {
   live sale = await Server.sales.one(id)
   live deals = await Server.closing.deals(id)
   live asked = await Server.questions.list(id)
-  var bidding_on: Lot? = none
+  var bid_form: (Lot, Purpose)? = none
   var is_closing = false
 
   action take_down() {
@@ -47,7 +47,9 @@ view SaleScreen(id: Text) at "/sales/{id}" in Shell {
       </ListingHeading>
       <div class="row">
         if @sale.may_bid {
-          <button class="primary" on.click={@bidding_on = :whole}>"Bid on the whole cell"</button>
+          <button class="primary" on.click={@bid_form = (:whole, :bid)}>
+            "Bid on the whole cell"
+          </button>
         }
         if @sale.may_take_down {
           <button on.click={take_down()}>"Take back to draft"</button>
@@ -71,9 +73,9 @@ view SaleScreen(id: Text) at "/sales/{id}" in Shell {
     <ContestCard sale={@sale}/>
     <section>
       <h2>"The parts"</h2>
-      <PartsTable sale={@sale} on.bid={@bidding_on = value}/>
+      <PartsTable sale={@sale} on.bid={@bid_form = (value, :bid)}/>
     </section>
-    <OwnMaximums sale={@sale} on.change={@bidding_on = value}/>
+    <OwnMaximums sale={@sale} on.change={@bid_form = (value, :change_maximum)}/>
     <About sale={@sale}/>
     <div class="columns">
       <section>
@@ -89,8 +91,8 @@ view SaleScreen(id: Text) at "/sales/{id}" in Shell {
   if @is_closing and @sale.may_close {
     <CloseDialog sale={@sale} on.close={@is_closing = false}/>
   }
-  if @bidding_on is some(lot) {
-    <BidDialog sale={@sale} lot={lot} on.close={@bidding_on = none}/>
+  if @bid_form is some((lot, purpose)) {
+    <BidDialog sale={@sale} lot={lot} purpose={purpose} on.close={@bid_form = none}/>
   }
 }
 
