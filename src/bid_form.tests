@@ -5,7 +5,7 @@ import server/scenarios { wait }
 import ../share/money { Amount }
 import ./bidding { history }
 import ./main { play }
-import ./maximums { Buyer, arm, new_sale }
+import ./maximums { Buyer, arm, controller, new_sale }
 import ./sales
 import ./strikes
 import ../share/contest { Lot }
@@ -147,5 +147,49 @@ test "after Change, each try sets the maximum if it may be set, and none bids" (
       may_be_set = not is_struck and entered > (before.contest.best_bid(arm) else 0)
       expect a.maximums()[1] == if may_be_set { entered } else { before.parts[0].my_maximum else 0 }
     }
+  })
+}
+
+// ## Bidding against one's own maximum
+
+const own_maximum_warning =
+  "Your own maximum on the other side may answer this bid, and raise what you pay."
+
+// Opens a form, and says whether it warns before anything is typed, and then says "You'd win".
+fn try_form(tab: BrowserTab, button: Str, amount: Int) -> (Bool, Bool) {
+  if tab.count(css("dialog")) > 0 { tab.click("Cancel") }
+  tab.click(button)
+  warns = tab.is_visible(own_maximum_warning)
+  tab.type("Your bid ($)", "{amount}")
+  expect tab.is_visible(own_maximum_warning) == warns
+  (warns, tab.has_text(css("dialog"), "You'd win"))
+}
+
+const whole_button = "Bid on the whole cell"
+
+test "a buyer is warned that their own maximum may answer, and may still bid" {
+  play(() => {
+    (scene, a, b, c) = new_sale()
+    a.bid(arm, 1_200, 18_000)
+    b.bid(:whole, 14_800)
+    c.bid(controller, 400)
+    (tab, other_tab) =
+      (a.client.open_tab("/sales/{scene.id}"), c.client.open_tab("/sales/{scene.id}"))
+    expect try_form(other_tab, whole_button, 16_000) == (false, true)
+    expect try_form(tab, "Bid on Turntable", 600) == (false, true)
+    expect try_form(tab, whole_button, 16_000) == (true, false)
+    tab.click("Bid $16,000")
+    expect history(scene, from: 5) == ["bo 16000", "bo 15101 auto"]
+  })
+}
+
+test "a maximum on either side gets the warning, unless the bidding has reached it" {
+  play(() => {
+    (scene, a, b, c) = new_sale()
+    a.bid(arm, 1_500, 2_500)
+    b.bid(arm, 3_000)
+    expect try_form(a.client.open_tab("/sales/{scene.id}"), whole_button, 3_800) == (false, true)
+    c.bid(:whole, 4_000, 25_000)
+    expect try_form(c.client.open_tab("/sales/{scene.id}"), "Bid on Arm", 3_500) == (true, false)
   })
 }
