@@ -1,9 +1,11 @@
 // The bid form, for a buyer who has a maximum. Ann sells the welding cell, whose parts are worth
 // $1,200, $300 and $500 as scrap. Bo, Cy and Di are the ticket's A, B and C.
 import test_tabs { BrowserTab, css }
+import extra/data_table { Query }
 import server/scenarios { wait }
 import ../share/money { Amount }
 import ./bidding { history }
+import ./bids
 import ./main { play }
 import ./maximums { Buyer, arm, controller, new_sale }
 import ./sales
@@ -191,5 +193,64 @@ test "a maximum on either side gets the warning, unless the bidding has reached 
     expect try_form(a.client.open_tab("/sales/{scene.id}"), whole_button, 3_800) == (false, true)
     c.bid(:whole, 4_000, 25_000)
     expect try_form(c.client.open_tab("/sales/{scene.id}"), "Bid on Arm", 3_500) == (true, false)
+  })
+}
+
+// The whole cell is 0, and the parts count from 1.
+type LotNumber = Int where 0 <= it <= 3
+
+fn lot_of(number: LotNumber) -> Lot {
+  if number == 0 { :whole } else { :part(number - 1) }
+}
+
+// Amounts are in thousands, so that bids often just reach a maximum.
+data Move { is_own: Bool, lot: LotNumber, amount: Thousands, headroom: Thousands }
+
+type Moves = List<Move> where it.size <= 5
+
+// Only the buyer has maximums here, since a rival's is a secret that the form can't allow for.
+test "a bid that's said to win does, and a warning comes just with a maximum that can answer" (
+  moves: Moves,
+  number: LotNumber,
+  extra: u8,
+) {
+  set_time_limit(2m)
+  play(() => {
+    (scene, a, b, _) = new_sale()
+    for move in moves {
+      (buyer, most): (Buyer, Amount?) = if move.is_own {
+        (a, Amount((move.amount + move.headroom) * 1_000))
+      } else {
+        (b, none)
+      }
+
+      _ = buyer.bid(lot_of(move.lot), Amount(move.amount * 1_000), most) catch refusal {
+        expect refusal.kind is :invalid
+        continue
+      }
+    }
+
+    (lot, sale) = (lot_of(number), a.client.send(Server.sales.one(scene.id)))
+    amount = Amount((sale.contest.bid_to_win(lot) else never) + extra)
+    button: Text = if number == 0 { whole_button } else { "Bid on {lot.name_in(sale.listing)}" }
+    tab = a.client.open_tab("/sales/{scene.id}")
+    (warns, promises) = try_form(tab, button, amount)
+    expect promises == not warns
+
+    a.bid(lot, amount)
+    if promises {
+      expect a.client.send(Server.sales.one(scene.id)).contest.is_winning(lot)
+    }
+
+    // A bid that nothing can beat has every maximum on the other side bid in full, if it has room.
+    a.bid(lot, 1_000_000)
+    rows = scene.ann.send(Server.bids.history(scene.id, Query { page_size: 50 })).rows
+    other_side_answered = rows.any(row => {
+      row.number > sale.bid_count
+        and row.is_automatic
+        and (row.lot == "Whole cell") != (number == 0)
+    })
+
+    expect warns == other_side_answered
   })
 }
