@@ -83,6 +83,7 @@ The brief and the tickets are silent on these, so each says what the app does to
 - A buyer sees their maximums on the sale's page and in "Your bids".
 - An automatic bid is marked "Automatic" in the history, and is in the sale's count of bids. The losing side's come first, with the parts in the listing's order. A maximum also answers its own buyer's bid on the other side.
 - "Bid" opens the bid form in the bid's box, and "Change" in the maximum's. After "Change", a suggested amount goes in the maximum's box, and the cursor goes back there if the maximum is refused or the buyer is beaten.
+- While a buyer has a maximum on the other side that's above its lot's best bid, the bid form warns from the start that it may answer and raise what they pay, and never says "You'd win". They may still bid.
 - The bid form says that a maximum may answer. If one has just beaten the buyer, on their lot or from the other side, the form stays open and says so.
 - A cell has from 2 to 40 parts. A listing that's refused for its parts' names is told the first part at fault. A sale that already has such names carries on, and a draft that has them opens once they've been put right.
 - What a seller has typed about a cell stays on their device until they save it, cancel or sign out.

@@ -9,6 +9,7 @@ import ../../src/bids
 import ../../src/maximums
 import ../../src/sales { LotView, SaleView }
 import ./contest_bars { Comparison }
+import ./own_maximums
 import ./typed_amount
 import ./wording { view_of }
 
@@ -27,6 +28,7 @@ pub view BidDialog(sale: SaleView, lot: Lot, purpose: Purpose, on.close) {
   live typed = typed_amount.read(@bid_text)
   live contest = sale.contest
   live has_best_bid = @own.my_bid is some(mine) and @contest.best_bid(lot) == mine
+  live faces_own_maximum = own_maximums.may_answer(sale, lot)
   live title = if lot is :whole { "the whole cell" } else { lot.name_in(sale.listing) }
   live would_be = if @typed is some(amount) and amount > (@contest.best_bid(lot) else 0) {
     @contest.with_bid(lot, amount)
@@ -72,6 +74,11 @@ pub view BidDialog(sale: SaleView, lot: Lot, purpose: Purpose, on.close) {
         <h2>"Bid on {@title}"</h2>
         <p>{going_price(sale, lot, is_mine: @has_best_bid)}</p>
       </hgroup>
+      if @faces_own_maximum {
+        <p class="alert warning" role="status">
+          "Your own maximum on the other side may answer this bid, and raise what you pay."
+        </p>
+      }
       if @defeat is some(defeat) {
         <p class="alert warning defeat" role="alert">{defeat_words(defeat, lot)}</p>
       }
@@ -109,7 +116,12 @@ pub view BidDialog(sale: SaleView, lot: Lot, purpose: Purpose, on.close) {
       } else if sale.bid_refusal is some(reason) {
         <p class="alert danger" role="status">{reason}</p>
       } else {
-        <Forecast contest={@contest} lot={lot} typed={@typed}/>
+        <Forecast
+          contest={@contest}
+          lot={lot}
+          typed={@typed}
+          faces_own_maximum={@faces_own_maximum}
+        />
       }
       <footer>
         <button class="primary" disabled={not sale.may_bid}>
@@ -210,10 +222,10 @@ view Suggestions(contest: Contest, lot: Lot, has_best_bid: Bool, on.pick: Amount
 // questioned, since it's often far above the scrap value.
 const suspicious_multiple = 5
 
-view Forecast(contest: Contest, lot: Lot, typed: Amount?) {
+view Forecast(contest: Contest, lot: Lot, typed: Amount?, faces_own_maximum: Bool) {
   <div class="forecast" role="status">
     if typed is some(amount) {
-      (tone, words) = forecast(contest, lot, amount)
+      (tone, words) = forecast(contest, lot, amount, faces_own_maximum)
       <p class="alert {tone}">{words}</p>
       if contest.best_bid(lot) is not none
           and contest.bid_to_win(lot) is some(to_win)
@@ -227,7 +239,12 @@ view Forecast(contest: Contest, lot: Lot, typed: Amount?) {
 }
 
 // What a bid would do, and the tone to say that in.
-fn forecast(contest: Contest, lot: Lot, amount: Amount) -> (Literal, Text) {
+fn forecast(
+  contest: Contest,
+  lot: Lot,
+  amount: Amount,
+  faces_own_maximum: Bool,
+) -> (Literal, Text) {
   least = contest.least_bid(lot)
     else return ("danger", "The best bid is already the most that a bid can be.")
   if amount < least {
@@ -237,6 +254,8 @@ fn forecast(contest: Contest, lot: Lot, amount: Amount) -> (Literal, Text) {
   next = contest.with_bid(lot, amount)
   needs = dollars(next.needs(lot.side()))
   match standing_of(next, lot, amount) {
+    :winning if faces_own_maximum =>
+      ("warning", "This bid would take the lead, but your own maximum may take it back.")
     :winning => ("success", "You'd win if the sale closed with this bid.")
     :below_scrap => ("warning", "That's under its scrap value, so it can't win or help your side.")
     else => ("warning", "You'd have the best bid, but your side would still need {needs} more.")

@@ -11,6 +11,15 @@ fn lots_with_maximums(sale: SaleView) -> List<Lot> {
   lots.filter(lot => view_of(sale, lot).my_maximum is not none)
 }
 
+fn is_reached(sale: SaleView, lot: Lot) -> Bool {
+  (view_of(sale, lot).my_maximum else 0) <= (sale.contest.best_bid(lot) else 0)
+}
+
+// Whether one of them may answer the user's own bid on this lot, from the other side.
+pub fn may_answer(sale: SaleView, lot: Lot) -> Bool {
+  lots_with_maximums(sale).any(other => other.side() != lot.side() and not is_reached(sale, other))
+}
+
 pub view OwnMaximums(sale: SaleView, on.change: Lot) {
   live lots = lots_with_maximums(sale)
 
@@ -35,7 +44,7 @@ pub view OwnMaximums(sale: SaleView, on.change: Lot) {
         <li>
           <div>
             <span>{name}</span>
-            if maximum <= (sale.contest.best_bid(lot) else 0) {
+            if is_reached(sale, lot) {
               <small>"The bidding has reached it."</small>
             }
           </div>
