@@ -3,6 +3,7 @@
 import test_tabs { css }
 import server/scenarios { TestClient, wait }
 import ./account { joined, signed_in }
+import ./bidding { history }
 import ./bids
 import ./catalog
 import ./closing
@@ -178,6 +179,37 @@ test "a buyer sets a maximum with a bid, sees it, changes it and removes it" wit
     expect tab.is_visible("The bidding has reached it.")
     tab.click("Remove your maximum for Arm")
     expect not tab.is_visible("Your maximums") and a.maximums() == [0, 0, 0, 0]
+  })
+}
+
+test "Remove asks first, and says what a later strike does to the maximum's bids" with test_tabs {
+  play(() => {
+    (scene, a, b, c) = new_sale()
+    c.bid(:part(2), 100)
+    a.bid(arm, 1_200, 18_000)
+    b.bid(:whole, 14_800)
+    tab = a.client.open_tab("/sales/{scene.id}")
+    tab.click("Remove your maximum for Arm")
+    expect tab.is_visible("Remove your maximum for Arm?") and a.maximums() == [0, 18_000, 0, 0]
+    expect tab.is_visible(
+      "The bids that it has placed stand for now. But if an earlier bid is struck out, "
+        + "they're struck out too, and aren't placed again."
+    )
+
+    removes = each(false, true)
+    tab.click(if removes { "Remove it" } else { "Cancel" })
+    expect tab.is_visible("Your maximum is removed.") == removes
+    expect tab.texts(css(".own-bid")) == ["$14,001 · Winning"]
+
+    scene.ann.send(Server.strikes.strike(scene.id, 1))
+    wait(5s)
+    if removes {
+      expect history(scene, from: 3) == ["cy 14800", "bo 14001 auto struck"]
+      expect tab.is_visible("If it closed now, this cell would go whole for $14,800.")
+    } else {
+      expect history(scene, from: 4) == ["bo 14001 auto struck", "bo 14001 auto"]
+      expect tab.texts(css(".own-bid")) == ["$14,001 · Winning"]
+    }
   })
 }
 
