@@ -35,7 +35,7 @@ The brief and the tickets are silent on these, so each says what the app does to
 - The same buyers win as if every maximum were bid in full, with a tie on a lot going to the bid already placed, and then to the earlier maximum.
 - Nobody else, not even the seller after closing, learns anything of a maximum except from the bids that it places. "Needs" and "would win" go by bids alone.
 - Changing a maximum places no bid by hand, unless the buyer goes to the bid's box and enters one.
-- Changing or removing a maximum leaves its bids standing, and a later bid leaves the maximum alone. It ends if its buyer is disabled, or made staff or an admin.
+- Changing or removing a maximum changes none of its bids, and a later bid leaves the maximum alone. It ends if its buyer is disabled, or made staff or an admin.
 - Maximums answer at once after each bid, new maximum, strike or bar. Each places one bid at most, at its final amount, and none if it can't beat its lot's best bid.
   1. On each lot, lower maximums are bid in full, lowest first. The highest then takes or keeps the best bid as cheaply as it can, at scrap value or more. Where the highest are equal, the one set earliest is bid in full, and the others not at all.
   2. Find the side that would win if each lot's highest maximum were bid in full. The other side's are bid in full.
@@ -81,6 +81,7 @@ The brief and the tickets are silent on these, so each says what the app does to
 - Amounts are in whole US dollars, up to $100,000,000, so a bid beats another by $1 or more. Where it would take more than that to win, a bidder is told that no single bid can win.
 - The boxes for a bid and a maximum accept "$2,500" and "2500.00".
 - A buyer sees their maximums on the sale's page and in "Your bids".
+- "Remove" asks first. It says that the maximum's bids stand for now, but that if an earlier bid is struck out, they're struck out too and aren't placed again. Nothing on the page promises more.
 - An automatic bid is marked "Automatic" in the history, and is in the sale's count of bids. The losing side's come first, with the parts in the listing's order. A maximum also answers its own buyer's bid on the other side.
 - "Bid" opens the bid form in the bid's box, and "Change" in the maximum's. After "Change", a suggested amount goes in the maximum's box, and the cursor goes back there if the maximum is refused or the buyer is beaten.
 - While a buyer has a maximum on the other side that's above its lot's best bid, the bid form warns from the start that it may answer and raise what they pay, and never says "You'd win". They may still bid.

@@ -105,7 +105,7 @@ fn latest_turn(db: State, sale_id: Str) -> Int {
   latest
 }
 
-// Its bids stand, so the other maximums have nothing to answer.
+// This changes no bid, so the other maximums have nothing to answer.
 export mutation remove(edit db: State, edit tx: Tx, sale_id: Text, lot: Lot) {
   claim succeeds == ((old db).sales.row(sale_id) is some(sale) and sale.closed_at is none)
   claim if succeeds { has_set(old db, db, (old tx).user_id, sale_id, lot, none) }

@@ -178,6 +178,7 @@ test "a buyer sets a maximum with a bid, sees it, changes it and removes it" wit
     tab.click("Welding cell")
     expect tab.is_visible("The bidding has reached it.")
     tab.click("Remove your maximum for Arm")
+    tab.click("Remove it")
     expect not tab.is_visible("Your maximums") and a.maximums() == [0, 0, 0, 0]
   })
 }

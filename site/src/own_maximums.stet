@@ -1,4 +1,5 @@
 // The user's maximums in a sale.
+import widgets/dialog
 import widgets/toasts
 import ../../share/contest { Lot }
 import ../../share/money { dollars }
@@ -26,8 +27,12 @@ pub view OwnMaximums(sale: SaleView, on.change: Lot) {
   action remove(lot: Lot) {
     queue if running
 
-    await Server.maximums.remove(sale.id, lot)
-    toasts.show("Your maximum is removed. The bids that it placed stand.")
+    title = "Remove your maximum for {lot.name_in(sale.listing)}?"
+    detail = "The bids that it has placed stand for now. But if an earlier bid is struck out, they're struck out too, and aren't placed again."
+    if await dialog.confirm(title, detail: detail, accept: "Remove it", is_destructive: true) {
+      await Server.maximums.remove(sale.id, lot)
+      toasts.show("Your maximum is removed.")
+    }
   }
 
   if @lots.is_empty() { return }
