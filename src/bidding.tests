@@ -21,7 +21,7 @@ with scenarios
 
 // The bids from this number on, as the seller sees them.
 pub fn history(scene: Scene, from: Int = 1) -> List<Text> {
-  rows = scene.ann.send(Server.bids.history(scene.id, Query { page_size: 50 })).rows.reversed()
+  rows = scene.ann.send(Server.bids.history(scene.id, Query { page_size: 100 })).rows.reversed()
   rows[from - 1..].map(row => {
     (origin, state) =
       (if row.is_automatic { " auto" } else { "" }, if row.is_struck { " struck" } else { "" })

@@ -4,6 +4,8 @@ import server/scenarios { wait }
 import ../share/listing { Listing, Name, Part, Parts }
 import ../share/money { Amount }
 import ./bidding { history }
+import ./bids
+import ./closing
 import ./examples { Scene, open_sale, welding_cell }
 import ./main { play }
 import ./maximums { Buyer, arm, new_sale }
@@ -12,10 +14,8 @@ import ./strikes { mailed, quiet_moment }
 
 with scenarios, test_tabs
 
-// Bo has bid $100 on each of ten parts, with maximums, and Cy's $2,000 for the whole is bid 11
-// of 21.
-fn sale_of_ten_parts() -> (Scene, Buyer, Buyer) {
-  (scene, _, _, _) = new_sale()
+// Bo bids $100 on each of ten parts, with maximums. Cy's $2,000 for the whole is bid 11 of 21.
+fn sale_of_ten_parts(scene: Scene) -> Scene {
   parts = List.filled_by(10, i => Part {
     id: i,
     kind: :other,
@@ -28,12 +28,13 @@ fn sale_of_ten_parts() -> (Scene, Buyer, Buyer) {
   (a, b) = (Buyer { client: scene.bo, sale_id }, Buyer { client: scene.cy, sale_id })
   for i in 0..10 { a.bid(:part(i), 100, 50_000) }
   b.bid(:whole, 2_000)
-  (Scene { ..scene, id: sale_id }, a, b)
+  Scene { ..scene, id: sale_id }
 }
 
 test "a bidder can't keep off a bar by bidding" {
   play(() => {
-    (scene, _, b) = sale_of_ten_parts()
+    scene = sale_of_ten_parts(new_sale().0)
+    b = Buyer { client: scene.cy, sale_id: scene.id }
     tab = scene.ann.open_tab("/sales/{scene.id}")
     tab.click("Next page")
     tab.click("Bar the bidder of bid 11")
@@ -69,5 +70,63 @@ test "a strike's question outlasts its row, and the seller is told if it comes t
     expect tab.screen().contains("That bid has already been struck out.")
     expect history(scene).count(bid => bid.ends_with("struck")) == 2
     expect mailed(since) == ["cy: Your bid was struck out"]
+  })
+}
+
+// A raise for the whole sets off ten automatic bids, which fill a page of the history. The seller's
+// own doings are on another device.
+type Event = raise_whole | bid_on_part | strike(u8) | bar(u8) | close
+
+type Events = List<Event> where it.size <= 4
+
+fn let_happen(scene: Scene, event: Event) {
+  sale = scene.ann.send(Server.sales.one(scene.id))
+  raise = Amount(sale.contest.proceeds() + 10)
+  _ = match event {
+    :raise_whole => scene.cy.post_call(Server.bids.place(scene.id, :whole, raise))
+    :bid_on_part => scene.di.post_call(Server.bids.place(scene.id, arm, raise))
+    :strike(pick) => scene.ann.post_call(Server.strikes.strike(scene.id, number_of(pick)))
+    :bar(pick) => scene.ann.post_call(Server.strikes.bar(scene.id, number_of(pick)))
+    :close => scene.ann.post_call(Server.closing.close_regardless(scene.id))
+  }
+}
+
+// One of the bids on the history's first two pages, which have 12 to 21 and 2 to 11.
+fn number_of(pick: u8) -> Int { 2 + (9 + Int(pick)) % 20 }
+
+// In a twin sale the same things happen, and the seller's answer goes straight to the server.
+test "a question stays whatever happens, and its answer acts on what it named or says why not" (
+  pick: u8,
+  bars: Bool,
+  events: Events,
+  confirms: Bool,
+) {
+  set_time_limit(3m)
+  play(() => {
+    (people, _, _, _) = new_sale()
+    (scene, twin, number) = (sale_of_ten_parts(people), sale_of_ten_parts(people), number_of(pick))
+    tab = scene.ann.open_tab("/sales/{scene.id}")
+    if number <= 11 { tab.click("Next page") }
+    tab.click(if bars { "Bar the bidder of bid {number}" } else { "Strike out bid {number}" })
+    question = tab.texts(css("dialog"))
+    expect question.size == 1
+    for event in events {
+      for sale in [copy scene, copy twin] { let_happen(sale, event) }
+      wait(2s)
+      expect tab.texts(css("dialog")) == question
+    }
+
+    tab.click(if not confirms { "Cancel" } else if bars { "Bar them" } else { "Strike it out" })
+    if confirms {
+      call = if bars {
+        Server.strikes.bar(twin.id, number)
+      } else {
+        Server.strikes.strike(twin.id, number)
+      }
+
+      _ = twin.ann.send(call) catch refusal { expect tab.screen().contains(refusal.message) }
+    }
+
+    expect tab.count(css("dialog")) == 0 and history(scene) == history(twin)
   })
 }
