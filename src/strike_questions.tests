@@ -67,7 +67,7 @@ test "a strike's question outlasts its row, and the seller is told if it comes t
     other_tab.click("Strike it out")
     wait(5s)
     tab.click("Strike it out")
-    expect tab.screen().contains("That bid has already been struck out.")
+    expect tab.has_text(css("#notices"), "That bid has already been struck out.")
     expect history(scene).count(bid => bid.ends_with("struck")) == 2
     expect mailed(since) == ["cy: Your bid was struck out"]
   })
@@ -124,9 +124,28 @@ test "a question stays whatever happens, and its answer acts on what it named or
         Server.strikes.strike(twin.id, number)
       }
 
-      _ = twin.ann.send(call) catch refusal { expect tab.screen().contains(refusal.message) }
+      _ = twin.ann.send(call) catch refusal {
+        expect tab.has_text(css("#notices"), refusal.message)
+      }
     }
 
     expect tab.count(css("dialog")) == 0 and history(scene) == history(twin)
+  })
+}
+
+test "a strike that's confirmed while another is still being sent is made too" {
+  play(() => {
+    (scene, _, b, _) = new_sale()
+    for amount in 2_000..=2_002 { b.bid(:whole, Amount(amount)) }
+    tab = scene.ann.open_tab("/sales/{scene.id}")
+    tab.set_network(:late_request(10s))
+    for number in [1, 3] {
+      tab.click("Strike out bid {number}")
+      tab.click("Strike it out")
+      wait(1s)
+    }
+
+    wait(15s)
+    expect history(scene) == ["cy 2000 struck", "cy 2001", "cy 2002 struck"]
   })
 }

@@ -28,8 +28,26 @@ fn knock_on(struck: Str) -> Text {
   "Every automatic bid placed along with or after {struck} will be struck out too, and the remaining maximums will bid afresh. This can't be undone."
 }
 
+type Remedy = strike(PastBid) | bar(PastBid)
+
+fn confirm(remedy: Remedy) -> Bool {
+  match remedy {
+    :strike(bid) => {
+      title = "Strike out {bid.bidder}'s bid of {dollars(bid.amount)} for {bid.lot}?"
+      detail = "It will stay in the history, and count for nothing. Any maximum of theirs for that lot will end. {knock_on("it")}"
+      await dialog.confirm(title, detail: detail, accept: "Strike it out", is_destructive: true)
+    }
+    :bar(bid) => {
+      title = "Bar {bid.bidder} from this sale?"
+      detail = "All their bids in it will be struck out, any maximums of theirs in it will end, and they can't bid again. {knock_on("the first of those bids")}"
+      await dialog.confirm(title, detail: detail, accept: "Bar them", is_destructive: true)
+    }
+  }
+}
+
 pub view BidHistory(sale_id: Str, may_strike: Bool) {
   var query = Query { page_size }
+  var proposed: Remedy? = none
   live latest = Server.bids.history(sale_id, @query)
   live found = calls.keep_previous(@latest)
   live columns = columns_for(may_strike)
@@ -44,23 +62,22 @@ pub view BidHistory(sale_id: Str, may_strike: Bool) {
     on.query: @query = value,
   )
 
-  action strike(bid: PastBid) {
-    skip if running
+  // A question that a button's handler asks is withdrawn if that button goes, and new bids push a
+  // row off the page. So a button only sets `proposed`, and this asks.
+  task ask {
+    restart on @proposed
 
-    title = "Strike out {bid.bidder}'s bid of {dollars(bid.amount)} for {bid.lot}?"
-    detail = "It will stay in the history, and count for nothing. Any maximum of theirs for that lot will end. {knock_on("it")}"
-    if await dialog.confirm(title, detail: detail, accept: "Strike it out", is_destructive: true) {
-      await Server.strikes.strike(sale_id, bid.number)
-    }
+    remedy = @proposed else return
+    if await confirm(remedy) { carry_out(remedy) }
+    @proposed = none
   }
 
-  action bar(bid: PastBid) {
-    skip if running
+  action carry_out(remedy: Remedy) {
+    queue if running
 
-    title = "Bar {bid.bidder} from this sale?"
-    detail = "All their bids in it will be struck out, any maximums of theirs in it will end, and they can't bid again. {knock_on("the first of those bids")}"
-    if await dialog.confirm(title, detail: detail, accept: "Bar them", is_destructive: true) {
-      await Server.strikes.bar(sale_id, bid.number)
+    match remedy {
+      :strike(bid) => await Server.strikes.strike(sale_id, bid.number)
+      :bar(bid) => await Server.strikes.bar(sale_id, bid.number)
     }
   }
 
@@ -71,7 +88,11 @@ pub view BidHistory(sale_id: Str, may_strike: Bool) {
         "at" => <RelativeTime at={bid.at} is_past={true} class="muted"/>
         "actions" => <div class="row remedies">
           if not bid.is_struck {
-            <button class="small" aria-label="Strike out bid {bid.number}" on.click={strike(bid)}>
+            <button
+              class="small"
+              aria-label="Strike out bid {bid.number}"
+              on.click={@proposed = :strike(bid)}
+            >
               "Strike out"
             </button>
           }
@@ -79,7 +100,7 @@ pub view BidHistory(sale_id: Str, may_strike: Bool) {
             <button
               class="small"
               aria-label="Bar the bidder of bid {bid.number}"
-              on.click={bar(bid)}
+              on.click={@proposed = :bar(bid)}
             >
               "Bar"
             </button>
