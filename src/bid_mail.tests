@@ -1,10 +1,13 @@
 import server/scenarios { Checkpoint, checkpoint, kill, set_peer, start, wait }
 import ../share/listing { Listing }
-import ./account { joined }
+import ./account { joined, signed_in }
 import ./bids
 import ./closing
 import ./examples { open_sale, parts_at_4800, welding_cell }
 import ./main { play }
+import ./maximums { arm, controller, new_sale }
+import ./people { id_of }
+import ./strikes { mailed }
 
 with scenarios
 
@@ -32,6 +35,46 @@ test "a bidder is warned once that they're losing, and again only after they've 
     expect mail_to("bo", later)
       == ["Arm: your bid of $4,300 isn't winning. As things stand, $4,401 would win."]
     expect mail_to("di", since).size == 1 and mail_to("cy", since).is_empty()
+  })
+}
+
+fn set_disabled(name: Str, is_disabled: Bool) {
+  admin = signed_in("admin")
+  admin.send(Server.people.set_disabled(id_of(admin, name), is_disabled))
+}
+
+test "a bidder who was outbid while disabled still has their warning once they're enabled" {
+  play(() => {
+    ((_, a, b, _), since) = (new_sale(), checkpoint())
+    a.bid(arm, 5_000)
+    a.bid(controller, 400)
+    set_disabled("bo", true)
+    b.bid(controller, 500)
+    set_disabled("bo", false)
+    expect mailed(since) == []
+
+    b.bid(arm, 5_001)
+    expect mailed(since) == ["bo: You've been outbid"]
+    expect mail_to("bo", since)
+      == ["Arm: your bid of $5,000 isn't winning. As things stand, $5,002 would win."]
+  })
+}
+
+test "a warning from before its reader was disabled is their one warning, even if it was held up" {
+  play(() => {
+    ((_, a, b, _), since) = (new_sale(), checkpoint())
+    a.bid(arm, 5_000)
+    a.bid(controller, 400)
+    if each(false, true) { set_peer("smtp", :down) }
+    b.bid(controller, 500)
+    wait(20s)
+    set_disabled("bo", true)
+    set_peer("smtp", :ok)
+    wait(3m)
+    set_disabled("bo", false)
+    b.bid(arm, 5_001)
+    expect mail_to("bo", since)
+      == ["Controller: your bid of $400 isn't winning. As things stand, $501 would win."]
   })
 }
 
