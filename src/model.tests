@@ -49,6 +49,7 @@ data Model {
   is_closed: Bool = false,
   barred: Set<Int> = Set(),
   strike_count: Int = 0,
+  disabled: Set<Int> = Set(),
   warned: Set<Int> = Set(),
   mail: List<(Int, Text)> = [],
 
@@ -197,7 +198,8 @@ fn Model.warn(edit self, before: Model, actor: Int) {
     person = before.best_bidder(lot) else continue
     has_stopped_winning = before.lots_won_by(person).has(lot) and not @lots_won_by(person).has(lot)
     is_set_back = @best_bidder(lot) != person or has_stopped_winning
-    if is_set_back and person != actor and @warned.add(person) { @held_up.add(person) }
+    if not is_set_back or person == actor or @disabled.has(person) { continue }
+    if @warned.add(person) { @held_up.add(person) }
   }
 }
 
@@ -227,9 +229,8 @@ fn Model.strike(edit self, position: Int, bars: Bool) -> Bool {
   own_headline = if bars { "You've been barred from a sale" } else { "Your bid was struck out" }
   for person in before.bidders() {
     if person != target.person and @lots_won_by(person) == before.lots_won_by(person) { continue }
-    @mail.push(
-      (person, if person == target.person { own_headline } else { "A bid was struck out" })
-    )
+    headline = if person == target.person { own_headline } else { "A bid was struck out" }
+    if not @disabled.has(person) { @mail.push((person, headline)) }
     @warned.swap_remove(person)
     @held_up.swap_remove(person)
   }
@@ -297,8 +298,13 @@ type Nudge = Int where -1 <= it <= 2
 // Amounts are aimed at the places where a dollar changes the answer.
 type Aim = best_bid | scrap_value | a_tie
 
-// What else happens around an offer. A strike or a bar follows it, and picks any bid so far.
-type Twist = nothing | strike(u8) | bar(u8) | seller_disabled | made_staff
+// Cy and Di sell nothing, so disabling them pauses no sale.
+type OnlyBuyer = Int where 2 <= it <= 3
+
+// What else happens around an offer. A strike or a bar follows it, and picks any bid so far. So
+// does a switch, which disables a buyer or enables them again. They're enabled for an offer of
+// their own.
+type Twist = nothing | strike(u8) | bar(u8) | seller_disabled | made_staff | switch(OnlyBuyer)
 
 // A maximum is this far above the amount that's aimed at.
 type Headroom = Int where 0 <= it <= 6
@@ -359,6 +365,7 @@ fn open(people: [TestClient], seller: Int, scraps: [Scrap]) -> Pair {
 
 fn place_all(edit pairs: List<Pair>, edit people: List<TestClient>, offers: [Offer]) {
   for offer in offers {
+    set_disabled(edit pairs, edit people, offer.person, false)
     if offer.in_outage { set_peer("smtp", :down) }
     which = if offer.in_second { 1 } else { 0 }
     if offer.twist is :seller_disabled | :made_staff {
@@ -378,6 +385,31 @@ fn place_all(edit pairs: List<Pair>, edit people: List<TestClient>, offers: [Off
 
       // Letters that wait together can arrive in any order, so no other joins a strike's.
       deliver_mail(edit pairs, is_held_up: offer.in_outage)
+    } else if offer.twist is :switch(buyer) {
+      is_disabled = pairs[0].model.disabled.has(buyer)
+      set_disabled(edit pairs, edit people, buyer, not is_disabled)
+    }
+  }
+
+  for person in 0..names.size { set_disabled(edit pairs, edit people, person, false) }
+}
+
+fn set_disabled(
+  edit pairs: List<Pair>,
+  edit people: List<TestClient>,
+  person: Int,
+  is_disabled: Bool,
+) {
+  if pairs[0].model.disabled.has(person) == is_disabled { return }
+  admin = signed_in("admin")
+  admin.send(Server.people.set_disabled(id_of(admin, names[person]), is_disabled))
+  if not is_disabled { people[person] = signed_in(names[person]) }
+  for edit pair in pairs {
+    pair.model.maximums.retain(it => it.person != person)
+    if is_disabled {
+      _ = pair.model.disabled.add(person)
+    } else {
+      pair.model.disabled.swap_remove(person)
     }
   }
 }
@@ -585,6 +617,38 @@ test "a run of bids that all have maximums ends as the model says" (
   })
 
   run((scraps, scraps), offers, [], [], restarts: false)
+}
+
+// Nor do they often set one buyer back both while disabled and afterward. So here Cy starts with
+// the best bid for every lot, and Di bids against Cy.
+type Upset = nothing | switch | strike(u8)
+type Upsets = List<(u8, Aim, Upset)> where it.size <= 8
+
+test "a buyer who is disabled and enabled as others bid is warned as the model says" (
+  starts_disabled: Bool,
+  upsets: Upsets,
+) {
+  set_time_limit(3m)
+  var offers = List.filled_by(4, lot => Offer {
+    in_second: false,
+    person: 2,
+    lot: u8(lot),
+    aim: :scrap_value,
+    nudge: 1,
+  })
+
+  if starts_disabled { offers[3].twist = :switch(2) }
+  for (lot, aim, upset) in upsets {
+    twist: Twist = match upset {
+      :nothing => :nothing
+      :switch => :switch(2)
+      :strike(pick) => :strike(pick)
+    }
+
+    offers.push(Offer { in_second: false, person: 3, lot, aim, nudge: 0, twist })
+  }
+
+  run(([3, 2, 1], [0, 0]), offers, [], [], restarts: false)
 }
 
 // ## With no server, for many more runs

@@ -201,6 +201,13 @@ pub fn paused_sales_take_nothing(before: State, after: State, accounts: Members)
     })
 }
 
+// Nobody is mailed while they're disabled, so a warning that was counted then would never come.
+pub fn the_disabled_keep_their_warnings(before: State, after: State, accounts: Members) -> Bool {
+  after.warned.all_changes(before.warned, ((_, person_id), _, mark) => {
+    mark is none or accounts.get(person_id)?.disabled != true
+  })
+}
+
 pub fn closed_sales_are_final(before: State, after: State) -> Bool {
   after.sales.all_old_rows(before.sales, sale => sale.closed_at is none)
 }

@@ -199,6 +199,12 @@ pub State is saved_state.Stored {
     were_placed = sale_rules.best_bids_were_placed(before, after)
     tx.guard_rule("a best bid is one that was placed, and isn't struck out", were_placed)
 
+    kept_warnings = tx.keeps_rule(
+      "nobody is counted as warned while they're disabled",
+      sale_rules.the_disabled_keep_their_warnings(before, after, tx.members),
+    )
+    proved require kept_warnings
+
     // ## Maximums
 
     kept_setters = tx.keeps_rule(

@@ -358,6 +358,22 @@ test "only its seller closes a sale" {
   expect breaks(rule, "bo", current => current.sales.put("quiet", closed))
 }
 
+test "nobody is counted as warned while they're disabled" {
+  var before = State {}, tx = saved_state.fake_tx("cy", Moment.epoch())
+  bidder = members.add_account(edit tx, "bo@example.com", members.no_password(), database)
+  members.disable(edit tx, bidder.id, members.allowed_by_app(), database)
+  before.warned.put(("earlier", bidder.id), true)
+  var after = copy before
+  after.warned.remove(("earlier", bidder.id))
+  after.warned.put(("cell", "di"), true)
+  saved_state.run_rules(before, after, edit tx)
+  expect tx.broken_rule is none
+
+  after.warned.put(("cell", bidder.id), true)
+  saved_state.run_rules(before, after, edit tx)
+  expect tx.broken_rule?.text() == "nobody is counted as warned while they're disabled"
+}
+
 test "nobody bids or asks while a sale's seller is disabled" {
   var before = State {}, tx = saved_state.fake_tx("cy", Moment.epoch())
   seller = members.add_account(edit tx, "ann@example.com", members.no_password(), database)
