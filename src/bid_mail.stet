@@ -23,9 +23,10 @@ pub fn warn_of_bids(edit db: State, edit tx: Tx, sale_id: Str, earlier: Sale, la
       standing_of(before, held.lot, held.amount),
       standing_of(after, held.lot, bid.amount),
     ) else continue
-    db.warned.put((sale_id, bid.bidder_id), true)
     subject: Text = "{headline}: {earlier.listing.title}"
-    queue_warning(edit tx, bid.bidder_id, sale_id, subject, warning(earlier, after, bid))
+    if queue_warning(edit tx, bid.bidder_id, sale_id, subject, warning(earlier, after, bid)) {
+      db.warned.put((sale_id, bid.bidder_id), true)
+    }
   }
 }
 

@@ -21,13 +21,13 @@ Letters is jobs.Queue {
 
 // The letter ends with a link to the sale.
 pub fn queue(edit tx: Tx, person_id: Str, sale_id: Str, subject: Str, text: Str) {
-  add(edit tx, owner: person_id, person_id, sale_id, subject, text)
+  _ = add(edit tx, owner: person_id, person_id, sale_id, subject, text)
 }
 
 // A warning is only true until its reader bids again, a strike changes what they're winning, or the
 // sale closes. Letters can be held up and then sent in any order, so one that's still waiting then
-// has to be withdrawn.
-pub fn queue_warning(edit tx: Tx, person_id: Str, sale_id: Str, subject: Str, text: Str) {
+// has to be withdrawn. Returns whether it was queued.
+pub fn queue_warning(edit tx: Tx, person_id: Str, sale_id: Str, subject: Str, text: Str) -> Bool {
   add(edit tx, owner: warning_owner(person_id, sale_id), person_id, sale_id, subject, text)
 }
 
@@ -37,13 +37,15 @@ pub fn withdraw_warning(edit tx: Tx, person_id: Str, sale_id: Str) {
 
 fn warning_owner(person_id: Str, sale_id: Str) -> Text { "{person_id} in {sale_id}" }
 
-fn add(edit tx: Tx, owner: Str, person_id: Str, sale_id: Str, subject: Str, text: Str) {
-  member = tx.members.get(person_id) else return
-  if member.disabled { return }
+// Returns false for someone who is disabled, since they aren't mailed.
+fn add(edit tx: Tx, owner: Str, person_id: Str, sale_id: Str, subject: Str, text: Str) -> Bool {
+  member = tx.members.get(person_id) else return false
+  if member.disabled { return false }
 
   // A subject has to be one line, whatever a seller has put in a title.
   one_line = subject.words().list().join(" ")
   Letters {}.add(edit tx, owner, Letter { to: member.name, sale_id, subject: one_line, text })
+  true
 }
 
 // Sends the letters until the server stops. account_mail logs what's wrong with the settings.
