@@ -1,11 +1,9 @@
 # Notes
 
 ## Open questions for the owner
-The brief and the tickets are silent on these, so each says what the app does today.
+The brief and the tickets are silent on this, so it says what the app does today.
 
-1. **Should a buyer's download name the other bidders, or have a winner's address?** It doesn't. The ticket offers the file to anyone who can see the sale, but only the seller may know who bid, and those rules come first. So the seller's file is as the ticket shows. Anyone else's has "Bidder 2" and no address on other people's bids.
-2. **What does a buyer's download call their own bids?** It has their name, and their address where they won, since the history's "You" would tell their purchasing office nothing.
-3. **Should more fields get an apostrophe?** Only one that begins with =, +, - or @ does, as the ticket says. A spreadsheet that's set to split at semicolons could still run the end of a name such as `x;=1+1`.
+1. **Should everyone in an open sale be given a fresh warning, once, at this upgrade?** They aren't. An earlier release counted a warning that it didn't send to a disabled bidder, and its data doesn't say which those were. Such a bidder still isn't warned in that sale until they bid again, set a maximum or are mailed about a strike. Clearing every count would mend that, but others might be warned twice.
 
 ## Rules that must always hold
 
@@ -116,3 +114,12 @@ The brief and the tickets are silent on these, so each says what the app does to
 - **Anyone with an account may sell.** A cell belongs to the one account that listed it, so a colleague can't close the sale, and nor can staff. Disabling an account leaves its bids standing.
 - **The daily allowances stay as they are,** at about 20 MB of rows at most. Someone with many accounts can still fill the server's memory, and then nobody can bid or close. Letting people in only by invitation would stop that (share/joining.stet).
 - **A photo keeps its location.** Every member gets the file as it was uploaded, and the seller is told so.
+- **Only the seller's download names other bidders, or has their addresses.** Anyone else's has "Bidder 2" and no address on other people's bids.
+- **A buyer's own rows in a download have their name,** and their address where they won.
+- **No more fields get an apostrophe.** README.md gives the limit.
+- **The rest of the questions in REVIEWS.md are left as they are:**
+  - A strike can uncover a maximum, and can take away the bids of one that has been removed. README.md gives both limits.
+  - Two bidders with one name look the same to the seller, and a buyer named "You" is shown as "You".
+  - A buyer isn't mailed when their maximum ends because they were disabled.
+  - A maximum that looks mistyped gets no warning, and "2500,000" is read as $2,500,000.
+  - Photos are kept in the order in which they finish uploading.

@@ -1,4 +1,5 @@
 # Reviews
+Each review says what was true at its commit. The bug below has since been fixed, and the owner has answered every question. NOTES.md has the rules as they are now.
 
 ## 2027-01-09, a second review, at commit 0c1afee
 **One bug was found.** It only affects a buyer whose account has been disabled and enabled again.

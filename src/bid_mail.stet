@@ -47,7 +47,8 @@ table setback(before: Standing, after: Standing) -> Str? {
 }
 
 // The holder of a best bid is due a warning just when a new bid passes theirs, or stops it from
-// winning. `warn_of_bid` still sends none for their own bid, or if they've been warned already.
+// winning. `warn_of_bids` still sends none for their own bid, if they've been warned already, or if
+// they're disabled.
 pub proof fn setback_is_exact(before: Contest, held: Lot, best: Amount, lot: Lot, amount: Amount) {
   require before.has(held) and before.best_bid(held) == some(best)
   require before.has(lot) and amount > (before.best_bid(lot) else 0)
