@@ -1,10 +1,5 @@
 # Notes
 
-## Open questions for the owner
-The brief and the tickets are silent on this, so it says what the app does today.
-
-1. **Should everyone in an open sale be given a fresh warning, once, at this upgrade?** They aren't. An earlier release counted a warning that it didn't send to a disabled bidder, and its data doesn't say which those were. Such a bidder still isn't warned in that sale until they bid again, set a maximum or are mailed about a strike. Clearing every count would mend that, but others might be warned twice.
-
 ## Rules that must always hold
 
 ### The contest
@@ -94,7 +89,7 @@ The brief and the tickets are silent on this, so it says what the app does today
 - A paused sale is left out of the list of open sales and its search. Its page and "Your bids" say "Paused", and don't say why. Enabling its seller resumes it as it was, and nobody is mailed about either.
 - A sale that's taken down and opened again has a new address.
 - The best bidder may raise their own bid, since their side may still be behind. One person may bid on both sides.
-- A bidder is mailed when someone else outbids them, or takes the lead from a bid of theirs that was winning, but only once in a sale until they bid again or are mailed about a strike. That goes by the result once maximums have answered, and the buyer who has just acted is never warned. Setting a maximum counts as bidding again, and an automatic bid doesn't. Someone who is disabled isn't warned, and enabling them mails nothing. Everyone who bid is mailed when it closes, unless their account is disabled. A warning that's still waiting to be sent is dropped once its reader bids again or the sale closes. Any mail is given up if the relay refuses it, or is down for three days.
+- A bidder is mailed when someone else outbids them, or takes the lead from a bid of theirs that was winning, but only once in a sale until they bid again or are mailed about a strike. That goes by the result once maximums have answered, and the buyer who has just acted is never warned. Setting a maximum counts as bidding again, and an automatic bid doesn't. Someone who is disabled isn't warned, and enabling them mails nothing. An upgrade gives nobody a fresh warning. Everyone who bid is mailed when it closes, unless their account is disabled. A warning that's still waiting to be sent is dropped once its reader bids again or the sale closes. Any mail is given up if the relay refuses it, or is down for three days.
 - The seller confirms each strike and each bar, and is told what it does to maximums and automatic bids, whether or not there are any. The question stays until it's answered. If what it named can no longer be done, the seller is told why, and nothing changes. A struck bid stays in the history, marked "Struck out" for everyone. A bar is on one account, which may still ask questions, and bid in other sales. Only the seller and that bidder are told of it.
 - A strike or a bar sends one mail to its bidder, and one to anyone else who starts or stops winning a lot because of it, once maximums have bid afresh, unless their account is disabled. That replaces any warning that's still waiting for them in that sale, and they can then be warned afresh. It's never dropped for a later mail, so it says how things stood just after the strike.
 - "Download the bids" gives a CSV file that's named after the cell's title, or its first 200 bytes. It's in UTF-8 with a byte-order mark and CR LF. Its columns are Bid, Time, Lot, Amount, Bidder, Email, Automatic and Result. Time is in UTC, as 2027-03-01 09:00:00, Amount has only digits, Automatic is "yes" or "no", and Result is "Won", "Struck out" or blank. A field that begins with =, +, - or @ gets an apostrophe in front, even if it's a number, and one with a comma, a quote or a line break is quoted.
@@ -117,9 +112,8 @@ The brief and the tickets are silent on this, so it says what the app does today
 - **Only the seller's download names other bidders, or has their addresses.** Anyone else's has "Bidder 2" and no address on other people's bids.
 - **A buyer's own rows in a download have their name,** and their address where they won.
 - **No more fields get an apostrophe.** README.md gives the limit.
-- **The rest of the questions in REVIEWS.md are left as they are:**
-  - A strike can uncover a maximum, and can take away the bids of one that has been removed. README.md gives both limits.
-  - Two bidders with one name look the same to the seller, and a buyer named "You" is shown as "You".
-  - A buyer isn't mailed when their maximum ends because they were disabled.
-  - A maximum that looks mistyped gets no warning, and "2500,000" is read as $2,500,000.
-  - Photos are kept in the order in which they finish uploading.
+- A strike can uncover a maximum, and can take away the bids of one that has been removed. README.md gives both limits.
+- Two bidders with one name look the same to the seller, and a buyer named "You" is shown as "You".
+- A buyer isn't mailed when their maximum ends because they were disabled.
+- A maximum that looks mistyped gets no warning, and "2500,000" is read as $2,500,000.
+- Photos are kept in the order in which they finish uploading.
