@@ -3,9 +3,9 @@ import extra/data_table { Query }
 import server/access_test { Customer }
 import server/scenarios { TestClient, anonymous }
 import server/two_worlds
-import ../share/listing { Kind, Listing, Name, Part, Parts }
+import ../share/listing { Kind, Listing }
 import ./account { joined, signed_in }
-import ./examples { open_sale, picture, welding_cell }
+import ./examples { cell_of_parts, open_sale, picture, welding_cell }
 import ./main { play }
 import ./photos
 import ./questions
@@ -214,17 +214,9 @@ test "only the seller can tell who asked a question, even once it's answered" wi
   })
 }
 
+// This has a part of each kind, and the name is in its title and in each part's.
 fn cell_of(name: Str) -> Listing {
-  title = Name.of("Cell of {name}") else never
-  parts = Kind.all.map(kind => Part {
-    id: Int(kind),
-    kind,
-    name: Name.of("{kind.label} of {name}") else never,
-    condition: "",
-    scrap: 100,
-  })
-
-  Listing { ..welding_cell(), title, parts: Parts.of(parts) else never }
+  cell_of_parts(Kind.all.size, scrap: 100, title: "Cell of {name}")
 }
 
 // List what a lower role may use after `except`, so that a route that's added later is refused too.

@@ -1,8 +1,5 @@
-import ./examples { welding_cell }
+import ./examples { arm, controller, welding_cell }
 import ./sale { Bid }
-
-const arm = Lot.part(0)
-const controller = Lot.part(1)
 
 // The welding cell's parts are worth $1,200, $300 and $500 as scrap.
 fn answer(best: [(Str, Lot, Amount)], maximums: [(Str, Lot, Amount)]) -> List<Text> {

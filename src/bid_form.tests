@@ -6,8 +6,9 @@ import server/scenarios { wait }
 import ../share/money { Amount }
 import ./bidding { history }
 import ./bids
+import ./examples { arm, controller }
 import ./main { play }
-import ./maximums { Buyer, arm, controller, new_sale }
+import ./maximums { Buyer, new_sale }
 import ./sales
 import ./strikes
 import ../share/contest { Lot }

@@ -1,46 +1,36 @@
-import server/scenarios { Checkpoint, checkpoint, kill, set_peer, start, wait }
+import server/scenarios { checkpoint, kill, set_peer, start, wait }
 import ../share/listing { Listing }
-import ./account { joined, signed_in }
+import ./account { joined }
 import ./bids
 import ./closing
-import ./examples { open_sale, parts_at_4800, welding_cell }
+import ./examples {
+  arm, controller, first_lines_to, headlines, open_sale, parts_at_4800, welding_cell,
+}
 import ./main { play }
-import ./maximums { arm, controller, new_sale }
-import ./people { id_of }
-import ./strikes { mailed }
+import ./maximums { new_sale }
+import ./people { disable, enable }
 
 with scenarios
-
-// The first line of each mail that someone has been sent.
-pub fn mail_to(name: Str, since: Checkpoint) -> List<Text> {
-  wait(1m)
-  since.outgoing_calls("MAIL {name}@example.com").map(sent => Text(sent.body.lines()[0]))
-}
 
 test "a bidder is warned once that they're losing, and again only after they've bid again" {
   play(() => {
     (scene, since) = (parts_at_4800(), checkpoint())
     _ = scene.bo.send(Server.bids.place(scene.id, :part(0), 4_100))
     _ = scene.di.send(Server.bids.place(scene.id, :whole, 4_500))
-    expect mail_to("bo", since).is_empty()
+    expect first_lines_to("bo", since).is_empty()
 
     _ = scene.di.send(Server.bids.place(scene.id, :whole, 5_000))
     _ = scene.di.send(Server.bids.place(scene.id, :part(0), 4_150))
-    expect mail_to("bo", since)
+    expect first_lines_to("bo", since)
       == ["Arm: your bid of $4,100 isn't winning. As things stand, $4,201 would win."]
 
     later = checkpoint()
     _ = scene.bo.send(Server.bids.place(scene.id, :part(0), 4_300))
     _ = scene.cy.send(Server.bids.place(scene.id, :part(0), 4_400))
-    expect mail_to("bo", later)
+    expect first_lines_to("bo", later)
       == ["Arm: your bid of $4,300 isn't winning. As things stand, $4,401 would win."]
-    expect mail_to("di", since).size == 1 and mail_to("cy", since).is_empty()
+    expect first_lines_to("di", since).size == 1 and first_lines_to("cy", since).is_empty()
   })
-}
-
-fn set_disabled(name: Str, is_disabled: Bool) {
-  admin = signed_in("admin")
-  admin.send(Server.people.set_disabled(id_of(admin, name), is_disabled))
 }
 
 test "a bidder who was outbid while disabled still has their warning once they're enabled" {
@@ -48,14 +38,14 @@ test "a bidder who was outbid while disabled still has their warning once they'r
     ((_, a, b, _), since) = (new_sale(), checkpoint())
     a.bid(arm, 5_000)
     a.bid(controller, 400)
-    set_disabled("bo", true)
+    disable("bo")
     b.bid(controller, 500)
-    set_disabled("bo", false)
-    expect mailed(since) == []
+    enable("bo")
+    expect headlines(since) == []
 
     b.bid(arm, 5_001)
-    expect mailed(since) == ["bo: You've been outbid"]
-    expect mail_to("bo", since)
+    expect headlines(since) == ["bo: You've been outbid"]
+    expect first_lines_to("bo", since)
       == ["Arm: your bid of $5,000 isn't winning. As things stand, $5,002 would win."]
   })
 }
@@ -68,12 +58,12 @@ test "a warning from before its reader was disabled is their one warning, even i
     if each(false, true) { set_peer("smtp", :down) }
     b.bid(controller, 500)
     wait(20s)
-    set_disabled("bo", true)
+    disable("bo")
     set_peer("smtp", :ok)
     wait(3m)
-    set_disabled("bo", false)
+    enable("bo")
     b.bid(arm, 5_001)
-    expect mail_to("bo", since)
+    expect first_lines_to("bo", since)
       == ["Controller: your bid of $400 isn't winning. As things stand, $501 would win."]
   })
 }
@@ -102,7 +92,7 @@ test "a warning doesn't ask for more than a bid can be" {
       (100_000_000, "no single bid can win"),
     )
     _ = scene.cy.send(Server.bids.place(scene.id, :part(0), Amount.of(arm_bid) else never))
-    expect mail_to("di", since)
+    expect first_lines_to("di", since)
       == ["Whole cell: your bid of $16,000 isn't winning. As things stand, {advice}."]
   })
 }
@@ -113,9 +103,9 @@ test "everyone who bid is told the result, even if the server stops just after c
     scene.ann.send(Server.closing.close_regardless(scene.id))
     kill()
     start([])
-    expect mail_to("bo", since).last() == "Arm: $4,000"
-    expect mail_to("cy", since).last() == "None of your bids won."
-    expect mail_to("di", since).is_empty()
+    expect first_lines_to("bo", since).last() == "Arm: $4,000"
+    expect first_lines_to("cy", since).last() == "None of your bids won."
+    expect first_lines_to("di", since).is_empty()
   })
 }
 
@@ -128,8 +118,8 @@ test "a winner isn't told afterward that they've been outbid, though the relay w
     _ = scene.bo.send(Server.bids.place(scene.id, :part(0), 4_200))
     scene.ann.send(Server.closing.close_regardless(scene.id))
     set_peer("smtp", :ok)
-    expect mail_to("bo", since) == ["Arm: $4,200"]
-    expect mail_to("cy", since) == ["None of your bids won."]
+    expect first_lines_to("bo", since) == ["Arm: $4,200"]
+    expect first_lines_to("cy", since) == ["None of your bids won."]
   })
 }
 
@@ -140,6 +130,7 @@ test "a title with a line break in it doesn't stop the mail" {
     since = checkpoint()
     _ = bo.send(Server.bids.place(id, :whole, 2_000))
     ann.send(Server.closing.close_regardless(id))
-    expect mail_to("bo", since) == ["Whole cell: $2,000"] and mail_to("eve", since).is_empty()
+    expect first_lines_to("bo", since) == ["Whole cell: $2,000"]
+      and first_lines_to("eve", since).is_empty()
   })
 }

@@ -4,18 +4,19 @@ import calls { Seen }
 import tasks
 import test_tabs
 import extra/data_table { Query }
-import server/scenarios { TestClient, checkpoint, kill, move_clock, set_peer, start }
-import ../share/listing { Listing, Name, Part, Parts }
-import ./account { joined, signed_in }
+import server/scenarios { TestClient, checkpoint, kill, move_clock, start }
+import ./account { joined }
 import ./bids
 import ./closing
-import ./examples { Scene, open_sale, welding_cell }
+import ./examples {
+  Scene, arm, cell_of_parts, controller, headlines, last_mail_to, open_sale, quiet_moment,
+}
 import ./main { play }
-import ./maximums { Buyer, arm, controller, new_sale }
+import ./maximums { new_sale }
 import ./pausing
-import ./people { id_of }
+import ./people { disable, enable }
 import ./sales
-import ./strikes { last_mail, mailed, quiet_moment }
+import ./strikes
 
 with scenarios
 
@@ -37,10 +38,10 @@ test "a maximum answers each bid on its lot, until one equals it" {
     expect b.bid(arm, 2_500, 4_000) == :outbid(4_001)
     expect history(scene, from: 2)
       == ["cy 2000", "bo 2001 auto", "cy 2500", "cy 4000 auto", "bo 4001 auto"]
-    expect mailed(since) == []
+    expect headlines(since) == []
 
     expect c.bid(arm, 5_000) is none and history(scene, from: 7) == ["di 5000"]
-    expect mailed(since) == ["bo: You've been outbid"]
+    expect headlines(since) == ["bo: You've been outbid"]
     sale = scene.ann.send(Server.sales.one(scene.id))
     expect (sale.bid_count, sale.bidder_count) == (7, 3)
   })
@@ -48,16 +49,8 @@ test "a maximum answers each bid on its lot, until one equals it" {
 
 // Uses this many of a buyer's bids in another sale, mostly by setting off 40 maximums at a time.
 fn use_bids(scene: Scene, buyer: TestClient, count: Int) {
-  parts = List.filled_by(40, i => Part {
-    id: i,
-    kind: :other,
-    name: Name.of("{i}") else never,
-    condition: "",
-    scrap: 0,
-  })
-
   seller = joined("seller-{count}")
-  sale_id = open_sale(seller, Listing { ..welding_cell(), parts: Parts.of(parts) else never })
+  sale_id = open_sale(seller, cell_of_parts(40, scrap: 0))
   for i in 0..40 {
     _ = scene.di.send(Server.bids.place(sale_id, :part(i), 1, 1_000))
   }
@@ -106,15 +99,15 @@ test "maximums on the two sides answer each other, and a tie goes to the whole" 
     expect b.bid(:whole, 14_800, 20_000) is none
     expect history(scene, from: 3) == ["bo 18000 auto", "cy 18800 auto"]
     expect a.client.send(Server.sales.one(scene.id)).contest.needs(:parts) == 1
-    expect mailed(since) == ["bo: Your side has lost the lead"]
-    expect last_mail("bo", since)[0]
+    expect headlines(since) == ["bo: Your side has lost the lead"]
+    expect last_mail_to("bo", since)[0]
       == "Arm: your bid of $18,000 isn't winning. As things stand, $18,001 would win."
 
     later = checkpoint()
-    expect c.bid(controller, 1_500) == :overtaken(20_000) and mailed(later) == []
+    expect c.bid(controller, 1_500) == :overtaken(20_000) and headlines(later) == []
     expect c.set(controller, 3_000) is none
     expect history(scene, from: 5) == ["di 1500", "cy 20000 auto", "di 1501 auto"]
-    expect mailed(later) == ["cy: Your side has lost the lead"]
+    expect headlines(later) == ["cy: Your side has lost the lead"]
   })
 }
 
@@ -126,28 +119,27 @@ test "the parts share what their side needs, for as long as they can" {
     expect b.bid(:whole, 13_500) == :overtaken(13_501)
     expect history(scene, from: 4) == ["bo 10501 auto", "di 2500 auto"]
     b.bid(:whole, 17_000)
-    expect history(scene, from: 7) == ["bo 13501 auto", "di 3000 auto"] and mailed(since) == []
+    expect history(scene, from: 7) == ["bo 13501 auto", "di 3000 auto"] and headlines(since) == []
     expect b.bid(:whole, 19_500) is none and history(scene, from: 10) == ["bo 16000 auto"]
-    expect mailed(since) == ["bo: Your side has lost the lead", "di: Your side has lost the lead"]
+    expect headlines(since)
+      == ["bo: Your side has lost the lead", "di: Your side has lost the lead"]
   })
 }
 
 test "a maximum outlasts a restart, and stops answering once it's removed or ended" {
   play(() => {
-    ((scene, a, b, c), admin) = (new_sale(), signed_in("admin"))
+    (scene, a, b, c) = new_sale()
     a.bid(arm, 1_500, 5_000)
     kill()
     start([])
     b.bid(arm, 2_000)
     a.remove(arm)
     b.bid(arm, 2_002, 9_000)
-    for is_disabled in [true, false] {
-      admin.send(Server.people.set_disabled(id_of(admin, "cy"), is_disabled))
-    }
-
+    disable("cy")
+    enable("cy")
     c.bid(arm, 2_003)
     expect history(scene) == ["bo 1500", "cy 2000", "bo 2001 auto", "cy 2002", "di 2003"]
-    admin.send(Server.people.set_disabled(id_of(admin, "ann"), true))
+    disable("ann")
     expect c.set(arm, 5_000) fails e and e.message == pausing.refusal
   })
 }
@@ -169,13 +161,13 @@ test "for warnings, setting a maximum counts as bidding again, and an automatic 
     c.bid(controller, 500)
     b.bid(arm, 2_000)
     b.bid(arm, 6_000)
-    expect mailed(since) == ["bo: You've been outbid"]
+    expect headlines(since) == ["bo: You've been outbid"]
 
     later = checkpoint()
     a.set(arm, 7_000)
-    expect mailed(later) == ["cy: You've been outbid"]
+    expect headlines(later) == ["cy: You've been outbid"]
     b.bid(arm, 7_000)
-    expect mailed(later) == ["bo: You've been outbid", "cy: You've been outbid"]
+    expect headlines(later) == ["bo: You've been outbid", "cy: You've been outbid"]
   })
 }
 
@@ -234,7 +226,7 @@ test "a strike takes the automatic bids that came after it, and leaves those pla
     scene.ann.send(Server.strikes.strike(scene.id, 2))
     expect history(scene)
       == ["cy 3000", "bo 21000 struck", "cy 21800 auto struck", "di 400", "cy 21900 auto struck"]
-    expect mailed(since) == ["bo: Your bid was struck out"]
+    expect headlines(since) == ["bo: Your bid was struck out"]
     c.bid(controller, 2_000)
     expect history(scene, from: 6) == ["di 2000", "cy 3700 auto"]
   })
@@ -246,7 +238,7 @@ test "after a bar, a maximum that was spent bids afresh" {
     a.bid(arm, 1_500, 14_000)
     c.bid(arm, 1_600, 100_000_000)
     b.bid(:whole, 2_500)
-    expect mailed(since) == ["bo: You've been outbid"]
+    expect headlines(since) == ["bo: You've been outbid"]
 
     later = checkpoint()
     scene.ann.send(Server.strikes.bar(scene.id, each(2, 4)))
@@ -258,7 +250,7 @@ test "after a bar, a maximum that was spent bids afresh" {
       "cy 2500",
       "bo 1701 auto",
     ]
-    expect mailed(later) == ["bo: A bid was struck out", "di: You've been barred from a sale"]
+    expect headlines(later) == ["bo: A bid was struck out", "di: You've been barred from a sale"]
     expect c.maximums() == [0, 0, 0, 0]
   })
 }
@@ -280,8 +272,9 @@ test "striking out an automatic bid takes those placed along with it, and ends j
       "bo 2001 auto",
     ]
     expect b.maximums() == [0, 0, 900, 0]
-    expect mailed(since) == ["bo: A bid was struck out", "cy: Your bid was struck out"]
-    expect last_mail("cy", since)[0].ends_with("for nothing. Your maximum for this lot has ended.")
+    expect headlines(since) == ["bo: A bid was struck out", "cy: Your bid was struck out"]
+    expect last_mail_to("cy", since)[0]
+      .ends_with("for nothing. Your maximum for this lot has ended.")
   })
 }
 
@@ -348,7 +341,7 @@ test "bids that follow a strike go past the seller's allowance, who then waits a
     tab.click("Strike it out")
     expect tab.screen().contains(no_strikes_left)
     tab.close()
-    expect history(scene) == afresh and mailed(since) == []
+    expect history(scene) == afresh and headlines(since) == []
 
     // A scene starts just after 09:00 UTC.
     move_clock(15h)

@@ -1,20 +1,17 @@
 // Ann sells the ticket's cell, whose parts are worth $1,200, $300 and $500 as scrap.
 import test_tabs
 import server/scenarios { TestClient, becomes_true, checkpoint, move_clock, wait }
-import ../share/listing { Listing, Name }
+import ../share/listing { Name }
 import ./account { joined, joined_as, signed_in }
 import ./bidding { sale_whose_seller_has_used }
 import ./closing
-import ./examples { open_sale, welding_cell }
+import ./examples { arm, controller, open_sale, turntable, welding_cell }
 import ./main { play }
-import ./maximums { Buyer, arm, controller }
-import ./people { id_of }
+import ./maximums { Buyer }
+import ./people { disable }
 import ./strikes
-import ../share/contest { Lot }
 
 with scenarios
-
-const fixture = Lot.part(2)
 
 data Seller { client: TestClient, sale_id: Text }
 
@@ -118,7 +115,7 @@ test "names are quoted, and marked so that a spreadsheet won't run them" {
   play(() => {
     (seller, a, _, _) = new_sale(`Bras "géant", 6 axes`, "-40 °C fixture", a_name: "=1+1")
     a.bid(arm, 1_200)
-    a.bid(fixture, 499)
+    a.bid(turntable, 499)
     seller.close()
     expect seller.rows() == [
       `1,T,"Bras ""géant"", 6 axes",1200,'=1+1,a@example.com,no,Won`,
@@ -129,7 +126,7 @@ test "names are quoted, and marked so that a spreadsheet won't run them" {
 
 test "an open or paused sale has no file, and one that closes with no bids has only the header" {
   play(() => {
-    (ann, bo, admin) = (joined("ann"), joined("bo"), signed_in("admin"))
+    (ann, bo) = (joined("ann"), joined("bo"))
     (id, other_id) = (open_sale(ann), open_sale(ann))
     for reader in [copy ann, copy bo] {
       refusal = reader.get("/sales/{id}/bids.csv")
@@ -146,7 +143,7 @@ test "an open or paused sale has no file, and one that closes with no bids has o
       == `attachment; filename="Welding cell bids.csv"; filename*=UTF-8''Welding%20cell%20bids.csv`
 
     // Disabling its seller pauses only the sale that's still open.
-    admin.send(Server.people.set_disabled(id_of(admin, "ann"), true))
+    disable("ann")
     expect bo.get("/sales/{other_id}/bids.csv").status() == 403
     expect bo.get("/sales/{id}/bids.csv").body == first_line
   })
@@ -190,9 +187,9 @@ const link = "Download the bids"
 
 test "a sale's page offers the file to everyone once it closes, and not before" with test_tabs {
   play(() => {
-    (ann, bo, admin) = (joined("ann"), joined("bo"), signed_in("admin"))
+    (ann, bo) = (joined("ann"), joined("bo"))
     (id, paused_id) = (open_sale(ann), open_sale(joined("cy")))
-    admin.send(Server.people.set_disabled(id_of(admin, "cy"), true))
+    disable("cy")
     paused = bo.open_tab("/sales/{paused_id}")
     expect paused.is_visible("Paused") and not paused.is_visible(link)
 

@@ -1,12 +1,16 @@
-// What the tests share.
+// What the tests share, apart from accounts, which come from account.tests and people.tests.
 import calls { Seen }
 import codec
-import server/scenarios { TestClient }
-import ../share/listing { Listing, Part, max_photo_bytes }
+import server/scenarios { Checkpoint, TestClient, checkpoint, wait }
+import ../share/contest { Lot }
+import ../share/listing { Kind, Listing, Name, Part, Parts, max_photo_bytes }
+import ../share/money { ScrapValue }
 import ./account { joined }
 import ./bids
 import ./drafts
 import ./sales
+
+// ## Cells
 
 // Its scrap values add up to $2,000.
 pub fn welding_cell() -> Listing {
@@ -23,12 +27,31 @@ pub fn welding_cell() -> Listing {
   }
 }
 
+pub const arm = Lot.part(0)
+pub const controller = Lot.part(1)
+pub const turntable = Lot.part(2)
+
+// Each part has this scrap value. They take the kinds in turn, and their names include the title.
+pub fn cell_of_parts(count: Size, scrap: ScrapValue, title: Str = "Large cell") -> Listing {
+  parts = List.filled_by(count, i => Part {
+    id: i,
+    kind: Kind.all[i % Kind.all.size],
+    name: Name.of("Part {i + 1} of {title}") else never,
+    condition: "31,000 hours",
+    scrap,
+  })
+
+  Listing { ..welding_cell(), title: Name.of(title) else never, parts: Parts.of(parts) else never }
+}
+
 // A PNG of one pixel.
 pub fn picture() -> calls.Upload<max_photo_bytes> {
   encoded = "iVBORw0KGgoAAAANSUhEUgAAAAEAAAABCAYAAAAfFcSJAAAADUlEQVR42mNk+M9QDwADhgGAWjR9awAAAABJRU5ErkJggg=="
   bytes = codec.from_base64(encoded) else never
   calls.Upload { client_file_name: "cell.png", client_content_type: "image/png", bytes }
 }
+
+// ## Sales
 
 // Opens a sale, and returns its id.
 pub fn open_sale(seller: TestClient, listing: Listing = welding_cell()) -> Text {
@@ -48,3 +71,35 @@ pub fn parts_at_4800() -> Scene {
   _ = cy.send(Server.bids.place(id, :part(1), 250))
   Scene { id, ann, bo, cy, di }
 }
+
+// ## Mail
+
+// A checkpoint that comes after any mail that's already on its way.
+pub fn quiet_moment() -> Checkpoint {
+  wait(1m)
+  checkpoint()
+}
+
+// Each mail's reader and headline, for Bo, Cy and then Di. It waits for any that were held up.
+pub fn headlines(since: Checkpoint) -> List<Text> {
+  wait(3m)
+  ["bo", "cy", "di"].flat_map(name => {
+    since.outgoing_calls(mail_to(name)).map(sent => "{name}: {sent.header("subject").cut(':').0}")
+  })
+}
+
+// The first line of each mail to this person, a minute from now.
+pub fn first_lines_to(name: Str, since: Checkpoint) -> List<Text> {
+  wait(1m)
+  since.outgoing_calls(mail_to(name)).map(sent => Text(sent.body.lines()[0]))
+}
+
+// The lines of the last mail that this person has had, apart from blank ones and its link.
+pub fn last_mail_to(name: Str, since: Checkpoint) -> List<Text> {
+  sent = scenarios.last_as_reply(since.outgoing_calls(mail_to(name)))
+  sent.body.lines()
+    .filter(line => not line.is_blank() and not line.contains("/sales/"))
+    .map(line => Text(line))
+}
+
+fn mail_to(name: Str) -> Text { "MAIL {name}@example.com" }

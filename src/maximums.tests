@@ -7,16 +7,13 @@ import ./bidding { history }
 import ./bids
 import ./catalog
 import ./closing
-import ./examples { Scene, open_sale }
+import ./examples { Scene, arm, controller, open_sale }
 import ./main { play }
-import ./people { id_of }
+import ./people { disable, enable, id_of }
 import ./sales
 import ./strikes
 
 with scenarios
-
-pub const arm = Lot.part(0)
-pub const controller = Lot.part(1)
 
 // One person in one sale.
 pub data Buyer { client: TestClient, sale_id: Text }
@@ -134,14 +131,14 @@ test "a buyer's maximums end in every sale if they're disabled, or made staff or
 
 test "in a paused sale a maximum can only be removed, and in a closed one not even that" {
   play(() => {
-    ((scene, a, _, _), admin) = (new_sale(), signed_in("admin"))
+    (scene, a, _, _) = new_sale()
     a.bid(arm, 1_500, 5_000)
     a.bid(controller, 400, 900)
-    admin.send(Server.people.set_disabled(id_of(admin, "ann"), true))
+    disable("ann")
     expect a.set(arm, 6_000) fails e and e.message == pausing.refusal
     a.remove(controller)
 
-    admin.send(Server.people.set_disabled(id_of(admin, "ann"), false))
+    enable("ann")
     signed_in("ann").send(Server.closing.close_regardless(scene.id))
     expect a.set(arm, 6_000) fails e and e.kind is :forbidden
     expect a.remove(arm) fails e and e.message == "This sale has already closed."

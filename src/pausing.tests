@@ -8,18 +8,13 @@ import ./catalog { Status }
 import ./closing
 import ./examples { open_sale }
 import ./main { play }
-import ./people { id_of }
+import ./people { disable, enable, id_of }
 import ./questions
 import ./sales
 
 with scenarios
 
 const paused = "This sale is paused, so it isn't taking bids or questions."
-
-fn set_disabled(name: Str, is_disabled: Bool) {
-  admin = signed_in("admin")
-  admin.send(Server.people.set_disabled(id_of(admin, name), is_disabled))
-}
 
 fn listed(reader: TestClient, status: Status, search: Str = "") -> List<Text> {
   reader.send(Server.catalog.browse(status, search, none)).sales.map(sale => sale.id)
@@ -31,7 +26,7 @@ test "a disabled seller's sale is unlisted and takes nothing, until they're enab
     (id, other_id) = (open_sale(ann), open_sale(bo))
     _ = bo.send(Server.bids.place(id, :whole, 2_500))
     as_it_was = bo.send(Server.sales.one(id))
-    set_disabled("ann", true)
+    disable("ann")
     if each(false, true) {
       kill()
       start([])
@@ -45,7 +40,7 @@ test "a disabled seller's sale is unlisted and takes nothing, until they're enab
       and e.message == "Only its seller can close a sale."
     _ = cy.send(Server.bids.place(other_id, :whole, 3_000))
 
-    set_disabled("ann", false)
+    enable("ann")
     expect listed(cy, :open) == [other_id, id] and bo.send(Server.sales.one(id)) == as_it_was
     _ = cy.send(bid)
     cy.send(question)
@@ -59,7 +54,7 @@ test "disabling a seller leaves their closed sales as they were" with test_tabs 
     _ = bo.send(Server.bids.place(id, :whole, 2_500))
     ann.send(Server.closing.close_regardless(id))
     as_it_was = (bo.send(Server.sales.one(id)), bo.send(Server.closing.deals(id)))
-    set_disabled("ann", true)
+    disable("ann")
     expect (bo.send(Server.sales.one(id)), bo.send(Server.closing.deals(id))) == as_it_was
     expect listed(bo, :closed) == [id] and not bo.open_tab("/bids").is_visible("Paused")
   })
@@ -92,13 +87,13 @@ test "open screens say that a sale is paused, and a bid from an old one is refus
     late.type("Your bid ($)", "3000")
     late.set_network(:late_request(2s))
     late.click("Bid $3,000")
-    set_disabled("ann", true)
+    disable("ann")
     expect becomes_true(15s, () => late.texts(css(".form-error")) == [paused])
     expect late.is_disabled("Bid $3,000")
     expect page.texts(css(".facts .badge")) == ["Paused"] and own_bids.is_visible("Paused")
     expect not page.is_visible("Bid on Arm") and not page.is_visible("Send question")
 
-    set_disabled("ann", false)
+    enable("ann")
     expect becomes_true(5s, () => page.texts(css(".facts .badge")) == ["Open for bids"])
     expect page.texts(css(".own-bid")) == ["$2,500 · Winning"] and not own_bids.is_visible("Paused")
   })

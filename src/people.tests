@@ -19,6 +19,16 @@ pub fn id_of(staff: TestClient, name: Str) -> Text {
   copy (everyone.first_where(it => it.email == "{name}@example.com") else panic("not listed")).id
 }
 
+// The admin does each of these. Disabling someone signs them out.
+pub fn disable(name: Str) { switch_account(name, is_disabled: true) }
+
+pub fn enable(name: Str) { switch_account(name, is_disabled: false) }
+
+fn switch_account(name: Str, is_disabled: Bool) {
+  admin = signed_in("admin")
+  admin.send(Server.people.set_disabled(id_of(admin, name), is_disabled))
+}
+
 test "an admin invites someone as staff, demotes them, and disables them"
     with scenarios, test_tabs {
   play(() => {

@@ -1,9 +1,8 @@
 import test_tabs { css }
-import server/scenarios { checkpoint, wait }
+import server/scenarios { checkpoint }
 import ./account { joined }
-import ./bid_mail { mail_to }
 import ./closing
-import ./examples { open_sale }
+import ./examples { first_lines_to, open_sale }
 import ./main { play }
 import ./sales
 
@@ -16,14 +15,14 @@ test "a question is shown to other buyers once it's answered, without its asker"
     (seller, asker, other) = (ann.open_tab(address), bo.open_tab(address), cy.open_tab(address))
     asker.type("Ask the seller", "Does it run?")
     asker.click("Send question")
-    expect mail_to("ann", since) == ["Does it run?"]
+    expect first_lines_to("ann", since) == ["Does it run?"]
     expect asker.texts(css(".answer")) == ["Waiting for an answer."]
       and other.count(css(".question")) == 0
     expect not asker.is_visible("Answer Does it run?") and not seller.is_visible("Send question")
 
     seller.type("Your answer to Does it run?", "Yes, on Tuesdays.")
     seller.click("Answer Does it run?")
-    expect mail_to("bo", since) == ["Yes, on Tuesdays."]
+    expect first_lines_to("bo", since) == ["Yes, on Tuesdays."]
     expect other.texts(css(".answer")) == ["Yes, on Tuesdays."]
     expect [seller, asker, other].flat_map(tab => tab.texts(css(".asker")))
       == ["bo", "You", "A buyer"]

@@ -1,11 +1,10 @@
 import calls { Edit }
 import test_tabs { BrowserTab, css, open_tab }
 import server/scenarios { anonymous, becomes_true }
-import ../share/listing { Name, Part, Parts }
 import ./account { join_by_form, joined, signed_in }
 import ./bids
 import ./catalog
-import ./examples { open_sale, parts_at_4800, welding_cell }
+import ./examples { cell_of_parts, open_sale, parts_at_4800, welding_cell }
 import ./main { play }
 
 with scenarios, test_tabs
@@ -163,14 +162,7 @@ test "a visitor who follows a link to a sale joins, and then sees it" {
 
 test "all forty parts of the largest cell are shown, and add up to more than any one bid can" {
   play(() => {
-    parts = List.filled_by(40, id => Part {
-      ..welding_cell().parts[0],
-      id,
-      name: Name.of("Arm {id}") else never,
-      scrap: 100_000_000,
-    })
-
-    id = open_sale(joined("ann"), Listing { ..welding_cell(), parts: Parts.of(parts) else never })
+    id = open_sale(joined("ann"), cell_of_parts(40, scrap: 100_000_000))
     tab = joined("bo").open_tab("/sales/{id}")
     expect tab.count(css(".counts-for")) == 40
     expect tab.texts(css(".total")) == ["No bid", "$4,000,000,000"]

@@ -1,30 +1,21 @@
 // The seller's questions before a strike or a bar, while the bidding goes on.
 import test_tabs { css }
 import server/scenarios { wait }
-import ../share/listing { Listing, Name, Part, Parts }
 import ../share/money { Amount }
 import ./bidding { history }
 import ./bids
 import ./closing
-import ./examples { Scene, open_sale, welding_cell }
+import ./examples { Scene, arm, cell_of_parts, headlines, open_sale, quiet_moment }
 import ./main { play }
-import ./maximums { Buyer, arm, new_sale }
+import ./maximums { Buyer, new_sale }
 import ./sales
-import ./strikes { mailed, quiet_moment }
+import ./strikes
 
 with scenarios, test_tabs
 
 // Bo bids $100 on each of ten parts, with maximums. Cy's $2,000 for the whole is bid 11 of 21.
 fn sale_of_ten_parts(scene: Scene) -> Scene {
-  parts = List.filled_by(10, i => Part {
-    id: i,
-    kind: :other,
-    name: Name.of("Part {i + 1}") else never,
-    condition: "",
-    scrap: 100,
-  })
-
-  sale_id = open_sale(scene.ann, Listing { ..welding_cell(), parts: Parts.of(parts) else never })
+  sale_id = open_sale(scene.ann, cell_of_parts(10, scrap: 100))
   (a, b) = (Buyer { client: scene.bo, sale_id }, Buyer { client: scene.cy, sale_id })
   for i in 0..10 { a.bid(:part(i), 100, 50_000) }
   b.bid(:whole, 2_000)
@@ -69,7 +60,7 @@ test "a strike's question outlasts its row, and the seller is told if it comes t
     tab.click("Strike it out")
     expect tab.has_text(css("#notices"), "That bid has already been struck out.")
     expect history(scene).count(bid => bid.ends_with("struck")) == 2
-    expect mailed(since) == ["cy: Your bid was struck out"]
+    expect headlines(since) == ["cy: Your bid was struck out"]
   })
 }
 

@@ -2,15 +2,13 @@ import calls { Seen }
 import tasks
 import test_tabs { css }
 import extra/data_table { Query }
-import server/scenarios {
-  Checkpoint, TestClient, becomes_true, checkpoint, kill, set_peer, start, wait,
-}
+import server/scenarios { TestClient, becomes_true, checkpoint, kill, set_peer, start, wait }
 import ../share/money { Amount }
 import ./account { joined, signed_in }
 import ./bids
 import ./catalog
 import ./closing
-import ./examples { Scene, open_sale }
+import ./examples { Scene, arm, headlines, last_mail_to, open_sale, quiet_moment }
 import ./main { play }
 import ./sales
 
@@ -33,8 +31,6 @@ fn sale_with(offers: [(Str, Lot, Amount)]) -> Scene {
 
   Scene { id, ann, bo, cy, di }
 }
-
-const arm = Lot.part(0)
 
 fn wrecked_sale() -> Scene {
   sale_with([("bo", arm, 14_000), ("cy", :whole, 16_000), ("di", arm, 100_000_000)])
@@ -135,45 +131,24 @@ test "only the seller strikes or bars, once, and the sale still can't be taken d
 
 // ## Mail
 
-// Each mail's reader and headline, for Bo, Cy and then Di.
-pub fn mailed(since: Checkpoint) -> List<Text> {
-  wait(3m)
-  ["bo", "cy", "di"].flat_map(name => {
-    since.outgoing_calls("MAIL {name}@example.com")
-      .map(sent => "{name}: {sent.header("subject").cut(':').0}")
-  })
-}
-
-pub fn quiet_moment() -> Checkpoint {
-  wait(1m)
-  checkpoint()
-}
-
-pub fn last_mail(name: Str, since: Checkpoint) -> List<Text> {
-  sent = scenarios.last_as_reply(since.outgoing_calls("MAIL {name}@example.com"))
-  sent.body.lines()
-    .filter(line => not line.is_blank() and not line.contains("/sales/"))
-    .map(line => Text(line))
-}
-
 test "a strike mails its bidder and whoever starts winning, who can then be warned afresh" {
   play(() => {
     (scene, since) = (wrecked_sale(), quiet_moment())
     scene.strike(3)
-    expect mailed(since) == ["cy: A bid was struck out", "di: Your bid was struck out"]
-    expect last_mail("cy", since) == [
+    expect headlines(since) == ["cy: A bid was struck out", "di: Your bid was struck out"]
+    expect last_mail_to("cy", since) == [
       "The seller has struck out another buyer's bid.",
       "At that moment:",
       "Whole cell: your bid of $16,000 started winning.",
       "The sale's page shows how things stand now.",
     ]
-    expect last_mail("di", since)[0]
+    expect last_mail_to("di", since)[0]
       == "Arm: your bid of $100,000,000 has been struck out by the seller, and counts for nothing."
 
     // Bo has been warned, and hasn't bid or been written to since.
     later = checkpoint()
     _ = scene.di.send(Server.bids.place(scene.id, arm, 15_201))
-    expect mailed(later) == ["cy: Your side has lost the lead"]
+    expect headlines(later) == ["cy: Your side has lost the lead"]
   })
 }
 
@@ -181,10 +156,10 @@ test "striking out a bid that wasn't winning mails only its bidder" {
   play(() => {
     (scene, since) = (three_bids_for_the_arm(), quiet_moment())
     scene.strike(2)
-    expect mailed(since) == ["cy: Your bid was struck out"]
+    expect headlines(since) == ["cy: Your bid was struck out"]
     later = checkpoint()
     scene.strike(3)
-    expect mailed(later) == ["bo: A bid was struck out", "di: Your bid was struck out"]
+    expect headlines(later) == ["bo: A bid was struck out", "di: Your bid was struck out"]
   })
 }
 
@@ -198,8 +173,8 @@ test "one mail has each lot that its reader has started or stopped winning" {
     ])
     since = quiet_moment()
     scene.strike(4)
-    expect mailed(since) == ["bo: A bid was struck out", "cy: Your bid was struck out"]
-    expect last_mail("bo", since)[2..5] == [
+    expect headlines(since) == ["bo: A bid was struck out", "cy: Your bid was struck out"]
+    expect last_mail_to("bo", since)[2..5] == [
       "Controller: your bid of $400 stopped winning.",
       "Turntable: your bid of $600 stopped winning.",
       "Whole cell: your bid of $3,000 started winning.",
@@ -217,7 +192,7 @@ test "a strike's mail replaces its readers' waiting warnings, and nobody else's"
     scene.strike(3)
     _ = scene.di.send(Server.bids.place(scene.id, :part(1), 1))
     set_peer("smtp", :ok)
-    expect mailed(since) == [
+    expect headlines(since) == [
       "bo: Your side has lost the lead",
       "cy: A bid was struck out",
       "di: Your bid was struck out",
@@ -243,7 +218,7 @@ test "a bar strikes out all of a bidder's bids in one sale, and refuses any more
     expect scene.totals() == (6_000, 7_400)
     scene.bar(each(2, 3))
     expect scene.bar(2) fails e and e.message == "That bidder has already been barred."
-    expect mailed(since) == ["cy: A bid was struck out", "di: You've been barred from a sale"]
+    expect headlines(since) == ["cy: A bid was struck out", "di: You've been barred from a sale"]
 
     kill()
     start([])
@@ -285,7 +260,8 @@ test "a bar is saved and mailed once, even if the server crashes or its disk fai
     same_call.send(Server.strikes.bar(scene.id, 1))
     set_peer("smtp", :ok)
     expect scene.history(scene.ann) == ["di 5000 struck", "di 9000 struck"]
-    expect scene.totals() == (0, 2_000) and mailed(since) == ["di: You've been barred from a sale"]
+    expect scene.totals() == (0, 2_000)
+      and headlines(since) == ["di: You've been barred from a sale"]
   })
 }
 
