@@ -1,17 +1,12 @@
-// The bid form, for a buyer who has a maximum. Ann sells the welding cell, whose parts are worth
-// $1,200, $300 and $500 as scrap. Bo, Cy and Di are the ticket's A, B and C.
+// The bid form, for a buyer who has a maximum.
 import test_tabs { BrowserTab, css }
 import extra/data_table { Query }
 import server/scenarios { wait }
-import ../share/money { Amount }
-import ./bidding { history }
-import ./bids
-import ./examples { arm, controller }
-import ./main { play }
-import ./maximums { Buyer, new_sale }
-import ./sales
-import ./strikes
 import ../share/contest { Lot }
+import ../share/money { Amount }
+import ./bids
+import ./examples { Participant, Scene, arm, controller, new_sale }
+import ./main { play }
 
 with scenarios, test_tabs
 
@@ -31,25 +26,25 @@ fn enter_blindly(tab: BrowserTab, digits: Str) {
 
 test "an amount that's typed after pressing Change is the new maximum, and not a bid" {
   play(() => {
-    (scene, a, _, _) = new_sale()
-    a.bid(arm, 1_500, 2_500)
-    tab = a.client.open_tab("/sales/{scene.id}")
+    Scene { ann, bo, .. } = new_sale()
+    bo.bid(arm, 1_500, 2_500)
+    tab = bo.open_page()
     tab.click("Change your maximum for Arm")
     enter_blindly(tab, "7000")
-    expect history(scene) == ["bo 1500"] and a.maximums() == [0, 7_000, 0, 0]
+    expect ann.history() == ["bo 1500"] and bo.maximums() == [0, 7_000, 0, 0]
 
     tab.click("Bid on Arm")
     enter_blindly(tab, "1600")
-    expect history(scene) == ["bo 1500", "bo 1600"] and a.maximums() == [0, 7_000, 0, 0]
+    expect ann.history() == ["bo 1500", "bo 1600"] and bo.maximums() == [0, 7_000, 0, 0]
   })
 }
 
 test "a second try after a refusal changes the maximum alone" {
   play(() => {
-    (scene, a, b, _) = new_sale()
-    a.bid(arm, 1_500, 2_500)
-    b.bid(arm, 3_000)
-    tab = a.client.open_tab("/sales/{scene.id}")
+    Scene { ann, bo, cy, .. } = new_sale()
+    bo.bid(arm, 1_500, 2_500)
+    cy.bid(arm, 3_000)
+    tab = bo.open_page()
     tab.click("Change your maximum for Arm")
     (first_try, refusal) = each(
       ("2800", "Your maximum has to be higher than the bid of $3,000."),
@@ -58,35 +53,34 @@ test "a second try after a refusal changes the maximum alone" {
     enter_blindly(tab, first_try)
     expect tab.texts(css(".field-error")) == [refusal]
     enter_blindly(tab, "7000")
-    expect history(scene) == ["bo 1500", "cy 3000", "bo 3001 auto"]
+    expect ann.history() == ["bo 1500", "cy 3000", "bo 3001 auto"]
   })
 }
 
 test "a second try after being beaten changes the maximum alone" {
   play(() => {
-    (scene, a, b, _) = new_sale()
-    a.bid(arm, 1_500, 2_500)
-    b.bid(arm, 3_000, 5_000)
-    tab = a.client.open_tab("/sales/{scene.id}")
+    Scene { ann, bo, cy, .. } = new_sale()
+    bo.bid(arm, 1_500, 2_500)
+    cy.bid(arm, 3_000, 5_000)
+    tab = bo.open_page()
     tab.click("Change your maximum for Arm")
     type_blindly(tab, "4000")
     if each(false, true) { tab.click("Set a maximum of $4,000") } else { tab.press("enter") }
     expect tab.has_text(css(".defeat"), "an automatic bid of $4,001")
     enter_blindly(tab, "7000")
-    expect history(scene, from: 3)
-      == ["bo 4000 auto", "cy 4001 auto", "cy 5000 auto", "bo 5001 auto"]
+    expect ann.history(from: 3) == ["bo 4000 auto", "cy 4001 auto", "cy 5000 auto", "bo 5001 auto"]
   })
 }
 
 test "a buyer who goes from Change to the bid's box can still bid" {
   play(() => {
-    (scene, a, _, _) = new_sale()
-    a.bid(arm, 1_500, 2_500)
-    tab = a.client.open_tab("/sales/{scene.id}")
+    Scene { ann, bo, .. } = new_sale()
+    bo.bid(arm, 1_500, 2_500)
+    tab = bo.open_page()
     tab.click("Change your maximum for Arm")
     tab.click("Your bid ($)")
     enter_blindly(tab, "1600")
-    expect history(scene) == ["bo 1500", "bo 1600"] and a.maximums() == [0, 2_500, 0, 0]
+    expect ann.history() == ["bo 1500", "bo 1600"] and bo.maximums() == [0, 2_500, 0, 0]
   })
 }
 
@@ -103,10 +97,10 @@ data Try { meanwhile: Meanwhile, entry: Entry, clicks: Bool }
 type Tries = List<Try> where it.size <= 6
 
 // The rival bids as little as they can, with a maximum that's this much higher.
-fn Buyer.compete(self, lot: Lot, more: Thousands) {
-  least = @client.send(Server.sales.one(@sale_id)).contest.bid_to_win(lot) else never
-  @remove(if lot is :whole { arm } else { :whole })
-  @bid(lot, least, Amount(least + more * 1_000))
+fn compete(rival: Participant, lot: Lot, more: Thousands) {
+  least = rival.sale().contest.bid_to_win(lot) else never
+  rival.remove_maximum(if lot is :whole { arm } else { :whole })
+  rival.bid(lot, least, Amount(least + more * 1_000))
 }
 
 // Returns the amount that was entered, or 0.
@@ -126,29 +120,30 @@ fn send_entry(tab: BrowserTab, entry: Entry, clicks: Bool) -> Int {
 test "after Change, each try sets the maximum if it may be set, and none bids" (tries: Tries) {
   set_time_limit(2m)
   play(() => {
-    (scene, a, b, _) = new_sale()
-    a.bid(arm, 1_500, 2_500)
-    tab = a.client.open_tab("/sales/{scene.id}")
+    Scene { ann, bo, cy, .. } = new_sale()
+    bo.bid(arm, 1_500, 2_500)
+    tab = bo.open_page()
     var is_struck = false
     for attempt in tries {
       if tab.count(css("dialog")) == 0 { tab.click("Change your maximum for Arm") }
       match attempt.meanwhile {
-        :rival_on_lot(more) => b.compete(arm, more)
-        :rival_on_whole(more) => b.compete(:whole, more)
+        :rival_on_lot(more) => compete(cy, arm, more)
+        :rival_on_whole(more) => compete(cy, :whole, more)
         :own_bid_struck if not is_struck => {
-          scene.ann.send(Server.strikes.strike(scene.id, 1))
+          ann.strike(1)
           is_struck = true
         }
         else => {}
       }
 
       wait(2s)
-      before = a.client.send(Server.sales.one(scene.id))
+      before = bo.sale()
       entered = send_entry(tab, attempt.entry, attempt.clicks)
       wait(1s)
-      expect history(scene).count(bid => bid.starts_with("bo") and not bid.contains("auto")) == 1
+      expect ann.history().count(bid => bid.starts_with("bo") and not bid.contains("auto")) == 1
       may_be_set = not is_struck and entered > (before.contest.best_bid(arm) else 0)
-      expect a.maximums()[1] == if may_be_set { entered } else { before.parts[0].my_maximum else 0 }
+      expect bo.maximums()[1]
+        == if may_be_set { entered } else { before.parts[0].my_maximum else 0 }
     }
   })
 }
@@ -172,28 +167,27 @@ const whole_button = "Bid on the whole cell"
 
 test "a buyer is warned that their own maximum may answer, and may still bid" {
   play(() => {
-    (scene, a, b, c) = new_sale()
-    a.bid(arm, 1_200, 18_000)
-    b.bid(:whole, 14_800)
-    c.bid(controller, 400)
-    (tab, other_tab) =
-      (a.client.open_tab("/sales/{scene.id}"), c.client.open_tab("/sales/{scene.id}"))
+    Scene { ann, bo, cy, di, .. } = new_sale()
+    bo.bid(arm, 1_200, 18_000)
+    cy.bid(:whole, 14_800)
+    di.bid(controller, 400)
+    (tab, other_tab) = (bo.open_page(), di.open_page())
     expect try_form(other_tab, whole_button, 16_000) == (false, true)
     expect try_form(tab, "Bid on Turntable", 600) == (false, true)
     expect try_form(tab, whole_button, 16_000) == (true, false)
     tab.click("Bid $16,000")
-    expect history(scene, from: 5) == ["bo 16000", "bo 15101 auto"]
+    expect ann.history(from: 5) == ["bo 16000", "bo 15101 auto"]
   })
 }
 
 test "a maximum on either side gets the warning, unless the bidding has reached it" {
   play(() => {
-    (scene, a, b, c) = new_sale()
-    a.bid(arm, 1_500, 2_500)
-    b.bid(arm, 3_000)
-    expect try_form(a.client.open_tab("/sales/{scene.id}"), whole_button, 3_800) == (false, true)
-    c.bid(:whole, 4_000, 25_000)
-    expect try_form(c.client.open_tab("/sales/{scene.id}"), "Bid on Arm", 3_500) == (true, false)
+    Scene { bo, cy, di, .. } = new_sale()
+    bo.bid(arm, 1_500, 2_500)
+    cy.bid(arm, 3_000)
+    expect try_form(bo.open_page(), whole_button, 3_800) == (false, true)
+    di.bid(:whole, 4_000, 25_000)
+    expect try_form(di.open_page(), "Bid on Arm", 3_500) == (true, false)
   })
 }
 
@@ -217,12 +211,12 @@ test "a bid that's said to win does, and a warning comes just with a maximum tha
 ) {
   set_time_limit(2m)
   play(() => {
-    (scene, a, b, _) = new_sale()
+    Scene { id, ann, bo, cy, .. } = new_sale()
     for move in moves {
-      (buyer, most): (Buyer, Amount?) = if move.is_own {
-        (a, Amount((move.amount + move.headroom) * 1_000))
+      (buyer, most): (Participant, Amount?) = if move.is_own {
+        (bo, Amount((move.amount + move.headroom) * 1_000))
       } else {
-        (b, none)
+        (cy, none)
       }
 
       _ = buyer.bid(lot_of(move.lot), Amount(move.amount * 1_000), most) catch refusal {
@@ -231,21 +225,19 @@ test "a bid that's said to win does, and a warning comes just with a maximum tha
       }
     }
 
-    (lot, sale) = (lot_of(number), a.client.send(Server.sales.one(scene.id)))
+    (lot, sale) = (lot_of(number), bo.sale())
     amount = Amount((sale.contest.bid_to_win(lot) else never) + extra)
     button: Text = if number == 0 { whole_button } else { "Bid on {lot.name_in(sale.listing)}" }
-    tab = a.client.open_tab("/sales/{scene.id}")
+    tab = bo.open_page()
     (warns, promises) = try_form(tab, button, amount)
     expect promises == not warns
 
-    a.bid(lot, amount)
-    if promises {
-      expect a.client.send(Server.sales.one(scene.id)).contest.is_winning(lot)
-    }
+    bo.bid(lot, amount)
+    if promises { expect bo.sale().contest.is_winning(lot) }
 
     // A bid that nothing can beat has every maximum on the other side bid in full, if it has room.
-    a.bid(lot, 1_000_000)
-    rows = scene.ann.send(Server.bids.history(scene.id, Query { page_size: 50 })).rows
+    bo.bid(lot, 1_000_000)
+    rows = ann.send(Server.bids.history(id, Query { page_size: 50 })).rows
     other_side_answered = rows.any(row => {
       row.number > sale.bid_count
         and row.is_automatic

@@ -2,9 +2,8 @@ import test_tabs { css }
 import server/scenarios { wait }
 import ../share/listing { Name }
 import ./account { joined }
-import ./bids
 import ./closing
-import ./examples { open_sale, parts_at_4800, welding_cell }
+import ./examples { arm, controller, open_sale, parts_at_4800, turntable, welding_cell }
 import ./main { play }
 import ./sales
 
@@ -26,11 +25,11 @@ test "a new server says that nothing is for sale" {
 test "each card has both sides' totals, and a closed sale moves to its own tab" {
   play(() => {
     scene = parts_at_4800()
-    _ = scene.di.send(Server.bids.place(scene.id, :whole, 4_000))
-    _ = scene.di.send(Server.bids.place(open_sale(scene.ann, titled("Paint cell")), :whole, 2_500))
-    sold = open_sale(scene.ann, titled("Glue cell"))
-    _ = scene.di.send(Server.bids.place(sold, :whole, 2_000))
-    scene.ann.send(Server.closing.close_regardless(sold))
+    scene.di.bid(:whole, 4_000)
+    scene.another_sale(titled("Paint cell")).di.bid(:whole, 2_500)
+    sold = scene.another_sale(titled("Glue cell"))
+    sold.di.bid(:whole, 2_000)
+    sold.ann.close_regardless()
 
     tab = scene.bo.open_tab("/")
     expect tab.texts(css(".card h3")) == ["Paint cell", "Welding cell"]
@@ -96,17 +95,17 @@ test "a later page that has emptied doesn't say that there are no sales" {
 test "a buyer's list has their highest bid for each lot, and what they stand to pay" {
   play(() => {
     scene = parts_at_4800()
-    for (lot, amount) in [(Lot.part(0), 4_200), (Lot.part(2), 600)] {
-      _ = scene.bo.send(Server.bids.place(scene.id, lot, Amount.of(amount) else never))
+    for (lot, amount) in [(arm, 4_200), (turntable, 600)] {
+      scene.bo.bid(lot, Amount.of(amount) else never)
     }
 
-    _ = scene.cy.send(Server.bids.place(scene.id, :part(2), 700))
-    behind = open_sale(scene.ann, titled("Paint cell"))
-    _ = scene.bo.send(Server.bids.place(behind, :whole, 1_500))
-    sold = open_sale(scene.ann, titled("Glue cell"))
-    _ = scene.bo.send(Server.bids.place(sold, :part(1), 350))
-    _ = scene.bo.send(Server.bids.place(sold, :part(2), 100))
-    scene.ann.send(Server.closing.close_regardless(sold))
+    scene.cy.bid(turntable, 700)
+    behind = scene.another_sale(titled("Paint cell"))
+    behind.bo.bid(:whole, 1_500)
+    sold = scene.another_sale(titled("Glue cell"))
+    sold.bo.bid(controller, 350)
+    sold.bo.bid(turntable, 100)
+    sold.ann.close_regardless()
 
     tab = scene.bo.open_tab("/bids")
     expect tab.texts(css(".stats dd")) == ["$4,200", "2", "$350"]

@@ -1,9 +1,9 @@
 import tasks
 import test_tabs { css }
 import server/scenarios { becomes_true, kill, start }
-import ./account { joined, signed_in }
+import ./account { signed_in }
 import ./bids
-import ./examples { open_sale, parts_at_4800 }
+import ./examples { Scene, arm, controller, new_sale, parts_at_4800, turntable }
 import ./main { play }
 import ./sales
 
@@ -11,28 +11,26 @@ with scenarios
 
 test "only the seller closes a sale, and it stays closed through a restart" {
   play(() => {
-    scene = parts_at_4800()
-    close_it =
-      each(Server.closing.close(scene.id, Seen.of(2)), Server.closing.close_regardless(scene.id))
-    for other in [copy scene.bo, signed_in("admin")] {
-      expect not other.send(Server.sales.one(scene.id)).may_close
+    Scene { id, ann, bo, di, .. } = parts_at_4800()
+    close_it = each(Server.closing.close(id, Seen.of(2)), Server.closing.close_regardless(id))
+    for other in [copy bo.client, signed_in("admin")] {
+      expect not other.send(Server.sales.one(id)).may_close
       expect other.send(close_it) fails e and e.message == "Only its seller can close a sale."
     }
 
-    scene.ann.send(close_it)
+    ann.send(close_it)
     kill()
     start([])
-    expect scene.ann.send(close_it) fails e and e.message == "This sale has already closed."
-    expect scene.di.send(Server.bids.place(scene.id, each(:whole, :part(2)), 9_000)) fails e
+    expect ann.send(close_it) fails e and e.message == "This sale has already closed."
+    expect di.bid(each(:whole, turntable), 9_000) fails e
       and e.message == "This sale has closed, so your bid wasn't placed."
   })
 }
 
 test "a sale that closed with no bids can't be taken down" {
   play(() => {
-    ann = joined("ann")
-    id = open_sale(ann)
-    ann.send(Server.closing.close_regardless(id))
+    Scene { id, ann, .. } = new_sale()
+    ann.close_regardless()
     expect ann.send(Server.sales.take_down(id)) fails e
       and e.message == "This sale has already closed."
   })
@@ -40,14 +38,14 @@ test "a sale that closed with no bids can't be taken down" {
 
 test "of a bid and a close that race, exactly one succeeds" {
   play(() => {
-    scene = parts_at_4800()
+    Scene { id, ann, di, .. } = parts_at_4800()
     simulate(only: [], () => {
       replies = tasks.map_index(2, i => match i {
-        0 => scene.di.post_call(Server.bids.place(scene.id, :whole, 9_000))
-        else => scene.ann.post_call(Server.closing.close(scene.id, Seen.of(2)))
+        0 => di.post_call(Server.bids.place(id, :whole, 9_000))
+        else => ann.post_call(Server.closing.close(id, Seen.of(2)))
       })
 
-      sale = scene.ann.send(Server.sales.one(scene.id))
+      sale = ann.sale()
       expect replies.count(reply => reply.status() == 200) == 1
       expect (sale.contest.whole_bid is not none) == (replies[0].status() == 200)
       expect (sale.closed_at is not none) == (replies[1].status() == 200)
@@ -57,12 +55,12 @@ test "of a bid and a close that race, exactly one succeeds" {
 
 test "a bid that races a close regardless either counts in the result, or is refused" {
   play(() => {
-    scene = parts_at_4800()
+    Scene { id, ann, cy, di, .. } = parts_at_4800()
     simulate(only: [], () => {
       replies = tasks.map_index(3, i => match i {
-        0 => scene.di.post_call(Server.bids.place(scene.id, :whole, 9_000))
-        1 => scene.ann.post_call(Server.closing.close_regardless(scene.id))
-        else => scene.cy.post_call(Server.bids.place(scene.id, :part(0), 5_000))
+        0 => di.post_call(Server.bids.place(id, :whole, 9_000))
+        1 => ann.post_call(Server.closing.close_regardless(id))
+        else => cy.post_call(Server.bids.place(id, arm, 5_000))
       })
 
       expect replies[1].status() == 200 and replies.all(reply => reply.status() is 200 | 403)
@@ -72,7 +70,7 @@ test "a bid that races a close regardless either counts in the result, or is ref
         else => Deal { name: "bo", email: "bo@example.com", lots: ["Arm"], total: 4_000 }
       }
 
-      expect scene.ann.send(Server.closing.deals(scene.id)) == [winner]
+      expect ann.deals() == [winner]
     })
   })
 }
@@ -81,9 +79,9 @@ test "a bid that races a close regardless either counts in the result, or is ref
 
 test "a cell goes in parts, and a part with only a low bid is scrapped" with test_tabs {
   play(() => {
-    scene = parts_at_4800()
-    _ = scene.di.send(Server.bids.place(scene.id, :whole, 4_700))
-    tab = scene.ann.open_tab("/sales/{scene.id}")
+    Scene { id, ann, bo, cy, di } = parts_at_4800()
+    di.bid(:whole, 4_700)
+    tab = ann.open_page()
     tab.click("Close sale…")
     expect tab.texts(css(".awards small")) == ["bo", "Scrap", "Scrap"]
     expect tab.texts(css(".awards strong")) == ["$4,000", "$300", "$500"]
@@ -93,11 +91,11 @@ test "a cell goes in parts, and a part with only a low bid is scrapped" with tes
     expect tab.texts(css(".side-state p")) == ["Fell $100 short", "Won"]
 
     for (bidder, standing) in [
-      (scene.bo, "$4,000 · Won"),
-      (scene.cy, "$250 · Below scrap value"),
-      (scene.di, "$4,700 · The other side won"),
+      (bo, "$4,000 · Won"),
+      (cy, "$250 · Below scrap value"),
+      (di, "$4,700 · The other side won"),
     ] {
-      theirs = bidder.open_tab("/sales/{scene.id}")
+      theirs = bidder.open_tab("/sales/{id}")
       expect theirs.texts(css(".own-bid")) == [standing]
       expect not theirs.is_visible("Bid on Arm") and not theirs.is_visible("Bid on the whole cell")
     }
@@ -106,12 +104,12 @@ test "a cell goes in parts, and a part with only a low bid is scrapped" with tes
 
 test "a seller is stopped once if a bid changes the result as they close" with test_tabs {
   play(() => {
-    scene = parts_at_4800()
-    tab = scene.ann.open_tab("/sales/{scene.id}")
+    Scene { ann, di, .. } = parts_at_4800()
+    tab = ann.open_page()
     tab.click("Close sale…")
     tab.set_network(:late_request(2s))
     tab.click("Close the sale")
-    _ = scene.di.send(Server.bids.place(scene.id, :whole, 4_800))
+    di.bid(:whole, 4_800)
     tab.set_network(:ok)
     expect becomes_true(15s, () => {
       tab.is_visible("Another bid has just come in. Check the result, and close again.")
@@ -126,26 +124,26 @@ test "a seller is stopped once if a bid changes the result as they close" with t
 
 test "a seller can choose to close whatever comes in" with test_tabs {
   play(() => {
-    scene = parts_at_4800()
-    tab = scene.ann.open_tab("/sales/{scene.id}")
+    Scene { ann, di, .. } = parts_at_4800()
+    tab = ann.open_page()
     tab.click("Close sale…")
     tab.click("Close even if a last-moment bid changes this")
     tab.set_network(:late_request(2s))
     tab.click("Close the sale")
-    _ = scene.di.send(Server.bids.place(scene.id, :whole, 5_000))
+    di.bid(:whole, 5_000)
     expect becomes_true(15s, () => tab.is_visible("This cell went whole for $5,000."))
   })
 }
 
 test "a buyer whose bid arrives after closing is told that it wasn't placed" with test_tabs {
   play(() => {
-    scene = parts_at_4800()
-    tab = scene.di.open_tab("/sales/{scene.id}")
+    Scene { ann, di, .. } = parts_at_4800()
+    tab = di.open_page()
     tab.click("Bid on the whole cell")
     tab.type("Your bid ($)", "9000")
     tab.set_network(:late_request(2s))
     tab.click("Bid $9,000")
-    scene.ann.send(Server.closing.close_regardless(scene.id))
+    ann.close_regardless()
     expect becomes_true(
       15s,
       () => tab.is_visible("This sale has closed, so your bid wasn't placed."),
@@ -157,34 +155,34 @@ test "a buyer whose bid arrives after closing is told that it wasn't placed" wit
 test "the seller and each winner get each other's address and what's owed, and nobody else does"
     with test_tabs {
   play(() => {
-    scene = parts_at_4800()
-    _ = scene.di.send(Server.bids.place(scene.id, :part(1), 300))
-    _ = scene.bo.send(Server.bids.place(scene.id, :part(2), 650))
-    expect scene.ann.send(Server.closing.deals(scene.id)).is_empty()
-    expect scene.bo.send(Server.closing.deals(scene.id)).is_empty()
-    scene.ann.send(Server.closing.close_regardless(scene.id))
+    Scene { ann, bo, cy, di, .. } = parts_at_4800()
+    di.bid(controller, 300)
+    bo.bid(turntable, 650)
+    expect ann.deals().is_empty()
+    expect bo.deals().is_empty()
+    ann.close_regardless()
 
-    seller = scene.ann.open_tab("/sales/{scene.id}")
+    seller = ann.open_page()
     expect seller.texts(css(".deals h2")) == ["Your buyers"]
     expect seller.texts(css(".deals a")) == ["bo@example.com", "di@example.com"]
     expect seller.texts(css(".deals .lots")) == ["Arm, Turntable", "Controller"]
     expect seller.texts(css(".deals .owed")) == ["$4,650", "$300"]
 
-    winner = scene.di.open_tab("/sales/{scene.id}")
+    winner = di.open_page()
     expect winner.texts(css(".deals h2")) == ["You won"]
     expect winner.texts(css(".deals a")) == ["ann@example.com"]
     expect winner.texts(css(".deals .owed")) == ["$300"]
-    expect scene.cy.send(Server.closing.deals(scene.id)).is_empty()
+    expect cy.deals().is_empty()
   })
 }
 
 test "when a cell goes whole, the best part bids buy nothing" {
   play(() => {
-    scene = parts_at_4800()
-    _ = scene.di.send(Server.bids.place(scene.id, :whole, 4_800))
-    scene.ann.send(Server.closing.close_regardless(scene.id))
-    expect scene.ann.send(Server.closing.deals(scene.id))
+    Scene { ann, bo, di, .. } = parts_at_4800()
+    di.bid(:whole, 4_800)
+    ann.close_regardless()
+    expect ann.deals()
       == [Deal { name: "di", email: "di@example.com", lots: ["Whole cell"], total: 4_800 }]
-    expect scene.bo.send(Server.closing.deals(scene.id)).is_empty()
+    expect bo.deals().is_empty()
   })
 }

@@ -1,47 +1,21 @@
-// Ann sells the ticket's cell, whose parts are worth $1,200, $300 and $500 as scrap.
 import test_tabs
-import server/scenarios { TestClient, becomes_true, checkpoint, move_clock, wait }
-import ../share/listing { Name }
+import server/scenarios { becomes_true, checkpoint, move_clock, wait }
 import ./account { joined, joined_as, signed_in }
-import ./bidding { sale_whose_seller_has_used }
 import ./closing
-import ./examples { arm, controller, open_sale, turntable, welding_cell }
+import ./examples {
+  Participant, Scene, arm, controller, new_sale, open_sale, sale_whose_seller_has_used, turntable,
+  welding_cell,
+}
 import ./main { play }
-import ./maximums { Buyer }
 import ./people { disable }
-import ./strikes
 
 with scenarios
-
-data Seller { client: TestClient, sale_id: Text }
-
-fn Seller.close(self) { @client.send(Server.closing.close_regardless(@sale_id)) }
-
-fn Seller.rows(self) -> List<Text> { rows_for(@client, @sale_id) }
-
-fn new_sale(
-  arm_name: Name = "Arm",
-  fixture_name: Name = "Fixture",
-  a_name: Str = "A",
-) -> (Seller, Buyer, Buyer, Buyer) {
-  var listing = welding_cell()
-  listing.parts[0].name = arm_name
-  listing.parts[2].name = fixture_name
-  ann = joined("ann")
-  sale_id = open_sale(ann, listing)
-  (
-    Seller { client: ann, sale_id },
-    Buyer { client: joined_as("a", a_name), sale_id },
-    Buyer { client: joined_as("b", "B"), sale_id },
-    Buyer { client: joined_as("c", "C"), sale_id },
-  )
-}
 
 const first_line = "\u{feff}Bid,Time,Lot,Amount,Bidder,Email,Automatic,Result\r\n"
 
 // The file's lines after the header, with T for each time.
-fn rows_for(reader: TestClient, sale_id: Str) -> List<Text> {
-  reply = reader.get("/sales/{sale_id}/bids.csv")
+fn rows_for(reader: Participant) -> List<Text> {
+  reply = reader.client.get("/sales/{reader.sale_id}/bids.csv")
   expect reply.status() == 200 and reply.body.ends_with("\r\n")
   body = reply.body.strip_prefix(first_line) else panic("the file starts with its header")
   body.split_text("\r\n").list().filter(line => not line.is_empty()).map(line => {
@@ -50,42 +24,42 @@ fn rows_for(reader: TestClient, sale_id: Str) -> List<Text> {
   })
 }
 
-// The ticket's first case.
-fn won_by_a_maximum() -> (Seller, Buyer, Buyer, Buyer) {
-  (seller, a, b, c) = new_sale()
-  a.bid(arm, 14_000, 18_000)
-  b.bid(:whole, 14_800)
-  c.bid(controller, 200)
-  seller.close()
-  (seller, a, b, c)
+// Bo's maximum for the arm beats Cy's bid for the whole, and Di's bid is under its scrap value.
+fn won_by_a_maximum() -> Scene {
+  scene = new_sale()
+  scene.bo.bid(arm, 14_000, 18_000)
+  scene.cy.bid(:whole, 14_800)
+  scene.di.bid(controller, 200)
+  scene.ann.close_regardless()
+  scene
 }
 
 test "the seller's file has each bid, and an address on just the one that won" {
   play(() => {
-    expect won_by_a_maximum().0.rows() == [
-      "1,T,Arm,14000,A,,no,",
-      "2,T,Whole cell,14800,B,,no,",
-      "3,T,Arm,14001,A,a@example.com,yes,Won",
-      "4,T,Controller,200,C,,no,",
+    expect rows_for(won_by_a_maximum().ann) == [
+      "1,T,Arm,14000,bo,,no,",
+      "2,T,Whole cell,14800,cy,,no,",
+      "3,T,Arm,14001,bo,bo@example.com,yes,Won",
+      "4,T,Controller,200,di,,no,",
     ]
   })
 }
 
 test "anyone else's file has no name or address but their own" {
   play(() => {
-    (seller, a, b, _) = won_by_a_maximum()
-    expect rows_for(a.client, seller.sale_id) == [
-      "1,T,Arm,14000,A,,no,",
+    Scene { id, bo, cy, .. } = won_by_a_maximum()
+    expect rows_for(bo) == [
+      "1,T,Arm,14000,bo,,no,",
       "2,T,Whole cell,14800,Bidder 2,,no,",
-      "3,T,Arm,14001,A,a@example.com,yes,Won",
+      "3,T,Arm,14001,bo,bo@example.com,yes,Won",
       "4,T,Controller,200,Bidder 3,,no,",
     ]
     for (reader, second) in [
-      (b.client, "B"),
-      (joined("di"), "Bidder 2"),
-      (signed_in("admin"), "Bidder 2"),
+      (cy, "cy"),
+      (Participant { client: joined("ed"), sale_id: id }, "Bidder 2"),
+      (Participant { client: signed_in("admin"), sale_id: id }, "Bidder 2"),
     ] {
-      expect rows_for(reader, seller.sale_id) == [
+      expect rows_for(reader) == [
         "1,T,Arm,14000,Bidder 1,,no,",
         "2,T,Whole cell,14800,{second},,no,",
         "3,T,Arm,14001,Bidder 1,,yes,Won",
@@ -97,28 +71,31 @@ test "anyone else's file has no name or address but their own" {
 
 test "a struck bid is marked, and a whole bid that takes the tie is the only winner" {
   play(() => {
-    (seller, a, b, c) = new_sale()
-    b.bid(arm, 21_000)
-    a.bid(:whole, 2_000)
-    c.bid(controller, 300)
-    seller.client.send(Server.strikes.strike(seller.sale_id, 1))
-    seller.close()
-    expect seller.rows() == [
-      "1,T,Arm,21000,B,,no,Struck out",
-      "2,T,Whole cell,2000,A,a@example.com,no,Won",
-      "3,T,Controller,300,C,,no,",
+    Scene { ann, bo, cy, di, .. } = new_sale()
+    cy.bid(arm, 21_000)
+    bo.bid(:whole, 2_000)
+    di.bid(controller, 300)
+    ann.strike(1)
+    ann.close_regardless()
+    expect rows_for(ann) == [
+      "1,T,Arm,21000,cy,,no,Struck out",
+      "2,T,Whole cell,2000,bo,bo@example.com,no,Won",
+      "3,T,Controller,300,di,,no,",
     ]
   })
 }
 
 test "names are quoted, and marked so that a spreadsheet won't run them" {
   play(() => {
-    (seller, a, _, _) = new_sale(`Bras "géant", 6 axes`, "-40 °C fixture", a_name: "=1+1")
-    a.bid(arm, 1_200)
-    a.bid(turntable, 499)
-    seller.close()
-    expect seller.rows() == [
-      `1,T,"Bras ""géant"", 6 axes",1200,'=1+1,a@example.com,no,Won`,
+    var cell = welding_cell()
+    (cell.parts[0].name, cell.parts[2].name) = (`Bras "géant", 6 axes`, "-40 °C fixture")
+    Scene { id, ann, .. } = new_sale(cell)
+    ed = Participant { client: joined_as("ed", shown_name: "=1+1"), sale_id: id }
+    ed.bid(arm, 1_200)
+    ed.bid(turntable, 499)
+    ann.close_regardless()
+    expect rows_for(ann) == [
+      `1,T,"Bras ""géant"", 6 axes",1200,'=1+1,ed@example.com,no,Won`,
       "2,T,'-40 °C fixture,499,'=1+1,,no,",
     ]
   })
@@ -152,11 +129,11 @@ test "an open or paused sale has no file, and one that closes with no bids has o
 test "a seller with no bids left can close, and only the bids that were placed afresh win" {
   set_time_limit(3m)
   play(() => {
-    scene = sale_whose_seller_has_used(4_999)
-    scene.ann.send(Server.strikes.strike(scene.id, 1))
-    expect scene.ann.send(Server.strikes.bar(scene.id, 1)) fails e and e.kind is :invalid
-    scene.ann.send(Server.closing.close(scene.id, calls.Seen.of(8), calls.Seen.of(1)))
-    expect rows_for(scene.ann, scene.id) == [
+    Scene { id, ann, .. } = sale_whose_seller_has_used(4_999)
+    ann.strike(1)
+    expect ann.bar(1) fails e and e.kind is :invalid
+    ann.send(Server.closing.close(id, calls.Seen.of(8), calls.Seen.of(1)))
+    expect rows_for(ann) == [
       "1,T,Turntable,100,cy,,no,Struck out",
       "2,T,Arm,10000,bo,,no,",
       "3,T,Controller,2000,di,,no,",
@@ -171,13 +148,13 @@ test "a seller with no bids left can close, and only the bids that were placed a
 
 test "downloading mails nobody, and gives the same file a day later" {
   play(() => {
-    (seller, a, _, _) = won_by_a_maximum()
+    Scene { ann, bo, .. } = won_by_a_maximum()
     wait(1m)
-    (since, first) = (checkpoint(), seller.rows())
-    _ = rows_for(a.client, seller.sale_id)
+    (since, first) = (checkpoint(), rows_for(ann))
+    _ = rows_for(bo)
     wait(3m)
     move_clock(24h)
-    expect seller.rows() == first and since.outgoing_calls("MAIL").is_empty()
+    expect rows_for(ann) == first and since.outgoing_calls("MAIL").is_empty()
   })
 }
 
@@ -229,7 +206,7 @@ test "a time is in UTC, and its fraction of a second is dropped" {
   expect line_with("x", at: "2028-01-01T01:04:05.999+02:00").contains(",2027-12-31 23:04:05,")
 }
 
-test "each field is written just as the ticket says" {
+test "a field gets an apostrophe or quotes just where it needs them" {
   (text, field) = each(
     ("+1 555 0100", "'+1 555 0100"),
     ("-40", "'-40"),

@@ -2,9 +2,10 @@ import calls { Edit }
 import test_tabs { BrowserTab, css, open_tab }
 import server/scenarios { anonymous, becomes_true }
 import ./account { join_by_form, joined, signed_in }
-import ./bids
 import ./catalog
-import ./examples { cell_of_parts, open_sale, parts_at_4800, welding_cell }
+import ./examples {
+  Participant, Scene, cell_of_parts, controller, open_sale, parts_at_4800, welding_cell,
+}
 import ./main { play }
 
 with scenarios, test_tabs
@@ -89,8 +90,8 @@ test "with no bids, a cell would go to scrap" {
 
 test "each part counts for its best bid or its scrap value, whichever is higher" {
   play(() => {
-    scene = parts_at_4800()
-    tab = scene.di.open_tab("/sales/{scene.id}")
+    Scene { di, .. } = parts_at_4800()
+    tab = di.open_page()
     expect tab.texts(css(".parts td:nth-child(2)")) == ["$1,200", "$300", "$500"]
     expect tab.texts(css(".best-bid .figure")) == ["$4,000", "$250"]
     expect tab.texts(css(".counts-for .figure")) == ["$4,000", "$300", "$500"]
@@ -103,9 +104,9 @@ test "each part counts for its best bid or its scrap value, whichever is higher"
 
 test "the parts can be sorted by what they count for" {
   play(() => {
-    scene = parts_at_4800()
-    _ = scene.di.send(Server.bids.place(scene.id, :part(1), 900))
-    tab = scene.di.open_tab("/sales/{scene.id}")
+    Scene { di, .. } = parts_at_4800()
+    di.bid(controller, 900)
+    tab = di.open_page()
     tab.click(css("th button", text: "Counts for"))
     expect tab.texts(css(".part-name strong")) == ["Turntable", "Controller", "Arm"]
     tab.click("Bid on Turntable")
@@ -115,14 +116,14 @@ test "the parts can be sorted by what they count for" {
 
 test "an open screen follows the lead as it changes, and a tie goes to the whole bid" {
   play(() => {
-    scene = parts_at_4800()
-    tab = scene.bo.open_tab("/sales/{scene.id}")
+    Scene { bo, di, .. } = parts_at_4800()
+    tab = bo.open_page()
     for (whole_bid, outcome, states, standing) in [
       (4_799, "in parts for $4,800", "Needs $1 more; In the lead", "Winning"),
       (4_800, "whole for $4,800", "In the lead; Needs $1 more", "Your side is behind"),
       (8_000, "whole for $8,000", "In the lead; Needs $3,201 more", "Your side is behind"),
     ] {
-      _ = scene.di.send(Server.bids.place(scene.id, :whole, Amount.of(whole_bid) else never))
+      di.bid(:whole, Amount.of(whole_bid) else never)
       expect becomes_true(5s, () => tab.texts(css(".side-state p")).join("; ") == states)
       expect tab.is_visible("If it closed now, this cell would go {outcome}.")
       expect tab.texts(css(".own-bid")) == ["$4,000 · {standing}"]
@@ -139,13 +140,13 @@ test "an open screen follows the lead as it changes, and a tie goes to the whole
 
 test "the seller sees bidders' names, and other bidders only their numbers" {
   play(() => {
-    scene = parts_at_4800()
+    Scene { id, ann, cy, .. } = parts_at_4800()
     for (user, labels) in [
-      (scene.ann, "bo, cy"),
-      (scene.cy, "Bidder 1, You"),
-      (signed_in("admin"), "Bidder 1, Bidder 2"),
+      (ann, "bo, cy"),
+      (cy, "Bidder 1, You"),
+      (Participant { client: signed_in("admin"), sale_id: id }, "Bidder 1, Bidder 2"),
     ] {
-      expect user.open_tab("/sales/{scene.id}").texts(css(".best-bid .bidder")).join(", ") == labels
+      expect user.open_page().texts(css(".best-bid .bidder")).join(", ") == labels
     }
   })
 }

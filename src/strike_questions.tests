@@ -2,55 +2,48 @@
 import test_tabs { css }
 import server/scenarios { wait }
 import ../share/money { Amount }
-import ./bidding { history }
 import ./bids
 import ./closing
-import ./examples { Scene, arm, cell_of_parts, headlines, open_sale, quiet_moment }
+import ./examples { Scene, arm, cell_of_parts, headlines, new_sale, quiet_moment }
 import ./main { play }
-import ./maximums { Buyer, new_sale }
-import ./sales
 import ./strikes
 
 with scenarios, test_tabs
 
 // Bo bids $100 on each of ten parts, with maximums. Cy's $2,000 for the whole is bid 11 of 21.
-fn sale_of_ten_parts(scene: Scene) -> Scene {
-  sale_id = open_sale(scene.ann, cell_of_parts(10, scrap: 100))
-  (a, b) = (Buyer { client: scene.bo, sale_id }, Buyer { client: scene.cy, sale_id })
-  for i in 0..10 { a.bid(:part(i), 100, 50_000) }
-  b.bid(:whole, 2_000)
-  Scene { ..scene, id: sale_id }
+fn sale_of_ten_parts(people: Scene) -> Scene {
+  scene = people.another_sale(cell_of_parts(10, scrap: 100))
+  for i in 0..10 { scene.bo.bid(:part(i), 100, 50_000) }
+  scene.cy.bid(:whole, 2_000)
+  scene
 }
 
 test "a bidder can't keep off a bar by bidding" {
   play(() => {
-    scene = sale_of_ten_parts(new_sale().0)
-    b = Buyer { client: scene.cy, sale_id: scene.id }
-    tab = scene.ann.open_tab("/sales/{scene.id}")
+    Scene { ann, bo, cy, .. } = sale_of_ten_parts(new_sale())
+    tab = ann.open_page()
     tab.click("Next page")
     tab.click("Bar the bidder of bid 11")
-    b.bid(:whole, 2_010)
+    cy.bid(:whole, 2_010)
     wait(5s)
-    expect history(scene).size == 32 and tab.is_visible("Bar cy from this sale?")
+    expect ann.history().size == 32 and tab.is_visible("Bar cy from this sale?")
     tab.click("Bar them")
-    expect history(scene).map(bid => bid.ends_with("struck")) == List.filled_by(32, i => i >= 10)
-    expect b.bid(:whole, 9_000) fails e and e.message.contains("barred you")
-    expect scene.bo.open_tab("/sales/{scene.id}").texts(css(".own-bid"))
-      == List<Text>.filled(10, "$100 · Winning")
+    expect ann.history().map(bid => bid.ends_with("struck")) == List.filled_by(32, i => i >= 10)
+    expect cy.bid(:whole, 9_000) fails e and e.message.contains("barred you")
+    expect bo.open_page().texts(css(".own-bid")) == List<Text>.filled(10, "$100 · Winning")
   })
 }
 
 test "a strike's question outlasts its row, and the seller is told if it comes too late" {
   play(() => {
-    (scene, _, b, c) = new_sale()
-    for amount in 2_000..=2_009 { b.bid(:whole, Amount(amount)) }
-    (tab, other_tab) =
-      (scene.ann.open_tab("/sales/{scene.id}"), scene.ann.open_tab("/sales/{scene.id}"))
+    Scene { ann, cy, di, .. } = new_sale()
+    for amount in 2_000..=2_009 { cy.bid(:whole, Amount(amount)) }
+    (tab, other_tab) = (ann.open_page(), ann.open_page())
     tab.click("Strike out bid 1")
-    c.bid(arm, 1_200)
+    di.bid(arm, 1_200)
     wait(5s)
     tab.click("Strike it out")
-    expect history(scene).filter(bid => bid.ends_with("struck")) == ["cy 2000 struck"]
+    expect ann.history().filter(bid => bid.ends_with("struck")) == ["cy 2000 struck"]
 
     since = quiet_moment()
     tab.click("Strike out bid 2")
@@ -59,7 +52,7 @@ test "a strike's question outlasts its row, and the seller is told if it comes t
     wait(5s)
     tab.click("Strike it out")
     expect tab.has_text(css("#notices"), "That bid has already been struck out.")
-    expect history(scene).count(bid => bid.ends_with("struck")) == 2
+    expect ann.history().count(bid => bid.ends_with("struck")) == 2
     expect headlines(since) == ["cy: Your bid was struck out"]
   })
 }
@@ -71,8 +64,7 @@ type Event = raise_whole | bid_on_part | strike(u8) | bar(u8) | close
 type Events = List<Event> where it.size <= 4
 
 fn let_happen(scene: Scene, event: Event) {
-  sale = scene.ann.send(Server.sales.one(scene.id))
-  raise = Amount(sale.contest.proceeds() + 10)
+  raise = Amount(scene.ann.sale().contest.proceeds() + 10)
   _ = match event {
     :raise_whole => scene.cy.post_call(Server.bids.place(scene.id, :whole, raise))
     :bid_on_part => scene.di.post_call(Server.bids.place(scene.id, arm, raise))
@@ -94,9 +86,9 @@ test "a question stays whatever happens, and its answer acts on what it named or
 ) {
   set_time_limit(3m)
   play(() => {
-    (people, _, _, _) = new_sale()
+    people = new_sale()
     (scene, twin, number) = (sale_of_ten_parts(people), sale_of_ten_parts(people), number_of(pick))
-    tab = scene.ann.open_tab("/sales/{scene.id}")
+    tab = scene.ann.open_page()
     if number <= 11 { tab.click("Next page") }
     tab.click(if bars { "Bar the bidder of bid {number}" } else { "Strike out bid {number}" })
     question = tab.texts(css("dialog"))
@@ -120,15 +112,15 @@ test "a question stays whatever happens, and its answer acts on what it named or
       }
     }
 
-    expect tab.count(css("dialog")) == 0 and history(scene) == history(twin)
+    expect tab.count(css("dialog")) == 0 and scene.ann.history() == twin.ann.history()
   })
 }
 
 test "a strike that's confirmed while another is still being sent is made too" {
   play(() => {
-    (scene, _, b, _) = new_sale()
-    for amount in 2_000..=2_002 { b.bid(:whole, Amount(amount)) }
-    tab = scene.ann.open_tab("/sales/{scene.id}")
+    Scene { ann, cy, .. } = new_sale()
+    for amount in 2_000..=2_002 { cy.bid(:whole, Amount(amount)) }
+    tab = ann.open_page()
     tab.set_network(:late_request(10s))
     for number in [1, 3] {
       tab.click("Strike out bid {number}")
@@ -137,6 +129,6 @@ test "a strike that's confirmed while another is still being sent is made too" {
     }
 
     wait(15s)
-    expect history(scene) == ["cy 2000 struck", "cy 2001", "cy 2002 struck"]
+    expect ann.history() == ["cy 2000 struck", "cy 2001", "cy 2002 struck"]
   })
 }

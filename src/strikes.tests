@@ -1,131 +1,117 @@
 import calls { Seen }
 import tasks
 import test_tabs { css }
-import extra/data_table { Query }
-import server/scenarios { TestClient, becomes_true, checkpoint, kill, set_peer, start, wait }
-import ../share/money { Amount }
-import ./account { joined, signed_in }
+import server/scenarios { becomes_true, checkpoint, kill, set_peer, start, wait }
+import ./account { signed_in }
 import ./bids
 import ./catalog
 import ./closing
-import ./examples { Scene, arm, headlines, last_mail_to, open_sale, quiet_moment }
+import ./examples {
+  Participant, Scene, arm, controller, headlines, last_mail_to, new_sale, open_sale, quiet_moment,
+  turntable,
+}
 import ./main { play }
 import ./sales
 
 with scenarios
 
-// Ann sells the welding cell, whose parts are worth $1,200, $300 and $500 as scrap. The bids are
-// placed in turn, so they're numbered from 1.
-fn sale_with(offers: [(Str, Lot, Amount)]) -> Scene {
-  (ann, bo, cy, di) = (joined("ann"), joined("bo"), joined("cy"), joined("di"))
-  id = open_sale(ann)
-  for (name, lot, amount) in offers {
-    bidder = match name {
-      "bo" => copy bo
-      "cy" => copy cy
-      else => copy di
-    }
-
-    _ = bidder.send(Server.bids.place(id, lot, amount))
-  }
-
-  Scene { id, ann, bo, cy, di }
-}
-
+// Di's bid 3 is one that nobody can beat.
 fn wrecked_sale() -> Scene {
-  sale_with([("bo", arm, 14_000), ("cy", :whole, 16_000), ("di", arm, 100_000_000)])
+  scene = new_sale()
+  scene.bo.bid(arm, 14_000)
+  scene.cy.bid(:whole, 16_000)
+  scene.di.bid(arm, 100_000_000)
+  scene
 }
 
 fn three_bids_for_the_arm() -> Scene {
-  sale_with([("bo", arm, 1_500), ("cy", arm, 1_600), ("di", arm, 1_700)])
+  scene = new_sale()
+  scene.bo.bid(arm, 1_500)
+  scene.cy.bid(arm, 1_600)
+  scene.di.bid(arm, 1_700)
+  scene
 }
 
-fn Scene.strike(self, number: Int) { @ann.send(Server.strikes.strike(@id, number)) }
-
-fn Scene.bar(self, number: Int) { @ann.send(Server.strikes.bar(@id, number)) }
-
 // The best whole bid, and the parts' total.
-fn Scene.totals(self) -> (Int, Int) {
-  contest = copy @bo.send(Server.sales.one(@id)).contest
+fn totals(reader: Participant) -> (Int, Int) {
+  contest = copy reader.sale().contest
   (contest.whole_bid else 0, contest.parts_total())
 }
 
-// Oldest first.
-fn Scene.history(self, reader: TestClient) -> List<Text> {
-  rows = reader.send(Server.bids.history(@id, Query {})).rows.reversed()
-  rows.map(row => "{row.bidder} {row.amount}{if row.is_struck { " struck" } else { "" }}")
-}
-
-fn Scene.owed(self) -> List<Text> {
-  @ann.send(Server.closing.deals(@id)).map(deal => "{deal.name} {deal.total}")
+fn owed_to(seller: Participant) -> List<Text> {
+  seller.deals().map(deal => "{deal.name} {deal.total}")
 }
 
 test "a struck bid counts for nothing, and its bidder need only beat the next best" {
   play(() => {
-    scene = wrecked_sale()
-    scene.strike(3)
-    sale = scene.bo.send(Server.sales.one(scene.id))
-    expect scene.totals() == (16_000, 14_800) and sale.contest.needs(:parts) == 1_201
+    Scene { ann, bo, di, .. } = wrecked_sale()
+    ann.strike(3)
+    sale = bo.sale()
+    expect totals(bo) == (16_000, 14_800) and sale.contest.needs(:parts) == 1_201
     expect (sale.bid_count, sale.bidder_count) == (3, 3)
 
-    expect scene.di.send(Server.bids.place(scene.id, arm, 14_000)) fails e
+    expect di.bid(arm, 14_000) fails e
       and e.message == "The best bid is now $14,000, and yours has to be higher."
-    _ = scene.di.send(Server.bids.place(scene.id, arm, 15_201))
-    expect scene.totals() == (16_000, 16_001)
-    expect scene.history(scene.bo)
+    di.bid(arm, 15_201)
+    expect totals(bo) == (16_000, 16_001)
+    expect bo.history()
       == ["You 14000", "Bidder 2 16000", "Bidder 3 100000000 struck", "Bidder 3 15201"]
 
-    scene.ann.send(Server.closing.close_regardless(scene.id))
-    expect scene.owed() == ["di 15201"]
-    expect scene.strike(4) fails e and e.message == "This sale has already closed."
-    expect scene.bar(4) fails e and e.message == "This sale has already closed."
+    ann.close_regardless()
+    expect owed_to(ann) == ["di 15201"]
+    expect ann.strike(4) fails e and e.message == "This sale has already closed."
+    expect ann.bar(4) fails e and e.message == "This sale has already closed."
   })
 }
 
 test "a lot falls back to its highest bid that isn't struck, and a restart changes nothing" {
   play(() => {
-    scene = three_bids_for_the_arm()
-    scene.strike(2)
-    expect scene.totals() == (0, 2_500)
-    scene.strike(3)
+    Scene { ann, bo, .. } = three_bids_for_the_arm()
+    ann.strike(2)
+    expect totals(bo) == (0, 2_500)
+    ann.strike(3)
     kill()
     start([])
-    expect scene.totals() == (0, 2_300)
-    expect scene.history(scene.ann) == ["bo 1500", "cy 1600 struck", "di 1700 struck"]
+    expect totals(bo) == (0, 2_300)
+    expect ann.history() == ["bo 1500", "cy 1600 struck", "di 1700 struck"]
   })
 }
 
 test "nobody is shown a struck bid as theirs, even if it equals the best" {
   play(() => {
-    scene = sale_with([("bo", arm, 1_500), ("bo", arm, 1_600), ("cy", :whole, 900)])
-    for number in [2, 3] { scene.strike(number) }
-    _ = scene.di.send(Server.bids.place(scene.id, arm, 1_600))
-    expect scene.bo.send(Server.sales.one(scene.id)).parts[0].my_bid == 1_500
-    expect scene.bo.send(Server.catalog.bidding())[0].bids.map(bid => bid.amount) == [1_500]
-    expect scene.cy.send(Server.sales.one(scene.id)).whole.my_bid is none
-    expect scene.cy.send(Server.catalog.bidding())[0].bids.is_empty()
+    Scene { ann, bo, cy, di, .. } = new_sale()
+    bo.bid(arm, 1_500)
+    bo.bid(arm, 1_600)
+    cy.bid(:whole, 900)
+    for number in [2, 3] { ann.strike(number) }
+    di.bid(arm, 1_600)
+    expect bo.sale().parts[0].my_bid == 1_500
+    expect bo.send(Server.catalog.bidding())[0].bids.map(bid => bid.amount) == [1_500]
+    expect cy.sale().whole.my_bid is none
+    expect cy.send(Server.catalog.bidding())[0].bids.is_empty()
   })
 }
 
 test "only the seller strikes or bars, once, and the sale still can't be taken down" {
   play(() => {
-    scene = sale_with([("bo", :whole, 3_000)])
-    for other in [copy scene.bo, copy scene.cy, signed_in("admin")] {
-      for call in [Server.strikes.strike(scene.id, 1), Server.strikes.bar(scene.id, 1)] {
+    Scene { id, ann, bo, cy, .. } = new_sale()
+    bo.bid(:whole, 3_000)
+    for other in [copy bo.client, copy cy.client, signed_in("admin")] {
+      for call in [Server.strikes.strike(id, 1), Server.strikes.bar(id, 1)] {
         expect other.send(call) fails e
           and e.message == "Only its seller can strike out a sale's bids."
       }
     }
 
-    for number in [-1, 0, 2] { expect scene.strike(number) fails e and e.kind is :not_found }
-    scene.strike(1)
-    expect scene.strike(1) fails e and e.message == "That bid has already been struck out."
-    expect scene.ann.send(Server.sales.take_down(scene.id)) fails e
+    for number in [-1, 0, 2] { expect ann.strike(number) fails e and e.kind is :not_found }
+    ann.strike(1)
+    expect ann.strike(1) fails e and e.message == "That bid has already been struck out."
+    expect ann.send(Server.sales.take_down(id)) fails e
       and e.message == "Someone has bid, so this sale can't be taken down."
 
-    scene.ann.send(Server.closing.close_regardless(scene.id))
-    expect scene.totals() == (0, 2_000) and scene.owed().is_empty()
-    expect scene.bo.send(Server.closing.deals(scene.id)).is_empty()
+    ann.close_regardless()
+    expect totals(bo) == (0, 2_000) and owed_to(ann).is_empty()
+    expect bo.deals().is_empty()
   })
 }
 
@@ -133,8 +119,9 @@ test "only the seller strikes or bars, once, and the sale still can't be taken d
 
 test "a strike mails its bidder and whoever starts winning, who can then be warned afresh" {
   play(() => {
-    (scene, since) = (wrecked_sale(), quiet_moment())
-    scene.strike(3)
+    Scene { ann, di, .. } = wrecked_sale()
+    since = quiet_moment()
+    ann.strike(3)
     expect headlines(since) == ["cy: A bid was struck out", "di: Your bid was struck out"]
     expect last_mail_to("cy", since) == [
       "The seller has struck out another buyer's bid.",
@@ -147,32 +134,32 @@ test "a strike mails its bidder and whoever starts winning, who can then be warn
 
     // Bo has been warned, and hasn't bid or been written to since.
     later = checkpoint()
-    _ = scene.di.send(Server.bids.place(scene.id, arm, 15_201))
+    di.bid(arm, 15_201)
     expect headlines(later) == ["cy: Your side has lost the lead"]
   })
 }
 
 test "striking out a bid that wasn't winning mails only its bidder" {
   play(() => {
-    (scene, since) = (three_bids_for_the_arm(), quiet_moment())
-    scene.strike(2)
+    Scene { ann, .. } = three_bids_for_the_arm()
+    since = quiet_moment()
+    ann.strike(2)
     expect headlines(since) == ["cy: Your bid was struck out"]
     later = checkpoint()
-    scene.strike(3)
+    ann.strike(3)
     expect headlines(later) == ["bo: A bid was struck out", "di: Your bid was struck out"]
   })
 }
 
 test "one mail has each lot that its reader has started or stopped winning" {
   play(() => {
-    scene = sale_with([
-      ("bo", :part(1), 400),
-      ("bo", :part(2), 600),
-      ("bo", :whole, 3_000),
-      ("cy", arm, 9_000),
-    ])
+    Scene { ann, bo, cy, .. } = new_sale()
+    bo.bid(controller, 400)
+    bo.bid(turntable, 600)
+    bo.bid(:whole, 3_000)
+    cy.bid(arm, 9_000)
     since = quiet_moment()
-    scene.strike(4)
+    ann.strike(4)
     expect headlines(since) == ["bo: A bid was struck out", "cy: Your bid was struck out"]
     expect last_mail_to("bo", since)[2..5] == [
       "Controller: your bid of $400 stopped winning.",
@@ -184,13 +171,15 @@ test "one mail has each lot that its reader has started or stopped winning" {
 
 test "a strike's mail replaces its readers' waiting warnings, and nobody else's" {
   play(() => {
-    (scene, since) = (sale_with([("bo", arm, 14_000)]), quiet_moment())
+    Scene { ann, bo, cy, di, .. } = new_sale()
+    bo.bid(arm, 14_000)
+    since = quiet_moment()
     set_peer("smtp", :down)
-    _ = scene.cy.send(Server.bids.place(scene.id, :whole, 16_000))
-    _ = scene.di.send(Server.bids.place(scene.id, arm, 100_000_000))
+    cy.bid(:whole, 16_000)
+    di.bid(arm, 100_000_000)
     wait(20s)
-    scene.strike(3)
-    _ = scene.di.send(Server.bids.place(scene.id, :part(1), 1))
+    ann.strike(3)
+    di.bid(controller, 1)
     set_peer("smtp", :ok)
     expect headlines(since) == [
       "bo: Your side has lost the lead",
@@ -206,45 +195,44 @@ const barred = "The seller has barred you from bidding in this sale."
 
 test "a bar strikes out all of a bidder's bids in one sale, and refuses any more" {
   play(() => {
-    scene = sale_with([
-      ("bo", arm, 5_000),
-      ("di", arm, 6_000),
-      ("di", :part(1), 900),
-      ("cy", :whole, 6_000),
-    ])
-    other_id = open_sale(scene.ann)
-    _ = scene.di.send(Server.bids.place(other_id, arm, 50))
+    Scene { id, ann, bo, cy, di } = new_sale()
+    bo.bid(arm, 5_000)
+    di.bid(arm, 6_000)
+    di.bid(controller, 900)
+    cy.bid(:whole, 6_000)
+    di_elsewhere = di.in_sale(open_sale(ann.client))
+    di_elsewhere.bid(arm, 50)
     since = quiet_moment()
-    expect scene.totals() == (6_000, 7_400)
-    scene.bar(each(2, 3))
-    expect scene.bar(2) fails e and e.message == "That bidder has already been barred."
+    expect totals(bo) == (6_000, 7_400)
+    ann.bar(each(2, 3))
+    expect ann.bar(2) fails e and e.message == "That bidder has already been barred."
     expect headlines(since) == ["cy: A bid was struck out", "di: You've been barred from a sale"]
 
     kill()
     start([])
-    expect scene.totals() == (6_000, 5_800)
-    expect scene.history(scene.ann) == ["bo 5000", "di 6000 struck", "di 900 struck", "cy 6000"]
-    expect scene.di.send(Server.bids.place(scene.id, arm, 9_000)) fails e and e.message == barred
-    expect scene.di.send(Server.sales.one(other_id)).parts[0].my_bid == 50
-    _ = scene.di.send(Server.bids.place(other_id, arm, 9_000))
-    expect scene.ann.send(Server.closing.close(scene.id, Seen.of(4), Seen.of(0))) fails e
+    expect totals(bo) == (6_000, 5_800)
+    expect ann.history() == ["bo 5000", "di 6000 struck", "di 900 struck", "cy 6000"]
+    expect di.bid(arm, 9_000) fails e and e.message == barred
+    expect di_elsewhere.sale().parts[0].my_bid == 50
+    di_elsewhere.bid(arm, 9_000)
+    expect ann.send(Server.closing.close(id, Seen.of(4), Seen.of(0))) fails e
       and e.code == "changed_elsewhere"
   })
 }
 
 test "a bid that races a bar is struck out or refused, and a rival's is kept" {
   play(() => {
-    scene = three_bids_for_the_arm()
+    Scene { id, ann, bo, di, .. } = three_bids_for_the_arm()
     simulate(only: [], () => {
       replies = tasks.map_index(3, i => match i {
-        0 => scene.di.post_call(Server.bids.place(scene.id, :whole, 9_000))
-        1 => scene.ann.post_call(Server.strikes.bar(scene.id, 3))
-        else => scene.bo.post_call(Server.bids.place(scene.id, arm, 1_800))
+        0 => di.post_call(Server.bids.place(id, :whole, 9_000))
+        1 => ann.post_call(Server.strikes.bar(id, 3))
+        else => bo.post_call(Server.bids.place(id, arm, 1_800))
       })
 
       expect replies[1].status() == 200 and replies[2].status() == 200
-      expect scene.totals() == (0, 2_600)
-      is_saved = scene.history(scene.ann).has("di 9000 struck")
+      expect totals(bo) == (0, 2_600)
+      is_saved = ann.history().has("di 9000 struck")
       expect if is_saved { replies[0].status() == 200 } else { replies[0].contains(barred) }
     })
   })
@@ -253,15 +241,17 @@ test "a bid that races a bar is struck out or refused, and a rival's is kept" {
 test "a bar is saved and mailed once, even if the server crashes or its disk fails" {
   set_time_limit(2m)
   play(() => {
-    (scene, since) = (sale_with([("di", arm, 5_000), ("di", :whole, 9_000)]), quiet_moment())
+    Scene { id, ann, bo, di, .. } = new_sale()
+    di.bid(arm, 5_000)
+    di.bid(:whole, 9_000)
+    since = quiet_moment()
     set_peer("smtp", :down)  // A mail that's being sent when the server dies may be sent again.
-    same_call = scene.ann.with_header("idempotency-key", "first-bar")
-    _ = simulate(() => same_call.post_call(Server.strikes.bar(scene.id, 1)))
-    same_call.send(Server.strikes.bar(scene.id, 1))
+    same_call = ann.client.with_header("idempotency-key", "first-bar")
+    _ = simulate(() => same_call.post_call(Server.strikes.bar(id, 1)))
+    same_call.send(Server.strikes.bar(id, 1))
     set_peer("smtp", :ok)
-    expect scene.history(scene.ann) == ["di 5000 struck", "di 9000 struck"]
-    expect scene.totals() == (0, 2_000)
-      and headlines(since) == ["di: You've been barred from a sale"]
+    expect ann.history() == ["di 5000 struck", "di 9000 struck"]
+    expect totals(bo) == (0, 2_000) and headlines(since) == ["di: You've been barred from a sale"]
   })
 }
 
@@ -269,14 +259,12 @@ test "a bar is saved and mailed once, even if the server crashes or its disk fai
 
 test "a seller confirms a strike, and every screen follows" with test_tabs {
   play(() => {
-    scene = wrecked_sale()
-    address: Text = "/sales/{scene.id}"
-    (seller, rival, struck) =
-      (scene.ann.open_tab(address), scene.cy.open_tab(address), scene.di.open_tab(address))
+    Scene { ann, bo, cy, di, .. } = wrecked_sale()
+    (seller, rival, struck) = (ann.open_page(), cy.open_page(), di.open_page())
     seller.click("Strike out bid 3")
     expect seller.is_visible("Strike out di's bid of $100,000,000 for Arm?")
     seller.click("Cancel")
-    expect scene.totals() == (16_000, 100_000_800)
+    expect totals(bo) == (16_000, 100_000_800)
     seller.click("Strike out bid 3")
     seller.click("Strike it out")
     wait(5s)
@@ -294,16 +282,17 @@ test "a seller confirms a strike, and every screen follows" with test_tabs {
     expect struck.is_visible("The seller has struck out all of your bids.")
     expect struck.texts(css(".stats dd")) == ["$0", "0", "$0"]
 
-    scene.ann.send(Server.closing.close_regardless(scene.id))
+    ann.close_regardless()
     expect becomes_true(5s, () => seller.count(css(".history button")) == 0)
   })
 }
 
 test "a seller confirms a bar, and a bid from the bidder's old screen is refused" with test_tabs {
   play(() => {
-    scene = sale_with([("di", arm, 6_000), ("di", :part(1), 900)])
-    address: Text = "/sales/{scene.id}"
-    (seller, bidder) = (scene.ann.open_tab(address), scene.di.open_tab(address))
+    Scene { ann, di, .. } = new_sale()
+    di.bid(arm, 6_000)
+    di.bid(controller, 900)
+    (seller, bidder) = (ann.open_page(), di.open_page())
     seller.click("Bar the bidder of bid 1")
     expect seller.is_visible("Bar di from this sale?")
     bidder.click("Bid on Arm")
@@ -324,31 +313,30 @@ test "a seller confirms a bar, and a bid from the bidder's old screen is refused
 
 test "of a strike and a close that race, exactly one succeeds" {
   play(() => {
-    scene = three_bids_for_the_arm()
+    Scene { id, ann, .. } = three_bids_for_the_arm()
     simulate(only: [], () => {
       replies = tasks.map_index(2, i => match i {
-        0 => scene.ann.post_call(Server.strikes.strike(scene.id, 3))
-        else => scene.ann.post_call(Server.closing.close(scene.id, Seen.of(3), Seen.of(0)))
+        0 => ann.post_call(Server.strikes.strike(id, 3))
+        else => ann.post_call(Server.closing.close(id, Seen.of(3), Seen.of(0)))
       })
 
       expect replies.count(reply => reply.status() == 200) == 1
-      if replies[0].status() == 200 {
-        scene.ann.send(Server.closing.close(scene.id, Seen.of(3), Seen.of(1)))
-      }
+      if replies[0].status() == 200 { ann.send(Server.closing.close(id, Seen.of(3), Seen.of(1))) }
 
-      expect scene.owed() == [if replies[0].status() == 200 { "cy 1600" } else { "di 1700" }]
+      expect owed_to(ann) == [if replies[0].status() == 200 { "cy 1600" } else { "di 1700" }]
     })
   })
 }
 
 test "a seller who is closing is asked again after a strike on another device" with test_tabs {
   play(() => {
-    scene = sale_with([("bo", :whole, 3_000)])
-    tab = scene.ann.open_tab("/sales/{scene.id}")
+    Scene { ann, bo, .. } = new_sale()
+    bo.bid(:whole, 3_000)
+    tab = ann.open_page()
     tab.click("Close sale…")
     tab.set_network(:late_request(2s))
     tab.click("Close the sale")
-    scene.strike(1)
+    ann.strike(1)
     tab.set_network(:ok)
     expect becomes_true(15s, () => {
       tab.is_visible("A bid has just been struck out. Check the result, and close again.")
@@ -362,11 +350,12 @@ test "a seller who is closing is asked again after a strike on another device" w
 
 test "a seller is stopped just once by what has changed while the dialog was open" with test_tabs {
   play(() => {
-    scene = sale_with([("bo", :whole, 3_000)])
-    tab = scene.ann.open_tab("/sales/{scene.id}")
+    Scene { ann, bo, cy, .. } = new_sale()
+    bo.bid(:whole, 3_000)
+    tab = ann.open_page()
     tab.click("Close sale…")
-    if each(false, true) { _ = scene.cy.send(Server.bids.place(scene.id, arm, 5)) }
-    scene.strike(1)
+    if each(false, true) { cy.bid(arm, 5) }
+    ann.strike(1)
     wait(5s)
     tab.click("Close the sale")
     expect tab.is_visible("If it closed now, this cell would go to scrap for $2,000.")
