@@ -14,46 +14,50 @@ fn answer(best: [(Str, Lot, Amount)], maximums: [(Str, Lot, Amount)]) -> List<Te
 
 test "a maximum places nothing if it's winning already, or can't beat the best bid" {
   expect answer([], []) == []
-  expect answer([("a", arm, 1_500)], [("a", arm, 5_000)]) == []
-  expect answer([("c", arm, 5_000)], [("a", arm, 5_000), ("b", arm, 4_000)]) == []
+  expect answer([("bo", arm, 1_500)], [("bo", arm, 5_000)]) == []
+  expect answer([("di", arm, 5_000)], [("bo", arm, 5_000), ("cy", arm, 4_000)]) == []
 }
 
 test "lower maximums are bid in full, lowest first, and only the earliest of equal ones" {
   maximums: List<(Str, Lot, Amount)> = [
-    ("a", arm, 4_000),
-    ("b", arm, 9_000),
-    ("c", arm, 3_000),
-    ("d", arm, 4_000),
+    ("bo", arm, 4_000),
+    ("cy", arm, 9_000),
+    ("di", arm, 3_000),
+    ("ed", arm, 4_000),
   ]
-  expect answer([("d", arm, 1_500)], maximums) == ["c 3000", "a 4000", "b 4001"]
+  expect answer([("ed", arm, 1_500)], maximums) == ["di 3000", "bo 4000", "cy 4001"]
 }
 
 test "the earliest of the highest is bid in full, even against the best bidder" {
-  expect answer([(each("a", "b"), arm, 1_500)], [("a", arm, 5_000), ("b", arm, 5_000)])
-    == ["a 5000"]
+  expect answer([(each("bo", "cy"), arm, 1_500)], [("bo", arm, 5_000), ("cy", arm, 5_000)])
+    == ["bo 5000"]
 }
 
 test "the highest maximum bids at least the scrap value" {
-  expect answer([("a", arm, 100)], [("a", arm, 5_000)]) == ["a 1200"]
-  expect answer([("a", :whole, 100)], [("a", :whole, 5_000)]) == ["a 2000"]
+  expect answer([("bo", arm, 100)], [("bo", arm, 5_000)]) == ["bo 1200"]
+  expect answer([("bo", :whole, 100)], [("bo", :whole, 5_000)]) == ["bo 2000"]
 }
 
 test "the losing side is bid in full, and the winning side adds what it needs" {
-  best: List<(Str, Lot, Amount)> = [("a", arm, 1_500), ("b", :whole, 2_500)]
-  expect answer(best, [("a", arm, 5_000), ("b", :whole, 5_800)]) == ["a 5000", "b 5800"]
-  expect answer(best, [("a", arm, 5_000), ("b", :whole, 5_799)]) == ["b 5799", "a 5000"]
-  expect answer(best, [("a", arm, 5_000), ("b", :whole, 3_000)]) == ["b 3000", "a 2201"]
+  best: List<(Str, Lot, Amount)> = [("bo", arm, 1_500), ("cy", :whole, 2_500)]
+  expect answer(best, [("bo", arm, 5_000), ("cy", :whole, 5_800)]) == ["bo 5000", "cy 5800"]
+  expect answer(best, [("bo", arm, 5_000), ("cy", :whole, 5_799)]) == ["cy 5799", "bo 5000"]
+  expect answer(best, [("bo", arm, 5_000), ("cy", :whole, 3_000)]) == ["cy 3000", "bo 2201"]
 }
 
 test "parts share from where step 1 leaves them, in one bid each" {
-  best: List<(Str, Lot, Amount)> = [("a", arm, 1_500), ("c", controller, 1), ("d", :whole, 3_000)]
-  expect answer(best, [("a", arm, 5_000), ("b", arm, 2_000), ("c", controller, 900)])
-    == ["b 2000", "a 2101", "c 400"]
+  best: List<(Str, Lot, Amount)> = [
+    ("bo", arm, 1_500),
+    ("di", controller, 1),
+    ("ed", :whole, 3_000),
+  ]
+  expect answer(best, [("bo", arm, 5_000), ("cy", arm, 2_000), ("di", controller, 900)])
+    == ["cy 2000", "bo 2101", "di 400"]
 }
 
 test "the parts can add up to more than a bid can be" {
-  best: List<(Str, Lot, Amount)> = [("a", arm, 1), ("c", controller, 1), ("b", :whole, 1)]
+  best: List<(Str, Lot, Amount)> = [("bo", arm, 1), ("di", controller, 1), ("cy", :whole, 1)]
   most: Amount = 100_000_000
-  expect answer(best, [("a", arm, most), ("c", controller, most), ("b", :whole, most)])
-    == ["b 100000000", "a 50000201", "c 49999300"]
+  expect answer(best, [("bo", arm, most), ("di", controller, most), ("cy", :whole, most)])
+    == ["cy 100000000", "bo 50000201", "di 49999300"]
 }

@@ -2,10 +2,8 @@ import server/scenarios { checkpoint, kill, set_peer, start, wait }
 import ../share/listing { Listing }
 import ./account { joined }
 import ./bids
-import ./closing
 import ./examples {
-  Scene, arm, controller, first_lines_to, headlines, new_sale, open_sale, parts_at_4800,
-  welding_cell,
+  Scene, arm, controller, first_lines_to, headlines, new_sale, parts_at_4800, welding_cell,
 }
 import ./main { play }
 import ./people { disable, enable }
@@ -131,11 +129,11 @@ test "a winner isn't told afterward that they've been outbid, though the relay w
 
 test "a title with a line break in it doesn't stop the mail" {
   play(() => {
-    (ann, bo) = (joined("ann"), joined("bo"))
-    id = open_sale(ann, Listing { ..welding_cell(), title: "Cell\r\nBcc: eve@example.com" })
+    Scene { ann, bo, .. } =
+      new_sale(Listing { ..welding_cell(), title: "Cell\r\nBcc: eve@example.com" })
     since = checkpoint()
-    _ = bo.send(Server.bids.place(id, :whole, 2_000))
-    ann.send(Server.closing.close_regardless(id))
+    bo.bid(:whole, 2_000)
+    ann.close_regardless()
     expect first_lines_to("bo", since) == ["Whole cell: $2,000"]
       and first_lines_to("eve", since).is_empty()
   })

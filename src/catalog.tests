@@ -95,10 +95,8 @@ test "a later page that has emptied doesn't say that there are no sales" {
 test "a buyer's list has their highest bid for each lot, and what they stand to pay" {
   play(() => {
     scene = parts_at_4800()
-    for (lot, amount) in [(arm, 4_200), (turntable, 600)] {
-      scene.bo.bid(lot, Amount.of(amount) else never)
-    }
-
+    scene.bo.bid(arm, 4_200)
+    scene.bo.bid(turntable, 600)
     scene.cy.bid(turntable, 700)
     behind = scene.another_sale(titled("Paint cell"))
     behind.bo.bid(:whole, 1_500)

@@ -1,12 +1,12 @@
 // test/earlier_release.py has a seller whom an earlier release disabled.
 import tasks
 import test_tabs { css }
-import server/scenarios { TestClient, becomes_true, kill, start }
+import server/scenarios { becomes_true, kill, start }
 import ./account { joined, signed_in }
 import ./bids
 import ./catalog { Status }
 import ./closing
-import ./examples { open_sale }
+import ./examples { Participant, Scene, new_sale, open_sale }
 import ./main { play }
 import ./people { disable, enable, id_of }
 import ./questions
@@ -16,16 +16,16 @@ with scenarios
 
 const paused = "This sale is paused, so it isn't taking bids or questions."
 
-fn listed(reader: TestClient, status: Status, search: Str = "") -> List<Text> {
+fn listed(reader: Participant, status: Status, search: Str = "") -> List<Text> {
   reader.send(Server.catalog.browse(status, search, none)).sales.map(sale => sale.id)
 }
 
 test "a disabled seller's sale is unlisted and takes nothing, until they're enabled" {
   play(() => {
-    (ann, bo, cy) = (joined("ann"), joined("bo"), joined("cy"))
-    (id, other_id) = (open_sale(ann), open_sale(bo))
-    _ = bo.send(Server.bids.place(id, :whole, 2_500))
-    as_it_was = bo.send(Server.sales.one(id))
+    Scene { id, bo, cy, .. } = new_sale()
+    other_id = open_sale(bo.client)
+    bo.bid(:whole, 2_500)
+    as_it_was = bo.sale()
     disable("ann")
     if each(false, true) {
       kill()
@@ -38,10 +38,10 @@ test "a disabled seller's sale is unlisted and takes nothing, until they're enab
     expect listed(cy, :open) == [other_id] and listed(cy, :open, "welding") == [other_id]
     expect signed_in("admin").send(Server.closing.close_regardless(id)) fails e
       and e.message == "Only its seller can close a sale."
-    _ = cy.send(Server.bids.place(other_id, :whole, 3_000))
+    cy.in_sale(other_id).bid(:whole, 3_000)
 
     enable("ann")
-    expect listed(cy, :open) == [other_id, id] and bo.send(Server.sales.one(id)) == as_it_was
+    expect listed(cy, :open) == [other_id, id] and bo.sale() == as_it_was
     _ = cy.send(bid)
     cy.send(question)
   })
@@ -49,13 +49,12 @@ test "a disabled seller's sale is unlisted and takes nothing, until they're enab
 
 test "disabling a seller leaves their closed sales as they were" with test_tabs {
   play(() => {
-    (ann, bo) = (joined("ann"), joined("bo"))
-    id = open_sale(ann)
-    _ = bo.send(Server.bids.place(id, :whole, 2_500))
-    ann.send(Server.closing.close_regardless(id))
-    as_it_was = (bo.send(Server.sales.one(id)), bo.send(Server.closing.deals(id)))
+    Scene { id, ann, bo, .. } = new_sale()
+    bo.bid(:whole, 2_500)
+    ann.close_regardless()
+    as_it_was = (bo.sale(), bo.deals())
     disable("ann")
-    expect (bo.send(Server.sales.one(id)), bo.send(Server.closing.deals(id))) == as_it_was
+    expect (bo.sale(), bo.deals()) == as_it_was
     expect listed(bo, :closed) == [id] and not bo.open_tab("/bids").is_visible("Paused")
   })
 }
@@ -79,10 +78,9 @@ test "a bid that races its seller's disabling is either saved, or refused as pau
 
 test "open screens say that a sale is paused, and a bid from an old one is refused" with test_tabs {
   play(() => {
-    (id, bo, cy) = (open_sale(joined("ann")), joined("bo"), joined("cy"))
-    _ = bo.send(Server.bids.place(id, :whole, 2_500))
-    (page, own_bids, late) =
-      (bo.open_tab("/sales/{id}"), bo.open_tab("/bids"), cy.open_tab("/sales/{id}"))
+    Scene { bo, cy, .. } = new_sale()
+    bo.bid(:whole, 2_500)
+    (page, own_bids, late) = (bo.open_page(), bo.open_tab("/bids"), cy.open_page())
     late.click("Bid on the whole cell")
     late.type("Your bid ($)", "3000")
     late.set_network(:late_request(2s))

@@ -1,8 +1,6 @@
 import test_tabs { css }
 import server/scenarios { checkpoint }
-import ./account { joined }
-import ./closing
-import ./examples { first_lines_to, open_sale }
+import ./examples { Scene, first_lines_to, new_sale }
 import ./main { play }
 import ./sales
 
@@ -10,9 +8,9 @@ with scenarios
 
 test "a question is shown to other buyers once it's answered, without its asker" with test_tabs {
   play(() => {
-    (ann, bo, cy) = (joined("ann"), joined("bo"), joined("cy"))
-    (address, since) = ("/sales/{open_sale(ann)}", checkpoint())
-    (seller, asker, other) = (ann.open_tab(address), bo.open_tab(address), cy.open_tab(address))
+    Scene { ann, bo, cy, .. } = new_sale()
+    since = checkpoint()
+    (seller, asker, other) = (ann.open_page(), bo.open_page(), cy.open_page())
     asker.type("Ask the seller", "Does it run?")
     asker.click("Send question")
     expect first_lines_to("ann", since) == ["Does it run?"]
@@ -31,8 +29,7 @@ test "a question is shown to other buyers once it's answered, without its asker"
 
 test "only the seller answers, once, and only buyers ask, until closing" {
   play(() => {
-    (ann, bo) = (joined("ann"), joined("bo"))
-    id = open_sale(ann)
+    Scene { id, ann, bo, .. } = new_sale()
     asking = Server.questions.ask(id, "Does it run?")
     expect ann.send(asking) fails e and e.message == "You can't ask about your own cell."
     bo.send(asking)
@@ -40,19 +37,18 @@ test "only the seller answers, once, and only buyers ask, until closing" {
     expect bo.send(answering) fails e and e.kind is :forbidden
     ann.send(answering)
     expect ann.send(answering) fails e and e.message == "That question has already been answered."
-    ann.send(Server.closing.close_regardless(id))
+    ann.close_regardless()
     expect bo.send(asking) fails e and e.message == "This sale has already closed."
   })
 }
 
 test "each buyer can have three questions waiting" {
   play(() => {
-    (ann, bo) = (joined("ann"), joined("bo"))
-    id = open_sale(ann)
+    Scene { id, ann, bo, cy, .. } = new_sale()
     asking = Server.questions.ask(id, "Does it run?")
     for _ in 0..3 { bo.send(asking) }
     expect bo.send(asking) fails e and e.message.contains("3 questions waiting")
-    joined("cy").send(asking)
+    cy.send(asking)
     ann.send(Server.questions.answer(id, bo.send(Server.questions.list(id))[0].id, "Yes"))
     bo.send(asking)
 

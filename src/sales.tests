@@ -4,7 +4,7 @@ import server/scenarios { anonymous, becomes_true }
 import ./account { join_by_form, joined, signed_in }
 import ./catalog
 import ./examples {
-  Participant, Scene, cell_of_parts, controller, open_sale, parts_at_4800, welding_cell,
+  Participant, Scene, cell_of_parts, controller, new_sale, open_sale, parts_at_4800, welding_cell,
 }
 import ./main { play }
 
@@ -81,7 +81,7 @@ fn bar_widths(tab: BrowserTab, side: Str) -> List<Text> {
 
 test "with no bids, a cell would go to scrap" {
   play(() => {
-    tab = joined("bo").open_tab("/sales/{open_sale(joined("ann"))}")
+    tab = new_sale().bo.open_page()
     expect tab.is_visible("If it closed now, this cell would go to scrap for $2,000.")
     expect tab.texts(css(".total")) == ["No bid", "$2,000"]
     expect tab.texts(css(".side-state p")) == ["Needs $2,000 more", "In the lead"]
@@ -163,8 +163,7 @@ test "a visitor who follows a link to a sale joins, and then sees it" {
 
 test "all forty parts of the largest cell are shown, and add up to more than any one bid can" {
   play(() => {
-    id = open_sale(joined("ann"), cell_of_parts(40, scrap: 100_000_000))
-    tab = joined("bo").open_tab("/sales/{id}")
+    tab = new_sale(cell_of_parts(40, scrap: 100_000_000)).bo.open_page()
     expect tab.count(css(".counts-for")) == 40
     expect tab.texts(css(".total")) == ["No bid", "$4,000,000,000"]
   })
