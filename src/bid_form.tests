@@ -1,16 +1,115 @@
-// The bid form, for a buyer who has a maximum.
+// The bid form's advice, and what it does for a buyer who has a maximum.
 import test_tabs { BrowserTab, css }
 import extra/data_table { Query }
 import server/scenarios { wait }
 import ../share/contest { Lot }
 import ../share/money { Amount }
+import ./account { signed_in }
 import ./bids
+import ./closing
 import ./examples { Participant, Scene, arm, controller, new_sale }
 import ./main { play }
+import ./people { disable, enable }
 
 with scenarios, test_tabs
 
+// ## Advice
+
+test "the form questions a bid of five times what would win, unless it's its lot's first" {
+  play(() => {
+    Scene { bo, cy, .. } = new_sale()
+    tab = cy.open_page()
+    tab.click("Bid on Arm")
+    tab.type("Your bid ($)", "100000")
+    wins = "You'd win if the sale closed with this bid."
+    expect tab.texts(css(".forecast p")) == [wins]
+
+    bo.bid(arm, 4_000)
+    wait(5s)
+    tab.type("Your bid ($)", "20004")
+    expect tab.texts(css(".forecast p")) == [wins]
+    tab.type("Your bid ($)", "20005")
+    expect tab.texts(css(".forecast p"))
+      == [wins, "Check the amount. It's far above the $4,001 that would win now."]
+  })
+}
+
+// What's in the bid's box, and in the maximum's.
+fn boxes(tab: BrowserTab) -> (Text, Text) {
+  (tab.value("Your bid ($)"), tab.value("Your maximum ($)"))
+}
+
+test "after Bid, a suggested amount goes in the bid's box" {
+  play(() => {
+    Scene { ann, bo, cy, .. } = new_sale()
+    cy.bid(:whole, 6_000)
+    tab = bo.open_page()
+    tab.click("Bid on Controller")
+    expect tab.texts(css(".suggestions button"))
+      == ["$4,301 wins as things stand", "$300 wins if others add the rest"]
+    tab.click("$300 wins if others add the rest")
+    expect boxes(tab) == ("300", "")
+    expect tab.is_visible("You'd have the best bid, but your side would still need $4,001 more.")
+    tab.click("Bid $300")
+    expect tab.is_visible("Your bid of $300 is in.") and ann.history() == ["cy 6000", "bo 300"]
+  })
+}
+
 // ## Changing a maximum
+
+test "after Change, a suggested amount goes in the maximum's box" {
+  play(() => {
+    Scene { ann, bo, cy, .. } = new_sale()
+    bo.bid(arm, 1_500, 2_500)
+    cy.bid(:whole, 4_000)
+    tab = bo.open_page()
+    tab.click("Change your maximum for Arm")
+    expect tab.texts(css("dialog .primary")) == ["Set maximum"]
+    tab.click("$3,201 wins as things stand")
+    expect boxes(tab) == ("", "3201")
+    tab.click("Set a maximum of $3,201")
+    expect tab.is_visible("Your maximum of $3,201 is set.")
+    expect ann.history() == ["bo 1500", "cy 4000", "bo 2500 auto", "bo 3201 auto"]
+    expect tab.texts(css(".own-bid")) == ["$3,201 · Winning"]
+  })
+}
+
+test "after Bid, a buyer who has a bid on that lot can set a maximum alone" {
+  play(() => {
+    Scene { ann, bo, .. } = new_sale()
+    bo.bid(arm, 1_500)
+    tab = bo.open_page()
+    tab.click("Bid on Arm")
+    expect tab.texts(css("dialog .primary")) == ["Place bid"]
+    tab.type("Your maximum ($)", "2500")
+    tab.click("Set a maximum of $2,500")
+    expect ann.history() == ["bo 1500"] and bo.maximums() == [0, 2_500, 0, 0]
+  })
+}
+
+test "a maximum can't be changed in a paused sale, nor changed or removed in a closed one" {
+  play(() => {
+    Scene { id, bo, .. } = new_sale()
+    bo.bid(arm, 1_500, 2_500)
+    tab = bo.open_page()
+    expect tab.texts(css(".maximums button")) == ["Change", "Remove"]
+    disable("ann")
+    wait(5s)
+    expect tab.texts(css(".maximums button")) == ["Remove"]
+
+    enable("ann")
+    wait(5s)
+    tab.click("Change your maximum for Arm")
+    tab.type("Your maximum ($)", "7000")
+    signed_in("ann").send(Server.closing.close_regardless(id))
+    wait(5s)
+    expect tab.is_visible("The seller has just closed this sale.")
+    expect tab.is_disabled("Set a maximum of $7,000")
+    tab.click("Cancel")
+    expect tab.texts(css(".maximums strong")) == ["$2,500"]
+      and tab.count(css(".maximums button")) == 0
+  })
+}
 
 // Replaces what's in whichever box has the cursor, by the keyboard alone.
 fn type_blindly(tab: BrowserTab, digits: Str) {
@@ -188,6 +287,21 @@ test "a maximum on either side gets the warning, unless the bidding has reached 
     expect try_form(bo.open_page(), whole_button, 3_800) == (false, true)
     di.bid(:whole, 4_000, 25_000)
     expect try_form(di.open_page(), "Bid on Arm", 3_500) == (true, false)
+  })
+}
+
+test "the warnings go from an open form once the buyer's maximum has been bid in full" {
+  play(() => {
+    Scene { bo, cy, .. } = new_sale()
+    bo.bid(arm, 1_500, 2_500)
+    tab = bo.open_page()
+    expect try_form(tab, whole_button, 4_000) == (true, false)
+    expect tab.texts(css(".forecast p"))
+      == ["This bid would take the lead, but your own maximum may take it back."]
+
+    cy.bid(arm, 2_499)
+    wait(5s)
+    expect tab.texts(css("dialog .alert")) == ["You'd win if the sale closed with this bid."]
   })
 }
 

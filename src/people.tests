@@ -1,6 +1,6 @@
 import test_tabs { open_tab }
 import server/scenarios { TestClient, anonymous, checkpoint }
-import ./account { mailed_code, signed_in }
+import ./account { join_by_form, mailed_code, signed_in }
 import ./main { play }
 import ./people
 import ./reset
@@ -46,6 +46,26 @@ test "an admin invites someone as staff, demotes them, and disables them"
     expect ann.send(Server.people.list()) fails e and e.kind is :forbidden
     office.click("Disable ann@example.com")
     expect ann.send(Server.people.list()) fails e and e.kind is :signed_out
+  })
+}
+
+test "deleting an invitation ends its link, and frees its address" with scenarios, test_tabs {
+  play(() => {
+    (office, since) = (signed_in("admin").open_tab("/people"), checkpoint())
+    office.type("Their name", "eve")
+    office.type("Their email", "eve@example.com")
+    office.click("Invite")
+    code = mailed_code("eve", since)
+    office.click("Delete eve@example.com")
+    expect not office.screen().contains("eve@example.com")
+
+    eve = open_tab("/reset#{code}", browser: "eve's")
+    eve.type("Password", "a-password")
+    eve.click("Set password")
+    expect eve.is_visible("This link has been used or has expired.")
+    eve.visit("/")
+    join_by_form(eve, "eve")
+    expect eve.is_visible("Sign out")
   })
 }
 

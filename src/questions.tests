@@ -1,6 +1,6 @@
 import test_tabs { css }
-import server/scenarios { checkpoint }
-import ./examples { Scene, first_lines_to, new_sale }
+import server/scenarios { checkpoint, wait }
+import ./examples { Scene, arm, first_lines_to, new_sale }
 import ./main { play }
 import ./sales
 
@@ -24,6 +24,28 @@ test "a question is shown to other buyers once it's answered, without its asker"
     expect other.texts(css(".answer")) == ["Yes, on Tuesdays."]
     expect [seller, asker, other].flat_map(tab => tab.texts(css(".asker")))
       == ["bo", "You", "A buyer"]
+  })
+}
+
+test "a barred bidder can still ask, and a question that's never answered stays private"
+    with test_tabs {
+  play(() => {
+    Scene { ann, bo, cy, .. } = new_sale()
+    bo.bid(arm, 1_500)
+    ann.bar(1)
+    asker = bo.open_page()
+    asker.type("Ask the seller", "Why?")
+    asker.click("Send question")
+    expect asker.texts(css(".answer")) == ["Waiting for an answer."]
+
+    ann.close_regardless()
+    wait(5s)
+    for tab in [asker, ann.open_page()] {
+      expect tab.texts(css(".question")) == ["Why?"]
+        and tab.texts(css(".answer")) == ["Not answered."]
+    }
+
+    expect cy.open_page().is_visible("No questions yet.")
   })
 }
 
