@@ -1,17 +1,15 @@
 // Where a buyer places a bid, and sees what it would do first.
 import widgets/dialog
 import widgets/toasts
-import ../../share/contest { Contest, Lot }
+import ../../share/contest { Lot }
 import ../../share/money { Amount, dollars }
-import ../../share/standing { standing_of }
 import ../../src/bidding { Defeat }
 import ../../src/bids
 import ../../src/maximums
 import ../../src/sales { LotView, SaleView }
-import ./contest_bars { Comparison }
-import ./own_maximums
+import ./bid_advice { BidComparison, Forecast, OwnMaximumWarning, Suggestions, going_price }
+import ./sale_lots { view_of }
 import ./typed_amount
-import ./wording { view_of }
 
 // What the form was opened for. A bid can't be taken back, so a form for changing a maximum never
 // puts the cursor or an amount in the bid's box.
@@ -26,15 +24,7 @@ pub view BidDialog(sale: SaleView, lot: Lot, purpose: Purpose, on.close) {
   live is_maximum_alone = @bid_text.is_blank()
     and (@is_change or (not @maximum_text.is_blank() and @own.my_bid is not none))
   live typed = typed_amount.read(@bid_text)
-  live contest = sale.contest
-  live has_best_bid = @own.my_bid is some(mine) and @contest.best_bid(lot) == mine
-  live faces_own_maximum = own_maximums.may_answer(sale, lot)
   live title = if lot is :whole { "the whole cell" } else { lot.name_in(sale.listing) }
-  live would_be = if @typed is some(amount) and amount > (@contest.best_bid(lot) else 0) {
-    @contest.with_bid(lot, amount)
-  } else {
-    @contest
-  }
 
   action place(amount: Text, maximum: Text) {
     skip if running
@@ -72,13 +62,9 @@ pub view BidDialog(sale: SaleView, lot: Lot, purpose: Purpose, on.close) {
     <form on.submit={place(form)}>
       <hgroup>
         <h2>"Bid on {@title}"</h2>
-        <p>{going_price(sale, lot, is_mine: @has_best_bid)}</p>
+        <p>{going_price(sale, lot)}</p>
       </hgroup>
-      if @faces_own_maximum {
-        <p class="alert warning" role="status">
-          "Your own maximum on the other side may answer this bid, and raise what you pay."
-        </p>
-      }
+      <OwnMaximumWarning sale={sale} lot={lot}/>
       if @defeat is some(defeat) {
         <p class="alert warning defeat" role="alert">{defeat_words(defeat, lot)}</p>
       }
@@ -99,30 +85,10 @@ pub view BidDialog(sale: SaleView, lot: Lot, purpose: Purpose, on.close) {
           </small>
         </label>
       </div>
-      if @has_best_bid and @contest.is_winning(lot) {
-        <p class="muted">"You're already winning. A higher bid would only widen your lead."</p>
-      } else {
-        <Suggestions
-          contest={@contest}
-          lot={lot}
-          has_best_bid={@has_best_bid}
-          on.pick={if @is_change { @maximum_text = "{value}" } else { @bid_text = "{value}" }}
-        />
-      }
+      <Suggestions sale={sale} lot={lot} on.pick={if @is_change { @maximum_text = "{value}" } else { @bid_text = "{value}" }}/>
       <MaximumField text={edit @maximum_text} own={@own} has_autofocus={@is_change}/>
-      <Comparison contest={@would_be} listing={sale.listing}/>
-      if sale.closed_at is not none {
-        <p class="alert danger" role="status">"The seller has just closed this sale."</p>
-      } else if sale.bid_refusal is some(reason) {
-        <p class="alert danger" role="status">{reason}</p>
-      } else {
-        <Forecast
-          contest={@contest}
-          lot={lot}
-          typed={@typed}
-          faces_own_maximum={@faces_own_maximum}
-        />
-      }
+      <BidComparison sale={sale} lot={lot} typed={@typed}/>
+      <Forecast sale={sale} lot={lot} typed={@typed}/>
       <footer>
         <button class="primary" disabled={not sale.may_bid}>
           {button_words(@typed, typed_amount.read(@maximum_text), @is_maximum_alone)}
@@ -178,86 +144,4 @@ view MaximumField(edit text: Text, own: LotView, has_autofocus: Bool) {
       </small>
     </label>
   </div>
-}
-
-fn going_price(sale: SaleView, lot: Lot, is_mine: Bool) -> Text {
-  contest = sale.contest
-  whose = if is_mine { "yours, at " } else { "" }
-  best = contest.best_bid(lot).map(amount => "The best bid is {whose}{dollars(amount)}.")
-    else if sale.strike_count == 0 { "Nobody has bid yet." } else { "There's no bid to beat." }
-  match lot {
-    :whole => "{best} The parts add up to {dollars(contest.parts_total())}."
-    :part(position) => "{best} Its scrap value is {dollars(contest.parts[position].scrap)}."
-  }
-}
-
-view Suggestions(contest: Contest, lot: Lot, has_best_bid: Bool, on.pick: Amount) {
-  // Anything under a part's scrap value can't win, so that isn't worth suggesting.
-  live scrap = if lot is :part(position) { contest.parts[position].scrap } else { 0 }
-  live lowest = contest.least_bid(lot).map(least => Amount(max(least, @scrap)))
-  live to_win = contest.bid_to_win(lot)
-
-  // Someone whose bid is already waiting on the others gains nothing by adding $1 to it.
-  live is_waiting = has_best_bid and (contest.best_bid(lot) else 0) >= @scrap
-
-  <div class="row suggestions">
-    if @to_win is some(amount) {
-      <button type="button" on.click={on.pick(amount)}>
-        <strong>{dollars(amount)}</strong>
-        " wins as things stand"
-      </button>
-    } else {
-      <p class="muted">"No single bid can win as things stand."</p>
-    }
-    if lot is :part(_) and not @is_waiting and @lowest != @to_win and @lowest is some(amount) {
-      <button type="button" on.click={on.pick(amount)}>
-        <strong>{dollars(amount)}</strong>
-        " wins if others add the rest"
-      </button>
-    }
-  </div>
-}
-
-// A bid of this many times what it takes to win may have a digit too many. A first bid isn't
-// questioned, since it's often far above the scrap value.
-const suspicious_multiple = 5
-
-view Forecast(contest: Contest, lot: Lot, typed: Amount?, faces_own_maximum: Bool) {
-  <div class="forecast" role="status">
-    if typed is some(amount) {
-      (tone, words) = forecast(contest, lot, amount, faces_own_maximum)
-      <p class="alert {tone}">{words}</p>
-      if contest.best_bid(lot) is not none
-          and contest.bid_to_win(lot) is some(to_win)
-          and amount >= to_win * suspicious_multiple {
-        <p class="alert warning">
-          "Check the amount. It's far above the {dollars(to_win)} that would win now."
-        </p>
-      }
-    }
-  </div>
-}
-
-// What a bid would do, and the tone to say that in.
-fn forecast(
-  contest: Contest,
-  lot: Lot,
-  amount: Amount,
-  faces_own_maximum: Bool,
-) -> (Literal, Text) {
-  least = contest.least_bid(lot)
-    else return ("danger", "The best bid is already the most that a bid can be.")
-  if amount < least {
-    return ("danger", "It takes at least {dollars(least)} to beat the best bid.")
-  }
-
-  next = contest.with_bid(lot, amount)
-  needs = dollars(next.needs(lot.side()))
-  match standing_of(next, lot, amount) {
-    :winning if faces_own_maximum =>
-      ("warning", "This bid would take the lead, but your own maximum may take it back.")
-    :winning => ("success", "You'd win if the sale closed with this bid.")
-    :below_scrap => ("warning", "That's under its scrap value, so it can't win or help your side.")
-    else => ("warning", "You'd have the best bid, but your side would still need {needs} more.")
-  }
 }

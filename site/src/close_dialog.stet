@@ -5,7 +5,8 @@ import ../../share/contest { Award }
 import ../../share/money { dollars }
 import ../../src/closing
 import ../../src/sales { SaleView }
-import ./wording { outcome, view_of }
+import ./sale_lots { view_of }
+import ./wording { outcome }
 
 // The dialog shows the whole result, so only a bid or a strike that comes after it opens is news.
 pub view CloseDialog(sale: SaleView, on.close) {

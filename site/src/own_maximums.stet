@@ -5,7 +5,7 @@ import ../../share/contest { Lot }
 import ../../share/money { dollars }
 import ../../src/maximums
 import ../../src/sales { SaleView }
-import ./wording { view_of }
+import ./sale_lots { view_of }
 
 fn lots_with_maximums(sale: SaleView) -> List<Lot> {
   lots = [Lot.whole] + List.filled_by(sale.parts.size, position => Lot.part(position))
@@ -16,8 +16,9 @@ fn is_reached(sale: SaleView, lot: Lot) -> Bool {
   (view_of(sale, lot).my_maximum else 0) <= (sale.contest.best_bid(lot) else 0)
 }
 
-// Whether one of them may answer the user's own bid on this lot, from the other side.
-pub fn may_answer(sale: SaleView, lot: Lot) -> Bool {
+// Whether one of them is on the other side from this lot, and can still rise. It may then outbid
+// its own buyer.
+pub fn may_bid_against(sale: SaleView, lot: Lot) -> Bool {
   lots_with_maximums(sale).any(other => other.side() != lot.side() and not is_reached(sale, other))
 }
 

@@ -2,7 +2,6 @@
 import ../../share/contest { Contest, Lot }
 import ../../share/money { Amount, dollars }
 import ../../share/standing { Standing, standing_of }
-import ../../src/sales { LotView, SaleView }
 
 // How the cell goes, as in "whole for $5,000".
 pub fn outcome(contest: Contest) -> Text {
@@ -28,10 +27,6 @@ pub fn short_verdict(contest: Contest, is_closed: Bool) -> Text {
     :whole => "Parts need {dollars(contest.needs(:parts))} more"
     :parts => "Whole needs {dollars(contest.needs(:whole))} more"
   }
-}
-
-pub fn view_of(sale: SaleView, lot: Lot) -> LotView {
-  if lot is :part(position) { sale.parts[position] } else { sale.whole }
 }
 
 pub view StatusBadge(is_closed: Bool, is_paused: Bool) {
