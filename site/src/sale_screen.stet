@@ -7,7 +7,8 @@ import ../../share/contest { Lot }
 import ../../src/closing
 import ../../src/questions
 import ../../src/sales { SaleView }
-import ./bid_dialog { BidDialog, Purpose }
+import ./bid_dialog { BidDialog }
+import ./bid_entry { FormBox }
 import ./bid_history { BidHistory }
 import ./close_dialog { CloseDialog }
 import ./contest_card { ContestCard }
@@ -24,7 +25,7 @@ view SaleScreen(id: Text) at "/sales/{id}" in Shell {
   live sale = await Server.sales.one(id)
   live deals = await Server.closing.deals(id)
   live asked = await Server.questions.list(id)
-  var bid_form: (Lot, Purpose)? = none
+  var bid_form: (Lot, FormBox)? = none
   var is_closing = false
 
   action take_down() {
@@ -75,7 +76,7 @@ view SaleScreen(id: Text) at "/sales/{id}" in Shell {
       <h2>"The parts"</h2>
       <PartsTable sale={@sale} on.bid={@bid_form = (value, :bid)}/>
     </section>
-    <OwnMaximums sale={@sale} on.change={@bid_form = (value, :change_maximum)}/>
+    <OwnMaximums sale={@sale} on.change={@bid_form = (value, :maximum)}/>
     <About sale={@sale}/>
     <div class="columns">
       <section>
@@ -91,8 +92,8 @@ view SaleScreen(id: Text) at "/sales/{id}" in Shell {
   if @is_closing and @sale.may_close {
     <CloseDialog sale={@sale} on.close={@is_closing = false}/>
   }
-  if @bid_form is some((lot, purpose)) {
-    <BidDialog sale={@sale} lot={lot} purpose={purpose} on.close={@bid_form = none}/>
+  if @bid_form is some((lot, main_box)) {
+    <BidDialog sale={@sale} lot={lot} main_box={main_box} on.close={@bid_form = none}/>
   }
 }
 
