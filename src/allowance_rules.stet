@@ -23,7 +23,7 @@ fn is_counted(before: State, after: State, user_id: Str, today: time.Date, kind:
 }
 
 // The user has used all of that day's bids. Claims are held to this, so it has the limit again.
-pub spec fn has_bid_enough(db: State, user_id: Text, now: Moment) -> Bool {
+pub spec fn has_no_bids_left(db: State, user_id: Text, now: Moment) -> Bool {
   db.tallies.row((user_id, "bids")) is some(saved)
     and saved.day == time.date(now)
     and saved.count >= 5_000

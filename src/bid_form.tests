@@ -352,12 +352,12 @@ test "a bid that's said to win does, and a warning comes just with a maximum tha
     // A bid that nothing can beat has every maximum on the other side bid in full, if it has room.
     bo.bid(lot, 1_000_000)
     rows = ann.send(Server.bids.history(id, Query { page_size: 50 })).rows
-    other_side_answered = rows.any(row => {
+    other_side_rose = rows.any(row => {
       row.number > sale.bid_count
         and row.is_automatic
         and (row.lot == "Whole cell") != (number == 0)
     })
 
-    expect warns == other_side_answered
+    expect warns == other_side_rose
   })
 }

@@ -8,7 +8,7 @@ import ./letters { queue, queue_warning, withdraw_warning }
 import ./sale { Bid, Sale }
 import ./state { State }
 
-// Warns those whom the user's bid or maximum has set back, once maximums have answered it. Each
+// Warns those whom the user's bid or maximum has set back, once the automatic bids are in. Each
 // gets one warning until they bid again, so that two others who trade the lead don't fill their
 // mailbox.
 pub fn warn_of_bids(edit db: State, edit tx: Tx, sale_id: Str, earlier: Sale, later: Sale) {

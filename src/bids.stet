@@ -1,14 +1,14 @@
-// Placing bids, and looking back over them.
+// The calls for placing a bid, and for looking back over a sale's bids.
 import fields
 import extra/data_table { Query, ServerPage }
 import server/backend { Tx, User }
 import ../share/contest { Lot }
 import ../share/money { Amount }
 import ./access
-import ./allowance_rules { has_bid_enough, one_if_by_hand }
+import ./allowance_rules { has_no_bids_left, one_if_by_hand }
 import ./allowances
-import ./answers { Offer }
-import ./bidding { Defeat }
+import ./automatic_bids { Offer }
+import ./bid_saving { Defeat }
 import ./ledger
 import ./maximums
 import ./pausing
@@ -34,7 +34,7 @@ export mutation place(
       and is_valid(was, (old tx).user_id, lot, amount)
       and (old tx).role < Role.staff.rank()
       and (old tx).members.get(was.seller_id)?.disabled != true
-      and not has_bid_enough(old db, (old tx).user_id, (old tx).now)
+      and not has_no_bids_left(old db, (old tx).user_id, (old tx).now)
       and if maximum is some(most) {
         most > amount and maximums.is_valid(old db, (old tx).user_id, sale_id, was, lot, most)
       })
@@ -45,7 +45,7 @@ export mutation place(
       and saved.origin is :by_hand
       and (every id: Text, n: Int {
         (id == sale_id and n == was.bid_count + 1)
-          or bidding.is_same_or_answer(old db, db, sale_id, (id, n))
+          or bid_saving.is_same_or_automatic(old db, db, sale_id, (id, n))
       })
       and db.sales.differs_only_at((old db).sales, sale_id)
       and db.sales.row(sale_id) is some(now)
@@ -65,10 +65,16 @@ export mutation place(
 
   earlier = access.sale(db, tx.user_id, sale_id, :bid(roles.with_rank(tx.role)))
   pausing.check_not_paused(tx, earlier)
-  bidding.add_bid(edit db, sale_id, Offer { buyer_id: tx.user_id, lot, amount }, :by_hand, tx.now)
+  bid_saving.add_bid(
+    edit db,
+    sale_id,
+    Offer { buyer_id: tx.user_id, lot, amount },
+    :by_hand,
+    tx.now,
+  )
   allowances.spend(edit db, tx, :bids)
   if maximum is some(most) { maximums.save(edit db, tx.user_id, sale_id, lot, most) }
-  defeat = bidding.finish_turn(edit db, edit tx, sale_id, earlier, lot)
+  defeat = bid_saving.follow_up(edit db, edit tx, sale_id, earlier, lot)
   proof rule_lemmas.allowed_bids_keep_the_rules(old db, db, tx, sale_id)
   prove db.bids.sum_change((old db).bids, one_if_by_hand) == 1
   defeat

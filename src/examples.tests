@@ -8,7 +8,7 @@ import ../share/contest { Lot }
 import ../share/listing { Kind, Listing, Name, Part, Parts, max_photo_bytes }
 import ../share/money { Amount, ScrapValue }
 import ./account { joined }
-import ./bidding { Defeat }
+import ./bid_saving { Defeat }
 import ./bids
 import ./closing { Deal }
 import ./drafts

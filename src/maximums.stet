@@ -5,7 +5,7 @@ import ../share/contest { Lot }
 import ../share/money { Amount, dollars }
 import ./access
 import ./allowances
-import ./bidding { Defeat }
+import ./bid_saving { Defeat }
 import ./pausing
 import ./roles
 import ./sale { Maximum, Sale }
@@ -29,7 +29,7 @@ export mutation set(
 
   allowances.check_some_left(db, tx, :bids)
   save(edit db, tx.user_id, sale_id, lot, maximum)
-  bidding.finish_turn(edit db, edit tx, sale_id, sale, lot)
+  bid_saving.follow_up(edit db, edit tx, sale_id, sale, lot)
 }
 
 pub spec fn is_valid(
@@ -74,7 +74,7 @@ pub fn save(edit db: State, buyer_id: Str, sale_id: Str, lot: Lot, amount: Amoun
     succeeds == is_valid(old db, buyer_id, sale_id, saved, lot, amount)
   }
 
-  sale = bidding.saved_sale(db, sale_id)
+  sale = bid_saving.saved_sale(db, sale_id)
   (best, scrap) = (sale.best_amount(lot), lot.scrap_in(sale.listing))
   if amount <= best {
     refuse("Your maximum has to be higher than the bid of {dollars(best)}.")
@@ -105,7 +105,7 @@ fn latest_turn(db: State, sale_id: Str) -> Int {
   latest
 }
 
-// This changes no bid, so the other maximums have nothing to answer.
+// This changes no bid, so no automatic bid can be due.
 export mutation remove(edit db: State, edit tx: Tx, sale_id: Text, lot: Lot) {
   claim succeeds == ((old db).sales.row(sale_id) is some(sale) and sale.closed_at is none)
   claim if succeeds { has_set(old db, db, (old tx).user_id, sale_id, lot, none) }

@@ -1,4 +1,4 @@
-// Setting, changing and ending a maximum. bidding.tests has the bids that maximums place.
+// Setting, changing and ending a maximum. bid_saving.tests has the bids that maximums place.
 import test_tabs { css }
 import server/scenarios { wait }
 import ./account { signed_in }

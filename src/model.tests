@@ -9,7 +9,7 @@ import ../share/contest { Lot }
 import ../share/listing { Listing, Name, Part, Parts }
 import ../share/money { Amount, ScrapValue }
 import ./account { joined, signed_in }
-import ./answers
+import ./automatic_bids
 import ./bids
 import ./closing
 import ./examples { open_sale, welding_cell }
@@ -101,7 +101,7 @@ fn Model.place(edit self, bid: ModelBid, maximum: Int?) -> Bool {
     return false
   }
 
-  @answer()
+  @let_maximums_bid()
   @warn(before, bid.person)
   true
 }
@@ -109,7 +109,7 @@ fn Model.place(edit self, bid: ModelBid, maximum: Int?) -> Bool {
 fn Model.set_maximum(edit self, maximum: ModelBid) -> Bool {
   before = copy self
   if not @may_bid(maximum.person) or not @keep_maximum(maximum) { return false }
-  @answer()
+  @let_maximums_bid()
   @warn(before, maximum.person)
   true
 }
@@ -151,7 +151,7 @@ fn Model.with_all_bid_in_full(self) -> Model {
 }
 
 // Step 1. Returns the lot's highest maximum, if any can beat its best bid.
-fn Model.answer_on(edit self, lot: Int) -> ModelBid? {
+fn Model.race_on(edit self, lot: Int) -> ModelBid? {
   able = @maximums.filter(it => it.lot == lot and it.amount > @best(lot))
   most = try able.map(it => it.amount).max()
   for lower in able.filter(it => it.amount < most).sorted_by(it => it.amount) {
@@ -167,11 +167,11 @@ fn Model.answer_on(edit self, lot: Int) -> ModelBid? {
   highest[0]
 }
 
-fn Model.answer(edit self) {
+fn Model.let_maximums_bid(edit self) {
   (full, first) = (@with_all_bid_in_full(), @bids.size)
   var highest = List<ModelBid>()
   for lot in 0..=@scraps.size {
-    if @answer_on(lot) is some(maximum) { highest.push(maximum) }
+    if @race_on(lot) is some(maximum) { highest.push(maximum) }
   }
 
   for maximum in highest {
@@ -224,7 +224,7 @@ fn Model.strike(edit self, position: Int, bars: Bool) -> Bool {
   }
 
   @maximums.retain(it => it.person != target.person or not (bars or it.lot == target.lot))
-  @answer()
+  @let_maximums_bid()
   @strike_count += 1
   own_headline = if bars { "You've been barred from a sale" } else { "Your bid was struck out" }
   for person in before.bidders() {
@@ -692,11 +692,11 @@ test "any maximums answer any bids as the model says" (
     })
   }
 
-  model.answer()
-  expect answers.bids(sale, model.maximums.map(offer_of))
+  model.let_maximums_bid()
+  expect automatic_bids.due(sale, model.maximums.map(offer_of))
     == model.bids.filter(bid => bid.is_automatic).map(offer_of)
 }
 
-fn offer_of(bid: ModelBid) -> answers.Offer {
-  answers.Offer { buyer_id: names[bid.person], lot: lot_of(bid), amount: Amount(bid.amount) }
+fn offer_of(bid: ModelBid) -> automatic_bids.Offer {
+  automatic_bids.Offer { buyer_id: names[bid.person], lot: lot_of(bid), amount: Amount(bid.amount) }
 }

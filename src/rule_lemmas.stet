@@ -1,7 +1,7 @@
 // Why a change that adds or strikes out several bids at once keeps `State.rules`. None of this
 // runs.
 import server/backend { Tx }
-import ./bidding
+import ./bid_saving
 import ./ledger
 import ./roles { Role }
 import ./sale { Bid }
@@ -39,7 +39,7 @@ pub spec fn adds_allowed_bids(before: State, after: State, tx: Tx, sale_id: Text
             and bid.bidder_id != sale.seller_id
             and not sale.barred_ids.has(bid.bidder_id)
         } else {
-          bidding.is_allowed(after, tx, id, sale, bidding.offer_of(bid))
+          bid_saving.maximum_allows(after, tx, id, sale, bid_saving.offer_of(bid))
         }
     }
   }

@@ -23,8 +23,8 @@ pub data Bid {
   origin: Origin = :by_hand,
 }
 
-// Automatic bids from this number on were placed along with this bid, or after it.
-pub fn Bid.round_start(self) -> Int {
+// The number of the first bid that was placed along with this one. A bid by hand is placed alone.
+pub fn Bid.first_placed_with(self) -> Int {
   if @origin is :automatic(first) { first } else { @number }
 }
 

@@ -5,8 +5,9 @@ import ../share/money { max_amount }
 // How far a part's bid can still rise.
 pub type Room = Int where 0 <= it <= max_amount
 
-// What each adds if they take turns, from the first, to add a dollar while they have room. It can
-// be millions of dollars, so this works out the full rounds at once, and then plays the last.
+// What each adds, if in each round every part that still has room adds a dollar, from the first
+// listed. It can be millions of dollars, so this works out the full rounds at once, and then plays
+// the last.
 pub fn shares(need: Int, rooms: [Room]) -> List<Room> {
   require rooms.size <= max_parts and 0 <= need <= rooms.sum()
   claim result.size == rooms.size and every i, share in result { share <= rooms[i] }

@@ -3,10 +3,10 @@ import calls
 import server/backend { Tx }
 import ../share/contest { Lot }
 import ./access
-import ./allowance_rules { has_bid_enough, one_if_by_hand }
+import ./allowance_rules { has_no_bids_left, one_if_by_hand }
 import ./allowances
 import ./bid_mail { Notice }
-import ./bidding
+import ./bid_saving
 import ./ledger
 import ./maximums
 import ./pausing
@@ -21,7 +21,7 @@ export mutation strike(edit db: State, edit tx: Tx, sale_id: Text, bid_number: I
   claim succeeds
     == (may_strike(old db, old tx, sale_id)
       and (old db).bids.row(key)?.is_struck == false
-      and not has_bid_enough(old db, (old tx).user_id, (old tx).now))
+      and not has_no_bids_left(old db, (old tx).user_id, (old tx).now))
   claim if succeeds and (old db).bids.row(key) is some(was) {
     has_struck(
       old db,
@@ -44,7 +44,7 @@ export mutation strike(edit db: State, edit tx: Tx, sale_id: Text, bid_number: I
   had_maximum = maximums.end(edit db, bid.bidder_id, sale_id, bid.lot)
   strike_out(edit db, tx, sale_id, sale, Sweep {
     target: :bid(bid_number),
-    answers_from: bid.round_start(),
+    automatic_from: bid.first_placed_with(),
   })
 
   announce(edit db, edit tx, sale_id, sale, bid_mail.strike_notice(sale, bid, had_maximum))
@@ -58,7 +58,7 @@ export mutation bar(edit db: State, edit tx: Tx, sale_id: Text, bid_number: Int)
     == (may_strike(old db, old tx, sale_id)
       and target is some(bid)
       and not is_barred(old db, sale_id, bid.bidder_id)
-      and not has_bid_enough(old db, (old tx).user_id, (old tx).now))
+      and not has_no_bids_left(old db, (old tx).user_id, (old tx).now))
   claim if succeeds and target is some(bid) {
     has_struck(
       old db,
@@ -84,9 +84,9 @@ export mutation bar(edit db: State, edit tx: Tx, sale_id: Text, bid_number: Int)
   }
 
   allowances.check_may_strike(db, tx)
-  answers_from = first_round(db, sale_id, bidder_id)
+  automatic_from = start_of_held_bids(db, sale_id, bidder_id)
   db.maximums.remove((sale_id, bidder_id))
-  strike_out(edit db, tx, sale_id, sale, Sweep { target: :bidder(bidder_id), answers_from })
+  strike_out(edit db, tx, sale_id, sale, Sweep { target: :bidder(bidder_id), automatic_from })
   announce(edit db, edit tx, sale_id, sale, bid_mail.bar_notice(bidder_id))
   proof rule_lemmas.allowed_bids_keep_the_rules(old db, db, tx, sale_id)
 }
@@ -115,13 +115,13 @@ spec fn has_struck(
     if before.bids.row((id, number)) is some(bid) and id == sale_id and falls(number, bid) {
       after.bids.row((id, number)) == Bid { ..bid, is_struck: true }
     } else {
-      bidding.is_same_or_answer(before, after, sale_id, (id, number))
+      bid_saving.is_same_or_automatic(before, after, sale_id, (id, number))
     }
   }
 }
 
 spec fn falls_with(struck: Bid, number: Int, bid: Bid) -> Bool {
-  bid.origin is :automatic(_) and number >= struck.round_start()
+  bid.origin is :automatic(_) and number >= struck.first_placed_with()
 }
 
 spec fn falls_in_bar(db: State, sale_id: Text, bidder_id: Text, number: Int, bid: Bid) -> Bool {
@@ -134,27 +134,28 @@ spec fn follows_a_held_bid(db: State, sale_id: Text, bidder_id: Text, number: In
     db.bids.row((sale_id, n)) is some(held)
       and held.bidder_id == bidder_id
       and not held.is_struck
-      and number >= held.round_start()
+      and number >= held.first_placed_with()
   }
 }
 
-// Where the round of this bidder's first unstruck bid starts.
-fn first_round(db: State, sale_id: Text, bidder_id: Text) -> Int? {
+// The number of this bidder's first unstruck bid, or of the first that was placed along with it.
+fn start_of_held_bids(db: State, sale_id: Text, bidder_id: Text) -> Int? {
   claim every number: Int {
     (result is some(start) and number >= start)
       == follows_a_held_bid(db, sale_id, bidder_id, number)
   }
 
-  access.held_bids_in(db, bidder_id, sale_id).map(bid => bid.round_start()).min()
+  access.held_bids_in(db, bidder_id, sale_id).map(bid => bid.first_placed_with()).min()
 }
 
 type Target = bid(Int) | bidder(Text)
 
-// What's struck out. The automatic bids from a number on go too, since any may be an answer to it.
-data Sweep { target: Target, answers_from: Int? }
+// What's struck out. The automatic bids from a number on go too, since it may have set off any of
+// them.
+data Sweep { target: Target, automatic_from: Int? }
 
 fn Sweep.takes(self, number: Int, bid: Bid) -> Bool {
-  if bid.origin is :automatic(_) and @answers_from is some(start) and number >= start {
+  if bid.origin is :automatic(_) and @automatic_from is some(start) and number >= start {
     return true
   }
 
@@ -194,7 +195,7 @@ fn strike_out(edit db: State, tx: Tx, sale_id: Text, sale: Sale, sweep: Sweep) {
     ledger.striking_bids(before, db, sale_id)
   }
 
-  bidding.answer(edit db, tx, sale_id)
+  bid_saving.let_maximums_bid(edit db, tx, sale_id)
 }
 
 fn mark_struck(edit db: State, sale_id: Text, sweep: Sweep) {
@@ -233,7 +234,7 @@ spec fn adds_no_bid(before: State, after: State) -> Bool {
 }
 
 fn announce(edit db: State, edit tx: Tx, sale_id: Text, earlier: Sale, notice: Notice) {
-  later = bidding.saved_sale(db, sale_id)
+  later = bid_saving.saved_sale(db, sale_id)
   bid_mail.announce_strike(edit db, edit tx, sale_id, earlier, later, notice)
 }
 

@@ -65,7 +65,7 @@ def bar_a_days_bids(seller, buyer, pest):
     assert count == 0 or time.time() // 86_400 > day, count
 
 
-def strike_a_days_answers(seller, buyer, pest):
+def strike_a_days_automatic_bids(seller, buyer, pest):
     """Each of the pest's bids sets off 40 maximums, which use up the pest's day and not the buyer's."""
     sale_id, bid, day = open_sale(seller, LARGEST), "bids/place", time.time() // 86_400
     for part in range(40):
@@ -119,7 +119,7 @@ try:
     bo.call("bids/place", sale_id=sale_id, lot="whole", amount=50)
     ann.call("closing/close", sale_id=sale_id, seen_bid_count=1)
     bar_a_days_bids(ann, bo, Person("mal", sends_keys=False))
-    strike_a_days_answers(ann, bo, Person("pat", sends_keys=False))
+    strike_a_days_automatic_bids(ann, bo, Person("pat", sends_keys=False))
     strike_until_refused(Person("sal"), bo, Person("sam"))
 finally:
     server.kill()

@@ -32,7 +32,12 @@ pub view Suggestions(sale: SaleView, lot: Lot, on.pick: Amount) {
   if @has_best_bid and sale.contest.is_winning(lot) {
     <p class="muted">"You're already winning. A higher bid would only widen your lead."</p>
   } else {
-    <AmountButtons contest={sale.contest} lot={lot} has_best_bid={@has_best_bid} on.pick={on.pick(value)}/>
+    <AmountButtons
+      contest={sale.contest}
+      lot={lot}
+      has_best_bid={@has_best_bid}
+      on.pick={on.pick(value)}
+    />
   }
 }
 

@@ -3,7 +3,7 @@ import widgets/dialog
 import widgets/toasts
 import ../../share/contest { Lot }
 import ../../share/money { dollars }
-import ../../src/bidding { Defeat }
+import ../../src/bid_saving { Defeat }
 import ../../src/bids
 import ../../src/maximums
 import ../../src/sales { LotView, SaleView }
@@ -87,9 +87,7 @@ pub view BidDialog(sale: SaleView, lot: Lot, main_box: FormBox, on.close) {
       <BidComparison sale={sale} lot={lot} typed={@typed_bid}/>
       <Forecast sale={sale} lot={lot} typed={@typed_bid}/>
       <footer>
-        <button class="primary" disabled={not sale.may_bid}>
-          {@entry.button_words(@request)}
-        </button>
+        <button class="primary" disabled={not sale.may_bid}>{@entry.button_words(@request)}</button>
         <button type="button" on.click={on.close()}>"Cancel"</button>
       </footer>
     </form>

@@ -1,5 +1,5 @@
-// What a sale's maximums bid, by the three steps in NOTES.md. Every list of maximums here is in the
-// order in which they were set.
+// Works out what a sale's maximums bid, by the three steps in NOTES.md. bid_saving.stet saves those
+// bids. Every list of maximums here is in the order in which they were set.
 import ../share/contest { Contest, Lot, PartPrice }
 import ../share/money { Amount }
 import ./sale { Sale }
@@ -9,7 +9,7 @@ import ./sharing { Room }
 pub data Offer { buyer_id: Text, lot: Lot, amount: Amount }
 
 // The automatic bids to place, in order. The losing side's come first.
-pub fn bids(sale: Sale, maximums: [Offer]) -> List<Offer> {
+pub fn due(sale: Sale, maximums: [Offer]) -> List<Offer> {
   claim every bid in result { is_within(bid, maximums) }
 
   prices = settle(

@@ -172,7 +172,7 @@ test "maximums that are set at once end the same in any order" {
   })
 }
 
-test "a bid, its maximum and their answers are saved once, even if the server crashes" {
+test "a bid, its maximum and the automatic bids are saved once, even if the server crashes" {
   set_time_limit(2m)
   play(() => {
     Scene { id, ann, bo, cy, .. } = new_sale()
@@ -252,7 +252,7 @@ test "striking out an automatic bid takes those placed along with it, and ends j
   })
 }
 
-test "automatic bids from an earlier answer stand, even with no other bid in between" {
+test "automatic bids that were placed earlier stand, even with no other bid in between" {
   play(() => {
     Scene { ann, bo, cy, .. } = new_sale()
     bo.bid(arm, 100)

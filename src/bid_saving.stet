@@ -1,11 +1,12 @@
-// Saving a bid, and having the sale's maximums answer.
+// Saving a bid, and the automatic bids that follow it. The mutations in bids.stet, maximums.stet
+// and strikes.stet share these steps.
 import server/backend { Tx }
 import ../share/contest { Lot }
 import ../share/money { Amount }
 import ./access
 import ./allowance_rules { one_if_by_hand }
 import ./allowances
-import ./answers { Offer }
+import ./automatic_bids { Offer }
 import ./bid_mail
 import ./ledger
 import ./roles { Role }
@@ -65,30 +66,30 @@ fn bidder_number(db: State, sale_id: Text, bidder_id: Text) -> Int? {
 
 // Places the automatic bids that are due, and counts them against the user's day. Call this after
 // each bid, new maximum, strike or bar.
-pub fn answer(edit db: State, tx: Tx, sale_id: Text) {
-  unanswered = saved_sale(db, sale_id).bid_count
-  place_answers(edit db, tx, sale_id)
-  allowances.charge(edit db, tx, :bids, saved_sale(db, sale_id).bid_count - unanswered)
+pub fn let_maximums_bid(edit db: State, tx: Tx, sale_id: Text) {
+  count_before = saved_sale(db, sale_id).bid_count
+  place_automatic_bids(edit db, tx, sale_id)
+  allowances.charge(edit db, tx, :bids, saved_sale(db, sale_id).bid_count - count_before)
 }
 
-fn place_answers(edit db: State, tx: Tx, sale_id: Text) {
-  claim has_only_answered(old db, db, tx, sale_id)
+fn place_automatic_bids(edit db: State, tx: Tx, sale_id: Text) {
+  claim has_only_added_automatic_bids(old db, db, tx, sale_id)
   claim if ledger.is_sound(old db) { ledger.is_sound(db) }
 
   sale = saved_sale(db, sale_id)
   origin = Origin.automatic(first: sale.bid_count + 1)
-  for offer in answers.bids(sale, maximums_in(db, tx, sale_id, sale)) {
-    invariant has_only_answered(old db, db, tx, sale_id)
+  for offer in automatic_bids.due(sale, maximums_in(db, tx, sale_id, sale)) {
+    invariant has_only_added_automatic_bids(old db, db, tx, sale_id)
     invariant if ledger.is_sound(old db) { ledger.is_sound(db) }
 
     add_bid(edit db, sale_id, offer, origin, tx.now) catch _ {
-      panic("each answer beats the best bid")
+      panic("each automatic bid beats the best bid")
     }
   }
 }
 
 // The bid with this key is as it was, or else it's a new automatic one in this sale.
-pub spec fn is_same_or_answer(
+pub spec fn is_same_or_automatic(
   before: State,
   after: State,
   sale_id: Text,
@@ -101,7 +102,7 @@ pub spec fn is_same_or_answer(
 }
 
 // The sale has gained automatic bids that its maximums allow, and nothing else has changed.
-spec fn has_only_answered(before: State, after: State, tx: Tx, sale_id: Text) -> Bool {
+spec fn has_only_added_automatic_bids(before: State, after: State, tx: Tx, sale_id: Text) -> Bool {
   before.sales.row(sale_id) is some(was)
     and after.sales.row(sale_id) is some(now)
     and after.sales.differs_only_at(before.sales, sale_id)
@@ -127,7 +128,7 @@ spec fn has_only_answered(before: State, after: State, tx: Tx, sale_id: Text) ->
           and after.bids.row((id, n)) is some(bid)
           and bid.origin is :automatic(_)
           and not bid.is_struck
-          and is_allowed(before, tx, id, was, offer_of(bid)))
+          and maximum_allows(before, tx, id, was, offer_of(bid)))
     }
 }
 
@@ -135,7 +136,8 @@ pub spec fn offer_of(bid: Bid) -> Offer {
   Offer { buyer_id: bid.bidder_id, lot: bid.lot, amount: bid.amount }
 }
 
-pub spec fn is_allowed(db: State, tx: Tx, sale_id: Text, sale: Sale, offer: Offer) -> Bool {
+// The offer is within its buyer's maximum for that lot, and they may bid in this sale.
+pub spec fn maximum_allows(db: State, tx: Tx, sale_id: Text, sale: Sale, offer: Offer) -> Bool {
   tx.members.get(offer.buyer_id) is some(account)
     and account.role < Role.staff.rank()
     and offer.buyer_id != sale.seller_id
@@ -148,16 +150,16 @@ pub spec fn is_allowed(db: State, tx: Tx, sale_id: Text, sale: Sale, offer: Offe
 // The earliest first. A maximum ends when its buyer may no longer bid, but an automatic bid is
 // still held to the same tests as any other.
 fn maximums_in(db: State, tx: Tx, sale_id: Text, sale: Sale) -> List<Offer> {
-  claim every offer in result { is_allowed(db, tx, sale_id, sale, offer) }
+  claim every offer in result { maximum_allows(db, tx, sale_id, sale, offer) }
 
   var found = List<(Int, Offer)>()
   for row in db.maximums.all().under(sale_id) {
-    invariant every (_, offer) in found { is_allowed(db, tx, sale_id, sale, offer) }
+    invariant every (_, offer) in found { maximum_allows(db, tx, sale_id, sale, offer) }
 
     (_, buyer_id) = row.key()
     if not access.may_bid_automatically(tx, buyer_id, sale) { continue }
     for lot, maximum in row.value() {
-      invariant every (_, offer) in found { is_allowed(db, tx, sale_id, sale, offer) }
+      invariant every (_, offer) in found { maximum_allows(db, tx, sale_id, sale, offer) }
 
       found.push((maximum.turn, Offer { buyer_id, lot, amount: maximum.amount }))
     }
@@ -169,21 +171,26 @@ fn maximums_in(db: State, tx: Tx, sale_id: Text, sale: Sale) -> List<Offer> {
 // How a maximum has just beaten the buyer who set it off. `overtaken` has the other side's total.
 pub type Defeat = outbid(Amount) | overtaken(Int)
 
-// Ends a change in which the user has bid on this lot, or set a maximum for it.
-pub fn finish_turn(edit db: State, edit tx: Tx, sale_id: Text, earlier: Sale, lot: Lot) -> Defeat? {
-  unanswered = saved_sale(db, sale_id).bid_count
-  answer(edit db, tx, sale_id)
+// Once the user has bid on this lot or set a maximum for it, lets the maximums bid, and warns
+// whoever has been set back.
+pub fn follow_up(edit db: State, edit tx: Tx, sale_id: Text, earlier: Sale, lot: Lot) -> Defeat? {
+  count_before = saved_sale(db, sale_id).bid_count
+  let_maximums_bid(edit db, tx, sale_id)
   later = saved_sale(db, sale_id)
   bid_mail.warn_of_bids(edit db, edit tx, sale_id, earlier, later)
-  defeat(later, tx.user_id, lot, unanswered)
+  defeat(later, tx.user_id, lot, count_before)
 }
 
-// The answers are the bids whose numbers are over `unanswered`.
-fn defeat(sale: Sale, buyer_id: Str, lot: Lot, unanswered: Int) -> Defeat? {
+// The automatic bids that have just been placed are those whose numbers are over `count_before`.
+fn defeat(sale: Sale, buyer_id: Str, lot: Lot, count_before: Int) -> Defeat? {
   best = try sale.best_bids.get(lot)
   if best.bidder_id != buyer_id { return :outbid(best.amount) }
   contest = sale.contest()
-  is_answered =
-    sale.best_bids.any((other, bid) => other.side() != lot.side() and bid.number > unanswered)
-  if is_answered and contest.leader() != lot.side() { :overtaken(contest.proceeds()) } else { none }
+  other_side_rose =
+    sale.best_bids.any((other, bid) => other.side() != lot.side() and bid.number > count_before)
+  if other_side_rose and contest.leader() != lot.side() {
+    :overtaken(contest.proceeds())
+  } else {
+    none
+  }
 }
