@@ -3,37 +3,20 @@
 import ../share/contest { Lot }
 import ../share/money { Amount }
 import ./allowances { Addition }
-import ./examples { welding_cell }
+import ./examples { arm, controller, welding_cell }
 import ./sale { Maximum }
 
-fn is_allowed(user_id: Str, role: Int = 0, make_edit: fn(edit State)) -> Bool {
-  first_broken(user_id, role, make_edit) is none
-}
+// ## Trying a change
 
-// For an edit that adds one row, which has to be counted too.
-fn may_add(kind: Addition, user_id: Str, make_edit: fn(edit State)) -> Bool {
-  is_allowed(user_id, current => {
-    make_edit(edit current)
-    set_tally(edit current, user_id, kind, 1)
-  })
-}
+// The rows before a change, and the Tx of the user who makes it. Every test runs the rules by this.
+data Trial { before: State, tx: saved_state.Tx }
 
-fn set_tally(edit current: State, user_id: Str, kind: Addition, count: Int) {
-  current.tallies.put((user_id, kind.name), Tally { day: time.date(Moment.epoch()), count })
-}
-
-// This names the rule, since another that refused the same edit would hide a weakness in it.
-fn breaks(rule: Str, user_id: Str, make_edit: fn(edit State)) -> Bool {
-  first_broken(user_id, 0, make_edit) == rule
-}
-
-// The first rule that `user_id` would break by this edit, starting from a State in which Ann has a
-// draft and six sales. Bo has bid $900 for the arm in "cell" and has two questions in "asked".
-// Nothing has happened in "quiet", and "over" has closed with a question of his waiting.
+// Ann has a draft and six sales. Bo has bid $900 for the arm in "cell" and has two questions in
+// "asked". Nothing has happened in "quiet", and "over" has closed with a question of his waiting.
 // He made the same bid in "sold", which has closed, and in "struck", where it's struck out.
 // Eve is barred from those three.
 // Di has one cell, one bid and one question left today, and Ed has none.
-fn first_broken(user_id: Str, role: Int, make_edit: fn(edit State)) -> Text? {
+fn Trial.new(user_id: Str, role: Role = :member) -> Trial {
   var before = State {}
   before.drafts.insert("draft", draft_of("ann"))
   before.sales.insert("cell", sale_by("ann"))
@@ -57,10 +40,50 @@ fn first_broken(user_id: Str, role: Int, make_edit: fn(edit State)) -> Text? {
 
   expect before.sales.update("sold", sale => { sale.closed_at = Moment.epoch() })
   force_strike(edit before, "struck", bid_of("bo", 900, number: 1))
-  var after = copy before, tx = saved_state.fake_tx(user_id, Moment.epoch(), role)
+  Trial { before, tx: saved_state.fake_tx(user_id, Moment.epoch(), role.rank()) }
+}
+
+// Some rules go by a person's account. This adds one, and returns the id that it was given.
+fn Trial.add_account(edit self, role: Role = :member, is_disabled: Bool = false) -> Text {
+  account = members.add_account(edit @tx, "flo@example.com", members.no_password(), database)
+  members.set_role(edit @tx, account.id, role.rank(), members.allowed_by_app(), database)
+  if is_disabled {
+    members.disable(edit @tx, account.id, members.allowed_by_app(), database)
+  }
+
+  account.id
+}
+
+// The name of the first rule that this edit breaks.
+fn Trial.first_broken(edit self, make_edit: fn(edit State)) -> Text? {
+  var after = copy @before
   make_edit(edit after)
-  saved_state.run_rules(before, after, edit tx)
-  tx.broken_rule.map(broken => Text(broken.text()))
+  saved_state.run_rules(@before, after, edit @tx)
+  @tx.broken_rule.map(broken => Text(broken.text()))
+}
+
+// These three are for a member's edit, where the Trial needs nothing more.
+fn is_allowed(user_id: Str, make_edit: fn(edit State)) -> Bool {
+  Trial(user_id).first_broken(make_edit) is none
+}
+
+// This names the rule, since another that refused the same edit would hide a weakness in it.
+fn breaks(rule: Str, user_id: Str, make_edit: fn(edit State)) -> Bool {
+  Trial(user_id).first_broken(make_edit) == rule
+}
+
+// The edit adds one row, which has to be counted too.
+fn may_add(kind: Addition, user_id: Str, make_edit: fn(edit State)) -> Bool {
+  is_allowed(user_id, current => {
+    make_edit(edit current)
+    set_tally(edit current, user_id, kind, 1)
+  })
+}
+
+// ## Rows, and edits that have none of the mutations' checks
+
+fn set_tally(edit current: State, user_id: Str, kind: Addition, count: Int) {
+  current.tallies.put((user_id, kind.name), Tally { day: time.date(Moment.epoch()), count })
 }
 
 fn draft_of(seller_id: Str) -> Private<DraftSale> {
@@ -79,11 +102,10 @@ fn question_by(asker_id: Str, answer: Message? = none) -> Question {
   Question { asker_id, text: "Does it run?", asked_at: Moment.epoch(), answer }
 }
 
-fn bid_of(bidder_id: Str, amount: Amount, lot: Lot = :part(0), number: Int = 2) -> Bid {
+fn bid_of(bidder_id: Str, amount: Amount, lot: Lot = arm, number: Int = 2) -> Bid {
   Bid { number, lot, amount, bidder_id, bidder_number: number, at: Moment.epoch() }
 }
 
-// Saves a bid with none of the mutation's checks.
 fn force_bid(edit current: State, bid: Bid) {
   current.bids.put(("cell", bid.number), bid)
   edit_sale(edit current, sale => {
@@ -93,7 +115,7 @@ fn force_bid(edit current: State, bid: Bid) {
   })
 }
 
-// Strikes out a sale's only bid with none of the mutation's checks.
+// Strikes out a sale's only bid.
 fn force_strike(edit current: State, sale_id: Str, bid: Bid) {
   current.bids.put((sale_id, bid.number), Bid { ..bid, is_struck: true })
   expect current.sales.update(sale_id, sale => {
@@ -102,11 +124,24 @@ fn force_strike(edit current: State, sale_id: Str, bid: Bid) {
   })
 }
 
+fn force_maximum(edit current: State, sale_id: Str, buyer_id: Str, lots: [Lot] = [arm]) {
+  current.maximums.put(
+    (sale_id, buyer_id),
+    Map.of(lots, lot => (lot, Maximum { amount: 2_000, turn: 1 })),
+  )
+}
+
+fn force_bar(edit current: State, sale_id: Str) {
+  expect current.sales.update(sale_id, sale => { expect sale.barred_ids.add("bo") })
+}
+
+// ## People
+
 test "only staff can set someone else's name" {
   rule = "only staff can set someone else's name"
   expect is_allowed("ann", current => current.names.put("ann", "Ann"))
   expect breaks(rule, "bo", current => current.names.put("ann", "Ann"))
-  expect is_allowed("bo", Role.staff.rank(), current => current.names.put("ann", "Ann"))
+  expect Trial("bo", :staff).first_broken(current => current.names.put("ann", "Ann")) is none
 }
 
 test "an address is kept under its owner's id" {
@@ -115,6 +150,8 @@ test "an address is kept under its owner's id" {
   expect is_allowed("ann", current => current.emails.put("bo", Private("bo", address)))
   expect breaks(rule, "ann", current => current.emails.put("bo", Private("ann", address)))
 }
+
+// ## Listing
 
 test "only its seller can add or change a draft" {
   rule = "only its seller can add or change a draft"
@@ -153,6 +190,8 @@ test "only its seller takes a sale down, and only before the first bid" {
   expect breaks(rule, "ann", current => current.sales.remove(each("cell", "struck")))
 }
 
+// ## Bidders
+
 test "nobody bids on their own cell, or in someone else's name" {
   rule = "nobody bids on their own cell, or in someone else's name"
   expect may_add(:bids, "cy", current => force_bid(edit current, bid_of("cy", 1_000)))
@@ -161,15 +200,17 @@ test "nobody bids on their own cell, or in someone else's name" {
 }
 
 test "nobody who can disable a rival bids" {
-  rank = each(Role.staff, Role.admin).rank()
-  expect first_broken("cy", rank, current => force_bid(edit current, bid_of("cy", 1_000)))
+  role = each(Role.staff, Role.admin)
+  expect Trial("cy", role).first_broken(current => force_bid(edit current, bid_of("cy", 1_000)))
     == "nobody who can disable a rival bids"
 }
+
+// ## Best bids
 
 test "each new bid beats the current one for the same thing" {
   rule = "each new bid beats the current one for the same thing"
   expect may_add(:bids, "cy", current => force_bid(edit current, bid_of("cy", 901)))
-  expect may_add(:bids, "cy", current => force_bid(edit current, bid_of("cy", 1, lot: :part(1))))
+  expect may_add(:bids, "cy", current => force_bid(edit current, bid_of("cy", 1, lot: controller)))
   expect breaks(rule, "cy", current => force_bid(edit current, bid_of("cy", each(899, 900))))
   expect breaks(rule, "cy", current => current.bids.put(("cell", 2), bid_of("cy", 901)))
 }
@@ -178,7 +219,7 @@ test "a best bid only gives way to a higher one, unless it's struck out" {
   rule = "a best bid only gives way to a higher one, unless it's struck out"
   expect breaks(rule, "ann", current => edit_sale(edit current, sale => sale.best_bids.clear()))
   expect breaks(rule, "cy", current => {
-    edit_sale(edit current, sale => { sale.best_bids[:part(0)] = bid_of("cy", each(899, 900)) })
+    edit_sale(edit current, sale => { sale.best_bids[arm] = bid_of("cy", each(899, 900)) })
   })
 }
 
@@ -196,16 +237,11 @@ test "a best bid is one that was placed, and isn't struck out" {
   expect breaks(rule, "ann", current => {
     bid = bid_of("bo", 900, number: 1)
     best = each(bid, Bid { ..bid, is_struck: true })
-    expect current.sales.update("struck", sale => { sale.best_bids[:part(0)] = best })
+    expect current.sales.update("struck", sale => { sale.best_bids[arm] = best })
   })
 }
 
-fn force_maximum(edit current: State, sale_id: Str, buyer_id: Str, lots: [Lot] = [:part(0)]) {
-  current.maximums.put(
-    (sale_id, buyer_id),
-    Map.of(lots, lot => (lot, Maximum { amount: 2_000, turn: 1 })),
-  )
-}
+// ## Maximums
 
 test "only a buyer who may bid sets a maximum, and only their own" {
   rule = "only a buyer who may bid sets a maximum, and only their own"
@@ -214,50 +250,43 @@ test "only a buyer who may bid sets a maximum, and only their own" {
   expect breaks(rule, "ann", current => force_maximum(edit current, "cell", "ann"))
   expect breaks(rule, "eve", current => force_maximum(edit current, "cell", "eve"))
   expect breaks(rule, "cy", current => force_maximum(edit current, each("sold", "gone"), "cy"))
-  expect first_broken("cy", Role.staff.rank(), current => force_maximum(edit current, "cell", "cy"))
+  expect Trial("cy", :staff).first_broken(current => force_maximum(edit current, "cell", "cy"))
     == rule
 }
 
 test "a buyer's maximums in a sale are all on one side" {
   rule = "a buyer's maximums in a sale are all on one side"
-  expect is_allowed("cy", current => force_maximum(edit current, "cell", "cy", [
-    :part(0), :part(1),
-  ]))
-  expect breaks(rule, "cy", current => force_maximum(edit current, "cell", "cy", [
-    :part(0), :whole,
-  ]))
+  expect is_allowed("cy", current => force_maximum(edit current, "cell", "cy", [arm, controller]))
+  expect breaks(rule, "cy", current => force_maximum(edit current, "cell", "cy", [arm, :whole]))
 }
 
-// Bo has bid $900 for the arm with a maximum of $2,000. The user, who has used this much of the
-// day's allowance, then makes a change that adds these bids, each of which is Bo's if it's
-// automatic. All but `uncounted` of them are added to the user's tally.
+// Flo holds the $900 bid in "cell", with a maximum of $2,000. The user, who has used this much of
+// the day's allowance, adds these bids, each of which is Flo's if it's automatic. All but
+// `uncounted` of them are added to the user's tally.
 fn first_broken_by(
   bids: [Bid],
   used: Int = 0,
-  bo_role: Role = :member,
+  flo_role: Role = :member,
   user_id: Str = "cy",
   uncounted: Int = 0,
 ) -> Text? {
-  var before = State {}, tx = saved_state.fake_tx(user_id, Moment.epoch())
-  bo = members.add_account(edit tx, "bo@example.com", members.no_password(), database)
-  members.set_role(edit tx, bo.id, bo_role.rank(), members.allowed_by_app(), database)
-  before.sales.insert("cell", sale_by("ann"))
-  force_bid(edit before, bid_of(bo.id, 900, number: 1))
-  force_maximum(edit before, "cell", bo.id)
-  set_tally(edit before, user_id, :bids, used)
-  var after = copy before
-  for i, bid in bids {
-    bidder_id: Text = if bid.origin is :by_hand { bid.bidder_id } else { bo.id }
-    force_bid(edit after, Bid { ..bid, number: i + 2, bidder_id })
-  }
+  var trial = Trial(user_id)
+  flo_id = trial.add_account(flo_role)
+  force_bid(edit trial.before, bid_of(flo_id, 900, number: 1))
+  force_maximum(edit trial.before, "cell", flo_id)
+  set_tally(edit trial.before, user_id, :bids, used)
+  trial.first_broken(current => {
+    for i, bid in bids {
+      bidder_id: Text = if bid.origin is :by_hand { bid.bidder_id } else { flo_id }
+      force_bid(edit current, Bid { ..bid, number: i + 2, bidder_id })
+    }
 
-  set_tally(edit after, user_id, :bids, used + bids.size - uncounted)
-  saved_state.run_rules(before, after, edit tx)
-  tx.broken_rule.map(broken => Text(broken.text()))
+    set_tally(edit current, user_id, :bids, used + bids.size - uncounted)
+  })
 }
 
-fn automatic(amount: Amount, lot: Lot = :part(0)) -> Bid {
-  Bid { ..bid_of("bo", amount, lot), origin: :automatic(2) }
+fn automatic(amount: Amount, lot: Lot = arm) -> Bid {
+  Bid { ..bid_of("flo", amount, lot), origin: :automatic(2) }
 }
 
 test "no automatic bid is above its buyer's maximum" {
@@ -268,26 +297,13 @@ test "no automatic bid is above its buyer's maximum" {
 }
 
 test "an automatic bid is held to the rules for any bid" {
-  expect first_broken_by([automatic(1_000)], bo_role: :staff)
+  expect first_broken_by([automatic(1_000)], flo_role: :staff)
     == "nobody who can disable a rival bids"
   expect first_broken_by([bid_of("cy", 1_000), automatic(each(999, 1_000))])
     == "each new bid beats the current one for the same thing"
 }
 
-test "only automatic bids go past an allowance, and only if some of it was left" {
-  rule = "nobody adds more cells, bids or questions in a day than one account may"
-  expect first_broken_by([bid_of("cy", 1_000), automatic(1_001)], used: 4_999) is none
-  expect first_broken_by([bid_of("cy", 1_000), bid_of("cy", 1_001)], used: 4_999) == rule
-  expect first_broken_by([automatic(1_001)], used: 5_000) == rule
-}
-
-test "the automatic bids that a seller's change adds are counted against the seller" {
-  rule = "nobody adds more cells, bids or questions in a day than one account may"
-  afresh = [automatic(1_001), automatic(1_002)]
-  expect first_broken_by(afresh, used: 4_999, user_id: "ann") is none
-  expect first_broken_by(afresh, used: 5_000, user_id: "ann") == rule
-  expect first_broken_by(afresh, user_id: "ann", uncounted: each(1, 2)) == rule
-}
+// ## Strikes
 
 test "a bid is never removed, and only changes by being struck out" {
   rule = "a bid is never removed, and only changes by being struck out"
@@ -320,10 +336,6 @@ test "only the seller bars a bidder, and a bar is never lifted" {
   expect breaks(rule, "ann", current => edit_sale(edit current, sale => sale.barred_ids.clear()))
 }
 
-fn force_bar(edit current: State, sale_id: Str) {
-  expect current.sales.update(sale_id, sale => { expect sale.barred_ids.add("bo") })
-}
-
 test "nobody who is barred from a sale bids in it" {
   rule = "nobody who is barred from a sale bids in it"
   expect breaks(rule, "eve", current => force_bid(edit current, bid_of("eve", 1_000)))
@@ -335,6 +347,8 @@ test "each strike is counted" {
     expect current.sales.update(each("cell", "struck"), sale => { sale.strike_count = 0 })
   })
 }
+
+// ## Closing
 
 test "nobody bids after closing" {
   rule = "nobody bids after closing"
@@ -358,37 +372,38 @@ test "only its seller closes a sale" {
   expect breaks(rule, "bo", current => current.sales.put("quiet", closed))
 }
 
-test "nobody is counted as warned while they're disabled" {
-  var before = State {}, tx = saved_state.fake_tx("cy", Moment.epoch())
-  bidder = members.add_account(edit tx, "bo@example.com", members.no_password(), database)
-  members.disable(edit tx, bidder.id, members.allowed_by_app(), database)
-  before.warned.put(("earlier", bidder.id), true)
-  var after = copy before
-  after.warned.remove(("earlier", bidder.id))
-  after.warned.put(("cell", "di"), true)
-  saved_state.run_rules(before, after, edit tx)
-  expect tx.broken_rule is none
-
-  after.warned.put(("cell", bidder.id), true)
-  saved_state.run_rules(before, after, edit tx)
-  expect tx.broken_rule?.text() == "nobody is counted as warned while they're disabled"
-}
+// ## Disabled accounts
 
 test "nobody bids or asks while a sale's seller is disabled" {
-  var before = State {}, tx = saved_state.fake_tx("cy", Moment.epoch())
-  seller = members.add_account(edit tx, "ann@example.com", members.no_password(), database)
-  members.disable(edit tx, seller.id, members.allowed_by_app(), database)
-  before.sales.insert("cell", sale_by(seller.id))
-  var after = copy before
-  if each(true, false) {
-    force_bid(edit after, bid_of("cy", 1_000, number: 1))
-  } else {
-    after.questions.put(("cell", "new"), question_by("cy"))
-  }
+  var trial = Trial("cy")
+  seller_id = trial.add_account(is_disabled: true)
+  edit_sale(edit trial.before, sale => { sale.seller_id = seller_id })
+  broken = trial.first_broken(current => {
+    if each(true, false) {
+      force_bid(edit current, bid_of("cy", 1_000))
+    } else {
+      current.questions.put(("cell", "new"), question_by("cy"))
+    }
+  })
 
-  saved_state.run_rules(before, after, edit tx)
-  expect tx.broken_rule?.text() == "nobody bids or asks while a sale's seller is disabled"
+  expect broken == "nobody bids or asks while a sale's seller is disabled"
 }
+
+test "nobody is counted as warned while they're disabled" {
+  var trial = Trial("cy")
+  disabled_id = trial.add_account(is_disabled: true)
+  trial.before.warned.put(("earlier", disabled_id), true)
+  broken = trial.first_broken(current => {
+    current.warned.remove(("earlier", disabled_id))
+    current.warned.put(("cell", "di"), true)
+  })
+
+  expect broken is none
+  expect trial.first_broken(current => current.warned.put(("cell", disabled_id), true))
+    == "nobody is counted as warned while they're disabled"
+}
+
+// ## Questions
 
 test "only the seller answers a question, and the answer stands" {
   rule = "only the seller answers a question, and the answer stands"
@@ -431,6 +446,8 @@ test "a sale's questions go when it's taken down" {
   })
 }
 
+// ## Allowances
+
 fn add_row(edit current: State, user_id: Str, kind: Addition) {
   match kind {
     :cells => current.drafts.put("another", draft_of(user_id))
@@ -453,4 +470,19 @@ test "nobody adds more cells, bids or questions in a day than one account may" {
   expect breaks(rule, "di", current => current.sales.put("another", sale_by("di")))
   expect breaks(rule, "ed", current => set_tally(edit current, "ed", kind, 0))
   expect breaks(rule, "ed", current => set_tally(edit current, "di", kind, 0))
+}
+
+test "only automatic bids go past an allowance, and only if some of it was left" {
+  rule = "nobody adds more cells, bids or questions in a day than one account may"
+  expect first_broken_by([bid_of("cy", 1_000), automatic(1_001)], used: 4_999) is none
+  expect first_broken_by([bid_of("cy", 1_000), bid_of("cy", 1_001)], used: 4_999) == rule
+  expect first_broken_by([automatic(1_001)], used: 5_000) == rule
+}
+
+test "the automatic bids that a seller's change adds are counted against the seller" {
+  rule = "nobody adds more cells, bids or questions in a day than one account may"
+  afresh = [automatic(1_001), automatic(1_002)]
+  expect first_broken_by(afresh, used: 4_999, user_id: "ann") is none
+  expect first_broken_by(afresh, used: 5_000, user_id: "ann") == rule
+  expect first_broken_by(afresh, user_id: "ann", uncounted: each(1, 2)) == rule
 }
