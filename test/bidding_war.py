@@ -3,28 +3,17 @@
 
 In a second sale, the seller closes while they're still bidding.
 """
-import itertools
 import random
 import threading
 import time
-import urllib.error
 from collections import Counter
 from concurrent.futures import ThreadPoolExecutor
 
-from built_server import Person, start_server, wait_until_ready
+from built_server import Person, largest_cell, running_server
 
-PART_COUNT = 40
 SCRAP = 5_000
-
-
-def open_largest_sale(seller):
-    parts = [
-        {"id": i, "kind": "other", "name": "é" * 99 + chr(0x4E00 + i), "condition": "é" * 300, "scrap": SCRAP}
-        for i in range(PART_COUNT)
-    ]
-    names = {field: "é" * 100 for field in ("title", "group", "location")}
-    draft_id = seller.call("drafts/add", listing={**names, "description": "é" * 4_000, "parts": parts})
-    return seller.call("sales/open", seen=seller.call("drafts/one", id=draft_id))
+CELL = largest_cell(SCRAP)
+PART_COUNT = len(CELL["parts"])
 
 
 def bid_at_random(bidder, sale_id, seed):
@@ -32,11 +21,11 @@ def bid_at_random(bidder, sale_id, seed):
     chance, accepted = random.Random(seed), []
     for turn in range(150):
         position, amount = chance.randrange(PART_COUNT), turn * 50 + chance.randint(1, 500)
-        try:
-            bidder.call("bids/place", sale_id=sale_id, lot={"part": position}, amount=amount)
+        refusal = bidder.try_call("bids/place", sale_id=sale_id, lot={"part": position}, amount=amount)
+        if refusal is None:
             accepted.append((position, amount))
-        except urllib.error.HTTPError as refusal:
-            assert b"yours has to be higher" in refusal.read(), refusal
+        else:
+            assert "yours has to be higher" in refusal, refusal
     return accepted
 
 
@@ -46,15 +35,13 @@ def bid_until_closed(bidder, sale_id, seed, has_closed):
     for turn in range(20_000):
         position, amount = chance.randrange(PART_COUNT), SCRAP - 1_000 + turn * 50 + chance.randint(1, 500)
         is_late = has_closed.is_set()
-        try:
-            bidder.call("bids/place", sale_id=sale_id, lot={"part": position}, amount=amount)
-        except urllib.error.HTTPError as refusal:
-            reason = refusal.read()
-            if b"This sale has closed" in reason:
-                return accepted
-            assert b"yours has to be higher" in reason, reason
-        else:
+        refusal = bidder.try_call("bids/place", sale_id=sale_id, lot={"part": position}, amount=amount)
+        if refusal is None:
             accepted.append((bidder.name, position, amount))
+        elif "This sale has closed" in refusal:
+            return accepted
+        else:
+            assert "yours has to be higher" in refusal, refusal
         assert not is_late, "a bid was considered after closing"
     raise TimeoutError("the sale never closed")
 
@@ -65,27 +52,16 @@ def close_once_busy(seller, sale_id):
     while (seen := seller.call("sales/one", id=sale_id)["bid_count"]) < 150:
         assert time.monotonic() < deadline, "the bidding never got busy"
         time.sleep(0.02)
-    try:
-        seller.call("closing/close", sale_id=sale_id, seen_bid_count=seen)
-    except urllib.error.HTTPError as refusal:
-        assert b"Another bid has just come in" in refusal.read(), refusal
-        seller.call("closing/close_regardless", sale_id=sale_id)
-    else:
+    refusal = seller.try_call("closing/close", sale_id=sale_id, seen_bid_count=seen)
+    if refusal is None:
         assert seller.call("sales/one", id=sale_id)["bid_count"] == seen
-
-
-def history(reader, sale_id):
-    rows = []
-    for page in itertools.count(1):
-        query = {"search": "", "filter": "", "sort": "", "page": page, "page_size": 100}
-        reply = reader.call("bids/history", sale_id=sale_id, query=query)
-        rows += reply["rows"]
-        if not reply["rows"] or len(rows) >= reply["total"]:
-            return rows[::-1]
+    else:
+        assert "Another bid has just come in" in refusal, refusal
+        seller.call("closing/close_regardless", sale_id=sale_id)
 
 
 def close_during_bidding(seller, bidders, onlooker):
-    sale_id, has_closed = open_largest_sale(seller), threading.Event()
+    sale_id, has_closed = seller.open_sale(CELL), threading.Event()
     with ThreadPoolExecutor(len(bidders)) as pool:
         runs = pool.map(lambda i: bid_until_closed(bidders[i], sale_id, i, has_closed), range(len(bidders)))
         try:
@@ -97,7 +73,7 @@ def close_during_bidding(seller, bidders, onlooker):
     assert seller.call("sales/one", id=sale_id) == at_closing
 
     # Just the bids that were accepted are saved, and each bidder has had one number throughout.
-    named, numbered = history(seller, sale_id), history(onlooker, sale_id)
+    named, numbered = seller.history(sale_id), onlooker.history(sale_id)
     saved = Counter((row["bidder"], row["amount"]) for row in named)
     assert saved == Counter((name, amount) for name, _, amount in bids)
     assert [row["number"] for row in named] == list(range(1, at_closing["bid_count"] + 1))
@@ -115,21 +91,15 @@ def close_during_bidding(seller, bidders, onlooker):
     print(f"A sale closed during bidding, with {len(bids)} bids and {len(owed)} winners.")
 
 
-server = start_server()
-try:
-    wait_until_ready()
+with running_server():
     seller, bidders = Person("seller"), [Person(f"bidder{i}") for i in range(8)]
     onlooker = Person("onlooker")
-    sale_id = open_largest_sale(seller)
+    sale_id = seller.open_sale(CELL)
     with ThreadPoolExecutor(len(bidders)) as pool:
         runs = pool.map(lambda i: bid_at_random(bidders[i], sale_id, i), range(len(bidders)))
         bids = [bid for run in runs for bid in run]
 
-    server.kill()
-    server.wait()
-    server = start_server()
-    wait_until_ready()
-
+with running_server():
     best = [max(amount for at, amount in bids if at == position) for position in range(PART_COUNT)]
     sale = seller.call("sales/one", id=sale_id)
     assert sale["bid_count"] == len(bids) == len(set(bids))
@@ -142,5 +112,3 @@ try:
     assert (deal["email"], deal["lots"], deal["total"]) == ("bidder0@example.com", ["Whole cell"], tie)
     print(f"{len(bids)} bids were accepted, and a tie at ${tie:,} went whole.")
     close_during_bidding(seller, bidders, onlooker)
-finally:
-    server.kill()

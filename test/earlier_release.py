@@ -8,18 +8,9 @@ The release at commit ee1f381 wrote earlier_data/. In it:
 - Di sells "Abandoned", where Bo has bid $2,500 for the whole. The admin has disabled Di.
 """
 import shutil
-import urllib.error
 from pathlib import Path
 
-from built_server import Person, start_server, wait_until_ready
-
-
-def refusal(person, export, **arguments):
-    try:
-        person.call(export, **arguments)
-    except urllib.error.HTTPError as error:
-        return error.read().decode()
-    raise AssertionError(f"{export} wasn't refused")
+from built_server import Person, running_server
 
 
 def open_sales(reader):
@@ -31,7 +22,7 @@ def a_disabled_sellers_sale_is_paused(bo, admin):
     assert "Abandoned" not in open_sales(bo)
     [sale] = [stake["sale"] for stake in bo.call("catalog/bidding") if stake["sale"]["is_paused"]]
     bid = {"sale_id": sale["id"], "lot": "whole", "amount": 3_000}
-    assert "This sale is paused" in refusal(bo, "bids/place", **bid)
+    bo.expect_refusal("This sale is paused", "bids/place", **bid)
 
     [di] = [person for person in admin.call("people/list") if person["name"] == "di"]
     admin.call("people/set_disabled", id=di["id"], is_disabled=False)
@@ -54,7 +45,7 @@ def a_draft_with_twin_parts_opens_once_it_is_put_right(ann):
     drafts = ann.call("drafts/mine")
     assert [draft["listing"]["title"] for draft in drafts] == ["Quiet twins", "Draft twins"]
     for draft in drafts:
-        assert "Part 2 has the same name as part 1" in refusal(ann, "sales/open", seen=draft)
+        ann.expect_refusal("Part 2 has the same name as part 1", "sales/open", seen=draft)
         was = draft["listing"]
         parts = [{**part, "name": f"Fixture {i + 1}"} for i, part in enumerate(was["parts"])]
         ann.call("drafts/update", id=draft["id"], change={"was": was, "now": {**was, "parts": parts}})
@@ -62,12 +53,8 @@ def a_draft_with_twin_parts_opens_once_it_is_put_right(ann):
 
 
 shutil.copytree(Path(__file__).parent / "earlier_data", "data")
-server = start_server()
-try:
-    wait_until_ready()
+with running_server():
     ann, bo, admin = (Person(name, has_joined=True) for name in ("ann", "bo", "admin"))
     a_disabled_sellers_sale_is_paused(bo, admin)
     a_sale_with_twin_parts_carries_on(ann, bo)
     a_draft_with_twin_parts_opens_once_it_is_put_right(ann)
-finally:
-    server.kill()

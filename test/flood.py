@@ -1,37 +1,17 @@
 #!/usr/bin/env python3
 """Runs the built server with little memory. Eve saves all that she can, and others then carry on."""
 import time
-import urllib.error
 
-from built_server import Person, rows_of, start_server, wait_until_ready
+from built_server import WIDE, Person, largest_cell, refusal_of, rows_of, running_server, smallest_cell
 
-WIDE = "𝐀"  # The limits on text count characters, and this one takes four bytes.
-
-
-def cell(part_count, letter, scale):
-    parts = [
-        {"id": i, "kind": "other", "name": name, "condition": letter * 3 * scale, "scrap": 0}
-        for i, name in enumerate(chr(ord(letter) + i) * scale for i in range(part_count))
-    ]
-    names = {field: letter * scale for field in ("title", "group", "location")}
-    return {**names, "description": letter * 40 * scale, "parts": parts}
-
-
-LARGEST, SMALLEST = cell(40, WIDE, 100), cell(2, "a", 1)
-
-
-def open_sale(seller, listing):
-    draft_id = seller.call("drafts/add", listing=listing)
-    return seller.call("sales/open", seen={"id": draft_id, "listing": listing})
+LARGEST, SMALLEST = largest_cell(), smallest_cell()
 
 
 def until_refused(attempt):
     """Returns how many attempts worked, and the reply to the one that didn't."""
     for count in range(20_000):
-        try:
-            attempt(count)
-        except urllib.error.HTTPError as refusal:
-            return count, refusal.read().decode()
+        if (refusal := refusal_of(lambda: attempt(count))) is not None:
+            return count, refusal
     raise AssertionError("it was never refused")
 
 
@@ -52,7 +32,7 @@ def ask_and_answer(asker, seller, sale_id):
 
 def bar_a_days_bids(seller, buyer, pest):
     """One bar undoes all that an account can bid in a day, and gives none of its allowance back."""
-    sale_id, bid = open_sale(seller, LARGEST), "bids/place"
+    sale_id, bid = seller.open_sale(LARGEST), "bids/place"
     buyer.call(bid, sale_id=sale_id, lot={"part": 39}, amount=1)
     use_up(5_000, "bids", lambda n: pest.call(bid, sale_id=sale_id, lot={"part": n % 40}, amount=n + 2))
     day = time.time() // 86_400
@@ -60,14 +40,14 @@ def bar_a_days_bids(seller, buyer, pest):
     parts = seller.call("sales/one", id=sale_id)["contest"]["parts"]
     assert [part.get("best_bid") for part in parts] == [None] * 39 + [1]
 
-    other_id = open_sale(seller, SMALLEST)
+    other_id = seller.open_sale(SMALLEST)
     count, _ = until_refused(lambda n: pest.call(bid, sale_id=other_id, lot="whole", amount=n + 1))
     assert count == 0 or time.time() // 86_400 > day, count
 
 
 def strike_a_days_automatic_bids(seller, buyer, pest):
     """Each of the pest's bids sets off 40 maximums, which use up the pest's day and not the buyer's."""
-    sale_id, bid, day = open_sale(seller, LARGEST), "bids/place", time.time() // 86_400
+    sale_id, bid, day = seller.open_sale(LARGEST), "bids/place", time.time() // 86_400
     for part in range(40):
         buyer.call(bid, sale_id=sale_id, lot={"part": part}, amount=1, maximum=100_000_000)
     count, reply = until_refused(lambda n: pest.call(bid, sale_id=sale_id, lot="whole", amount=400_000 * (n + 1)))
@@ -83,7 +63,7 @@ def strike_a_days_automatic_bids(seller, buyer, pest):
 def strike_until_refused(seller, buyer, pest):
     """Each strike has 40 maximums bid afresh, which uses up the seller's day. They can still close,
     and download it all."""
-    sale_id, bid, day = open_sale(seller, LARGEST), "bids/place", time.time() // 86_400
+    sale_id, bid, day = seller.open_sale(LARGEST), "bids/place", time.time() // 86_400
     for part in range(40):
         buyer.call(bid, sale_id=sale_id, lot={"part": part}, amount=100, maximum=100_000_000)
     for amount in [*range(1, 301), 400_000]:
@@ -101,18 +81,16 @@ def strike_until_refused(seller, buyer, pest):
     assert [row[2] for row in rows if row[7] == "Won"] == [part["name"] for part in LARGEST["parts"]]
 
 
-server = start_server(STET_MEMORY="256M")
-try:
-    wait_until_ready()
+with running_server(STET_MEMORY="256M"):
     ann, bo = Person("ann"), Person("bo")
     eve = Person("eve", sends_keys=False)  # The store has limits of its own on idempotency keys.
-    sale_id = open_sale(ann, SMALLEST)
+    sale_id = ann.open_sale(SMALLEST)
 
-    use_up(200, "cells", lambda _: open_sale(eve, LARGEST))
+    use_up(200, "cells", lambda _: eve.open_sale(LARGEST))
     for listing in (LARGEST, SMALLEST) * 3:
         until_refused(lambda _: eve.call("drafts/add", listing=listing))
 
-    others = [open_sale(bo, SMALLEST) for _ in range(50)]
+    others = [bo.open_sale(SMALLEST) for _ in range(50)]
     use_up(100, "questions", lambda n: ask_and_answer(eve, bo, others[n % 50]))
     use_up(5_000, "bids", lambda n: eve.call("bids/place", sale_id=others[n % 50], lot="whole", amount=n + 1))
 
@@ -121,5 +99,3 @@ try:
     bar_a_days_bids(ann, bo, Person("mal", sends_keys=False))
     strike_a_days_automatic_bids(ann, bo, Person("pat", sends_keys=False))
     strike_until_refused(Person("sal"), bo, Person("sam"))
-finally:
-    server.kill()

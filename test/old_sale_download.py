@@ -9,7 +9,7 @@ from concurrent.futures import ThreadPoolExecutor
 from datetime import datetime
 from pathlib import Path
 
-from built_server import Person, rows_of, start_server, wait_until_ready
+from built_server import Person, rows_of, running_server
 
 
 def saved_bids():
@@ -27,9 +27,7 @@ def saved_bids():
 
 def download_at_once():
     """Returns the seller's file and a losing bidder's, who each ask for it four times."""
-    server = start_server()
-    try:
-        wait_until_ready()
+    with running_server():
         ann, cy = Person("ann", has_joined=True), Person("cy", has_joined=True)
         sale_id = ann.call("catalog/selling")[0]["id"]
         assert [deal["total"] for deal in ann.call("closing/deals", sale_id=sale_id)] == [4_800_001]
@@ -37,9 +35,6 @@ def download_at_once():
             files = list(pool.map(lambda reader: reader.download(sale_id), [ann, cy] * 4))
         assert files == files[:2] * 4
         return files[:2]
-    finally:
-        server.kill()
-        server.wait()
 
 
 shutil.unpack_archive(Path(__file__).parent / "data_before_downloads.tar.xz", "data")

@@ -7,12 +7,9 @@ Bo has bid $3,000 for the whole.
 import json
 import re
 import shutil
-import urllib.error
 from pathlib import Path
 
-from built_server import LOG, Person, start_server, wait_for, wait_until_ready
-
-QUERY = {"search": "", "filter": "", "sort": "", "page": 1, "page_size": 10}
+from built_server import LOG, Person, running_server, wait_for
 
 
 def shown_to(people, sale_id):
@@ -20,7 +17,7 @@ def shown_to(people, sale_id):
     replies = [
         [
             person.call("sales/one", id=sale_id),
-            person.call("bids/history", sale_id=sale_id, query=QUERY),
+            person.history_page(sale_id, 1),
             person.call("closing/deals", sale_id=sale_id),
             person.call("catalog/bidding"),
             person.call("catalog/selling"),
@@ -39,9 +36,7 @@ def mail_to(name):
 def play(maximum):
     shutil.rmtree("data", ignore_errors=True)
     shutil.copytree(Path(__file__).parent / "data_before_maximums", "data")
-    server = start_server()
-    try:
-        wait_until_ready()
+    with running_server():
         ann, bo, cy, admin = (Person(name, has_joined=True) for name in ("ann", "bo", "cy", "admin"))
         others, sale_id = [ann, cy, admin], ann.call("catalog/selling")[0]["id"]
         whole = {"sale_id": sale_id, "lot": "whole"}
@@ -53,20 +48,12 @@ def play(maximum):
         seen.append(shown_to(others, sale_id))
         ann.call("closing/close", sale_id=sale_id, seen_bid_count=3)
         assert [deal["total"] for deal in bo.call("closing/deals", sale_id=sale_id)] == [4_001]
-        try:
-            bo.call("maximums/set", **whole, maximum=9_999)
-        except urllib.error.HTTPError as refusal:
-            assert b"This sale has closed" in refusal.read(), refusal
-        else:
-            raise AssertionError("a maximum was set after closing")
+        bo.expect_refusal("This sale has closed", "maximums/set", **whole, maximum=9_999)
 
         wait_for(r"None of your bids won(.*\n)+.*/sales/.*\n")
         mail = [mail_to(person.name) for person in others]
         assert [len(letters) for letters in mail] == [0, 1, 0], mail
         return seen, shown_to(others, sale_id), mail
-    finally:
-        server.kill()
-        server.wait()
 
 
 assert play(7_777) == play(8_888)
