@@ -5,6 +5,7 @@ import itertools
 import json
 import os
 import re
+import shutil
 import subprocess
 import time
 import urllib.error
@@ -37,6 +38,13 @@ def running_server(**more_settings):
     finally:
         server.kill()
         server.wait()
+
+
+def restore_old_data(name):
+    """Replaces the server's data with what an earlier release saved. Each archive in old_data/ is
+    named for a feature that its release lacked, and the script that uses it says what's in it."""
+    shutil.rmtree("data", ignore_errors=True)
+    shutil.unpack_archive(Path(__file__).parent / "old_data" / f"{name}.tar.xz", "data")
 
 
 def largest_cell(scrap=0):

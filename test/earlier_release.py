@@ -1,16 +1,13 @@
 #!/usr/bin/env python3
 """Starts the built server on data that this release can't make, and an earlier one did.
 
-The release at commit ee1f381 wrote earlier_data/. In it:
+The release at commit ee1f381 wrote old_data/before_strikes.tar.xz. In it:
 - Ann sells "Twins" and "Quiet twins", whose parts are Fixture, Fixture and Whole cell. For the
   first part of "Twins", Bo has bid $900 and Cy $100,000,000.
 - Ann's draft "Draft twins" has two parts named Fixture.
 - Di sells "Abandoned", where Bo has bid $2,500 for the whole. The admin has disabled Di.
 """
-import shutil
-from pathlib import Path
-
-from built_server import Person, running_server
+from built_server import Person, restore_old_data, running_server
 
 
 def open_sales(reader):
@@ -52,7 +49,7 @@ def a_draft_with_twin_parts_opens_once_it_is_put_right(ann):
         ann.call("sales/open", seen=ann.call("drafts/one", id=draft["id"]))
 
 
-shutil.copytree(Path(__file__).parent / "earlier_data", "data")
+restore_old_data("before_strikes")
 with running_server():
     ann, bo, admin = (Person(name, has_joined=True) for name in ("ann", "bo", "admin"))
     a_disabled_sellers_sale_is_paused(bo, admin)

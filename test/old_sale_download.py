@@ -1,15 +1,13 @@
 #!/usr/bin/env python3
-"""Downloads the 5,000 bids of a sale that the previous release closed, before and after a restart.
+"""Downloads the 5,000 bids of a sale that an earlier release closed, before and after a restart.
 
-The release at commit 94c120e wrote data_before_downloads.tar.xz. In it, Ann has sold a cell of 40
-parts with no scrap value. `saved_bids` says how it went.
+The release at commit 94c120e wrote old_data/before_downloads.tar.xz. In it, Ann has sold a cell
+of 40 parts with no scrap value. `saved_bids` says how it went.
 """
-import shutil
 from concurrent.futures import ThreadPoolExecutor
 from datetime import datetime
-from pathlib import Path
 
-from built_server import Person, rows_of, running_server
+from built_server import Person, restore_old_data, rows_of, running_server
 
 
 def saved_bids():
@@ -37,7 +35,7 @@ def download_at_once():
         return files[:2]
 
 
-shutil.unpack_archive(Path(__file__).parent / "data_before_downloads.tar.xz", "data")
+restore_old_data("before_downloads")
 files = download_at_once()
 assert download_at_once() == files
 

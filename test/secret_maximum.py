@@ -1,15 +1,13 @@
 #!/usr/bin/env python3
 """Sets a maximum in a sale from an earlier release, twice, and compares what the others are sent.
 
-The release at commit cf615fd wrote data_before_maximums/. In it, Ann sells the welding cell, and
-Bo has bid $3,000 for the whole.
+The release at commit cf615fd wrote old_data/before_maximums.tar.xz. In it, Ann sells the welding
+cell, and Bo has bid $3,000 for the whole.
 """
 import json
 import re
-import shutil
-from pathlib import Path
 
-from built_server import LOG, Person, running_server, wait_for
+from built_server import LOG, Person, restore_old_data, running_server, wait_for
 
 
 def shown_to(people, sale_id):
@@ -34,8 +32,7 @@ def mail_to(name):
 
 
 def play(maximum):
-    shutil.rmtree("data", ignore_errors=True)
-    shutil.copytree(Path(__file__).parent / "data_before_maximums", "data")
+    restore_old_data("before_maximums")
     with running_server():
         ann, bo, cy, admin = (Person(name, has_joined=True) for name in ("ann", "bo", "cy", "admin"))
         others, sale_id = [ann, cy, admin], ann.call("catalog/selling")[0]["id"]

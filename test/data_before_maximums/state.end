@@ -1,2 +1,0 @@
-
-2022625266 12953 21 2 5991

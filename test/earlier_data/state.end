@@ -1,2 +1,0 @@
-
-648608968 17389 35 2 5713
